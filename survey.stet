@@ -1,0 +1,28 @@
+// What the app supplies: the surveyed spots, and the readings that a phone takes.
+
+// One beacon's signal strength. A beacon's name is any text that identifies it, such as its MAC
+// address, and is compared exactly.
+pub data Reading { beacon: Text, dbm: Int }
+
+// A point on a floor's plan. Floors are just labels, so they can be negative or skip a number.
+pub data Place { name: Text, floor: Int, x_cm: i32, y_cm: i32 }
+
+// A place, and what the surveyor heard there. With no readings, it's only somewhere to walk
+// through.
+pub data Spot { place: Place, readings: List<Reading> }
+
+// Phones report 0 or 127 when they have no measurement. Taken as a strength, that would put the
+// courier on top of the beacon, so it's refused.
+pub type Dbm = Int where -127 <= it <= -1
+
+pub data BadStrength { beacon: Text, dbm: Int }
+
+BadStrength is Shown {
+  fn text(self) -> Text {
+    "beacon {@beacon} has a strength of {@dbm} dBm, outside -127 to -1"
+  }
+}
+
+pub fn Reading.strength(self) -> Dbm fails BadStrength {
+  Dbm.of(@dbm) else fail BadStrength { beacon: @beacon, dbm: @dbm }
+}
