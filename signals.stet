@@ -1,0 +1,127 @@
+// The survey's signal strengths, laid out for the vector code.
+//
+// A spot hears only a few of a mall's beacons. So the spots are cut into blocks, in the survey's
+// order, and a beacon has a row of levels only for each block that heard it.
+import ./kernel { Block, Level, Pair, Row, lanes }
+import ./survey { BadStrength, Reading, Spot }
+
+pub type Signals {
+  beacons: Map<Text, u32>,
+  // For each beacon, its rows in order of their blocks.
+  beacon_rows: List<List<BlockRow>>,
+  rows: List<Row>,
+  blocks: List<Block>,
+  spot_count: Size,
+}
+
+data BlockRow { block: u32, row: u32 }
+
+// A known beacon, by its number, and how strongly it was heard.
+pub data Heard { beacon: u32, level: Level }
+
+pub fn Signals.new(spots: [Spot]) -> Signals fails BadStrength {
+  var signals = Signals {
+    beacons: Map(),
+    beacon_rows: [],
+    rows: [],
+    blocks: [],
+    spot_count: spots.size,
+  }
+
+  for block in spots.chunks(lanes) { signals.add_block(block) }
+  signals
+}
+
+fn Signals.add_block(edit self, spots: [Spot]) fails BadStrength {
+  first_row = @rows.size
+  for lane, spot in spots {
+    for reading in spot.readings {
+      level = kernel.level_of(reading.strength())
+      row = @row_in_new_block(reading.beacon)
+      @rows[row][lane] = max(@rows[row][lane], level)
+    }
+  }
+
+  @blocks.push(summarize(@rows[first_row..]))
+}
+
+// Returns a beacon's row in the block that's being added. It adds the beacon or the row if needed.
+fn Signals.row_in_new_block(edit self, name: Str) -> u32 {
+  beacon = @beacons.get_or_insert(name, u32(@beacon_rows.size))
+  @beacon_rows.grow_to(@beacons.size, [])
+  block = u32(@blocks.size)
+  if @beacon_rows[beacon].last() is some(last) and last.block == block { return last.row }
+
+  row = u32(@rows.size)
+  @rows.push([u8(0); lanes])
+  @beacon_rows[beacon].push(BlockRow { block, row })
+  row
+}
+
+fn summarize(rows: [Row]) -> Block {
+  var block = Block { levels: [], faintest: [u8(255); lanes], beacon_counts: [u32(0); lanes] }
+  for row in rows {
+    for lane, level in row {
+      if level == 0 { continue }
+      count = block.beacon_counts[lane]
+      block.levels.grow_to(count + 1, [u8(0); lanes])
+      block.levels[count][lane] = level
+      block.beacon_counts[lane] += 1
+      block.faintest[lane] = min(block.faintest[lane], level)
+    }
+  }
+
+  block
+}
+
+// Returns each known beacon of a scan once, at its strongest. The others are ignored.
+pub fn Signals.recognize(self, readings: [Reading]) -> List<Heard> fails BadStrength {
+  var heard = List<Heard>()
+  for reading in readings {
+    level = kernel.level_of(reading.strength())
+    if @beacons.get(reading.beacon) is some(beacon) { heard.push(Heard { beacon, level }) }
+  }
+
+  heard.sort_by(each => (each.beacon, -Int(each.level)))
+  heard.dedup_by(each => each.beacon)
+  heard
+}
+
+// Returns a score for each spot, in the survey's order.
+pub fn Signals.scores(self, heard: [Heard]) -> List<Int> {
+  var scores = List<Int>(), pairs = List<Pair>(), others = List<Level>()
+  var scratch = List.filled(heard.size, [u8(0); lanes])
+  var rows_done = List.filled(heard.size, 0)
+  var faintest: Level = 191
+  var is_in_range = List.filled(@blocks.size, false)
+  for each in heard {
+    faintest = min(faintest, each.level)
+    for entry in @beacon_rows[each.beacon] { is_in_range[entry.block] = true }
+  }
+
+  scores.reserve(@blocks.size * lanes)
+  for number, block in @blocks {
+    if not is_in_range[number] {
+      for count in block.beacon_counts { scores.push(kernel.worst_score(heard.size, count)) }
+      continue
+    }
+
+    pairs.clear()
+    others.clear()
+    for i, each in heard {
+      if @beacon_rows[each.beacon].get(rows_done[i]) is some(entry) and entry.block == number {
+        pairs.push(Pair { row: entry.row, level: each.level })
+        rows_done[i] += 1
+      } else {
+        others.push(each.level)
+      }
+    }
+
+    scores.extend(
+      kernel.score_block(block, @rows, pairs, others, faintest, edit scratch[..pairs.size])
+    )
+  }
+
+  scores.truncate(@spot_count)
+  scores
+}

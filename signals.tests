@@ -1,0 +1,92 @@
+import random
+import ./survey { Dbm, Place }
+import ./tests/helpers { readings, spot }
+import ./tests/plain
+
+fn fast_scores(spots: [Spot], scan: [Reading]) -> List<Int> {
+  signals = Signals.new(spots)
+  signals.scores(signals.recognize(scan))
+}
+
+fn spot_with(take heard: List<Reading>) -> Spot {
+  Spot { place: Place { name: "", floor: 0, x_cm: 0, y_cm: 0 }, readings: heard }
+}
+
+// With so few names, spots and scans often share a beacon or repeat one.
+type Few = Int where 0 <= it < 6
+
+fn named(pairs: [(Few, Dbm)]) -> List<Reading> {
+  pairs.map(((beacon, dbm)) => Reading { beacon: "{beacon}", dbm })
+}
+
+test "small surveys score as the plain version does" (
+  surveyed: List<List<(Few, Dbm)>>,
+  heard: List<(Few, Dbm)>,
+) {
+  spots = surveyed.map(pairs => spot_with(named(pairs)))
+  expect fast_scores(spots, named(heard)) == plain.scores(spots, named(heard))
+}
+
+fn random_readings(edit rng: random.Rng, first_beacon: Int, spread: Int) -> List<Reading> {
+  middle = rng.between(-127 + spread, -1 - spread)
+  List.filled_by(rng.below(14), _ => Reading {
+    beacon: "{first_beacon + rng.below(12)}",
+    dbm: middle + rng.between(-spread, spread),
+  })
+}
+
+// Each block hears other beacons, so a scan is in range of only some of them.
+test "surveys of several blocks score as the plain version does" (seed: u32) {
+  var rng = random.new(seed)
+  spread = rng.below(64)
+  spots = List.filled_by(rng.below(130), i => spot_with(random_readings(edit rng, i / 4, spread)))
+  first_beacon = rng.below(36)
+  scan = random_readings(edit rng, first_beacon, spread)
+  expect fast_scores(spots, scan) == plain.scores(spots, scan)
+}
+
+test "the largest biases don't overflow a byte" {
+  extremes = [-127, -126, -107, -64, -21, -2, -1]
+  var spots = List<Spot>()
+  for a in extremes {
+    for b in extremes {
+      spots.push(spot_with(named([(0, a), (1, b), (2, -127), (3, -1)])))
+    }
+  }
+
+  spots.push(spot_with(named([(4, -1)])))
+  scan = named([(0, each(-127, -64, -1)), (1, each(-127, -110, -1)), (4, each(-127, -1))])
+  expect fast_scores(spots, scan) == plain.scores(spots, scan)
+}
+
+test "more beacons than a narrow lane can add up" {
+  count = each(255, 256, 257, 3500)
+  all_at = List.filled_by(count, i => Reading { beacon: "{i}", dbm: -1 - i % 2 * 126 })
+  scan = List.filled_by(count, i => Reading { beacon: "{i}", dbm: -1 - i * 7 % 127 })
+  var spots = [spot_with(all_at), spot_with(scan), spot_with(readings("0-127"))] + List<Spot>()
+  spots.grow_to(lanes, spot_with([]))
+  spots.push(spot_with(readings("0-127")))
+  for heard in [scan, all_at, readings("0-1 1-127")] {
+    expect fast_scores(spots, heard) == plain.scores(spots, heard)
+  }
+}
+
+type Middling = Int where -97 <= it <= -31
+type Bias = Int where -30 <= it <= 30
+
+test "a phone's bias changes no score" (
+  surveyed: List<List<(Few, Dbm)>>,
+  heard: List<(Few, Middling)>,
+  bias: Bias,
+) {
+  spots = surveyed.map(pairs => spot_with(named(pairs)))
+  scan = heard.map(((beacon, dbm)) => Reading { beacon: "{beacon}", dbm })
+  shifted = scan.map(reading => Reading { ..reading, dbm: reading.dbm + bias })
+  expect fast_scores(spots, shifted) == fast_scores(spots, scan)
+}
+
+test "an impossible strength is refused, in a survey or a scan" {
+  bad = [Reading { beacon: "z", dbm: each(-128, 0, 127, Int.min_value()) }]
+  expect Signals.new([spot_with(bad)]) fails BadStrength { beacon: "z", .. }
+  expect fast_scores([spot("here", 0, 0, "a-50")], bad) fails BadStrength { beacon: "z", .. }
+}
