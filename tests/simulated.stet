@@ -1,0 +1,66 @@
+// A made-up mall with a model of its radio, for the tests and the benchmark. Each floor is a grid
+// of spots. A signal fades with distance, through floors, and by smooth patches that stand for
+// walls.
+import random { Rng }
+import ../survey { Place, Reading, Spot }
+
+pub const spacing_cm = 400
+const spots_per_beacon = 8
+
+pub data Beacon { name: Text, floor: Int, x: F64, y: F64, phase: F64 }
+
+pub data World { floors: Int, rows: Int, columns: Int, beacons: List<Beacon> }
+
+pub data Phone { bias: F64 = 0.0, noise: F64 = 4.0, miss_rate: F64 = 0.2, sensitivity: Int = -95 }
+
+// A survey averages many scans, so it's quieter and misses less.
+const surveyor = Phone { noise: 1.5, miss_rate: 0.02 }
+
+pub fn World.new(floors: Int, rows: Int, columns: Int, edit rng: Rng) -> World {
+  beacons = List.filled_by(floors * rows * columns / spots_per_beacon, i => Beacon {
+    name: "beacon {i}",
+    floor: i % floors,
+    x: rng.float() * F64(columns * spacing_cm) / 100.0,
+    y: rng.float() * F64(rows * spacing_cm) / 100.0,
+    phase: rng.float() * 100.0,
+  })
+
+  World { floors, rows, columns, beacons }
+}
+
+pub fn place(floor: Int, row: Int, column: Int) -> Place {
+  name = "{floor}/{row}/{column}"
+  Place { name, floor, x_cm: i32(column * spacing_cm), y_cm: i32(row * spacing_cm) }
+}
+
+pub fn World.survey(self, edit rng: Rng) -> List<Spot> {
+  var spots = List<Spot>()
+  for floor in 0..@floors {
+    for row in 0..@rows {
+      for column in 0..@columns {
+        here = place(floor, row, column)
+        spots.push(Spot { place: here, readings: @listen(here, surveyor, edit rng) })
+      }
+    }
+  }
+
+  spots
+}
+
+pub fn World.listen(self, here: Place, phone: Phone, edit rng: Rng) -> List<Reading> {
+  (x, y) = (F64(here.x_cm) / 100.0, F64(here.y_cm) / 100.0)
+  var readings = List<Reading>()
+  for beacon in @beacons {
+    floors_apart = F64((beacon.floor - here.floor).abs())
+    if floors_apart > 2.0 or (x - beacon.x).abs() > 90.0 { continue }
+    squared = (x - beacon.x).powi(2) + (y - beacon.y).powi(2) + (2.0 + 4.0 * floors_apart).powi(2)
+    walls = 3.0 * ((x / 5.0 + beacon.phase).sin() + (y / 4.0 + 3.0 * beacon.phase).sin())
+    exact = -48.0 - 15.0 * squared.log10() - 14.0 * floors_apart + walls + phone.bias
+    dbm = (exact + phone.noise * rng.normal()).round().to_int() else panic("it's finite")
+    if dbm >= phone.sensitivity and not rng.chance(phone.miss_rate) {
+      readings.push(Reading { beacon: beacon.name, dbm })
+    }
+  }
+
+  readings
+}
