@@ -1,4 +1,4 @@
-// What the app supplies: the surveyed spots, and the readings that a phone takes.
+// What the app supplies: the surveyed spots, the links between them, and a phone's readings.
 
 // One beacon's signal strength. A beacon's name is any text that identifies it, such as its MAC
 // address, and is compared exactly.
@@ -10,6 +10,13 @@ pub data Place { name: Text, floor: Int, x_cm: i32, y_cm: i32 }
 // A place, and what the surveyor heard there. With no readings, it's only somewhere to walk
 // through.
 pub data Spot { place: Place, readings: List<Reading> }
+
+pub type Way = walk | stairs | escalator | elevator
+
+// A direct connection between two spots, by their names. A walk stays on its floor, and the other
+// ways change floors. An escalator only goes from `from` to `to`, and the rest go in both
+// directions.
+pub data Link { from: Text, to: Text, way: Way = :walk }
 
 // Phones report 0 or 127 when they have no measurement. Taken as a strength, that would put the
 // courier on top of the beacon, so it's refused.

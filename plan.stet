@@ -1,0 +1,69 @@
+// The mall's places, and the ways to get from one to another.
+import ./survey { Link, Place, Way }
+
+// The fastest that a courier moves, which is a run.
+const top_speed_cm_per_second = 300
+
+// A change of floor takes at least as long as running this much further.
+const climb_cm = 1000
+
+// A link, as seen from one of its ends.
+pub data Exit { to: Size, way: Way, length_cm: Size }
+
+// `exits` has a list for each place.
+pub type Plan { pub readonly places: List<Place>, pub readonly exits: List<List<Exit>> }
+
+pub type BadPlan =
+  | repeated_name(Text)
+  | unknown_spot(Text)
+  | walk_between_floors(Link)
+  | ride_on_one_floor(Link)
+
+BadPlan is Shown {
+  fn text(self) -> Text {
+    match self {
+      :repeated_name(name) => "two spots are named {name}"
+      :unknown_spot(name) => "a link names {name}, which isn't a spot"
+      :walk_between_floors(link) => "the walk from {link.from} to {link.to} changes floors"
+      :ride_on_one_floor(link) => "{link.way} from {link.from} to {link.to}: both are on one floor"
+    }
+  }
+}
+
+pub fn Plan.new(take places: List<Place>, links: [Link]) -> Plan fails BadPlan {
+  var numbers = Map<Text, Size>()
+  for number, place in places {
+    if numbers.has(place.name) { fail :repeated_name(place.name) }
+    numbers[place.name] = number
+  }
+
+  var exits = List.filled(places.size, List<Exit>())
+  for link in links {
+    from = numbers.get(link.from) else fail :unknown_spot(link.from)
+    to = numbers.get(link.to) else fail :unknown_spot(link.to)
+
+    // Either of these means that a floor or a way was mistyped, and would misplace couriers.
+    is_level = places[from].floor == places[to].floor
+    if link.way is :walk and not is_level { fail :walk_between_floors(link) }
+    if link.way is not :walk and is_level { fail :ride_on_one_floor(link) }
+
+    length_cm = distance_cm(places[from], places[to].x_cm, places[to].y_cm)
+    exits[from].push(Exit { to, way: link.way, length_cm })
+    if link.way is not :escalator { exits[to].push(Exit { to: from, way: link.way, length_cm }) }
+  }
+
+  Plan { places, exits }
+}
+
+// The least time in which a courier can get through this exit.
+pub fn Exit.least_ms(self) -> Int {
+  (@length_cm + if @way is :walk { 0 } else { climb_cm }) * 1000 / top_speed_cm_per_second
+}
+
+// The distance across the floor plan from a place to a point, rounded up.
+pub fn distance_cm(place: Place, x_cm: i32, y_cm: i32) -> Size {
+  (across, along) = (F64(Int(place.x_cm) - x_cm), F64(Int(place.y_cm) - y_cm))
+  (across * across + along * along).sqrt().ceil().to_int(0, 1 << 33) else {
+    panic("two points with 32-bit coordinates are less than 2^33 apart")
+  }
+}
