@@ -125,3 +125,45 @@ pub fn Signals.scores(self, heard: [Heard]) -> List<Int> {
   scores.truncate(@spot_count)
   scores
 }
+
+// How far a heard beacon is from what a spot's survey says, in dB, once the phone's bias is
+// removed. If the surveyor didn't hear it there, that's how far it stands above the faintest one
+// they did.
+pub data Gap { db: Int, is_surveyed: Bool }
+
+// Returns a gap for each heard beacon, or none if the spot has no beacon in common with the scan.
+pub fn Signals.gaps(self, spot: Size, heard: [Heard]) -> List<Gap>? {
+  surveyed = heard.map(each => @level_at(spot, each.beacon))
+  var differences = List<Int>()
+  for i, each in heard {
+    if surveyed[i] is some(level) { differences.push(Int(each.level) - level) }
+  }
+
+  if differences.is_empty() { return none }
+  bias = differences.sorted()[(differences.size - 1) / 2]
+  faintest = @blocks[spot / lanes].faintest[spot % lanes]
+  List.filled_by(heard.size, i => {
+    level = heard[i].level - bias
+    match surveyed[i] {
+      some(expected) => Gap { db: (level - expected).abs(), is_surveyed: true }
+      none => Gap { db: max(level - faintest, 0), is_surveyed: false }
+    }
+  })
+}
+
+fn Signals.level_at(self, spot: Size, beacon: u32) -> Level? {
+  entries = @beacon_rows[beacon]
+  entry = try entries.get(entries.partition_point(each => each.block < spot / lanes))
+  if entry.block == spot / lanes { Level.of(@rows[entry.row][spot % lanes]) } else { none }
+}
+
+// Noise and a hand over the phone seldom make a gap this large.
+pub fn Gap.is_wild(self) -> Bool { @db >= 15 }
+
+// Whether a scan could have been taken at this spot. Some spot always has the best score, even for
+// a scan from the parking lot, so that alone doesn't say.
+pub fn Signals.fits(self, spot: Size, heard: [Heard], min_beacons: Int) -> Bool {
+  gaps = @gaps(spot, heard) else return false
+  gaps.count(gap => gap.is_surveyed) >= min_beacons
+    and 3 * gaps.count(gap => gap.is_wild()) <= gaps.size
+}

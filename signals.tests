@@ -63,7 +63,7 @@ test "more beacons than a narrow lane can add up" {
   count = each(255, 256, 257, 3500)
   all_at = List.filled_by(count, i => Reading { beacon: "{i}", dbm: -1 - i % 2 * 126 })
   scan = List.filled_by(count, i => Reading { beacon: "{i}", dbm: -1 - i * 7 % 127 })
-  var spots = [spot_with(all_at), spot_with(scan), spot_with(readings("0-127"))] + List<Spot>()
+  var spots: List<Spot> = [spot_with(all_at), spot_with(scan), spot_with(readings("0-127"))]
   spots.grow_to(lanes, spot_with([]))
   spots.push(spot_with(readings("0-127")))
   for heard in [scan, all_at, readings("0-1 1-127")] {
@@ -89,4 +89,33 @@ test "an impossible strength is refused, in a survey or a scan" {
   bad = [Reading { beacon: "z", dbm: each(-128, 0, 127, Int.min_value()) }]
   expect Signals.new([spot_with(bad)]) fails BadStrength { beacon: "z", .. }
   expect fast_scores([spot("here", 0, 0, "a-50")], bad) fails BadStrength { beacon: "z", .. }
+}
+
+// The spot that's looked at is the second of the second block.
+fn two_blocks() -> Signals {
+  var spots = List.filled(lanes + 1, spot("far", 0, 0, "a-40 x-50 y-50"))
+  spots.push(spot("here", 0, 0, "a-50 b-60 c-70 d-90"))
+  Signals.new(spots)
+}
+
+test "gaps are measured after the bias is removed" {
+  signals = two_blocks()
+  gaps = signals.gaps(lanes + 1, signals.recognize(readings("a-55 x-70 y-99 b-65 c-60"))) else []
+  expect gaps.map(gap => (gap.db, gap.is_surveyed))
+    == [(0, true), (25, false), (0, false), (0, true), (15, true)]
+
+  expect signals.gaps(lanes + 1, signals.recognize(readings("x-50"))) is none
+}
+
+fn fits_here(scan: Str) -> Bool {
+  signals = two_blocks()
+  signals.fits(lanes + 1, signals.recognize(readings(scan)), 3)
+}
+
+test fits_here {
+  "a-50 b-60 c-70"      => true
+  "a-50 b-60 c-40"      => true   // One beacon in three may have moved.
+  "a-50 b-60 x-95"      => false  // Only two are in common.
+  "a-50 b-60 c-40 x-40" => false
+  "x-50 y-50"           => false
 }
