@@ -1,0 +1,43 @@
+// Chooses a floor and its plausible spots, from candidates whose costs include the latest scan.
+import ./plan { Plan }
+import ./reach { Candidate }
+
+// A floor has to lead by this much to be believed.
+const floor_lead = 48
+
+// A spot that trails the best by more than this is dropped from the track.
+pub const plausible_lag = 240
+
+// A track stays on its floor while that's in the running. Otherwise one floor has to be clearly
+// ahead of all the others, and if none is, there's no answer.
+pub fn pick_floor(plan: Plan, candidates: [Candidate], current: Int?) -> Int? {
+  best = try candidates.min_by(each => each.cost)
+  best_floor = plan.places[best.spot].floor
+  var is_clear = true
+  for each in candidates {
+    if each.cost - best.cost >= floor_lead { continue }
+    floor = plan.places[each.spot].floor
+    if current == floor { return floor }
+    if floor != best_floor { is_clear = false }
+  }
+
+  if is_clear { best_floor } else { none }
+}
+
+// Returns the floor's plausible candidates, best first, with costs that start at 0.
+pub fn shortlist(plan: Plan, candidates: [Candidate], floor: Int) -> List<Candidate> {
+  var least = Int.max_value()
+  for each in candidates {
+    if plan.places[each.spot].floor == floor { least = min(least, each.cost) }
+  }
+
+  var kept = List<Candidate>()
+  for each in candidates {
+    if plan.places[each.spot].floor == floor and each.cost - least <= plausible_lag {
+      kept.push(Candidate { ..each, cost: each.cost - least })
+    }
+  }
+
+  kept.sort_by(each => (each.cost, each.spot))
+  kept
+}
