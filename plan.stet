@@ -55,6 +55,16 @@ pub fn Plan.new(take places: List<Place>, links: [Link]) -> Plan fails BadPlan {
   Plan { places, exits }
 }
 
+// How far a courier can walk from a place before another one is nearer.
+pub fn Plan.extent_cm(self, place: Size) -> Size {
+  var longest: Size = 0
+  for exit in @exits[place] {
+    if exit.way is :walk { longest = max(longest, exit.length_cm) }
+  }
+
+  longest.ceil_div(2)
+}
+
 // The least time in which a courier can get through this exit.
 pub fn Exit.least_ms(self) -> Int {
   (@length_cm + if @way is :walk { 0 } else { climb_cm }) * 1000 / top_speed_cm_per_second

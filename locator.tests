@@ -1,0 +1,117 @@
+import ./tests/helpers { readings, spot }
+
+const door = "a-45 b-60 c-75 d-85 e-88"
+const hall = "a-62 b-46 c-60 d-75 e-80"
+const lobby = "a-80 b-66 c-47 d-58 e-70"
+const landing = "c-78 d-84 p-50 q-60 r-72"
+const noodles = "d-90 p-70 q-48 r-55 s-62"
+
+// Two floors of spots that are 12 m apart, which is 4 s at a run.
+fn spots() -> List<Spot> {
+  [
+    spot("door", 0, 0, door),
+    spot("hall", 0, 1200, hall),
+    spot("lobby", 0, 2400, lobby),
+    spot("landing", 1, 2400, landing),
+    spot("noodles", 1, 3600, noodles),
+  ]
+}
+
+fn mall_with(rides: [Link]) -> Mall {
+  walks = [("door", "hall"), ("hall", "lobby"), ("landing", "noodles")]
+  Mall.new(spots(), walks.map(((from, to)) => Link { from, to }) + rides)
+}
+
+fn mall() -> Mall {
+  mall_with([Link { from: "lobby", to: "landing", way: :escalator }])
+}
+
+fn scan(second: Int, heard: Str) -> Scan {
+  Scan { time: Moment.from_seconds(second), readings: readings(heard) }
+}
+
+// Takes a scan, and returns the nearest spot's name, or the doubt's.
+fn Track.see(edit self, second: Int, heard: Str) -> Text {
+  match @update(scan(second, heard)) {
+    :found(fix) => fix.nearest.name
+    :unknown(doubt) => doubt.name
+  }
+}
+
+fn first_answer(heard: Str) -> Text {
+  var track = Track.new(mall())
+  track.see(0, heard)
+}
+
+test first_answer {
+  hall                            => "hall"
+  "d-99 p-82 q-60 r-67 s-73"      => "noodles"  // A quiet phone
+  "a-45 b-60 d-85 e-88"           => "door"     // A dead beacon
+  ""                              => "too_few_beacons"
+  "a-45 b-60 c-75"                => "too_few_beacons"
+  "a-45 b-60 c-75 a-46 b-61"      => "too_few_beacons"
+  "a-45 b-60 c-75 x-50 y-50"      => "too_few_beacons"
+  "a-45 b-60 r-55 s-62"           => "no_match"
+  "a-90 b-30 c-99 d-20 e-60 s-20" => "no_match"
+}
+
+test "the app can ask for fewer beacons" {
+  var track = Track.new(mall(), min_beacons: 3)
+  expect track.see(0, "a-45 b-60") == "too_few_beacons"
+  expect track.see(0, "a-45 b-60 c-75") == "door"
+}
+
+test "an empty survey knows no beacons" {
+  var track = Track.new(Mall.new([], []))
+  expect track.see(0, door) == "too_few_beacons"
+}
+
+test "a scan between two spots gives an area that covers both" {
+  var track = Track.new(mall())
+  :found(fix) = track.update(scan(0, "a-53 b-53 c-67 d-80 e-84")) else panic("no fix")
+  expect fix.area.spots.map(each => each.place.name).sorted() == ["door", "hall"]
+  expect 400 < fix.area.x_cm < 800 and fix.area.radius_cm >= 1200
+}
+
+test "a track goes up by the escalator, and says so" {
+  var track = Track.new(mall())
+  expect track.see(0, door) == "door" and track.see(8, hall) == "hall"
+  :found(fix) = track.update(scan(40, noodles)) else panic("no fix")
+  expect fix.floor == 1 and track.floor() == 1
+  expect fix.rides == [Ride { from: spots()[2].place, to: spots()[3].place, way: :escalator }]
+  expect track.update(scan(41, noodles)) is :found(next) and next.rides.is_empty()
+}
+
+test "a track waits until the courier could have got there" {
+  var track = Track.new(mall())
+  expect track.see(0, door) == "door"
+  expect track.see(2, noodles) == "out_of_reach" and track.floor() == 0
+  expect track.see(11, landing) == "out_of_reach"
+  expect track.see(12, landing) == "landing"
+}
+
+test "only a restart gets down an up escalator, or to a floor with no way to it" {
+  var track = Track.new(if each(true, false) { mall() } else { mall_with([]) })
+  expect track.see(0, landing) == "landing"
+  expect track.see(1_000_000_000, lobby) == "out_of_reach"
+  track.restart()
+  expect track.floor() is none and track.see(0, lobby) == "lobby"
+}
+
+test "two floors that sound alike are told apart by the track, and never averaged" {
+  twins = spots() + [spot("balcony", 1, 9000, hall)]
+  var track = Track.new(Mall.new(twins, [Link { from: "door", to: "hall" }]))
+  expect track.see(0, hall) == "floor_unclear"
+  expect track.see(1, door) == "door"
+  expect track.update(scan(9, hall)) is :found(fix) and fix.floor == 0 and fix.area.x_cm == 1200
+}
+
+test "a scan that's refused or unknown leaves the track as it was" {
+  var track = Track.new(mall())
+  expect track.see(10, door) == "door"
+  before = track.last
+  expect track.update(scan(9, hall)) fails StaleScan { .. }
+  expect track.update(scan(20, "{hall} z-0")) fails BadStrength { beacon: "z", dbm: 0 }
+  expect track.see(1_000_000_000, "a-50") == "too_few_beacons"
+  expect track.last == before and track.see(10, door) == "door"
+}
