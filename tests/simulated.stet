@@ -2,7 +2,7 @@
 // of spots. A signal fades with distance, through floors, and by smooth patches that stand for
 // walls.
 import random { Rng }
-import ../survey { Place, Reading, Spot }
+import ../survey { Link, Place, Reading, Spot }
 
 pub const spacing_cm = 400
 const spots_per_beacon = 8
@@ -63,4 +63,58 @@ pub fn World.listen(self, here: Place, phone: Phone, edit rng: Rng) -> List<Read
   }
 
   readings
+}
+
+// Each row is a corridor, and every fifth column crosses them. The stairs are at the first spot.
+pub fn World.links(self) -> List<Link> {
+  var links = List<Link>()
+  for floor in 0..@floors {
+    for row in 0..@rows {
+      for column in 0..@columns {
+        from = place(floor, row, column).name
+        if column > 0 {
+          links.push(Link { from, to: place(floor, row, column - 1).name })
+        }
+
+        if row > 0 and column % 5 == 0 {
+          links.push(Link { from, to: place(floor, row - 1, column).name })
+        }
+      }
+    }
+
+    if floor > 0 {
+      links.push(Link {
+        from: place(floor - 1, 0, 0).name,
+        to: place(floor, 0, 0).name,
+        way: :stairs,
+      })
+    }
+  }
+
+  links
+}
+
+// Where a courier is each second, as they walk from the stairs to a counter on each floor and back.
+// A flight of stairs takes 16 s.
+pub fn World.errand(self, edit rng: Rng) -> List<Place> {
+  var path = List<Place>()
+  for floor in 0..@floors {
+    (row, column) = (rng.below(@rows), @columns / 2 + rng.below(@columns / 2))
+    var here = place(floor, 0, 0), out = List.filled(8, here)
+    for corner in [
+      place(floor, 0, column / 5 * 5),
+      place(floor, row, column / 5 * 5),
+      place(floor, row, column),
+    ] {
+      while here.x_cm != corner.x_cm or here.y_cm != corner.y_cm {
+        here.x_cm += (corner.x_cm - here.x_cm).clamp(-140, 140)
+        here.y_cm += (corner.y_cm - here.y_cm).clamp(-140, 140)
+        out.push(here)
+      }
+    }
+
+    path.append(out + List.filled(10, here) + out.reversed())
+  }
+
+  path
 }
