@@ -7,6 +7,7 @@ pub module
 
 import ./area
 import ./choice
+import ./moved { Suspects }
 import ./plan { Plan }
 import ./reach { Candidate }
 import ./signals { Heard, Signals }
@@ -54,7 +55,13 @@ pub data Scan { time: Moment, readings: List<Reading> }
 pub type Answer = found(Fix) | unknown(Doubt)
 
 // `nearest` is the likeliest spot. `rides` has the changes of floor since the track's last fix.
-pub data Fix { floor: Int, nearest: Place, area: Area, rides: List<Ride> }
+pub data Fix {
+  floor: Int,
+  nearest: Place,
+  area: Area,
+  rides: List<Ride>,
+  moved_beacons: List<Text>,
+}
 
 pub data Ride { from: Place, to: Place, way: Way }
 
@@ -76,16 +83,19 @@ StaleScan is Shown {
 }
 
 // Follows one courier.
-pub type Track { mall: Mall, min_beacons: MinBeacons, last: LastFix? }
+pub type Track { mall: Mall, min_beacons: MinBeacons, last: LastFix?, suspects: Suspects }
 
 type LastFix { time: Moment, floor: Int, candidates: List<Candidate> }
 
 pub fn Track.new(take mall: Mall, min_beacons: MinBeacons = 4) -> Track {
-  Track { mall, min_beacons, last: none }
+  Track { mall, min_beacons, last: none, suspects: Suspects.new() }
 }
 
 // Forgets every earlier scan, so that the next fix can be anywhere.
-pub fn Track.restart(edit self) { @last = none }
+pub fn Track.restart(edit self) {
+  @last = none
+  @suspects = Suspects.new()
+}
 
 // The floor of the last fix, if there's been one since the track was started or restarted.
 pub fn Track.floor(self) -> Int? { @last?.floor }
@@ -112,7 +122,9 @@ pub fn Track.update(edit self, scan: Scan) -> Answer fails BadStrength | StaleSc
     return :unknown(:out_of_reach)
   }
 
-  fix = describe(@mall.plan, candidates, floor)
+  likely = candidates.filter(each => each.cost < likely_lag)
+  @suspects.observe(@mall.signals, heard, likely.map(each => each.spot))
+  fix = describe(@mall.plan, likely, floor, @suspects.names(@mall.signals))
   @last = LastFix { time: scan.time, floor, candidates }
   :found(fix)
 }
@@ -136,21 +148,16 @@ fn anywhere(scores: [Int], best_score: Int, now: Moment) -> List<Candidate> {
   candidates
 }
 
-fn describe(layout: Plan, candidates: [Candidate], floor: Int) -> Fix {
-  var spots = List<Likely>()
-  for each in candidates {
-    if each.cost >= likely_lag { break }
-    place = layout.places[each.spot]
-    spots.push(Likely {
-      place,
-      weight: likely_lag - each.cost,
-      extent_cm: layout.extent_cm(each.spot),
-    })
-  }
+fn describe(layout: Plan, likely: [Candidate], floor: Int, take moved_beacons: List<Text>) -> Fix {
+  spots = likely.map(each => Likely {
+    place: layout.places[each.spot],
+    weight: likely_lag - each.cost,
+    extent_cm: layout.extent_cm(each.spot),
+  })
 
-  rides = candidates[0].hops.map(hop => {
+  rides = likely[0].hops.map(hop => {
     Ride { from: layout.places[hop.from], to: layout.places[hop.to], way: hop.way }
   })
 
-  Fix { floor, nearest: spots[0].place, area: area.around(spots), rides }
+  Fix { floor, nearest: spots[0].place, area: area.around(spots), rides, moved_beacons }
 }

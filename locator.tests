@@ -115,3 +115,39 @@ test "a scan that's refused or unknown leaves the track as it was" {
   expect track.see(1_000_000_000, "a-50") == "too_few_beacons"
   expect track.last == before and track.see(10, door) == "door"
 }
+
+// Takes the same scan several times at the door, and returns the last fix's moved beacons.
+fn Track.moved_after(edit self, times: Int, heard: Str) -> List<Text> {
+  var names = List<Text>()
+  for _ in 0..times {
+    :found(fix) = @update(scan(0, heard)) else panic("no fix")
+    expect fix.nearest.name == "door"
+    names = fix.moved_beacons
+  }
+
+  names
+}
+
+test "a beacon is reported once it has been wrong three times, and cleared when it's put back" {
+  (heard, name) = each(
+    ("a-45 b-60 c-75 d-85 e-60", "e"),  // Nearer
+    ("a-45 b-84 c-75 d-85 e-88", "b"),  // Further
+    ("{door} s-55", "s"),               // From another floor
+  )
+
+  var track = Track.new(mall())
+  expect track.moved_after(2, heard).is_empty()
+  expect track.moved_after(1, heard) == [name]
+  expect track.moved_after(50, heard) == [name]
+
+  // Only hearing it where it was surveyed clears it, and s wasn't surveyed here.
+  expect track.moved_after(6, door).is_empty() == (name != "s")
+  track.restart()
+  expect track.moved_after(1, heard).is_empty()
+}
+
+test "a phone's bias, a dead beacon and an unknown one aren't moves" {
+  var track = Track.new(mall())
+  heard = each("a-25 b-40 c-55 d-65 e-68", "b-60 c-75 d-85 e-88", "{door} z-20")
+  expect track.moved_after(10, heard).is_empty()
+}

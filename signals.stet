@@ -7,6 +7,7 @@ import ./survey { BadStrength, Reading, Spot }
 
 pub type Signals {
   beacons: Map<Text, u32>,
+  pub readonly names: List<Text>,  // By the beacons' numbers
   // For each beacon, its rows in order of their blocks.
   beacon_rows: List<List<BlockRow>>,
   rows: List<Row>,
@@ -22,6 +23,7 @@ pub data Heard { beacon: u32, level: Level }
 pub fn Signals.new(spots: [Spot]) -> Signals fails BadStrength {
   var signals = Signals {
     beacons: Map(),
+    names: [],
     beacon_rows: [],
     rows: [],
     blocks: [],
@@ -47,8 +49,12 @@ fn Signals.add_block(edit self, spots: [Spot]) fails BadStrength {
 
 // Returns a beacon's row in the block that's being added. It adds the beacon or the row if needed.
 fn Signals.row_in_new_block(edit self, name: Str) -> u32 {
-  beacon = @beacons.get_or_insert(name, u32(@beacon_rows.size))
-  @beacon_rows.grow_to(@beacons.size, [])
+  beacon = @beacons.get_or_insert(name, u32(@names.size))
+  if beacon == @names.size {
+    @names.push(name)
+    @beacon_rows.push([])
+  }
+
   block = u32(@blocks.size)
   if @beacon_rows[beacon].last() is some(last) and last.block == block { return last.row }
 
