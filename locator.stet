@@ -1,7 +1,7 @@
 // Places a courier inside a mall, by comparing their phone's radio scans with surveyed ones.
 //
 // Load the survey once with `Mall.new`. Then keep a `Track` for each courier, and pass each scan to
-// its `update`.
+// its `update`, or pass a few recent scans to `Mall.locate`.
 
 pub module
 
@@ -127,6 +127,17 @@ pub fn Track.update(edit self, scan: Scan) -> Answer fails BadStrength | StaleSc
   fix = describe(@mall.plan, likely, floor, @suspects.names(@mall.signals))
   @last = LastFix { time: scan.time, floor, candidates }
   :found(fix)
+}
+
+// For an app that keeps no track. This runs a new one through some recent scans, which can be in
+// any order, and returns its answer to the latest.
+pub fn Mall.locate(self, scans: [Scan], min_beacons: MinBeacons = 4) -> Answer fails BadStrength {
+  var track = Track.new(self, min_beacons), answer = Answer.unknown(:too_few_beacons)
+  for scan in scans.sorted_by(each => each.time) {
+    answer = track.update(scan) catch StaleScan(_) { panic("the scans are in order") }
+  }
+
+  answer
 }
 
 // Returns the spots where the courier could be, each with the cost of getting there plus its score.

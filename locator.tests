@@ -151,3 +151,10 @@ test "a phone's bias, a dead beacon and an unknown one aren't moves" {
   heard = each("a-25 b-40 c-55 d-65 e-68", "b-60 c-75 d-85 e-88", "{door} z-20")
   expect track.moved_after(10, heard).is_empty()
 }
+
+test "locate answers for the latest scan, in the light of the earlier ones" {
+  expect mall().locate([scan(40, noodles), scan(0, door)]) is :found(fix) and fix.rides.size == 1
+  expect mall().locate([scan(1, noodles), scan(0, door)]) == :unknown(:out_of_reach)
+  expect mall().locate([scan(0, door), scan(1, "")]) == :unknown(:too_few_beacons)
+  expect mall().locate([]) == :unknown(:too_few_beacons)
+}
