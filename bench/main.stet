@@ -2,6 +2,7 @@
 // version. It takes the mall's floors, rows and columns of spots.
 import random
 import extra/timing
+import ../locator { Mall, Scan, Track }
 import ../signals { Signals }
 import ../survey { Reading, Spot }
 import ../tests/plain
@@ -28,6 +29,7 @@ fn main() -> u8 {
   }
 
   time_scores(spots, shuffled, scans)
+  time_track(world, spots, edit rng)
   0
 }
 
@@ -48,10 +50,7 @@ fn noise_matches() -> Bool {
 }
 
 fn time_scores(spots: [Spot], shuffled: [Spot], scans: [List<Reading>]) {
-  start = Clock.monotonic()
   in_order = Signals.new(spots)
-  Console.print("loaded in {Clock.monotonic() - start}")
-
   out_of_order = Signals.new(shuffled)
   maps = spots.map(spot => plain.strongest(spot.readings))
   inputs = timing.inputs(scans)
@@ -66,4 +65,24 @@ fn time_scores(spots: [Spot], shuffled: [Spot], scans: [List<Reading>]) {
   })
 
   Console.print(report.comparison_text("plain"))
+}
+
+fn time_track(world: World, spots: [Spot], edit rng: random.Rng) {
+  links = world.links()
+  start = Clock.monotonic()
+  mall = Mall.new(spots, links)
+  Console.print("loaded in {Clock.monotonic() - start}")
+
+  // After an hour, the courier could be anywhere, so the search covers the whole mall.
+  errand = world.errand(edit rng).map(place => world.listen(place, Phone {}, edit rng))
+  for gap in [1s, 1h] {
+    var track = Track.new(mall), fixes = 0
+    began = Clock.monotonic()
+    for i, readings in errand {
+      if track.update(Scan { time: Moment.epoch() + gap * i, readings }) is :found(_) { fixes += 1 }
+    }
+
+    per_scan = (Clock.monotonic() - began) / errand.size
+    Console.print("a scan every {gap}: {per_scan} each, {fixes} fixes from {errand.size} scans")
+  }
 }
