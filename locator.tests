@@ -158,3 +158,17 @@ test "locate answers for the latest scan, in the light of the earlier ones" {
   expect mall().locate([scan(0, door), scan(1, "")]) == :unknown(:too_few_beacons)
   expect mall().locate([]) == :unknown(:too_few_beacons)
 }
+
+test "a mall gives its scores in the survey's order" {
+  expect mall().scores(readings(hall)).find(0) == 1
+}
+
+test "a refusal says what's wrong" {
+  _ = Mall.new([spot("door", 0, 0, "a-0")], []) catch e {
+    expect "{e}" == "beacon a has a strength of 0 dBm, outside -127 to -1"
+  }
+
+  _ = mall_with([Link { from: "door", to: "landing" }]) catch e {
+    expect "{e}" == "the walk from door to landing changes floors"
+  }
+}
