@@ -11,8 +11,17 @@ pub data Likely { place: Place, weight: Weight, extent_cm: Size }
 // The circle is centered on the spots' weighted mean, and covers them all. They're likeliest first.
 pub data Area { x_cm: i32, y_cm: i32, radius_cm: Size, spots: List<Likely> }
 
+// Whether the center is the weighted mean of the area's own spots, and of nothing else.
+pub spec fn Area.is_centered(self) -> Bool {
+  total = @spots.sum(each => each.weight)
+  total > 0
+    and @x_cm == @spots.sum(each => each.weight * each.place.x_cm) / total
+    and @y_cm == @spots.sum(each => each.weight * each.place.y_cm) / total
+}
+
 pub fn around(take spots: List<Likely>) -> Area {
   require spots.size > 0
+  claim result.spots == old spots and result.is_centered()
 
   var weights = 0, xs = 0, ys = 0
   for spot in spots {

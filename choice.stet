@@ -1,6 +1,6 @@
 // Chooses a floor and its plausible spots, from candidates whose costs include the latest scan.
 import ./plan { Plan }
-import ./reach { Candidate }
+import ./reach { Candidate, are_on_floor }
 
 // A floor has to lead by this much to be believed.
 const floor_lead = 48
@@ -26,6 +26,11 @@ pub fn pick_floor(plan: Plan, candidates: [Candidate], current: Int?) -> Int? {
 
 // Returns the floor's plausible candidates, best first, with costs that start at 0.
 pub fn shortlist(plan: Plan, candidates: [Candidate], floor: Int) -> List<Candidate> {
+  claim are_on_floor(result, plan, floor)
+  claim every kept in result {
+    any each in candidates { kept.spot == each.spot and kept.hops == each.hops }
+  }
+
   var least = Int.max_value()
   for each in candidates {
     if plan.places[each.spot].floor == floor { least = min(least, each.cost) }

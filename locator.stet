@@ -38,6 +38,10 @@ const tolerated_lag = 120
 pub type Mall { plan: Frozen<Plan>, signals: Frozen<Signals> }
 
 pub fn Mall.new(spots: [Spot], links: [Link]) -> Mall fails BadPlan | BadStrength {
+  claim if succeeds {
+    result.plan.links == links and result.plan.places == spots.map(spot => spot.place)
+  }
+
   Mall {
     plan: Frozen.of(Plan.new(spots.map(spot => spot.place), links)),
     signals: Frozen.of(Signals.new(spots)),
@@ -65,6 +69,28 @@ pub data Fix {
 
 pub data Ride { from: Place, to: Place, way: Way }
 
+// The area is made of surveyed spots on the fix's floor, and of nothing else.
+spec fn Fix.is_on_one_floor(self, layout: Plan) -> Bool {
+  @nearest.floor == @floor
+    and @area.is_centered()
+    and every each in @area.spots { each.place.floor == @floor and layout.places.has(each.place) }
+}
+
+// The rides are listed stairs, escalators and elevators, which lead in turn from `start` to the
+// fix's floor. If there are none, it's the same floor.
+spec fn Fix.was_reached_from(self, start: Int, layout: Plan) -> Bool {
+  (every ride in @rides {
+    ride.way is not :walk
+      and layout.places.has(ride.from)
+      and layout.places.has(ride.to)
+      and plan.is_listed(layout.links, ride.from, ride.to, ride.way)
+  })
+    and (every i, ride in @rides {
+      ride.from.floor == if i == 0 { start } else { @rides[i - 1].to.floor }
+    })
+    and @floor == if @rides.size == 0 { start } else { @rides[@rides.size - 1].to.floor }
+}
+
 pub type Doubt =
   | too_few_beacons
   | no_match       // The scan isn't like any surveyed spot.
@@ -84,10 +110,18 @@ StaleScan is Shown {
 
 // Follows one courier.
 pub type Track { mall: Mall, min_beacons: MinBeacons, last: LastFix?, suspects: Suspects }
+  claim if @last is some(last) {
+    last.candidates.size > 0 and reach.are_on_floor(last.candidates, @mall.plan, last.floor)
+  }
+  claim every pub method {
+    identical(@mall, old @mall) and @min_beacons == old @min_beacons
+  }
 
 type LastFix { time: Moment, floor: Int, candidates: List<Candidate> }
 
 pub fn Track.new(take mall: Mall, min_beacons: MinBeacons = 4) -> Track {
+  claim identical(result.mall, old mall) and result.min_beacons == min_beacons
+
   Track { mall, min_beacons, last: none, suspects: Suspects.new() }
 }
 
@@ -102,6 +136,23 @@ pub fn Track.floor(self) -> Int? { @last?.floor }
 
 // Takes the next scan. Only a fix changes the track.
 pub fn Track.update(edit self, scan: Scan) -> Answer fails BadStrength | StaleScan {
+  claim if succeeds and result is :found(fix) {
+    @floor() == fix.floor
+  } else {
+    identical(self, old self)
+  }
+
+  claim if succeeds and result is :found(fix) { fix.is_on_one_floor(@mall.plan) }
+  claim if succeeds and result is :found(fix) and (old self).floor() is some(start) {
+    fix.was_reached_from(start, @mall.plan)
+  }
+
+  // The harm: in a mall with nothing but walks, the floor changes.
+  claim if (old self).floor() is some(start)
+      and (every link in @mall.plan.links { link.way is :walk }) {
+    @floor() == start
+  }
+
   if @last is some(last) and scan.time < last.time {
     fail StaleScan { time: scan.time, last_fix: last.time }
   }
@@ -142,6 +193,10 @@ pub fn Mall.locate(self, scans: [Scan], min_beacons: MinBeacons = 4) -> Answer f
 
 // Returns the spots where the courier could be, each with the cost of getting there plus its score.
 fn Track.weigh(self, scores: [Int], best_score: Int, now: Moment) -> List<Candidate> {
+  claim if @last is some(last) {
+    every each in result { each.came_from(@mall.plan, last.floor) }
+  }
+
   last = @last else return anywhere(scores, best_score, now)
   var reached = reach.spread(@mall.plan, last.candidates, last.time, now)
   for edit each in reached { each.cost += scores[each.spot] }

@@ -22,7 +22,7 @@ pub fn Suspects.new() -> Suspects { Suspects { strikes: Map() } }
 // a strike if none of them explains it.
 pub fn Suspects.observe(edit self, survey: Signals, heard: [Heard], spots: [Size]) {
   gaps = spots.filter_map(spot => survey.gaps(spot, heard))
-  nearest = gaps.first() else return
+  nearest = gaps.first() else panic("the scan fits the likeliest spot")
   for i, each in heard {
     strikes = @strikes.get(each.beacon) else 0
     if gaps.all(at_spot => at_spot[i].is_wild()) {

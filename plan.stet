@@ -11,7 +11,32 @@ const climb_cm = 1000
 pub data Exit { to: Size, way: Way, length_cm: Size }
 
 // `exits` has a list for each place.
-pub type Plan { pub readonly places: List<Place>, pub readonly exits: List<List<Exit>> }
+pub type Plan {
+  pub readonly places: List<Place>,
+  pub readonly exits: List<List<Exit>>,
+  pub readonly links: ProofOnly<List<Link>>,
+}
+  claim are_listed(@exits, @places, @links)
+
+// Whether one of the links goes from one place to the other, by this way.
+pub spec fn is_listed(links: [Link], from: Place, to: Place, way: Way) -> Bool {
+  any link in links {
+    link.way == way
+      and ((link.from == from.name and link.to == to.name)
+        or (link.from == to.name and link.to == from.name and way is not :escalator))
+  }
+}
+
+// Each exit comes from a link, and those that change floors are the ones that aren't walks.
+spec fn are_listed(exits: [List<Exit>], places: [Place], links: [Link]) -> Bool {
+  exits.size == places.size and every from in 0..exits.size {
+    every exit in exits[from] {
+      exit.to < places.size
+        and is_listed(links, places[from], places[exit.to], exit.way)
+        and (exit.way is :walk) == (places[from].floor == places[exit.to].floor)
+    }
+  }
+}
 
 pub type BadPlan =
   | repeated_name(Text)
@@ -31,14 +56,28 @@ BadPlan is Shown {
 }
 
 pub fn Plan.new(take places: List<Place>, links: [Link]) -> Plan fails BadPlan {
+  claim if succeeds { result.places == old places and result.links == links }
+
+  // So a link's names mean one spot each.
+  claim if succeeds {
+    every j in 0..result.places.size {
+      every i in 0..j { result.places[i].name != result.places[j].name }
+    }
+  }
+
   var numbers = Map<Text, Size>()
   for number, place in places {
+    invariant every name, i in numbers { i < number and places[i].name == name }
+    invariant every i in 0..number { numbers.get(places[i].name) == i }
+
     if numbers.has(place.name) { fail :repeated_name(place.name) }
     numbers[place.name] = number
   }
 
   var exits = List.filled(places.size, List<Exit>())
   for link in links {
+    invariant are_listed(exits, places, links)
+
     from = numbers.get(link.from) else fail :unknown_spot(link.from)
     to = numbers.get(link.to) else fail :unknown_spot(link.to)
 
@@ -52,7 +91,7 @@ pub fn Plan.new(take places: List<Place>, links: [Link]) -> Plan fails BadPlan {
     if link.way is not :escalator { exits[to].push(Exit { to: from, way: link.way, length_cm }) }
   }
 
-  Plan { places, exits }
+  Plan { places, exits, links: proof_only(links) }
 }
 
 // How far a courier can walk from a place before another one is nearer.
