@@ -38,6 +38,7 @@ const tolerated_lag = 120
 pub type Mall { plan: Frozen<Plan>, signals: Frozen<Signals> }
 
 pub fn Mall.new(spots: [Spot], links: [Link]) -> Mall fails BadPlan | BadStrength {
+  claim if succeeds { result.signals.knows_only(spots) }
   claim if succeeds {
     result.plan.links == links and result.plan.places == spots.map(spot => spot.place)
   }
@@ -147,6 +148,10 @@ pub fn Track.update(edit self, scan: Scan) -> Answer fails BadStrength | StaleSc
     fix.was_reached_from(start, @mall.plan)
   }
 
+  claim if succeeds and @mall.signals.known_in(scan.readings).size < @min_beacons {
+    result == :unknown(:too_few_beacons)
+  }
+
   // The harm: in a mall with nothing but walks, the floor changes.
   claim if (old self).floor() is some(start)
       and (every link in @mall.plan.links { link.way is :walk }) {
@@ -183,6 +188,8 @@ pub fn Track.update(edit self, scan: Scan) -> Answer fails BadStrength | StaleSc
 // For an app that keeps no track. This runs a new one through some recent scans, which can be in
 // any order, and returns its answer to the latest.
 pub fn Mall.locate(self, scans: [Scan], min_beacons: MinBeacons = 4) -> Answer fails BadStrength {
+  claim if succeeds and result is :found(fix) { fix.is_on_one_floor(@plan) }
+
   var track = Track.new(self, min_beacons), answer = Answer.unknown(:too_few_beacons)
   for scan in scans.sorted_by(each => each.time) {
     answer = track.update(scan) catch StaleScan(_) { panic("the scans are in order") }

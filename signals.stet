@@ -14,6 +14,24 @@ pub type Signals {
   blocks: List<Block>,
   spot_count: Size,
 }
+  claim every name, beacon in @beacons { beacon < @names.size and @names[beacon] == name }
+  claim every beacon, name in @names { @beacons.get(name) is some(found) and found == beacon }
+
+// The known beacons are different from each other, and each was heard at one of these spots.
+pub spec fn Signals.knows_only(self, spots: [Spot]) -> Bool {
+  @names.all_distinct(name => name) and every name in @names {
+    any spot in spots { has_beacon(spot.readings, name) }
+  }
+}
+
+// The known beacons that are in a scan.
+pub spec fn Signals.known_in(self, readings: [Reading]) -> [Text] {
+  @names.filter(name => has_beacon(readings, name))
+}
+
+spec fn has_beacon(readings: [Reading], name: Text) -> Bool {
+  any reading in readings { reading.beacon == name }
+}
 
 data BlockRow { block: u32, row: u32 }
 
@@ -21,6 +39,8 @@ data BlockRow { block: u32, row: u32 }
 pub data Heard { beacon: u32, level: Level }
 
 pub fn Signals.new(spots: [Spot]) -> Signals fails BadStrength {
+  claim if succeeds { result.knows_only(spots) }
+
   var signals = Signals {
     beacons: Map(),
     names: [],
@@ -35,6 +55,10 @@ pub fn Signals.new(spots: [Spot]) -> Signals fails BadStrength {
 }
 
 fn Signals.add_block(edit self, spots: [Spot]) fails BadStrength {
+  claim every name in @names {
+    (old @names).has(name) or any spot in spots { has_beacon(spot.readings, name) }
+  }
+
   first_row = @rows.size
   for lane, spot in spots {
     for reading in spot.readings {
@@ -82,6 +106,8 @@ fn summarize(rows: [Row]) -> Block {
 
 // Returns each known beacon of a scan once, at its strongest. The others are ignored.
 pub fn Signals.recognize(self, readings: [Reading]) -> List<Heard> fails BadStrength {
+  claim if succeeds { result.size <= @known_in(readings).size }
+
   var heard = List<Heard>()
   for reading in readings {
     level = kernel.level_of(reading.strength())
@@ -90,6 +116,12 @@ pub fn Signals.recognize(self, readings: [Reading]) -> List<Heard> fails BadStre
 
   heard.sort_by(each => (each.beacon, -Int(each.level)))
   heard.dedup_by(each => each.beacon)
+  prove heard.all_distinct(each => each.beacon)
+  prove every each in heard {
+    each.beacon < @names.size and has_beacon(readings, @names[each.beacon])
+  }
+
+  proof pigeonhole(heard, each => @names[each.beacon], @known_in(readings))
   heard
 }
 
