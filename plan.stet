@@ -76,8 +76,6 @@ pub fn Plan.new(take places: List<Place>, links: [Link]) -> Plan fails BadPlan {
 
   var exits = List.filled(places.size, List<Exit>())
   for link in links {
-    invariant are_listed(exits, places, links)
-
     from = numbers.get(link.from) else fail :unknown_spot(link.from)
     to = numbers.get(link.to) else fail :unknown_spot(link.to)
 

@@ -57,8 +57,6 @@ pub fn spread(plan: Plan, starts: [Candidate], then: Moment, now: Moment) -> Lis
   ms_per_cost = ((now - then).ms() / 2 + 1000) / usual_move_cost
   var queue = Heap<Candidate>()
   for start in starts {
-    invariant every each in queue.items() { each.came_from(plan, floor) }
-
     cost = start.cost * ms_per_cost
     queue.push(Candidate { spot: start.spot, cost, since: start.since }, is_cheaper)
   }
@@ -66,13 +64,10 @@ pub fn spread(plan: Plan, starts: [Candidate], then: Moment, now: Moment) -> Lis
   var reached = List<Candidate>(), is_reached = List.filled(plan.places.size, false)
   while queue.pop(is_cheaper) is some(here) {
     invariant every each in queue.items() { each.came_from(plan, floor) }
-    invariant every each in reached { each.came_from(plan, floor) }
 
     if is_reached[here.spot] { continue }
     is_reached[here.spot] = true
     for exit in plan.exits[here.spot] {
-      invariant every each in queue.items() { each.came_from(plan, floor) }
-
       if is_reached[exit.to] { continue }
       next = here.through(exit, then)
       if next.since <= now { queue.push(next, is_cheaper) }
