@@ -172,3 +172,9 @@ test "a refusal says what's wrong" {
     expect "{e}" == "the walk from door to landing changes floors"
   }
 }
+
+test "a spot with no readings can be walked through" {
+  links = [Link { from: "door", to: "tunnel" }, Link { from: "tunnel", to: "lobby" }]
+  var track = Track.new(Mall.new(spots() + [spot("tunnel", 0, 1200, "")], links))
+  expect track.see(0, door) == "door" and track.see(8, lobby) == "lobby"
+}
