@@ -3,6 +3,7 @@
 ## Open questions
 - **What counts as too few known beacons?** SPEC.md gives no number. It's fewer than four, and the app can choose another limit.
 - **What if the scans say another floor, and no listed way leads there in the time?** The answer is unknown. The track neither jumps nor keeps naming a floor that the scans contradict. Only the app restarts it.
+- **Is there a real survey to tune against?** None was given, so the weights and thresholds were only checked on a simulated mall.
 
 ## Rules that must always hold
 1. A spot's score is exactly the one that the plain version gives.
@@ -11,3 +12,15 @@
 4. My position is never an average of places on different floors.
 5. A phone that hears everything louder or quieter gets the same answer.
 6. A scan that's refused, or that can't place me, doesn't move my track.
+
+## Other rules
+- Names of beacons and spots are compared exactly, including their case.
+- A beacon that's listed twice in a scan or at a spot counts once, at its strongest.
+- A spot with no readings can be walked through, but is never the nearest spot.
+- A courier moves at up to 3 m/s along links, and each change of floor counts as 10 m more.
+- A track keeps every plausible spot on its floor. So its nearest spot can jump between them, and a ride may start from one that wasn't the nearest.
+- A track stays on its floor until another one is clearly better.
+- Two scans may have the same time. A fix whose time is far in the future makes later scans stale, until a restart.
+- `min_beacons` is at least 2. The nearest spot has to share that many beacons with the scan, and no more than a third of the scan's known beacons may be 15 dB or more off there.
+- A beacon gets a strike at each fix where it's 15 dB or more off at every likely spot, up to 8 strikes. It loses one where it's within 5 dB of the nearest spot's survey, and is reported while it has 3 or more. One that isn't heard gets none. A restart clears them all.
+- A beacon that's reported as moved still counts in the scores.

@@ -13,17 +13,15 @@ import ./reach { Candidate }
 import ./signals { Heard, Signals }
 import ./survey
 
-pub type Weight = area.Weight
-
-pub type Dbm = survey.Dbm
-
 pub type Reading = survey.Reading
+pub type Dbm = survey.Dbm
 pub type Place = survey.Place
 pub type Spot = survey.Spot
 pub type Way = survey.Way
 pub type Link = survey.Link
 pub type Area = area.Area
 pub type Likely = area.Likely
+pub type Weight = area.Weight
 pub type BadStrength = survey.BadStrength
 pub type BadPlan = plan.BadPlan
 
