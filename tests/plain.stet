@@ -1,9 +1,12 @@
 // The plain version of the comparison, which defines what a score is. It's slow and obvious, and
 // shares no code or constants with the vector version, so that one slip can't change both.
-import ../survey { Reading, Spot }
+import ../survey { BadStrength, Reading, Spot }
 
 // Returns a score for each spot. Lower is better, and 0 is a perfect match.
 pub fn scores(spots: [Spot], scan: [Reading]) -> List<Int> {
+  for spot in spots { check(spot.readings) }
+  check(scan)
+
   var known = Set<Text>()
   for spot in spots {
     for reading in spot.readings { known.add(reading.beacon) }
@@ -11,6 +14,14 @@ pub fn scores(spots: [Spot], scan: [Reading]) -> List<Int> {
 
   heard = strongest(scan.filter(reading => known.has(reading.beacon)))
   spots.map(spot => score(strongest(spot.readings), heard))
+}
+
+fn check(readings: [Reading]) {
+  for reading in readings {
+    if not -127 <= reading.dbm <= -1 {
+      fail BadStrength { beacon: reading.beacon, dbm: reading.dbm }
+    }
+  }
 }
 
 // A beacon that's listed more than once counts once, at its strongest.

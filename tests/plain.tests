@@ -24,3 +24,5 @@ test score_of {
   "x-50 y-50"                     => 240
   ""                              => 80
 }
+
+expect score_of("a-9223372036854775807") fails BadStrength { beacon: "a", .. }
