@@ -48,21 +48,19 @@ pub fn World.survey(self, edit rng: Rng) -> List<Spot> {
 }
 
 pub fn World.listen(self, here: Place, phone: Phone, edit rng: Rng) -> List<Reading> {
-  (x, y) = (F64(here.x_cm) / 100.0, F64(here.y_cm) / 100.0)
-  var readings = List<Reading>()
-  for beacon in @beacons {
-    floors_apart = F64((beacon.floor - here.floor).abs())
-    if floors_apart > 2.0 or (x - beacon.x).abs() > 90.0 { continue }
-    squared = (x - beacon.x).powi(2) + (y - beacon.y).powi(2) + (2.0 + 4.0 * floors_apart).powi(2)
-    walls = 3.0 * ((x / 5.0 + beacon.phase).sin() + (y / 4.0 + 3.0 * beacon.phase).sin())
-    exact = -48.0 - 15.0 * squared.log10() - 14.0 * floors_apart + walls + phone.bias
-    dbm = (exact + phone.noise * rng.normal()).round().to_int() else panic("it's finite")
-    if dbm >= phone.sensitivity and not rng.chance(phone.miss_rate) {
-      readings.push(Reading { beacon: beacon.name, dbm })
-    }
-  }
+  @beacons.filter_map(beacon => beacon.heard_at(here, phone, edit rng))
+}
 
-  readings
+pub fn Beacon.heard_at(self, here: Place, phone: Phone, edit rng: Rng) -> Reading? {
+  (x, y) = (F64(here.x_cm) / 100.0, F64(here.y_cm) / 100.0)
+  floors_apart = F64((@floor - here.floor).abs())
+  if floors_apart > 2.0 or (x - @x).abs() > 90.0 { return none }
+  squared = (x - @x).powi(2) + (y - @y).powi(2) + (2.0 + 4.0 * floors_apart).powi(2)
+  walls = 3.0 * ((x / 5.0 + @phase).sin() + (y / 4.0 + 3.0 * @phase).sin())
+  exact = -48.0 - 15.0 * squared.log10() - 14.0 * floors_apart + walls + phone.bias
+  dbm = (exact + phone.noise * rng.normal()).round().to_int() else panic("it's finite")
+  if dbm < phone.sensitivity or rng.chance(phone.miss_rate) { return none }
+  Reading { beacon: @name, dbm }
 }
 
 // Each row is a corridor, and every fifth column crosses them. The stairs are at the first spot.
