@@ -1,0 +1,79 @@
+// Random malls that are full of ties: spots that share a point or sound alike, links that are
+// repeated or have no length, and several ways between the same floors.
+import random { Rng }
+import ../locator { Link, Place, Reading, Scan, Spot, Way }
+
+pub data Oddity { spots: List<Spot>, links: List<Link>, scans: List<Scan>, min_beacons: Int }
+
+pub fn Oddity.new(max_spots: Int, scan_count: Size, edit rng: Rng) -> Oddity {
+  spots = odd_spots(rng.between(1, max_spots), edit rng)
+  links = odd_links(spots, edit rng)
+  scans = odd_scans(spots, scan_count, edit rng)
+  Oddity { spots, links, scans, min_beacons: rng.between(2, 5) }
+}
+
+fn one_of<T: Copy>(choices: [T], edit rng: Rng) -> T { choices[rng.below(choices.size)] }
+
+// Neighbors in the list hear much the same beacons.
+fn odd_spots(count: Int, edit rng: Rng) -> List<Spot> {
+  (floors, width) = (rng.between(1, 4), rng.between(1, 12))
+  step_cm = one_of([0, 1, 150, 400, 400, 100_000_000], edit rng)
+  (span, spread) = (rng.between(4, 24), one_of([3, 15, 15, 30, 63], edit rng))
+  prefix = one_of(["", "beacon", "00:11:22:33:44:", "a name that's longer than most "], edit rng)
+  var spots = List<Spot>()
+  for i in 0..count {
+    place = Place {
+      name: "{i}",
+      floor: rng.below(floors) * 1000 - 1,
+      x_cm: i32(rng.below(width) * step_cm),
+      y_cm: i32(-rng.below(width) * step_cm),
+    }
+
+    readings = if i > 0 and rng.chance(0.15) {
+      copy spots[rng.below(i)].readings
+    } else {
+      List.filled_by(rng.below(span + 1), _ => Reading {
+        beacon: "{prefix}{i / 3 + rng.below(span)}",
+        dbm: -64 + rng.between(-spread, spread),
+      })
+    }
+
+    spots.push(Spot { place, readings })
+  }
+
+  spots
+}
+
+fn odd_links(spots: [Spot], edit rng: Rng) -> List<Link> {
+  var links = List<Link>()
+  for _ in 0..rng.below(3 * spots.size) {
+    (from, to) = (one_of(spots, edit rng).place, one_of(spots, edit rng).place)
+    for _ in 0..one_of([1, 1, 1, 2], edit rng) {
+      way = if from.floor == to.floor { Way.walk } else { Way.all[rng.between(1, 3)] }
+      links.push(Link { from: from.name, to: to.name, way })
+    }
+  }
+
+  links
+}
+
+// The courier mostly stays put, and otherwise jumps to any spot. A few readings are far off.
+fn odd_scans(spots: [Spot], count: Size, edit rng: Rng) -> List<Scan> {
+  var time = Moment.epoch(), here = rng.below(spots.size)
+  List.filled_by(count, _ => {
+    time += one_of([0s, 300us, 1s, 1s, 1s, 4s, 9s, 15s, 60s, 24h, 900_000h], edit rng)
+    if rng.chance(0.5) { here = rng.below(spots.size) }
+    (bias, noise) = (rng.between(-12, 12), one_of([0, 3, 6, 12], edit rng))
+    var readings = spots[here].readings.filter(_ => rng.chance(0.9))
+    if rng.chance(0.3) {
+      readings.extend(one_of(spots, edit rng).readings.first_items(3))
+    }
+
+    for edit reading in readings {
+      error = if reading.beacon.ends_with("7") { 22 } else { rng.between(-noise, noise) }
+      reading.dbm = (reading.dbm + bias + error).clamp(-127, -1)
+    }
+
+    Scan { time, readings }
+  })
+}

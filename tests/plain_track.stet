@@ -1,0 +1,166 @@
+// The plain version of a track, which defines its answers. It scores every spot and searches every
+// link for each scan. It shares the package's public types, and none of its code or constants.
+//
+// It takes a survey that `Mall.new` accepts, and scans that aren't stale.
+import ../locator { Answer, Area, Fix, Likely, Link, Place, Ride, Scan, Spot, Way }
+import ./plain
+
+pub type PlainTrack {
+  places: List<Place>,
+  surveyed: List<Map<Text, Int>>,
+  known: Set<Text>,
+  exits: List<List<Exit>>,
+  min_beacons: Int,
+  last: LastFix? = none,
+  strikes: Map<Text, Int> = Map(),
+}
+
+data Exit { to: Int, way: Way, length_cm: Int }
+data Candidate { spot: Int, cost: Int, since: Moment, rides: List<Ride> = [] }
+data LastFix { time: Moment, floor: Int, candidates: List<Candidate> }
+data Gap { db: Int, is_surveyed: Bool }
+
+pub fn PlainTrack.new(spots: [Spot], links: [Link], min_beacons: Int) -> PlainTrack {
+  places = spots.map(spot => spot.place)
+  numbers = Map.of_pairs(List.filled_by(places.size, i => (copy places[i].name, i)))
+  var exits = List.filled(places.size, List<Exit>())
+  for link in links {
+    (from, to) = (numbers[link.from], numbers[link.to])
+    length_cm = distance_cm(places[from], places[to].x_cm, places[to].y_cm)
+    exits[from].push(Exit { to, way: link.way, length_cm })
+    if link.way is not :escalator { exits[to].push(Exit { to: from, way: link.way, length_cm }) }
+  }
+
+  surveyed = spots.map(spot => plain.strongest(spot.readings))
+  known = Set.of(surveyed.flat_map(strengths => strengths.keys()))
+  PlainTrack { places, surveyed, known, exits, min_beacons }
+}
+
+pub fn PlainTrack.update(edit self, scan: Scan) -> Answer {
+  heard = plain.strongest(scan.readings.filter(reading => @known.has(reading.beacon)))
+  if heard.size < @min_beacons { return :unknown(:too_few_beacons) }
+
+  scores = @surveyed.map(strengths => plain.score(strengths, heard))
+  best = scores.find_min_by(score => score) else panic("a spot heard these beacons")
+  if not @fits(best, heard) { return :unknown(:no_match) }
+
+  weighed = @reach(scan.time).map(each => Candidate { ..each, cost: each.cost + scores[each.spot] })
+  floor = @pick_floor(weighed) else return :unknown(:floor_unclear)
+  ranked = weighed
+    .filter(each => @places[each.spot].floor == floor)
+    .sorted_by(each => (each.cost, each.spot))
+  candidates = ranked
+    .map(each => Candidate { ..each, cost: each.cost - ranked[0].cost })
+    .filter(each => each.cost <= 240)
+  nearest = candidates[0].spot
+  if scores[nearest] - scores[best] > 120 or not @fits(nearest, heard) {
+    return :unknown(:out_of_reach)
+  }
+
+  likely = candidates.filter(each => each.cost < 72)
+  @judge_beacons(heard, likely)
+  @last = LastFix { time: scan.time, floor, candidates }
+  :found(Fix {
+    floor,
+    nearest: @places[nearest],
+    area: @area(likely),
+    rides: likely[0].rides,
+    moved_beacons: @strikes.filter((_, strikes) => strikes >= 3).keys().sorted(),
+  })
+}
+
+// Every spot where the courier could be, with the cost of getting there.
+fn PlainTrack.reach(self, now: Moment) -> List<Candidate> {
+  last =
+    @last else return List.filled_by(@places.size, spot => Candidate { spot, cost: 0, since: now })
+
+  ms_per_cost = ((now - last.time).ms() / 2 + 1000) / 24
+  var queue = Heap<Candidate>(), reached = List<Candidate>(), done = Set<Int>()
+  for start in last.candidates {
+    queue.push(Candidate { ..start, cost: start.cost * ms_per_cost, rides: [] }, is_cheaper)
+  }
+
+  while queue.pop(is_cheaper) is some(here) {
+    if done.has(here.spot) { continue }
+    done.add(here.spot)
+    for exit in @exits[here.spot] {
+      ms = (exit.length_cm + if exit.way is :walk { 0 } else { 1000 }) * 1000 / 300
+      since = max(here.since + Duration.from_ms(ms), last.time)
+      if done.has(exit.to) or since > now { continue }
+      var rides = copy here.rides
+      if exit.way is not :walk {
+        rides.push(Ride { from: @places[here.spot], to: @places[exit.to], way: exit.way })
+      }
+
+      queue.push(Candidate { spot: exit.to, cost: here.cost + ms, since, rides }, is_cheaper)
+    }
+
+    reached.push(Candidate { ..here, cost: here.cost / ms_per_cost })
+  }
+
+  reached
+}
+
+fn is_cheaper(a: Candidate, b: Candidate) -> Bool {
+  (a.cost, a.since, a.spot) < (b.cost, b.since, b.spot)
+}
+
+fn PlainTrack.pick_floor(self, weighed: [Candidate]) -> Int? {
+  least = try weighed.map(each => each.cost).min()
+  floors = weighed.filter(each => each.cost - least < 48).map(each => @places[each.spot].floor)
+  if @last is some(last) and floors.has(last.floor) { return last.floor }
+  if floors.all(floor => floor == floors[0]) { floors[0] } else { none }
+}
+
+fn PlainTrack.gaps(self, spot: Int, heard: Map<Text, Int>) -> Map<Text, Gap>? {
+  surveyed = @surveyed[spot]
+  differences = heard.filter_map((beacon, dbm) => surveyed.get(beacon).map(at => dbm - at)).sorted()
+  if differences.is_empty() { return none }
+  bias = differences[(differences.size - 1) / 2]
+  faintest = try surveyed.values().min()
+  Map.of_pairs(heard.map((beacon, dbm) => {
+    gap = match surveyed.get(beacon) {
+      some(expected) => Gap { db: (dbm - bias - expected).abs(), is_surveyed: true }
+      none => Gap { db: max(dbm - bias - faintest, 0), is_surveyed: false }
+    }
+
+    (copy beacon, gap)
+  }))
+}
+
+fn PlainTrack.fits(self, spot: Int, heard: Map<Text, Int>) -> Bool {
+  gaps = @gaps(spot, heard) else return false
+  gaps.count((_, gap) => gap.is_surveyed) >= @min_beacons
+    and 3 * gaps.count((_, gap) => gap.db >= 15) <= gaps.size
+}
+
+fn PlainTrack.judge_beacons(edit self, heard: Map<Text, Int>, likely: [Candidate]) {
+  gaps = likely.filter_map(each => @gaps(each.spot, heard))
+  for beacon, nearest in gaps[0] {
+    strikes = @strikes.get(beacon) else 0
+    if gaps.all(at_spot => at_spot[beacon].db >= 15) {
+      @strikes[beacon] = min(strikes + 1, 8)
+    } else if strikes > 0 and nearest.is_surveyed and nearest.db <= 5 {
+      @strikes[beacon] = strikes - 1
+    }
+  }
+}
+
+fn PlainTrack.area(self, likely: [Candidate]) -> Area {
+  spots = likely.map(each => {
+    walks = @exits[each.spot].filter(exit => exit.way is :walk)
+    longest = walks.map(exit => exit.length_cm).max() else 0
+    Likely { place: @places[each.spot], weight: 72 - each.cost, extent_cm: (longest + 1) / 2 }
+  })
+
+  total = spots.sum(each => each.weight)
+  x_cm = i32(spots.sum(each => each.weight * each.place.x_cm) / total)
+  y_cm = i32(spots.sum(each => each.weight * each.place.y_cm) / total)
+  reaches = spots.map(each => distance_cm(each.place, x_cm, y_cm) + each.extent_cm)
+  Area { x_cm, y_cm, radius_cm: reaches.max() else panic("a spot is likely"), spots }
+}
+
+fn distance_cm(place: Place, x_cm: i32, y_cm: i32) -> Int {
+  (across, along) = (F64(Int(place.x_cm) - x_cm), F64(Int(place.y_cm) - y_cm))
+  (across * across + along * along).sqrt().ceil().to_int() else panic("it's finite")
+}
