@@ -1,7 +1,8 @@
 // The survey's signal strengths, laid out for the vector code.
 //
-// A spot hears only a few of a mall's beacons. So the spots are cut into blocks, in the survey's
-// order, and a beacon has a row of levels only for each block that heard it.
+// A spot hears only a few of a mall's beacons. So the spots are cut into blocks of neighbors, and
+// a beacon has a row of levels only for each block that heard it.
+import ./blocks
 import ./kernel { Block, Level, Pair, Row, lanes }
 import ./survey { BadStrength, Reading, Spot }
 
@@ -12,7 +13,9 @@ pub type Signals {
   beacon_rows: List<List<BlockRow>>,
   rows: List<Row>,
   blocks: List<Block>,
-  spot_count: Size,
+  spot_at: List<u32>,        // For each lane of each block, its spot's number in the survey
+  slot_of: List<u32>,        // The reverse
+  beacon_counts: List<u32>,  // In the survey's order
 }
   claim every name, beacon in @beacons { beacon < @names.size and @names[beacon] == name }
   claim every beacon, name in @names { @beacons.get(name) is some(found) and found == beacon }
@@ -39,29 +42,40 @@ data BlockRow { block: u32, row: u32 }
 pub data Heard { beacon: u32, level: Level }
 
 pub fn Signals.new(spots: [Spot]) -> Signals fails BadStrength {
-  claim if succeeds { result.knows_only(spots) }
+  tested claim if succeeds { result.knows_only(spots) }
 
+  // This is in the survey's order, so that it's the first bad strength that's named.
+  for spot in spots {
+    for reading in spot.readings { _ = reading.strength() }
+  }
+
+  order = blocks.arrange(spots)
   var signals = Signals {
     beacons: Map(),
     names: [],
     beacon_rows: [],
     rows: [],
     blocks: [],
-    spot_count: spots.size,
+    spot_at: order,
+    slot_of: List.filled(spots.size, u32(0)),
+    beacon_counts: [],
   }
 
-  for block in spots.chunks(lanes) { signals.add_block(block) }
+  for slot, spot in order { signals.slot_of[spot] = u32(slot) }
+  for members in order.chunks(lanes) { signals.add_block(spots, members) }
+  signals.beacon_counts =
+    signals.slot_of.map(slot => signals.blocks[slot / lanes].beacon_counts[slot % lanes])
   signals
 }
 
-fn Signals.add_block(edit self, spots: [Spot]) fails BadStrength {
-  claim every name in @names {
+fn Signals.add_block(edit self, spots: [Spot], members: [u32]) fails BadStrength {
+  tested claim every name in @names {
     (old @names).has(name) or any spot in spots { has_beacon(spot.readings, name) }
   }
 
   first_row = @rows.size
-  for lane, spot in spots {
-    for reading in spot.readings {
+  for lane, spot in members {
+    for reading in spots[spot].readings {
       level = kernel.level_of(reading.strength())
       row = @row_in_new_block(reading.beacon)
       @rows[row][lane] = max(@rows[row][lane], level)
@@ -127,7 +141,8 @@ pub fn Signals.recognize(self, readings: [Reading]) -> List<Heard> fails BadStre
 
 // Returns a score for each spot, in the survey's order.
 pub fn Signals.scores(self, heard: [Heard]) -> List<Int> {
-  var scores = List<Int>(), pairs = List<Pair>(), others = List<Level>()
+  var scores = @beacon_counts.map(count => kernel.worst_score(heard.size, count))
+  var pairs = List<Pair>(), others = List<Level>()
   var scratch = List.filled(heard.size, [u8(0); lanes])
   var rows_done = List.filled(heard.size, 0)
   var faintest: Level = 191
@@ -137,12 +152,8 @@ pub fn Signals.scores(self, heard: [Heard]) -> List<Int> {
     for entry in @beacon_rows[each.beacon] { is_in_range[entry.block] = true }
   }
 
-  scores.reserve(@blocks.size * lanes)
   for number, block in @blocks {
-    if not is_in_range[number] {
-      for count in block.beacon_counts { scores.push(kernel.worst_score(heard.size, count)) }
-      continue
-    }
+    if not is_in_range[number] { continue }
 
     pairs.clear()
     others.clear()
@@ -155,12 +166,10 @@ pub fn Signals.scores(self, heard: [Heard]) -> List<Int> {
       }
     }
 
-    scores.extend(
-      kernel.score_block(block, @rows, pairs, others, faintest, edit scratch[..pairs.size])
-    )
+    totals = kernel.score_block(block, @rows, pairs, others, faintest, edit scratch[..pairs.size])
+    for lane, spot in @spot_at.chunk_up_to(number, lanes) { scores[spot] = totals[lane] }
   }
 
-  scores.truncate(@spot_count)
   scores
 }
 
@@ -171,7 +180,8 @@ pub data Gap { db: Int, is_surveyed: Bool }
 
 // Returns a gap for each heard beacon, or none if the spot has no beacon in common with the scan.
 pub fn Signals.gaps(self, spot: Size, heard: [Heard]) -> List<Gap>? {
-  surveyed = heard.map(each => @level_at(spot, each.beacon))
+  slot = @slot_of[spot]
+  surveyed = heard.map(each => @level_at(slot, each.beacon))
   var differences = List<Int>()
   for i, each in heard {
     if surveyed[i] is some(level) { differences.push(Int(each.level) - level) }
@@ -179,7 +189,7 @@ pub fn Signals.gaps(self, spot: Size, heard: [Heard]) -> List<Gap>? {
 
   if differences.is_empty() { return none }
   bias = differences.sorted()[(differences.size - 1) / 2]
-  faintest = @blocks[spot / lanes].faintest[spot % lanes]
+  faintest = @blocks[slot / lanes].faintest[slot % lanes]
   List.filled_by(heard.size, i => {
     level = heard[i].level - bias
     match surveyed[i] {
@@ -189,10 +199,10 @@ pub fn Signals.gaps(self, spot: Size, heard: [Heard]) -> List<Gap>? {
   })
 }
 
-fn Signals.level_at(self, spot: Size, beacon: u32) -> Level? {
+fn Signals.level_at(self, slot: u32, beacon: u32) -> Level? {
   entries = @beacon_rows[beacon]
-  entry = try entries.get(entries.partition_point(each => each.block < spot / lanes))
-  if entry.block == spot / lanes { Level.of(@rows[entry.row][spot % lanes]) } else { none }
+  entry = try entries.get(entries.partition_point(each => each.block < slot / lanes))
+  if entry.block == slot / lanes { Level.of(@rows[entry.row][slot % lanes]) } else { none }
 }
 
 // Noise and a hand over the phone seldom make a gap this large.

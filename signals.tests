@@ -119,3 +119,8 @@ test fits_here {
   "a-50 b-60 c-40 x-40" => false
   "x-50 y-50"           => false
 }
+
+test "the first impossible strength in the survey is the one that's named" {
+  spots = [spot("upstairs", 1, 0, "a-50 b-0 c-0"), spot("downstairs", 0, 0, "d-0")]
+  expect Signals.new(spots) fails BadStrength { beacon: "b", .. }
+}

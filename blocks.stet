@@ -1,0 +1,50 @@
+// Groups the spots into blocks of neighbors, however the survey lists them. Neighbors hear the same
+// beacons, so a scan is in range of few blocks. No answer depends on the grouping.
+import sorted/numbers
+import ./kernel { lanes }
+import ./survey { Spot }
+
+data Point { x_cm: i32, y_cm: i32 }
+
+// Returns the spots' numbers, in an order where each run of `lanes` is a compact patch of a floor.
+pub fn arrange(spots: [Spot]) -> List<u32> {
+  points = spots.map(spot => Point { x_cm: spot.place.x_cm, y_cm: spot.place.y_cm })
+  var order = List.filled_by(spots.size, number => u32(number))
+  order.sort_by_int(number => spots[number].place.floor)
+
+  // What's left to split starts as the floors, and is halved until each part is within one block.
+  var parts = List<(Size, Size)>(), floor_start: Size = 0
+  for floor in order.chunks_by(number => spots[number].place.floor) {
+    parts.push((floor_start, floor_start + floor.size))
+    floor_start += floor.size
+  }
+
+  while parts.pop() is some((start, end)) {
+    (first_block, end_block) = (start / lanes, end.ceil_div(lanes))
+    if end_block - first_block < 2 { continue }
+    sort_along_longer_side(edit order[start..end], points)
+    middle = (first_block + end_block) / 2 * lanes
+    parts.extend([(start, middle), (middle, end)])
+  }
+
+  order
+}
+
+// Spots that are level with each other stay in the survey's order.
+fn sort_along_longer_side(edit part: [u32], points: [Point]) {
+  var low = points[part[0]], high = low
+  for number in part {
+    point = points[number]
+    low = Point { x_cm: min(low.x_cm, point.x_cm), y_cm: min(low.y_cm, point.y_cm) }
+    high = Point { x_cm: max(high.x_cm, point.x_cm), y_cm: max(high.y_cm, point.y_cm) }
+  }
+
+  is_wide = Int(high.x_cm) - low.x_cm >= Int(high.y_cm) - low.y_cm
+  var keys = part.map(number => {
+    along = if is_wide { points[number].x_cm } else { points[number].y_cm }
+    (Int(along) << 32) + number
+  })
+
+  numbers.sort_ints(edit keys)
+  for i, key in keys { part[i] = u32.wrap(key) }
+}
