@@ -1,140 +1,166 @@
 // The vector code, which compares one scan with a block of spots at once. Each spot has a lane of
 // one byte. README.md says what a score is.
-import ./survey { Dbm }
+//
+// A score doesn't change when all of a scan's or a spot's strengths are shifted. So each strength
+// is kept as a height above the faintest in its own list, and a bias is a difference of heights.
+import hint
 
-pub const lanes = 32
+pub const lanes = 64
 
-// A strength as a byte. There are 64 to spare at each end, so a level that saturates when it's
-// shifted by a bias is still more than `max_gap` from every real one. In a Row, 0 means unheard.
-pub type Level = u8 where 65 <= it <= 191
+pub type Lane = Int where 0 <= it < lanes
+pub type Height = u8 where it <= 126
+
+// Each lane is 0 if its spot didn't hear the beacon, and otherwise its height plus `base`.
 pub type Row = [u8; lanes]
 
-pub fn level_of(dbm: Dbm) -> Level { u8(dbm + 192) }
+pub const base: u8 = 28
+
+// Differences and biases are stored with this added. An unheard beacon's difference is 255.
+pub const zero_bias: u8 = 128
 
 // One beacon can be wrong by no more than this many dB, so a moved one can't outvote the rest.
-const max_gap: u8 = 20
+pub const max_gap: u8 = 20
 
 // The least that it costs to hear a beacon that the surveyor didn't.
-const unsurveyed_gap: u8 = 6
+pub const unsurveyed_gap: u8 = 6
 
 // Phones often miss a beacon but never invent one, so what's heard counts for more than silence.
-const heard_weight: u8 = 4
+pub const heard_weight: u8 = 4
 
-// Rows are added up in narrow lanes, this many at a time, and then widened.
-const batch_size = 255
+// A byte can add up this many gaps, and two bytes this many rows' weighted gaps.
+const gaps_in_a_byte = 12
+const rows_in_a_run = 360
 
-// A beacon of the scan: the level at which it was heard, and its row for the block.
-pub data Pair { row: u32, level: Level }
+// Where to find a beacon in a region, which is `lanes` blocks. Each block that heard it has a bit,
+// and a row. Those rows follow `first_row`, in order. A region's row 0 is all zeros.
+pub data Entry { blocks: u64 = 0, first_row: u32 = 0, region: u32 = 0 }
 
-// What a block's spots heard, without saying from which beacons.
-pub data Block {
-  levels: List<Row>,  // A lane has each of its spot's levels once, and then zeros.
-  faintest: Row,
-  beacon_counts: [u32; lanes],
+pub inline fn Entry.row(self, block: Lane) -> Size {
+  through_block = @blocks <<% (lanes - 1 - block)
+  Size(u32.wrap(@first_row + through_block.count_ones()) & u32.wrap(Int.wrap(through_block) >> 63))
 }
+
+// Where the scan has no beacon in common with a spot, the bias means nothing.
+pub data Scored { scores: [Int; lanes], biases: Row }
 
 // The score of a spot that has no beacon in common with the scan.
 pub inline fn worst_score(heard_count: Size, surveyed_count: u32) -> Int {
   Int(max_gap) * (Int(heard_weight) * heard_count + surveyed_count)
 }
 
-// Scores a block. `pairs` has the scan's beacons that some spot of the block heard, and `others`
-// has the levels of the rest.
-pub simd fn score_block(
-  block: Block,
-  rows: [Row],
-  pairs: [Pair],
-  others: [Level],
-  faintest_heard: Level,
-  edit scratch: [Row],
-) -> [Int; lanes] {
-  require scratch.size == pairs.size
+// Rows of differences are counted four at a time, so that no addition waits for the last.
+pub type Scratch = List<[Row; 4]>
 
-  // Differences are stored with 128 added. An unheard beacon gets 255, which is above them all.
-  for i, pair in pairs {
-    row = rows[pair.row]
+pub fn new_scratch(heard_count: Size) -> Scratch {
+  List.filled(heard_count.ceil_div(4), [[u8(255); lanes]; 4])
+}
+
+// Scores a block. The scan's beacons each have an entry and a height. A lane of `surveyed` has each
+// of its spot's heights once, without saying from which beacons.
+pub simd fn score_block(
+  rows: [Row],
+  block: Lane,
+  surveyed: [Row],
+  entries: [Entry],
+  heights: [Height],
+  edit scratch: [[Row; 4]],
+) -> Scored {
+  require entries.size == heights.size, 4 * scratch.size >= heights.size
+
+  for i, entry in entries {
+    row = rows[entry.row(block)]
+    heard = heights[i] +% base +% zero_bias
     var differences = [u8(0); lanes]
     for k in 0..lanes {
-      differences[k] = if row[k] == 0 { 255 } else { pair.level -% row[k] +% 128 }
+      differences[k] = if row[k] == 0 { 255 } else { heard -% row[k] }
     }
 
-    scratch[i] = differences
+    scratch[i / 4][i % 4] = differences
   }
 
-  shared_counts = count_below(scratch, [u8(255); lanes])
-  medians = lower_medians(scratch, shared_counts)
+  biases = if scratch.size <= 63 { lower_medians(scratch) } else { lower_medians_of_many(scratch) }
 
-  // A byte has no sign, so the bias is split into its two directions, one of which is 0.
-  var louder = [u8(0); lanes], quieter = [u8(0); lanes], audible = [u8(0); lanes]
+  // What a lane would have to exceed for the phone to have heard it. Beyond `max_gap`, more bias
+  // makes no silence cost more. With no median, each beacon costs the most.
+  var audible = [u8(0); lanes]
   for k in 0..lanes {
-    louder[k] = medians[k].saturating_sub(128)
-    quieter[k] = u8(128).saturating_sub(medians[k])
-    audible[k] = unbiased(faintest_heard, louder[k], quieter[k])
+    bias = if biases[k] == 0 { 255 } else { biases[k] }
+    audible[k] = base +% zero_bias -% min(bias, zero_bias + max_gap)
   }
 
-  // Every surveyed beacon is first charged as if the phone had missed it.
-  var totals = [0; lanes]
-  for batch in block.levels.chunks(batch_size) {
-    var sums = [u16(0); lanes]
-    for row in batch {
-      for k in 0..lanes { sums[k] +%= silence(row[k], audible[k]) }
-    }
-
-    for k in 0..lanes { totals[k] += sums[k] }
-  }
-
-  // Those that it heard get that charge back, and pay for their gap instead.
-  for batch in pairs.chunks(batch_size) {
+  // Every surveyed beacon is first charged as if the phone had missed it. Those that it heard get
+  // that charge back, and pay for their gap instead.
+  var scores = [0; lanes]
+  for start in 0..max(surveyed.size, entries.size) by rows_in_a_run {
     var sums = [i16(0); lanes]
-    for pair in batch {
-      row = rows[pair.row]
-      var costs = [i8(0); lanes]
-      for k in 0..lanes {
-        level = unbiased(pair.level, louder[k], quieter[k])
-        distance = max(level, row[k]) -% min(level, row[k])
-        gap = if row[k] == 0 {
-          unsurveyed(level, block.faintest[k])
-        } else {
-          min(distance, max_gap)
+    end = min(start + rows_in_a_run, surveyed.size)
+    for batch in start..end by gaps_in_a_byte {
+      var silences = [u8(0); lanes]
+      for row in surveyed[batch..min(batch + gaps_in_a_byte, end)] {
+        for k in 0..lanes { silences[k] +%= silence(row[k], audible[k]) }
+      }
+
+      for k in 0..lanes { sums[k] +%= silences[k] }
+    }
+
+    heard_end = min(start + rows_in_a_run, entries.size)
+    for batch in start..heard_end by gaps_in_a_byte {
+      var gaps = [u8(0); lanes], refunds = [u8(0); lanes]
+      for i in batch..min(batch + gaps_in_a_byte, heard_end) {
+        row = rows[entries[i].row(block)]
+        heard = heights[i] + zero_bias
+        for k in 0..lanes {
+          difference = heard +% base -% row[k]
+          distance = max(difference, biases[k]) -% min(difference, biases[k])
+          unsurveyed = heard.saturating_sub(biases[k]).saturating_add(unsurveyed_gap)
+          gaps[k] +%= min(if row[k] == 0 { unsurveyed } else { distance }, max_gap)
+          refunds[k] +%= silence(row[k], audible[k])
         }
-
-        costs[k] = i8.wrap(heard_weight *% gap -% silence(row[k], audible[k]))
       }
 
-      for k in 0..lanes { sums[k] +%= costs[k] }
-    }
-
-    for k in 0..lanes { totals[k] += sums[k] }
-  }
-
-  for batch in others.chunks(batch_size) {
-    var sums = [u16(0); lanes]
-    for level in batch {
       for k in 0..lanes {
-        sums[k] +%= unsurveyed(unbiased(level, louder[k], quieter[k]), block.faintest[k])
+        sums[k] +%= i16(heard_weight) *% i16(gaps[k]) -% i16(refunds[k])
       }
     }
 
-    for k in 0..lanes { totals[k] += Int(heard_weight) * sums[k] }
+    for k in 0..lanes { scores[k] +%= sums[k] }
   }
 
-  heard_count = pairs.size + others.size
-  for k in 0..lanes {
-    worst = worst_score(heard_count, block.beacon_counts[k])
-    totals[k] = if shared_counts[k] == 0 { worst } else { totals[k] }
-  }
+  Scored { scores, biases }
+}
 
-  totals
+pub inline fn silence(surveyed: u8, audible: u8) -> u8 {
+  min(surveyed.saturating_sub(audible), max_gap)
 }
 
 // Finds each lane's median without sorting, a bit at a time from the top. It's the largest value
-// that has fewer than half of the lane's differences below it.
-inline fn lower_medians(differences: [Row], counts: [u32; lanes]) -> Row {
+// that has fewer than half of the lane's differences below it, or 0 if the lane has none.
+inline fn lower_medians(differences: [[Row; 4]]) -> Row {
+  counts = count_below(differences, [u8(255); lanes])
+  var medians = [u8(0); lanes], bit: u8 = 128
+  while bit != 0 {
+    var trial = [u8(0); lanes]
+    for k in 0..lanes { trial[k] = medians[k] | bit }
+    below = count_below(differences, trial)
+    for k in 0..lanes {
+      medians[k] = if below[k] < counts[k] -% below[k] { trial[k] } else { medians[k] }
+    }
+
+    bit >>= 1
+  }
+
+  medians
+}
+
+// The same, for more differences than a byte can count.
+simd fn lower_medians_of_many(differences: [[Row; 4]]) -> Row {
+  hint.no_inline()
+  counts = count_many_below(differences, [u8(255); lanes])
   var medians = [u8(0); lanes]
   for bit in reverse 0..8 {
     var trial = [u8(0); lanes]
     for k in 0..lanes { trial[k] = medians[k] | (u8(1) << bit) }
-    below = count_below(differences, trial)
+    below = count_many_below(differences, trial)
     for k in 0..lanes {
       medians[k] = if below[k] < counts[k] -% below[k] { trial[k] } else { medians[k] }
     }
@@ -143,31 +169,30 @@ inline fn lower_medians(differences: [Row], counts: [u32; lanes]) -> Row {
   medians
 }
 
-inline fn count_below(rows: [Row], limits: Row) -> [u32; lanes] {
-  var totals = [u32(0); lanes]
-  for batch in rows.chunks(batch_size) {
-    var counts = [u8(0); lanes]
-    for row in batch {
+inline fn count_below(quads: [[Row; 4]], limits: Row) -> Row {
+  var counts = [[u8(0); lanes]; 4]
+  for quad in quads {
+    for j in 0..4 {
       for k in 0..lanes {
-        counts[k] +%= if row[k] < limits[k] { 1 } else { 0 }
+        counts[j][k] +%= if quad[j][k] < limits[k] { 1 } else { 0 }
       }
     }
+  }
 
-    for k in 0..lanes { totals[k] +%= counts[k] }
+  var totals = [u8(0); lanes]
+  for k in 0..lanes {
+    totals[k] = (counts[0][k] +% counts[1][k]) +% (counts[2][k] +% counts[3][k])
   }
 
   totals
 }
 
-// The level at which the surveyor's phone would have heard what this one did.
-inline fn unbiased(level: u8, louder: u8, quieter: u8) -> u8 {
-  level.saturating_add(quieter).saturating_sub(louder)
-}
+inline fn count_many_below(quads: [[Row; 4]], limits: Row) -> [u32; lanes] {
+  var totals = [u32(0); lanes]
+  for batch in quads.chunks(63) {
+    counts = count_below(batch, limits)
+    for k in 0..lanes { totals[k] +%= counts[k] }
+  }
 
-inline fn unsurveyed(level: u8, faintest: u8) -> u8 {
-  unsurveyed_gap + min(level.saturating_sub(faintest), max_gap - unsurveyed_gap)
-}
-
-inline fn silence(surveyed: u8, audible: u8) -> u8 {
-  min(surveyed.saturating_sub(audible), max_gap)
+  totals
 }

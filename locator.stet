@@ -7,10 +7,11 @@ pub module
 
 import ./area
 import ./choice
+import ./comparison { Comparison }
 import ./moved { Suspects }
 import ./plan { Plan }
 import ./reach { Candidate }
-import ./signals { Heard, Signals }
+import ./signals { Signals }
 import ./survey
 
 pub type Reading = survey.Reading
@@ -36,8 +37,8 @@ const tolerated_lag = 120
 pub type Mall { plan: Frozen<Plan>, signals: Frozen<Signals> }
 
 pub fn Mall.new(spots: [Spot], links: [Link]) -> Mall fails BadPlan | BadStrength {
-  claim if succeeds { result.signals.knows_only(spots) }
-  claim if succeeds {
+  tested claim if succeeds { result.signals.knows_only(spots) }
+  tested claim if succeeds {
     result.plan.links == links and result.plan.places == spots.map(spot => spot.place)
   }
 
@@ -50,7 +51,8 @@ pub fn Mall.new(spots: [Spot], links: [Link]) -> Mall fails BadPlan | BadStrengt
 // Compares a scan with every spot, in the survey's order. Lower is better, and 0 is a perfect
 // match.
 pub fn Mall.scores(self, readings: [Reading]) -> List<Int> fails BadStrength {
-  @signals.scores(@signals.recognize(readings))
+  var comparison = Comparison.new(@signals, @signals.recognize(readings))
+  comparison.scores()
 }
 
 pub data Scan { time: Moment, readings: List<Reading> }
@@ -109,7 +111,7 @@ StaleScan is Shown {
 
 // Follows one courier.
 pub type Track { mall: Mall, min_beacons: MinBeacons, last: LastFix?, suspects: Suspects }
-  claim if @last is some(last) {
+  tested claim if @last is some(last) {
     last.candidates.size > 0 and reach.are_on_floor(last.candidates, @mall.plan, last.floor)
   }
   claim every pub method {
@@ -119,7 +121,7 @@ pub type Track { mall: Mall, min_beacons: MinBeacons, last: LastFix?, suspects: 
 type LastFix { time: Moment, floor: Int, candidates: List<Candidate> }
 
 pub fn Track.new(take mall: Mall, min_beacons: MinBeacons = 4) -> Track {
-  claim identical(result.mall, old mall) and result.min_beacons == min_beacons
+  tested claim identical(result.mall, old mall) and result.min_beacons == min_beacons
 
   Track { mall, min_beacons, last: none, suspects: Suspects.new() }
 }
@@ -135,23 +137,23 @@ pub fn Track.floor(self) -> Int? { @last?.floor }
 
 // Takes the next scan. Only a fix changes the track.
 pub fn Track.update(edit self, scan: Scan) -> Answer fails BadStrength | StaleScan {
-  claim if succeeds and result is :found(fix) {
+  tested claim if succeeds and result is :found(fix) {
     @floor() == fix.floor
   } else {
     identical(self, old self)
   }
 
-  claim if succeeds and result is :found(fix) { fix.is_on_one_floor(@mall.plan) }
-  claim if succeeds and result is :found(fix) and (old self).floor() is some(start) {
+  tested claim if succeeds and result is :found(fix) { fix.is_on_one_floor(@mall.plan) }
+  tested claim if succeeds and result is :found(fix) and (old self).floor() is some(start) {
     fix.was_reached_from(start, @mall.plan)
   }
 
-  claim if succeeds and @mall.signals.known_in(scan.readings).size < @min_beacons {
+  tested claim if succeeds and @mall.signals.known_in(scan.readings).size < @min_beacons {
     result == :unknown(:too_few_beacons)
   }
 
   // The harm: in a mall with nothing but walks, the floor changes.
-  claim if (old self).floor() is some(start)
+  tested claim if (old self).floor() is some(start)
       and (every link in @mall.plan.links { link.way is :walk }) {
     @floor() == start
   }
@@ -160,24 +162,23 @@ pub fn Track.update(edit self, scan: Scan) -> Answer fails BadStrength | StaleSc
     fail StaleScan { time: scan.time, last_fix: last.time }
   }
 
-  heard = @mall.signals.recognize(scan.readings)
-  if heard.size < @min_beacons { return :unknown(:too_few_beacons) }
+  known = @mall.signals.recognize(scan.readings)
+  if known.beacons.size < @min_beacons { return :unknown(:too_few_beacons) }
 
-  scores = @mall.signals.scores(heard)
+  var comparison = Comparison.new(@mall.signals, known)
+  scores = comparison.scores()
   best_match = scores.find_min_by(score => score) else panic("a spot heard these beacons")
-  if not @mall.signals.fits(best_match, heard, @min_beacons) { return :unknown(:no_match) }
+  if not comparison.fits(best_match, @min_beacons) { return :unknown(:no_match) }
 
   weighed = @weigh(scores, scores[best_match], scan.time)
   floor = choice.pick_floor(@mall.plan, weighed, @floor()) else return :unknown(:floor_unclear)
   candidates = choice.shortlist(@mall.plan, weighed, floor)
   nearest = candidates[0].spot
   is_close = scores[nearest] - scores[best_match] <= tolerated_lag
-  if not (is_close and @mall.signals.fits(nearest, heard, @min_beacons)) {
-    return :unknown(:out_of_reach)
-  }
+  if not (is_close and comparison.fits(nearest, @min_beacons)) { return :unknown(:out_of_reach) }
 
   likely = candidates.filter(each => each.cost < likely_lag)
-  @suspects.observe(@mall.signals, heard, likely.map(each => each.spot))
+  @suspects.observe(edit comparison, likely.map(each => each.spot))
   fix = describe(@mall.plan, likely, floor, @suspects.names(@mall.signals))
   @last = LastFix { time: scan.time, floor, candidates }
   :found(fix)
@@ -186,7 +187,7 @@ pub fn Track.update(edit self, scan: Scan) -> Answer fails BadStrength | StaleSc
 // For an app that keeps no track. This runs a new one through some recent scans, which can be in
 // any order, and returns its answer to the latest.
 pub fn Mall.locate(self, scans: [Scan], min_beacons: MinBeacons = 4) -> Answer fails BadStrength {
-  claim if succeeds and result is :found(fix) { fix.is_on_one_floor(@plan) }
+  tested claim if succeeds and result is :found(fix) { fix.is_on_one_floor(@plan) }
 
   var track = Track.new(self, min_beacons), answer = Answer.unknown(:too_few_beacons)
   for scan in scans.sorted_by(each => each.time) {
@@ -198,7 +199,7 @@ pub fn Mall.locate(self, scans: [Scan], min_beacons: MinBeacons = 4) -> Answer f
 
 // Returns the spots where the courier could be, each with the cost of getting there plus its score.
 fn Track.weigh(self, scores: [Int], best_score: Int, now: Moment) -> List<Candidate> {
-  claim if @last is some(last) {
+  tested claim if @last is some(last) {
     every each in result { each.came_from(@mall.plan, last.floor) }
   }
 

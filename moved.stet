@@ -3,7 +3,8 @@
 // A beacon that isn't heard is never blamed, since it may only be switched off. A suspect still
 // takes part in the scores, where its cost is capped. If suspects were left out, a few wrong fixes
 // could leave too few beacons for the track ever to recover.
-import ./signals { Heard, Signals }
+import ./comparison { Comparison }
+import ./signals { Signals }
 
 const strikes_to_report = 3
 
@@ -20,15 +21,15 @@ pub fn Suspects.new() -> Suspects { Suspects { strikes: Map() } }
 
 // Judges a scan that was taken at one of these spots, which are likeliest first. A beacon only gets
 // a strike if none of them explains it.
-pub fn Suspects.observe(edit self, survey: Signals, heard: [Heard], spots: [Size]) {
-  gaps = spots.filter_map(spot => survey.gaps(spot, heard))
+pub fn Suspects.observe(edit self, edit comparison: Comparison, spots: [Size]) {
+  gaps = spots.filter_map(spot => comparison.gaps(spot))
   nearest = gaps.first() else panic("the scan fits the likeliest spot")
-  for i, each in heard {
-    strikes = @strikes.get(each.beacon) else 0
+  for i, beacon in comparison.known.beacons {
+    strikes = @strikes.get(beacon) else 0
     if gaps.all(at_spot => at_spot[i].is_wild()) {
-      @strikes[each.beacon] = min(strikes + 1, max_strikes)
+      @strikes[beacon] = min(strikes + 1, max_strikes)
     } else if strikes > 0 and nearest[i].is_surveyed and nearest[i].db <= agreeing_gap {
-      @strikes[each.beacon] = strikes - 1
+      @strikes[beacon] = strikes - 1
     }
   }
 }

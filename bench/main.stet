@@ -3,7 +3,6 @@
 import random
 import extra/timing
 import ../locator { Mall, Scan, Track }
-import ../signals { Signals }
 import ../survey { Reading, Spot }
 import ../tests/plain
 import ../tests/simulated { Phone, World }
@@ -34,8 +33,8 @@ fn main() -> u8 {
 }
 
 fn matches_plain(spots: [Spot], scans: [List<Reading>]) -> Bool {
-  signals = Signals.new(spots)
-  scans.all(scan => signals.scores(signals.recognize(scan)) == plain.scores(spots, scan))
+  mall = Mall.new(spots, [])
+  scans.all(scan => mall.scores(scan) == plain.scores(spots, scan))
 }
 
 // No real mall has the strengths or the numbers of beacons that fill a lane, so these are random.
@@ -45,13 +44,14 @@ fn noise_matches() -> Bool {
     Reading { beacon: "{rng.below(4 + i * 4)}", dbm: rng.between(-127, -1) }
   }))
 
-  spots = lists.map(readings => Spot { place: simulated.place(0, 0, 0), readings })
+  spots =
+    List.filled_by(lists.size, i => Spot { place: simulated.place(0, 0, i), readings: lists[i] })
   matches_plain(spots, lists)
 }
 
 fn time_scores(spots: [Spot], shuffled: [Spot], scans: [List<Reading>]) {
-  in_order = Signals.new(spots)
-  out_of_order = Signals.new(shuffled)
+  in_order = Mall.new(spots, [])
+  out_of_order = Mall.new(shuffled, [])
   maps = spots.map(spot => plain.strongest(spot.readings))
   inputs = timing.inputs(scans)
   report = timing.run(timing.Options { rounds: 20 }, (edit bench) => {
@@ -60,8 +60,8 @@ fn time_scores(spots: [Spot], shuffled: [Spot], scans: [List<Reading>]) {
       maps.map(surveyed => plain.score(surveyed, heard))
     })
 
-    bench.time("vector", inputs, scan => in_order.scores(in_order.recognize(scan)))
-    bench.time("shuffled", inputs, scan => out_of_order.scores(out_of_order.recognize(scan)))
+    bench.time("vector", inputs, scan => in_order.scores(scan))
+    bench.time("shuffled", inputs, scan => out_of_order.scores(scan))
   })
 
   Console.print(report.comparison_text("plain"))

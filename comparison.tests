@@ -1,11 +1,12 @@
 import random
-import ./survey { Dbm, Place }
+import ./survey { BadStrength, Dbm, Place, Reading, Spot }
 import ./tests/helpers { readings, spot }
 import ./tests/plain
 
 fn fast_scores(spots: [Spot], scan: [Reading]) -> List<Int> {
   signals = Signals.new(spots)
-  signals.scores(signals.recognize(scan))
+  var comparison = Comparison.new(signals, signals.recognize(scan))
+  comparison.scores()
 }
 
 fn spot_with(take heard: List<Reading>) -> Spot {
@@ -39,7 +40,7 @@ fn random_readings(edit rng: random.Rng, first_beacon: Int, spread: Int) -> List
 test "surveys of several blocks score as the plain version does" (seed: u32) {
   var rng = random.new(seed)
   spread = rng.below(64)
-  spots = List.filled_by(rng.below(130), i => spot_with(random_readings(edit rng, i / 4, spread)))
+  spots = List.filled_by(rng.below(200), i => spot_with(random_readings(edit rng, i / 6, spread)))
   first_beacon = rng.below(36)
   scan = random_readings(edit rng, first_beacon, spread)
   expect fast_scores(spots, scan) == plain.scores(spots, scan)
@@ -60,7 +61,7 @@ test "the largest biases don't overflow a byte" {
 }
 
 test "more beacons than a narrow lane can add up" {
-  count = each(255, 256, 257, 3500)
+  count = each(252, 253, 255, 256, 257, 360, 361, 3500)
   all_at = List.filled_by(count, i => Reading { beacon: "{i}", dbm: -1 - i % 2 * 126 })
   scan = List.filled_by(count, i => Reading { beacon: "{i}", dbm: -1 - i * 7 % 127 })
   var spots: List<Spot> = [spot_with(all_at), spot_with(scan), spot_with(readings("0-127"))]
@@ -100,16 +101,19 @@ fn two_blocks() -> Signals {
 
 test "gaps are measured after the bias is removed" {
   signals = two_blocks()
-  gaps = signals.gaps(lanes + 1, signals.recognize(readings("a-55 x-70 y-99 b-65 c-60"))) else []
+  var near = Comparison.new(signals, signals.recognize(readings("a-55 x-70 y-99 b-65 c-60")))
+  gaps = near.gaps(lanes + 1) else []
   expect gaps.map(gap => (gap.db, gap.is_surveyed))
     == [(0, true), (25, false), (0, false), (0, true), (15, true)]
 
-  expect signals.gaps(lanes + 1, signals.recognize(readings("x-50"))) is none
+  var far = Comparison.new(signals, signals.recognize(readings("x-50")))
+  expect far.gaps(lanes + 1) is none
 }
 
 fn fits_here(scan: Str) -> Bool {
   signals = two_blocks()
-  signals.fits(lanes + 1, signals.recognize(readings(scan)), 3)
+  var comparison = Comparison.new(signals, signals.recognize(readings(scan)))
+  comparison.fits(lanes + 1, 3)
 }
 
 test fits_here {
