@@ -1,34 +1,129 @@
-// Compares one scan with the survey.
-import ./kernel { Entry, Scored, Scratch, base, lanes, zero_bias }
+// Compares one scan with the survey, in as much detail as each question needs.
+//
+// Every block starts with a rough bound, which none of its spots' scores is under. If that doesn't
+// settle a question, the block gets a closer bound, and if that doesn't either, it's scored.
+import masks
+import ./bounds { Bounds, in_bound_units }
+import ./kernel { Entry, Probe, Scored, Scratch, base, lanes, zero_bias }
 import ./signals { Known, Signals }
 
 pub type Comparison {
   signals: read Signals,
   pub readonly known: Known,
-  entries: List<Entry>,  // For each region in turn, one for each known beacon
-  in_range: List<u64>,   // For each region, the blocks that heard any of them
+  probes: List<Probe>,   // One for each known beacon, and then padding
+  entries: List<Entry>,  // For each region in turn, one for each probe
+  regions: List<Progress>,
+  tiles: List<Tile>,
   scratch: Scratch,
+  pub readonly least_found: Int,  // The least score in any tile
 }
 
-pub fn Comparison.new(signals: read Signals, take known: Known) -> Comparison {
-  count = known.beacons.size
-  var entries = List.filled(signals.regions.size * count, Entry {})
-  var in_range = List.filled(signals.regions.size, u64(0))
+// Each mask has a bit for each of a region's blocks. A block that's been scored has a tile.
+data Progress {
+  bounds: Bounds = [u16(0); lanes],
+  tile_of: [u32; lanes] = [u32(0); lanes],
+  in_range: u64 = 0,  // It heard one of the scan's beacons.
+  rough: u64 = 0,
+  unscored: u64 = 0,
+}
+
+data Tile { scored: Scored, block: Size, least: Int }
+
+pub simd fn Comparison.new(signals: read Signals, take known: Known) -> Comparison {
+  heard_count = known.beacons.size
+  width = heard_count.round_up(bounds.batch_size)
+  var probes = List<Probe>()
+  probes.reserve_exact(width)
+  for height in known.heights { probes.push(Probe.new(height)) }
+  probes.grow_to(width, kernel.padding)
+
+  var entries = List.filled(signals.regions.size * width, Entry {})
+  var regions = List.filled(signals.regions.size, Progress {})
   for i, beacon in known.beacons {
     for entry in signals.entries[signals.entry_starts[beacon]..signals.entry_starts[beacon + 1]] {
-      entries[entry.region * count + i] = entry
-      in_range[entry.region] |= entry.blocks
+      entries[entry.region * width + i] = entry
+      regions[entry.region].in_range |= entry.blocks
     }
   }
 
-  Comparison { signals, known, entries, in_range, scratch: kernel.new_scratch(count) }
+  // A block that's out of range has only worst scores.
+  none_shared = in_bound_units(kernel.worst_score(heard_count, 0))
+  for number, region in signals.regions {
+    edit progress = regions[number]
+    progress.unscored = u64.max_value() >> (lanes - region.blocks.size)
+    progress.rough = progress.in_range
+    for k in 0..lanes {
+      progress.bounds[k] = region.least_worst[k].saturating_add(none_shared)
+    }
+
+    if progress.in_range == 0 { continue }
+
+    rough = bounds.of_region(
+      region.rows,
+      region.least_silences,
+      entries.chunk(number, width),
+      probes,
+      heard_count,
+    )
+    in_range = progress.in_range
+    for k in 0..lanes {
+      progress.bounds[k] = if (in_range >> k) & 1 == 1 { rough[k] } else { progress.bounds[k] }
+    }
+  }
+
+  scratch = kernel.new_scratch(heard_count)
+  Comparison {
+    signals,
+    known,
+    probes,
+    entries,
+    regions,
+    tiles: [],
+    scratch,
+    least_found: Int.max_value(),
+  }
+}
+
+pub fn Comparison.score(edit self, spot: Size) -> Int {
+  slot = @signals.slot_of[spot]
+  tile = @tile_for(slot / lanes)
+  @tiles[tile].scored.scores[slot % lanes]
+}
+
+// Returns a spot's score, unless that's more than the limit.
+pub fn Comparison.score_up_to(edit self, spot: Size, limit: Int) -> Int? {
+  if limit < 0 or not @may_reach(@signals.slot_of[spot] / lanes, limit) { return none }
+  score = @score(spot)
+  if score <= limit { score } else { none }
+}
+
+// Whether every spot scores at least this much.
+pub fn Comparison.all_score_at_least(edit self, floor: Int) -> Bool {
+  @look_under(floor - 1, 0)
+  @least_found >= floor
+}
+
+pub data Match { spot: Size, score: Int }
+
+// The spot with the least score, or the survey's first of them. The survey has to have a spot.
+pub fn Comparison.best_match(edit self) -> Match {
+  if @tiles.is_empty() { _ = @tile_for(@likeliest_block()) }
+  @look_under(@least_found, 0)
+  @scored_up_to(@least_found).min_by(each => each.spot) else panic("some spot has that score")
+}
+
+// Every spot whose score is within `lag` of the least, in no order.
+pub fn Comparison.matches(edit self, lag: Size) -> List<Match> {
+  best = @best_match()
+  @look_under(best.score + lag, lag)
+  @scored_up_to(best.score + lag)
 }
 
 // Returns a score for each spot, in the survey's order.
 pub fn Comparison.scores(edit self) -> List<Int> {
   var scores = @signals.beacon_counts.map(count => kernel.worst_score(@known.beacons.size, count))
   for block in 0..scores.size.ceil_div(lanes) {
-    if (@in_range[block / lanes] >> (block % lanes)) & 1 == 0 { continue }
+    if (@regions[block / lanes].in_range >> (block % lanes)) & 1 == 0 { continue }
     scored = @score_block(block)
     for lane, spot in @signals.spot_at.chunk_up_to(block, lanes) {
       scores[spot] = scored.scores[lane]
@@ -38,14 +133,108 @@ pub fn Comparison.scores(edit self) -> List<Int> {
   scores
 }
 
-fn Comparison.score_block(edit self, block: Size) -> Scored {
+// Scores each block that may have a spot at or under the limit, and within `lag` of the least.
+simd fn Comparison.look_under(edit self, limit: Int, lag: Size) {
+  if limit < 0 { return }
+  most = in_bound_units(limit)
+  for number in 0..@regions.size {
+    var open =
+      masks.bitmask_x64(k => @regions[number].bounds[k] <= most) & @regions[number].unscored
+    while open != 0 {
+      block = number * lanes + masks.first_set_bit(open)
+      open = masks.clear_first_set_bit(open)
+      if @may_reach(block, min(limit - lag, @least_found) + lag) { _ = @tile_for(block) }
+    }
+  }
+}
+
+// Returns false only if all of the block's spots score more than the limit.
+simd fn Comparison.may_reach(edit self, block: Size, limit: Int) -> Bool {
+  (number, lane) = (block / lanes, block % lanes)
+  most = in_bound_units(limit)
+  edit progress = @regions[number]
+  if progress.bounds[lane] > most { return false }
+  if (progress.rough >> lane) & 1 == 0 { return true }
+
+  region = @signals.regions[number]
+  bound = bounds.of_block(
+    region.rows,
+    lane,
+    region.blocks[lane].silences,
+    @entries.chunk(number, @probes.size),
+    @probes,
+    @known.beacons.size,
+  )
+  progress.bounds[lane] = bound
+  progress.rough &= ~(u64(1) << lane)
+  bound <= most
+}
+
+simd fn Comparison.likeliest_block(self) -> Size {
+  var best = (u16.max_value(), 0)
+  for number, progress in @regions {
+    var least = u16.max_value()
+    for k in 0..lanes { least = min(least, progress.bounds[k]) }
+    if least < best.0 {
+      best = (
+        least,
+        number * lanes + masks.first_set_bit(masks.bitmask_x64(k => progress.bounds[k] == least)),
+      )
+    }
+  }
+
+  best.1
+}
+
+simd fn Comparison.scored_up_to(self, limit: Int) -> List<Match> {
+  var found = List<Match>()
+  for tile in @tiles {
+    if tile.least > limit { continue }
+    var left = masks.bitmask_x64(k => tile.scored.scores[k] <= limit)
+    while left != 0 {
+      lane = masks.first_set_bit(left)
+      left = masks.clear_first_set_bit(left)
+      found.push(Match {
+        spot: @signals.spot_at[tile.block * lanes + lane],
+        score: tile.scored.scores[lane],
+      })
+    }
+  }
+
+  found
+}
+
+// Returns where a block's scores are in `tiles`, and works them out if that's needed.
+inline fn Comparison.tile_for(edit self, block: Size) -> u32 {
+  if (@regions[block / lanes].unscored >> (block % lanes)) & 1 == 1 { @add_tile(block) }
+  @regions[block / lanes].tile_of[block % lanes]
+}
+
+simd fn Comparison.add_tile(edit self, block: Size) {
+  var scored = @score_block(block)
+
+  // The last block may have lanes with no spot.
+  for lane in @signals.spot_at.size - block * lanes..lanes { scored.scores[lane] = Int.max_value() }
+  var least = Int.max_value()
+  for k in 0..lanes { least = min(least, scored.scores[k]) }
+  @least_found = min(@least_found, least)
+
+  edit progress = @regions[block / lanes]
+  others = ~(u64(1) << (block % lanes))
+  (progress.rough, progress.unscored) = (progress.rough & others, progress.unscored & others)
+  progress.tile_of[block % lanes] = u32(@tiles.size)
+  @tiles.push(Tile { scored, block, least })
+}
+
+inline fn Comparison.score_block(edit self, block: Size) -> Scored {
   region = @signals.regions[block / lanes]
+  heard_count = @known.beacons.size
   kernel.score_block(
     region.rows,
     block % lanes,
-    region.surveyed[block % lanes],
-    @entries.chunk(block / lanes, @known.beacons.size),
-    @known.heights,
+    region.blocks[block % lanes].surveyed,
+    @entries.chunk(block / lanes, @probes.size)[..heard_count],
+    @probes[..heard_count],
     edit @scratch,
   )
 }
@@ -59,12 +248,13 @@ pub data Gap { db: Int, is_surveyed: Bool }
 pub fn Comparison.gaps(edit self, spot: Size) -> List<Gap>? {
   slot = @signals.slot_of[spot]
   (block, lane) = (slot / lanes, slot % lanes)
-  bias = @score_block(block).biases[lane]
+  tile = @tile_for(block)
+  bias = @tiles[tile].scored.biases[lane]
   if bias == 0 { return none }
 
   rows = @signals.regions[block / lanes].rows
-  entries = @entries.chunk(block / lanes, @known.beacons.size)
-  List.filled_by(entries.size, i => {
+  entries = @entries.chunk(block / lanes, @probes.size)
+  List.filled_by(@known.beacons.size, i => {
     height = Int(@known.heights[i]) - bias + zero_bias
     match rows[entries[i].row(block % lanes)][lane] {
       0 => Gap { db: max(height, 0), is_surveyed: false }

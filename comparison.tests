@@ -128,3 +128,47 @@ test "the first impossible strength in the survey is the one that's named" {
   spots = [spot("upstairs", 1, 0, "a-50 b-0 c-0"), spot("downstairs", 0, 0, "d-0")]
   expect Signals.new(spots) fails BadStrength { beacon: "b", .. }
 }
+
+// No bound may hide a spot, so each question gets the answer that the plain scores give.
+fn expect_plain_answers(spots: [Spot], scan: [Reading], lag: Size) {
+  signals = Signals.new(spots)
+  scores = plain.scores(spots, scan)
+  best = scores.find_min_by(score => score) else return
+  fresh = Comparison.new(signals, signals.recognize(scan))
+  for block, members in signals.spot_at.chunks(lanes).list() {
+    least = members.map(number => scores[number]).min() else panic("a block has a spot")
+    var comparison = copy fresh
+    expect comparison.may_reach(block, least)
+    expect comparison.score_up_to(members[0], scores[members[0]]) == scores[members[0]]
+    expect comparison.score_up_to(members[0], scores[members[0]] - 1) is none
+  }
+
+  var first = copy fresh, second = copy fresh, third = copy fresh
+  expect first.best_match() == Match { spot: best, score: scores[best] }
+  expect second.all_score_at_least(scores[best]) and not second.all_score_at_least(scores[best] + 1)
+  every_match = List.filled_by(scores.size, number => Match { spot: number, score: scores[number] })
+  expect third.matches(lag).sorted_by(each => each.spot)
+    == every_match.filter(each => each.score - scores[best] <= lag)
+}
+
+// With one spot in its block, a bound is at its tightest.
+test "no bound is above a lone spot's score" (surveyed: List<(Few, Dbm)>, heard: List<(Few, Dbm)>) {
+  var spots = List.filled(lanes, spot_with(named(surveyed)))
+  spots.push(spot_with(named(heard)))
+  expect_plain_answers(spots, named(heard), 0)
+}
+
+test "bounds hide no spot of a survey of several blocks" (seed: u32) {
+  var rng = random.new(seed)
+  spread = [2, 6, 15, 63][rng.below(4)]
+  spots = List.filled_by(rng.below(200), i => spot_with(random_readings(edit rng, i / 6, spread)))
+  first_beacon = rng.below(36)
+  expect_plain_answers(spots, random_readings(edit rng, first_beacon, spread), rng.below(400))
+}
+
+test "bounds hide no spot whose score is too large for them" {
+  scan = List.filled_by(14_000, i => Reading { beacon: "{i}", dbm: -1 - i * 7 % 127 })
+  var spots = List.filled(lanes, spot_with(readings("0-127 1-5")))
+  spots.push(spot_with(scan.map(reading => Reading { ..reading, dbm: -128 - reading.dbm })))
+  expect_plain_answers(spots, scan, 1_000_000)
+}

@@ -13,7 +13,10 @@ pub type Height = u8 where it <= 126
 // Each lane is 0 if its spot didn't hear the beacon, and otherwise its height plus `base`.
 pub type Row = [u8; lanes]
 
-pub const base: u8 = 28
+pub const base: u8 = heard_weight * unsurveyed_gap + cut + 1
+
+// The bias at which bounds.stet splits its two cases. Any would be right, and this is the fastest.
+pub const cut: u8 = 2
 
 // Differences and biases are stored with this added. An unheard beacon's difference is 255.
 pub const zero_bias: u8 = 128
@@ -32,13 +35,28 @@ const gaps_in_a_byte = 12
 const rows_in_a_run = 360
 
 // Where to find a beacon in a region, which is `lanes` blocks. Each block that heard it has a bit,
-// and a row. Those rows follow `first_row`, in order. A region's row 0 is all zeros.
-pub data Entry { blocks: u64 = 0, first_row: u32 = 0, region: u32 = 0 }
+// and a row. Those rows follow `peak_row`, which has the highest lane of each. A region's row 0 is
+// all zeros.
+pub data Entry { blocks: u64 = 0, peak_row: u32 = 0, region: u32 = 0 }
 
 pub inline fn Entry.row(self, block: Lane) -> Size {
   through_block = @blocks <<% (lanes - 1 - block)
-  Size(u32.wrap(@first_row + through_block.count_ones()) & u32.wrap(Int.wrap(through_block) >> 63))
+  Size(u32.wrap(@peak_row + through_block.count_ones()) & u32.wrap(Int.wrap(through_block) >> 63))
 }
+
+// A scan's beacon, repeated in every lane: how a spot would have surveyed it if the bias were
+// `cut`, and its gap then at a spot that didn't.
+pub data Probe { at_cut: Row, unsurveyed: Row }
+
+pub inline fn Probe.new(height: Height) -> Probe {
+  Probe {
+    at_cut: [height + base - cut; lanes],
+    unsurveyed: [min(unsurveyed_gap + height.saturating_sub(cut), max_gap); lanes],
+  }
+}
+
+// This adds nothing to a bound's first case.
+pub const padding = Probe { at_cut: [base; lanes], unsurveyed: [u8(0); lanes] }
 
 // Where the scan has no beacon in common with a spot, the bias means nothing.
 pub data Scored { scores: [Int; lanes], biases: Row }
@@ -55,24 +73,27 @@ pub fn new_scratch(heard_count: Size) -> Scratch {
   List.filled(heard_count.ceil_div(4), [[u8(255); lanes]; 4])
 }
 
-// Scores a block. The scan's beacons each have an entry and a height. A lane of `surveyed` has each
+// Scores a block. The scan's beacons each have an entry and a probe. A lane of `surveyed` has each
 // of its spot's heights once, without saying from which beacons.
 pub simd fn score_block(
   rows: [Row],
   block: Lane,
   surveyed: [Row],
   entries: [Entry],
-  heights: [Height],
+  probes: [Probe],
   edit scratch: [[Row; 4]],
 ) -> Scored {
-  require entries.size == heights.size, 4 * scratch.size >= heights.size
+  require entries.size == probes.size, 4 * scratch.size >= probes.size
 
   for i, entry in entries {
     row = rows[entry.row(block)]
-    heard = heights[i] +% base +% zero_bias
     var differences = [u8(0); lanes]
     for k in 0..lanes {
-      differences[k] = if row[k] == 0 { 255 } else { heard -% row[k] }
+      differences[k] = if row[k] == 0 {
+        255
+      } else {
+        probes[i].at_cut[k] +% (cut + zero_bias) -% row[k]
+      }
     }
 
     scratch[i / 4][i % 4] = differences
@@ -108,8 +129,8 @@ pub simd fn score_block(
       var gaps = [u8(0); lanes], refunds = [u8(0); lanes]
       for i in batch..min(batch + gaps_in_a_byte, heard_end) {
         row = rows[entries[i].row(block)]
-        heard = heights[i] + zero_bias
         for k in 0..lanes {
+          heard = probes[i].at_cut[k] +% (cut + zero_bias - base)
           difference = heard +% base -% row[k]
           distance = max(difference, biases[k]) -% min(difference, biases[k])
           unsurveyed = heard.saturating_sub(biases[k]).saturating_add(unsurveyed_gap)

@@ -166,15 +166,14 @@ pub fn Track.update(edit self, scan: Scan) -> Answer fails BadStrength | StaleSc
   if known.beacons.size < @min_beacons { return :unknown(:too_few_beacons) }
 
   var comparison = Comparison.new(@mall.signals, known)
-  scores = comparison.scores()
-  best_match = scores.find_min_by(score => score) else panic("a spot heard these beacons")
-  if not comparison.fits(best_match, @min_beacons) { return :unknown(:no_match) }
+  best_match = comparison.best_match()
+  if not comparison.fits(best_match.spot, @min_beacons) { return :unknown(:no_match) }
 
-  weighed = @weigh(scores, scores[best_match], scan.time)
+  weighed = @weigh(edit comparison, scan.time)
   floor = choice.pick_floor(@mall.plan, weighed, @floor()) else return :unknown(:floor_unclear)
   candidates = choice.shortlist(@mall.plan, weighed, floor)
   nearest = candidates[0].spot
-  is_close = scores[nearest] - scores[best_match] <= tolerated_lag
+  is_close = comparison.score(nearest) - best_match.score <= tolerated_lag
   if not (is_close and comparison.fits(nearest, @min_beacons)) { return :unknown(:out_of_reach) }
 
   likely = candidates.filter(each => each.cost < likely_lag)
@@ -198,26 +197,20 @@ pub fn Mall.locate(self, scans: [Scan], min_beacons: MinBeacons = 4) -> Answer f
 }
 
 // Returns the spots where the courier could be, each with the cost of getting there plus its score.
-fn Track.weigh(self, scores: [Int], best_score: Int, now: Moment) -> List<Candidate> {
+fn Track.weigh(self, edit comparison: Comparison, now: Moment) -> List<Candidate> {
   tested claim if @last is some(last) {
     every each in result { each.came_from(@mall.plan, last.floor) }
   }
 
-  last = @last else return anywhere(scores, best_score, now)
+  last = @last else return anywhere(edit comparison, now)
   var reached = reach.spread(@mall.plan, last.candidates, last.time, now)
-  for edit each in reached { each.cost += scores[each.spot] }
+  for edit each in reached { each.cost += comparison.score(each.spot) }
   reached
 }
 
-fn anywhere(scores: [Int], best_score: Int, now: Moment) -> List<Candidate> {
-  var candidates = List<Candidate>()
-  for spot, cost in scores {
-    if cost - best_score <= choice.plausible_lag {
-      candidates.push(Candidate { spot, cost, since: now })
-    }
-  }
-
-  candidates
+fn anywhere(edit comparison: Comparison, now: Moment) -> List<Candidate> {
+  matches = comparison.matches(choice.plausible_lag)
+  matches.map(each => Candidate { spot: each.spot, cost: each.score, since: now })
 }
 
 fn describe(layout: Plan, likely: [Candidate], floor: Int, take moved_beacons: List<Text>) -> Fix {

@@ -2,11 +2,21 @@
 //
 // A spot hears only a few of a mall's beacons, so a beacon has a row only for each block that heard
 // it. kernel.stet says how an Entry finds them.
+import masks
+import ./bounds { Bounds }
 import ./kernel { Entry, Lane, Row, base, lanes }
 
-// For each block, `surveyed` has rows in which a lane has each of its spot's heights, and then
-// zeros.
-pub data Region { rows: List<Row>, surveyed: List<List<Row>> }
+// For each block, `least_silences` has the least of its `silences`, and `least_worst` has the least
+// that its spots add to a worst score. Both are in the units of a bound.
+pub data Region {
+  rows: List<Row>,
+  blocks: List<Block>,
+  least_silences: Bounds,
+  least_worst: Bounds,
+}
+
+// A lane of `surveyed` has each of its spot's heights once, and then zeros.
+pub data Block { surveyed: List<Row>, silences: Bounds }
 
 // A known beacon, by its number, and its strength plus 128.
 pub data Heard { beacon: u32, level: u8 }
@@ -15,7 +25,9 @@ pub data Heard { beacon: u32, level: u8 }
 pub type Builder {
   rows: List<Row> = [],
   row_owners: List<u32> = [],  // For each row, its beacon's place in `found`
-  surveyed: List<List<Row>> = [],
+  blocks: List<Block> = [],
+  least_silences: Bounds = [u16.max_value(); lanes],
+  least_worst: Bounds = [u16.max_value(); lanes],
   found: List<Found> = [],
   found_at: List<u32> = [],  // By a beacon's number, 1 more than its place in `found`, or 0
   // The block that's being added
@@ -40,7 +52,10 @@ pub fn Builder.add_spot(edit self, lane: Lane, readings: [Heard]) -> u32 {
 
   @levels.grow_to(@spot_rows.size, [u8(0); lanes])
   for i, row in @spot_rows { @levels[i][lane] = @rows[row][lane] }
-  u32(@spot_rows.size)
+  count = u32(@spot_rows.size)
+  edit least = @least_worst[@blocks.size]
+  least = min(least, bounds.in_bound_units(kernel.worst_score(0, count)))
+  count
 }
 
 // Returns a beacon's row in the current block, which it adds if it's needed.
@@ -53,7 +68,7 @@ inline fn Builder.row_in_block(edit self, beacon: u32) -> u32 {
 
   owner = @found_at[beacon] - 1
   edit found = @found[owner]
-  bit = u64(1) << @surveyed.size
+  bit = u64(1) << @blocks.size
   if found.blocks & bit == 0 {
     (found.blocks, found.last_row) = (found.blocks | bit, u32(@rows.size))
     @rows.push([u8(0); lanes])
@@ -63,7 +78,7 @@ inline fn Builder.row_in_block(edit self, beacon: u32) -> u32 {
   found.last_row
 }
 
-pub simd fn Builder.end_block(edit self) {
+pub simd fn Builder.end_block(edit self, spot_count: Size) {
   var faintest = [u8(255); lanes]
   for row in @levels {
     for k in 0..lanes {
@@ -73,7 +88,9 @@ pub simd fn Builder.end_block(edit self) {
 
   measure_from(faintest, edit @rows[@first_row..])
   measure_from(faintest, edit @levels)
-  @surveyed.push(copy @levels)
+  silences = bounds.silences(@levels)
+  @least_silences[@blocks.size] = silences[..spot_count].min() else panic("a block has a spot")
+  @blocks.push(Block { surveyed: copy @levels, silences })
   @levels.clear()
   @first_row = @rows.size
 }
@@ -91,9 +108,9 @@ inline fn measure_from(faintest: Row, edit rows: [Row]) {
 pub fn Builder.finish(edit self, number: u32, add: fn(u32, Entry)) -> Region {
   var row_count: u32 = 1
   for edit found in @found {
-    add(found.beacon, Entry { blocks: found.blocks, first_row: row_count - 1, region: number })
-    found.last_row = row_count - 1
-    row_count += u32(found.blocks.count_ones())
+    add(found.beacon, Entry { blocks: found.blocks, peak_row: row_count, region: number })
+    found.last_row = row_count
+    row_count += 1 + u32(found.blocks.count_ones())
     @found_at[found.beacon] = 0
   }
 
@@ -104,9 +121,27 @@ pub fn Builder.finish(edit self, number: u32, add: fn(u32, Entry)) -> Region {
     rows[found.last_row] = row
   }
 
+  for found in @found { fill_peaks(edit rows, found) }
+
   @rows.clear()
   @row_owners.clear()
   @found.clear()
   @first_row = 0
-  Region { rows, surveyed: @surveyed.take() }
+  Region {
+    rows,
+    blocks: @blocks.take(),
+    least_silences: replace(edit @least_silences, [u16.max_value(); lanes]),
+    least_worst: replace(edit @least_worst, [u16.max_value(); lanes]),
+  }
+}
+
+simd fn fill_peaks(edit rows: [Row], found: Found) {
+  peak_row = found.last_row - found.blocks.count_ones()
+  var left = found.blocks
+  for number in peak_row + 1..=found.last_row {
+    var peak: u8 = 0
+    for k in 0..lanes { peak = max(peak, rows[number][k]) }
+    rows[peak_row][left.trailing_zeros()] = peak
+    left = masks.clear_first_set_bit(left)
+  }
 }

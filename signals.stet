@@ -63,7 +63,7 @@ pub fn Signals.new(spots: [Spot]) -> Signals fails BadStrength {
         beacon_counts[spot] = builder.add_spot(lane, heard)
       }
 
-      builder.end_block()
+      builder.end_block(block.size)
     }
 
     regions.push(builder.finish(u32(regions.size), (beacon, entry) => listed.push((beacon, entry))))
