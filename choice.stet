@@ -1,12 +1,21 @@
 // Chooses a floor and its plausible spots, from candidates whose costs include the latest scan.
 import ./plan { Plan }
-import ./reach { Candidate, are_on_floor }
+import ./reach { Candidate }
 
 // A floor has to lead by this much to be believed.
 const floor_lead = 48
 
 // A spot that trails the best by more than this is dropped from the track.
 pub const plausible_lag = 240
+
+// A spot that trails the best by more than this changes neither the floor nor the shortlist.
+pub const relevant_lag = floor_lead + plausible_lag
+
+pub spec fn are_on_floor(candidates: [Candidate], plan: Plan, floor: Int) -> Bool {
+  every each in candidates {
+    each.spot < plan.places.size and plan.places[each.spot].floor == floor
+  }
+}
 
 // A track stays on its floor while that's in the running. Otherwise one floor has to be clearly
 // ahead of all the others, and if none is, there's no answer.
@@ -26,9 +35,9 @@ pub fn pick_floor(plan: Plan, candidates: [Candidate], current: Int?) -> Int? {
 
 // Returns the floor's plausible candidates, best first, with costs that start at 0.
 pub fn shortlist(plan: Plan, candidates: [Candidate], floor: Int) -> List<Candidate> {
-  claim are_on_floor(result, plan, floor)
-  claim every kept in result {
-    any each in candidates { kept.spot == each.spot and kept.hops == each.hops }
+  tested claim are_on_floor(result, plan, floor)
+  tested claim every kept in result {
+    any each in candidates { kept.spot == each.spot and kept.route == each.route }
   }
 
   var least = Int.max_value()

@@ -6,7 +6,11 @@ fn tower() -> Plan {
 }
 
 fn costing(costs: [Int]) -> List<Candidate> {
-  List.filled_by(costs.size, spot => Candidate { spot, cost: costs[spot], since: Moment.epoch() })
+  List.filled_by(costs.size, spot => Candidate {
+    spot: u32(spot),
+    cost: costs[spot],
+    since: Moment.epoch(),
+  })
 }
 
 fn picked(costs: [Int], current: Int?) -> Int? { pick_floor(tower(), costing(costs), current) }

@@ -103,7 +103,7 @@ pub fn Comparison.all_score_at_least(edit self, floor: Int) -> Bool {
   @least_found >= floor
 }
 
-pub data Match { spot: Size, score: Int }
+pub data Match { spot: u32, score: Int }
 
 // The spot with the least score, or the survey's first of them. The survey has to have a spot.
 pub fn Comparison.best_match(edit self) -> Match {
@@ -264,12 +264,27 @@ pub fn Comparison.gaps(edit self, spot: Size) -> List<Gap>? {
 }
 
 // Noise and a hand over the phone seldom make a gap this large.
-pub fn Gap.is_wild(self) -> Bool { @db >= 15 }
+const wild_gap = 15
+
+pub fn Gap.is_wild(self) -> Bool { @db >= wild_gap }
 
 // Whether the scan could have been taken at this spot. Some spot always has the best score, even
 // for a scan from the parking lot, so that alone doesn't say.
 pub fn Comparison.fits(edit self, spot: Size, min_beacons: Int) -> Bool {
+  if @score(spot) < @least_misfit(min_beacons) { return true }
   gaps = @gaps(spot) else return false
   gaps.count(gap => gap.is_surveyed) >= min_beacons
     and 3 * gaps.count(gap => gap.is_wild()) <= gaps.size
+}
+
+// Whether the best match fits, which a good enough score shows without finding it.
+pub fn Comparison.best_match_fits(edit self, min_beacons: Int) -> Bool {
+  @least_found < @least_misfit(min_beacons) or @fits(@best_match().spot, min_beacons)
+}
+
+// A spot that doesn't fit has so many unsurveyed beacons, or wild ones, that it scores this much.
+fn Comparison.least_misfit(self, min_beacons: Int) -> Int {
+  count = @known.beacons.size
+  kernel.heard_weight
+    * min(kernel.unsurveyed_gap * (count - min_beacons + 1), wild_gap * (count / 3 + 1))
 }

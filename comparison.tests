@@ -144,9 +144,10 @@ fn expect_plain_answers(spots: [Spot], scan: [Reading], lag: Size) {
   }
 
   var first = copy fresh, second = copy fresh, third = copy fresh
-  expect first.best_match() == Match { spot: best, score: scores[best] }
+  expect first.best_match() == Match { spot: u32(best), score: scores[best] }
   expect second.all_score_at_least(scores[best]) and not second.all_score_at_least(scores[best] + 1)
-  every_match = List.filled_by(scores.size, number => Match { spot: number, score: scores[number] })
+  every_match =
+    List.filled_by(scores.size, number => Match { spot: u32(number), score: scores[number] })
   expect third.matches(lag).sorted_by(each => each.spot)
     == every_match.filter(each => each.score - scores[best] <= lag)
 }

@@ -10,9 +10,10 @@ import ./choice
 import ./comparison { Comparison }
 import ./moved { Suspects }
 import ./plan { Plan }
-import ./reach { Candidate }
+import ./reach { Candidate, Hop, Search }
 import ./signals { Signals }
 import ./survey
+import ./weighing
 
 pub type Reading = survey.Reading
 pub type Dbm = survey.Dbm
@@ -112,7 +113,7 @@ StaleScan is Shown {
 // Follows one courier.
 pub type Track { mall: Mall, min_beacons: MinBeacons, last: LastFix?, suspects: Suspects }
   tested claim if @last is some(last) {
-    last.candidates.size > 0 and reach.are_on_floor(last.candidates, @mall.plan, last.floor)
+    last.candidates.size > 0 and choice.are_on_floor(last.candidates, @mall.plan, last.floor)
   }
   claim every pub method {
     identical(@mall, old @mall) and @min_beacons == old @min_beacons
@@ -166,19 +167,31 @@ pub fn Track.update(edit self, scan: Scan) -> Answer fails BadStrength | StaleSc
   if known.beacons.size < @min_beacons { return :unknown(:too_few_beacons) }
 
   var comparison = Comparison.new(@mall.signals, known)
-  best_match = comparison.best_match()
-  if not comparison.fits(best_match.spot, @min_beacons) { return :unknown(:no_match) }
+  var search: Search? = none
+  weighed = match @last {
+    none => weighing.anywhere(edit comparison, scan.time)
+    some(last) => {
+      aim = weighing.aim(edit comparison, scan.time - last.time)
+      var started = Search.new(@mall.plan, last.candidates, last.time, scan.time, aim)
+      reached = weighing.within_reach(edit comparison, edit started, aim)
+      search = started
+      reached
+    }
+  }
 
-  weighed = @weigh(edit comparison, scan.time)
+  if not comparison.best_match_fits(@min_beacons) { return :unknown(:no_match) }
   floor = choice.pick_floor(@mall.plan, weighed, @floor()) else return :unknown(:floor_unclear)
   candidates = choice.shortlist(@mall.plan, weighed, floor)
-  nearest = candidates[0].spot
-  is_close = comparison.score(nearest) - best_match.score <= tolerated_lag
-  if not (is_close and comparison.fits(nearest, @min_beacons)) { return :unknown(:out_of_reach) }
+  nearest = candidates[0]
+  is_close = comparison.all_score_at_least(comparison.score(nearest.spot) - tolerated_lag)
+  if not (is_close and comparison.fits(nearest.spot, @min_beacons)) {
+    return :unknown(:out_of_reach)
+  }
 
+  hops = if search is some(ended) { ended.hops(nearest) } else { [] }
   likely = candidates.filter(each => each.cost < likely_lag)
   @suspects.observe(edit comparison, likely.map(each => each.spot))
-  fix = describe(@mall.plan, likely, floor, @suspects.names(@mall.signals))
+  fix = describe(@mall.plan, likely, hops, floor, @suspects.names(@mall.signals))
   @last = LastFix { time: scan.time, floor, candidates }
   :found(fix)
 }
@@ -196,32 +209,22 @@ pub fn Mall.locate(self, scans: [Scan], min_beacons: MinBeacons = 4) -> Answer f
   answer
 }
 
-// Returns the spots where the courier could be, each with the cost of getting there plus its score.
-fn Track.weigh(self, edit comparison: Comparison, now: Moment) -> List<Candidate> {
-  tested claim if @last is some(last) {
-    every each in result { each.came_from(@mall.plan, last.floor) }
-  }
-
-  last = @last else return anywhere(edit comparison, now)
-  var reached = reach.spread(@mall.plan, last.candidates, last.time, now)
-  for edit each in reached { each.cost += comparison.score(each.spot) }
-  reached
-}
-
-fn anywhere(edit comparison: Comparison, now: Moment) -> List<Candidate> {
-  matches = comparison.matches(choice.plausible_lag)
-  matches.map(each => Candidate { spot: each.spot, cost: each.score, since: now })
-}
-
-fn describe(layout: Plan, likely: [Candidate], floor: Int, take moved_beacons: List<Text>) -> Fix {
+fn describe(
+  layout: Plan,
+  likely: [Candidate],
+  hops: [Hop],
+  floor: Int,
+  take moved_beacons: List<Text>,
+) -> Fix {
   spots = likely.map(each => Likely {
     place: layout.places[each.spot],
     weight: likely_lag - each.cost,
     extent_cm: layout.extent_cm(each.spot),
   })
 
-  rides = likely[0].hops.map(hop => {
-    Ride { from: layout.places[hop.from], to: layout.places[hop.to], way: hop.way }
+  rides = hops.map(hop => {
+    exit = layout.exits[hop.from][hop.exit]
+    Ride { from: layout.places[hop.from], to: layout.places[exit.to], way: exit.way }
   })
 
   Fix { floor, nearest: spots[0].place, area: area.around(spots), rides, moved_beacons }

@@ -21,7 +21,7 @@ pub fn Suspects.new() -> Suspects { Suspects { strikes: Map() } }
 
 // Judges a scan that was taken at one of these spots, which are likeliest first. A beacon only gets
 // a strike if none of them explains it.
-pub fn Suspects.observe(edit self, edit comparison: Comparison, spots: [Size]) {
+pub fn Suspects.observe(edit self, edit comparison: Comparison, spots: [u32]) {
   gaps = spots.filter_map(spot => comparison.gaps(spot))
   nearest = gaps.first() else panic("the scan fits the likeliest spot")
   for i, beacon in comparison.known.beacons {

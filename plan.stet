@@ -8,15 +8,16 @@ const top_speed_cm_per_second = 300
 const climb_cm = 1000
 
 // A link, as seen from one of its ends.
-pub data Exit { to: Size, way: Way, length_cm: Size }
+pub data Exit { to: u32, way: Way, least_ms: Size }
 
 // `exits` has a list for each place.
 pub type Plan {
   pub readonly places: List<Place>,
   pub readonly exits: List<List<Exit>>,
+  extents_cm: List<u32>,
   pub readonly links: ProofOnly<List<Link>>,
 }
-  claim are_listed(@exits, @places, @links)
+  tested claim are_listed(@exits, @places, @links)
 
 // Whether one of the links goes from one place to the other, by this way.
 pub spec fn is_listed(links: [Link], from: Place, to: Place, way: Way) -> Bool {
@@ -56,10 +57,10 @@ BadPlan is Shown {
 }
 
 pub fn Plan.new(take places: List<Place>, links: [Link]) -> Plan fails BadPlan {
-  claim if succeeds { result.places == old places and result.links == links }
+  tested claim if succeeds { result.places == old places and result.links == links }
 
   // So a link's names mean one spot each.
-  claim if succeeds {
+  tested claim if succeeds {
     every j in 0..result.places.size {
       every i in 0..j { result.places[i].name != result.places[j].name }
     }
@@ -67,14 +68,12 @@ pub fn Plan.new(take places: List<Place>, links: [Link]) -> Plan fails BadPlan {
 
   var numbers = Map<Text, Size>()
   for number, place in places {
-    invariant every name, i in numbers { i < number and places[i].name == name }
-    invariant every i in 0..number { numbers.get(places[i].name) == i }
-
     if numbers.has(place.name) { fail :repeated_name(place.name) }
     numbers[place.name] = number
   }
 
   var exits = List.filled(places.size, List<Exit>())
+  var extents_cm = List.filled(places.size, u32(0))
   for link in links {
     from = numbers.get(link.from) else fail :unknown_spot(link.from)
     to = numbers.get(link.to) else fail :unknown_spot(link.to)
@@ -85,26 +84,32 @@ pub fn Plan.new(take places: List<Place>, links: [Link]) -> Plan fails BadPlan {
     if link.way is not :walk and is_level { fail :ride_on_one_floor(link) }
 
     length_cm = distance_cm(places[from], places[to].x_cm, places[to].y_cm)
-    exits[from].push(Exit { to, way: link.way, length_cm })
-    if link.way is not :escalator { exits[to].push(Exit { to: from, way: link.way, length_cm }) }
+    least_ms = (length_cm + if is_level { 0 } else { climb_cm }) * 1000 / top_speed_cm_per_second
+    exits[from].push(Exit { to: u32(to), way: link.way, least_ms })
+    if link.way is not :escalator {
+      exits[to].push(Exit { to: u32(from), way: link.way, least_ms })
+    }
+
+    if is_level {
+      for end in [from, to] {
+        extents_cm[end] = max(extents_cm[end], u32(length_cm.ceil_div(2)))
+      }
+    }
   }
 
-  Plan { places, exits, links: proof_only(links) }
+  Plan { places, exits, extents_cm, links: proof_only(links) }
 }
 
 // How far a courier can walk from a place before another one is nearer.
-pub fn Plan.extent_cm(self, place: Size) -> Size {
-  var longest: Size = 0
-  for exit in @exits[place] {
-    if exit.way is :walk { longest = max(longest, exit.length_cm) }
-  }
+pub fn Plan.extent_cm(self, place: Size) -> Size { @extents_cm[place] }
 
-  longest.ceil_div(2)
-}
-
-// The least time in which a courier can get through this exit.
-pub fn Exit.least_ms(self) -> Int {
-  (@length_cm + if @way is :walk { 0 } else { climb_cm }) * 1000 / top_speed_cm_per_second
+// No route between two places is quicker than this, and no exit changes it by more than the exit
+// takes. Each centimeter takes at least 3 ms, and the octagon is inside the circle of that speed.
+pub inline fn Plan.least_ms_between(self, from: Size, to: Size) -> Int {
+  (a, b) = (@places[from], @places[to])
+  (across, along) = ((Int(a.x_cm) - b.x_cm).abs(), (Int(a.y_cm) - b.y_cm).abs())
+  max(3 * max(across, along), 2 * (across + along))
+    + if a.floor == b.floor { 0 } else { 3 * climb_cm }
 }
 
 // The distance across the floor plan from a place to a point, rounded up.

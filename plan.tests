@@ -8,15 +8,15 @@ fn places() -> List<Place> {
 
 test "a walk goes both ways, at a run" {
   plan = Plan.new(places(), [Link { from: "door", to: "hall" }])
-  expect plan.exits[0] == [Exit { to: 1, way: :walk, length_cm: 1500 }]
-  expect plan.exits[1] == [Exit { to: 0, way: :walk, length_cm: 1500 }]
-  expect plan.exits[2].is_empty() and plan.exits[0][0].least_ms() == 5000
+  expect plan.exits[0] == [Exit { to: 1, way: :walk, least_ms: 5000 }]
+  expect plan.exits[1] == [Exit { to: 0, way: :walk, least_ms: 5000 }]
+  expect plan.exits[2].is_empty() and plan.extent_cm(0) == 750
 }
 
 test "a change of floor takes time, and only an escalator is one-way" {
   way = each(Way.stairs, :escalator, :elevator)
   plan = Plan.new(places(), [Link { from: "hall", to: "landing", way }])
-  expect plan.exits[1][0].least_ms() == 3333
+  expect plan.exits[1][0].least_ms == 3333
   expect plan.exits[2].is_empty() == (way is :escalator)
 }
 

@@ -1,4 +1,6 @@
+import random
 import ./survey { Link, Place }
+import ./tests/oddities { Oddity }
 
 // Spots a to d are 2 s apart. An escalator goes up from d to e, and stairs join e to f.
 fn corridor() -> Plan {
@@ -24,8 +26,19 @@ fn corridor() -> Plan {
 
 fn at(second: Int) -> Moment { Moment.from_seconds(second) }
 
+fn Search.rest(edit self) -> List<Candidate> {
+  var reached = List<Candidate>()
+  while @next() is some(candidate) { reached.push(candidate) }
+  reached
+}
+
+fn spread(plan: Plan, starts: [Candidate], then: Moment, now: Moment) -> List<Candidate> {
+  var search = Search.new(plan, starts, then, now, none)
+  search.rest()
+}
+
 // The courier got to the start at second 0, and was last seen there at `then`.
-fn reached_from(start: Size, then: Int, now: Int) -> List<Size> {
+fn reached_from(start: u32, then: Int, now: Int) -> List<u32> {
   starts = [Candidate { spot: start, cost: 0, since: at(0) }]
   spread(corridor(), starts, at(then), at(now)).map(each => each.spot)
 }
@@ -43,10 +56,16 @@ test reached_from {
 }
 
 test "a route lists its changes of floor, in the direction that they were made" {
-  reached = spread(corridor(), [Candidate { spot: 0, cost: 0, since: at(0) }], at(0), at(60))
-  expect reached[3].hops.is_empty()
-  expect reached[5].hops
-    == [Hop { from: 3, to: 4, way: :escalator }, Hop { from: 4, to: 5, way: :stairs }]
+  (layout, starts) = (corridor(), [Candidate { spot: 0, cost: 0, since: at(0) }])
+  var search = Search.new(layout, starts, at(0), at(60), none)
+  reached = search.rest()
+  expect search.hops(reached[3]).is_empty()
+  rides = search.hops(reached[5]).map(hop => {
+    exit = layout.exits[hop.from][hop.exit]
+    (hop.from, exit.to, exit.way)
+  })
+
+  expect rides == [(3, 4, :escalator), (4, 5, :stairs)]
 }
 
 test "each spot takes its cheapest start" {
@@ -58,4 +77,23 @@ test "each spot takes its cheapest start" {
 
   reached = spread(corridor(), starts, at(0), at(2))
   expect reached.map(each => (each.spot, each.cost)) == [(0, 0), (3, 5), (1, 24), (2, 29)]
+}
+
+fn Search.everything(edit self) -> List<(u32, Int, Moment, List<Hop>)> {
+  reached = @rest().sorted_by(each => each.spot)
+  reached.map(each => (each.spot, each.cost, each.since, @hops(each)))
+}
+
+test "an aim changes no cost, time or route, even between rides that tie" (seed: u32) {
+  var rng = random.new(seed)
+  odd = Oddity.new(16, 0, edit rng)
+  layout = Plan.new(odd.spots.map(spot => spot.place), odd.links)
+  starts = List.filled_by(min(3, odd.spots.size), spot => {
+    Candidate { spot: u32(spot), cost: rng.below(3), since: at(-rng.below(3)) }
+  })
+
+  now = at([2, 9, 30, 1 << 39][rng.below(4)])
+  var aimless = Search.new(layout, starts, at(0), now, none)
+  var aimed = Search.new(layout, starts, at(0), now, u32(rng.below(odd.spots.size)))
+  expect aimed.everything() == aimless.everything()
 }
