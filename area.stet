@@ -1,5 +1,5 @@
 // Sums up a few likely places, which are all on one floor, as a circle.
-import ./plan
+import ./plan { Point }
 import ./survey { Place }
 
 pub type Weight = Int where 1 <= it <= 1000
@@ -33,7 +33,7 @@ pub fn around(take spots: List<Likely>) -> Area {
   (x_cm, y_cm) = (i32(xs / weights), i32(ys / weights))
   var radius_cm: Size = 0
   for spot in spots {
-    radius_cm = max(radius_cm, plan.distance_cm(spot.place, x_cm, y_cm) + spot.extent_cm)
+    radius_cm = max(radius_cm, Point.of(spot.place).distance_cm(x_cm, y_cm) + spot.extent_cm)
   }
 
   Area { x_cm, y_cm, radius_cm, spots }

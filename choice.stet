@@ -13,7 +13,7 @@ pub const relevant_lag = floor_lead + plausible_lag
 
 pub spec fn are_on_floor(candidates: [Candidate], plan: Plan, floor: Int) -> Bool {
   every each in candidates {
-    each.spot < plan.places.size and plan.places[each.spot].floor == floor
+    each.spot < plan.points.size and plan.points[each.spot].floor == floor
   }
 }
 
@@ -21,11 +21,11 @@ pub spec fn are_on_floor(candidates: [Candidate], plan: Plan, floor: Int) -> Boo
 // ahead of all the others, and if none is, there's no answer.
 pub fn pick_floor(plan: Plan, candidates: [Candidate], current: Int?) -> Int? {
   best = try candidates.min_by(each => each.cost)
-  best_floor = plan.places[best.spot].floor
+  best_floor = plan.points[best.spot].floor
   var is_clear = true
   for each in candidates {
     if each.cost - best.cost >= floor_lead { continue }
-    floor = plan.places[each.spot].floor
+    floor = plan.points[each.spot].floor
     if current == floor { return floor }
     if floor != best_floor { is_clear = false }
   }
@@ -42,12 +42,12 @@ pub fn shortlist(plan: Plan, candidates: [Candidate], floor: Int) -> List<Candid
 
   var least = Int.max_value()
   for each in candidates {
-    if plan.places[each.spot].floor == floor { least = min(least, each.cost) }
+    if plan.points[each.spot].floor == floor { least = min(least, each.cost) }
   }
 
   var kept = List<Candidate>()
   for each in candidates {
-    if plan.places[each.spot].floor == floor and each.cost - least <= plausible_lag {
+    if plan.points[each.spot].floor == floor and each.cost - least <= plausible_lag {
       kept.push(Candidate { ..each, cost: each.cost - least })
     }
   }

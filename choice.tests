@@ -1,8 +1,8 @@
-import ./survey { Place }
+import ./tests/helpers
 
 // Spots 0 and 3 are on floor 0, spot 1 is on floor 1, and spot 2 is on floor 2.
 fn tower() -> Plan {
-  Plan.new(List.filled_by(4, i => Place { name: "{i}", floor: i % 3, x_cm: 0, y_cm: 0 }), [])
+  Plan.new(List.filled_by(4, i => helpers.spot("{i}", i % 3, 0, "")), [])
 }
 
 fn costing(costs: [Int]) -> List<Candidate> {

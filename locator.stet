@@ -40,13 +40,10 @@ pub type Mall { plan: Frozen<Plan>, signals: Frozen<Signals> }
 pub fn Mall.new(spots: [Spot], links: [Link]) -> Mall fails BadPlan | BadStrength {
   tested claim if succeeds { result.signals.knows_only(spots) }
   tested claim if succeeds {
-    result.plan.links == links and result.plan.places == spots.map(spot => spot.place)
+    result.plan.links == links and result.plan.places() == spots.map(spot => spot.place)
   }
 
-  Mall {
-    plan: Frozen.of(Plan.new(spots.map(spot => spot.place), links)),
-    signals: Frozen.of(Signals.new(spots)),
-  }
+  Mall { plan: Frozen.of(Plan.new(spots, links)), signals: Frozen.of(Signals.new(spots)) }
 }
 
 // Compares a scan with every spot, in the survey's order. Lower is better, and 0 is a perfect
@@ -73,9 +70,9 @@ pub data Ride { from: Place, to: Place, way: Way }
 
 // The area is made of surveyed spots on the fix's floor, and of nothing else.
 spec fn Fix.is_on_one_floor(self, layout: Plan) -> Bool {
-  @nearest.floor == @floor
-    and @area.is_centered()
-    and every each in @area.spots { each.place.floor == @floor and layout.places.has(each.place) }
+  @nearest.floor == @floor and @area.is_centered() and every each in @area.spots {
+    each.place.floor == @floor and layout.places().has(each.place)
+  }
 }
 
 // The rides are listed stairs, escalators and elevators, which lead in turn from `start` to the
@@ -83,8 +80,8 @@ spec fn Fix.is_on_one_floor(self, layout: Plan) -> Bool {
 spec fn Fix.was_reached_from(self, start: Int, layout: Plan) -> Bool {
   (every ride in @rides {
     ride.way is not :walk
-      and layout.places.has(ride.from)
-      and layout.places.has(ride.to)
+      and layout.places().has(ride.from)
+      and layout.places().has(ride.to)
       and plan.is_listed(layout.links, ride.from, ride.to, ride.way)
   })
     and (every i, ride in @rides {
@@ -217,14 +214,14 @@ fn describe(
   take moved_beacons: List<Text>,
 ) -> Fix {
   spots = likely.map(each => Likely {
-    place: layout.places[each.spot],
+    place: layout.place(each.spot),
     weight: likely_lag - each.cost,
     extent_cm: layout.extent_cm(each.spot),
   })
 
   rides = hops.map(hop => {
-    exit = layout.exits[hop.from][hop.exit]
-    Ride { from: layout.places[hop.from], to: layout.places[exit.to], way: exit.way }
+    exit = layout.exits_from(hop.from)[hop.exit]
+    Ride { from: layout.place(hop.from), to: layout.place(exit.to), way: exit.way }
   })
 
   Fix { floor, nearest: spots[0].place, area: area.around(spots), rides, moved_beacons }

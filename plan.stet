@@ -1,5 +1,5 @@
 // The mall's places, and the ways to get from one to another.
-import ./survey { Link, Place, Way }
+import ./survey { Link, Place, Spot, Way }
 
 // The fastest that a courier moves, which is a run.
 const top_speed_cm_per_second = 300
@@ -7,17 +7,44 @@ const top_speed_cm_per_second = 300
 // A change of floor takes at least as long as running this much further.
 const climb_cm = 1000
 
-// A link, as seen from one of its ends.
-pub data Exit { to: u32, way: Way, least_ms: Size }
+// A link, as seen from one of its ends. The few that take over a minute have `long_exit` as their
+// time, which `least_ms` then works out.
+pub data Exit { to: u32, short_ms: u16, way: Way }
 
-// `exits` has a list for each place.
+const long_exit = u16.max_value()
+
+// A place without its name.
+pub data Point { floor: Int, x_cm: i32, y_cm: i32 }
+
+pub fn Point.of(place: Place) -> Point {
+  Point { floor: place.floor, x_cm: place.x_cm, y_cm: place.y_cm }
+}
+
+// Place i's name and exits run from its start to place i + 1's.
 pub type Plan {
-  pub readonly places: List<Place>,
-  pub readonly exits: List<List<Exit>>,
+  pub readonly points: List<Point>,
+  names: Text,
+  name_starts: List<Size>,
+  exits: List<Exit>,
+  exit_starts: List<u32>,
   extents_cm: List<u32>,
+  pub readonly quickest_ms: Size,  // No exit takes less.
   pub readonly links: ProofOnly<List<Link>>,
 }
-  tested claim are_listed(@exits, @places, @links)
+
+pub fn Plan.place(self, number: Size) -> Place {
+  point = @points[number]
+  name = @names[@name_starts[number]..@name_starts[number + 1]]
+  Place { name, floor: point.floor, x_cm: point.x_cm, y_cm: point.y_cm }
+}
+
+pub spec fn Plan.places(self) -> [Place] { List.filled_by(@points.size, number => @place(number)) }
+
+pub inline fn Plan.exits_from(self, place: Size) -> [Exit] {
+  @exits[@exit_starts[place]..@exit_starts[place + 1]]
+}
+
+pub inline fn Plan.prefetch_exits(self, place: Size) { @exits.prefetch(@exit_starts[place]) }
 
 // Whether one of the links goes from one place to the other, by this way.
 pub spec fn is_listed(links: [Link], from: Place, to: Place, way: Way) -> Bool {
@@ -29,12 +56,12 @@ pub spec fn is_listed(links: [Link], from: Place, to: Place, way: Way) -> Bool {
 }
 
 // Each exit comes from a link, and those that change floors are the ones that aren't walks.
-spec fn are_listed(exits: [List<Exit>], places: [Place], links: [Link]) -> Bool {
-  exits.size == places.size and every from in 0..exits.size {
-    every exit in exits[from] {
-      exit.to < places.size
-        and is_listed(links, places[from], places[exit.to], exit.way)
-        and (exit.way is :walk) == (places[from].floor == places[exit.to].floor)
+spec fn Plan.has_exits_of(self, links: [Link]) -> Bool {
+  every from in 0..@points.size {
+    every exit in @exits_from(from) {
+      exit.to < @points.size
+        and is_listed(links, @place(from), @place(exit.to), exit.way)
+        and (exit.way is :walk) == (@points[from].floor == @points[exit.to].floor)
     }
   }
 }
@@ -56,48 +83,102 @@ BadPlan is Shown {
   }
 }
 
-pub fn Plan.new(take places: List<Place>, links: [Link]) -> Plan fails BadPlan {
-  tested claim if succeeds { result.places == old places and result.links == links }
+pub fn Plan.new(spots: [Spot], links: [Link]) -> Plan fails BadPlan {
+  tested claim if succeeds { result.links == links }
+  tested claim if succeeds { result.places() == spots.map(spot => spot.place) }
+  tested claim if succeeds { result.has_exits_of(links) }
 
   // So a link's names mean one spot each.
   tested claim if succeeds {
-    every j in 0..result.places.size {
-      every i in 0..j { result.places[i].name != result.places[j].name }
+    every j in 0..spots.size {
+      every i in 0..j { spots[i].place.name != spots[j].place.name }
     }
   }
 
-  var numbers = Map<Text, Size>()
-  for number, place in places {
-    if numbers.has(place.name) { fail :repeated_name(place.name) }
-    numbers[place.name] = number
+  ends = find_ends(spots, links)
+  points = spots.map(spot => Point.of(spot.place))
+  var names = "", name_starts = List.filled(spots.size + 1, Size(0))
+  names.reserve(spots.sum(spot => spot.place.name.size))
+  for number, spot in spots {
+    names.add(spot.place.name)
+    name_starts[number + 1] = names.size
   }
 
-  var exits = List.filled(places.size, List<Exit>())
-  var extents_cm = List.filled(places.size, u32(0))
-  for link in links {
-    from = numbers.get(link.from) else fail :unknown_spot(link.from)
-    to = numbers.get(link.to) else fail :unknown_spot(link.to)
+  // Each place's start is first where its exits end. They're then filled in backward.
+  var exit_starts = List.filled(spots.size + 1, u32(0))
+  for i, (from, to) in ends {
+    exit_starts[from] += 1
+    if links[i].way is not :escalator { exit_starts[to] += 1 }
+  }
 
-    // Either of these means that a floor or a way was mistyped, and would misplace couriers.
-    is_level = places[from].floor == places[to].floor
-    if link.way is :walk and not is_level { fail :walk_between_floors(link) }
-    if link.way is not :walk and is_level { fail :ride_on_one_floor(link) }
-
-    length_cm = distance_cm(places[from], places[to].x_cm, places[to].y_cm)
-    least_ms = (length_cm + if is_level { 0 } else { climb_cm }) * 1000 / top_speed_cm_per_second
-    exits[from].push(Exit { to: u32(to), way: link.way, least_ms })
-    if link.way is not :escalator {
-      exits[to].push(Exit { to: u32(from), way: link.way, least_ms })
+  for number in 1..exit_starts.size { exit_starts[number] += exit_starts[number - 1] }
+  var exits = List.filled(exit_starts[spots.size], Exit { to: 0, short_ms: 0, way: :walk })
+  var extents_cm = List.filled(spots.size, u32(0)), quickest_ms: Size = long_exit
+  for i, (from, to) in reverse ends {
+    way = links[i].way
+    length_cm = points[from].distance_cm(points[to].x_cm, points[to].y_cm)
+    short_ms = u16.of(crossing_ms(length_cm, way)) else long_exit
+    quickest_ms = min(quickest_ms, short_ms)
+    if way is not :escalator {
+      exit_starts[to] -= 1
+      exits[exit_starts[to]] = Exit { to: from, short_ms, way }
     }
 
-    if is_level {
+    exit_starts[from] -= 1
+    exits[exit_starts[from]] = Exit { to, short_ms, way }
+    if way is :walk {
       for end in [from, to] {
         extents_cm[end] = max(extents_cm[end], u32(length_cm.ceil_div(2)))
       }
     }
   }
 
-  Plan { places, exits, extents_cm, links: proof_only(links) }
+  Plan {
+    points,
+    names,
+    name_starts,
+    exits,
+    exit_starts,
+    extents_cm,
+    quickest_ms,
+    links: proof_only(links),
+  }
+}
+
+// Returns the numbers of each link's two spots.
+fn find_ends(spots: [Spot], links: [Link]) -> List<(u32, u32)> fails BadPlan {
+  var numbers = Map<Str, u32>()
+  numbers.reserve(spots.size)
+  for number, spot in spots {
+    if numbers.put(spot.place.name, u32(number)) is not none {
+      fail :repeated_name(spot.place.name)
+    }
+  }
+
+  links.map(link => {
+    from = numbers.get(link.from) else fail BadPlan.unknown_spot(link.from)
+    to = numbers.get(link.to) else fail BadPlan.unknown_spot(link.to)
+
+    // Either of these means that a floor or a way was mistyped, and would misplace couriers.
+    is_level = spots[from].place.floor == spots[to].place.floor
+    if link.way is :walk and not is_level { fail BadPlan.walk_between_floors(link) }
+    if link.way is not :walk and is_level { fail BadPlan.ride_on_one_floor(link) }
+    (from, to)
+  })
+}
+
+// The least time in which a courier can get through one of a place's exits.
+pub inline fn Plan.least_ms(self, from: Size, exit: Exit) -> Size {
+  if exit.short_ms == long_exit { @long_ms(from, exit) } else { exit.short_ms }
+}
+
+fn Plan.long_ms(self, from: Size, exit: Exit) -> Size {
+  to = @points[exit.to]
+  crossing_ms(@points[from].distance_cm(to.x_cm, to.y_cm), exit.way)
+}
+
+fn crossing_ms(length_cm: Size, way: Way) -> Size {
+  (length_cm + if way is :walk { 0 } else { climb_cm }) * 1000 / top_speed_cm_per_second
 }
 
 // How far a courier can walk from a place before another one is nearer.
@@ -106,15 +187,15 @@ pub fn Plan.extent_cm(self, place: Size) -> Size { @extents_cm[place] }
 // No route between two places is quicker than this, and no exit changes it by more than the exit
 // takes. Each centimeter takes at least 3 ms, and the octagon is inside the circle of that speed.
 pub inline fn Plan.least_ms_between(self, from: Size, to: Size) -> Int {
-  (a, b) = (@places[from], @places[to])
+  (a, b) = (@points[from], @points[to])
   (across, along) = ((Int(a.x_cm) - b.x_cm).abs(), (Int(a.y_cm) - b.y_cm).abs())
   max(3 * max(across, along), 2 * (across + along))
     + if a.floor == b.floor { 0 } else { 3 * climb_cm }
 }
 
-// The distance across the floor plan from a place to a point, rounded up.
-pub fn distance_cm(place: Place, x_cm: i32, y_cm: i32) -> Size {
-  (across, along) = (F64(Int(place.x_cm) - x_cm), F64(Int(place.y_cm) - y_cm))
+// The distance across the floor plan to another point, rounded up.
+pub fn Point.distance_cm(self, x_cm: i32, y_cm: i32) -> Size {
+  (across, along) = (F64(Int(@x_cm) - x_cm), F64(Int(@y_cm) - y_cm))
   (across * across + along * along).sqrt().ceil().to_int(0, 1 << 33) else {
     panic("two points with 32-bit coordinates are less than 2^33 apart")
   }

@@ -49,7 +49,7 @@ pub fn Search.new(
 
   // A walk is half the speed of a run.
   ms_per_cost = ((now - then).ms() / 2 + 1000) / usual_move_cost
-  reached = List.filled(plan.places.size.ceil_div(64), u64(0))
+  reached = List.filled(plan.points.size.ceil_div(64), u64(0))
   var search = Search {
     plan,
     starts,
@@ -83,11 +83,12 @@ pub fn Search.next(edit self) -> Candidate? {
     }
   }
 
-  for number, exit in @plan.exits[here.spot] {
+  for number, exit in @plan.exits_from(here.spot) {
     // The courier may have been on their way at the last scan, so a link that takes longer than the
     // gap between two scans can still be crossed. But they hadn't arrived, so waiting saves up no
     // more time.
-    since = max(here.since + Duration.from_ms(exit.least_ms), @then)
+    ms = @plan.least_ms(here.spot, exit)
+    since = max(here.since + Duration.from_ms(ms), @then)
     if since > @now or @has_reached(exit.to) { continue }
 
     var route = here.route
@@ -96,7 +97,7 @@ pub fn Search.next(edit self) -> Candidate? {
       @legs.push(Leg { before: here.route, hop: Hop { from: here.spot, exit: number } })
     }
 
-    @arrive(exit.to, here.cost + exit.least_ms, since, route)
+    @arrive(exit.to, here.cost + ms, since, route)
   }
 
   Candidate {
@@ -141,6 +142,7 @@ fn Search.hops_of(self, last: Route) -> List<Hop> {
 }
 
 inline fn Search.arrive(edit self, spot: u32, cost: Int, since: Moment, route: Route) {
+  @plan.prefetch_exits(spot)
   @queue.push(Arrival { estimate: cost + @ms_to_aim(spot), cost, since, spot, route }, is_cheaper)
 }
 

@@ -1,11 +1,12 @@
 import random
 import ./survey { Link, Place }
+import ./tests/helpers { unsurveyed }
 import ./tests/oddities { Oddity }
 
 // Spots a to d are 2 s apart. An escalator goes up from d to e, and stairs join e to f.
 fn corridor() -> Plan {
   Plan.new(
-    [
+    unsurveyed([
       Place { name: "a", floor: 0, x_cm: 0, y_cm: 0 },
       Place { name: "b", floor: 0, x_cm: 600, y_cm: 0 },
       Place { name: "c", floor: 0, x_cm: 1200, y_cm: 0 },
@@ -13,7 +14,7 @@ fn corridor() -> Plan {
       Place { name: "e", floor: 1, x_cm: 1800, y_cm: 0 },
       Place { name: "f", floor: 2, x_cm: 1800, y_cm: 0 },
       Place { name: "behind a wall", floor: 0, x_cm: 0, y_cm: 10 },
-    ],
+    ]),
     [
       Link { from: "a", to: "b" },
       Link { from: "b", to: "c" },
@@ -61,7 +62,7 @@ test "a route lists its changes of floor, in the direction that they were made" 
   reached = search.rest()
   expect search.hops(reached[3]).is_empty()
   rides = search.hops(reached[5]).map(hop => {
-    exit = layout.exits[hop.from][hop.exit]
+    exit = layout.exits_from(hop.from)[hop.exit]
     (hop.from, exit.to, exit.way)
   })
 
@@ -87,7 +88,7 @@ fn Search.everything(edit self) -> List<(u32, Int, Moment, List<Hop>)> {
 test "an aim changes no cost, time or route, even between rides that tie" (seed: u32) {
   var rng = random.new(seed)
   odd = Oddity.new(16, 0, edit rng)
-  layout = Plan.new(odd.spots.map(spot => spot.place), odd.links)
+  layout = Plan.new(odd.spots, odd.links)
   starts = List.filled_by(min(3, odd.spots.size), spot => {
     Candidate { spot: u32(spot), cost: rng.below(3), since: at(-rng.below(3)) }
   })

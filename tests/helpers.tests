@@ -11,3 +11,8 @@ pub fn readings(text: Str) -> List<Reading> {
 pub fn spot(name: Str, floor: Int, x_cm: i32, heard: Str) -> Spot {
   Spot { place: Place { name, floor, x_cm, y_cm: 0 }, readings: readings(heard) }
 }
+
+// Spots with no readings, for a plan.
+pub fn unsurveyed(places: [Place]) -> List<Spot> {
+  places.map(place => Spot { place, readings: [] })
+}
