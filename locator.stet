@@ -10,7 +10,7 @@ import ./choice
 import ./comparison { Comparison }
 import ./moved { Suspects }
 import ./plan { Plan }
-import ./reach { Candidate, Hop, Search }
+import ./reach { Candidate, Hop, Trip }
 import ./signals { Signals }
 import ./survey
 import ./weighing
@@ -164,28 +164,33 @@ pub fn Track.update(edit self, scan: Scan) -> Answer fails BadStrength | StaleSc
   if known.beacons.size < @min_beacons { return :unknown(:too_few_beacons) }
 
   var comparison = Comparison.new(@mall.signals, known)
-  var search: Search? = none
-  weighed = match @last {
+  trip = @last.map(last => Trip {
+    plan: @mall.plan,
+    starts: last.candidates,
+    then: last.time,
+    now: scan.time,
+  })
+
+  // A scan that matches nowhere isn't worth a long search. A short one goes first, since the scores
+  // that it finds usually show that the best match fits.
+  is_short = trip is some(since_last) and not weighing.is_long(since_last)
+  if not (is_short or comparison.best_match_fits(@min_beacons)) { return :unknown(:no_match) }
+  weighed = match trip {
+    some(since_last) => weighing.within_reach(edit comparison, since_last)
     none => weighing.anywhere(edit comparison, scan.time)
-    some(last) => {
-      aim = weighing.aim(edit comparison, scan.time - last.time)
-      var started = Search.new(@mall.plan, last.candidates, last.time, scan.time, aim)
-      reached = weighing.within_reach(edit comparison, edit started, aim)
-      search = started
-      reached
-    }
   }
 
-  if not comparison.best_match_fits(@min_beacons) { return :unknown(:no_match) }
-  floor = choice.pick_floor(@mall.plan, weighed, @floor()) else return :unknown(:floor_unclear)
-  candidates = choice.shortlist(@mall.plan, weighed, floor)
+  if is_short and not comparison.best_match_fits(@min_beacons) { return :unknown(:no_match) }
+  floor =
+    choice.pick_floor(@mall.plan, weighed.candidates, @floor()) else return :unknown(:floor_unclear)
+  candidates = choice.shortlist(@mall.plan, weighed.candidates, floor)
   nearest = candidates[0]
   is_close = comparison.all_score_at_least(comparison.score(nearest.spot) - tolerated_lag)
   if not (is_close and comparison.fits(nearest.spot, @min_beacons)) {
     return :unknown(:out_of_reach)
   }
 
-  hops = if search is some(ended) { ended.hops(nearest) } else { [] }
+  hops = if trip is some(since_last) { since_last.hops(weighed.legs, nearest) } else { [] }
   likely = candidates.filter(each => each.cost < likely_lag)
   @suspects.observe(edit comparison, likely.map(each => each.spot))
   fix = describe(@mall.plan, likely, hops, floor, @suspects.names(@mall.signals))

@@ -1,4 +1,5 @@
 // Works out where a courier could have got to between two scans, and how likely each move is.
+import masks
 import ./plan { Plan }
 
 // What it costs, in a score's units, to move as far as a courier usually does between two scans.
@@ -13,56 +14,111 @@ pub type Route = u32
 pub const on_foot: Route = 0
 const tied: Route = 1
 
-data Leg { before: Route, hop: Hop }
+pub data Leg { before: Route, hop: Hop }
 
 // A spot where the courier may be. Lower costs are likelier. `since` is the earliest that they
 // could have got there.
 pub data Candidate { spot: u32, route: Route = on_foot, cost: Int, since: Moment }
 
-// During a search, costs are in milliseconds of running, so that even after a long gap none rounds
-// to 0, and the shorter of two routes still wins. `estimate` adds the least from there to the aim.
-data Arrival { estimate: Int, cost: Int, since: Moment, spot: u32, route: Route }
+// The time between two scans. The courier may have been at any of the starts at the time `then`.
+pub data Trip { plan: read Plan, starts: [Candidate], then: Moment, now: Moment }
 
-// Finds each spot that can be reached by `now` from one of the starts, which are where the courier
-// may have been at the time `then`. This is Dijkstra's search, from all of the starts at once. With
-// an aim it's A*, which finds the same costs and times, but those on the way to the aim first.
-pub type Search {
-  plan: read Plan,
-  starts: [Candidate],
-  then: Moment,
-  now: Moment,
-  aim: u32?,
-  ms_per_cost: Int,
-  queue: Heap<Arrival>,
-  reached: List<u64>,  // A bit for each spot
-  legs: List<Leg>,
+// During a search, costs are in milliseconds of running, so that even after a long gap none rounds
+// to 0, and the shorter of two routes still wins. A walk is half the speed of a run.
+fn Trip.ms_per_cost(self) -> Int {
+  require @then <= @now
+
+  ((@now - @then).ms() / 2 + 1000) / usual_move_cost
 }
 
-pub fn Search.new(
-  plan: read Plan,
-  starts: [Candidate],
-  then: Moment,
-  now: Moment,
-  aim: u32?,
-) -> Search {
-  require then <= now
+// The courier may have been on their way at the last scan, so a link that takes longer than the gap
+// between two scans can still be crossed. But they hadn't arrived, so waiting saves up no more
+// time.
+inline fn Trip.arrival(self, left: Moment, ms: Size) -> Moment {
+  max(left + Duration.from_ms(ms), @then)
+}
 
-  // A walk is half the speed of a run.
-  ms_per_cost = ((now - then).ms() / 2 + 1000) / usual_move_cost
-  reached = List.filled(plan.points.size.ceil_div(64), u64(0))
-  var search = Search {
-    plan,
-    starts,
-    then,
-    now,
-    aim,
-    ms_per_cost,
-    queue: Heap(),
-    reached,
-    legs: [],
+// A stroll looks through its spots in place of keeping a queue, which only pays for a few.
+const stroll_size = 32
+
+// Returns what a Search would find, in another order, if that's a few spots and there's no ride.
+pub simd fn Trip.stroll(self) -> List<Candidate>? {
+  if @starts.size > stroll_size { return none }
+  ms_per_cost = @ms_per_cost()
+  var found = List<Candidate>(), spots = [u32.max_value(); stroll_size]
+  found.reserve(stroll_size)
+  for i, start in @starts {
+    found.push(Candidate { spot: start.spot, cost: start.cost * ms_per_cost, since: start.since })
+    spots[i] = start.spot
   }
 
-  for start in starts {
+  // This has a bit for each spot whose exits have yet to be tried.
+  var open = (u64(1) << @starts.size) - 1
+  while open != 0 {
+    at = cheapest(found, open)
+    open &= ~(u64(1) << at)
+    here = copy found[at]
+    for exit in @plan.exits_from(here.spot) {
+      ms = @plan.least_ms(here.spot, exit)
+      there = Candidate { spot: exit.to, cost: here.cost + ms, since: @arrival(here.since, ms) }
+      if there.since > @now { continue }
+      if exit.way is not :walk { return none }
+
+      known = masks.first_set_bit(masks.bitmask_x32(k => spots[k] == exit.to))
+      i = min(known, found.size)
+      if i == found.size {
+        if i == stroll_size { return none }
+        found.push(there)
+        spots[i] = exit.to
+      } else if there.beats(found[i]) {
+        found[i] = there
+      } else {
+        continue
+      }
+
+      can_go_on = @arrival(there.since, @plan.quickest_ms) <= @now
+      open = open & ~(u64(1) << i) | u64(Int(can_go_on)) << i
+    }
+  }
+
+  for edit each in found { each.cost /= ms_per_cost }
+  found
+}
+
+inline fn cheapest(found: [Candidate], open: u64) -> Size {
+  var best = masks.first_set_bit(open), left = masks.clear_first_set_bit(open)
+  while left != 0 {
+    if found[masks.first_set_bit(left)].beats(found[best]) { best = masks.first_set_bit(left) }
+    left = masks.clear_first_set_bit(left)
+  }
+
+  best
+}
+
+// Of two that cost the same, the earlier arrival can get further.
+inline fn Candidate.beats(self, other: Candidate) -> Bool {
+  (@cost, @since) < (other.cost, other.since)
+}
+
+// `estimate` is the cost, plus the least from there to the aim.
+data Arrival { estimate: Int, cost: Int, since: Moment, spot: u32, route: Route }
+
+// Finds each spot that can be reached on a trip. This is Dijkstra's search, from all of the starts
+// at once. With an aim it's A*, which finds the same costs and times, but those on the way first.
+pub type Search {
+  trip: Trip,
+  aim: u32?,
+  ms_per_cost: Int,
+  queue: Heap<Arrival> = Heap(),
+  reached: List<u64>,  // A bit for each spot
+  pub readonly legs: List<Leg> = [],
+}
+
+pub fn Search.new(trip: Trip, aim: u32?) -> Search {
+  ms_per_cost = trip.ms_per_cost()
+  reached = List.filled(trip.plan.points.size.ceil_div(64), u64(0))
+  var search = Search { trip, aim, ms_per_cost, reached }
+  for start in trip.starts {
     search.arrive(start.spot, start.cost * ms_per_cost, start.since, on_foot)
   }
 
@@ -83,13 +139,10 @@ pub fn Search.next(edit self) -> Candidate? {
     }
   }
 
-  for number, exit in @plan.exits_from(here.spot) {
-    // The courier may have been on their way at the last scan, so a link that takes longer than the
-    // gap between two scans can still be crossed. But they hadn't arrived, so waiting saves up no
-    // more time.
-    ms = @plan.least_ms(here.spot, exit)
-    since = max(here.since + Duration.from_ms(ms), @then)
-    if since > @now or @has_reached(exit.to) { continue }
+  for number, exit in @trip.plan.exits_from(here.spot) {
+    ms = @trip.plan.least_ms(here.spot, exit)
+    since = @trip.arrival(here.since, ms)
+    if since > @trip.now or @has_reached(exit.to) { continue }
 
     var route = here.route
     if exit.way is not :walk and route != tied {
@@ -118,21 +171,21 @@ pub fn Search.may_find(self, spot: u32, cost: Int) -> Bool {
   not @has_reached(spot) and (soonest.estimate - @ms_to_aim(spot)) / @ms_per_cost <= cost
 }
 
-// The changes of floor on the way to a candidate that this search returned.
-pub fn Search.hops(self, candidate: Candidate) -> List<Hop> {
-  if candidate.route != tied { return @hops_of(candidate.route) }
+// The changes of floor on the way to a candidate, given the legs of the search that found it.
+pub fn Trip.hops(self, legs: [Leg], candidate: Candidate) -> List<Hop> {
+  if candidate.route != tied { return hops_of(legs, candidate.route) }
 
-  var aimless = Search.new(@plan, @starts, @then, @now, none)
+  var aimless = Search.new(self, none)
   loop {
     found = aimless.next() else panic("it finds the same spots")
-    if found.spot == candidate.spot { return aimless.hops_of(found.route) }
+    if found.spot == candidate.spot { return hops_of(aimless.legs, found.route) }
   }
 }
 
-fn Search.hops_of(self, last: Route) -> List<Hop> {
+fn hops_of(legs: [Leg], last: Route) -> List<Hop> {
   var hops = List<Hop>(), route = last
   while route != on_foot {
-    leg = @legs[route - 2]
+    leg = legs[route - 2]
     hops.push(leg.hop)
     route = leg.before
   }
@@ -142,15 +195,14 @@ fn Search.hops_of(self, last: Route) -> List<Hop> {
 }
 
 inline fn Search.arrive(edit self, spot: u32, cost: Int, since: Moment, route: Route) {
-  @plan.prefetch_exits(spot)
+  @trip.plan.prefetch_exits(spot)
   @queue.push(Arrival { estimate: cost + @ms_to_aim(spot), cost, since, spot, route }, is_cheaper)
 }
 
 inline fn Search.ms_to_aim(self, spot: u32) -> Int {
-  if @aim is some(aim) { @plan.least_ms_between(spot, aim) } else { 0 }
+  if @aim is some(aim) { @trip.plan.least_ms_between(spot, aim) } else { 0 }
 }
 
-// Of two that cost the same, the earlier arrival can get further.
 fn is_cheaper(a: Arrival, b: Arrival) -> Bool {
   (a.estimate, a.cost, a.since, a.spot) < (b.estimate, b.cost, b.since, b.spot)
 }

@@ -34,7 +34,7 @@ fn Search.rest(edit self) -> List<Candidate> {
 }
 
 fn spread(plan: Plan, starts: [Candidate], then: Moment, now: Moment) -> List<Candidate> {
-  var search = Search.new(plan, starts, then, now, none)
+  var search = Search.new(Trip { plan, starts, then, now }, none)
   search.rest()
 }
 
@@ -58,10 +58,11 @@ test reached_from {
 
 test "a route lists its changes of floor, in the direction that they were made" {
   (layout, starts) = (corridor(), [Candidate { spot: 0, cost: 0, since: at(0) }])
-  var search = Search.new(layout, starts, at(0), at(60), none)
+  trip = Trip { plan: layout, starts, then: at(0), now: at(60) }
+  var search = Search.new(trip, none)
   reached = search.rest()
-  expect search.hops(reached[3]).is_empty()
-  rides = search.hops(reached[5]).map(hop => {
+  expect trip.hops(search.legs, reached[3]).is_empty()
+  rides = trip.hops(search.legs, reached[5]).map(hop => {
     exit = layout.exits_from(hop.from)[hop.exit]
     (hop.from, exit.to, exit.way)
   })
@@ -82,19 +83,40 @@ test "each spot takes its cheapest start" {
 
 fn Search.everything(edit self) -> List<(u32, Int, Moment, List<Hop>)> {
   reached = @rest().sorted_by(each => each.spot)
-  reached.map(each => (each.spot, each.cost, each.since, @hops(each)))
+  reached.map(each => (each.spot, each.cost, each.since, @trip.hops(@legs, each)))
 }
 
-test "an aim changes no cost, time or route, even between rides that tie" (seed: u32) {
+// Calls `check` with a trip through an odd mall.
+fn with_odd_trip(seed: u32, check: fn(Trip, edit random.Rng)) {
   var rng = random.new(seed)
-  odd = Oddity.new(16, 0, edit rng)
-  layout = Plan.new(odd.spots, odd.links)
-  starts = List.filled_by(min(3, odd.spots.size), spot => {
+  odd = Oddity.new([16, 60][rng.below(2)], 0, edit rng)
+  links = if rng.chance(0.5) { odd.links } else { odd.links.filter(link => link.way is :walk) }
+  layout = Plan.new(odd.spots, links)
+  starts = List.filled_by(min([3, 3, 32, 33][rng.below(4)], odd.spots.size), spot => {
     Candidate { spot: u32(spot), cost: rng.below(3), since: at(-rng.below(3)) }
   })
 
-  now = at([2, 9, 30, 1 << 39][rng.below(4)])
-  var aimless = Search.new(layout, starts, at(0), now, none)
-  var aimed = Search.new(layout, starts, at(0), now, u32(rng.below(odd.spots.size)))
-  expect aimed.everything() == aimless.everything()
+  now = at([0, 1, 2, 9, 30, 1 << 39][rng.below(6)])
+  check(Trip { plan: layout, starts, then: at(0), now }, edit rng)
+}
+
+test "an aim changes no cost, time or route, even between rides that tie" (seed: u32) {
+  with_odd_trip(seed, (trip, edit rng) => {
+    var aimless = Search.new(trip, none)
+    var aimed = Search.new(trip, u32(rng.below(trip.plan.points.size)))
+    expect aimed.everything() == aimless.everything()
+  })
+}
+
+test "a stroll finds what a search does, unless it meets a ride or many spots" (seed: u32) {
+  with_odd_trip(seed, (trip, edit _) => {
+    var search = Search.new(trip, none)
+    reached = search.rest().sorted_by(each => each.spot)
+    match trip.stroll() {
+      some(found) => expect found.sorted_by(each => each.spot) == reached
+      none => expect reached.size > stroll_size or reached.any(each => {
+        trip.plan.exits_from(each.spot).any(exit => exit.way is not :walk)
+      })
+    }
+  })
 }

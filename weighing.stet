@@ -2,36 +2,46 @@
 // Those that trail too far to matter may be left out.
 import ./choice { plausible_lag, relevant_lag }
 import ./comparison { Comparison }
-import ./reach { Candidate, Search }
+import ./reach { Candidate, Leg, Search, Trip }
 
 // After a longer silence, too many spots are in reach to visit them all.
 const short_gap = 8s
 
-pub fn anywhere(edit comparison: Comparison, now: Moment) -> List<Candidate> {
+// The candidates' routes are made of the legs.
+pub data Weighed { candidates: List<Candidate>, legs: List<Leg> = [] }
+
+pub fn anywhere(edit comparison: Comparison, now: Moment) -> Weighed {
   matches = comparison.matches(plausible_lag)
-  matches.map(each => Candidate { spot: each.spot, cost: each.score, since: now })
+  Weighed {
+    candidates: matches.map(each => Candidate { spot: each.spot, cost: each.score, since: now }),
+  }
 }
 
-pub fn aim(edit comparison: Comparison, gap: Duration) -> u32? {
-  if gap <= short_gap { none } else { comparison.best_match().spot }
-}
+// Whether `within_reach` starts by finding the best match.
+pub fn is_long(trip: Trip) -> Bool { trip.now - trip.then > short_gap }
 
-pub fn within_reach(
-  edit comparison: Comparison,
-  edit search: Search,
-  aim: u32?,
-) -> List<Candidate> {
-  if aim is some(best) { return toward(best, edit comparison, edit search) }
+pub fn within_reach(edit comparison: Comparison, trip: Trip) -> Weighed {
+  if is_long(trip) { return toward_best_match(edit comparison, trip) }
 
-  var weighed = List<Candidate>()
-  while search.next() is some(each) {
-    weighed.push(Candidate { ..each, cost: each.cost + comparison.score(each.spot) })
+  var weighed = if take trip.stroll() is some(candidates) {
+    Weighed { candidates }
+  } else {
+    search_all(trip)
   }
 
+  for edit each in weighed.candidates { each.cost += comparison.score(each.spot) }
   weighed
 }
 
-fn toward(best: u32, edit comparison: Comparison, edit search: Search) -> List<Candidate> {
+fn search_all(trip: Trip) -> Weighed {
+  var search = Search.new(trip, none), candidates = List<Candidate>()
+  while search.next() is some(each) { candidates.push(each) }
+  Weighed { candidates, legs: search.legs }
+}
+
+fn toward_best_match(edit comparison: Comparison, trip: Trip) -> Weighed {
+  best = comparison.best_match().spot
+  var search = Search.new(trip, best)
   var reached = List<Candidate>()
   while search.next() is some(each) {
     reached.push(each)
@@ -56,5 +66,5 @@ fn toward(best: u32, edit comparison: Comparison, edit search: Search) -> List<C
     limit = min(limit, each.cost + score + relevant_lag)
   }
 
-  weighed
+  Weighed { candidates: weighed, legs: search.legs }
 }
