@@ -38,7 +38,7 @@ pub fn Suspects.observe(edit self, edit comparison: Comparison, spots: [u32]) {
 pub fn Suspects.names(self, survey: Signals) -> List<Text> {
   var names = List<Text>()
   for beacon, strikes in @strikes {
-    if strikes >= strikes_to_report { names.push(survey.names[beacon]) }
+    if strikes >= strikes_to_report { names.push(survey.beacons.names[beacon]) }
   }
 
   names.sort()
