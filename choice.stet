@@ -34,10 +34,10 @@ pub fn pick_floor(plan: Plan, candidates: [Candidate], current: Int?) -> Int? {
 }
 
 // Returns the floor's plausible candidates, best first, with costs that start at 0.
-pub fn shortlist(plan: Plan, candidates: [Candidate], floor: Int) -> List<Candidate> {
+pub fn shortlist(plan: Plan, take candidates: List<Candidate>, floor: Int) -> List<Candidate> {
   tested claim are_on_floor(result, plan, floor)
   tested claim every kept in result {
-    any each in candidates { kept.spot == each.spot and kept.route == each.route }
+    any each in old candidates { kept.spot == each.spot and kept.route == each.route }
   }
 
   var least = Int.max_value()
@@ -45,13 +45,10 @@ pub fn shortlist(plan: Plan, candidates: [Candidate], floor: Int) -> List<Candid
     if plan.points[each.spot].floor == floor { least = min(least, each.cost) }
   }
 
-  var kept = List<Candidate>()
-  for each in candidates {
-    if plan.points[each.spot].floor == floor and each.cost - least <= plausible_lag {
-      kept.push(Candidate { ..each, cost: each.cost - least })
-    }
-  }
-
-  kept.sort_by(each => (each.cost, each.spot))
-  kept
+  candidates.retain(
+    each => plan.points[each.spot].floor == floor and each.cost - least <= plausible_lag
+  )
+  for edit each in candidates { each.cost -= least }
+  candidates.sort_by(each => (each.cost, each.spot))
+  candidates
 }

@@ -4,8 +4,8 @@
 // settle a question, the block gets a closer bound, and if that doesn't either, it's scored.
 import masks
 import ./bounds { Bounds, in_bound_units }
-import ./kernel { Entry, Probe, Scored, Scratch, base, lanes, zero_bias }
-import ./signals { Known, Signals }
+import ./kernel { Entry, Height, Lane, Probe, Row, Scored, Scratch, base, lanes, zero_bias }
+import ./signals { Known, Signals, spots_in_a_region }
 
 pub type Comparison {
   signals: read Signals,
@@ -244,23 +244,38 @@ inline fn Comparison.score_block(edit self, block: Size) -> Scored {
 // they did.
 pub data Gap { db: Int, is_surveyed: Bool }
 
-// Returns a gap for each known beacon, or none if the spot has no beacon in common with the scan.
-pub fn Comparison.gaps(edit self, spot: Size) -> List<Gap>? {
+// How the scan compares with one spot, a beacon at a time.
+pub type Gaps {
+  rows: [Row],
+  entries: [Entry],
+  heights: [Height],
+  block: Lane,
+  lane: Lane,
+  bias: Int,
+}
+
+// Returns none if the spot has no beacon in common with the scan. Its score must have been asked
+// for.
+pub inline fn Comparison.gaps(self, spot: Size) -> Gaps? {
   slot = @signals.slot_of[spot]
-  (block, lane) = (slot / lanes, slot % lanes)
-  tile = @tile_for(block)
-  bias = @tiles[tile].scored.biases[lane]
+  (number, block, lane) = (slot / spots_in_a_region, slot / lanes % lanes, slot % lanes)
+  progress = @regions[number]
+  if (progress.unscored >> block) & 1 == 1 { panic("the spot has been scored") }
+  bias = @tiles[progress.tile_of[block]].scored.biases[lane]
   if bias == 0 { return none }
 
-  rows = @signals.regions[block / lanes].rows
-  entries = @entries.chunk(block / lanes, @probes.size)
-  List.filled_by(@known.beacons.size, i => {
-    height = Int(@known.heights[i]) - bias + zero_bias
-    match rows[entries[i].row(block % lanes)][lane] {
-      0 => Gap { db: max(height, 0), is_surveyed: false }
-      surveyed => Gap { db: (height + base - surveyed).abs(), is_surveyed: true }
-    }
-  })
+  rows = @signals.regions[number].rows
+  entries = @entries.chunk(number, @probes.size)
+  Gaps { rows, entries, heights: @known.heights, block, lane, bias: Int(bias) - zero_bias }
+}
+
+// The gap of the scan's known beacon at this position. Whether it was surveyed is a toss-up, so
+// there's no branch on that.
+pub inline fn Gaps.at(self, i: Size) -> Gap {
+  surveyed = Int(@rows[@entries[i].row(@block)][@lane])
+  is_surveyed = surveyed != 0
+  above = @heights[i] - @bias - max(surveyed - base, 0)
+  Gap { db: max(above, -above * Int(is_surveyed)), is_surveyed }
 }
 
 // Noise and a hand over the phone seldom make a gap this large.
@@ -273,8 +288,14 @@ pub fn Gap.is_wild(self) -> Bool { @db >= wild_gap }
 pub fn Comparison.fits(edit self, spot: Size, min_beacons: Int) -> Bool {
   if @score(spot) < @least_misfit(min_beacons) { return true }
   gaps = @gaps(spot) else return false
-  gaps.count(gap => gap.is_surveyed) >= min_beacons
-    and 3 * gaps.count(gap => gap.is_wild()) <= gaps.size
+  var surveyed = 0, wild = 0
+  for i in 0..@known.beacons.size {
+    gap = gaps.at(i)
+    surveyed += Int(gap.is_surveyed)
+    wild += Int(gap.is_wild())
+  }
+
+  surveyed >= min_beacons and 3 * wild <= @known.beacons.size
 }
 
 // Whether the best match fits, which a good enough score shows without finding it.

@@ -99,15 +99,19 @@ fn two_blocks() -> Signals {
   Signals.new(spots)
 }
 
-test "gaps are measured after the bias is removed" {
+fn gaps_here(scan: Str) -> List<(Int, Bool)>? {
   signals = two_blocks()
-  var near = Comparison.new(signals, signals.recognize(readings("a-55 x-70 y-99 b-65 c-60")))
-  gaps = near.gaps(lanes + 1) else []
-  expect gaps.map(gap => (gap.db, gap.is_surveyed))
+  var comparison = Comparison.new(signals, signals.recognize(readings(scan)))
+  _ = comparison.score(lanes + 1)
+  gaps = try comparison.gaps(lanes + 1)
+  List.filled_by(comparison.known.beacons.size, i => (gaps.at(i).db, gaps.at(i).is_surveyed))
+}
+
+test "gaps are measured after the bias is removed" {
+  expect gaps_here("a-55 x-70 y-99 b-65 c-60")
     == [(0, true), (25, false), (0, false), (0, true), (15, true)]
 
-  var far = Comparison.new(signals, signals.recognize(readings("x-50")))
-  expect far.gaps(lanes + 1) is none
+  expect gaps_here("x-50") is none
 }
 
 fn fits_here(scan: Str) -> Bool {

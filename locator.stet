@@ -156,12 +156,20 @@ pub fn Track.update(edit self, scan: Scan) -> Answer fails BadStrength | StaleSc
     @floor() == start
   }
 
+  step = @advance(scan)
+  @answer(step)
+}
+
+// What a scan did to a track: it led to a fix, by these changes of floor, or it didn't.
+type Step = moved(List<Hop>) | stayed(Doubt)
+
+fn Track.advance(edit self, scan: Scan) -> Step fails BadStrength | StaleScan {
   if @last is some(last) and scan.time < last.time {
     fail StaleScan { time: scan.time, last_fix: last.time }
   }
 
   known = @mall.signals.recognize(scan.readings)
-  if known.beacons.size < @min_beacons { return :unknown(:too_few_beacons) }
+  if known.beacons.size < @min_beacons { return :stayed(:too_few_beacons) }
 
   var comparison = Comparison.new(@mall.signals, known)
   trip = @last.map(last => Trip {
@@ -174,28 +182,42 @@ pub fn Track.update(edit self, scan: Scan) -> Answer fails BadStrength | StaleSc
   // A scan that matches nowhere isn't worth a long search. A short one goes first, since the scores
   // that it finds usually show that the best match fits.
   is_short = trip is some(since_last) and not weighing.is_long(since_last)
-  if not (is_short or comparison.best_match_fits(@min_beacons)) { return :unknown(:no_match) }
+  if not (is_short or comparison.best_match_fits(@min_beacons)) { return :stayed(:no_match) }
   weighed = match trip {
     some(since_last) => weighing.within_reach(edit comparison, since_last)
     none => weighing.anywhere(edit comparison, scan.time)
   }
 
-  if is_short and not comparison.best_match_fits(@min_beacons) { return :unknown(:no_match) }
+  if is_short and not comparison.best_match_fits(@min_beacons) { return :stayed(:no_match) }
   floor =
-    choice.pick_floor(@mall.plan, weighed.candidates, @floor()) else return :unknown(:floor_unclear)
-  candidates = choice.shortlist(@mall.plan, weighed.candidates, floor)
+    choice.pick_floor(@mall.plan, weighed.candidates, @floor()) else return :stayed(:floor_unclear)
+  candidates = choice.shortlist(@mall.plan, take weighed.candidates, floor)
   nearest = candidates[0]
   is_close = comparison.all_score_at_least(comparison.score(nearest.spot) - tolerated_lag)
   if not (is_close and comparison.fits(nearest.spot, @min_beacons)) {
-    return :unknown(:out_of_reach)
+    return :stayed(:out_of_reach)
   }
 
   hops = if trip is some(since_last) { since_last.hops(weighed.legs, nearest) } else { [] }
-  likely = candidates.filter(each => each.cost < likely_lag)
-  @suspects.observe(edit comparison, likely.map(each => each.spot))
-  fix = describe(@mall.plan, likely, hops, floor, @suspects.names(@mall.signals))
+  @suspects.observe(comparison, likely_part(candidates))
   @last = LastFix { time: scan.time, floor, candidates }
-  :found(fix)
+  :moved(hops)
+}
+
+// The candidates are best first.
+fn likely_part(candidates: [Candidate]) -> [Candidate] {
+  candidates[..candidates.count(each => each.cost < likely_lag)]
+}
+
+fn Track.answer(self, step: Step) -> Answer {
+  match step {
+    :stayed(doubt) => :unknown(doubt)
+    :moved(hops) => {
+      last = @last else panic("the step was a fix")
+      moved_beacons = @suspects.names(@mall.signals)
+      :found(describe(@mall.plan, likely_part(last.candidates), hops, last.floor, moved_beacons))
+    }
+  }
 }
 
 // For an app that keeps no track. This runs a new one through some recent scans, which can be in
@@ -203,12 +225,12 @@ pub fn Track.update(edit self, scan: Scan) -> Answer fails BadStrength | StaleSc
 pub fn Mall.locate(self, scans: [Scan], min_beacons: MinBeacons = 4) -> Answer fails BadStrength {
   tested claim if succeeds and result is :found(fix) { fix.is_on_one_floor(@plan) }
 
-  var track = Track.new(self, min_beacons), answer = Answer.unknown(:too_few_beacons)
-  for scan in scans.sorted_by(each => each.time) {
-    answer = track.update(scan) catch StaleScan(_) { panic("the scans are in order") }
+  var track = Track.new(self, min_beacons), step = Step.stayed(:too_few_beacons)
+  for i in scans.sorted_indexes((a, b) => a.time < b.time) {
+    step = track.advance(scans[i]) catch StaleScan(_) { panic("the scans are in order") }
   }
 
-  answer
+  track.answer(step)
 }
 
 fn describe(

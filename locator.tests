@@ -178,3 +178,8 @@ test "a spot with no readings can be walked through" {
   var track = Track.new(Mall.new(spots() + [spot("tunnel", 0, 1200, "")], links))
   expect track.see(0, door) == "door" and track.see(8, lobby) == "lobby"
 }
+
+test "locate takes scans of the same time in the order that they're given" {
+  expect mall().locate([scan(0, door), scan(0, "")]) == :unknown(:too_few_beacons)
+  expect mall().locate([scan(0, ""), scan(0, door)]) is :found(_)
+}

@@ -4,6 +4,7 @@
 // takes part in the scores, where its cost is capped. If suspects were left out, a few wrong fixes
 // could leave too few beacons for the track ever to recover.
 import ./comparison { Comparison }
+import ./reach { Candidate }
 import ./signals { Signals }
 
 const strikes_to_report = 3
@@ -14,24 +15,36 @@ const max_strikes = 8
 // A beacon that's within this many dB of the survey loses a strike.
 const agreeing_gap = 5
 
-// Each beacon's strikes, by its number.
+// The strikes of each beacon that has any, by its number.
 pub type Suspects { strikes: Map<u32, Int> }
 
 pub fn Suspects.new() -> Suspects { Suspects { strikes: Map() } }
 
 // Judges a scan that was taken at one of these spots, which are likeliest first. A beacon only gets
 // a strike if none of them explains it.
-pub fn Suspects.observe(edit self, edit comparison: Comparison, spots: [u32]) {
-  gaps = spots.filter_map(spot => comparison.gaps(spot))
-  nearest = gaps.first() else panic("the scan fits the likeliest spot")
-  for i, beacon in comparison.known.beacons {
-    strikes = @strikes.get(beacon) else 0
-    if gaps.all(at_spot => at_spot[i].is_wild()) {
-      @strikes[beacon] = min(strikes + 1, max_strikes)
-    } else if strikes > 0 and nearest[i].is_surveyed and nearest[i].db <= agreeing_gap {
-      @strikes[beacon] = strikes - 1
+pub fn Suspects.observe(edit self, comparison: Comparison, likely: [Candidate]) {
+  nearest = comparison.gaps(likely[0].spot) else panic("the scan fits the likeliest spot")
+  beacons = comparison.known.beacons
+  for i, beacon in beacons {
+    if nearest.at(i).is_wild() and not likely[1..].any(each => explains(comparison, each.spot, i)) {
+      edit strikes = @strikes.get_or_insert(beacon, 0)
+      strikes = min(strikes + 1, max_strikes)
     }
   }
+
+  for position in reverse 0..@strikes.size {
+    beacon = copy @strikes.key_at(position)
+    if not comparison.known.has(beacon) { continue }
+    gap = nearest.at(beacons.find(beacon) else panic("the scan has it"))
+    if gap.is_surveyed and gap.db <= agreeing_gap {
+      @strikes.value_at(position) -= 1
+      if @strikes.value_at(position) == 0 { @strikes.swap_remove(beacon) }
+    }
+  }
+}
+
+fn explains(comparison: Comparison, spot: Size, beacon_position: Size) -> Bool {
+  comparison.gaps(spot) is some(gaps) and not gaps.at(beacon_position).is_wild()
 }
 
 // The names of the beacons that seem to have moved, in order.
