@@ -8,11 +8,11 @@
 //
 // Bounds count in whole dB of a heard beacon's gap, rounded down, and stop at 65,535. Both of those
 // only make a bound lower, which is safe.
-import ./kernel { Entry, Lane, Probe, Row, base, cut, heard_weight, lanes, max_gap }
+import ./kernel { Probe, Row, base, cut, heard_weight, lanes, max_gap }
 
 pub type Bounds = [u16; lanes]
 
-// Bytes can add up this many beacons' terms. A scan is padded to a multiple, with empty entries.
+// Bytes can add up this many beacons' terms. A scan is padded to a multiple, with empty rows.
 pub const batch_size = 5
 
 // A lane above this is charged for its silence, at the least bias of the second case.
@@ -36,56 +36,55 @@ pub simd fn silences(surveyed: [Row]) -> Bounds {
   result
 }
 
-// A bound for all of one block's spots, from their own rows.
+// A bound for all of one block's spots, from its rows for the scan's beacons.
 pub inline fn of_block(
   rows: [Row],
-  block: Lane,
+  numbers: [u32],
   silent: Bounds,
-  entries: [Entry],
   probes: [Probe],
   heard_count: Size,
 ) -> u16 {
-  each_spot = add_up(silent, entries, probes, heard_count, false, entry => rows[entry.row(block)])
+  each_spot = add_up(rows, numbers, silent, probes, heard_count, false)
   var least = u16.max_value()
   for k in 0..lanes { least = min(least, each_spot[k]) }
   least
 }
 
-// A rougher bound for each block of a region, from the highest that it heard each beacon.
+// A rougher bound for each block of a region, from its rows of peaks.
 pub inline fn of_region(
   rows: [Row],
+  numbers: [u32],
   silent: Bounds,
-  entries: [Entry],
   probes: [Probe],
   heard_count: Size,
 ) -> Bounds {
-  add_up(silent, entries, probes, heard_count, true, entry => rows[entry.peak_row])
+  add_up(rows, numbers, silent, probes, heard_count, true)
 }
 
 inline fn add_up(
+  rows: [Row],
+  numbers: [u32],
   silent: Bounds,
-  entries: [Entry],
   probes: [Probe],
   heard_count: Size,
   are_peaks: Bool,
-  row_of: fn(Entry) -> Row,
 ) -> Bounds {
-  require entries.size == probes.size, entries.size % batch_size == 0, heard_count <= entries.size
+  require numbers.size == probes.size, numbers.size % batch_size == 0, heard_count <= numbers.size
 
   var firsts = [u16(0); lanes], seconds = silent, at: Size = 0
-  while at + batch_size <= entries.size {
+  while at + batch_size <= numbers.size {
     var above = [u8(0); lanes], below = [u8(0); lanes], kept = [u8(0); lanes]
     for i in 0..batch_size {
-      row = row_of(entries[at + i])
+      row = rows[numbers[at + i]]
       probe = probes[at + i]
       for k in 0..lanes {
         above[k] +%= min(probe.at_cut[k].saturating_sub(row[k]), probe.unsurveyed[k])
 
         // A spot may be anywhere under its block's peak. It gets the most back where it matches.
         if are_peaks {
-          kept[k] +%= (unrefunded).saturating_sub(min(row[k], probe.at_cut[k] -% 1))
+          kept[k] +%= unrefunded.saturating_sub(min(row[k], probe.at_cut[k] -% 1))
         } else {
-          kept[k] +%= (unrefunded).saturating_sub(row[k])
+          kept[k] +%= unrefunded.saturating_sub(row[k])
           below[k] +%= min(row[k].saturating_sub(probe.at_cut[k] -% 1), max_gap)
         }
       }
@@ -101,7 +100,7 @@ inline fn add_up(
   }
 
   // Each beacon's term had `max_gap` added to keep it positive, and the padding's is all excess.
-  excess = in_bound_units(heard_count * max_gap + (entries.size - heard_count) * unrefunded)
+  excess = in_bound_units(heard_count * max_gap + (numbers.size - heard_count) * unrefunded)
   for k in 0..lanes {
     firsts[k] = min(firsts[k], seconds[k].saturating_sub(excess))
   }

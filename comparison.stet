@@ -4,32 +4,43 @@
 // settle a question, the block gets a closer bound, and if that doesn't either, it's scored.
 import masks
 import ./bounds { Bounds, in_bound_units }
-import ./kernel { Entry, Height, Lane, Probe, Row, Scored, Scratch, base, lanes, zero_bias }
+import ./kernel { Height, Lane, Probe, Row, Scored, Scratch, base, lanes, zero_bias }
 import ./signals { Known, Signals, spots_in_a_region }
 
+// The lists for the scan's beacons are all as long as `probes`, and are kept end to end.
 pub type Comparison {
   signals: read Signals,
   pub readonly known: Known,
-  probes: List<Probe>,   // One for each known beacon, and then padding
-  entries: List<Entry>,  // For each region in turn, one for each probe
+  probes: List<Probe>,     // One for each known beacon, and then padding
+  heard_by: List<u64>,     // For each region, the blocks that heard each beacon
+  peak_rows: List<u32>,    // For each region, each beacon's row of peaks
+  row_numbers: List<u32>,  // For each block that's been fetched, each beacon's row
   regions: List<Progress>,
   tiles: List<Tile>,
   scratch: Scratch,
-  pub readonly least_found: Int,  // The least score in any tile
+  fetch_count: Size = 0,
+  least_found: Int = Int.max_value(),  // The least score in any tile
 }
 
-// Each mask has a bit for each of a region's blocks. A block that's been scored has a tile.
+// Each mask has a bit for each of a region's blocks.
 data Progress {
   bounds: Bounds = [u16(0); lanes],
+  rows_of: [u32; lanes] = [u32(0); lanes],  // Which list in `row_numbers` is a fetched block's
   tile_of: [u32; lanes] = [u32(0); lanes],
   in_range: u64 = 0,  // It heard one of the scan's beacons.
+  fetched: u64 = 0,
   rough: u64 = 0,
   unscored: u64 = 0,
 }
 
 data Tile { scored: Scored, block: Size, least: Int }
 
+// Most beacons are heard in no more regions than this.
+const usual_regions = 4
+
 pub simd fn Comparison.new(signals: read Signals, take known: Known) -> Comparison {
+  for beacon in known.beacons { signals.entries.prefetch(signals.entry_starts[beacon]) }
+
   heard_count = known.beacons.size
   width = heard_count.round_up(bounds.batch_size)
   var probes = List<Probe>()
@@ -37,51 +48,51 @@ pub simd fn Comparison.new(signals: read Signals, take known: Known) -> Comparis
   for height in known.heights { probes.push(Probe.new(height)) }
   probes.grow_to(width, kernel.padding)
 
-  var entries = List.filled(signals.regions.size * width, Entry {})
-  var regions = List.filled(signals.regions.size, Progress {})
+  // A beacon's last entry is repeated if it has few, which is quicker than a mispredicted branch.
+  var heard_by = List.filled(signals.regions.size * width, u64(0))
+  var peak_rows = List.filled(heard_by.size, u32(0))
   for i, beacon in known.beacons {
-    for entry in signals.entries[signals.entry_starts[beacon]..signals.entry_starts[beacon + 1]] {
-      entries[entry.region * width + i] = entry
-      regions[entry.region].in_range |= entry.blocks
+    entries = signals.entries[signals.entry_starts[beacon]..signals.entry_starts[beacon + 1]]
+    for j in 0..max(entries.size, usual_regions) {
+      entry = entries[min(j, entries.size - 1)]
+      heard_by[entry.region * width + i] = entry.blocks
+      peak_rows[entry.region * width + i] = entry.peak_row
     }
+  }
+
+  var regions = List.filled(signals.regions.size, Progress {})
+  for number, region in signals.regions {
+    var in_range: u64 = 0
+    for blocks in heard_by.chunk(number, width) { in_range |= blocks }
+    for row in peak_rows.chunk(number, width) { region.rows[row].prefetch(0) }
+    edit progress = regions[number]
+    (progress.in_range, progress.rough) = (in_range, in_range)
+    progress.unscored = u64.max_value() >> (lanes - region.blocks.size)
   }
 
   // A block that's out of range has only worst scores.
   none_shared = in_bound_units(kernel.worst_score(heard_count, 0))
   for number, region in signals.regions {
     edit progress = regions[number]
-    progress.unscored = u64.max_value() >> (lanes - region.blocks.size)
-    progress.rough = progress.in_range
     for k in 0..lanes {
       progress.bounds[k] = region.least_worst[k].saturating_add(none_shared)
     }
 
-    if progress.in_range == 0 { continue }
-
-    rough = bounds.of_region(
-      region.rows,
-      region.least_silences,
-      entries.chunk(number, width),
-      probes,
-      heard_count,
-    )
     in_range = progress.in_range
+    if in_range == 0 { continue }
+
+    peaks = peak_rows.chunk(number, width)
+    rough = bounds.of_region(region.rows, peaks, region.least_silences, probes, heard_count)
     for k in 0..lanes {
       progress.bounds[k] = if (in_range >> k) & 1 == 1 { rough[k] } else { progress.bounds[k] }
     }
   }
 
+  var row_numbers = List<u32>(), tiles = List<Tile>()
+  row_numbers.reserve(32 * width)
+  tiles.reserve(8)
   scratch = kernel.new_scratch(heard_count)
-  Comparison {
-    signals,
-    known,
-    probes,
-    entries,
-    regions,
-    tiles: [],
-    scratch,
-    least_found: Int.max_value(),
-  }
+  Comparison { signals, known, probes, heard_by, peak_rows, row_numbers, regions, tiles, scratch }
 }
 
 pub fn Comparison.score(edit self, spot: Size) -> Int {
@@ -133,41 +144,81 @@ pub fn Comparison.scores(edit self) -> List<Int> {
   scores
 }
 
-// Scores each block that may have a spot at or under the limit, and within `lag` of the least.
+// Scores each block that may have a spot at or under the limit, and within `lag` of the least. Each
+// stage is done for all of the blocks before the next, so that their waits for memory overlap.
 simd fn Comparison.look_under(edit self, limit: Int, lag: Size) {
   if limit < 0 { return }
   most = in_bound_units(limit)
-  for number in 0..@regions.size {
-    var open =
-      masks.bitmask_x64(k => @regions[number].bounds[k] <= most) & @regions[number].unscored
-    while open != 0 {
-      block = number * lanes + masks.first_set_bit(open)
-      open = masks.clear_first_set_bit(open)
-      if @may_reach(block, min(limit - lag, @least_found) + lag) { _ = @tile_for(block) }
+  var open = List<Size>()
+  open.reserve(lanes)
+  for number, progress in @regions {
+    var left = masks.bitmask_x64(k => progress.bounds[k] <= most) & progress.unscored
+    while left != 0 {
+      open.push(number * lanes + masks.first_set_bit(left))
+      left = masks.clear_first_set_bit(left)
     }
+  }
+
+  for block in open { @fetch(block) }
+  for block in open { @refine(block) }
+  for block in open {
+    if @bound(block) <= in_bound_units(min(limit - lag, @least_found) + lag) { @add_tile(block) }
   }
 }
 
-// Returns false only if all of the block's spots score more than the limit.
-simd fn Comparison.may_reach(edit self, block: Size, limit: Int) -> Bool {
-  (number, lane) = (block / lanes, block % lanes)
-  most = in_bound_units(limit)
-  edit progress = @regions[number]
-  if progress.bounds[lane] > most { return false }
-  if (progress.rough >> lane) & 1 == 0 { return true }
+inline fn Comparison.bound(self, block: Size) -> u16 {
+  @regions[block / lanes].bounds[block % lanes]
+}
 
+// Returns false only if all of the block's spots score more than the limit.
+inline fn Comparison.may_reach(edit self, block: Size, limit: Int) -> Bool {
+  if @bound(block) > in_bound_units(limit) { return false }
+  @fetch(block)
+  @refine(block)
+  @bound(block) <= in_bound_units(limit)
+}
+
+// Finds the block's rows for the scan's beacons, and starts to load them.
+simd fn Comparison.fetch(edit self, block: Size) {
+  (number, lane) = (block / lanes, block % lanes)
+  edit progress = @regions[number]
+  if (progress.fetched >> lane) & 1 == 1 { return }
+  progress.fetched |= u64(1) << lane
+
+  (width, start) = (@probes.size, @row_numbers.size)
+  progress.rows_of[lane] = u32(@fetch_count)
+  @fetch_count += 1
+  @row_numbers.grow_by(width, 0)
+  region = @signals.regions[number]
+  region.blocks.prefetch(lane)
+  heard_by = @heard_by.chunk(number, width)
+  peak_rows = @peak_rows.chunk(number, width)
+  edit numbers = @row_numbers[start..]
+  for i in 0..width {
+    numbers[i] = kernel.row_number(heard_by[i], peak_rows[i], lane)
+  }
+
+  for row in numbers { region.rows[row].prefetch(0) }
+}
+
+inline fn Comparison.fetched_rows(self, block: Size) -> [u32] {
+  @row_numbers.chunk(@regions[block / lanes].rows_of[block % lanes], @probes.size)
+}
+
+// Gives a fetched block its closer bound.
+simd fn Comparison.refine(edit self, block: Size) {
+  (number, lane) = (block / lanes, block % lanes)
+  if (@regions[number].rough >> lane) & 1 == 0 { return }
   region = @signals.regions[number]
   bound = bounds.of_block(
     region.rows,
-    lane,
+    @fetched_rows(block),
     region.blocks[lane].silences,
-    @entries.chunk(number, @probes.size),
     @probes,
     @known.beacons.size,
   )
-  progress.bounds[lane] = bound
-  progress.rough &= ~(u64(1) << lane)
-  bound <= most
+  @regions[number].bounds[lane] = bound
+  @regions[number].rough &= ~(u64(1) << lane)
 }
 
 simd fn Comparison.likeliest_block(self) -> Size {
@@ -227,13 +278,16 @@ simd fn Comparison.add_tile(edit self, block: Size) {
 }
 
 inline fn Comparison.score_block(edit self, block: Size) -> Scored {
+  @fetch(block)
   region = @signals.regions[block / lanes]
+  surveyed = region.blocks[block % lanes].surveyed
+  for row in 0..surveyed.size { surveyed[row].prefetch(0) }
   heard_count = @known.beacons.size
+  numbers = @row_numbers.chunk(@regions[block / lanes].rows_of[block % lanes], @probes.size)
   kernel.score_block(
     region.rows,
-    block % lanes,
-    region.blocks[block % lanes].surveyed,
-    @entries.chunk(block / lanes, @probes.size)[..heard_count],
+    surveyed,
+    numbers[..heard_count],
     @probes[..heard_count],
     edit @scratch,
   )
@@ -245,14 +299,7 @@ inline fn Comparison.score_block(edit self, block: Size) -> Scored {
 pub data Gap { db: Int, is_surveyed: Bool }
 
 // How the scan compares with one spot, a beacon at a time.
-pub type Gaps {
-  rows: [Row],
-  entries: [Entry],
-  heights: [Height],
-  block: Lane,
-  lane: Lane,
-  bias: Int,
-}
+pub type Gaps { rows: [Row], numbers: [u32], heights: [Height], lane: Lane, bias: Int }
 
 // Returns none if the spot has no beacon in common with the scan. Its score must have been asked
 // for.
@@ -265,14 +312,19 @@ pub inline fn Comparison.gaps(self, spot: Size) -> Gaps? {
   if bias == 0 { return none }
 
   rows = @signals.regions[number].rows
-  entries = @entries.chunk(number, @probes.size)
-  Gaps { rows, entries, heights: @known.heights, block, lane, bias: Int(bias) - zero_bias }
+  Gaps {
+    rows,
+    numbers: @fetched_rows(slot / lanes),
+    heights: @known.heights,
+    lane,
+    bias: Int(bias) - zero_bias,
+  }
 }
 
 // The gap of the scan's known beacon at this position. Whether it was surveyed is a toss-up, so
 // there's no branch on that.
 pub inline fn Gaps.at(self, i: Size) -> Gap {
-  surveyed = Int(@rows[@entries[i].row(@block)][@lane])
+  surveyed = Int(@rows[@numbers[i]][@lane])
   is_surveyed = surveyed != 0
   above = @heights[i] - @bias - max(surveyed - base, 0)
   Gap { db: max(above, -above * Int(is_surveyed)), is_surveyed }

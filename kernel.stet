@@ -39,9 +39,9 @@ const rows_in_a_run = 360
 // all zeros.
 pub data Entry { blocks: u64 = 0, peak_row: u32 = 0, region: u32 = 0 }
 
-pub inline fn Entry.row(self, block: Lane) -> Size {
-  through_block = @blocks <<% (lanes - 1 - block)
-  Size(u32.wrap(@peak_row + through_block.count_ones()) & u32.wrap(Int.wrap(through_block) >> 63))
+pub inline fn row_number(blocks: u64, peak_row: u32, block: Lane) -> u32 {
+  through_block = blocks <<% (lanes - 1 - block)
+  u32.wrap(peak_row + through_block.count_ones()) & u32.wrap(Int.wrap(through_block) >> 63)
 }
 
 // A scan's beacon, repeated in every lane: how a spot would have surveyed it if the bias were
@@ -73,20 +73,19 @@ pub fn new_scratch(heard_count: Size) -> Scratch {
   List.filled(heard_count.ceil_div(4), [[u8(255); lanes]; 4])
 }
 
-// Scores a block. The scan's beacons each have an entry and a probe. A lane of `surveyed` has each
-// of its spot's heights once, without saying from which beacons.
+// Scores a block. The scan's beacons each have a row's number and a probe. A lane of `surveyed` has
+// each of its spot's heights once, without saying from which beacons.
 pub simd fn score_block(
   rows: [Row],
-  block: Lane,
   surveyed: [Row],
-  entries: [Entry],
+  numbers: [u32],
   probes: [Probe],
   edit scratch: [[Row; 4]],
 ) -> Scored {
-  require entries.size == probes.size, 4 * scratch.size >= probes.size
+  require numbers.size == probes.size, 4 * scratch.size >= probes.size
 
-  for i, entry in entries {
-    row = rows[entry.row(block)]
+  for i, number in numbers {
+    row = rows[number]
     var differences = [u8(0); lanes]
     for k in 0..lanes {
       differences[k] = if row[k] == 0 {
@@ -112,7 +111,7 @@ pub simd fn score_block(
   // Every surveyed beacon is first charged as if the phone had missed it. Those that it heard get
   // that charge back, and pay for their gap instead.
   var scores = [0; lanes]
-  for start in 0..max(surveyed.size, entries.size) by rows_in_a_run {
+  for start in 0..max(surveyed.size, numbers.size) by rows_in_a_run {
     var sums = [i16(0); lanes]
     end = min(start + rows_in_a_run, surveyed.size)
     for batch in start..end by gaps_in_a_byte {
@@ -124,11 +123,11 @@ pub simd fn score_block(
       for k in 0..lanes { sums[k] +%= silences[k] }
     }
 
-    heard_end = min(start + rows_in_a_run, entries.size)
+    heard_end = min(start + rows_in_a_run, numbers.size)
     for batch in start..heard_end by gaps_in_a_byte {
       var gaps = [u8(0); lanes], refunds = [u8(0); lanes]
       for i in batch..min(batch + gaps_in_a_byte, heard_end) {
-        row = rows[entries[i].row(block)]
+        row = rows[numbers[i]]
         for k in 0..lanes {
           heard = probes[i].at_cut[k] +% (cut + zero_bias - base)
           difference = heard +% base -% row[k]

@@ -94,6 +94,8 @@ pub inline fn Known.has(self, beacon: u32) -> Bool {
 pub simd fn Signals.recognize(self, readings: [Reading]) -> Known fails BadStrength {
   tested claim if succeeds { result.beacons.size <= @known_in(readings).size }
 
+  for reading in readings { reading.beacon.bytes.prefetch(0) }
+
   // Each reading is written down, and the next overwrites it if its beacon is unknown.
   var heard = List.filled(readings.size, Heard { beacon: 0, level: 0 }), count: Size = 0
   for reading in readings {
