@@ -3,13 +3,10 @@ import ./plan { Plan }
 import ./reach { Candidate }
 
 // A floor has to lead by this much to be believed.
-const floor_lead = 48
+pub const floor_lead = 48
 
 // A spot that trails the best by more than this is dropped from the track.
 pub const plausible_lag = 240
-
-// A spot that trails the best by more than this changes neither the floor nor the shortlist.
-pub const relevant_lag = floor_lead + plausible_lag
 
 pub spec fn are_on_floor(candidates: [Candidate], plan: Plan, floor: Int) -> Bool {
   every each in candidates {

@@ -28,6 +28,7 @@ pub type Plan {
   exits: List<Exit>,
   exit_starts: List<u32>,
   extents_cm: List<u32>,
+  paces: Paces,
   pub readonly quickest_ms: Size,  // No exit takes less.
   pub readonly links: ProofOnly<List<Link>>,
 }
@@ -113,12 +114,13 @@ pub fn Plan.new(spots: [Spot], links: [Link]) -> Plan fails BadPlan {
 
   for number in 1..exit_starts.size { exit_starts[number] += exit_starts[number - 1] }
   var exits = List.filled(exit_starts[spots.size], Exit { to: 0, short_ms: 0, way: :walk })
-  var extents_cm = List.filled(spots.size, u32(0)), quickest_ms: Size = long_exit
+  var extents_cm = List.filled(spots.size, u32(0)), quickest_ms: Size = long_exit, paces = Paces {}
   for i, (from, to) in reverse ends {
     way = links[i].way
     length_cm = points[from].distance_cm(points[to].x_cm, points[to].y_cm)
     short_ms = u16.of(crossing_ms(length_cm, way)) else long_exit
     quickest_ms = min(quickest_ms, short_ms)
+    paces.allow(points[from], points[to], crossing_ms(length_cm, :walk))
     if way is not :escalator {
       exit_starts[to] -= 1
       exits[exit_starts[to]] = Exit { to: from, short_ms, way }
@@ -140,6 +142,7 @@ pub fn Plan.new(spots: [Spot], links: [Link]) -> Plan fails BadPlan {
     exits,
     exit_starts,
     extents_cm,
+    paces,
     quickest_ms,
     links: proof_only(links),
   }
@@ -177,7 +180,7 @@ fn Plan.long_ms(self, from: Size, exit: Exit) -> Size {
   crossing_ms(@points[from].distance_cm(to.x_cm, to.y_cm), exit.way)
 }
 
-fn crossing_ms(length_cm: Size, way: Way) -> Size {
+inline fn crossing_ms(length_cm: Size, way: Way) -> Size {
   (length_cm + if way is :walk { 0 } else { climb_cm }) * 1000 / top_speed_cm_per_second
 }
 
@@ -185,12 +188,30 @@ fn crossing_ms(length_cm: Size, way: Way) -> Size {
 pub fn Plan.extent_cm(self, place: Size) -> Size { @extents_cm[place] }
 
 // No route between two places is quicker than this, and no exit changes it by more than the exit
-// takes. Each centimeter takes at least 3 ms, and the octagon is inside the circle of that speed.
+// takes. A search needs both, to be aimed.
 pub inline fn Plan.least_ms_between(self, from: Size, to: Size) -> Int {
   (a, b) = (@points[from], @points[to])
+  (longer, both) = spans(a, b)
+  across = max(@paces.longer * longer, @paces.both * both) / pace_scale
+  across + Int(a.floor != b.floor) * crossing_ms(0, :stairs)
+}
+
+// Two measures of a distance: along the axis where it's longer, and along both axes in turn.
+inline fn spans(a: Point, b: Point) -> (Size, Size) {
   (across, along) = ((Int(a.x_cm) - b.x_cm).abs(), (Int(a.y_cm) - b.y_cm).abs())
-  max(3 * max(across, along), 2 * (across + along))
-    + if a.floor == b.floor { 0 } else { 3 * climb_cm }
+  (max(across, along), across + along)
+}
+
+// The least time that any link takes for `pace_scale` centimeters, by each of those measures. The
+// second is the closer one where corridors meet at right angles.
+data Paces { longer: u8 = u8.max_value(), both: u8 = u8.max_value() }
+
+const pace_scale = 64
+
+fn Paces.allow(edit self, from: Point, to: Point, walking_ms: Size) {
+  (longer, both) = spans(from, to)
+  if @longer * longer > pace_scale * walking_ms { @longer = u8(pace_scale * walking_ms / longer) }
+  if @both * both > pace_scale * walking_ms { @both = u8(pace_scale * walking_ms / both) }
 }
 
 // The distance across the floor plan to another point, rounded up.

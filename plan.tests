@@ -54,3 +54,28 @@ test "a place keeps its name, whatever that is" (name: Text) {
   plan = Plan.new(listed, [])
   expect plan.place(0) == listed[0].place and plan.place(1) == listed[1].place
 }
+
+test "no exit brings an aim nearer by more than the exit takes" (
+  points: List<(Bool, i32, i32)>,
+  shift: u8,
+) {
+  listed = List.filled_by(points.size, i => {
+    (is_upstairs, x, y) = points[i]
+    Place { name: "{i}", floor: Int(is_upstairs), x_cm: x >> (shift % 32), y_cm: y >> (shift % 32) }
+  })
+
+  links = List.filled_by(listed.size / 2, i => {
+    (from, to) = (listed[i], listed[2 * i + 1])
+    Link { from: from.name, to: to.name, way: if from.floor == to.floor { :walk } else { :stairs } }
+  })
+
+  plan = Plan.new(unsurveyed(listed), links)
+  for aim in 0..listed.size {
+    for from in 0..listed.size {
+      for exit in plan.exits_from(from) {
+        expect plan.least_ms_between(from, aim) - plan.least_ms_between(exit.to, aim)
+          <= plan.least_ms(from, exit)
+      }
+    }
+  }
+}

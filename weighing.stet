@@ -1,11 +1,14 @@
 // Finds the spots where the courier could be, each with the cost of getting there plus its score.
 // Those that trail too far to matter may be left out.
-import ./choice { plausible_lag, relevant_lag }
+import ./choice { floor_lead, plausible_lag }
 import ./comparison { Comparison }
 import ./reach { Candidate, Leg, Search, Trip }
 
 // After a longer silence, too many spots are in reach to visit them all.
 const short_gap = 8s
+
+// A spot that trails the best by more than this changes neither the floor nor the shortlist.
+const relevant_lag = floor_lead + plausible_lag
 
 // The candidates' routes are made of the legs.
 pub data Weighed { candidates: List<Candidate>, legs: List<Leg> = [] }
@@ -50,9 +53,17 @@ fn toward_best_match(edit comparison: Comparison, trip: Trip) -> Weighed {
 
   // Any spot that's been reached sets a limit, and the best match usually sets the tightest.
   last = reached.last() else panic("a search reaches its starts")
-  var limit = last.cost + comparison.score(last.spot) + relevant_lag
+  total = last.cost + comparison.score(last.spot)
+  var limit = total + relevant_lag
   if last.spot == best {
-    for rival in comparison.matches(last.cost + relevant_lag) {
+    // Only a floor with a spot that may be near the lead can be chosen, and only its spots matter.
+    points = trip.plan.points
+    var floors = Set<Int>()
+    for each in comparison.matches(last.cost + floor_lead) { floors.add(points[each.spot].floor) }
+    if floors.size == 1 { limit = total + plausible_lag }
+
+    for rival in comparison.matches(limit - comparison.score(best)) {
+      if not floors.has(points[rival.spot].floor) { continue }
       while search.may_find(rival.spot, limit - rival.score) and search.next() is some(each) {
         reached.push(each)
       }
