@@ -23,6 +23,10 @@ pub type Beacons {
   buckets: List<Bucket>,
   spilled: Map<Text, u32>,
 }
+  claim @keys.size == @names.size + 1 and @keys[@names.size] == no_key
+  claim every number, name in @names { @keys[number] == key_to_keep(name) }
+  claim every name, number in @spilled { number < @names.size and @names[number] == name }
+  tested claim @names.all_distinct(name => name)
 
 pub fn Beacons.new() -> Beacons {
   Beacons { names: [], keys: [no_key], buckets: [Bucket {}], spilled: Map() }
@@ -36,7 +40,13 @@ pub inline fn Beacons.find(self, name: Str) -> Lookup {
   key = Key.of(name)
   (at, tag) = @locate(key)
   bucket = @buckets[at]
-  number = bucket.numbers[Int(bucket.tags[1] == tag) + 2 * Int(bucket.tags[2] == tag)]
+
+  // With no such tag, this is beacon 0, whose key is in the cache where a random one might not be.
+  var number: u32 = 0
+  for k in 0..3 {
+    number |= bucket.numbers[k] * u32(Int(bucket.tags[k] == tag))
+  }
+
   is_known = key.matches(@keys[number])
   if bucket.has_spilled & (not is_known) {
     @find_spilled(name)
@@ -59,7 +69,7 @@ pub inline fn Beacons.number(edit self, name: Str) -> u32 {
 fn Beacons.add(edit self, name: Str) -> u32 {
   number = u32(@names.size)
   @names.push(name)
-  @keys.insert(number, if name.size > longest_key { no_key } else { Key.of(name) })
+  @keys.insert(number, key_to_keep(name))
   if @names.size <= @buckets.size {
     @file(number)
   } else {
@@ -68,6 +78,10 @@ fn Beacons.add(edit self, name: Str) -> u32 {
   }
 
   number
+}
+
+fn key_to_keep(name: Str) -> Key {
+  if name.size > longest_key { no_key } else { Key.of(name) }
 }
 
 fn Beacons.file(edit self, number: u32) {

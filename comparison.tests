@@ -177,3 +177,10 @@ test "bounds hide no spot whose score is too large for them" {
   spots.push(spot_with(scan.map(reading => Reading { ..reading, dbm: -128 - reading.dbm })))
   expect_plain_answers(spots, scan, 1_000_000)
 }
+
+test "a bias is found on either side of each end of the range that's searched first" {
+  bias = each(-18, -17, -16, -15, -14, 13, 14, 15, 16, 17)
+  spots = List.filled(lanes, spot_with(named([(0, -100), (1, -60), (2, -50), (3, -40)])))
+  scan = named([(0, -100 - bias), (1, -61), (2, -50), (3, -38)])
+  expect fast_scores(spots, scan) == plain.scores(spots, scan)
+}

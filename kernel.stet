@@ -4,6 +4,7 @@
 // A score doesn't change when all of a scan's or a spot's strengths are shifted. So each strength
 // is kept as a height above the faintest in its own list, and a bias is a difference of heights.
 import hint
+import masks
 
 pub const lanes = 64
 
@@ -33,6 +34,9 @@ pub const heard_weight: u8 = 4
 // A byte can add up this many gaps, and two bytes this many rows' weighted gaps.
 const gaps_in_a_byte = 12
 const rows_in_a_run = 360
+
+// A byte can count this many fours of rows.
+const quads_in_a_byte = 63
 
 // Where to find a beacon in a region, which is `lanes` blocks. Each block that heard it has a bit,
 // and a row. Those rows follow `peak_row`, which has the highest lane of each. A region's row 0 is
@@ -84,6 +88,7 @@ pub simd fn score_block(
 ) -> Scored {
   require numbers.size == probes.size, 4 * scratch.size >= probes.size
 
+  var shared_counts = [u8(0); lanes]
   for i, number in numbers {
     row = rows[number]
     var differences = [u8(0); lanes]
@@ -93,17 +98,27 @@ pub simd fn score_block(
       } else {
         probes[i].at_cut[k] +% (cut + zero_bias) -% row[k]
       }
+
+      shared_counts[k] +%= if row[k] == 0 { 0 } else { 1 }
     }
 
     scratch[i / 4][i % 4] = differences
   }
 
-  biases = if scratch.size <= 63 { lower_medians(scratch) } else { lower_medians_of_many(scratch) }
+  // The shared counts wrap if there are many, and aren't used then.
+  biases = if scratch.size <= quads_in_a_byte {
+    lower_medians(scratch, shared_counts)
+  } else {
+    lower_medians_of_many(scratch)
+  }
 
-  // What a lane would have to exceed for the phone to have heard it. Beyond `max_gap`, more bias
-  // makes no silence cost more. With no median, each beacon costs the most.
-  var audible = [u8(0); lanes]
+  // A byte has no sign, so the bias is split into its two directions, one of which is 0. `audible`
+  // is what a lane has to exceed for the phone to have heard it, and beyond `max_gap` more bias
+  // makes no silence cost more. With no median, every gap and silence comes out at its most.
+  var louder = [u8(0); lanes], quieter = [u8(0); lanes], audible = [u8(0); lanes]
   for k in 0..lanes {
+    louder[k] = biases[k].saturating_sub(zero_bias + cut)
+    quieter[k] = (zero_bias + cut).saturating_sub(biases[k])
     bias = if biases[k] == 0 { 255 } else { biases[k] }
     audible[k] = base +% zero_bias -% min(bias, zero_bias + max_gap)
   }
@@ -129,11 +144,11 @@ pub simd fn score_block(
       for i in batch..min(batch + gaps_in_a_byte, heard_end) {
         row = rows[numbers[i]]
         for k in 0..lanes {
-          heard = probes[i].at_cut[k] +% (cut + zero_bias - base)
-          difference = heard +% base -% row[k]
-          distance = max(difference, biases[k]) -% min(difference, biases[k])
-          unsurveyed = heard.saturating_sub(biases[k]).saturating_add(unsurveyed_gap)
-          gaps[k] +%= min(if row[k] == 0 { unsurveyed } else { distance }, max_gap)
+          // If this saturates, it's still more than `max_gap` from any lane that heard the beacon.
+          expected = probes[i].at_cut[k].saturating_add(quieter[k]).saturating_sub(louder[k])
+          upper = max(expected, max(row[k], base))
+          lower = if row[k] == 0 { base - unsurveyed_gap } else { min(expected, row[k]) }
+          gaps[k] +%= min(upper -% lower, max_gap)
           refunds[k] +%= silence(row[k], audible[k])
         }
       }
@@ -155,12 +170,21 @@ pub inline fn silence(surveyed: u8, audible: u8) -> u8 {
 
 // Finds each lane's median without sorting, a bit at a time from the top. It's the largest value
 // that has fewer than half of the lane's differences below it, or 0 if the lane has none.
-inline fn lower_medians(differences: [[Row; 4]]) -> Row {
-  counts = count_below(differences, [u8(255); lanes])
-  var medians = [u8(0); lanes], bit: u8 = 128
+//
+// Near the courier, every bias is usually small. So the 32 values around zero are searched first,
+// and only a result at either end of those may have been cut short.
+inline fn lower_medians(differences: [[Row; 4]], counts: Row) -> Row {
+  low = zero_bias - 16
+  small = search_medians(differences, counts, low, 16)
+  if masks.bitmask_x64(k => small[k] -% (low + 1) >= 30) == 0 { return small }
+  search_medians(differences, counts, 0, 128)
+}
+
+inline fn search_medians(differences: [[Row; 4]], counts: Row, low: u8, top_bit: u8) -> Row {
+  var medians = [low; lanes], bit = top_bit
   while bit != 0 {
     var trial = [u8(0); lanes]
-    for k in 0..lanes { trial[k] = medians[k] | bit }
+    for k in 0..lanes { trial[k] = medians[k] +% bit }
     below = count_below(differences, trial)
     for k in 0..lanes {
       medians[k] = if below[k] < counts[k] -% below[k] { trial[k] } else { medians[k] }
@@ -209,7 +233,7 @@ inline fn count_below(quads: [[Row; 4]], limits: Row) -> Row {
 
 inline fn count_many_below(quads: [[Row; 4]], limits: Row) -> [u32; lanes] {
   var totals = [u32(0); lanes]
-  for batch in quads.chunks(63) {
+  for batch in quads.chunks(quads_in_a_byte) {
     counts = count_below(batch, limits)
     for k in 0..lanes { totals[k] +%= counts[k] }
   }
