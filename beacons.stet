@@ -80,6 +80,11 @@ fn Beacons.add(edit self, name: Str) -> u32 {
   number
 }
 
+pub fn Beacons.shrink_to_fit(edit self) {
+  @names.shrink_to_fit()
+  @keys.shrink_to_fit()
+}
+
 fn key_to_keep(name: Str) -> Key {
   if name.size > longest_key { no_key } else { Key.of(name) }
 }

@@ -47,5 +47,6 @@ pub fn shortlist(plan: Plan, take candidates: List<Candidate>, floor: Int) -> Li
   )
   for edit each in candidates { each.cost -= least }
   candidates.sort_by(each => (each.cost, each.spot))
+  candidates.shrink_to_fit()  // A track keeps these.
   candidates
 }

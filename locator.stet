@@ -168,6 +168,10 @@ fn Track.advance(edit self, scan: Scan) -> Step fails BadStrength | StaleScan {
     fail StaleScan { time: scan.time, last_fix: last.time }
   }
 
+  if @last is some(last) {
+    for start in last.candidates { @mall.plan.prefetch_exits(start.spot) }
+  }
+
   known = @mall.signals.recognize(scan.readings)
   if known.beacons.size < @min_beacons { return :stayed(:too_few_beacons) }
 

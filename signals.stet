@@ -44,29 +44,38 @@ pub fn Signals.new(spots: [Spot]) -> Signals fails BadStrength {
 
   var beacons = Beacons.new(), builder = Builder.new(), heard = List<Heard>()
   var regions = List<Region>(), listed = List<(u32, Entry)>()
-  for members in spot_at.chunks(spots_in_a_region) {
-    for block in members.chunks(lanes) {
-      for lane, spot in block {
-        heard.clear()
-        for reading in spots[spot].readings {
-          level = level_of(Dbm.of(reading.dbm) else fail first_bad_strength(spots))
-          heard.push(Heard { beacon: beacons.number(reading.beacon), level })
-        }
-
-        beacon_counts[spot] = builder.add_spot(lane, heard)
-      }
-
-      builder.end_block(block.size)
+  for slot, spot in spot_at {
+    prefetch_ahead(spots, spot_at[slot..])
+    heard.clear()
+    for reading in spots[spot].readings {
+      level = level_of(Dbm.of(reading.dbm) else fail first_bad_strength(spots))
+      heard.push(Heard { beacon: beacons.number(reading.beacon), level })
     }
 
-    regions.push(builder.finish(u32(regions.size), (beacon, entry) => listed.push((beacon, entry))))
+    beacon_counts[spot] = builder.add_spot(slot % lanes, heard)
+    (done, is_last) = (slot + 1, slot + 1 == spots.size)
+    if is_last or done % lanes == 0 { builder.end_block(slot % lanes + 1) }
+    if is_last or done % spots_in_a_region == 0 {
+      regions.push(
+        builder.finish(u32(regions.size), (beacon, entry) => listed.push((beacon, entry)))
+      )
+    }
   }
 
+  beacons.shrink_to_fit()
   listed.sort_by_int(((beacon, _)) => beacon)
   var entry_starts = List.filled(beacons.names.size + 1, u32(0))
   for i, (beacon, _) in listed { entry_starts[beacon + 1] = u32(i + 1) }
   entries = listed.map(((_, entry)) => entry)
   Signals { beacons, entries, entry_starts, regions, spot_at, slot_of, beacon_counts }
+}
+
+// A name is three loads away from its spot, so each of those is started a spot before the next.
+inline fn prefetch_ahead(spots: [Spot], coming: [u32]) {
+  [_, next, second, third, ..] = coming else return
+  spots.prefetch(third)
+  for i in 0..spots[second].readings.size by 2 { spots[second].readings.prefetch(i) }
+  for reading in spots[next].readings { reading.beacon.bytes.prefetch(0) }
 }
 
 inline fn level_of(dbm: Dbm) -> u8 { u8(dbm + 128) }
