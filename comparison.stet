@@ -2,6 +2,8 @@
 //
 // Every block starts with a rough bound, which none of its spots' scores is under. If that doesn't
 // settle a question, the block gets a closer bound, and if that doesn't either, it's scored.
+part fitting
+
 import masks
 import ./bounds { Bounds, in_bound_units }
 import ./kernel { Height, Lane, Probe, Row, Scored, Scratch, base, lanes, zero_bias }
@@ -11,12 +13,12 @@ import ./signals { Known, Signals, spots_in_a_region }
 pub type Comparison {
   signals: read Signals,
   pub readonly known: Known,
-  probes: List<Probe>,     // One for each known beacon, and then padding
-  heard_by: List<u64>,     // For each region, the blocks that heard each beacon
-  peak_rows: List<u32>,    // For each region, each beacon's row of peaks
-  row_numbers: List<u32>,  // For each block that's been fetched, each beacon's row
+  probes: List<Probe> = [],     // One for each known beacon, and then padding
+  heard_by: List<u64>,          // For each region, the blocks that heard each beacon
+  peak_rows: List<u32>,         // For each region, each beacon's row of peaks
+  row_numbers: List<u32> = [],  // For each block that's been fetched, each beacon's row
   regions: List<Progress>,
-  tiles: List<Tile>,
+  tiles: List<Tile> = [],
   scratch: Scratch,
   fetch_count: Size = 0,
   least_found: Int = Int.max_value(),  // The least score in any tile
@@ -29,70 +31,84 @@ data Progress {
   tile_of: [u32; lanes] = [u32(0); lanes],
   in_range: u64 = 0,  // It heard one of the scan's beacons.
   fetched: u64 = 0,
-  rough: u64 = 0,
+  rough: u64 = 0,  // It may yet get a closer bound.
   unscored: u64 = 0,
 }
 
+// A block's scores, and the least of them.
 data Tile { scored: Scored, block: Size, least: Int }
 
-// Most beacons are heard in no more regions than this.
+// These are how many regions hear a beacon, and how many blocks a scan fetches and scores, at most
+// in the usual case. Larger numbers only take longer.
 const usual_regions = 4
+const usual_fetches = 32
+const usual_tiles = 8
 
 pub simd fn Comparison.new(signals: read Signals, take known: Known) -> Comparison {
   for beacon in known.beacons { signals.entries.prefetch(signals.entry_starts[beacon]) }
 
-  heard_count = known.beacons.size
-  width = heard_count.round_up(bounds.batch_size)
-  var probes = List<Probe>()
-  probes.reserve_exact(width)
-  for height in known.heights { probes.push(Probe.new(height)) }
-  probes.grow_to(width, kernel.padding)
+  width = known.beacons.size.round_up(bounds.batch_size)
+  var comparison = Comparison {
+    signals,
+    scratch: kernel.new_scratch(known.beacons.size),
+    heard_by: List.filled(signals.regions.size * width, u64(0)),
+    peak_rows: List.filled(signals.regions.size * width, u32(0)),
+    regions: List.filled(signals.regions.size, Progress {}),
+    known,
+  }
 
-  // A beacon's last entry is repeated if it has few, which is quicker than a mispredicted branch.
-  var heard_by = List.filled(signals.regions.size * width, u64(0))
-  var peak_rows = List.filled(heard_by.size, u32(0))
-  for i, beacon in known.beacons {
-    entries = signals.entries[signals.entry_starts[beacon]..signals.entry_starts[beacon + 1]]
+  comparison.probes.reserve_exact(width)
+  for height in comparison.known.heights { comparison.probes.push(Probe.new(height)) }
+  comparison.probes.grow_to(width, kernel.padding)
+  comparison.row_numbers.reserve(usual_fetches * width)
+  comparison.tiles.reserve(usual_tiles)
+  comparison.find_beacons()
+  for number in 0..signals.regions.size { comparison.bound_roughly(number) }
+  comparison
+}
+
+// Fills in where the beacons were heard, and starts to load their peaks.
+inline fn Comparison.find_beacons(edit self) {
+  width = @probes.size
+  for i, beacon in @known.beacons {
+    entries = @signals.entries[@signals.entry_starts[beacon]..@signals.entry_starts[beacon + 1]]
+
+    // The last entry is repeated if there are few, which is quicker than a mispredicted branch.
     for j in 0..max(entries.size, usual_regions) {
       entry = entries[min(j, entries.size - 1)]
-      heard_by[entry.region * width + i] = entry.blocks
-      peak_rows[entry.region * width + i] = entry.peak_row
+      @heard_by[entry.region * width + i] = entry.blocks
+      @peak_rows[entry.region * width + i] = entry.peak_row
     }
   }
 
-  var regions = List.filled(signals.regions.size, Progress {})
-  for number, region in signals.regions {
-    var in_range: u64 = 0
-    for blocks in heard_by.chunk(number, width) { in_range |= blocks }
-    for row in peak_rows.chunk(number, width) { region.rows[row].prefetch(0) }
-    edit progress = regions[number]
-    (progress.in_range, progress.rough) = (in_range, in_range)
-    progress.unscored = u64.max_value() >> (lanes - region.blocks.size)
+  for number, region in @signals.regions {
+    for row in @peak_rows.chunk(number, width) { region.rows[row].prefetch(0) }
   }
+}
+
+inline fn Comparison.bound_roughly(edit self, number: Size) {
+  region = @signals.regions[number]
+  (heard_count, width) = (@known.beacons.size, @probes.size)
+  var in_range: u64 = 0
+  for blocks in @heard_by.chunk(number, width) { in_range |= blocks }
+
+  edit progress = @regions[number]
+  (progress.in_range, progress.rough) = (in_range, in_range)
+  progress.unscored = u64.max_value() >> (lanes - region.blocks.size)
 
   // A block that's out of range has only worst scores.
   none_shared = in_bound_units(kernel.worst_score(heard_count, 0))
-  for number, region in signals.regions {
-    edit progress = regions[number]
-    for k in 0..lanes {
-      progress.bounds[k] = region.least_worst[k].saturating_add(none_shared)
-    }
-
-    in_range = progress.in_range
-    if in_range == 0 { continue }
-
-    peaks = peak_rows.chunk(number, width)
-    rough = bounds.of_region(region.rows, peaks, region.least_silences, probes, heard_count)
-    for k in 0..lanes {
-      progress.bounds[k] = if (in_range >> k) & 1 == 1 { rough[k] } else { progress.bounds[k] }
-    }
+  for k in 0..lanes {
+    progress.bounds[k] = region.least_worst[k].saturating_add(none_shared)
   }
 
-  var row_numbers = List<u32>(), tiles = List<Tile>()
-  row_numbers.reserve(32 * width)
-  tiles.reserve(8)
-  scratch = kernel.new_scratch(heard_count)
-  Comparison { signals, known, probes, heard_by, peak_rows, row_numbers, regions, tiles, scratch }
+  if in_range == 0 { return }
+
+  peaks = @peak_rows.chunk(number, width)
+  rough = bounds.of_region(region.rows, peaks, region.least_silences, @probes, heard_count)
+  for k in 0..lanes {
+    progress.bounds[k] = if (in_range >> k) & 1 == 1 { rough[k] } else { progress.bounds[k] }
+  }
 }
 
 pub fn Comparison.score(edit self, spot: Size) -> Int {
@@ -109,9 +125,9 @@ pub fn Comparison.score_up_to(edit self, spot: Size, limit: Int) -> Int? {
 }
 
 // Whether every spot scores at least this much.
-pub fn Comparison.all_score_at_least(edit self, floor: Int) -> Bool {
-  @look_under(floor - 1, 0)
-  @least_found >= floor
+pub fn Comparison.all_score_at_least(edit self, least: Int) -> Bool {
+  @look_under(least - 1, 0)
+  @least_found >= least
 }
 
 pub data Match { spot: u32, score: Int }
@@ -226,12 +242,8 @@ simd fn Comparison.likeliest_block(self) -> Size {
   for number, progress in @regions {
     var least = u16.max_value()
     for k in 0..lanes { least = min(least, progress.bounds[k]) }
-    if least < best.0 {
-      best = (
-        least,
-        number * lanes + masks.first_set_bit(masks.bitmask_x64(k => progress.bounds[k] == least)),
-      )
-    }
+    lane = masks.first_set_bit(masks.bitmask_x64(k => progress.bounds[k] == least))
+    if least < best.0 { best = (least, number * lanes + lane) }
   }
 
   best.1
@@ -291,73 +303,4 @@ inline fn Comparison.score_block(edit self, block: Size) -> Scored {
     @probes[..heard_count],
     edit @scratch,
   )
-}
-
-// How far a heard beacon is from what a spot's survey says, in dB, once the phone's bias is
-// removed. If the surveyor didn't hear it there, that's how far it stands above the faintest one
-// they did.
-pub data Gap { db: Int, is_surveyed: Bool }
-
-// How the scan compares with one spot, a beacon at a time.
-pub type Gaps { rows: [Row], numbers: [u32], heights: [Height], lane: Lane, bias: Int }
-
-// Returns none if the spot has no beacon in common with the scan. Its score must have been asked
-// for.
-pub inline fn Comparison.gaps(self, spot: Size) -> Gaps? {
-  slot = @signals.slot_of[spot]
-  (number, block, lane) = (slot / spots_in_a_region, slot / lanes % lanes, slot % lanes)
-  progress = @regions[number]
-  if (progress.unscored >> block) & 1 == 1 { panic("the spot has been scored") }
-  bias = @tiles[progress.tile_of[block]].scored.biases[lane]
-  if bias == 0 { return none }
-
-  rows = @signals.regions[number].rows
-  Gaps {
-    rows,
-    numbers: @fetched_rows(slot / lanes),
-    heights: @known.heights,
-    lane,
-    bias: Int(bias) - zero_bias,
-  }
-}
-
-// The gap of the scan's known beacon at this position. Whether it was surveyed is a toss-up, so
-// there's no branch on that.
-pub inline fn Gaps.at(self, i: Size) -> Gap {
-  surveyed = Int(@rows[@numbers[i]][@lane])
-  is_surveyed = surveyed != 0
-  above = @heights[i] - @bias - max(surveyed - base, 0)
-  Gap { db: max(above, -above * Int(is_surveyed)), is_surveyed }
-}
-
-// Noise and a hand over the phone seldom make a gap this large.
-const wild_gap = 15
-
-pub fn Gap.is_wild(self) -> Bool { @db >= wild_gap }
-
-// Whether the scan could have been taken at this spot. Some spot always has the best score, even
-// for a scan from the parking lot, so that alone doesn't say.
-pub fn Comparison.fits(edit self, spot: Size, min_beacons: Int) -> Bool {
-  if @score(spot) < @least_misfit(min_beacons) { return true }
-  gaps = @gaps(spot) else return false
-  var surveyed = 0, wild = 0
-  for i in 0..@known.beacons.size {
-    gap = gaps.at(i)
-    surveyed += Int(gap.is_surveyed)
-    wild += Int(gap.is_wild())
-  }
-
-  surveyed >= min_beacons and 3 * wild <= @known.beacons.size
-}
-
-// Whether the best match fits, which a good enough score shows without finding it.
-pub fn Comparison.best_match_fits(edit self, min_beacons: Int) -> Bool {
-  @least_found < @least_misfit(min_beacons) or @fits(@best_match().spot, min_beacons)
-}
-
-// A spot that doesn't fit has so many unsurveyed beacons, or wild ones, that it scores this much.
-fn Comparison.least_misfit(self, min_beacons: Int) -> Int {
-  count = @known.beacons.size
-  kernel.heard_weight
-    * min(kernel.unsurveyed_gap * (count - min_beacons + 1), wild_gap * (count / 3 + 1))
 }

@@ -184,3 +184,25 @@ test "a bias is found on either side of each end of the range that's searched fi
   scan = named([(0, -100 - bias), (1, -61), (2, -50), (3, -38)])
   expect fast_scores(spots, scan) == plain.scores(spots, scan)
 }
+
+// The faintest beacon sets the bias, and the others agree with it. So a bound can equal the score.
+test "no bound is above a score that's nearly perfect, at a bias on either side of the cut" {
+  bias = each(-2..8)
+  spots = List.filled(lanes, spot_with(named([(0, -100), (1, -90), (2, -80), (3, -70), (4, -50)])))
+  scan = named([(0, -100 - bias), (1, -90), (2, -80), (3, -70), (4, -50)])
+  expect_plain_answers(spots, scan.first_items(each(4, 5)), 0)
+}
+
+test "the least score that doesn't fit isn't taken to" {
+  steady = "f-55 g-60 h-65 i-70 j-75 k-80 l-85 m-88 n-90"
+  surveyed = "a-50 b-55 c-60 d-65 e-70 {steady}"
+  signals = Signals.new([spot("here", 0, 0, surveyed), spot("there", 0, 0, "x-50")])
+  (scan, min_beacons, score) = each(
+    ("a-35 b-40 c-45 d-50 e-55 {steady}", 2, 300),  // Five of fourteen are just wild.
+    ("{surveyed} x-90", 15, 24),                    // One too few are in common.
+  )
+
+  var comparison = Comparison.new(signals, signals.recognize(readings(scan)))
+  expect comparison.score(0) == score and comparison.least_misfit(min_beacons) == score
+  expect not comparison.fits(0, min_beacons) and not comparison.best_match_fits(min_beacons)
+}

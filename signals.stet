@@ -100,7 +100,7 @@ pub inline fn Known.has(self, beacon: u32) -> Bool {
 }
 
 // The scan's other beacons are ignored.
-pub simd fn Signals.recognize(self, readings: [Reading]) -> Known fails BadStrength {
+pub fn Signals.recognize(self, readings: [Reading]) -> Known fails BadStrength {
   tested claim if succeeds { result.beacons.size <= @known_in(readings).size }
 
   for reading in readings { reading.beacon.bytes.prefetch(0) }

@@ -15,7 +15,8 @@ fn main() -> u8 {
 
   for seed in 0..mall_count {
     var rng = random.new(seed)
-    odd = Oddity.new([8, 30, 200, 700][seed % 4], 40, edit rng)
+    max_spots = if seed % 400 == 399 { 40_000 } else { [8, 30, 200, 700][seed % 4] }
+    odd = Oddity.new(max_spots, 40, edit rng)
     if not answers_match(odd.spots, odd.links, odd.scans, odd.min_beacons) {
       Log.line("the answers differ in odd mall {seed}")
       return 1

@@ -1,0 +1,71 @@
+// Says whether a scan could have been taken at a spot, and which beacons disagree.
+part of comparison
+
+// How far a heard beacon is from what a spot's survey says, in dB, once the phone's bias is
+// removed. If the surveyor didn't hear it there, that's how far it stands above the faintest one
+// they did.
+pub data Gap { db: Int, is_surveyed: Bool }
+
+// How the scan compares with one spot, a beacon at a time.
+pub type Gaps { rows: [Row], numbers: [u32], heights: [Height], lane: Lane, bias: Int }
+
+// Returns none if the spot has no beacon in common with the scan. Its score must have been asked
+// for.
+pub inline fn Comparison.gaps(self, spot: Size) -> Gaps? {
+  slot = @signals.slot_of[spot]
+  (number, block, lane) = (slot / spots_in_a_region, slot / lanes % lanes, slot % lanes)
+  progress = @regions[number]
+  if (progress.unscored >> block) & 1 == 1 { panic("the spot has been scored") }
+  bias = @tiles[progress.tile_of[block]].scored.biases[lane]
+  if bias == 0 { return none }
+
+  rows = @signals.regions[number].rows
+  Gaps {
+    rows,
+    numbers: @fetched_rows(slot / lanes),
+    heights: @known.heights,
+    lane,
+    bias: Int(bias) - zero_bias,
+  }
+}
+
+// The gap of the scan's known beacon at this position. Whether it was surveyed is a toss-up, so
+// there's no branch on that.
+pub inline fn Gaps.at(self, i: Size) -> Gap {
+  surveyed = Int(@rows[@numbers[i]][@lane])
+  is_surveyed = surveyed != 0
+  above = @heights[i] - @bias - max(surveyed - base, 0)
+  Gap { db: max(above, -above * Int(is_surveyed)), is_surveyed }
+}
+
+// Noise and a hand over the phone seldom make a gap this large.
+const wild_gap = 15
+
+pub fn Gap.is_wild(self) -> Bool { @db >= wild_gap }
+
+// Whether the scan could have been taken at this spot. Some spot always has the best score, even
+// for a scan from the parking lot, so that alone doesn't say.
+pub fn Comparison.fits(edit self, spot: Size, min_beacons: Int) -> Bool {
+  if @score(spot) < @least_misfit(min_beacons) { return true }
+  gaps = @gaps(spot) else return false
+  var surveyed = 0, wild = 0
+  for i in 0..@known.beacons.size {
+    gap = gaps.at(i)
+    surveyed += Int(gap.is_surveyed)
+    wild += Int(gap.is_wild())
+  }
+
+  surveyed >= min_beacons and 3 * wild <= @known.beacons.size
+}
+
+// Whether the best match fits, which a good enough score shows without finding it.
+pub fn Comparison.best_match_fits(edit self, min_beacons: Int) -> Bool {
+  @least_found < @least_misfit(min_beacons) or @fits(@best_match().spot, min_beacons)
+}
+
+// A spot that doesn't fit has so many unsurveyed beacons, or wild ones, that it scores this much.
+fn Comparison.least_misfit(self, min_beacons: Int) -> Int {
+  count = @known.beacons.size
+  kernel.heard_weight
+    * min(kernel.unsurveyed_gap * (count - min_beacons + 1), wild_gap * (count / 3 + 1))
+}
