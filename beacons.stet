@@ -26,7 +26,6 @@ pub type Beacons {
   claim @keys.size == @names.size + 1 and @keys[@names.size] == no_key
   claim every number, name in @names { @keys[number] == key_to_keep(name) }
   claim every name, number in @spilled { number < @names.size and @names[number] == name }
-  tested claim @names.all_distinct(name => name)
 
 pub fn Beacons.new() -> Beacons {
   Beacons { names: [], keys: [no_key], buckets: [Bucket {}], spilled: Map() }

@@ -32,8 +32,8 @@ pub fn pick_floor(plan: Plan, candidates: [Candidate], current: Int?) -> Int? {
 
 // Returns the floor's plausible candidates, best first, with costs that start at 0.
 pub fn shortlist(plan: Plan, take candidates: List<Candidate>, floor: Int) -> List<Candidate> {
-  tested claim are_on_floor(result, plan, floor)
-  tested claim every kept in result {
+  claim are_on_floor(result, plan, floor)
+  claim every kept in result {
     any each in old candidates { kept.spot == each.spot and kept.route == each.route }
   }
 

@@ -39,9 +39,8 @@ pub type Mall { plan: Frozen<Plan>, signals: Frozen<Signals> }
 
 pub fn Mall.new(spots: [Spot], links: [Link]) -> Mall fails BadPlan | BadStrength {
   tested claim if succeeds { result.signals.knows_only(spots) }
-  tested claim if succeeds {
-    result.plan.links == links and result.plan.places() == spots.map(spot => spot.place)
-  }
+  tested claim if succeeds { result.plan.has_exits_of(links) }
+  tested claim if succeeds { result.plan.places() == spots.map(spot => spot.place) }
 
   Mall { plan: Frozen.of(Plan.new(spots, links)), signals: Frozen.of(Signals.new(spots)) }
 }
@@ -70,19 +69,16 @@ pub data Ride { from: Place, to: Place, way: Way }
 
 // The area is made of surveyed spots on the fix's floor, and of nothing else.
 spec fn Fix.is_on_one_floor(self, layout: Plan) -> Bool {
-  @nearest.floor == @floor and @area.is_centered() and every each in @area.spots {
-    each.place.floor == @floor and layout.places().has(each.place)
-  }
+  @nearest.floor == @floor
+    and @area.is_centered()
+    and every each in @area.spots { each.place.floor == @floor and layout.has_place(each.place) }
 }
 
 // The rides are listed stairs, escalators and elevators, which lead in turn from `start` to the
 // fix's floor. If there are none, it's the same floor.
 spec fn Fix.was_reached_from(self, start: Int, layout: Plan) -> Bool {
   (every ride in @rides {
-    ride.way is not :walk
-      and layout.places().has(ride.from)
-      and layout.places().has(ride.to)
-      and plan.is_listed(layout.links, ride.from, ride.to, ride.way)
+    ride.way is not :walk and layout.joins(ride.from, ride.to, ride.way)
   })
     and (every i, ride in @rides {
       ride.from.floor == if i == 0 { start } else { @rides[i - 1].to.floor }
@@ -109,7 +105,7 @@ StaleScan is Shown {
 
 // Follows one courier.
 pub type Track { mall: Mall, min_beacons: MinBeacons, last: LastFix?, suspects: Suspects }
-  tested claim if @last is some(last) {
+  claim if @last is some(last) {
     last.candidates.size > 0 and choice.are_on_floor(last.candidates, @mall.plan, last.floor)
   }
   claim every pub method {
@@ -119,7 +115,7 @@ pub type Track { mall: Mall, min_beacons: MinBeacons, last: LastFix?, suspects: 
 type LastFix { time: Moment, floor: Int, candidates: List<Candidate> }
 
 pub fn Track.new(take mall: Mall, min_beacons: MinBeacons = 4) -> Track {
-  tested claim identical(result.mall, old mall) and result.min_beacons == min_beacons
+  claim identical(result.mall, old mall) and result.min_beacons == min_beacons
 
   Track { mall, min_beacons, last: none, suspects: Suspects.new() }
 }
@@ -135,13 +131,13 @@ pub fn Track.floor(self) -> Int? { @last?.floor }
 
 // Takes the next scan. Only a fix changes the track.
 pub fn Track.update(edit self, scan: Scan) -> Answer fails BadStrength | StaleScan {
-  tested claim if succeeds and result is :found(fix) {
+  claim if succeeds and result is :found(fix) {
     @floor() == fix.floor
   } else {
     identical(self, old self)
   }
 
-  tested claim if succeeds and result is :found(fix) { fix.is_on_one_floor(@mall.plan) }
+  claim if succeeds and result is :found(fix) { fix.is_on_one_floor(@mall.plan) }
   tested claim if succeeds and result is :found(fix) and (old self).floor() is some(start) {
     fix.was_reached_from(start, @mall.plan)
   }
@@ -151,8 +147,7 @@ pub fn Track.update(edit self, scan: Scan) -> Answer fails BadStrength | StaleSc
   }
 
   // The harm: in a mall with nothing but walks, the floor changes.
-  tested claim if (old self).floor() is some(start)
-      and (every link in @mall.plan.links { link.way is :walk }) {
+  tested claim if (old self).floor() is some(start) and @mall.plan.has_only_walks() {
     @floor() == start
   }
 
@@ -227,7 +222,7 @@ fn Track.answer(self, step: Step) -> Answer {
 // For an app that keeps no track. This runs a new one through some recent scans, which can be in
 // any order, and returns its answer to the latest.
 pub fn Mall.locate(self, scans: [Scan], min_beacons: MinBeacons = 4) -> Answer fails BadStrength {
-  tested claim if succeeds and result is :found(fix) { fix.is_on_one_floor(@plan) }
+  claim if succeeds and result is :found(fix) { fix.is_on_one_floor(@plan) }
 
   var track = Track.new(self, min_beacons), step = Step.stayed(:too_few_beacons)
   for i in scans.sorted_indexes((a, b) => a.time < b.time) {

@@ -30,7 +30,6 @@ pub type Plan {
   extents_cm: List<u32>,
   paces: Paces,
   pub readonly quickest_ms: Size,  // No exit takes less.
-  pub readonly links: ProofOnly<List<Link>>,
 }
 
 pub fn Plan.place(self, number: Size) -> Place {
@@ -41,6 +40,10 @@ pub fn Plan.place(self, number: Size) -> Place {
 
 pub spec fn Plan.places(self) -> [Place] { List.filled_by(@points.size, number => @place(number)) }
 
+pub spec fn Plan.has_place(self, place: Place) -> Bool {
+  any number in 0..@points.size { @place(number) == place }
+}
+
 pub inline fn Plan.exits_from(self, place: Size) -> [Exit] {
   @exits[@exit_starts[place]..@exit_starts[place + 1]]
 }
@@ -48,7 +51,7 @@ pub inline fn Plan.exits_from(self, place: Size) -> [Exit] {
 pub inline fn Plan.prefetch_exits(self, place: Size) { @exits.prefetch(@exit_starts[place]) }
 
 // Whether one of the links goes from one place to the other, by this way.
-pub spec fn is_listed(links: [Link], from: Place, to: Place, way: Way) -> Bool {
+spec fn is_listed(links: [Link], from: Place, to: Place, way: Way) -> Bool {
   any link in links {
     link.way == way
       and ((link.from == from.name and link.to == to.name)
@@ -57,7 +60,7 @@ pub spec fn is_listed(links: [Link], from: Place, to: Place, way: Way) -> Bool {
 }
 
 // Each exit comes from a link, and those that change floors are the ones that aren't walks.
-spec fn Plan.has_exits_of(self, links: [Link]) -> Bool {
+pub spec fn Plan.has_exits_of(self, links: [Link]) -> Bool {
   every from in 0..@points.size {
     every exit in @exits_from(from) {
       exit.to < @points.size
@@ -65,6 +68,18 @@ spec fn Plan.has_exits_of(self, links: [Link]) -> Bool {
         and (exit.way is :walk) == (@points[from].floor == @points[exit.to].floor)
     }
   }
+}
+
+// Whether one of the plan's exits goes from one place to the other, by this way.
+pub spec fn Plan.joins(self, from: Place, to: Place, way: Way) -> Bool {
+  any number in 0..@points.size {
+    @place(number) == from
+      and any exit in @exits_from(number) { exit.way == way and @place(exit.to) == to }
+  }
+}
+
+pub spec fn Plan.has_only_walks(self) -> Bool {
+  every exit in @exits { exit.way is :walk }
 }
 
 pub type BadPlan =
@@ -85,12 +100,11 @@ BadPlan is Shown {
 }
 
 pub fn Plan.new(spots: [Spot], links: [Link]) -> Plan fails BadPlan {
-  tested claim if succeeds { result.links == links }
   tested claim if succeeds { result.places() == spots.map(spot => spot.place) }
   tested claim if succeeds { result.has_exits_of(links) }
 
   // So a link's names mean one spot each.
-  tested claim if succeeds {
+  claim if succeeds {
     every j in 0..spots.size {
       every i in 0..j { spots[i].place.name != spots[j].place.name }
     }
@@ -135,17 +149,7 @@ pub fn Plan.new(spots: [Spot], links: [Link]) -> Plan fails BadPlan {
     }
   }
 
-  Plan {
-    points,
-    names,
-    name_starts,
-    exits,
-    exit_starts,
-    extents_cm,
-    paces,
-    quickest_ms,
-    links: proof_only(links),
-  }
+  Plan { points, names, name_starts, exits, exit_starts, extents_cm, paces, quickest_ms }
 }
 
 // Returns the numbers of each link's two spots.
@@ -153,6 +157,10 @@ fn find_ends(spots: [Spot], links: [Link]) -> List<(u32, u32)> fails BadPlan {
   var numbers = Map<Str, u32>()
   numbers.reserve(spots.size)
   for number, spot in spots {
+    invariant every i in 0..number {
+      numbers.get(spots[i].place.name) is some(found) and found == i
+    }
+
     if numbers.put(spot.place.name, u32(number)) is not none {
       fail :repeated_name(spot.place.name)
     }
