@@ -28,7 +28,7 @@ pub inline fn in_bound_units(score: Int) -> u16 { u16(min(score / heard_weight, 
 pub simd fn silences(surveyed: [Row]) -> Bounds {
   var totals = [0; lanes]
   for row in surveyed {
-    for k in 0..lanes { totals[k] +%= kernel.silence(row[k], audible) }
+    for k in 0..lanes { totals[k] += kernel.silence(row[k], audible) }
   }
 
   var result = [u16(0); lanes]

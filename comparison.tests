@@ -206,3 +206,10 @@ test "the least score that doesn't fit isn't taken to" {
   expect comparison.score(0) == score and comparison.least_misfit(min_beacons) == score
   expect not comparison.fits(0, min_beacons) and not comparison.best_match_fits(min_beacons)
 }
+
+test "the most that a run of rows can cost fits in its lanes" {
+  count = each(324, 325, 360, 700)
+  (here, there) = (List.filled_by(count, i => "a{i}"), List.filled_by(count, i => "b{i}"))
+  spots = [here, there].map(names => spot_with(names.map(beacon => Reading { beacon, dbm: -50 })))
+  expect fast_scores(spots, spots[0].readings) == [0, 100 * count]
+}

@@ -31,9 +31,10 @@ pub const unsurveyed_gap: u8 = 6
 // Phones often miss a beacon but never invent one, so what's heard counts for more than silence.
 pub const heard_weight: u8 = 4
 
-// A byte can add up this many gaps, and two bytes this many rows' weighted gaps.
+// A byte can add up this many gaps. An i16 can add up this many rows of the scan and as many of the
+// survey, which cost at most 80 and 20 each.
 const gaps_in_a_byte = 12
-const rows_in_a_run = 360
+const rows_in_a_run = 324
 
 // A byte can count this many fours of rows.
 const quads_in_a_byte = 63
@@ -158,7 +159,7 @@ pub simd fn score_block(
       }
     }
 
-    for k in 0..lanes { scores[k] +%= sums[k] }
+    for k in 0..lanes { scores[k] += sums[k] }
   }
 
   Scored { scores, biases }
