@@ -3,7 +3,6 @@
 //
 // A score doesn't change when all of a scan's or a spot's strengths are shifted. So each strength
 // is kept as a height above the faintest in its own list, and a bias is a difference of heights.
-import hint
 import masks
 
 pub const lanes = 64
@@ -199,7 +198,6 @@ inline fn search_medians(differences: [[Row; 4]], counts: Row, low: u8, top_bit:
 
 // The same, for more differences than a byte can count.
 simd fn lower_medians_of_many(differences: [[Row; 4]]) -> Row {
-  hint.no_inline()
   counts = count_many_below(differences, [u8(255); lanes])
   var medians = [u8(0); lanes]
   for bit in reverse 0..8 {
