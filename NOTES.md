@@ -4,9 +4,10 @@
 - **What counts as too few known beacons?** SPEC.md gives no number. It's fewer than four, and the app can choose another limit.
 - **What if the scans say another floor, and no listed way leads there in the time?** The answer is unknown. The track neither jumps nor keeps naming a floor that the scans contradict. Only the app restarts it.
 - **Is there a real survey to tune against?** None was given, so the weights and thresholds were only checked on a simulated mall.
+- **Does "compares each scan with every spot using SIMD" mean a full score for each?** It's taken to mean that no spot is overlooked. `Mall.scores` gives every spot's score. An update rules most spots out by an exact vector bound, and answers as if it had scored them all.
 
 ## Rules that must always hold
-1. A spot's score is exactly the one that the plain version gives.
+1. A spot's score, and a track's answer, are exactly those that the plain versions give.
 2. My track changes floors only by a listed stair, escalator or elevator, unless I restart it.
 3. If my phone hears too few known beacons, I'm told "unknown", and never given a guess.
 4. My position is never an average of places on different floors.

@@ -64,28 +64,36 @@ Lower is better, and 0 is a perfect match. The phone's bias at a spot is the med
 If they have no beacon in common, every gap is 20. tests/plain.stet is the exact definition.
 
 ## Speed
-These are for 20,000 spots and 2,500 beacons, with 34 in a scan, on one core of an AMD EPYC.
+These are for a five-floor mall of 20,000 spots and 2,500 beacons, with about 35 known and 10 unknown ones in a scan. They're from one core of a shared AMD EPYC with AVX-512, and without that they're about 40% longer. The order of the survey doesn't matter.
 
 | Job | Time |
 |-|-|
-| Loading the survey | 21 ms |
-| Scoring every spot, 32 at a time in vectors | 0.06 ms, against 10 ms for the plain version |
-| The same, if the survey doesn't list neighbors together | 0.4 ms |
-| A whole update, with a scan each second | 0.05 ms |
-| An update after an hour's silence | 1.7 ms |
+| Loading the survey | 13 ms |
+| An update, over errands with a silence of a minute or two once in 100 scans | 5 µs |
+| `locate`, with 10 scans | 55 µs |
+| `scores`, for every spot | 27 µs, against 10 ms for the plain version |
 
-To measure them, run `stet build bench/main.stet -o tmp/bench && tmp/bench 5 40 100`.
+The loaded mall takes 5.8 MB, and a track a few hundred bytes.
+
+To measure the first three, run `stet build bench/load.stet -o tmp/load && tmp/load 40 100 200`. For the last, run `stet build bench/main.stet -o tmp/bench && tmp/bench 5 40 100`.
+
+## How it works
+- Spots are grouped by their coordinates into blocks of 64, which vector code scores at once (blocks.stet, kernel.stet). A survey whose coordinates say nothing about what's heard gets the right answers, but slowly.
+- An update compares the scan with every block, in only as much detail as its answer needs. A cheap vector bound shows that most blocks can't matter, and about three are scored in full (bounds.stet, comparison.stet).
+- After a silence, the search through the links heads for the best match, and stops when no other spot can change the answer (reach.stet, weighing.stet).
+
+None of that changes an answer. tests/plain_track.stet scores every spot and searches every link, and is the exact definition.
 
 ## What's proved
-- Unless a track is restarted, each fix is on the last one's floor, or its `rides` are listed stairs, escalators and elevators that lead from that floor to this one. No escalator is taken backward.
-- A fix's area has only surveyed spots of the fix's floor, and its center is their weighted mean. So floors are never averaged.
-- If an update accepts a scan that has fewer than `min_beacons` different known beacons, its answer is unknown.
+- A fix's area has only spots of the loaded mall that are on the fix's floor, and its center is their weighted mean. So floors are never averaged. That the loaded spots are the survey's is only tested.
 - A scan that's refused or unknown leaves the track exactly as it was.
 
 These say what a call can return. They don't say that it ever finds a fix, or that it can't panic.
 
 ## What's only tested
-- The vector scores equal the plain version's exactly. That's tested on generated surveys, at the ends of the ranges, and with the built program's real instructions on x86-64.
+- Unless a track is restarted, each fix is on the last one's floor, or its `rides` are listed stairs, escalators and elevators that lead from that floor to this one. No escalator is taken backward.
+- If an update accepts a scan that has fewer than `min_beacons` different known beacons, its answer is unknown.
+- The vector scores equal the plain version's exactly, and so does every answer of a track. That's tested on generated surveys, at the ends of the ranges, and with the built program's real instructions on x86-64.
 - A phone's bias, the order of its readings and unknown beacons change no answer.
 - There's a walk to each ride and between rides, and there was time for it. The circle covers the likely spots.
 - Moved beacons are found, and steady ones aren't blamed.
