@@ -40,7 +40,7 @@ pub type Mall { plan: Frozen<Plan>, signals: Frozen<Signals> }
 pub fn Mall.new(spots: [Spot], links: [Link]) -> Mall fails BadPlan | BadStrength {
   tested claim if succeeds { result.signals.knows_only(spots) }
   tested claim if succeeds { result.plan.has_exits_of(links) }
-  tested claim if succeeds { result.plan.places() == spots.map(spot => spot.place) }
+  claim if succeeds { result.plan.places == spots.map(spot => spot.place) }
 
   Mall { plan: Frozen.of(Plan.new(spots, links)), signals: Frozen.of(Signals.new(spots)) }
 }
@@ -71,7 +71,7 @@ pub data Ride { from: Place, to: Place, way: Way }
 spec fn Fix.is_on_one_floor(self, layout: Plan) -> Bool {
   @nearest.floor == @floor
     and @area.is_centered()
-    and every each in @area.spots { each.place.floor == @floor and layout.has_place(each.place) }
+    and every each in @area.spots { each.place.floor == @floor and layout.places.has(each.place) }
 }
 
 // The rides are listed stairs, escalators and elevators, which lead in turn from `start` to the

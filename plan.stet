@@ -30,18 +30,24 @@ pub type Plan {
   extents_cm: List<u32>,
   paces: Paces,
   pub readonly quickest_ms: Size,  // No exit takes less.
+  pub readonly places: ProofOnly<List<Place>>,
+}
+  claim @points.size == @places.size
+  claim every i, place in @places { @points[i] == Point.of(place) }
+  claim are_names_of(@names.bytes, @name_starts, @places)
+
+spec fn are_names_of(names: [u8], starts: [Size], places: [Place]) -> Bool {
+  starts.size > places.size and every i, place in places {
+    starts[i] <= starts[i + 1] <= names.size and names[starts[i]..starts[i + 1]] == place.name.bytes
+  }
 }
 
 pub fn Plan.place(self, number: Size) -> Place {
+  claim number < @places.size and result == @places[number]
+
   point = @points[number]
   name = @names[@name_starts[number]..@name_starts[number + 1]]
   Place { name, floor: point.floor, x_cm: point.x_cm, y_cm: point.y_cm }
-}
-
-pub spec fn Plan.places(self) -> [Place] { List.filled_by(@points.size, number => @place(number)) }
-
-pub spec fn Plan.has_place(self, place: Place) -> Bool {
-  any number in 0..@points.size { @place(number) == place }
 }
 
 pub inline fn Plan.exits_from(self, place: Size) -> [Exit] {
@@ -100,7 +106,7 @@ BadPlan is Shown {
 }
 
 pub fn Plan.new(spots: [Spot], links: [Link]) -> Plan fails BadPlan {
-  tested claim if succeeds { result.places() == spots.map(spot => spot.place) }
+  claim if succeeds { result.places == spots.map(spot => spot.place) }
   tested claim if succeeds { result.has_exits_of(links) }
 
   // So a link's names mean one spot each.
@@ -112,12 +118,7 @@ pub fn Plan.new(spots: [Spot], links: [Link]) -> Plan fails BadPlan {
 
   ends = find_ends(spots, links)
   points = spots.map(spot => Point.of(spot.place))
-  var names = "", name_starts = List.filled(spots.size + 1, Size(0))
-  names.reserve(spots.sum(spot => spot.place.name.size))
-  for number, spot in spots {
-    names.add(spot.place.name)
-    name_starts[number + 1] = names.size
-  }
+  (names, name_starts) = join_names(spots)
 
   // Each place's start is first where its exits end. They're then filled in backward.
   var exit_starts = List.filled(spots.size + 1, u32(0))
@@ -149,7 +150,38 @@ pub fn Plan.new(spots: [Spot], links: [Link]) -> Plan fails BadPlan {
     }
   }
 
-  Plan { points, names, name_starts, exits, exit_starts, extents_cm, paces, quickest_ms }
+  spec places = spots.map(spot => spot.place)
+  Plan {
+    points,
+    names,
+    name_starts,
+    exits,
+    exit_starts,
+    extents_cm,
+    paces,
+    quickest_ms,
+    places: proof_only(places),
+  }
+}
+
+// Returns the spots' names end to end, and where each one starts.
+fn join_names(spots: [Spot]) -> (Text, List<Size>) {
+  claim are_names_of(result.0.bytes, result.1, spots.map(spot => spot.place))
+
+  var names = "", starts = List.filled(spots.size + 1, Size(0))
+  names.reserve(spots.sum(spot => spot.place.name.size))
+  for number, spot in spots {
+    invariant starts[number] == names.size
+    invariant every i in 0..number {
+      starts[i] <= starts[i + 1] <= names.size
+        and names.bytes[starts[i]..starts[i + 1]] == spots[i].place.name.bytes
+    }
+
+    names.add(spot.place.name)
+    starts[number + 1] = names.size
+  }
+
+  (names, starts)
 }
 
 // Returns the numbers of each link's two spots.
