@@ -39,7 +39,7 @@ pub type Mall { plan: Frozen<Plan>, signals: Frozen<Signals> }
 
 pub fn Mall.new(spots: [Spot], links: [Link]) -> Mall fails BadPlan | BadStrength {
   tested claim if succeeds { result.signals.knows_only(spots) }
-  tested claim if succeeds { result.plan.has_exits_of(links) }
+  claim if succeeds { result.plan.links == links }
   claim if succeeds { result.plan.places == spots.map(spot => spot.place) }
 
   Mall { plan: Frozen.of(Plan.new(spots, links)), signals: Frozen.of(Signals.new(spots)) }
@@ -78,7 +78,10 @@ spec fn Fix.is_on_one_floor(self, layout: Plan) -> Bool {
 // fix's floor. If there are none, it's the same floor.
 spec fn Fix.was_reached_from(self, start: Int, layout: Plan) -> Bool {
   (every ride in @rides {
-    ride.way is not :walk and layout.joins(ride.from, ride.to, ride.way)
+    ride.way is not :walk
+      and layout.places.has(ride.from)
+      and layout.places.has(ride.to)
+      and survey.is_listed(layout.links, ride.from, ride.to, ride.way)
   })
     and (every i, ride in @rides {
       ride.from.floor == if i == 0 { start } else { @rides[i - 1].to.floor }
@@ -147,7 +150,8 @@ pub fn Track.update(edit self, scan: Scan) -> Answer fails BadStrength | StaleSc
   }
 
   // The harm: in a mall with nothing but walks, the floor changes.
-  tested claim if (old self).floor() is some(start) and @mall.plan.has_only_walks() {
+  tested claim if (old self).floor() is some(start)
+      and (every link in @mall.plan.links { link.way is :walk }) {
     @floor() == start
   }
 

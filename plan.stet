@@ -1,4 +1,6 @@
 // The mall's places, and the ways to get from one to another.
+part proofs/plan
+
 import ./survey { Link, Place, Spot, Way }
 
 // The fastest that a courier moves, which is a run.
@@ -31,10 +33,12 @@ pub type Plan {
   paces: Paces,
   pub readonly quickest_ms: Size,  // No exit takes less.
   pub readonly places: ProofOnly<List<Place>>,
+  pub readonly links: ProofOnly<List<Link>>,
 }
   claim @points.size == @places.size
   claim every i, place in @places { @points[i] == Point.of(place) }
   claim are_names_of(@names.bytes, @name_starts, @places)
+  claim are_exits_of(@exits, @exit_starts, @places, @links)
 
 spec fn are_names_of(names: [u8], starts: [Size], places: [Place]) -> Bool {
   starts.size > places.size and every i, place in places {
@@ -50,43 +54,51 @@ pub fn Plan.place(self, number: Size) -> Place {
   Place { name, floor: point.floor, x_cm: point.x_cm, y_cm: point.y_cm }
 }
 
+// A place has an exit for each link that leads from it, and no other.
+spec fn are_exits_of(exits: [Exit], starts: [u32], places: [Place], links: [Link]) -> Bool {
+  starts.size == places.size + 1 and every from in 0..places.size {
+    starts[from] <= starts[from + 1] <= exits.size
+      and (every at in starts[from]..starts[from + 1] { exits[at].is_listed(from, places, links) })
+      and every to in 0..places.size {
+        every link in links {
+          if link.leads(places[from], places[to]) {
+            any at in starts[from]..starts[from + 1] {
+              exits[at].to == to and exits[at].way == link.way
+            }
+          }
+        }
+      }
+  }
+}
+
+// The exit comes from a link, takes that link's time, and changes floors unless it's a walk.
+pub spec fn Exit.is_listed(self, from: Int, places: [Place], links: [Link]) -> Bool {
+  0 <= from < places.size
+    and @to < places.size
+    and survey.is_listed(links, places[from], places[@to], @way)
+    and (@way is :walk) == (places[from].floor == places[@to].floor)
+    and @short_ms == min(travel_ms(places[from], places[@to], @way), long_exit)
+}
+
+// A courier moves at up to 3 m/s, and each change of floor counts as 10 m more.
+pub spec fn travel_ms(from: Place, to: Place, way: Way) -> Int {
+  (Point.of(from).distance_cm(to.x_cm, to.y_cm) + if way is :walk { 0 } else { 1000 }) * 1000 / 300
+}
+
 pub inline fn Plan.exits_from(self, place: Size) -> [Exit] {
+  claim place < @places.size and every exit in result { exit.is_listed(place, @places, @links) }
+  claim every to in 0..@places.size {
+    every link in @links {
+      if link.leads(@places[place], @places[to]) {
+        any exit in result { exit.to == to and exit.way == link.way }
+      }
+    }
+  }
+
   @exits[@exit_starts[place]..@exit_starts[place + 1]]
 }
 
 pub inline fn Plan.prefetch_exits(self, place: Size) { @exits.prefetch(@exit_starts[place]) }
-
-// Whether one of the links goes from one place to the other, by this way.
-spec fn is_listed(links: [Link], from: Place, to: Place, way: Way) -> Bool {
-  any link in links {
-    link.way == way
-      and ((link.from == from.name and link.to == to.name)
-        or (link.from == to.name and link.to == from.name and way is not :escalator))
-  }
-}
-
-// Each exit comes from a link, and those that change floors are the ones that aren't walks.
-pub spec fn Plan.has_exits_of(self, links: [Link]) -> Bool {
-  every from in 0..@points.size {
-    every exit in @exits_from(from) {
-      exit.to < @points.size
-        and is_listed(links, @place(from), @place(exit.to), exit.way)
-        and (exit.way is :walk) == (@points[from].floor == @points[exit.to].floor)
-    }
-  }
-}
-
-// Whether one of the plan's exits goes from one place to the other, by this way.
-pub spec fn Plan.joins(self, from: Place, to: Place, way: Way) -> Bool {
-  any number in 0..@points.size {
-    @place(number) == from
-      and any exit in @exits_from(number) { exit.way == way and @place(exit.to) == to }
-  }
-}
-
-pub spec fn Plan.has_only_walks(self) -> Bool {
-  every exit in @exits { exit.way is :walk }
-}
 
 pub type BadPlan =
   | repeated_name(Text)
@@ -107,30 +119,37 @@ BadPlan is Shown {
 
 pub fn Plan.new(spots: [Spot], links: [Link]) -> Plan fails BadPlan {
   claim if succeeds { result.places == spots.map(spot => spot.place) }
-  tested claim if succeeds { result.has_exits_of(links) }
-
-  // So a link's names mean one spot each.
-  claim if succeeds {
-    every j in 0..spots.size {
-      every i in 0..j { spots[i].place.name != spots[j].place.name }
-    }
-  }
+  claim if succeeds { result.links == links }
+  claim succeeds == survey.is_sound_plan(spots, links)
 
   ends = find_ends(spots, links)
   points = spots.map(spot => Point.of(spot.place))
   (names, name_starts) = join_names(spots)
 
   // Each place's start is first where its exits end. They're then filled in backward.
-  var exit_starts = List.filled(spots.size + 1, u32(0))
-  for i, (from, to) in ends {
-    exit_starts[from] += 1
-    if links[i].way is not :escalator { exit_starts[to] += 1 }
-  }
+  var exit_starts = count_exits(spots.size, ends, links)
+  spec limits = exit_starts
+  spec places = spots.map(spot => spot.place)
 
-  for number in 1..exit_starts.size { exit_starts[number] += exit_starts[number - 1] }
   var exits = List.filled(exit_starts[spots.size], Exit { to: 0, short_ms: 0, way: :walk })
   var extents_cm = List.filled(spots.size, u32(0)), quickest_ms: Size = long_exit, paces = Paces {}
   for i, (from, to) in reverse ends {
+    invariant exit_starts.size == limits.size and exits.size == limits[spots.size]
+    invariant every p in 0..=spots.size {
+      exit_starts[p] == limits[p] - degree(ends, links, p, ends.size) + degree(ends, links, p, i)
+    }
+
+    invariant every p in 0..=spots.size { exit_starts[p] <= limits[p] }
+    invariant every p in 0..spots.size {
+      every at in exit_starts[p]..limits[p] { exits[at].is_listed(p, places, links) }
+    }
+
+    invariant every j in i..ends.size {
+      has_exit(exits, exit_starts, limits, ends[j].0, ends[j].1, links[j].way)
+        and (links[j].way is :escalator
+          or has_exit(exits, exit_starts, limits, ends[j].1, ends[j].0, links[j].way))
+    }
+
     way = links[i].way
     length_cm = points[from].distance_cm(points[to].x_cm, points[to].y_cm)
     short_ms = u16.of(crossing_ms(length_cm, way)) else long_exit
@@ -150,7 +169,6 @@ pub fn Plan.new(spots: [Spot], links: [Link]) -> Plan fails BadPlan {
     }
   }
 
-  spec places = spots.map(spot => spot.place)
   Plan {
     points,
     names,
@@ -161,7 +179,46 @@ pub fn Plan.new(spots: [Spot], links: [Link]) -> Plan fails BadPlan {
     paces,
     quickest_ms,
     places: proof_only(places),
+    links: proof_only(links),
   }
+}
+
+// Returns how many exits there are from each place and those before it, and then from all of them.
+fn count_exits(place_count: Size, ends: [(u32, u32)], links: [Link]) -> List<u32> {
+  proved require ends.size == links.size
+  claim result.size == place_count + 1
+  claim result[0] == degree(ends, links, 0, ends.size)
+  claim every p in 1..=place_count {
+    result[p] == result[p - 1] + degree(ends, links, p, ends.size)
+  }
+
+  claim every q in 0..=place_count {
+    every p in 0..q { result[p] <= result[q] - degree(ends, links, q, ends.size) }
+  }
+
+  var counts = List.filled(place_count + 1, u32(0))
+  for i, (from, to) in ends {
+    invariant every p in 0..counts.size { counts[p] == degree(ends, links, p, i) }
+
+    counts[from] += 1
+    if links[i].way is not :escalator { counts[to] += 1 }
+  }
+
+  for number in 1..counts.size {
+    invariant counts[0] == degree(ends, links, 0, ends.size)
+    invariant every p in number..counts.size { counts[p] == degree(ends, links, p, ends.size) }
+    invariant every p in 1..number {
+      counts[p] == counts[p - 1] + degree(ends, links, p, ends.size)
+    }
+
+    invariant every q in 0..number {
+      every p in 0..q { counts[p] <= counts[q] - degree(ends, links, q, ends.size) }
+    }
+
+    counts[number] += counts[number - 1]
+  }
+
+  counts
 }
 
 // Returns the spots' names end to end, and where each one starts.
@@ -186,9 +243,19 @@ fn join_names(spots: [Spot]) -> (Text, List<Size>) {
 
 // Returns the numbers of each link's two spots.
 fn find_ends(spots: [Spot], links: [Link]) -> List<(u32, u32)> fails BadPlan {
+  claim succeeds == survey.is_sound_plan(spots, links)
+  claim if succeeds {
+    result.size == links.size and every i, link in links {
+      result[i].0 < spots.size
+        and result[i].1 < spots.size
+        and link.joins(spots[result[i].0].place, spots[result[i].1].place)
+    }
+  }
+
   var numbers = Map<Str, u32>()
   numbers.reserve(spots.size)
   for number, spot in spots {
+    invariant every name, i in numbers { i < number and spots[i].place.name == name }
     invariant every i in 0..number {
       numbers.get(spots[i].place.name) is some(found) and found == i
     }
@@ -212,6 +279,10 @@ fn find_ends(spots: [Spot], links: [Link]) -> List<(u32, u32)> fails BadPlan {
 
 // The least time in which a courier can get through one of a place's exits.
 pub inline fn Plan.least_ms(self, from: Size, exit: Exit) -> Size {
+  claim if exit.is_listed(from, @places, @links) {
+    result == travel_ms(@places[from], @places[exit.to], exit.way)
+  }
+
   if exit.short_ms == long_exit { @long_ms(from, exit) } else { exit.short_ms }
 }
 
@@ -256,7 +327,9 @@ fn Paces.allow(edit self, from: Point, to: Point, walking_ms: Size) {
 
 // The distance across the floor plan to another point, rounded up.
 pub fn Point.distance_cm(self, x_cm: i32, y_cm: i32) -> Size {
-  (across, along) = (F64(Int(@x_cm) - x_cm), F64(Int(@y_cm) - y_cm))
+  claim never panics
+
+  (across, along) = (F64((Int(@x_cm) - x_cm).abs()), F64((Int(@y_cm) - y_cm).abs()))
   (across * across + along * along).sqrt().ceil().to_int(0, 1 << 33) else {
     panic("two points with 32-bit coordinates are less than 2^33 apart")
   }

@@ -18,6 +18,30 @@ pub type Way = walk | stairs | escalator | elevator
 // directions.
 pub data Link { from: Text, to: Text, way: Way = :walk }
 
+// Whether a courier can take the link from one place to the other.
+pub spec fn Link.leads(self, from: Place, to: Place) -> Bool {
+  (@from == from.name and @to == to.name)
+    or (@from == to.name and @to == from.name and @way is not :escalator)
+}
+
+pub spec fn is_listed(links: [Link], from: Place, to: Place, way: Way) -> Bool {
+  any link in links { link.way == way and link.leads(from, to) }
+}
+
+// Whether these are the link's two ends, and its way suits their floors.
+pub spec fn Link.joins(self, from: Place, to: Place) -> Bool {
+  @from == from.name and @to == to.name and (@way is :walk) == (from.floor == to.floor)
+}
+
+// No two spots have the same name, and each link joins two spots.
+pub spec fn is_sound_plan(spots: [Spot], links: [Link]) -> Bool {
+  spots.all_distinct(spot => spot.place.name) and every link in links {
+    any from in spots {
+      any to in spots { link.joins(from.place, to.place) }
+    }
+  }
+}
+
 // Phones report 0 or 127 when they have no measurement. Taken as a strength, that would put the
 // courier on top of the beacon, so it's refused.
 pub type Dbm = Int where -127 <= it <= -1
