@@ -34,7 +34,9 @@ pub fn pick_floor(plan: Plan, candidates: [Candidate], current: Int?) -> Int? {
 pub fn shortlist(plan: Plan, take candidates: List<Candidate>, floor: Int) -> List<Candidate> {
   claim are_on_floor(result, plan, floor)
   claim every kept in result {
-    any each in old candidates { kept.spot == each.spot and kept.route == each.route }
+    any each in old candidates {
+      kept.spot == each.spot and kept.route == each.route and kept.since == each.since
+    }
   }
 
   var least = Int.max_value()

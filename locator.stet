@@ -10,7 +10,7 @@ import ./choice
 import ./comparison { Comparison }
 import ./moved { Suspects }
 import ./plan { Plan }
-import ./reach { Candidate, Hop, Trip }
+import ./reach { Candidate, Hop, Journey, Trip }
 import ./signals { Signals }
 import ./survey
 import ./weighing
@@ -89,6 +89,23 @@ spec fn Fix.was_reached_from(self, start: Int, layout: Plan) -> Bool {
     and @floor == if @rides.size == 0 { start } else { @rides[@rides.size - 1].to.floor }
 }
 
+// A journey on the trip ends at the nearest spot, and its rides are the fix's.
+spec fn Fix.is_end_of(self, trip: Trip) -> Bool {
+  any journey: Journey {
+    trip.end_of(journey) is not none
+      and trip.plan.places.get(journey.end()) == @nearest
+      and are_rides_of(@rides, journey.rides(), trip.plan)
+  }
+}
+
+spec fn are_rides_of(rides: [Ride], hops: [Hop], layout: Plan) -> Bool {
+  rides.size == hops.size and every i, hop in hops {
+    layout.places.get(hop.from) == rides[i].from
+      and layout.places.get(hop.to) == rides[i].to
+      and hop.way == rides[i].way
+  }
+}
+
 pub type Doubt =
   | too_few_beacons
   | no_match       // The scan isn't like any surveyed spot.
@@ -117,6 +134,15 @@ pub type Track { mall: Mall, min_beacons: MinBeacons, last: LastFix?, suspects: 
 
 type LastFix { time: Moment, floor: Int, candidates: List<Candidate> }
 
+fn LastFix.trip(self, layout: read Plan, now: Moment) -> Trip {
+  Trip { plan: layout, starts: @candidates, then: @time, now }
+}
+
+// Each candidate can be got to from one of the fix before's, by its own time.
+spec fn LastFix.follows(self, before: LastFix, layout: Plan) -> Bool {
+  every each in @candidates { before.trip(layout, @time).gets_to(each.spot, each.since) }
+}
+
 pub fn Track.new(take mall: Mall, min_beacons: MinBeacons = 4) -> Track {
   claim identical(result.mall, old mall) and result.min_beacons == min_beacons
 
@@ -141,8 +167,20 @@ pub fn Track.update(edit self, scan: Scan) -> Answer fails BadStrength | StaleSc
   }
 
   claim if succeeds and result is :found(fix) { fix.is_on_one_floor(@mall.plan) }
-  tested claim if succeeds and result is :found(fix) and (old self).floor() is some(start) {
-    fix.was_reached_from(start, @mall.plan)
+  claim if succeeds and result is :found(fix) {
+    if (old self).floor() is some(start) {
+      fix.was_reached_from(start, @mall.plan)
+    } else {
+      fix.rides.is_empty()
+    }
+  }
+
+  // The courier had time to walk to each ride, and on to the nearest spot, from a spot that the
+  // last fix kept. So it is for each spot that this one keeps.
+  claim if succeeds and result is :found(fix) and old @last is some(before) {
+    fix.is_end_of(before.trip(@mall.plan, scan.time))
+      and @last is some(last)
+      and last.follows(before, @mall.plan)
   }
 
   tested claim if succeeds and @mall.signals.known_in(scan.readings).size < @min_beacons {
@@ -150,7 +188,7 @@ pub fn Track.update(edit self, scan: Scan) -> Answer fails BadStrength | StaleSc
   }
 
   // The harm: in a mall with nothing but walks, the floor changes.
-  tested claim if (old self).floor() is some(start)
+  claim if (old self).floor() is some(start)
       and (every link in @mall.plan.links { link.way is :walk }) {
     @floor() == start
   }
@@ -163,6 +201,17 @@ pub fn Track.update(edit self, scan: Scan) -> Answer fails BadStrength | StaleSc
 type Step = moved(List<Hop>) | stayed(Doubt)
 
 fn Track.advance(edit self, scan: Scan) -> Step fails BadStrength | StaleScan {
+  claim identical(@mall, old @mall) and @min_beacons == old @min_beacons
+  claim if fails or result is :stayed(_) { identical(self, old self) }
+  claim if succeeds and result is :moved(hops) {
+    @last is some(last) and last.time == scan.time and match old @last {
+      some(before) => last.follows(before, @mall.plan)
+        and before.trip(@mall.plan, scan.time).leads_to(last.candidates[0].spot, hops)
+        and reach.are_rides_between(@mall.plan, hops, before.floor, last.floor)
+      none => hops.is_empty()
+    }
+  }
+
   if @last is some(last) and scan.time < last.time {
     fail StaleScan { time: scan.time, last_fix: last.time }
   }
@@ -175,12 +224,7 @@ fn Track.advance(edit self, scan: Scan) -> Step fails BadStrength | StaleScan {
   if known.beacons.size < @min_beacons { return :stayed(:too_few_beacons) }
 
   var comparison = Comparison.new(@mall.signals, known)
-  trip = @last.map(last => Trip {
-    plan: @mall.plan,
-    starts: last.candidates,
-    then: last.time,
-    now: scan.time,
-  })
+  trip = @last.map(last => last.trip(@mall.plan, scan.time))
 
   // A scan that matches nowhere isn't worth a long search. A short one goes first, since the scores
   // that it finds usually show that the best match fits.
@@ -202,6 +246,10 @@ fn Track.advance(edit self, scan: Scan) -> Step fails BadStrength | StaleScan {
   }
 
   hops = if trip is some(since_last) { since_last.hops(weighed.legs, nearest) } else { [] }
+  proof if trip is some(since_last) and @floor() is some(start) {
+    reach.rides_change_floors(since_last, start, nearest.spot, hops)
+  }
+
   @suspects.observe(comparison, likely_part(candidates))
   @last = LastFix { time: scan.time, floor, candidates }
   :moved(hops)
@@ -213,6 +261,16 @@ fn likely_part(candidates: [Candidate]) -> [Candidate] {
 }
 
 fn Track.answer(self, step: Step) -> Answer {
+  claim match step {
+    :stayed(doubt) => result == :unknown(doubt)
+    :moved(hops) => result is :found(fix)
+      and @last is some(last)
+      and fix.floor == last.floor
+      and fix.is_on_one_floor(@mall.plan)
+      and fix.nearest == @mall.plan.places[last.candidates[0].spot]
+      and are_rides_of(fix.rides, hops, @mall.plan)
+  }
+
   match step {
     :stayed(doubt) => :unknown(doubt)
     :moved(hops) => {
@@ -249,10 +307,7 @@ fn describe(
     extent_cm: layout.extent_cm(each.spot),
   })
 
-  rides = hops.map(hop => {
-    exit = layout.exits_from(hop.from)[hop.exit]
-    Ride { from: layout.place(hop.from), to: layout.place(exit.to), way: exit.way }
-  })
-
+  rides =
+    hops.map(hop => Ride { from: layout.place(hop.from), to: layout.place(hop.to), way: hop.way })
   Fix { floor, nearest: spots[0].place, area: area.around(spots), rides, moved_beacons }
 }

@@ -1,12 +1,15 @@
 // Works out where a courier could have got to between two scans, and how likely each move is.
+part journey, proofs/reach
+
 import masks
 import ./plan { Plan }
+import ./survey { Way }
 
 // What it costs, in a score's units, to move as far as a courier usually does between two scans.
 const usual_move_cost = 24
 
-// A change of floor, by one of the plan's exits from a place.
-pub data Hop { from: u32, exit: Size }
+// A link that's taken from one of the plan's places to another.
+pub data Hop { from: u32, to: u32, way: Way }
 
 // The changes of floor on the way to a spot. It's `on_foot`, `tied` or 2 more than a leg's number.
 pub type Route = u32
@@ -43,11 +46,16 @@ const stroll_size = 32
 
 // Returns what a Search would find, in another order, if that's a few spots and there's no ride.
 pub simd fn Trip.stroll(self) -> List<Candidate>? {
+  claim if result is some(reached) { @explains_all([], reached) }
+
   if @starts.size > stroll_size { return none }
   ms_per_cost = @ms_per_cost()
   var found = List<Candidate>(), spots = [u32.max_value(); stroll_size]
   found.reserve(stroll_size)
   for i, start in @starts {
+    invariant @explains_all([], found)
+
+    proof reaches_start(self, start)
     found.push(Candidate { spot: start.spot, cost: start.cost * ms_per_cost, since: start.since })
     spots[i] = start.spot
   }
@@ -55,14 +63,25 @@ pub simd fn Trip.stroll(self) -> List<Candidate>? {
   // This has a bit for each spot whose exits have yet to be tried.
   var open = (u64(1) << @starts.size) - 1
   while open != 0 {
+    invariant @explains_all([], found) and every each in found { each.route == on_foot }
+
     at = cheapest(found, open)
     open &= ~(u64(1) << at)
     here = copy found[at]
     for exit in @plan.exits_from(here.spot) {
+      invariant @explains_all([], found) and every each in found { each.route == on_foot }
+
       ms = @plan.least_ms(here.spot, exit)
       there = Candidate { spot: exit.to, cost: here.cost + ms, since: @arrival(here.since, ms) }
       if there.since > @now { continue }
       if exit.way is not :walk { return none }
+      proof reaches_next(
+        self,
+        here.since,
+        [],
+        Hop { from: here.spot, to: exit.to, way: :walk },
+        there.since,
+      )
 
       known = masks.first_set_bit(masks.bitmask_x32(k => spots[k] == exit.to))
       i = min(known, found.size)
@@ -106,19 +125,24 @@ data Arrival { estimate: Int, cost: Int, since: Moment, spot: u32, route: Route 
 // Finds each spot that can be reached on a trip. This is Dijkstra's search, from all of the starts
 // at once. With an aim it's A*, which finds the same costs and times, but those on the way first.
 pub type Search {
-  trip: Trip,
+  pub readonly trip: Trip,
   aim: u32?,
   ms_per_cost: Int,
   queue: Heap<Arrival> = Heap(),
   reached: List<u64>,  // A bit for each spot
   pub readonly legs: List<Leg> = [],
 }
+  claim are_in_order(@legs)
+  claim every each in @queue.items() { @trip.explains(@legs, each.spot, each.since, each.route) }
 
 pub fn Search.new(trip: Trip, aim: u32?) -> Search {
+  claim identical(result.trip, trip)
+
   ms_per_cost = trip.ms_per_cost()
   reached = List.filled(trip.plan.points.size.ceil_div(64), u64(0))
   var search = Search { trip, aim, ms_per_cost, reached }
   for start in trip.starts {
+    proof reaches_start(trip, start)
     search.arrive(start.spot, start.cost * ms_per_cost, start.since, on_foot)
   }
 
@@ -127,6 +151,14 @@ pub fn Search.new(trip: Trip, aim: u32?) -> Search {
 
 // Returns the next spot, each one once.
 pub fn Search.next(edit self) -> Candidate? {
+  claim identical(@trip, old @trip)
+  claim if result is some(found) { @trip.explains(@legs, found.spot, found.since, found.route) }
+  claim every route: Route {
+    if route < old @legs.size + 2 {
+      route < @legs.size + 2 and rides_on(@legs, route) == rides_on(old @legs, route)
+    }
+  }
+
   var here = try @queue.pop(is_cheaper)
   while @has_reached(here.spot) { here = try @queue.pop(is_cheaper) }
   @reached[here.spot / 64] |= u64(1) << (here.spot % 64)
@@ -139,15 +171,19 @@ pub fn Search.next(edit self) -> Candidate? {
     }
   }
 
-  for number, exit in @trip.plan.exits_from(here.spot) {
+  for exit in @trip.plan.exits_from(here.spot) {
     ms = @trip.plan.least_ms(here.spot, exit)
     since = @trip.arrival(here.since, ms)
     if since > @trip.now or @has_reached(exit.to) { continue }
 
+    hop = Hop { from: here.spot, to: exit.to, way: exit.way }
+    proof reaches_next(@trip, here.since, rides_on(@legs, here.route), hop, since)
+
     var route = here.route
     if exit.way is not :walk and route != tied {
       route = u32(@legs.size + 2)
-      @legs.push(Leg { before: here.route, hop: Hop { from: here.spot, exit: number } })
+      proof rides_stay(@legs, Leg { before: here.route, hop })
+      @legs.push(Leg { before: here.route, hop })
     }
 
     @arrive(exit.to, here.cost + ms, since, route)
@@ -173,6 +209,11 @@ pub fn Search.may_find(self, spot: u32, cost: Int) -> Bool {
 
 // The changes of floor on the way to a candidate, given the legs of the search that found it.
 pub fn Trip.hops(self, legs: [Leg], candidate: Candidate) -> List<Hop> {
+  proved require are_in_order(legs)
+  claim if @explains(legs, candidate.spot, candidate.since, candidate.route) {
+    @leads_to(candidate.spot, result)
+  }
+
   if candidate.route != tied { return hops_of(legs, candidate.route) }
 
   var aimless = Search.new(self, none)
@@ -183,8 +224,14 @@ pub fn Trip.hops(self, legs: [Leg], candidate: Candidate) -> List<Hop> {
 }
 
 fn hops_of(legs: [Leg], last: Route) -> List<Hop> {
+  proved require are_in_order(legs)
+  claim last != tied and result == rides_on(legs, last)
+
   var hops = List<Hop>(), route = last
   while route != on_foot {
+    invariant rides_on(legs, last) == rides_on(legs, route) + hops.reversed()
+    invariant if last == tied { route == tied }
+
     leg = legs[route - 2]
     hops.push(leg.hop)
     route = leg.before
@@ -195,6 +242,8 @@ fn hops_of(legs: [Leg], last: Route) -> List<Hop> {
 }
 
 inline fn Search.arrive(edit self, spot: u32, cost: Int, since: Moment, route: Route) {
+  proved require @trip.explains(@legs, spot, since, route)
+
   @trip.plan.prefetch_exits(spot)
   @queue.push(Arrival { estimate: cost + @ms_to_aim(spot), cost, since, spot, route }, is_cheaper)
 }

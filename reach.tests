@@ -62,11 +62,7 @@ test "a route lists its changes of floor, in the direction that they were made" 
   var search = Search.new(trip, none)
   reached = search.rest()
   expect trip.hops(search.legs, reached[3]).is_empty()
-  rides = trip.hops(search.legs, reached[5]).map(hop => {
-    exit = layout.exits_from(hop.from)[hop.exit]
-    (hop.from, exit.to, exit.way)
-  })
-
+  rides = trip.hops(search.legs, reached[5]).map(hop => (hop.from, hop.to, hop.way))
   expect rides == [(3, 4, :escalator), (4, 5, :stairs)]
 }
 

@@ -13,6 +13,11 @@ const relevant_lag = floor_lead + plausible_lag
 // The candidates' routes are made of the legs.
 pub data Weighed { candidates: List<Candidate>, legs: List<Leg> = [] }
 
+// Each candidate is where a journey on the trip ends, and its route has that journey's rides.
+pub spec fn Weighed.is_from(self, trip: Trip) -> Bool {
+  reach.are_in_order(@legs) and trip.explains_all(@legs, @candidates)
+}
+
 pub fn anywhere(edit comparison: Comparison, now: Moment) -> Weighed {
   matches = comparison.matches(plausible_lag)
   Weighed {
@@ -24,6 +29,8 @@ pub fn anywhere(edit comparison: Comparison, now: Moment) -> Weighed {
 pub fn is_long(trip: Trip) -> Bool { trip.now - trip.then > short_gap }
 
 pub fn within_reach(edit comparison: Comparison, trip: Trip) -> Weighed {
+  claim result.is_from(trip)
+
   if is_long(trip) { return toward_best_match(edit comparison, trip) }
 
   var weighed = if take trip.stroll() is some(candidates) {
@@ -37,16 +44,22 @@ pub fn within_reach(edit comparison: Comparison, trip: Trip) -> Weighed {
 }
 
 fn search_all(trip: Trip) -> Weighed {
+  claim result.is_from(trip)
+
   var search = Search.new(trip, none), candidates = List<Candidate>()
   while search.next() is some(each) { candidates.push(each) }
   Weighed { candidates, legs: search.legs }
 }
 
 fn toward_best_match(edit comparison: Comparison, trip: Trip) -> Weighed {
+  claim result.is_from(trip)
+
   best = comparison.best_match().spot
   var search = Search.new(trip, best)
   var reached = List<Candidate>()
   while search.next() is some(each) {
+    invariant identical(search.trip, trip) and trip.explains_all(search.legs, reached)
+
     reached.push(each)
     if each.spot == best { break }
   }
@@ -63,8 +76,12 @@ fn toward_best_match(edit comparison: Comparison, trip: Trip) -> Weighed {
     if floors.size == 1 { limit = total + plausible_lag }
 
     for rival in comparison.matches(limit - comparison.score(best)) {
+      invariant identical(search.trip, trip) and trip.explains_all(search.legs, reached)
+
       if not floors.has(points[rival.spot].floor) { continue }
       while search.may_find(rival.spot, limit - rival.score) and search.next() is some(each) {
+        invariant identical(search.trip, trip) and trip.explains_all(search.legs, reached)
+
         reached.push(each)
       }
     }
@@ -72,6 +89,8 @@ fn toward_best_match(edit comparison: Comparison, trip: Trip) -> Weighed {
 
   var weighed = List<Candidate>()
   for each in reverse reached {
+    invariant trip.explains_all(search.legs, weighed)
+
     score = comparison.score_up_to(each.spot, limit - each.cost) else continue
     weighed.push(Candidate { ..each, cost: each.cost + score })
     limit = min(limit, each.cost + score + relevant_lag)

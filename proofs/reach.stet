@@ -1,0 +1,106 @@
+// The proof that a search only finds spots that a journey leads to.
+part of reach
+
+// The rides that a route stands for.
+spec fn rides_on(legs: [Leg], route: Route) -> [Hop] {
+  decreases route
+
+  if not (2 <= route < legs.size + 2 and legs[route - 2].before < route) { return [] }
+  rides_on(legs, legs[route - 2].before) + [legs[route - 2].hop]
+}
+
+spec fn Trip.reaches(self, spot: Int, since: Moment, rides: [Hop]) -> Bool {
+  opaque
+
+  any journey: Journey {
+    @end_of(journey) == since and journey.end() == spot and journey.rides() == rides
+  }
+}
+
+// A journey gets to the spot at that time, by the route's rides. A tied route doesn't say which.
+pub spec fn Trip.explains(self, legs: [Leg], spot: Int, since: Moment, route: Route) -> Bool {
+  @gets_to(spot, since)
+    and (route == tied or (route < legs.size + 2 and @reaches(spot, since, rides_on(legs, route))))
+}
+
+pub spec fn Trip.explains_all(self, legs: [Leg], candidates: [Candidate]) -> Bool {
+  every each in candidates { @explains(legs, each.spot, each.since, each.route) }
+}
+
+// Each leg follows an earlier one.
+pub spec fn are_in_order(legs: [Leg]) -> Bool {
+  every i, leg in legs { leg.before < i + 2 }
+}
+
+proof fn reaches_start(trip: Trip, start: Candidate) {
+  require trip.starts.has(start)
+  claim trip.reaches(start.spot, start.since, []) and trip.gets_to(start.spot, start.since)
+
+  prove trip.end_of(:start(start)) == start.since
+}
+
+proof fn reaches_next(trip: Trip, left: Moment, rides: [Hop], hop: Hop, since: Moment) {
+  require hop.is_listed(trip.plan)
+
+  spec ms = plan.travel_ms(trip.plan.places[hop.from], trip.plan.places[hop.to], hop.way)
+
+  require since == max(left + Duration.from_ms(ms), trip.then), since <= trip.now
+
+  spec more = if hop.way is :walk { rides } else { rides + [hop] }
+  claim if trip.gets_to(hop.from, left) { trip.gets_to(hop.to, since) }
+  claim if trip.reaches(hop.from, left, rides) { trip.reaches(hop.to, since, more) }
+
+  prove every journey: Journey {
+    if trip.end_of(journey) == left and journey.end() == hop.from {
+      trip.gets_to(hop.to, since)
+        and (journey.rides() != rides or trip.reaches(hop.to, since, more))
+    }
+  } by {
+    next = Journey.onward(journey, hop)
+    prove trip.end_of(next) == since and next.end() == hop.to
+    prove journey.rides() != rides or next.rides() == more
+  }
+}
+
+proof fn rides_stay(legs: [Leg], leg: Leg) {
+  claim every route: Route {
+    if route < legs.size + 2 { rides_on(legs + [leg], route) == rides_on(legs, route) }
+  }
+}
+
+// Walks stay on a floor, so only a journey's rides change it.
+pub proof fn rides_change_floors(trip: Trip, floor: Int, spot: Int, rides: [Hop]) {
+  spec places = trip.plan.places
+
+  require every start in trip.starts {
+    start.spot < places.size and places[start.spot].floor == floor
+  }
+
+  require trip.leads_to(spot, rides)
+
+  claim 0 <= spot < places.size and are_rides_between(trip.plan, rides, floor, places[spot].floor)
+
+  prove every journey: Journey {
+    if trip.end_of(journey) is not none {
+      0 <= journey.end() < places.size
+        and are_rides_between(trip.plan, journey.rides(), floor, places[journey.end()].floor)
+    }
+  } by {
+    journey_changes_floors(trip, floor, journey)
+  }
+}
+
+proof fn journey_changes_floors(trip: Trip, floor: Int, journey: Journey) {
+  spec places = trip.plan.places
+
+  require every start in trip.starts {
+    start.spot < places.size and places[start.spot].floor == floor
+  }
+
+  require trip.end_of(journey) is not none
+
+  claim 0 <= journey.end() < places.size
+  claim are_rides_between(trip.plan, journey.rides(), floor, places[journey.end()].floor)
+
+  if journey is :onward(before, _) { journey_changes_floors(trip, floor, before) }
+}
