@@ -29,9 +29,7 @@ test "names that differ only in one byte, or in their length, are different" {
 }
 
 test "names that all want one bucket are still found" {
-  var wide = Beacons.new()
-  wide.buckets = List.filled(64, Bucket {})
-  names = List.filled_by(4000, i => "{i}").filter(name => wide.locate(Key.of(name)).0 == 0)
+  names = List.filled_by(4000, i => "{i}").filter(name => locate(Key.of(name), 64).0 == 0)
   expect names.size > 40
   expect_same_as_map(names[..30], names[30..])
 }
