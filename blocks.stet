@@ -6,10 +6,24 @@ import ./survey { Spot }
 
 data Point { x_cm: i32, y_cm: i32 }
 
+pub spec fn lists_each_once(order: [u32], count: Int) -> Bool {
+  order.size == count
+    and order.all_distinct(number => number)
+    and (every number in order { number < count })
+    and every number in 0..count {
+      any listed in order { listed == number }
+    }
+}
+
 // Returns the spots' numbers, in an order where each run of `lanes` is a compact patch of a floor.
 pub fn arrange(spots: [Spot]) -> List<u32> {
+  claim lists_each_once(result, spots.size)
+
   points = spots.map(spot => Point { x_cm: spot.place.x_cm, y_cm: spot.place.y_cm })
   var order = List.filled_by(spots.size, number => u32(number))
+  spec unsorted = order
+  prove every number in 0..spots.size { unsorted[number] == number }
+
   order.sort_by_int(number => spots[number].place.floor)
 
   // What's left to split starts as the floors, and is halved until each part is within one block.
@@ -20,6 +34,8 @@ pub fn arrange(spots: [Spot]) -> List<u32> {
   }
 
   while parts.pop() is some((start, end)) {
+    invariant is_permutation(order, unsorted)
+
     (first_block, end_block) = (start / lanes, end.ceil_div(lanes))
     if end_block - first_block < 2 { continue }
     sort_along_longer_side(edit order[start..end], points)
@@ -32,6 +48,8 @@ pub fn arrange(spots: [Spot]) -> List<u32> {
 
 // Spots that are level with each other stay in the survey's order.
 fn sort_along_longer_side(edit part: [u32], points: [Point]) {
+  claim is_permutation(part, old part)
+
   var low = points[part[0]], high = low
   for number in part {
     point = points[number]
@@ -45,6 +63,13 @@ fn sort_along_longer_side(edit part: [u32], points: [Point]) {
     (Int(along) << 32) + number
   })
 
+  spec unsorted = keys
+  prove unsorted.map(key => low_half(key)) == part
+
   numbers.sort_ints(edit keys)
   for i, key in keys { part[i] = u32.wrap(key) }
+  prove part == keys.map(key => low_half(key))
+  proof permutation_map(keys, unsorted, key => low_half(key))
 }
+
+spec fn low_half(key: Int) -> u32 { u32.wrap(key) }

@@ -36,9 +36,13 @@ const tolerated_lag = 120
 
 // A survey that's ready to search. It never changes, and its copies share their memory.
 pub type Mall { plan: Frozen<Plan>, signals: Frozen<Signals> }
+  claim @plan.places == @signals.spots.map(spot => spot.place)
 
 pub fn Mall.new(spots: [Spot], links: [Link]) -> Mall fails BadPlan | BadStrength {
-  tested claim if succeeds { result.signals.knows_only(spots) }
+  claim succeeds
+    == (survey.is_sound_plan(spots, links)
+      and every spot in spots { survey.are_possible(spot.readings) })
+  claim if succeeds { result.signals.spots == spots }
   claim if succeeds { result.plan.links == links }
   claim if succeeds { result.plan.places == spots.map(spot => spot.place) }
 

@@ -3,7 +3,7 @@ import ./beacons { Beacons }
 import ./blocks
 import ./kernel { Entry, Height, lanes }
 import ./region { Builder, Heard, Region }
-import ./survey { BadStrength, Dbm, Reading, Spot }
+import ./survey { BadStrength, Dbm, Reading, Spot, are_possible, has_beacon }
 
 pub const spots_in_a_region = lanes * lanes
 
@@ -17,26 +17,18 @@ pub type Signals {
   pub readonly spot_at: List<u32>,        // For each slot, its spot's number in the survey
   pub readonly slot_of: List<u32>,        // The reverse
   pub readonly beacon_counts: List<u32>,  // In the survey's order
+  pub readonly spots: ProofOnly<List<Spot>>,
 }
-
-// The known beacons are different from each other, and each was heard at one of these spots.
-pub spec fn Signals.knows_only(self, spots: [Spot]) -> Bool {
-  @beacons.names.all_distinct(name => name) and every name in @beacons.names {
-    any spot in spots { has_beacon(spot.readings, name) }
-  }
-}
+  claim survey.are_beacons_of(@beacons.names, @spots)
 
 // The known beacons that are in a scan.
 pub spec fn Signals.known_in(self, readings: [Reading]) -> [Text] {
   @beacons.names.filter(name => has_beacon(readings, name))
 }
 
-spec fn has_beacon(readings: [Reading], name: Text) -> Bool {
-  any reading in readings { reading.beacon == name }
-}
-
 pub fn Signals.new(spots: [Spot]) -> Signals fails BadStrength {
-  tested claim if succeeds { result.knows_only(spots) }
+  claim succeeds == every spot in spots { are_possible(spot.readings) }
+  claim if succeeds { result.spots == spots }
 
   spot_at = blocks.arrange(spots)
   var slot_of = List.filled(spots.size, u32(0)), beacon_counts = List.filled(spots.size, u32(0))
@@ -45,11 +37,18 @@ pub fn Signals.new(spots: [Spot]) -> Signals fails BadStrength {
   var beacons = Beacons.new(), builder = Builder.new(), heard = List<Heard>()
   var regions = List<Region>(), listed = List<(u32, Entry)>()
   for slot, spot in spot_at {
+    invariant every name in beacons.names {
+      any each in spots { has_beacon(each.readings, name) }
+    }
+
+    invariant every done in 0..slot {
+      are_possible(spots[spot_at[done]].readings)
+        and every reading in spots[spot_at[done]].readings { beacons.names.has(reading.beacon) }
+    }
+
     prefetch_ahead(spots, spot_at[slot..])
-    heard.clear()
-    for reading in spots[spot].readings {
-      level = level_of(Dbm.of(reading.dbm) else fail first_bad_strength(spots))
-      heard.push(Heard { beacon: beacons.number(reading.beacon), level })
+    if not number_all(edit beacons, spots[spot].readings, edit heard) {
+      fail first_bad_strength(spots)
     }
 
     beacon_counts[spot] = builder.add_spot(slot % lanes, heard)
@@ -67,7 +66,36 @@ pub fn Signals.new(spots: [Spot]) -> Signals fails BadStrength {
   var entry_starts = List.filled(beacons.names.size + 1, u32(0))
   for i, (beacon, _) in listed { entry_starts[beacon + 1] = u32(i + 1) }
   entries = listed.map(((_, entry)) => entry)
-  Signals { beacons, entries, entry_starts, regions, spot_at, slot_of, beacon_counts }
+  Signals {
+    beacons,
+    entries,
+    entry_starts,
+    regions,
+    spot_at,
+    slot_of,
+    beacon_counts,
+    spots: proof_only(spots),
+  }
+}
+
+// Puts a spot's readings in `heard`, by their beacons' numbers. Returns false at a bad strength.
+inline fn number_all(edit beacons: Beacons, readings: [Reading], edit heard: List<Heard>) -> Bool {
+  claim result == are_possible(readings)
+  claim (old beacons.names).is_prefix_of(beacons.names)
+  claim every name in beacons.names { (old beacons.names).has(name) or has_beacon(readings, name) }
+  claim if result {
+    heard.size == readings.size and every i, reading in readings {
+      heard[i].level == reading.dbm + 128 and beacons.names.get(heard[i].beacon) == reading.beacon
+    }
+  }
+
+  heard.clear()
+  for reading in readings {
+    level = level_of(Dbm.of(reading.dbm) else return false)
+    heard.push(Heard { beacon: beacons.number(reading.beacon), level })
+  }
+
+  true
 }
 
 // A name is three loads away from its spot, so each of those is started a spot before the next.

@@ -57,3 +57,22 @@ BadStrength is Shown {
 pub fn Reading.strength(self) -> Dbm fails BadStrength {
   Dbm.of(@dbm) else fail BadStrength { beacon: @beacon, dbm: @dbm }
 }
+
+pub spec fn are_possible(readings: [Reading]) -> Bool {
+  every reading in readings { -127 <= reading.dbm <= -1 }
+}
+
+pub spec fn has_beacon(readings: [Reading], name: Text) -> Bool {
+  any reading in readings { reading.beacon == name }
+}
+
+// The names are those of the beacons that were heard at these spots, each once.
+pub spec fn are_beacons_of(names: [Text], spots: [Spot]) -> Bool {
+  names.all_distinct(name => name)
+    and (every name in names {
+      any spot in spots { has_beacon(spot.readings, name) }
+    })
+    and every spot in spots {
+      every reading in spot.readings { names.has(reading.beacon) }
+    }
+}
