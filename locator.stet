@@ -11,6 +11,7 @@ import ./comparison { Comparison }
 import ./moved { Suspects }
 import ./plan { Plan }
 import ./reach { Candidate, Hop, Journey, Trip }
+import ./scoring
 import ./signals { Signals }
 import ./survey
 import ./weighing
@@ -57,6 +58,11 @@ pub fn Mall.scores(self, readings: [Reading]) -> List<Int> fails BadStrength {
 }
 
 pub data Scan { time: Moment, readings: List<Reading> }
+
+// Whether the scan has fewer than this many of the survey's beacons.
+spec fn Mall.hears_too_few(self, scan: Scan, min_beacons: Int) -> Bool {
+  scoring.heard_count(@signals.beacons.names, scan.readings) < min_beacons
+}
 
 pub type Answer = found(Fix) | unknown(Doubt)
 
@@ -187,9 +193,13 @@ pub fn Track.update(edit self, scan: Scan) -> Answer fails BadStrength | StaleSc
       and last.follows(before, @mall.plan)
   }
 
-  tested claim if succeeds and @mall.signals.known_in(scan.readings).size < @min_beacons {
-    result == :unknown(:too_few_beacons)
+  claim if succeeds {
+    (result == :unknown(:too_few_beacons)) == @mall.hears_too_few(scan, @min_beacons)
   }
+
+  claim fails
+    == (not survey.are_possible(scan.readings)
+      or (old @last is some(last) and scan.time < last.time))
 
   // The harm: in a mall with nothing but walks, the floor changes.
   claim if (old self).floor() is some(start)
@@ -206,7 +216,14 @@ type Step = moved(List<Hop>) | stayed(Doubt)
 
 fn Track.advance(edit self, scan: Scan) -> Step fails BadStrength | StaleScan {
   claim identical(@mall, old @mall) and @min_beacons == old @min_beacons
+  claim fails
+    == (not survey.are_possible(scan.readings)
+      or (old @last is some(last) and scan.time < last.time))
   claim if fails or result is :stayed(_) { identical(self, old self) }
+  claim if succeeds {
+    (result is :stayed(:too_few_beacons)) == @mall.hears_too_few(scan, @min_beacons)
+  }
+
   claim if succeeds and result is :moved(hops) {
     @last is some(last) and last.time == scan.time and match old @last {
       some(before) => last.follows(before, @mall.plan)

@@ -21,6 +21,17 @@ pub data Block { surveyed: List<Row>, silences: Bounds }
 // A known beacon, by its number, and its strength plus 128.
 pub data Heard { beacon: u32, level: u8 }
 
+// A beacon's highest level, or 0 if it wasn't heard.
+pub spec fn level_in(heard: [Heard], beacon: Int) -> Int {
+  claim 0 <= result <= 255
+  claim every each in heard { each.beacon != beacon or each.level <= result }
+  claim result == 0 or any each in heard { each.beacon == beacon and each.level == result }
+
+  last = heard.last() else return 0
+  before = level_in(heard[..heard.size - 1], beacon)
+  if last.beacon == beacon { max(before, Int(last.level)) } else { before }
+}
+
 // Takes a region's spots in order. Until it's finished, its rows are in the order of their blocks.
 pub type Builder {
   rows: List<Row> = [],

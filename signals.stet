@@ -1,8 +1,11 @@
 // The survey's signal strengths, in regions of blocks of neighboring spots.
+part proofs/signals
+
 import ./beacons { Beacons }
 import ./blocks
 import ./kernel { Entry, Height, lanes }
-import ./region { Builder, Heard, Region }
+import ./region { Builder, Heard, Region, level_in }
+import ./scoring
 import ./survey { BadStrength, Dbm, Reading, Spot, are_possible, has_beacon }
 
 pub const spots_in_a_region = lanes * lanes
@@ -20,11 +23,6 @@ pub type Signals {
   pub readonly spots: ProofOnly<List<Spot>>,
 }
   claim survey.are_beacons_of(@beacons.names, @spots)
-
-// The known beacons that are in a scan.
-pub spec fn Signals.known_in(self, readings: [Reading]) -> [Text] {
-  @beacons.names.filter(name => has_beacon(readings, name))
-}
 
 pub fn Signals.new(spots: [Spot]) -> Signals fails BadStrength {
   claim succeeds == every spot in spots { are_possible(spot.readings) }
@@ -123,28 +121,93 @@ fn first_bad_strength(spots: [Spot]) -> BadStrength {
 // `present` has a bit for each of the survey's beacons.
 pub data Known { beacons: List<u32>, heights: List<Height>, present: List<u64> }
 
+// Whether these are the readings' beacons, of those with these names, and their heights.
+pub spec fn Known.is_from(self, names: [Text], readings: [Reading]) -> Bool {
+  @beacons.all_distinct(beacon => beacon)
+    and @heights.size == @beacons.size
+    and (every i, beacon in @beacons {
+      beacon < names.size
+        and has_beacon(readings, names[beacon])
+        and @heights[i]
+          == scoring.level(readings, names[beacon]) - scoring.faintest(names, readings)
+    })
+    and every number, name in names {
+      not has_beacon(readings, name) or any beacon in @beacons { beacon == number }
+    }
+}
+
 pub inline fn Known.has(self, beacon: u32) -> Bool {
   (@present[beacon / 64] >> (beacon % 64)) & 1 == 1
 }
 
 // The scan's other beacons are ignored.
 pub fn Signals.recognize(self, readings: [Reading]) -> Known fails BadStrength {
-  tested claim if succeeds { result.beacons.size <= @known_in(readings).size }
+  claim succeeds == are_possible(readings)
+  claim if succeeds { result.is_from(@beacons.names, readings) }
+  claim if succeeds {
+    result.beacons.size == scoring.heard_count(@beacons.names, readings)
+  }
 
   for reading in readings { reading.beacon.bytes.prefetch(0) }
+  var heard = @known_readings(readings)
+  present = keep_strongest(edit heard, @beacons.names.size)
+  prove every each in heard {
+    each.level == scoring.level(readings, @beacons.names[each.beacon])
+  }
+
+  var faintest = level_of(-1)
+  for i, each in heard {
+    invariant every j in 0..i { faintest <= heard[j].level }
+    invariant faintest == 127 or any j in 0..i { faintest == heard[j].level }
+
+    faintest = min(faintest, each.level)
+  }
+
+  prove faintest == scoring.faintest(@beacons.names, readings)
+  heights = heard.map(each => Height(each.level - faintest))
+  known = Known { beacons: heard.map(each => each.beacon), heights, present }
+  proof counts_heard(known, @beacons.names, readings)
+  known
+}
+
+inline fn Signals.known_readings(self, readings: [Reading]) -> List<Heard> fails BadStrength {
+  claim succeeds == are_possible(readings)
+  claim if succeeds { are_numbered(result, @beacons.names, readings) }
 
   // Each reading is written down, and the next overwrites it if its beacon is unknown.
   var heard = List.filled(readings.size, Heard { beacon: 0, level: 0 }), count: Size = 0
-  for reading in readings {
+  for i, reading in readings {
+    invariant count <= i and are_numbered(heard[..count], @beacons.names, readings[..i])
+
+    spec before = heard[..count]
     level = level_of(reading.strength())
     found = @beacons.find(reading.beacon)
     heard[count] = Heard { beacon: found.number, level }
+    prove heard[..count] == before and heard[..count + 1] == before + [heard[count]]
     count += Int(found.is_known)
   }
 
   heard.truncate(count)
-  var present = List.filled(@beacons.names.size.ceil_div(64), u64(0)), repeats: u64 = 0
-  for each in heard {
+  heard
+}
+
+// Leaves each beacon's strongest reading, and returns a bit for each beacon that has one.
+inline fn keep_strongest(edit heard: List<Heard>, beacon_count: Size) -> List<u64> {
+  claim heard.all_distinct(each => each.beacon)
+  claim every each in heard { (old heard).has(each) }
+  claim every each in old heard {
+    any kept in heard { kept.beacon == each.beacon and kept.level >= each.level }
+  }
+
+  var present = List.filled(beacon_count.ceil_div(64), u64(0)), repeats: u64 = 0
+  for i, each in heard {
+    invariant every j in 0..i {
+      heard[j].beacon / 64 < present.size
+        and has_bit(present[heard[j].beacon / 64], heard[j].beacon % 64)
+    }
+
+    invariant repeats != 0 or heard[..i].all_distinct(earlier => earlier.beacon)
+
     bit = u64(1) << (each.beacon % 64)
     repeats |= present[each.beacon / 64] & bit
     present[each.beacon / 64] |= bit
@@ -152,11 +215,9 @@ pub fn Signals.recognize(self, readings: [Reading]) -> Known fails BadStrength {
 
   if repeats != 0 {
     heard.sort_by(each => (each.beacon, -Int(each.level)))
+    proof firsts_are_strongest(heard)
     heard.dedup_by(each => each.beacon)
   }
 
-  var faintest = level_of(-1)
-  for each in heard { faintest = min(faintest, each.level) }
-  heights = heard.map(each => Height(each.level - faintest))
-  Known { beacons: heard.map(each => each.beacon), heights, present }
+  present
 }
