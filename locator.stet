@@ -155,12 +155,15 @@ spec fn LastFix.follows(self, before: LastFix, layout: Plan) -> Bool {
 
 pub fn Track.new(take mall: Mall, min_beacons: MinBeacons = 4) -> Track {
   claim identical(result.mall, old mall) and result.min_beacons == min_beacons
+  claim result.floor() is none and result.suspects.is_empty()
 
   Track { mall, min_beacons, last: none, suspects: Suspects.new() }
 }
 
 // Forgets every earlier scan, so that the next fix can be anywhere.
 pub fn Track.restart(edit self) {
+  claim identical(self, Track.new(old @mall, old @min_beacons))
+
   @last = none
   @suspects = Suspects.new()
 }
@@ -305,14 +308,41 @@ fn Track.answer(self, step: Step) -> Answer {
 // For an app that keeps no track. This runs a new one through some recent scans, which can be in
 // any order, and returns its answer to the latest.
 pub fn Mall.locate(self, scans: [Scan], min_beacons: MinBeacons = 4) -> Answer fails BadStrength {
-  claim if succeeds and result is :found(fix) { fix.is_on_one_floor(@plan) }
-
-  var track = Track.new(self, min_beacons), step = Step.stayed(:too_few_beacons)
-  for i in scans.sorted_indexes((a, b) => a.time < b.time) {
-    step = track.advance(scans[i]) catch StaleScan(_) { panic("the scans are in order") }
+  claim succeeds == every scan in scans { survey.are_possible(scan.readings) }
+  claim if succeeds and result is :found(fix) {
+    fix.is_on_one_floor(@plan)
+      and fix.was_reached_from(fix.rides.first()?.from.floor else fix.floor, @plan)
   }
 
-  track.answer(step)
+  claim every at, scan in scans {
+    if succeeds and is_latest(scans, at) {
+      (result == :unknown(:too_few_beacons)) == @hears_too_few(scan, min_beacons)
+    }
+  }
+
+  claim if scans.is_empty() { succeeds and result == :unknown(:too_few_beacons) }
+
+  order = scans.sorted_indexes((a, b) => a.time < b.time)
+  latest = order.last() else return :unknown(:too_few_beacons)
+  var track = Track.new(self, min_beacons)
+
+  // Only the latest scan needs an answer built.
+  {
+    for done, i in order[..order.size - 1] {
+      invariant every j in 0..done { survey.are_possible(scans[order[j]].readings) }
+
+      _ = track.advance(scans[i])
+    }
+
+    track.update(scans[latest])
+  } catch StaleScan(_) {
+    panic("the scans are in order")
+  }
+}
+
+// Of the scans with the latest time, it's the last.
+spec fn is_latest(scans: [Scan], at: Int) -> Bool {
+  0 <= at < scans.size and every i, other in scans { (other.time, i) <= (scans[at].time, at) }
 }
 
 fn describe(

@@ -18,6 +18,8 @@ const agreeing_gap = 5
 // The strikes of each beacon that has any, by its number.
 pub type Suspects { strikes: Map<u32, Int> }
 
+pub spec fn Suspects.is_empty(self) -> Bool { @strikes.is_empty() }
+
 pub fn Suspects.new() -> Suspects { Suspects { strikes: Map() } }
 
 // Judges a scan that was taken at one of these spots, which are likeliest first. A beacon only gets
