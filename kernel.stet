@@ -3,6 +3,8 @@
 //
 // A score doesn't change when all of a scan's or a spot's strengths are shifted. So each strength
 // is kept as a height above the faintest in its own list, and a bias is a difference of heights.
+part lane, proofs/kernel
+
 import masks
 
 pub const lanes = 64
@@ -74,6 +76,8 @@ pub inline fn worst_score(heard_count: Size, surveyed_count: u32) -> Int {
 pub type Scratch = List<[Row; 4]>
 
 pub fn new_scratch(heard_count: Size) -> Scratch {
+  claim is_padded(result, heard_count)
+
   List.filled(heard_count.ceil_div(4), [[u8(255); lanes]; 4])
 }
 
@@ -87,30 +91,14 @@ pub simd fn score_block(
   edit scratch: [[Row; 4]],
 ) -> Scored {
   require numbers.size == probes.size, 4 * scratch.size >= probes.size
-
-  var shared_counts = [u8(0); lanes]
-  for i, number in numbers {
-    row = rows[number]
-    var differences = [u8(0); lanes]
-    for k in 0..lanes {
-      differences[k] = if row[k] == 0 {
-        255
-      } else {
-        probes[i].at_cut[k] +% (cut + zero_bias) -% row[k]
-      }
-
-      shared_counts[k] +%= if row[k] == 0 { 0 } else { 1 }
-    }
-
-    scratch[i / 4][i % 4] = differences
+  spec was_padded = is_padded(old scratch, probes.size)
+  claim if was_padded { is_padded(scratch, probes.size) }
+  claim every k in 0..lanes {
+    terms = terms_in(rows, numbers, probes, k)
+    if was_padded and are_valid(terms) { is_bias(terms, result.biases[k]) }
   }
 
-  // The shared counts wrap if there are many, and aren't used then.
-  biases = if scratch.size <= quads_in_a_byte {
-    lower_medians(scratch, shared_counts)
-  } else {
-    lower_medians_of_many(scratch)
-  }
+  biases = find_biases(rows, numbers, probes, edit scratch)
 
   // A byte has no sign, so the bias is split into its two directions, one of which is 0. `audible`
   // is what a lane has to exceed for the phone to have heard it, and beyond `max_gap` more bias
@@ -164,6 +152,63 @@ pub simd fn score_block(
   Scored { scores, biases }
 }
 
+inline fn find_biases(
+  rows: [Row],
+  numbers: [u32],
+  probes: [Probe],
+  edit scratch: [[Row; 4]],
+) -> Row {
+  require numbers.size == probes.size, 4 * scratch.size >= probes.size
+  spec was_padded = is_padded(old scratch, probes.size)
+  claim if was_padded { is_padded(scratch, probes.size) }
+  claim every k in 0..lanes {
+    terms = terms_in(rows, numbers, probes, k)
+    if was_padded and are_valid(terms) { is_bias(terms, result[k]) }
+  }
+
+  var shared_counts = [u8(0); lanes]
+  for i, number in numbers {
+    invariant if was_padded { is_padded(scratch, probes.size) }
+    invariant every k in 0..lanes {
+      terms = terms_in(rows, numbers, probes, k)
+      if are_valid(terms) {
+        (every j in 0..i { scratch[j / 4][j % 4][k] == terms[j].difference() })
+          and (i > 255 or shared_counts[k] == count_under(terms[..i], 255))
+      }
+    }
+
+    row = rows[number]
+    var differences = [u8(0); lanes]
+    for k in 0..lanes {
+      differences[k] = if row[k] == 0 {
+        255
+      } else {
+        probes[i].at_cut[k] +% (cut + zero_bias) -% row[k]
+      }
+
+      shared_counts[k] +%= if row[k] == 0 { 0 } else { 1 }
+    }
+
+    scratch[i / 4][i % 4] = differences
+  }
+
+  // The shared counts wrap if there are many, and aren't used then.
+  biases = if scratch.size <= quads_in_a_byte {
+    lower_medians(scratch, shared_counts)
+  } else {
+    lower_medians_of_many(scratch)
+  }
+
+  prove every k in 0..lanes {
+    terms = terms_in(rows, numbers, probes, k)
+    if was_padded and are_valid(terms) { is_bias(terms, biases[k]) }
+  } by {
+    median_is_bias(scratch, k, terms_in(rows, numbers, probes, k))
+  }
+
+  biases
+}
+
 pub inline fn silence(surveyed: u8, audible: u8) -> u8 {
   min(surveyed.saturating_sub(audible), max_gap)
 }
@@ -174,6 +219,11 @@ pub inline fn silence(surveyed: u8, audible: u8) -> u8 {
 // Near the courier, every bias is usually small. So the 32 values around zero are searched first,
 // and only a result at either end of those may have been cut short.
 inline fn lower_medians(differences: [[Row; 4]], counts: Row) -> Row {
+  proved require differences.size <= quads_in_a_byte
+  claim every k in 0..lanes {
+    counts[k] != quads_under(differences, k, 255) or is_median(differences, k, result[k])
+  }
+
   low = zero_bias - 16
   small = search_medians(differences, counts, low, 16)
   if masks.bitmask_x64(k => small[k] -% (low + 1) >= 30) == 0 { return small }
@@ -181,8 +231,22 @@ inline fn lower_medians(differences: [[Row; 4]], counts: Row) -> Row {
 }
 
 inline fn search_medians(differences: [[Row; 4]], counts: Row, low: u8, top_bit: u8) -> Row {
+  proved require differences.size <= quads_in_a_byte
+  spec high = low + 2 * top_bit
+  proved require top_bit is 16 | 128 and high <= 256
+  claim every k in 0..lanes {
+    counts[k] != quads_under(differences, k, 255)
+      or has_median_in(differences, k, result[k], result[k] + 1, low, high)
+  }
+
   var medians = [low; lanes], bit = top_bit
   while bit != 0 {
+    invariant bit is 0 | 1 | 2 | 4 | 8 | 16 | 32 | 64 | 128
+    invariant every k in 0..lanes {
+      counts[k] != quads_under(differences, k, 255)
+        or has_median_in(differences, k, medians[k], medians[k] + max(2 * bit, 1), low, high)
+    }
+
     var trial = [u8(0); lanes]
     for k in 0..lanes { trial[k] = medians[k] +% bit }
     below = count_below(differences, trial)
@@ -198,11 +262,18 @@ inline fn search_medians(differences: [[Row; 4]], counts: Row, low: u8, top_bit:
 
 // The same, for more differences than a byte can count.
 simd fn lower_medians_of_many(differences: [[Row; 4]]) -> Row {
+  require 4 * differences.size <= u32.max_value()
+  claim every k in 0..lanes { is_median(differences, k, result[k]) }
+
   counts = count_many_below(differences, [u8(255); lanes])
   var medians = [u8(0); lanes]
   for bit in reverse 0..8 {
+    invariant every k in 0..lanes {
+      has_median_in(differences, k, medians[k], medians[k] + (1 << bit), 0, 256)
+    }
+
     var trial = [u8(0); lanes]
-    for k in 0..lanes { trial[k] = medians[k] | (u8(1) << bit) }
+    for k in 0..lanes { trial[k] = medians[k] +% (u8(1) << bit) }
     below = count_many_below(differences, trial)
     for k in 0..lanes {
       medians[k] = if below[k] < counts[k] -% below[k] { trial[k] } else { medians[k] }
@@ -213,8 +284,17 @@ simd fn lower_medians_of_many(differences: [[Row; 4]]) -> Row {
 }
 
 inline fn count_below(quads: [[Row; 4]], limits: Row) -> Row {
+  proved require quads.size <= quads_in_a_byte
+  claim every k in 0..lanes { result[k] == quads_under(quads, k, limits[k]) }
+
   var counts = [[u8(0); lanes]; 4]
-  for quad in quads {
+  for i, quad in quads {
+    invariant every k in 0..lanes {
+      max(max(counts[0][k], counts[1][k]), max(counts[2][k], counts[3][k])) <= i
+        and counts[0][k] + counts[1][k] + counts[2][k] + counts[3][k]
+          == quads_under(quads[..i], k, limits[k])
+    }
+
     for j in 0..4 {
       for k in 0..lanes {
         counts[j][k] +%= if quad[j][k] < limits[k] { 1 } else { 0 }
@@ -231,9 +311,23 @@ inline fn count_below(quads: [[Row; 4]], limits: Row) -> Row {
 }
 
 inline fn count_many_below(quads: [[Row; 4]], limits: Row) -> [u32; lanes] {
-  var totals = [u32(0); lanes]
-  for batch in quads.chunks(quads_in_a_byte) {
-    counts = count_below(batch, limits)
+  proved require 4 * quads.size <= u32.max_value()
+  claim every k in 0..lanes { result[k] == quads_under(quads, k, limits[k]) }
+
+  var totals = [u32(0); lanes], start: Size = 0
+  while start < quads.size {
+    invariant start <= quads.size
+    invariant every k in 0..lanes { totals[k] == quads_under(quads[..start], k, limits[k]) }
+
+    end = min(start + quads_in_a_byte, quads.size)
+    counts = count_below(quads[start..end], limits)
+    prove every k in 0..lanes {
+      quads_under(quads[..end], k, limits[k]) == totals[k] + counts[k]
+    } by {
+      under_both(quads, k, limits[k], start, end)
+    }
+
+    start = end
     for k in 0..lanes { totals[k] +%= counts[k] }
   }
 
