@@ -95,14 +95,53 @@ pub simd fn score_block(
   claim if was_padded { is_padded(scratch, probes.size) }
   claim every k in 0..lanes {
     terms = terms_in(rows, numbers, probes, k)
-    if was_padded and are_valid(terms) { is_bias(terms, result.biases[k]) }
+    cells = column(surveyed, k)
+    if was_padded and are_valid(terms) and are_cells(cells) {
+      is_bias(terms, result.biases[k])
+        and result.scores[k] == lane_score(terms, cells, result.biases[k])
+    }
   }
 
   biases = find_biases(rows, numbers, probes, edit scratch)
+  shifts = Shifts.new(biases)
 
-  // A byte has no sign, so the bias is split into its two directions, one of which is 0. `audible`
-  // is what a lane has to exceed for the phone to have heard it, and beyond `max_gap` more bias
-  // makes no silence cost more. With no median, every gap and silence comes out at its most.
+  // Every surveyed beacon is first charged as if the phone had missed it. Those that it heard get
+  // that charge back, and pay for their gap instead.
+  var scores = [0; lanes], start: Size = 0
+  while start < max(surveyed.size, numbers.size) {
+    invariant every k in 0..lanes {
+      terms = terms_in(rows, numbers, probes, k)
+      cells = column(surveyed, k)
+      if are_valid(terms) and are_cells(cells) and is_possible(terms, biases[k]) {
+        scores[k]
+          == missed_between(cells, biases[k], 0, start) + heard_between(terms, biases[k], 0, start)
+      }
+    }
+
+    var sums = [i16(0); lanes]
+    add_missed(edit sums, surveyed, start, shifts)
+    add_heard(edit sums, rows, numbers, probes, start, shifts)
+    for k in 0..lanes { scores[k] += sums[k] }
+    start += rows_in_a_run
+  }
+
+  Scored { scores, biases }
+}
+
+// A byte has no sign, so a bias is split into its two directions, one of which is 0. `audible` is
+// what a lane has to exceed for the phone to have heard it, and beyond `max_gap` more bias makes no
+// silence cost more. With no median, every gap and silence comes out at its most.
+type Shifts { louder: Row, quieter: Row, audible: Row, biases: ProofOnly<Row> }
+  claim every k in 0..lanes {
+    @louder[k] == max(@biases[k] - zero_bias - cut, 0)
+      and @quieter[k] == max(zero_bias + cut - @biases[k], 0)
+      and @audible[k]
+        == base - if @biases[k] == 0 { max_gap } else { min(@biases[k] - zero_bias, max_gap) }
+  }
+
+inline fn Shifts.new(biases: Row) -> Shifts {
+  claim result.biases == biases
+
   var louder = [u8(0); lanes], quieter = [u8(0); lanes], audible = [u8(0); lanes]
   for k in 0..lanes {
     louder[k] = biases[k].saturating_sub(zero_bias + cut)
@@ -111,45 +150,118 @@ pub simd fn score_block(
     audible[k] = base +% zero_bias -% min(bias, zero_bias + max_gap)
   }
 
-  // Every surveyed beacon is first charged as if the phone had missed it. Those that it heard get
-  // that charge back, and pay for their gap instead.
-  var scores = [0; lanes]
-  for start in 0..max(surveyed.size, numbers.size) by rows_in_a_run {
-    var sums = [i16(0); lanes]
-    end = min(start + rows_in_a_run, surveyed.size)
-    for batch in start..end by gaps_in_a_byte {
-      var silences = [u8(0); lanes]
-      for row in surveyed[batch..min(batch + gaps_in_a_byte, end)] {
-        for k in 0..lanes { silences[k] +%= silence(row[k], audible[k]) }
-      }
+  Shifts { louder, quieter, audible, biases: proof_only(biases) }
+}
 
-      for k in 0..lanes { sums[k] +%= silences[k] }
-    }
-
-    heard_end = min(start + rows_in_a_run, numbers.size)
-    for batch in start..heard_end by gaps_in_a_byte {
-      var gaps = [u8(0); lanes], refunds = [u8(0); lanes]
-      for i in batch..min(batch + gaps_in_a_byte, heard_end) {
-        row = rows[numbers[i]]
-        for k in 0..lanes {
-          // If this saturates, it's still more than `max_gap` from any lane that heard the beacon.
-          expected = probes[i].at_cut[k].saturating_add(quieter[k]).saturating_sub(louder[k])
-          upper = max(expected, max(row[k], base))
-          lower = if row[k] == 0 { base - unsurveyed_gap } else { min(expected, row[k]) }
-          gaps[k] +%= min(upper -% lower, max_gap)
-          refunds[k] +%= silence(row[k], audible[k])
-        }
-      }
-
-      for k in 0..lanes {
-        sums[k] +%= i16(heard_weight) *% i16(gaps[k]) -% i16(refunds[k])
-      }
-    }
-
-    for k in 0..lanes { scores[k] += sums[k] }
+// Charges for a run of the survey's rows.
+inline fn add_missed(edit sums: [i16; lanes], surveyed: [Row], start: Size, shifts: Shifts) {
+  proved require every sum in sums { sum == 0 }
+  claim every k in 0..lanes {
+    cells = column(surveyed, k)
+    0 <= sums[k] <= max_gap * rows_in_a_run
+      and (not are_cells(cells)
+        or sums[k] == missed_between(cells, shifts.biases[k], start, start + rows_in_a_run))
   }
 
-  Scored { scores, biases }
+  end = min(start + rows_in_a_run, surveyed.size)
+  var at = start
+  while at < end {
+    invariant start <= at <= max(start, end)
+    invariant every k in 0..lanes {
+      cells = column(surveyed, k)
+      0 <= sums[k] <= max_gap * (at - start)
+        and (not are_cells(cells) or sums[k] == missed_between(cells, shifts.biases[k], start, at))
+    }
+
+    batch_end = min(at + gaps_in_a_byte, end)
+    var silences = [u8(0); lanes]
+    for i in at..batch_end {
+      invariant every k in 0..lanes {
+        cells = column(surveyed, k)
+        silences[k] <= max_gap * (i - at)
+          and (not are_cells(cells)
+            or silences[k] == missed_between(cells, shifts.biases[k], at, i))
+      }
+
+      for k in 0..lanes { silences[k] +%= silence(surveyed[i][k], shifts.audible[k]) }
+    }
+
+    for k in 0..lanes { sums[k] +%= silences[k] }
+    at = batch_end
+  }
+}
+
+// Charges for a run of the scan's beacons, less their refunds.
+inline fn add_heard(
+  edit sums: [i16; lanes],
+  rows: [Row],
+  numbers: [u32],
+  probes: [Probe],
+  start: Size,
+  shifts: Shifts,
+) {
+  require numbers.size == probes.size
+  proved require every sum in sums { 0 <= sum <= max_gap * rows_in_a_run }
+  claim every k in 0..lanes {
+    terms = terms_in(rows, numbers, probes, k)
+    if are_valid(terms) and is_possible(terms, shifts.biases[k]) {
+      sums[k]
+        == (old sums)[k] + heard_between(terms, shifts.biases[k], start, start + rows_in_a_run)
+    }
+  }
+
+  end = min(start + rows_in_a_run, numbers.size)
+  var at = start
+  while at < end {
+    invariant start <= at <= max(start, end)
+    invariant every k in 0..lanes {
+      terms = terms_in(rows, numbers, probes, k)
+      if are_valid(terms) and is_possible(terms, shifts.biases[k]) {
+        sums[k] == (old sums)[k] + heard_between(terms, shifts.biases[k], start, at)
+          and -max_gap * (at - start)
+            <= sums[k] - (old sums)[k]
+            <= heard_weight * max_gap * (at - start)
+      }
+    }
+
+    batch_end = min(at + gaps_in_a_byte, end)
+    var gaps = [u8(0); lanes], refunds = [u8(0); lanes]
+    for i in at..batch_end {
+      invariant every k in 0..lanes {
+        terms = terms_in(rows, numbers, probes, k)
+        max(gaps[k], refunds[k]) <= max_gap * (i - at)
+          and if are_valid(terms) and is_possible(terms, shifts.biases[k]) {
+            heard_weight * gaps[k] - refunds[k] == heard_between(terms, shifts.biases[k], at, i)
+          }
+      }
+
+      row = rows[numbers[i]]
+      for k in 0..lanes {
+        gaps[k] +%= gap(probes[i].at_cut[k], row[k], shifts, k)
+        refunds[k] +%= silence(row[k], shifts.audible[k])
+      }
+    }
+
+    for k in 0..lanes {
+      sums[k] +%= i16(heard_weight) *% i16(gaps[k]) -% i16(refunds[k])
+    }
+
+    at = batch_end
+  }
+}
+
+inline fn gap(at_cut: u8, cell: u8, shifts: Shifts, k: Lane) -> u8 {
+  spec term = Term { height: at_cut + cut - base, cell }
+  claim result <= max_gap
+  claim if term.is_valid() and (shifts.biases[k] > 0 or cell == 0) {
+    result == term.gap(shifts.biases[k])
+  }
+
+  // If this saturates, it's still more than `max_gap` from any lane that heard the beacon.
+  expected = at_cut.saturating_add(shifts.quieter[k]).saturating_sub(shifts.louder[k])
+  upper = max(expected, max(cell, base))
+  lower = if cell == 0 { base - unsurveyed_gap } else { min(expected, cell) }
+  min(upper -% lower, max_gap)
 }
 
 inline fn find_biases(

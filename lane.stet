@@ -7,8 +7,14 @@ pub spec data Term { height: Int, cell: Int }
 
 pub spec fn is_cell(cell: Int) -> Bool { cell == 0 or base <= cell <= base + 126 }
 
+pub spec fn are_cells(cells: [Int]) -> Bool {
+  every cell in cells { is_cell(cell) }
+}
+
+pub spec fn Term.is_valid(self) -> Bool { 0 <= @height <= 126 and is_cell(@cell) }
+
 pub spec fn are_valid(terms: [Term]) -> Bool {
-  every term in terms { 0 <= term.height <= 126 and is_cell(term.cell) }
+  every term in terms { term.is_valid() }
 }
 
 pub spec fn cell_at(rows: [Row], number: Int, lane: Lane) -> Int {
@@ -73,15 +79,16 @@ pub spec fn missed_costs(cells: [Int], bias: Int) -> Int {
   cells.sum(cell => missed_cost(cell, bias))
 }
 
-pub spec fn gaps_of(terms: [Term], bias: Int) -> Int { terms.sum(term => term.gap(bias)) }
-
-pub spec fn refunds_of(terms: [Term], bias: Int) -> Int {
-  terms.sum(term => missed_cost(term.cell, bias))
+// A beacon that the phone heard pays for its gap, and gets back what missing it would have cost.
+pub spec fn Term.cost(self, bias: Int) -> Int {
+  heard_weight * @gap(bias) - missed_cost(@cell, bias)
 }
 
-// `cells` has all that the spot heard, so those that the phone did too are refunded.
+pub spec fn heard_costs(terms: [Term], bias: Int) -> Int { terms.sum(term => term.cost(bias)) }
+
+// `cells` has each beacon that the surveyor heard.
 pub spec fn lane_score(terms: [Term], cells: [Int], bias: Int) -> Int {
-  heard_weight * gaps_of(terms, bias) + missed_costs(cells, bias) - refunds_of(terms, bias)
+  missed_costs(cells, bias) + heard_costs(terms, bias)
 }
 
 // The rows after the scan's own count as unheard.

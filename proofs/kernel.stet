@@ -1,4 +1,5 @@
-// The proof that a search through rows of differences finds each lane's median.
+// The proof that a search through rows of differences finds each lane's median, and that sums in
+// bytes and runs add up to its score.
 part of kernel
 
 spec fn quads_under(quads: [[Row; 4]], lane: Lane, limit: Int) -> Int {
@@ -78,4 +79,19 @@ proof fn median_is_bias(quads: [[Row; 4]], lane: Lane, terms: [Term]) {
   }
 
   prove count_under(terms, 1) == 0
+}
+
+// Only a spot that shares no beacon has no bias.
+spec fn is_possible(terms: [Term], bias: Int) -> Bool {
+  bias > 0 or every term in terms { term.cell == 0 }
+}
+
+spec fn missed_between(cells: [Int], bias: Int, start: Int, end: Int) -> Int {
+  missed_costs(cells[..end.clamp(0, cells.size)], bias)
+    - missed_costs(cells[..start.clamp(0, cells.size)], bias)
+}
+
+spec fn heard_between(terms: [Term], bias: Int, start: Int, end: Int) -> Int {
+  heard_costs(terms[..end.clamp(0, terms.size)], bias)
+    - heard_costs(terms[..start.clamp(0, terms.size)], bias)
 }
