@@ -86,6 +86,12 @@ pub spec fn Term.cost(self, bias: Int) -> Int {
 
 pub spec fn heard_costs(terms: [Term], bias: Int) -> Int { terms.sum(term => term.cost(bias)) }
 
+pub spec fn gaps_of(terms: [Term], bias: Int) -> Int { terms.sum(term => term.gap(bias)) }
+
+pub spec fn refunds_of(terms: [Term], bias: Int) -> Int {
+  terms.sum(term => missed_cost(term.cell, bias))
+}
+
 // `cells` has each beacon that the surveyor heard.
 pub spec fn lane_score(terms: [Term], cells: [Int], bias: Int) -> Int {
   missed_costs(cells, bias) + heard_costs(terms, bias)
