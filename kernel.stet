@@ -6,6 +6,7 @@
 part lane, proofs/kernel
 
 import masks
+import ./proofs/ranks { rank }
 
 pub const lanes = 64
 
@@ -45,8 +46,17 @@ const quads_in_a_byte = 63
 // all zeros.
 pub data Entry { blocks: u64 = 0, peak_row: u32 = 0, region: u32 = 0 }
 
+pub spec fn row_for(blocks: u64, peak_row: u32, block: Lane) -> Int {
+  if has_bit(blocks, block) { peak_row + 1 + rank(blocks, block) } else { 0 }
+}
+
 pub inline fn row_number(blocks: u64, peak_row: u32, block: Lane) -> u32 {
+  claim peak_row + rank(blocks, lanes) > u32.max_value()
+    or result == row_for(blocks, peak_row, block)
+
+  proof ranks.is_count(blocks, block)
   through_block = blocks <<% (lanes - 1 - block)
+  prove Int.wrap(through_block) >> 63 == if has_bit(blocks, block) { -1 } else { 0 } by bits
   u32.wrap(peak_row + through_block.count_ones()) & u32.wrap(Int.wrap(through_block) >> 63)
 }
 

@@ -2,9 +2,9 @@
 //
 // A spot hears only a few of a mall's beacons, so a beacon has a row only for each block that heard
 // it. kernel.stet says how an Entry finds them.
-import masks
 import ./bounds { Bounds }
-import ./kernel { Entry, Lane, Row, base, lanes }
+import ./draft { Draft }
+import ./kernel { Entry, Lane, Row, lanes }
 
 // For each block, `least_silences` has the least of its `silences`, and `least_worst` has the least
 // that its spots add to a worst score. Both are in the units of a bound.
@@ -32,61 +32,33 @@ pub spec fn level_in(heard: [Heard], beacon: Int) -> Int {
   if last.beacon == beacon { max(before, Int(last.level)) } else { before }
 }
 
-// Takes a region's spots in order. Until it's finished, its rows are in the order of their blocks.
+// Takes a region's spots in order.
 pub type Builder {
-  rows: List<Row> = [],
-  row_owners: List<u32> = [],  // For each row, its beacon's place in `found`
+  draft: Draft,
   blocks: List<Block> = [],
   least_silences: Bounds = [u16.max_value(); lanes],
   least_worst: Bounds = [u16.max_value(); lanes],
-  found: List<Found> = [],
-  found_at: List<u32> = [],  // By a beacon's number, 1 more than its place in `found`, or 0
   // The block that's being added
-  first_row: Size = 0,
   levels: List<Row> = [],
   spot_rows: List<u32> = [],
 }
 
-data Found { beacon: u32, blocks: u64, last_row: u32 }
-
-pub fn Builder.new() -> Builder { Builder {} }
+pub fn Builder.new() -> Builder { Builder { draft: Draft.new() } }
 
 // Adds a spot to the current block, and returns how many different beacons it heard.
 pub fn Builder.add_spot(edit self, lane: Lane, readings: [Heard]) -> u32 {
   @spot_rows.clear()
   for reading in readings {
-    row = @row_in_block(reading.beacon)
-    edit level = @rows[row][lane]
-    if level == 0 { @spot_rows.push(row) }
-    level = max(level, reading.level)
+    (row, before) = @draft.raise(reading.beacon, lane, reading.level)
+    if before == 0 { @spot_rows.push(row) }
   }
 
   @levels.grow_to(@spot_rows.size, [u8(0); lanes])
-  for i, row in @spot_rows { @levels[i][lane] = @rows[row][lane] }
+  for i, row in @spot_rows { @levels[i][lane] = @draft.read(row, lane) }
   count = u32(@spot_rows.size)
   edit least = @least_worst[@blocks.size]
   least = min(least, bounds.in_bound_units(kernel.worst_score(0, count)))
   count
-}
-
-// Returns a beacon's row in the current block, which it adds if it's needed.
-inline fn Builder.row_in_block(edit self, beacon: u32) -> u32 {
-  if beacon >= @found_at.size { @found_at.grow_to(beacon + 1, 0) }
-  if @found_at[beacon] == 0 {
-    @found.push(Found { beacon, blocks: 0, last_row: 0 })
-    @found_at[beacon] = u32(@found.size)
-  }
-
-  owner = @found_at[beacon] - 1
-  edit found = @found[owner]
-  bit = u64(1) << @blocks.size
-  if found.blocks & bit == 0 {
-    (found.blocks, found.last_row) = (found.blocks | bit, u32(@rows.size))
-    @rows.push([u8(0); lanes])
-    @row_owners.push(owner)
-  }
-
-  found.last_row
 }
 
 pub simd fn Builder.end_block(edit self, spot_count: Size) {
@@ -97,62 +69,23 @@ pub simd fn Builder.end_block(edit self, spot_count: Size) {
     }
   }
 
-  measure_from(faintest, edit @rows[@first_row..])
-  measure_from(faintest, edit @levels)
+  @draft.end_block(faintest)
+  draft.measure_from(faintest, edit @levels)
   silences = bounds.silences(@levels)
   @least_silences[@blocks.size] = silences[..spot_count].min() else panic("a block has a spot")
   @blocks.push(Block { surveyed: copy @levels, silences })
   @levels.clear()
-  @first_row = @rows.size
 }
 
-inline fn measure_from(faintest: Row, edit rows: [Row]) {
-  for edit row in rows {
-    for k in 0..lanes {
-      row[k] = if row[k] == 0 { 0 } else { row[k] -% faintest[k] +% base }
-    }
-  }
-}
-
-// Returns the region, and gives `add` an entry for each of its beacons. The builder can then start
-// another.
-pub fn Builder.finish(edit self, number: u32, add: fn(u32, Entry)) -> Region {
-  var row_count: u32 = 1
-  for edit found in @found {
-    add(found.beacon, Entry { blocks: found.blocks, peak_row: row_count, region: number })
-    found.last_row = row_count
-    row_count += 1 + u32(found.blocks.count_ones())
-    @found_at[found.beacon] = 0
-  }
-
-  var rows = List.filled(row_count, [u8(0); lanes])
-  for i, row in @rows {
-    edit found = @found[@row_owners[i]]
-    found.last_row += 1
-    rows[found.last_row] = row
-  }
-
-  for found in @found { fill_peaks(edit rows, found) }
-
-  @rows.clear()
-  @row_owners.clear()
-  @found.clear()
-  @first_row = 0
-  Region {
+// Returns the region, and an entry for each of its beacons. The builder can then start another.
+pub fn Builder.finish(edit self, number: u32) -> (Region, List<(u32, Entry)>) {
+  (rows, entries) = @draft.finish(number)
+  region = Region {
     rows,
     blocks: @blocks.take(),
     least_silences: replace(edit @least_silences, [u16.max_value(); lanes]),
     least_worst: replace(edit @least_worst, [u16.max_value(); lanes]),
   }
-}
 
-simd fn fill_peaks(edit rows: [Row], found: Found) {
-  peak_row = found.last_row - found.blocks.count_ones()
-  var left = found.blocks
-  for number in peak_row + 1..=found.last_row {
-    var peak: u8 = 0
-    for k in 0..lanes { peak = max(peak, rows[number][k]) }
-    rows[peak_row][left.trailing_zeros()] = peak
-    left = masks.clear_first_set_bit(left)
-  }
+  (region, entries)
 }

@@ -53,9 +53,9 @@ pub fn Signals.new(spots: [Spot]) -> Signals fails BadStrength {
     (done, is_last) = (slot + 1, slot + 1 == spots.size)
     if is_last or done % lanes == 0 { builder.end_block(slot % lanes + 1) }
     if is_last or done % spots_in_a_region == 0 {
-      regions.push(
-        builder.finish(u32(regions.size), (beacon, entry) => listed.push((beacon, entry)))
-      )
+      (region, entries) = builder.finish(u32(regions.size))
+      regions.push(region)
+      listed.extend(entries)
     }
   }
 
