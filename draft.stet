@@ -163,7 +163,7 @@ pub spec fn Draft.is_found_by(self, beacon: Int, entry: Entry, rows: [Row]) -> B
 // Returns the region's rows, and each beacon's entry. The draft can then start another.
 pub fn Draft.finish(edit self, region: u32) -> (List<Row>, List<(u32, Entry)>) {
   claim @is_empty()
-  claim result.0.first() == [u8(0); lanes]
+  claim result.0.first() == [u8(0); lanes] and result.0.size <= u32.max_value()
   claim every (beacon, entry) in result.1 {
     entry.region == region and (old self).is_found_by(beacon, entry, result.0)
   }

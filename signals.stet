@@ -4,7 +4,7 @@ part proofs/signals
 import ./beacons { Beacons }
 import ./blocks
 import ./kernel { Entry, Height, lanes }
-import ./region { Builder, Heard, Region, level_in }
+import ./region { Builder, Heard, Level, Region, level_in }
 import ./scoring
 import ./survey { BadStrength, Dbm, Reading, Spot, are_possible, has_beacon }
 
@@ -35,6 +35,9 @@ pub fn Signals.new(spots: [Spot]) -> Signals fails BadStrength {
   var beacons = Beacons.new(), builder = Builder.new(), heard = List<Heard>()
   var regions = List<Region>(), listed = List<(u32, Entry)>()
   for slot, spot in spot_at {
+    invariant slot == spots.size
+      or (builder.spots.size == slot % spots_in_a_region
+        and builder.block_count() == builder.spots.size / lanes)
     invariant every name in beacons.names {
       any each in spots { has_beacon(each.readings, name) }
     }
@@ -104,7 +107,7 @@ inline fn prefetch_ahead(spots: [Spot], coming: [u32]) {
   for reading in spots[next].readings { reading.beacon.bytes.prefetch(0) }
 }
 
-inline fn level_of(dbm: Dbm) -> u8 { u8(dbm + 128) }
+inline fn level_of(dbm: Dbm) -> Level { Level(dbm + 128) }
 
 // The spots are loaded in another order, but it's the survey's first mistake that's reported.
 fn first_bad_strength(spots: [Spot]) -> BadStrength {
@@ -175,7 +178,7 @@ inline fn Signals.known_readings(self, readings: [Reading]) -> List<Heard> fails
   claim if succeeds { are_numbered(result, @beacons.names, readings) }
 
   // Each reading is written down, and the next overwrites it if its beacon is unknown.
-  var heard = List.filled(readings.size, Heard { beacon: 0, level: 0 }), count: Size = 0
+  var heard = List.filled(readings.size, Heard { beacon: 0, level: 1 }), count: Size = 0
   for i, reading in readings {
     invariant count <= i and are_numbered(heard[..count], @beacons.names, readings[..i])
 

@@ -5,7 +5,7 @@ import ./sums
 
 // Whether `heard` has the levels that the readings do, for the beacons with these names.
 spec fn are_numbered(heard: [Heard], names: [Text], readings: [Reading]) -> Bool {
-  (every each in heard { each.beacon < names.size and 1 <= each.level <= 127 })
+  (every each in heard { each.beacon < names.size })
     and every number, name in names { level_in(heard, number) == scoring.level(readings, name) }
 }
 
