@@ -27,7 +27,7 @@ pub type Beacons {
 }
   claim @keys.size == @names.size + 1 and @keys[@names.size] == no_key
   claim every number, name in @names { @keys[number] == key_to_keep(name) }
-  claim @names.all_distinct(name => name)
+  claim @names.all_distinct(name => name) and @names.size <= u32.max_value() + 1
   claim has_filed(@buckets, @spilled, @names, @keys, @names.size)
 
 pub fn Beacons.new() -> Beacons {

@@ -23,6 +23,14 @@ pub type Signals {
   pub readonly spots: ProofOnly<List<Spot>>,
 }
   claim survey.are_beacons_of(@beacons.names, @spots)
+  claim blocks.lists_each_once(@spot_at, @spots.size) and are_inverse(@spot_at, @slot_of)
+  claim hold_slots(@regions, @spots.size) and @beacon_counts.size == @spots.size
+  claim every slot, spot in @spot_at {
+    heard = heard_in(@regions, slot)
+    is_numbering(heard, @beacons.names, @spots[spot].readings)
+      and @beacon_counts[spot] == region.beacons_in(heard).size
+  }
+  claim are_entries_of(@entries, @entry_starts, @regions, @beacons.names.size)
 
 pub fn Signals.new(spots: [Spot]) -> Signals fails BadStrength {
   claim succeeds == every spot in spots { are_possible(spot.readings) }
@@ -30,21 +38,27 @@ pub fn Signals.new(spots: [Spot]) -> Signals fails BadStrength {
 
   spot_at = blocks.arrange(spots)
   var slot_of = List.filled(spots.size, u32(0)), beacon_counts = List.filled(spots.size, u32(0))
-  for slot, spot in spot_at { slot_of[spot] = u32(slot) }
+  for slot, spot in spot_at {
+    invariant every done in 0..slot { slot_of[spot_at[done]] == done }
+
+    slot_of[spot] = u32(slot)
+  }
 
   var beacons = Beacons.new(), builder = Builder.new(), heard = List<Heard>()
   var regions = List<Region>(), listed = List<(u32, Entry)>()
+  spec var added: [List<Heard>] = []
   for slot, spot in spot_at {
-    invariant slot == spots.size
-      or (builder.spots.size == slot % spots_in_a_region
-        and builder.block_count() == builder.spots.size / lanes)
+    invariant has_added(builder, regions, slot, spots.size) and are_listed(listed, regions)
     invariant every name in beacons.names {
       any each in spots { has_beacon(each.readings, name) }
     }
 
-    invariant every done in 0..slot {
-      are_possible(spots[spot_at[done]].readings)
-        and every reading in spots[spot_at[done]].readings { beacons.names.has(reading.beacon) }
+    invariant added.size == slot
+      and beacon_counts.size == spots.size
+      and hold(regions, builder.spots, added)
+    invariant every done, each in added {
+      is_numbering(each, beacons.names, spots[spot_at[done]].readings)
+        and beacon_counts[spot_at[done]] == region.beacons_in(each).size
     }
 
     prefetch_ahead(spots, spot_at[slot..])
@@ -53,20 +67,31 @@ pub fn Signals.new(spots: [Spot]) -> Signals fails BadStrength {
     }
 
     beacon_counts[spot] = builder.add_spot(slot % lanes, heard)
+    spec added = added + [heard]
     (done, is_last) = (slot + 1, slot + 1 == spots.size)
     if is_last or done % lanes == 0 { builder.end_block(slot % lanes + 1) }
     if is_last or done % spots_in_a_region == 0 {
-      (region, entries) = builder.finish(u32(regions.size))
-      regions.push(region)
+      (finished, entries) = builder.finish(u32(regions.size))
+      regions.push(finished)
       listed.extend(entries)
     }
   }
 
   beacons.shrink_to_fit()
-  listed.sort_by_int(((beacon, _)) => beacon)
-  var entry_starts = List.filled(beacons.names.size + 1, u32(0))
-  for i, (beacon, _) in listed { entry_starts[beacon + 1] = u32(i + 1) }
-  entries = listed.map(((_, entry)) => entry)
+  prove every slot, each in added { heard_in(regions, slot) == each }
+  prove every beacon, name in beacons.names {
+    any each in listed { each.0 == beacon }
+  } by {
+    prove every slot, spot in spot_at {
+      if has_beacon(spots[spot].readings, name) {
+        any each in listed { each.0 == beacon }
+      }
+    } by {
+      is_listed(listed, regions, slot, beacons.names, spots[spot].readings, u32(beacon))
+    }
+  }
+
+  (entries, entry_starts) = by_beacon(listed, beacons.names.size)
   Signals {
     beacons,
     entries,
@@ -79,16 +104,59 @@ pub fn Signals.new(spots: [Spot]) -> Signals fails BadStrength {
   }
 }
 
+// Returns the entries in their beacons' order, and where each beacon's start.
+fn by_beacon(take listed: List<(u32, Entry)>, beacon_count: Size) -> (List<Entry>, List<u32>) {
+  spec unsorted = old listed
+  proved require every beacon in 0..beacon_count {
+    any each in listed { each.0 == beacon }
+  }
+
+  spec entries = result.0
+  spec starts = result.1
+  claim starts.size == beacon_count + 1 and every beacon in 0..beacon_count {
+    starts[beacon] < starts[beacon + 1] <= entries.size
+      and every at in starts[beacon]..starts[beacon + 1] {
+        any each in unsorted { each.0 == beacon and each.1 == entries[at] }
+      }
+  }
+
+  claim every (beacon, entry) in unsorted {
+    beacon < beacon_count
+      and any at in starts[beacon]..starts[beacon + 1] { entries.get(at) == entry }
+  }
+
+  listed.sort_by_int(((beacon, _)) => beacon)
+  var ends = List.filled(beacon_count + 1, u32(0))
+  for i, (beacon, _) in listed {
+    invariant ends.size == beacon_count + 1 and ends[0] == 0
+    invariant every j in 0..i {
+      listed[j].0 < beacon_count
+        and j < ends[listed[j].0 + 1] <= i
+        and listed[ends[listed[j].0 + 1] - 1].0 == listed[j].0
+    }
+
+    ends[beacon + 1] = u32(i + 1)
+  }
+
+  prove every beacon in 0..beacon_count {
+    0 < ends[beacon + 1] <= listed.size and listed[ends[beacon + 1] - 1].0 == beacon
+  }
+
+  prove every beacon in 0..beacon_count {
+    every at, each in listed {
+      (each.0 == beacon) == (ends[beacon] <= at < ends[beacon + 1])
+    }
+  }
+
+  (listed.map(((_, entry)) => entry), ends)
+}
+
 // Puts a spot's readings in `heard`, by their beacons' numbers. Returns false at a bad strength.
 inline fn number_all(edit beacons: Beacons, readings: [Reading], edit heard: List<Heard>) -> Bool {
   claim result == are_possible(readings)
   claim (old beacons.names).is_prefix_of(beacons.names)
   claim every name in beacons.names { (old beacons.names).has(name) or has_beacon(readings, name) }
-  claim if result {
-    heard.size == readings.size and every i, reading in readings {
-      heard[i].level == reading.dbm + 128 and beacons.names.get(heard[i].beacon) == reading.beacon
-    }
-  }
+  claim if result { is_numbering(heard, beacons.names, readings) }
 
   heard.clear()
   for reading in readings {
