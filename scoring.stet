@@ -30,3 +30,72 @@ pub spec fn faintest(beacons: [Text], readings: [Reading]) -> Int {
 pub spec fn heard_count(beacons: [Text], readings: [Reading]) -> Int {
   beacons.count(name => has_beacon(readings, name))
 }
+
+// A scan and one spot's survey, with all of the mall's beacons.
+pub spec data Pairing { beacons: List<Text>, surveyed: List<Reading>, scan: List<Reading> }
+
+pub spec fn Pairing.score(self) -> Int {
+  opaque
+
+  claim result >= 0
+
+  @beacons.sum(name => @cost(name))
+}
+
+pub spec fn Pairing.cost(self, name: Text) -> Int {
+  claim 0 <= result <= 80
+
+  (heard, expected) = (level(@scan, name), level(@surveyed, name))
+  if heard == 0 and expected == 0 { return 0 }
+  if @shared_count() == 0 {
+    return if heard > 0 { 4 * 20 } else { 20 }
+  }
+
+  if heard == 0 {
+    return (expected + @bias() - faintest(@beacons, @scan)).clamp(0, 20)
+  }
+
+  if expected == 0 {
+    return 4 * min(6 + max(heard - @bias() - faintest(@beacons, @surveyed), 0), 20)
+  }
+
+  4 * min((heard - @bias() - expected).abs(), 20)
+}
+
+pub spec fn Pairing.shared_count(self) -> Int { @count_under(127) }
+
+// How many of the beacons that both heard have a difference that's under the limit.
+pub spec fn Pairing.count_under(self, limit: Int) -> Int {
+  @beacons.count(name => @is_under(name, limit))
+}
+
+pub spec fn Pairing.is_under(self, name: Text, limit: Int) -> Bool {
+  (heard, expected) = (level(@scan, name), level(@surveyed, name))
+  heard > 0 and expected > 0 and heard - expected < limit
+}
+
+// The phone's bias is the median difference, or the lower of the middle two.
+pub spec fn Pairing.bias(self) -> Int {
+  opaque
+
+  claim if @shared_count() > 0 {
+    2 * @count_under(result) < @shared_count() <= 2 * @count_under(result + 1)
+  }
+
+  prove @count_under(-126) == 0
+
+  @bias_from(-126)
+}
+
+spec fn Pairing.bias_from(self, least: Int) -> Int {
+  decreases max(126 - least, 0)
+  claim if least <= 126 and 2 * @count_under(least) < @shared_count() {
+    2 * @count_under(result) < @shared_count() <= 2 * @count_under(result + 1)
+  }
+
+  if least >= 126 or 2 * @count_under(least + 1) >= @shared_count() {
+    least
+  } else {
+    @bias_from(least + 1)
+  }
+}

@@ -43,3 +43,25 @@ proof fn over_picked<T: Exact>(items: [T], picked: [u32], f: fn(T) -> Int) {
     )
   }
 }
+
+// The same, where `copies` has something in place of each picked item that counts as much.
+pub proof fn over_copies<T: Exact, U: Exact>(
+  items: [T],
+  picked: [u32],
+  f: fn(T) -> Int,
+  copies: [U],
+  g: fn(U) -> Int,
+) {
+  require picked.all_distinct(i => i), every i in picked { i < items.size }
+  require every i, item in items {
+    f(item) == 0 or any j in picked { j == i }
+  }
+
+  require copies.size == picked.size, every j, each in copies { g(each) == f(items[picked[j]]) }
+  claim copies.sum(g) == items.sum(f)
+
+  over_some(items, picked, f)
+  prove every n in 0..=copies.size {
+    copies[..n].sum(g) == picked[..n].sum(i => term_at(items, i, f))
+  }
+}
