@@ -2,20 +2,16 @@
 //
 // Every block starts with a rough bound, which none of its spots' scores is under. If that doesn't
 // settle a question, the block gets a closer bound, and if that doesn't either, it's scored.
-part fitting
+part fitting, proofs/comparison
 
 import masks
 import ./bounds { Bounds, in_bound_units }
-import ./kernel { Height, Lane, Probe, Row, Scored, Scratch, base, lanes, zero_bias }
+import ./kernel { Height, Lane, Row, Scored, Scratch, base, lanes, zero_bias }
+import ./query { Query }
 import ./signals { Known, Signals, spots_in_a_region }
 
-// The lists for the scan's beacons are all as long as `probes`, and are kept end to end.
 pub type Comparison {
-  signals: read Signals,
-  pub readonly known: Known,
-  probes: List<Probe> = [],     // One for each known beacon, and then padding
-  heard_by: List<u64>,          // For each region, the blocks that heard each beacon
-  peak_rows: List<u32>,         // For each region, each beacon's row of peaks
+  pub readonly query: Query,
   row_numbers: List<u32> = [],  // For each block that's been fetched, each beacon's row
   regions: List<Progress>,
   tiles: List<Tile> = [],
@@ -23,6 +19,9 @@ pub type Comparison {
   fetch_count: Size = 0,
   least_found: Int = Int.max_value(),  // The least score in any tile
 }
+  claim kernel.is_padded(@scratch, @query.known.beacons.size)
+    and @regions.size == @query.signals.regions.size
+  claim have_fetched(@query, @regions, @row_numbers, @fetch_count)
 
 // Each mask has a bit for each of a region's blocks.
 data Progress {
@@ -38,88 +37,40 @@ data Progress {
 // A block's scores, and the least of them.
 data Tile { scored: Scored, block: Size, least: Int }
 
-// These are how many regions hear a beacon, and how many blocks a scan fetches and scores, at most
-// in the usual case. Larger numbers only take longer.
-const usual_regions = 4
+// These are how many blocks a scan fetches and scores, at most in the usual case. Larger numbers
+// only take longer.
 const usual_fetches = 32
 const usual_tiles = 8
 
 pub simd fn Comparison.new(signals: read Signals, take known: Known) -> Comparison {
-  for beacon in known.beacons { signals.entries.prefetch(signals.entry_starts[beacon]) }
+  proved require known.is_from(signals.beacons.names, known.scan)
+  claim identical(result.query.signals, signals) and identical(result.query.known, old known)
 
-  width = known.beacons.size.round_up(bounds.batch_size)
-  var comparison = Comparison {
-    signals,
-    scratch: kernel.new_scratch(known.beacons.size),
-    heard_by: List.filled(signals.regions.size * width, u64(0)),
-    peak_rows: List.filled(signals.regions.size * width, u32(0)),
-    regions: List.filled(signals.regions.size, Progress {}),
-    known,
+  scratch = kernel.new_scratch(known.beacons.size)
+  query = Query.new(signals, known)
+  var regions = List.filled(signals.regions.size, Progress {})
+  for number, region in signals.regions {
+    edit progress = regions[number]
+    (progress.in_range, progress.bounds) = query.bound_region(number)
+    progress.rough = progress.in_range
+    progress.unscored = u64.max_value() >> (lanes - region.blocks.size)
   }
 
-  comparison.probes.reserve_exact(width)
-  for height in comparison.known.heights { comparison.probes.push(Probe.new(height)) }
-  comparison.probes.grow_to(width, kernel.padding)
-  comparison.row_numbers.reserve(usual_fetches * width)
+  var comparison = Comparison { query, regions, scratch }
+  comparison.row_numbers.reserve(usual_fetches * comparison.query.width())
   comparison.tiles.reserve(usual_tiles)
-  comparison.find_beacons()
-  for number in 0..signals.regions.size { comparison.bound_roughly(number) }
   comparison
 }
 
-// Fills in where the beacons were heard, and starts to load their peaks.
-inline fn Comparison.find_beacons(edit self) {
-  width = @probes.size
-  for i, beacon in @known.beacons {
-    entries = @signals.entries[@signals.entry_starts[beacon]..@signals.entry_starts[beacon + 1]]
-
-    // The last entry is repeated if there are few, which is quicker than a mispredicted branch.
-    for j in 0..max(entries.size, usual_regions) {
-      entry = entries[min(j, entries.size - 1)]
-      @heard_by[entry.region * width + i] = entry.blocks
-      @peak_rows[entry.region * width + i] = entry.peak_row
-    }
-  }
-
-  for number, region in @signals.regions {
-    for row in @peak_rows.chunk(number, width) { region.rows[row].prefetch(0) }
-  }
-}
-
-inline fn Comparison.bound_roughly(edit self, number: Size) {
-  region = @signals.regions[number]
-  (heard_count, width) = (@known.beacons.size, @probes.size)
-  var in_range: u64 = 0
-  for blocks in @heard_by.chunk(number, width) { in_range |= blocks }
-
-  edit progress = @regions[number]
-  (progress.in_range, progress.rough) = (in_range, in_range)
-  progress.unscored = u64.max_value() >> (lanes - region.blocks.size)
-
-  // A block that's out of range has only worst scores.
-  none_shared = in_bound_units(kernel.worst_score(heard_count, 0))
-  for k in 0..lanes {
-    progress.bounds[k] = region.least_worst[k].saturating_add(none_shared)
-  }
-
-  if in_range == 0 { return }
-
-  peaks = @peak_rows.chunk(number, width)
-  rough = bounds.of_region(region.rows, peaks, region.least_silences, @probes, heard_count)
-  for k in 0..lanes {
-    progress.bounds[k] = if (in_range >> k) & 1 == 1 { rough[k] } else { progress.bounds[k] }
-  }
-}
-
 pub fn Comparison.score(edit self, spot: Size) -> Int {
-  slot = @signals.slot_of[spot]
+  slot = @query.signals.slot_of[spot]
   tile = @tile_for(slot / lanes)
   @tiles[tile].scored.scores[slot % lanes]
 }
 
 // Returns a spot's score, unless that's more than the limit.
 pub fn Comparison.score_up_to(edit self, spot: Size, limit: Int) -> Int? {
-  if limit < 0 or not @may_reach(@signals.slot_of[spot] / lanes, limit) { return none }
+  if limit < 0 or not @may_reach(@query.signals.slot_of[spot] / lanes, limit) { return none }
   score = @score(spot)
   if score <= limit { score } else { none }
 }
@@ -148,11 +99,12 @@ pub fn Comparison.matches(edit self, lag: Size) -> List<Match> {
 
 // Returns a score for each spot, in the survey's order.
 pub fn Comparison.scores(edit self) -> List<Int> {
-  var scores = @signals.beacon_counts.map(count => kernel.worst_score(@known.beacons.size, count))
+  var scores =
+    @query.signals.beacon_counts.map(count => kernel.worst_score(@query.known.beacons.size, count))
   for block in 0..scores.size.ceil_div(lanes) {
     if (@regions[block / lanes].in_range >> (block % lanes)) & 1 == 0 { continue }
     scored = @score_block(block)
-    for lane, spot in @signals.spot_at.chunk_up_to(block, lanes) {
+    for lane, spot in @query.signals.spot_at.chunk_up_to(block, lanes) {
       scores[spot] = scored.scores[lane]
     }
   }
@@ -196,43 +148,35 @@ inline fn Comparison.may_reach(edit self, block: Size, limit: Int) -> Bool {
 
 // Finds the block's rows for the scan's beacons, and starts to load them.
 simd fn Comparison.fetch(edit self, block: Size) {
+  claim @has_fetched(block)
+  claim every other: Size { not (old self).has_fetched(other) or @has_fetched(other) }
+
   (number, lane) = (block / lanes, block % lanes)
   edit progress = @regions[number]
   if (progress.fetched >> lane) & 1 == 1 { return }
   progress.fetched |= u64(1) << lane
 
-  (width, start) = (@probes.size, @row_numbers.size)
+  start = @row_numbers.size
   progress.rows_of[lane] = u32(@fetch_count)
   @fetch_count += 1
-  @row_numbers.grow_by(width, 0)
-  region = @signals.regions[number]
-  region.blocks.prefetch(lane)
-  heard_by = @heard_by.chunk(number, width)
-  peak_rows = @peak_rows.chunk(number, width)
-  edit numbers = @row_numbers[start..]
-  for i in 0..width {
-    numbers[i] = kernel.row_number(heard_by[i], peak_rows[i], lane)
-  }
-
-  for row in numbers { region.rows[row].prefetch(0) }
+  @row_numbers.grow_by(@query.width(), 0)
+  @query.find_rows(block, edit @row_numbers[start..])
 }
 
 inline fn Comparison.fetched_rows(self, block: Size) -> [u32] {
-  @row_numbers.chunk(@regions[block / lanes].rows_of[block % lanes], @probes.size)
+  claim not @has_fetched(block) or @query.are_rows_of(block, result)
+
+  @row_numbers.chunk(@regions[block / lanes].rows_of[block % lanes], @query.width())
 }
 
 // Gives a fetched block its closer bound.
 simd fn Comparison.refine(edit self, block: Size) {
+  proved require @has_fetched(block)
+  claim every other: Size { @has_fetched(other) == (old self).has_fetched(other) }
+
   (number, lane) = (block / lanes, block % lanes)
   if (@regions[number].rough >> lane) & 1 == 0 { return }
-  region = @signals.regions[number]
-  bound = bounds.of_block(
-    region.rows,
-    @fetched_rows(block),
-    region.blocks[lane].silences,
-    @probes,
-    @known.beacons.size,
-  )
+  bound = @query.bound_block(block, @fetched_rows(block))
   @regions[number].bounds[lane] = bound
   @regions[number].rough &= ~(u64(1) << lane)
 }
@@ -258,7 +202,7 @@ simd fn Comparison.scored_up_to(self, limit: Int) -> List<Match> {
       lane = masks.first_set_bit(left)
       left = masks.clear_first_set_bit(left)
       found.push(Match {
-        spot: @signals.spot_at[tile.block * lanes + lane],
+        spot: @query.signals.spot_at[tile.block * lanes + lane],
         score: tile.scored.scores[lane],
       })
     }
@@ -277,7 +221,10 @@ simd fn Comparison.add_tile(edit self, block: Size) {
   var scored = @score_block(block)
 
   // The last block may have lanes with no spot.
-  for lane in @signals.spot_at.size - block * lanes..lanes { scored.scores[lane] = Int.max_value() }
+  for lane in @query.signals.spot_at.size - block * lanes..lanes {
+    scored.scores[lane] = Int.max_value()
+  }
+
   var least = Int.max_value()
   for k in 0..lanes { least = min(least, scored.scores[k]) }
   @least_found = min(@least_found, least)
@@ -291,16 +238,6 @@ simd fn Comparison.add_tile(edit self, block: Size) {
 
 inline fn Comparison.score_block(edit self, block: Size) -> Scored {
   @fetch(block)
-  region = @signals.regions[block / lanes]
-  surveyed = region.blocks[block % lanes].surveyed
-  for row in 0..surveyed.size { surveyed[row].prefetch(0) }
-  heard_count = @known.beacons.size
-  numbers = @row_numbers.chunk(@regions[block / lanes].rows_of[block % lanes], @probes.size)
-  kernel.score_block(
-    region.rows,
-    surveyed,
-    numbers[..heard_count],
-    @probes[..heard_count],
-    edit @scratch,
-  )
+  numbers = @row_numbers.chunk(@regions[block / lanes].rows_of[block % lanes], @query.width())
+  @query.score_block(block, numbers, edit @scratch)
 }

@@ -104,7 +104,7 @@ fn gaps_here(scan: Str) -> List<(Int, Bool)>? {
   var comparison = Comparison.new(signals, signals.recognize(readings(scan)))
   _ = comparison.score(lanes + 1)
   gaps = try comparison.gaps(lanes + 1)
-  List.filled_by(comparison.known.beacons.size, i => (gaps.at(i).db, gaps.at(i).is_surveyed))
+  List.filled_by(comparison.query.known.beacons.size, i => (gaps.at(i).db, gaps.at(i).is_surveyed))
 }
 
 test "gaps are measured after the bias is removed" {

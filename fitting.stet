@@ -12,18 +12,18 @@ pub type Gaps { rows: [Row], numbers: [u32], heights: [Height], lane: Lane, bias
 // Returns none if the spot has no beacon in common with the scan. Its score must have been asked
 // for.
 pub inline fn Comparison.gaps(self, spot: Size) -> Gaps? {
-  slot = @signals.slot_of[spot]
+  slot = @query.signals.slot_of[spot]
   (number, block, lane) = (slot / spots_in_a_region, slot / lanes % lanes, slot % lanes)
   progress = @regions[number]
   if (progress.unscored >> block) & 1 == 1 { panic("the spot has been scored") }
   bias = @tiles[progress.tile_of[block]].scored.biases[lane]
   if bias == 0 { return none }
 
-  rows = @signals.regions[number].rows
+  rows = @query.signals.regions[number].rows
   Gaps {
     rows,
     numbers: @fetched_rows(slot / lanes),
-    heights: @known.heights,
+    heights: @query.known.heights,
     lane,
     bias: Int(bias) - zero_bias,
   }
@@ -49,13 +49,13 @@ pub fn Comparison.fits(edit self, spot: Size, min_beacons: Int) -> Bool {
   if @score(spot) < @least_misfit(min_beacons) { return true }
   gaps = @gaps(spot) else return false
   var surveyed = 0, wild = 0
-  for i in 0..@known.beacons.size {
+  for i in 0..@query.known.beacons.size {
     gap = gaps.at(i)
     surveyed += Int(gap.is_surveyed)
     wild += Int(gap.is_wild())
   }
 
-  surveyed >= min_beacons and 3 * wild <= @known.beacons.size
+  surveyed >= min_beacons and 3 * wild <= @query.known.beacons.size
 }
 
 // Whether the best match fits, which a good enough score shows without finding it.
@@ -65,7 +65,7 @@ pub fn Comparison.best_match_fits(edit self, min_beacons: Int) -> Bool {
 
 // A spot that doesn't fit has so many unsurveyed beacons, or wild ones, that it scores this much.
 fn Comparison.least_misfit(self, min_beacons: Int) -> Int {
-  count = @known.beacons.size
+  count = @query.known.beacons.size
   kernel.heard_weight
     * min(kernel.unsurveyed_gap * (count - min_beacons + 1), wild_gap * (count / 3 + 1))
 }

@@ -26,7 +26,7 @@ pub fn Suspects.new() -> Suspects { Suspects { strikes: Map() } }
 // a strike if none of them explains it.
 pub fn Suspects.observe(edit self, comparison: Comparison, likely: [Candidate]) {
   nearest = comparison.gaps(likely[0].spot) else panic("the scan fits the likeliest spot")
-  beacons = comparison.known.beacons
+  beacons = comparison.query.known.beacons
   for i, beacon in beacons {
     if nearest.at(i).is_wild() and not likely[1..].any(each => explains(comparison, each.spot, i)) {
       edit strikes = @strikes.get_or_insert(beacon, 0)
@@ -36,7 +36,7 @@ pub fn Suspects.observe(edit self, comparison: Comparison, likely: [Candidate]) 
 
   for position in reverse 0..@strikes.size {
     beacon = copy @strikes.key_at(position)
-    if not comparison.known.has(beacon) { continue }
+    if not comparison.query.known.has(beacon) { continue }
     gap = nearest.at(beacons.find(beacon) else panic("the scan has it"))
     if gap.is_surveyed and gap.db <= agreeing_gap {
       @strikes.value_at(position) -= 1

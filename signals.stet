@@ -5,7 +5,7 @@ import ./beacons { Beacons }
 import ./blocks
 import ./kernel { Entry, Height, lanes }
 import ./region { Builder, Heard, Level, Region, level_in }
-import ./scoring
+import ./scoring { Pairing }
 import ./survey { BadStrength, Dbm, Reading, Spot, are_possible, has_beacon }
 
 pub const spots_in_a_region = lanes * lanes
@@ -31,6 +31,14 @@ pub type Signals {
       and @beacon_counts[spot] == region.beacons_in(heard).size
   }
   claim are_entries_of(@entries, @entry_starts, @regions, @beacons.names.size)
+
+pub spec fn Signals.pairing(self, spot: Int, scan: [Reading]) -> Pairing {
+  surveyed = if 0 <= spot < @spots.size { @spots[spot].readings } else { [] }
+  Pairing { beacons: @beacons.names, surveyed, scan }
+}
+
+// A spot's score for a scan, by its number in the survey.
+pub spec fn Signals.score(self, spot: Int, scan: [Reading]) -> Int { @pairing(spot, scan).score() }
 
 pub fn Signals.new(spots: [Spot]) -> Signals fails BadStrength {
   claim succeeds == every spot in spots { are_possible(spot.readings) }
@@ -190,7 +198,12 @@ fn first_bad_strength(spots: [Spot]) -> BadStrength {
 
 // A scan's known beacons, each once, with its strongest reading as a height above their faintest.
 // `present` has a bit for each of the survey's beacons.
-pub data Known { beacons: List<u32>, heights: List<Height>, present: List<u64> }
+pub data Known {
+  beacons: List<u32>,
+  heights: List<Height>,
+  present: List<u64>,
+  scan: ProofOnly<List<Reading>>,
+}
 
 // Whether these are the readings' beacons, of those with these names, and their heights.
 pub spec fn Known.is_from(self, names: [Text], readings: [Reading]) -> Bool {
@@ -214,7 +227,10 @@ pub inline fn Known.has(self, beacon: u32) -> Bool {
 // The scan's other beacons are ignored.
 pub fn Signals.recognize(self, readings: [Reading]) -> Known fails BadStrength {
   claim succeeds == are_possible(readings)
-  claim if succeeds { result.is_from(@beacons.names, readings) }
+  claim if succeeds {
+    result.scan == readings and result.is_from(@beacons.names, readings)
+  }
+
   claim if succeeds {
     result.beacons.size == scoring.heard_count(@beacons.names, readings)
   }
@@ -236,7 +252,13 @@ pub fn Signals.recognize(self, readings: [Reading]) -> Known fails BadStrength {
 
   prove faintest == scoring.faintest(@beacons.names, readings)
   heights = heard.map(each => Height(each.level - faintest))
-  known = Known { beacons: heard.map(each => each.beacon), heights, present }
+  known = Known {
+    beacons: heard.map(each => each.beacon),
+    heights,
+    present,
+    scan: proof_only(readings),
+  }
+
   proof counts_heard(known, @beacons.names, readings)
   known
 }

@@ -1,0 +1,207 @@
+// The proof that a block's rows have the terms of its spots.
+part of query
+
+import ./scores
+import ../region { Heard }
+import ../scoring { Pairing }
+
+spec fn are_probes(probes: [Probe], heights: [Height]) -> Bool {
+  probes.size >= heights.size
+    and probes.size % bounds.batch_size == 0
+    and every i, probe in probes {
+      probe == if i < heights.size { Probe.new(heights[i]) } else { kernel.padding }
+    }
+}
+
+// Each region has an entry for each of the beacons, and then empty ones.
+spec fn have_found(
+  heard_by: [u64],
+  peak_rows: [u32],
+  width: Int,
+  survey: Signals,
+  beacons: [u32],
+) -> Bool {
+  heard_by.size == survey.regions.size * width
+    and peak_rows.size == heard_by.size
+    and every number, each in survey.regions {
+      every i in 0..width {
+        (blocks, peak_row) = (heard_by[number * width + i], peak_rows[number * width + i])
+        if i < beacons.size {
+          each.finds(beacons[i], blocks, peak_row)
+        } else {
+          blocks == 0 and peak_row == 0
+        }
+      }
+    }
+}
+
+pub spec fn Query.are_rows_of(self, block: Int, numbers: [u32]) -> Bool {
+  0 <= block
+    and block / lanes < @signals.regions.size
+    and numbers.size == @probes.size
+    and every i, number in numbers {
+      at = block / lanes * @probes.size + i
+      number == kernel.row_for(@heard_by[at], @peak_rows[at], block % lanes)
+    }
+}
+
+spec fn Query.heard_at(self, slot: Int) -> [Heard] { signals.heard_in(@signals.regions, slot) }
+
+spec fn Query.pairing_at(self, slot: Int) -> Pairing {
+  @signals.pairing(@signals.spot_at.get(slot) else 0, @known.scan)
+}
+
+// What the survey has for a lane that holds a spot.
+proof fn lane_of(query: Query, block: Int, lane: kernel.Lane) {
+  spec slot = block * lanes + lane
+
+  require 0 <= block, slot < query.slot_count()
+
+  spec home = query.signals.regions[block / lanes]
+  spec heard = query.heard_at(slot)
+  spec cells = kernel.column(home.blocks[block % lanes].surveyed, lane)
+  claim scores.agree(query.pairing_at(slot), query.known, heard)
+  claim heard == region.heard_at(home.spots, block % lanes, lane)
+  claim region.is_column_of(cells, heard) and kernel.are_cells(cells)
+  claim home.least_silences[block % lanes] <= home.blocks[block % lanes].silences[lane]
+  claim heard_weight * home.blocks[block % lanes].silences[lane]
+    <= kernel.missed_costs(cells, bounds.past_cut)
+  claim heard_weight * home.least_worst[block % lanes]
+    <= kernel.max_gap * region.beacons_in(heard).size
+
+  prove slot / signals.spots_in_a_region == block / lanes
+  prove slot % signals.spots_in_a_region == block % lanes * lanes + lane
+}
+
+proof fn terms_agree(query: Query, block: Int, numbers: [u32], lane: kernel.Lane) {
+  spec slot = block * lanes + lane
+
+  require query.are_rows_of(block, numbers), slot < query.slot_count()
+
+  spec rows = query.signals.regions[block / lanes].rows
+  spec count = query.known.beacons.size
+  spec terms = scores.terms_of(query.known, query.heard_at(slot))
+  claim kernel.terms_in(rows, numbers[..count], query.probes[..count], lane) == terms
+  claim kernel.terms_in(rows, numbers, query.probes, lane)[..count] == terms
+  claim bounds.is_lined_up(rows, numbers, query.probes, count, lane)
+
+  lane_of(query, block, lane)
+  prove every i in 0..count { kernel.cell_at(rows, numbers[i], lane) == terms[i].cell }
+}
+
+proof fn rows_bound_block(query: Query, block: Int, numbers: [u32], bound: Int) {
+  require query.are_rows_of(block, numbers)
+
+  spec home = query.signals.regions[block / lanes]
+
+  require block % lanes < home.blocks.size
+
+  spec count = query.known.beacons.size
+  spec silent = home.blocks[block % lanes].silences
+
+  require every k in 0..lanes {
+    if bounds.is_lined_up(home.rows, numbers, query.probes, count, k) {
+      bounds.is_bound(
+        bound,
+        kernel.terms_in(home.rows, numbers, query.probes, k)[..count],
+        silent[k],
+        false,
+      )
+    }
+  }
+
+  claim query.is_bound(block, bound)
+
+  prove every slot in block * lanes..min((block + 1) * lanes, query.slot_count()) {
+    heard_weight * bound <= query.score_at(slot)
+  } by {
+    k = slot - block * lanes
+    lane_of(query, block, k)
+    terms_agree(query, block, numbers, k)
+    heard = query.heard_at(slot)
+    cells = kernel.column(home.blocks[block % lanes].surveyed, k)
+    scores.bound_is_safe(
+      query.pairing_at(slot),
+      query.known,
+      heard,
+      cells,
+      scores.terms_of(query.known, heard),
+      silent[k],
+      false,
+      bound,
+    )
+  }
+}
+
+proof fn peaks_bound_block(query: Query, number: Int, lane: kernel.Lane, peaks: [u32], bound: Int) {
+  require 0 <= number < query.signals.regions.size
+
+  spec width = query.probes.size
+
+  require peaks.size == width,
+    every i, peak in peaks { peak == query.peak_rows[number * width + i] }
+
+  spec home = query.signals.regions[number]
+  spec count = query.known.beacons.size
+  spec tops = kernel.terms_in(home.rows, peaks, query.probes, lane)[..count]
+
+  require if bounds.is_lined_up(home.rows, peaks, query.probes, count, lane) {
+    bounds.is_bound(bound, tops, home.least_silences[lane], true)
+  }
+
+  spec block = number * lanes + lane
+  claim query.is_bound(block, bound)
+
+  prove bounds.is_lined_up(home.rows, peaks, query.probes, count, lane)
+  prove every slot in block * lanes..min((block + 1) * lanes, query.slot_count()) {
+    heard_weight * bound <= query.score_at(slot)
+  } by {
+    k = slot - block * lanes
+    lane_of(query, block, k)
+    heard = query.heard_at(slot)
+    cells = kernel.column(home.blocks[lane].surveyed, k)
+    scores.bound_is_safe(
+      query.pairing_at(slot),
+      query.known,
+      heard,
+      cells,
+      tops,
+      home.least_silences[lane],
+      true,
+      bound,
+    )
+  }
+}
+
+proof fn unheard_block(query: Query, number: Int, lane: kernel.Lane, bound: Int) {
+  require 0 <= number < query.signals.regions.size
+
+  spec width = query.probes.size
+
+  require every i in 0..width { not has_bit(query.heard_by[number * width + i], lane) }
+
+  spec home = query.signals.regions[number]
+
+  require bound <= home.least_worst[lane] + kernel.max_gap * query.known.beacons.size
+
+  spec block = number * lanes + lane
+  claim query.is_out_of_range(block) and query.is_bound(block, bound)
+
+  prove every slot in block * lanes..min((block + 1) * lanes, query.slot_count()) {
+    count = region.beacons_in(query.heard_at(slot)).size
+    query.score_at(slot) == kernel.max_gap * (heard_weight * query.known.beacons.size + count)
+      and heard_weight * bound <= query.score_at(slot)
+  } by {
+    k = slot - block * lanes
+    lane_of(query, block, k)
+    cells = kernel.column(home.blocks[lane].surveyed, k)
+    prove every i, beacon in query.known.beacons {
+      region.cell_in(query.heard_at(slot), beacon) == 0
+    } by {
+      (blocks, peak_row) = (query.heard_by[number * width + i], query.peak_rows[number * width + i])
+      prove home.finds(beacon, blocks, peak_row) and kernel.row_for(blocks, peak_row, lane) == 0
+    }
+
+    scores.unshared_is_worst(query.pairing_at(slot), query.known, query.heard_at(slot), cells)
+  }
+}
