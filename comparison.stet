@@ -22,6 +22,16 @@ pub type Comparison {
   claim kernel.is_padded(@scratch, @query.known.beacons.size)
     and @regions.size == @query.signals.regions.size
   claim have_fetched(@query, @regions, @row_numbers, @fetch_count)
+  claim are_bounded(@query, @regions)
+  claim are_scored(@query, @regions, @tiles) and is_least(@least_found, @tiles)
+  claim every method { identical(@query, old @query) }
+
+// The score that scoring.stet defines for a spot, by its number in the survey.
+pub spec fn Comparison.true_score(self, spot: Int) -> Int {
+  @query.signals.score(spot, @query.known.scan)
+}
+
+pub spec fn Comparison.spot_count(self) -> Int { @query.signals.spots.size }
 
 // Each mask has a bit for each of a region's blocks.
 data Progress {
@@ -50,6 +60,10 @@ pub simd fn Comparison.new(signals: read Signals, take known: Known) -> Comparis
   query = Query.new(signals, known)
   var regions = List.filled(signals.regions.size, Progress {})
   for number, region in signals.regions {
+    invariant regions.size == signals.regions.size and are_bounded(query, regions[..number])
+    invariant every progress in regions { progress.fetched == 0 }
+    invariant are_scored(query, regions[..number], [])
+
     edit progress = regions[number]
     (progress.in_range, progress.bounds) = query.bound_region(number)
     progress.rough = progress.in_range
@@ -63,6 +77,8 @@ pub simd fn Comparison.new(signals: read Signals, take known: Known) -> Comparis
 }
 
 pub fn Comparison.score(edit self, spot: Size) -> Int {
+  claim spot < @spot_count() and result == @true_score(spot)
+
   slot = @query.signals.slot_of[spot]
   tile = @tile_for(slot / lanes)
   @tiles[tile].scored.scores[slot % lanes]
@@ -70,6 +86,8 @@ pub fn Comparison.score(edit self, spot: Size) -> Int {
 
 // Returns a spot's score, unless that's more than the limit.
 pub fn Comparison.score_up_to(edit self, spot: Size, limit: Int) -> Int? {
+  claim if @true_score(spot) <= limit { result == @true_score(spot) } else { result is none }
+
   if limit < 0 or not @may_reach(@query.signals.slot_of[spot] / lanes, limit) { return none }
   score = @score(spot)
   if score <= limit { score } else { none }
@@ -77,7 +95,10 @@ pub fn Comparison.score_up_to(edit self, spot: Size, limit: Int) -> Int? {
 
 // Whether every spot scores at least this much.
 pub fn Comparison.all_score_at_least(edit self, least: Int) -> Bool {
+  claim result == every spot in 0..@spot_count() { @true_score(spot) >= least }
+
   @look_under(least - 1, 0)
+  proof is_least_score(self, min(least - 1, @least_found))
   @least_found >= least
 }
 
@@ -85,26 +106,69 @@ pub data Match { spot: u32, score: Int }
 
 // The spot with the least score, or the survey's first of them. The survey has to have a spot.
 pub fn Comparison.best_match(edit self) -> Match {
+  claim result.spot < @spot_count() and result.score == @true_score(result.spot)
+  claim every spot in 0..@spot_count() {
+    (result.score, Int(result.spot)) <= (@true_score(spot), spot)
+  }
+
+  claim @least_found == result.score
+
   if @tiles.is_empty() { _ = @tile_for(@likeliest_block()) }
   @look_under(@least_found, 0)
+  proof is_least_score(self, @least_found)
   @scored_up_to(@least_found).min_by(each => each.spot) else panic("some spot has that score")
 }
 
 // Every spot whose score is within `lag` of the least, in no order.
 pub fn Comparison.matches(edit self, lag: Size) -> List<Match> {
+  claim any best in 0..@spot_count() {
+    (every spot in 0..@spot_count() { @true_score(best) <= @true_score(spot) })
+      and @are_all_up_to(result, @true_score(best) + lag)
+  }
+
   best = @best_match()
   @look_under(best.score + lag, lag)
+  proof is_least_score(self, -1)
+  prove @least_found == best.score
   @scored_up_to(best.score + lag)
+}
+
+// Whether these are the spots that score no more than the limit, with their scores.
+pub spec fn Comparison.are_all_up_to(self, found: [Match], limit: Int) -> Bool {
+  (every each in found {
+    each.spot < @spot_count() and each.score == @true_score(each.spot) <= limit
+  })
+    and every spot in 0..@spot_count() {
+      @true_score(spot) > limit or any each in found { each.spot == spot }
+    }
 }
 
 // Returns a score for each spot, in the survey's order.
 pub fn Comparison.scores(edit self) -> List<Int> {
-  var scores =
-    @query.signals.beacon_counts.map(count => kernel.worst_score(@query.known.beacons.size, count))
+  claim result.size == @spot_count() and every spot, score in result { score == @true_score(spot) }
+
+  heard_count = @query.known.beacons.size
+  var scores = @query.signals.beacon_counts.map(count => kernel.worst_score(heard_count, count))
+  spec worst = scores
+  spec spot_at = @query.signals.spot_at
   for block in 0..scores.size.ceil_div(lanes) {
-    if (@regions[block / lanes].in_range >> (block % lanes)) & 1 == 0 { continue }
+    invariant identical(@query, old @query) and scores.size == worst.size
+    invariant every slot, spot in spot_at {
+      scores[spot] == if slot < block * lanes { @query.score_at(slot) } else { worst[spot] }
+    }
+
+    if (@regions[block / lanes].in_range >> (block % lanes)) & 1 == 0 {
+      prove @query.is_out_of_range(block)
+      continue
+    }
+
     scored = @score_block(block)
     for lane, spot in @query.signals.spot_at.chunk_up_to(block, lanes) {
+      invariant scores.size == worst.size and every slot, each in spot_at {
+        scores[each]
+          == if slot < block * lanes + lane { @query.score_at(slot) } else { worst[each] }
+      }
+
       scores[spot] = scored.scores[lane]
     }
   }
@@ -115,31 +179,70 @@ pub fn Comparison.scores(edit self) -> List<Int> {
 // Scores each block that may have a spot at or under the limit, and within `lag` of the least. Each
 // stage is done for all of the blocks before the next, so that their waits for memory overlap.
 simd fn Comparison.look_under(edit self, limit: Int, lag: Size) {
+  claim @least_found <= old @least_found and @has_scored_up_to(min(limit, @least_found + lag))
+
   if limit < 0 { return }
-  most = in_bound_units(limit)
+  open = @open_blocks(in_bound_units(limit))
+  spec before = self
+  for i, block in open {
+    invariant @has_kept(before) and every j in 0..i { @has_fetched(open[j]) }
+
+    @fetch(block)
+  }
+
+  for block in open {
+    invariant @has_kept(before) and every each in open { @has_fetched(each) }
+
+    @refine(block)
+  }
+
+  for i, block in open {
+    invariant @has_kept(before) and every j in 0..i {
+      @has_scored(open[j]) or @is_over(open[j], min(limit, @least_found + lag))
+    }
+
+    if @bound(block) <= in_bound_units(min(limit - lag, @least_found) + lag) { @add_tile(block) }
+  }
+}
+
+// The blocks that haven't been scored, and whose bounds are no more than this.
+inline fn Comparison.open_blocks(self, most: u16) -> List<Size> {
+  claim every number, progress in @regions {
+    every k in 0..lanes {
+      not has_bit(progress.unscored, k)
+        or progress.bounds[k] > most
+        or any block in result { block == number * lanes + k }
+    }
+  }
+
   var open = List<Size>()
   open.reserve(lanes)
   for number, progress in @regions {
+    invariant every done in 0..number { has_opened(@regions[done], done, most, open, 0) }
+
     var left = masks.bitmask_x64(k => progress.bounds[k] <= most) & progress.unscored
     while left != 0 {
+      invariant every done in 0..number { has_opened(@regions[done], done, most, open, 0) }
+      invariant has_opened(progress, number, most, open, left)
+
       open.push(number * lanes + masks.first_set_bit(left))
       left = masks.clear_first_set_bit(left)
     }
   }
 
-  for block in open { @fetch(block) }
-  for block in open { @refine(block) }
-  for block in open {
-    if @bound(block) <= in_bound_units(min(limit - lag, @least_found) + lag) { @add_tile(block) }
-  }
+  open
 }
 
 inline fn Comparison.bound(self, block: Size) -> u16 {
+  claim @query.is_bound(block, result)
+
   @regions[block / lanes].bounds[block % lanes]
 }
 
 // Returns false only if all of the block's spots score more than the limit.
 inline fn Comparison.may_reach(edit self, block: Size, limit: Int) -> Bool {
+  claim result or @is_over(block, limit)
+
   if @bound(block) > in_bound_units(limit) { return false }
   @fetch(block)
   @refine(block)
@@ -149,7 +252,7 @@ inline fn Comparison.may_reach(edit self, block: Size, limit: Int) -> Bool {
 // Finds the block's rows for the scan's beacons, and starts to load them.
 simd fn Comparison.fetch(edit self, block: Size) {
   claim @has_fetched(block)
-  claim every other: Size { not (old self).has_fetched(other) or @has_fetched(other) }
+  claim @has_kept(old self)
 
   (number, lane) = (block / lanes, block % lanes)
   edit progress = @regions[number]
@@ -172,7 +275,7 @@ inline fn Comparison.fetched_rows(self, block: Size) -> [u32] {
 // Gives a fetched block its closer bound.
 simd fn Comparison.refine(edit self, block: Size) {
   proved require @has_fetched(block)
-  claim every other: Size { @has_fetched(other) == (old self).has_fetched(other) }
+  claim @has_kept(old self)
 
   (number, lane) = (block / lanes, block % lanes)
   if (@regions[number].rough >> lane) & 1 == 0 { return }
@@ -194,11 +297,21 @@ simd fn Comparison.likeliest_block(self) -> Size {
 }
 
 simd fn Comparison.scored_up_to(self, limit: Int) -> List<Match> {
+  claim not @has_scored_up_to(limit) or @are_all_up_to(result, limit)
+
   var found = List<Match>()
-  for tile in @tiles {
+  for i, tile in @tiles {
+    invariant @are_exact(found, limit)
+      and every j in 0..i { @has_listed(@tiles[j], limit, found, 0) }
+
     if tile.least > limit { continue }
     var left = masks.bitmask_x64(k => tile.scored.scores[k] <= limit)
     while left != 0 {
+      invariant @are_exact(found, limit)
+        and every j in 0..i { @has_listed(@tiles[j], limit, found, 0) }
+      invariant @has_listed(tile, limit, found, left)
+      invariant every k in 0..lanes { not has_bit(left, k) or tile.scored.scores[k] <= limit }
+
       lane = masks.first_set_bit(left)
       left = masks.clear_first_set_bit(left)
       found.push(Match {
@@ -208,35 +321,69 @@ simd fn Comparison.scored_up_to(self, limit: Int) -> List<Match> {
     }
   }
 
+  proof if @has_scored_up_to(limit) { has_listed_all(self, limit, found) }
   found
 }
 
 // Returns where a block's scores are in `tiles`, and works them out if that's needed.
 inline fn Comparison.tile_for(edit self, block: Size) -> u32 {
+  claim @has_kept(old self)
+  claim if block * lanes < @query.slot_count() {
+    result < @tiles.size and @tiles[result].block == block
+  }
+
   if (@regions[block / lanes].unscored >> (block % lanes)) & 1 == 1 { @add_tile(block) }
   @regions[block / lanes].tile_of[block % lanes]
 }
 
 simd fn Comparison.add_tile(edit self, block: Size) {
-  var scored = @score_block(block)
+  claim @has_kept(old self) and @has_scored(block)
 
-  // The last block may have lanes with no spot.
-  for lane in @query.signals.spot_at.size - block * lanes..lanes {
-    scored.scores[lane] = Int.max_value()
-  }
-
-  var least = Int.max_value()
-  for k in 0..lanes { least = min(least, scored.scores[k]) }
-  @least_found = min(@least_found, least)
+  scored = @score_block(block)
+  tile = Tile.new(scored, block, @query.signals.spot_at.size - block * lanes)
+  prove tile.is_from(@query)
+  @least_found = min(@least_found, tile.least)
 
   edit progress = @regions[block / lanes]
   others = ~(u64(1) << (block % lanes))
   (progress.rough, progress.unscored) = (progress.rough & others, progress.unscored & others)
   progress.tile_of[block % lanes] = u32(@tiles.size)
-  @tiles.push(Tile { scored, block, least })
+  @tiles.push(tile)
+}
+
+// The last block may have lanes with no spot.
+inline fn Tile.new(take scored: Scored, block: Size, spot_count: Size) -> Tile {
+  spec scores = result.scored.scores
+  claim result.block == block and result.scored.biases == old scored.biases
+  claim every k in 0..lanes {
+    scores[k] == if k < spot_count { (old scored).scores[k] } else { Int.max_value() }
+  }
+
+  claim scores.has(result.least) and every score in scores { result.least <= score }
+
+  for lane in spot_count..lanes { scored.scores[lane] = Int.max_value() }
+  var least = Int.max_value()
+  for k in 0..lanes {
+    invariant every j in 0..k { least <= scored.scores[j] }
+    invariant if k == 0 {
+      least == Int.max_value()
+    } else {
+      any j in 0..k { least == scored.scores[j] }
+    }
+
+    least = min(least, scored.scores[k])
+  }
+
+  Tile { scored, block, least }
 }
 
 inline fn Comparison.score_block(edit self, block: Size) -> Scored {
+  claim @has_kept(old self) and @has_fetched(block) and block * lanes < @query.slot_count()
+  claim every k in 0..lanes {
+    block * lanes + k >= @query.slot_count()
+      or result.scores[k] == @query.score_at(block * lanes + k)
+  }
+
   @fetch(block)
   numbers = @row_numbers.chunk(@regions[block / lanes].rows_of[block % lanes], @query.width())
   @query.score_block(block, numbers, edit @scratch)

@@ -20,3 +20,152 @@ spec fn have_fetched(scan: Query, regions: [Progress], row_numbers: [u32], count
     }
   }
 }
+
+spec fn Comparison.has_scored(self, block: Int) -> Bool {
+  block >= 0
+    and @regions.get(block / lanes) is some(progress)
+    and not has_bit(progress.unscored, block % lanes)
+}
+
+// Nothing that was worked out has been lost.
+spec fn Comparison.has_kept(self, before: Comparison) -> Bool {
+  identical(@query, before.query) and @least_found <= before.least_found and every block: Size {
+    (@has_fetched(block) or not before.has_fetched(block))
+      and (@has_scored(block) or not before.has_scored(block))
+  }
+}
+
+spec fn are_bounded(scan: Query, regions: [Progress]) -> Bool {
+  every number, progress in regions {
+    every k in 0..lanes {
+      block = number * lanes + k
+      scan.is_bound(block, progress.bounds[k])
+        and (has_bit(progress.in_range, k) or scan.is_out_of_range(block))
+    }
+  }
+}
+
+// Each block is either unscored or has a tile, and each tile is right.
+spec fn are_scored(scan: Query, regions: [Progress], tiles: [Tile]) -> Bool {
+  (every tile in tiles { tile.is_from(scan) }) and every number, progress in regions {
+    every k in 0..lanes {
+      block = number * lanes + k
+      if block * lanes < scan.slot_count() and not has_bit(progress.unscored, k) {
+        has_bit(progress.fetched, k)
+          and tiles.get(progress.tile_of[k]) is some(tile)
+          and tile.block == block
+      }
+    }
+  }
+}
+
+spec fn Tile.is_from(self, scan: Query) -> Bool {
+  first = @block * lanes
+  first < scan.slot_count()
+    and (any k in 0..lanes { @least == @scored.scores[k] })
+    and every k in 0..lanes {
+      @least <= @scored.scores[k]
+        and @scored.scores[k]
+          == if first + k < scan.slot_count() { scan.score_at(first + k) } else { Int.max_value() }
+    }
+}
+
+spec fn is_least(least: Int, tiles: [Tile]) -> Bool {
+  (every tile in tiles { least <= tile.least })
+    and (least == Int.max_value() or any tile in tiles { least == tile.least })
+}
+
+// Whether each of a block's spots scores more than the limit.
+spec fn Comparison.is_over(self, block: Int, limit: Int) -> Bool {
+  every slot in block * lanes..min((block + 1) * lanes, @query.slot_count()) {
+    @query.score_at(slot) > limit
+  }
+}
+
+// Whether every spot that scores no more than the limit is in a tile.
+spec fn Comparison.has_scored_up_to(self, limit: Int) -> Bool {
+  every slot in 0..@query.slot_count() {
+    @query.score_at(slot) > limit or @has_scored(slot / lanes)
+  }
+}
+
+spec fn has_opened(progress: Progress, number: Int, most: u16, open: [Size], left: u64) -> Bool {
+  every k in 0..lanes {
+    if has_bit(progress.unscored, k) and progress.bounds[k] <= most {
+      has_bit(left, k) or any block in open { block == number * lanes + k }
+    }
+  }
+}
+
+spec fn Comparison.are_exact(self, found: [Match], limit: Int) -> Bool {
+  every each in found {
+    each.spot < @spot_count() and each.score == @true_score(each.spot) <= limit
+  }
+}
+
+spec fn Comparison.has_listed(self, tile: Tile, limit: Int, found: [Match], left: u64) -> Bool {
+  every k in 0..lanes {
+    if tile.scored.scores[k] <= limit and not has_bit(left, k) {
+      any each in found {
+        @query.signals.spot_at.get(tile.block * lanes + k) == each.spot
+      }
+    }
+  }
+}
+
+proof fn has_listed_all(comparison: Comparison, limit: Int, found: [Match]) {
+  require comparison.has_scored_up_to(limit)
+  require every tile in comparison.tiles { comparison.has_listed(tile, limit, found, 0) }
+  claim every spot in 0..comparison.spot_count() {
+    comparison.true_score(spot) > limit or any each in found { each.spot == spot }
+  }
+
+  prove every spot in 0..comparison.spot_count() {
+    if comparison.true_score(spot) <= limit {
+      any each in found { each.spot == spot }
+    }
+  } by {
+    is_in_tile(comparison, limit, spot)
+  }
+}
+
+proof fn is_least_score(comparison: Comparison, limit: Int) {
+  require comparison.has_scored_up_to(limit)
+
+  spec least = comparison.least_found
+  claim every spot in 0..comparison.spot_count() {
+    comparison.true_score(spot) >= min(limit + 1, least)
+  }
+
+  claim least == Int.max_value()
+    or any spot in 0..comparison.spot_count() { comparison.true_score(spot) == least }
+
+  prove every spot in 0..comparison.spot_count() {
+    if comparison.true_score(spot) <= limit { comparison.true_score(spot) >= least }
+  } by {
+    is_in_tile(comparison, limit, spot)
+  }
+
+  prove every tile in comparison.tiles {
+    every k in 0..lanes {
+      slot = tile.block * lanes + k
+      tile.scored.scores[k] == Int.max_value()
+        or (slot < comparison.spot_count()
+          and comparison.true_score(comparison.query.signals.spot_at[slot])
+            == tile.scored.scores[k])
+    }
+  }
+}
+
+proof fn is_in_tile(comparison: Comparison, limit: Int, spot: Int) {
+  require comparison.has_scored_up_to(limit), 0 <= spot < comparison.spot_count()
+  require comparison.true_score(spot) <= limit
+
+  spec slot = comparison.query.signals.slot_of[spot]
+  spec at = comparison.regions[slot / lanes / lanes].tile_of[slot / lanes % lanes]
+  claim at < comparison.tiles.size and comparison.tiles[at].block == slot / lanes
+  claim comparison.tiles[at].scored.scores[slot % lanes] == comparison.true_score(spot)
+
+  prove comparison.query.score_at(slot) == comparison.true_score(spot)
+  prove comparison.has_scored(slot / lanes)
+}
