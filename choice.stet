@@ -17,6 +17,14 @@ pub spec fn are_on_floor(candidates: [Candidate], plan: Plan, floor: Int) -> Boo
 // A track stays on its floor while that's in the running. Otherwise one floor has to be clearly
 // ahead of all the others, and if none is, there's no answer.
 pub fn pick_floor(plan: Plan, candidates: [Candidate], current: Int?) -> Int? {
+  claim every lead in candidates {
+    if plan.floor_of(lead.spot) is some(floor) and every each in candidates {
+      plan.floor_of(each.spot) == floor or each.cost - lead.cost >= floor_lead
+    } {
+      result == floor
+    }
+  }
+
   best = try candidates.min_by(each => each.cost)
   best_floor = plan.points[best.spot].floor
   var is_clear = true
@@ -30,6 +38,10 @@ pub fn pick_floor(plan: Plan, candidates: [Candidate], current: Int?) -> Int? {
   if is_clear { best_floor } else { none }
 }
 
+pub spec fn is_least(cost: Int, candidates: [Candidate], plan: Plan, floor: Int) -> Bool {
+  every each in candidates { plan.floor_of(each.spot) != floor or cost <= each.cost }
+}
+
 // Returns the floor's plausible candidates, best first, with costs that start at 0.
 pub fn shortlist(plan: Plan, take candidates: List<Candidate>, floor: Int) -> List<Candidate> {
   claim are_on_floor(result, plan, floor)
@@ -39,16 +51,37 @@ pub fn shortlist(plan: Plan, take candidates: List<Candidate>, floor: Int) -> Li
     }
   }
 
+  // The first is the floor's cheapest.
+  claim if result.first() is some(first) {
+    any each in old candidates {
+      each.spot == first.spot and is_least(each.cost, old candidates, plan, floor)
+    }
+  }
+
   var least = Int.max_value()
-  for each in candidates {
+  for i, each in candidates {
+    invariant is_least(least, candidates[..i], plan, floor)
+    invariant least == Int.max_value() or any earlier in candidates[..i] {
+      plan.floor_of(earlier.spot) == floor and earlier.cost == least
+    }
+
     if plan.points[each.spot].floor == floor { least = min(least, each.cost) }
   }
 
   candidates.retain(
     each => plan.points[each.spot].floor == floor and each.cost - least <= plausible_lag
   )
+  prove candidates.is_empty() or any each in candidates { each.cost == least }
   for edit each in candidates { each.cost -= least }
+  prove candidates.is_empty() or any each in candidates { each.cost == 0 }
+  prove every each in candidates {
+    any before in old candidates {
+      before.spot == each.spot and before.cost == each.cost + least
+    }
+  }
+
   candidates.sort_by(each => (each.cost, each.spot))
+  prove candidates.is_empty() or candidates[0].cost <= 0
   candidates.shrink_to_fit()  // A track keeps these.
   candidates
 }

@@ -31,6 +31,11 @@ pub spec fn Comparison.true_score(self, spot: Int) -> Int {
   @query.signals.score(spot, @query.known.scan)
 }
 
+pub spec fn Comparison.is_best(self, best: Int) -> Bool {
+  0 <= best < @spot_count()
+    and every spot in 0..@spot_count() { @true_score(best) <= @true_score(spot) }
+}
+
 pub spec fn Comparison.spot_count(self) -> Int { @query.signals.spots.size }
 
 // Each mask has a bit for each of a region's blocks.
@@ -122,8 +127,7 @@ pub fn Comparison.best_match(edit self) -> Match {
 // Every spot whose score is within `lag` of the least, in no order.
 pub fn Comparison.matches(edit self, lag: Size) -> List<Match> {
   claim any best in 0..@spot_count() {
-    (every spot in 0..@spot_count() { @true_score(best) <= @true_score(spot) })
-      and @are_all_up_to(result, @true_score(best) + lag)
+    @is_best(best) and @are_all_up_to(result, @true_score(best) + lag)
   }
 
   best = @best_match()

@@ -43,9 +43,14 @@ const wild_gap = 15
 
 pub fn Gap.is_wild(self) -> Bool { @db >= wild_gap }
 
+// A spot that scores less than this always fits. Its heard beacons are off by under 6 dB in all.
+pub const close_score = 24
+
 // Whether the scan could have been taken at this spot. Some spot always has the best score, even
 // for a scan from the parking lot, so that alone doesn't say.
 pub fn Comparison.fits(edit self, spot: Size, min_beacons: Int) -> Bool {
+  claim if @query.known.beacons.size >= min_beacons and @true_score(spot) < close_score { result }
+
   if @score(spot) < @least_misfit(min_beacons) { return true }
   gaps = @gaps(spot) else return false
   var surveyed = 0, wild = 0
@@ -60,6 +65,10 @@ pub fn Comparison.fits(edit self, spot: Size, min_beacons: Int) -> Bool {
 
 // Whether the best match fits, which a good enough score shows without finding it.
 pub fn Comparison.best_match_fits(edit self, min_beacons: Int) -> Bool {
+  claim every spot in 0..@spot_count() {
+    if @query.known.beacons.size >= min_beacons and @true_score(spot) < close_score { result }
+  }
+
   @least_found < @least_misfit(min_beacons) or @fits(@best_match().spot, min_beacons)
 }
 

@@ -70,6 +70,29 @@ spec fn Mall.hears_too_few(self, scan: Scan, min_beacons: Int) -> Bool {
   scoring.heard_count(@signals.beacons.names, scan.readings) < min_beacons
 }
 
+// No spot scores less than this one, it's within 6 dB of the scan in all, and the other floors
+// are clearly behind.
+spec fn Mall.is_clear_match(self, spot: Int, scan: Scan) -> Bool {
+  score = @signals.score(spot, scan.readings)
+  0 <= spot < @plan.places.size and score < 24 and every other, place in @plan.places {
+    lead = if place.floor == @plan.places[spot].floor { 0 } else { 48 }
+    @signals.score(other, scan.readings) >= score + lead
+  }
+}
+
+// Whether the place is a surveyed one, whose score is within `lag` of the least.
+spec fn Mall.is_near_best(self, place: Place, scan: Scan, lag: Int) -> Bool {
+  any spot in 0..@plan.places.size {
+    @plan.places[spot] == place and @trails_by_at_most(spot, scan, lag)
+  }
+}
+
+spec fn Mall.trails_by_at_most(self, spot: Int, scan: Scan, lag: Int) -> Bool {
+  every other in 0..@plan.places.size {
+    @signals.score(spot, scan.readings) <= @signals.score(other, scan.readings) + lag
+  }
+}
+
 pub type Answer = found(Fix) | unknown(Doubt)
 
 // `nearest` is the likeliest spot. `rides` has the changes of floor since the track's last fix.
@@ -210,6 +233,21 @@ pub fn Track.update(edit self, scan: Scan) -> Answer fails BadStrength | StaleSc
     == (not survey.are_possible(scan.readings)
       or (old @last is some(last) and scan.time < last.time))
 
+  // A track with no fix yet gets one from a clear match.
+  claim every spot in 0..@mall.plan.places.size {
+    if succeeds
+        and (old self).floor() is none
+        and not @mall.hears_too_few(scan, @min_beacons)
+        and @mall.is_clear_match(spot, scan) {
+      result is :found(fix)
+        and fix.floor == @mall.plan.places[spot].floor
+        and @mall.is_near_best(fix.nearest, scan, 0)
+    }
+  }
+
+  // The harm: a courier is sent to one spot, while another is far more like their scan.
+  claim if succeeds and result is :found(fix) { @mall.is_near_best(fix.nearest, scan, 120) }
+
   // The harm: in a mall with nothing but walks, the floor changes.
   claim if (old self).floor() is some(start)
       and (every link in @mall.plan.links { link.way is :walk }) {
@@ -242,6 +280,22 @@ fn Track.advance(edit self, scan: Scan) -> Step fails BadStrength | StaleScan {
     }
   }
 
+  claim if succeeds and result is :moved(_) {
+    @last is some(last) and @mall.trails_by_at_most(last.candidates[0].spot, scan, tolerated_lag)
+  }
+
+  claim every spot in 0..@mall.plan.places.size {
+    if succeeds
+        and (old self).floor() is none
+        and not @mall.hears_too_few(scan, @min_beacons)
+        and @mall.is_clear_match(spot, scan) {
+      result is :moved(_)
+        and @last is some(last)
+        and last.floor == @mall.plan.places[spot].floor
+        and @mall.trails_by_at_most(last.candidates[0].spot, scan, 0)
+    }
+  }
+
   if @last is some(last) and scan.time < last.time {
     fail StaleScan { time: scan.time, last_fix: last.time }
   }
@@ -270,6 +324,15 @@ fn Track.advance(edit self, scan: Scan) -> Step fails BadStrength | StaleScan {
     choice.pick_floor(@mall.plan, weighed.candidates, @floor()) else return :stayed(:floor_unclear)
   candidates = choice.shortlist(@mall.plan, take weighed.candidates, floor)
   nearest = candidates[0]
+  prove every spot in 0..@mall.plan.places.size {
+    if trip is none and @mall.is_clear_match(spot, scan) {
+      floor == @mall.plan.places[spot].floor
+        and comparison.true_score(nearest.spot) <= comparison.true_score(spot)
+    }
+  } by {
+    prove comparison.is_best(spot)
+  }
+
   is_close = comparison.all_score_at_least(comparison.score(nearest.spot) - tolerated_lag)
   if not (is_close and comparison.fits(nearest.spot, @min_beacons)) {
     return :stayed(:out_of_reach)

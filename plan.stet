@@ -46,6 +46,8 @@ spec fn are_names_of(names: [u8], starts: [Size], places: [Place]) -> Bool {
   }
 }
 
+pub spec fn Plan.floor_of(self, number: Int) -> Int? { @places.get(number)?.floor }
+
 pub fn Plan.place(self, number: Size) -> Place {
   claim number < @places.size and result == @places[number]
 

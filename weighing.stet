@@ -19,6 +19,15 @@ pub spec fn Weighed.is_from(self, trip: Trip) -> Bool {
 }
 
 pub fn anywhere(edit comparison: Comparison, now: Moment) -> Weighed {
+  claim identical(comparison.query, old comparison.query)
+  claim every each in result.candidates {
+    each.spot < comparison.spot_count() and each.cost == comparison.true_score(each.spot)
+  }
+
+  claim every best in 0..comparison.spot_count() {
+    not comparison.is_best(best) or any each in result.candidates { each.spot == best }
+  }
+
   matches = comparison.matches(plausible_lag)
   Weighed {
     candidates: matches.map(each => Candidate { spot: each.spot, cost: each.score, since: now }),
@@ -29,6 +38,7 @@ pub fn anywhere(edit comparison: Comparison, now: Moment) -> Weighed {
 pub fn is_long(trip: Trip) -> Bool { trip.now - trip.then > short_gap }
 
 pub fn within_reach(edit comparison: Comparison, trip: Trip) -> Weighed {
+  claim identical(comparison.query, old comparison.query)
   claim result.is_from(trip)
 
   if is_long(trip) { return toward_best_match(edit comparison, trip) }
@@ -52,6 +62,7 @@ fn search_all(trip: Trip) -> Weighed {
 }
 
 fn toward_best_match(edit comparison: Comparison, trip: Trip) -> Weighed {
+  claim identical(comparison.query, old comparison.query)
   claim result.is_from(trip)
 
   best = comparison.best_match().spot
