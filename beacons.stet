@@ -7,6 +7,9 @@ part proofs/beacons
 
 const longest_key = 24
 
+// The kernel counts a scan's beacons in a u32, four at a time.
+pub const max_count = u32.max_value() - 3
+
 // A name of up to `longest_key` bytes, as three words that may overlap.
 data Key { first: u64, middle: u64, last: u64, size: Int }
 
@@ -27,7 +30,7 @@ pub type Beacons {
 }
   claim @keys.size == @names.size + 1 and @keys[@names.size] == no_key
   claim every number, name in @names { @keys[number] == key_to_keep(name) }
-  claim @names.all_distinct(name => name) and @names.size <= u32.max_value() + 1
+  claim @names.all_distinct(name => name) and @names.size <= max_count
   claim has_filed(@buckets, @spilled, @names, @keys, @names.size)
 
 pub fn Beacons.new() -> Beacons {
@@ -88,6 +91,7 @@ pub inline fn Beacons.number(edit self, name: Str) -> u32 {
 }
 
 fn Beacons.add(edit self, name: Str) -> u32 {
+  require @names.size < max_count
   proved require every known in @names { known != name }
   claim @names == old @names + [name] and result == old @names.size
 

@@ -60,6 +60,8 @@ pub inline fn of_block(
   probes: [Probe],
   heard_count: Size,
 ) -> u16 {
+  proved require kernel.are_rows_for(probes, numbers, rows)
+  proved require numbers.size % batch_size == 0 and heard_count <= numbers.size
   claim every k in 0..lanes {
     if is_lined_up(rows, numbers, probes, heard_count, k) {
       is_bound(result, kernel.terms_in(rows, numbers, probes, k)[..heard_count], silent[k], false)
@@ -80,6 +82,8 @@ pub inline fn of_region(
   probes: [Probe],
   heard_count: Size,
 ) -> Bounds {
+  proved require kernel.are_rows_for(probes, numbers, rows)
+  proved require numbers.size % batch_size == 0 and heard_count <= numbers.size
   claim every k in 0..lanes {
     if is_lined_up(rows, numbers, probes, heard_count, k) {
       is_bound(result[k], kernel.terms_in(rows, numbers, probes, k)[..heard_count], silent[k], true)
@@ -98,6 +102,7 @@ inline fn add_up(
   are_peaks: Bool,
 ) -> Bounds {
   require numbers.size == probes.size, numbers.size % batch_size == 0, heard_count <= numbers.size
+  proved require kernel.are_rows_for(probes, numbers, rows)
   claim every k in 0..lanes {
     if is_lined_up(rows, numbers, probes, heard_count, k) {
       is_bound(
@@ -159,6 +164,7 @@ inline fn add_batch(
   heard_count: ProofOnly<Size>,
 ) -> (Row, Row) {
   require numbers.size == probes.size, at + batch_size <= numbers.size
+  proved require kernel.are_rows_for(probes, numbers, rows)
   claim every k in 0..lanes {
     terms = kernel.terms_in(rows, numbers, probes, k)
     if is_lined_up(rows, numbers, probes, heard_count, k) {

@@ -20,6 +20,7 @@ pub type Comparison {
   least_found: Int = Int.max_value(),  // The least score in any tile
 }
   claim kernel.is_padded(@scratch, @query.known.beacons.size)
+    and @scratch.size == @query.known.beacons.size.ceil_div(4)
     and @regions.size == @query.signals.regions.size
   claim have_fetched(@query, @regions, @row_numbers, @fetch_count)
   claim are_bounded(@query, @regions)
@@ -58,7 +59,7 @@ const usual_fetches = 32
 const usual_tiles = 8
 
 pub simd fn Comparison.new(signals: read Signals, take known: Known) -> Comparison {
-  proved require known.is_from(signals.beacons.names, known.scan)
+  proved require signals.has_recognized(known)
   claim identical(result.query.signals, signals) and identical(result.query.known, old known)
 
   scratch = kernel.new_scratch(known.beacons.size)
@@ -82,6 +83,7 @@ pub simd fn Comparison.new(signals: read Signals, take known: Known) -> Comparis
 }
 
 pub fn Comparison.score(edit self, spot: Size) -> Int {
+  proved require spot < @spot_count()
   claim spot < @spot_count() and result == @true_score(spot)
 
   slot = @query.signals.slot_of[spot]
@@ -91,6 +93,7 @@ pub fn Comparison.score(edit self, spot: Size) -> Int {
 
 // Returns a spot's score, unless that's more than the limit.
 pub fn Comparison.score_up_to(edit self, spot: Size, limit: Int) -> Int? {
+  proved require spot < @spot_count()
   claim if @true_score(spot) <= limit { result == @true_score(spot) } else { result is none }
 
   if limit < 0 or not @may_reach(@query.signals.slot_of[spot] / lanes, limit) { return none }
@@ -111,6 +114,7 @@ pub data Match { spot: u32, score: Int }
 
 // The spot with the least score, or the survey's first of them. The survey has to have a spot.
 pub fn Comparison.best_match(edit self) -> Match {
+  proved require @spot_count() > 0
   claim result.spot < @spot_count() and result.score == @true_score(result.spot)
   claim every spot in 0..@spot_count() {
     (result.score, Int(result.spot)) <= (@true_score(spot), spot)
@@ -126,6 +130,7 @@ pub fn Comparison.best_match(edit self) -> Match {
 
 // Every spot whose score is within `lag` of the least, in no order.
 pub fn Comparison.matches(edit self, lag: Size) -> List<Match> {
+  proved require @spot_count() > 0
   claim any best in 0..@spot_count() {
     @is_best(best) and @are_all_up_to(result, @true_score(best) + lag)
   }
@@ -211,6 +216,7 @@ simd fn Comparison.look_under(edit self, limit: Int, lag: Size) {
 
 // The blocks that haven't been scored, and whose bounds are no more than this.
 inline fn Comparison.open_blocks(self, most: u16) -> List<Size> {
+  claim every block in result { block * lanes < @query.slot_count() }
   claim every number, progress in @regions {
     every k in 0..lanes {
       not has_bit(progress.unscored, k)
@@ -222,11 +228,14 @@ inline fn Comparison.open_blocks(self, most: u16) -> List<Size> {
   var open = List<Size>()
   open.reserve(lanes)
   for number, progress in @regions {
+    invariant every block in open { block * lanes < @query.slot_count() }
     invariant every done in 0..number { has_opened(@regions[done], done, most, open, 0) }
 
     var left = masks.bitmask_x64(k => progress.bounds[k] <= most) & progress.unscored
     while left != 0 {
       invariant every done in 0..number { has_opened(@regions[done], done, most, open, 0) }
+      invariant every block in open { block * lanes < @query.slot_count() }
+      invariant every k in 0..lanes { not has_bit(left, k) or has_bit(progress.unscored, k) }
       invariant has_opened(progress, number, most, open, left)
 
       open.push(number * lanes + masks.first_set_bit(left))
@@ -238,6 +247,7 @@ inline fn Comparison.open_blocks(self, most: u16) -> List<Size> {
 }
 
 inline fn Comparison.bound(self, block: Size) -> u16 {
+  proved require block * lanes < @query.slot_count()
   claim @query.is_bound(block, result)
 
   @regions[block / lanes].bounds[block % lanes]
@@ -245,6 +255,7 @@ inline fn Comparison.bound(self, block: Size) -> u16 {
 
 // Returns false only if all of the block's spots score more than the limit.
 inline fn Comparison.may_reach(edit self, block: Size, limit: Int) -> Bool {
+  proved require block * lanes < @query.slot_count()
   claim result or @is_over(block, limit)
 
   if @bound(block) > in_bound_units(limit) { return false }
@@ -255,6 +266,7 @@ inline fn Comparison.may_reach(edit self, block: Size, limit: Int) -> Bool {
 
 // Finds the block's rows for the scan's beacons, and starts to load them.
 simd fn Comparison.fetch(edit self, block: Size) {
+  proved require block * lanes < @query.slot_count()
   claim @has_fetched(block)
   claim @has_kept(old self)
 
@@ -271,7 +283,8 @@ simd fn Comparison.fetch(edit self, block: Size) {
 }
 
 inline fn Comparison.fetched_rows(self, block: Size) -> [u32] {
-  claim not @has_fetched(block) or @query.are_rows_of(block, result)
+  proved require @has_fetched(block)
+  claim @query.are_rows_of(block, result)
 
   @row_numbers.chunk(@regions[block / lanes].rows_of[block % lanes], @query.width())
 }
@@ -289,12 +302,16 @@ simd fn Comparison.refine(edit self, block: Size) {
 }
 
 simd fn Comparison.likeliest_block(self) -> Size {
+  claim result == 0 or result * lanes < @query.slot_count()
+
   var best = (u16.max_value(), 0)
   for number, progress in @regions {
     var least = u16.max_value()
     for k in 0..lanes { least = min(least, progress.bounds[k]) }
-    lane = masks.first_set_bit(masks.bitmask_x64(k => progress.bounds[k] == least))
-    if least < best.0 { best = (least, number * lanes + lane) }
+    lowest = masks.bitmask_x64(k => progress.bounds[k] == least) & progress.unscored
+    if least < best.0 and lowest != 0 {
+      best = (least, number * lanes + masks.first_set_bit(lowest))
+    }
   }
 
   best.1
@@ -331,6 +348,7 @@ simd fn Comparison.scored_up_to(self, limit: Int) -> List<Match> {
 
 // Returns where a block's scores are in `tiles`, and works them out if that's needed.
 inline fn Comparison.tile_for(edit self, block: Size) -> u32 {
+  proved require block * lanes < @query.slot_count()
   claim @has_kept(old self)
   claim if block * lanes < @query.slot_count() {
     result < @tiles.size and @tiles[result].block == block
@@ -341,6 +359,7 @@ inline fn Comparison.tile_for(edit self, block: Size) -> u32 {
 }
 
 simd fn Comparison.add_tile(edit self, block: Size) {
+  proved require block * lanes < @query.slot_count()
   claim @has_kept(old self) and @has_scored(block)
 
   scored = @score_block(block)
@@ -382,6 +401,7 @@ inline fn Tile.new(take scored: Scored, block: Size, spot_count: Size) -> Tile {
 }
 
 inline fn Comparison.score_block(edit self, block: Size) -> Scored {
+  proved require block * lanes < @query.slot_count()
   claim @has_kept(old self) and @has_fetched(block) and block * lanes < @query.slot_count()
   claim every k in 0..lanes {
     block * lanes + k >= @query.slot_count()

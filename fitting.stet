@@ -49,6 +49,7 @@ pub const close_score = 24
 // Whether the scan could have been taken at this spot. Some spot always has the best score, even
 // for a scan from the parking lot, so that alone doesn't say.
 pub fn Comparison.fits(edit self, spot: Size, min_beacons: Int) -> Bool {
+  proved require spot < @spot_count()
   claim if @query.known.beacons.size >= min_beacons and @true_score(spot) < close_score { result }
 
   if @score(spot) < @least_misfit(min_beacons) { return true }
@@ -65,6 +66,7 @@ pub fn Comparison.fits(edit self, spot: Size, min_beacons: Int) -> Bool {
 
 // Whether the best match fits, which a good enough score shows without finding it.
 pub fn Comparison.best_match_fits(edit self, min_beacons: Int) -> Bool {
+  proved require @spot_count() > 0
   claim every spot in 0..@spot_count() {
     if @query.known.beacons.size >= min_beacons and @true_score(spot) < close_score { result }
   }

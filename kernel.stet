@@ -86,7 +86,7 @@ pub inline fn worst_score(heard_count: Size, surveyed_count: u32) -> Int {
 pub type Scratch = List<[Row; 4]>
 
 pub fn new_scratch(heard_count: Size) -> Scratch {
-  claim is_padded(result, heard_count)
+  claim is_padded(result, heard_count) and result.size == heard_count.ceil_div(4)
 
   List.filled(heard_count.ceil_div(4), [[u8(255); lanes]; 4])
 }
@@ -101,6 +101,7 @@ pub simd fn score_block(
   edit scratch: [[Row; 4]],
 ) -> Scored {
   require numbers.size == probes.size, 4 * scratch.size >= probes.size
+  proved require are_rows_for(probes, numbers, rows) and 4 * scratch.size <= u32.max_value()
   spec was_padded = is_padded(old scratch, probes.size)
   claim if was_padded { is_padded(scratch, probes.size) }
   claim every k in 0..lanes {
@@ -119,6 +120,7 @@ pub simd fn score_block(
   // that charge back, and pay for their gap instead.
   var scores = [0; lanes], start: Size = 0
   while start < max(surveyed.size, numbers.size) {
+    invariant every score in scores { score.abs() <= start << 7 }
     invariant every k in 0..lanes {
       terms = terms_in(rows, numbers, probes, k)
       cells = column(surveyed, k)
@@ -211,6 +213,7 @@ inline fn add_heard(
   shifts: Shifts,
 ) {
   require numbers.size == probes.size
+  proved require are_rows_for(probes, numbers, rows)
   proved require every sum in sums { 0 <= sum <= max_gap * rows_in_a_run }
   claim every k in 0..lanes {
     terms = terms_in(rows, numbers, probes, k)
@@ -281,6 +284,7 @@ inline fn find_biases(
   edit scratch: [[Row; 4]],
 ) -> Row {
   require numbers.size == probes.size, 4 * scratch.size >= probes.size
+  proved require are_rows_for(probes, numbers, rows) and 4 * scratch.size <= u32.max_value()
   spec was_padded = is_padded(old scratch, probes.size)
   claim if was_padded { is_padded(scratch, probes.size) }
   claim every k in 0..lanes {

@@ -21,6 +21,11 @@ pub spec fn cell_at(rows: [Row], number: Int, lane: Lane) -> Int {
   if 0 <= number < rows.size { rows[number][lane] } else { 0 }
 }
 
+// Whether each probe has the number of one of the rows.
+pub spec fn are_rows_for(probes: [Probe], numbers: [u32], rows: [Row]) -> Bool {
+  numbers.size == probes.size and every number in numbers { number < rows.size }
+}
+
 // One lane of each of these rows.
 pub spec fn column(rows: [Row], lane: Lane) -> [Int] { rows.map(row => Int(row[lane])) }
 

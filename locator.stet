@@ -53,6 +53,7 @@ pub fn Mall.new(spots: [Spot], links: [Link]) -> Mall fails BadPlan | BadStrengt
 // Compares a scan with every spot, in the survey's order. Lower is better, and 0 is a perfect
 // match.
 pub fn Mall.scores(self, readings: [Reading]) -> List<Int> fails BadStrength {
+  claim never panics
   claim succeeds == survey.are_possible(readings)
   claim if succeeds {
     result.size == @signals.spots.size

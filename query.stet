@@ -15,6 +15,8 @@ pub type Query {
   peak_rows: List<u32>,  // For each region, each beacon's row of peaks
 }
   claim @known.is_from(@signals.beacons.names, @known.scan) and are_probes(@probes, @known.heights)
+  claim @known.beacons.size <= @signals.beacons.names.size
+    and @probes.size < @known.beacons.size + bounds.batch_size
   claim have_found(@heard_by, @peak_rows, @probes.size, @signals, @known.beacons)
 
 // The score that scoring.stet defines for the spot in a slot.
@@ -43,7 +45,7 @@ pub spec fn Query.is_out_of_range(self, block: Int) -> Bool {
 const usual_regions = 4
 
 pub inline fn Query.new(signals: read Signals, take known: Known) -> Query {
-  proved require known.is_from(signals.beacons.names, known.scan)
+  proved require signals.has_recognized(known)
   claim identical(result.signals, signals) and identical(result.known, old known)
 
   for beacon in known.beacons { signals.entries.prefetch(signals.entry_starts[beacon]) }
@@ -104,6 +106,7 @@ pub inline fn Query.width(self) -> Size { @probes.size }
 
 // Returns which of a region's blocks heard one of the scan's beacons, and a rough bound for each.
 pub inline fn Query.bound_region(self, number: Size) -> (u64, Bounds) {
+  proved require number < @signals.regions.size
   claim every k in 0..lanes {
     @is_bound(number * lanes + k, result.1[k])
       and (has_bit(result.0, k) or @is_out_of_range(number * lanes + k))
@@ -149,6 +152,7 @@ pub inline fn Query.bound_region(self, number: Size) -> (u64, Bounds) {
 
 // Fills in a block's rows for the scan's beacons, and starts to load them.
 pub inline fn Query.find_rows(self, block: Size, edit numbers: [u32]) {
+  proved require block * lanes < @slot_count()
   proved require numbers.size == @width()
   claim @are_rows_of(block, numbers)
 
@@ -181,8 +185,9 @@ pub inline fn Query.score_block(
   numbers: [u32],
   edit scratch: Scratch,
 ) -> Scored {
+  proved require 4 * scratch.size <= u32.max_value()
   proved require @are_rows_of(block, numbers) and kernel.is_padded(scratch, @known.beacons.size)
-  claim kernel.is_padded(scratch, @known.beacons.size) and block * lanes < @slot_count()
+  claim kernel.is_padded(scratch, @known.beacons.size)
   claim every k in 0..lanes {
     block * lanes + k >= @slot_count() or result.scores[k] == @score_at(block * lanes + k)
   }

@@ -26,6 +26,10 @@ pub data Candidate { spot: u32, route: Route = on_foot, cost: Int, since: Moment
 // The time between two scans. The courier may have been at any of the starts at the time `then`.
 pub data Trip { plan: read Plan, starts: [Candidate], then: Moment, now: Moment }
 
+pub spec fn Trip.is_sound(self) -> Bool {
+  @then <= @now and @starts.size > 0 and every start in @starts { start.spot < @plan.places.size }
+}
+
 // During a search, costs are in milliseconds of running, so that even after a long gap none rounds
 // to 0, and the shorter of two routes still wins. A walk is half the speed of a run.
 fn Trip.ms_per_cost(self) -> Int {
@@ -46,6 +50,7 @@ const stroll_size = 32
 
 // Returns what a Search would find, in another order, if that's a few spots and there's no ride.
 pub simd fn Trip.stroll(self) -> List<Candidate>? {
+  proved require @is_sound()
   claim if result is some(reached) { @explains_all([], reached) }
 
   if @starts.size > stroll_size { return none }
@@ -136,6 +141,8 @@ pub type Search {
   claim every each in @queue.items() { @trip.explains(@legs, each.spot, each.since, each.route) }
 
 pub fn Search.new(trip: Trip, aim: u32?) -> Search {
+  proved require trip.is_sound()
+    and (aim is none or aim is some(spot) and spot < trip.plan.places.size)
   claim identical(result.trip, trip)
 
   ms_per_cost = trip.ms_per_cost()
@@ -209,6 +216,7 @@ pub fn Search.may_find(self, spot: u32, cost: Int) -> Bool {
 
 // The changes of floor on the way to a candidate, given the legs of the search that found it.
 pub fn Trip.hops(self, legs: [Leg], candidate: Candidate) -> List<Hop> {
+  proved require @is_sound()
   proved require are_in_order(legs)
   claim if @explains(legs, candidate.spot, candidate.since, candidate.route) {
     @leads_to(candidate.spot, result)

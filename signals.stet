@@ -220,6 +220,10 @@ pub spec fn Known.is_from(self, names: [Text], readings: [Reading]) -> Bool {
     }
 }
 
+pub spec fn Signals.has_recognized(self, known: Known) -> Bool {
+  known.is_from(@beacons.names, known.scan) and known.beacons.size <= @beacons.names.size
+}
+
 pub inline fn Known.has(self, beacon: u32) -> Bool {
   (@present[beacon / 64] >> (beacon % 64)) & 1 == 1
 }
@@ -227,9 +231,7 @@ pub inline fn Known.has(self, beacon: u32) -> Bool {
 // The scan's other beacons are ignored.
 pub fn Signals.recognize(self, readings: [Reading]) -> Known fails BadStrength {
   claim succeeds == are_possible(readings)
-  claim if succeeds {
-    result.scan == readings and result.is_from(@beacons.names, readings)
-  }
+  claim if succeeds { result.scan == readings and @has_recognized(result) }
 
   claim if succeeds {
     result.beacons.size == scoring.heard_count(@beacons.names, readings)
@@ -286,6 +288,7 @@ inline fn Signals.known_readings(self, readings: [Reading]) -> List<Heard> fails
 
 // Leaves each beacon's strongest reading, and returns a bit for each beacon that has one.
 inline fn keep_strongest(edit heard: List<Heard>, beacon_count: Size) -> List<u64> {
+  proved require every each in heard { each.beacon < beacon_count }
   claim heard.all_distinct(each => each.beacon)
   claim every each in heard { (old heard).has(each) }
   claim every each in old heard {

@@ -19,6 +19,7 @@ pub spec fn Weighed.is_from(self, trip: Trip) -> Bool {
 }
 
 pub fn anywhere(edit comparison: Comparison, now: Moment) -> Weighed {
+  proved require comparison.spot_count() > 0
   claim identical(comparison.query, old comparison.query)
   claim every each in result.candidates {
     each.spot < comparison.spot_count() and each.cost == comparison.true_score(each.spot)
@@ -38,6 +39,7 @@ pub fn anywhere(edit comparison: Comparison, now: Moment) -> Weighed {
 pub fn is_long(trip: Trip) -> Bool { trip.now - trip.then > short_gap }
 
 pub fn within_reach(edit comparison: Comparison, trip: Trip) -> Weighed {
+  proved require trip.is_sound() and trip.plan.places.size == comparison.spot_count()
   claim identical(comparison.query, old comparison.query)
   claim result.is_from(trip)
 
@@ -54,6 +56,7 @@ pub fn within_reach(edit comparison: Comparison, trip: Trip) -> Weighed {
 }
 
 fn search_all(trip: Trip) -> Weighed {
+  proved require trip.is_sound()
   claim result.is_from(trip)
 
   var search = Search.new(trip, none), candidates = List<Candidate>()
@@ -62,6 +65,7 @@ fn search_all(trip: Trip) -> Weighed {
 }
 
 fn toward_best_match(edit comparison: Comparison, trip: Trip) -> Weighed {
+  proved require trip.is_sound() and trip.plan.places.size == comparison.spot_count()
   claim identical(comparison.query, old comparison.query)
   claim result.is_from(trip)
 

@@ -50,7 +50,9 @@ spec fn are_scored(scan: Query, regions: [Progress], tiles: [Tile]) -> Bool {
   (every tile in tiles { tile.is_from(scan) }) and every number, progress in regions {
     every k in 0..lanes {
       block = number * lanes + k
-      if block * lanes < scan.slot_count() and not has_bit(progress.unscored, k) {
+      if block * lanes >= scan.slot_count() {
+        not has_bit(progress.unscored, k)
+      } else if not has_bit(progress.unscored, k) {
         has_bit(progress.fetched, k)
           and tiles.get(progress.tile_of[k]) is some(tile)
           and tile.block == block

@@ -36,8 +36,7 @@ spec fn have_found(
 }
 
 pub spec fn Query.are_rows_of(self, block: Int, numbers: [u32]) -> Bool {
-  0 <= block
-    and block / lanes < @signals.regions.size
+  0 <= block * lanes < @slot_count()
     and numbers.size == @probes.size
     and every i, number in numbers {
       at = block / lanes * @probes.size + i

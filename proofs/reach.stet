@@ -19,7 +19,8 @@ spec fn Trip.reaches(self, spot: Int, since: Moment, rides: [Hop]) -> Bool {
 
 // A journey gets to the spot at that time, by the route's rides. A tied route doesn't say which.
 pub spec fn Trip.explains(self, legs: [Leg], spot: Int, since: Moment, route: Route) -> Bool {
-  @gets_to(spot, since)
+  0 <= spot < @plan.places.size
+    and @gets_to(spot, since)
     and (route == tied or (route < legs.size + 2 and @reaches(spot, since, rides_on(legs, route))))
 }
 
