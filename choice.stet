@@ -14,9 +14,26 @@ pub spec fn are_on_floor(candidates: [Candidate], plan: Plan, floor: Int) -> Boo
   }
 }
 
+// Whether each is one of the plan's places, with a cost that's too small to overflow.
+pub spec fn are_weighed(candidates: [Candidate], plan: Plan) -> Bool {
+  every each in candidates { each.spot < plan.places.size and 0 <= each.cost <= 1 << 52 }
+}
+
+// Whether they're plausible and best first, with costs that start at 0.
+pub spec fn is_shortlist(candidates: [Candidate]) -> Bool {
+  candidates.size > 0 and candidates[0].cost == 0 and every j, each in candidates {
+    0 <= each.cost <= plausible_lag and every i in 0..j { candidates[i].cost <= each.cost }
+  }
+}
+
 // A track stays on its floor while that's in the running. Otherwise one floor has to be clearly
 // ahead of all the others, and if none is, there's no answer.
 pub fn pick_floor(plan: Plan, candidates: [Candidate], current: Int?) -> Int? {
+  proved require are_weighed(candidates, plan)
+  claim if result is some(floor) {
+    any each in candidates { plan.floor_of(each.spot) == floor }
+  }
+
   claim every lead in candidates {
     if plan.floor_of(lead.spot) is some(floor) and every each in candidates {
       plan.floor_of(each.spot) == floor or each.cost - lead.cost >= floor_lead
@@ -44,7 +61,9 @@ pub spec fn is_least(cost: Int, candidates: [Candidate], plan: Plan, floor: Int)
 
 // Returns the floor's plausible candidates, best first, with costs that start at 0.
 pub fn shortlist(plan: Plan, take candidates: List<Candidate>, floor: Int) -> List<Candidate> {
-  claim are_on_floor(result, plan, floor)
+  proved require are_weighed(candidates, plan)
+    and any each in candidates { plan.floor_of(each.spot) == floor }
+  claim are_on_floor(result, plan, floor) and is_shortlist(result)
   claim every kept in result {
     any each in old candidates {
       kept.spot == each.spot and kept.route == each.route and kept.since == each.since
@@ -71,9 +90,9 @@ pub fn shortlist(plan: Plan, take candidates: List<Candidate>, floor: Int) -> Li
   candidates.retain(
     each => plan.points[each.spot].floor == floor and each.cost - least <= plausible_lag
   )
-  prove candidates.is_empty() or any each in candidates { each.cost == least }
+  prove any each in candidates { each.cost == least }
   for edit each in candidates { each.cost -= least }
-  prove candidates.is_empty() or any each in candidates { each.cost == 0 }
+  prove any each in candidates { each.cost == 0 }
   prove every each in candidates {
     any before in old candidates {
       before.spot == each.spot and before.cost == each.cost + least
@@ -81,7 +100,7 @@ pub fn shortlist(plan: Plan, take candidates: List<Candidate>, floor: Int) -> Li
   }
 
   candidates.sort_by(each => (each.cost, each.spot))
-  prove candidates.is_empty() or candidates[0].cost <= 0
+  prove candidates[0].cost <= 0
   candidates.shrink_to_fit()  // A track keeps these.
   candidates
 }

@@ -7,6 +7,7 @@ part fitting, proofs/comparison
 import masks
 import ./bounds { Bounds, in_bound_units }
 import ./kernel { Height, Lane, Row, Scored, Scratch, base, lanes, zero_bias }
+import ./proofs/ranks { rank }
 import ./query { Query }
 import ./signals { Known, Signals, spots_in_a_region }
 
@@ -23,9 +24,13 @@ pub type Comparison {
     and @scratch.size == @query.known.beacons.size.ceil_div(4)
     and @regions.size == @query.signals.regions.size
   claim have_fetched(@query, @regions, @row_numbers, @fetch_count)
+  claim are_counted(@regions, @fetch_count, @tiles.size) and @least_found >= 0
   claim are_bounded(@query, @regions)
   claim are_scored(@query, @regions, @tiles) and is_least(@least_found, @tiles)
-  claim every method { identical(@query, old @query) }
+  claim every method { @has_kept(old self) }
+  claim every pub method {
+    every spot: u32 { @is_scored(spot) or not (old self).is_scored(spot) }
+  }
 
 // The score that scoring.stet defines for a spot, by its number in the survey.
 pub spec fn Comparison.true_score(self, spot: Int) -> Int {
@@ -84,7 +89,7 @@ pub simd fn Comparison.new(signals: read Signals, take known: Known) -> Comparis
 
 pub fn Comparison.score(edit self, spot: Size) -> Int {
   proved require spot < @spot_count()
-  claim spot < @spot_count() and result == @true_score(spot)
+  claim result == @true_score(spot) and @is_scored(spot)
 
   slot = @query.signals.slot_of[spot]
   tile = @tile_for(slot / lanes)
@@ -94,7 +99,11 @@ pub fn Comparison.score(edit self, spot: Size) -> Int {
 // Returns a spot's score, unless that's more than the limit.
 pub fn Comparison.score_up_to(edit self, spot: Size, limit: Int) -> Int? {
   proved require spot < @spot_count()
-  claim if @true_score(spot) <= limit { result == @true_score(spot) } else { result is none }
+  claim if @true_score(spot) <= limit {
+    result == @true_score(spot) and @is_scored(spot)
+  } else {
+    result is none
+  }
 
   if limit < 0 or not @may_reach(@query.signals.slot_of[spot] / lanes, limit) { return none }
   score = @score(spot)
@@ -103,6 +112,7 @@ pub fn Comparison.score_up_to(edit self, spot: Size, limit: Int) -> Int? {
 
 // Whether every spot scores at least this much.
 pub fn Comparison.all_score_at_least(edit self, least: Int) -> Bool {
+  proved require least > Int.min_value()
   claim result == every spot in 0..@spot_count() { @true_score(spot) >= least }
 
   @look_under(least - 1, 0)
@@ -144,12 +154,9 @@ pub fn Comparison.matches(edit self, lag: Size) -> List<Match> {
 
 // Whether these are the spots that score no more than the limit, with their scores.
 pub spec fn Comparison.are_all_up_to(self, found: [Match], limit: Int) -> Bool {
-  (every each in found {
-    each.spot < @spot_count() and each.score == @true_score(each.spot) <= limit
-  })
-    and every spot in 0..@spot_count() {
-      @true_score(spot) > limit or any each in found { each.spot == spot }
-    }
+  @are_exact(found, limit) and every spot in 0..@spot_count() {
+    @true_score(spot) > limit or any each in found { each.spot == spot }
+  }
 }
 
 // Returns a score for each spot, in the survey's order.
@@ -161,7 +168,7 @@ pub fn Comparison.scores(edit self) -> List<Int> {
   spec worst = scores
   spec spot_at = @query.signals.spot_at
   for block in 0..scores.size.ceil_div(lanes) {
-    invariant identical(@query, old @query) and scores.size == worst.size
+    invariant @has_kept(old self) and scores.size == worst.size
     invariant every slot, spot in spot_at {
       scores[spot] == if slot < block * lanes { @query.score_at(slot) } else { worst[spot] }
     }
@@ -210,7 +217,9 @@ simd fn Comparison.look_under(edit self, limit: Int, lag: Size) {
       @has_scored(open[j]) or @is_over(open[j], min(limit, @least_found + lag))
     }
 
-    if @bound(block) <= in_bound_units(min(limit - lag, @least_found) + lag) { @add_tile(block) }
+    if @bound(block) <= in_bound_units(min(limit - lag, @least_found) + lag) {
+      _ = @tile_for(block)
+    }
   }
 }
 
@@ -255,6 +264,7 @@ inline fn Comparison.bound(self, block: Size) -> u16 {
 
 // Returns false only if all of the block's spots score more than the limit.
 inline fn Comparison.may_reach(edit self, block: Size, limit: Int) -> Bool {
+  proved require limit >= 0
   proved require block * lanes < @query.slot_count()
   claim result or @is_over(block, limit)
 
@@ -268,11 +278,11 @@ inline fn Comparison.may_reach(edit self, block: Size, limit: Int) -> Bool {
 simd fn Comparison.fetch(edit self, block: Size) {
   proved require block * lanes < @query.slot_count()
   claim @has_fetched(block)
-  claim @has_kept(old self)
 
   (number, lane) = (block / lanes, block % lanes)
   edit progress = @regions[number]
   if (progress.fetched >> lane) & 1 == 1 { return }
+  proof ranks.differs_at(progress.fetched, progress.fetched | (u64(1) << lane), lane)
   progress.fetched |= u64(1) << lane
 
   start = @row_numbers.size
@@ -292,7 +302,6 @@ inline fn Comparison.fetched_rows(self, block: Size) -> [u32] {
 // Gives a fetched block its closer bound.
 simd fn Comparison.refine(edit self, block: Size) {
   proved require @has_fetched(block)
-  claim @has_kept(old self)
 
   (number, lane) = (block / lanes, block % lanes)
   if (@regions[number].rough >> lane) & 1 == 0 { return }
@@ -318,6 +327,7 @@ simd fn Comparison.likeliest_block(self) -> Size {
 }
 
 simd fn Comparison.scored_up_to(self, limit: Int) -> List<Match> {
+  proved require limit < Int.max_value()
   claim not @has_scored_up_to(limit) or @are_all_up_to(result, limit)
 
   var found = List<Match>()
@@ -349,18 +359,17 @@ simd fn Comparison.scored_up_to(self, limit: Int) -> List<Match> {
 // Returns where a block's scores are in `tiles`, and works them out if that's needed.
 inline fn Comparison.tile_for(edit self, block: Size) -> u32 {
   proved require block * lanes < @query.slot_count()
-  claim @has_kept(old self)
-  claim if block * lanes < @query.slot_count() {
-    result < @tiles.size and @tiles[result].block == block
-  }
+  claim @has_scored(block)
+  claim result < @tiles.size and @tiles[result].block == block
 
   if (@regions[block / lanes].unscored >> (block % lanes)) & 1 == 1 { @add_tile(block) }
   @regions[block / lanes].tile_of[block % lanes]
 }
 
 simd fn Comparison.add_tile(edit self, block: Size) {
+  proved require not @has_scored(block)
   proved require block * lanes < @query.slot_count()
-  claim @has_kept(old self) and @has_scored(block)
+  claim @has_scored(block)
 
   scored = @score_block(block)
   tile = Tile.new(scored, block, @query.signals.spot_at.size - block * lanes)
@@ -369,6 +378,7 @@ simd fn Comparison.add_tile(edit self, block: Size) {
 
   edit progress = @regions[block / lanes]
   others = ~(u64(1) << (block % lanes))
+  proof ranks.differs_at(progress.unscored & others, progress.unscored, block % lanes)
   (progress.rough, progress.unscored) = (progress.rough & others, progress.unscored & others)
   progress.tile_of[block % lanes] = u32(@tiles.size)
   @tiles.push(tile)
@@ -402,7 +412,7 @@ inline fn Tile.new(take scored: Scored, block: Size, spot_count: Size) -> Tile {
 
 inline fn Comparison.score_block(edit self, block: Size) -> Scored {
   proved require block * lanes < @query.slot_count()
-  claim @has_kept(old self) and @has_fetched(block) and block * lanes < @query.slot_count()
+  claim @has_fetched(block) and block * lanes < @query.slot_count()
   claim every k in 0..lanes {
     block * lanes + k >= @query.slot_count()
       or result.scores[k] == @query.score_at(block * lanes + k)

@@ -8,10 +8,18 @@ pub data Gap { db: Int, is_surveyed: Bool }
 
 // How the scan compares with one spot, a beacon at a time.
 pub type Gaps { rows: [Row], numbers: [u32], heights: [Height], lane: Lane, bias: Int }
+  claim @numbers.size >= @heights.size and every number in @numbers { number < @rows.size }
+  claim @bias.abs() <= zero_bias
+
+pub spec fn Gaps.size(self) -> Int { @heights.size }
 
 // Returns none if the spot has no beacon in common with the scan. Its score must have been asked
 // for.
 pub inline fn Comparison.gaps(self, spot: Size) -> Gaps? {
+  proved require @is_scored(spot)
+  claim (result is not none) == @has_gaps(spot)
+  claim if result is some(gaps) { gaps.size() == @query.known.beacons.size }
+
   slot = @query.signals.slot_of[spot]
   (number, block, lane) = (slot / spots_in_a_region, slot / lanes % lanes, slot % lanes)
   progress = @regions[number]
@@ -32,6 +40,8 @@ pub inline fn Comparison.gaps(self, spot: Size) -> Gaps? {
 // The gap of the scan's known beacon at this position. Whether it was surveyed is a toss-up, so
 // there's no branch on that.
 pub inline fn Gaps.at(self, i: Size) -> Gap {
+  proved require i < @size()
+
   surveyed = Int(@rows[@numbers[i]][@lane])
   is_surveyed = surveyed != 0
   above = @heights[i] - @bias - max(surveyed - base, 0)
@@ -49,8 +59,10 @@ pub const close_score = 24
 // Whether the scan could have been taken at this spot. Some spot always has the best score, even
 // for a scan from the parking lot, so that alone doesn't say.
 pub fn Comparison.fits(edit self, spot: Size, min_beacons: Int) -> Bool {
+  proved require 2 <= min_beacons <= @query.known.beacons.size
+  claim if result { @has_gaps(spot) }
   proved require spot < @spot_count()
-  claim if @query.known.beacons.size >= min_beacons and @true_score(spot) < close_score { result }
+  claim if @true_score(spot) < close_score { result }
 
   if @score(spot) < @least_misfit(min_beacons) { return true }
   gaps = @gaps(spot) else return false
@@ -66,9 +78,10 @@ pub fn Comparison.fits(edit self, spot: Size, min_beacons: Int) -> Bool {
 
 // Whether the best match fits, which a good enough score shows without finding it.
 pub fn Comparison.best_match_fits(edit self, min_beacons: Int) -> Bool {
+  proved require 2 <= min_beacons <= @query.known.beacons.size
   proved require @spot_count() > 0
   claim every spot in 0..@spot_count() {
-    if @query.known.beacons.size >= min_beacons and @true_score(spot) < close_score { result }
+    if @true_score(spot) < close_score { result }
   }
 
   @least_found < @least_misfit(min_beacons) or @fits(@best_match().spot, min_beacons)
@@ -76,6 +89,9 @@ pub fn Comparison.best_match_fits(edit self, min_beacons: Int) -> Bool {
 
 // A spot that doesn't fit has so many unsurveyed beacons, or wild ones, that it scores this much.
 fn Comparison.least_misfit(self, min_beacons: Int) -> Int {
+  proved require 2 <= min_beacons <= @query.known.beacons.size
+  claim close_score <= result <= @query.unshared_score()
+
   count = @query.known.beacons.size
   kernel.heard_weight
     * min(kernel.unsurveyed_gap * (count - min_beacons + 1), wild_gap * (count / 3 + 1))

@@ -7,14 +7,14 @@ pub module
 
 import ./area
 import ./choice
-import ./comparison { Comparison }
+import ./comparison { Comparison, close_score }
 import ./moved { Suspects }
 import ./plan { Plan }
 import ./reach { Candidate, Hop, Journey, Trip }
 import ./scoring
 import ./signals { Signals }
 import ./survey
-import ./weighing
+import ./weighing { Weighed }
 
 pub type Reading = survey.Reading
 pub type Dbm = survey.Dbm
@@ -166,8 +166,10 @@ StaleScan is Shown {
 // Follows one courier.
 pub type Track { mall: Mall, min_beacons: MinBeacons, last: LastFix?, suspects: Suspects }
   claim if @last is some(last) {
-    last.candidates.size > 0 and choice.are_on_floor(last.candidates, @mall.plan, last.floor)
+    choice.is_shortlist(last.candidates)
+      and choice.are_on_floor(last.candidates, @mall.plan, last.floor)
   }
+  claim @suspects.are_within(@mall.signals.beacons.names.size)
   claim every pub method {
     identical(@mall, old @mall) and @min_beacons == old @min_beacons
   }
@@ -203,6 +205,7 @@ pub fn Track.floor(self) -> Int? { @last?.floor }
 
 // Takes the next scan. Only a fix changes the track.
 pub fn Track.update(edit self, scan: Scan) -> Answer fails BadStrength | StaleScan {
+  claim never panics except [area.around, reach.add_ms, reach.next_route, reach.Trip.search_again]
   claim if succeeds and result is :found(fix) {
     @floor() == fix.floor
   } else {
@@ -309,24 +312,14 @@ fn Track.advance(edit self, scan: Scan) -> Step fails BadStrength | StaleScan {
   if known.beacons.size < @min_beacons { return :stayed(:too_few_beacons) }
 
   var comparison = Comparison.new(@mall.signals, known)
-  trip = @last.map(last => last.trip(@mall.plan, scan.time))
-
-  // A scan that matches nowhere isn't worth a long search. A short one goes first, since the scores
-  // that it finds usually show that the best match fits.
-  is_short = trip is some(since_last) and not weighing.is_long(since_last)
-  if not (is_short or comparison.best_match_fits(@min_beacons)) { return :stayed(:no_match) }
-  weighed = match trip {
-    some(since_last) => weighing.within_reach(edit comparison, since_last)
-    none => weighing.anywhere(edit comparison, scan.time)
-  }
-
-  if is_short and not comparison.best_match_fits(@min_beacons) { return :stayed(:no_match) }
+  weighed = @weigh(edit comparison, scan.time) else return :stayed(:no_match)
   floor =
     choice.pick_floor(@mall.plan, weighed.candidates, @floor()) else return :stayed(:floor_unclear)
+  spec legs = weighed.legs
   candidates = choice.shortlist(@mall.plan, take weighed.candidates, floor)
   nearest = candidates[0]
   prove every spot in 0..@mall.plan.places.size {
-    if trip is none and @mall.is_clear_match(spot, scan) {
+    if @last is none and @mall.is_clear_match(spot, scan) {
       floor == @mall.plan.places[spot].floor
         and comparison.true_score(nearest.spot) <= comparison.true_score(spot)
     }
@@ -334,14 +327,17 @@ fn Track.advance(edit self, scan: Scan) -> Step fails BadStrength | StaleScan {
     prove comparison.is_best(spot)
   }
 
-  is_close = comparison.all_score_at_least(comparison.score(nearest.spot) - tolerated_lag)
-  if not (is_close and comparison.fits(nearest.spot, @min_beacons)) {
+  prove every each in candidates { comparison.is_scored(each.spot) }
+  if not is_believable(edit comparison, nearest.spot, @min_beacons) {
     return :stayed(:out_of_reach)
   }
 
-  hops = if trip is some(since_last) { since_last.hops(weighed.legs, nearest) } else { [] }
-  proof if trip is some(since_last) and @floor() is some(start) {
-    reach.rides_change_floors(since_last, start, nearest.spot, hops)
+  var hops = List<Hop>()
+  if @last is some(last) {
+    trip = last.trip(@mall.plan, scan.time)
+    prove trip.explains_all(legs, candidates)
+    hops = trip.hops(weighed.legs, nearest)
+    proof reach.rides_change_floors(trip, last.floor, nearest.spot, hops)
   }
 
   @suspects.observe(comparison, likely_part(candidates))
@@ -349,12 +345,72 @@ fn Track.advance(edit self, scan: Scan) -> Step fails BadStrength | StaleScan {
   :moved(hops)
 }
 
+// Returns the spots where the courier could be, or none if the scan matches nowhere.
+fn Track.weigh(self, edit comparison: Comparison, now: Moment) -> Weighed? {
+  proved require identical(comparison.query.signals, @mall.signals)
+  proved require comparison.query.known.beacons.size >= @min_beacons
+  proved require if @last is some(last) { last.time <= now }
+  claim identical(comparison.query, old comparison.query)
+  claim match result {
+    some(weighed) => weighed.is_scored_in(comparison)
+      and choice.are_weighed(weighed.candidates, @mall.plan)
+      and match @last {
+        some(last) => weighed.is_from(last.trip(@mall.plan, now))
+        none => weighed.is_anywhere(comparison)
+      }
+    none => every spot in 0..comparison.spot_count() { comparison.true_score(spot) >= close_score }
+  }
+
+  trip = @last.map(last => last.trip(@mall.plan, now))
+
+  // A scan that matches nowhere isn't worth a long search. A short one goes first, since the scores
+  // that it finds usually show that the best match fits.
+  is_short = trip is some(since_last) and not weighing.is_long(since_last)
+  if not (is_short or comparison.best_match_fits(@min_beacons)) { return none }
+  weighed = match trip {
+    some(since_last) => weighing.within_reach(edit comparison, since_last)
+    none => weighing.anywhere(edit comparison, now)
+  }
+
+  if is_short and not comparison.best_match_fits(@min_beacons) { return none }
+  weighed
+}
+
+// Whether the scan could have been taken at this spot, and no other is far more like it.
+fn is_believable(edit comparison: Comparison, spot: Size, min_beacons: MinBeacons) -> Bool {
+  proved require spot < comparison.spot_count()
+    and comparison.query.known.beacons.size >= min_beacons
+  claim identical(comparison.query, old comparison.query)
+  claim every other: u32 {
+    comparison.is_scored(other) or not (old comparison).is_scored(other)
+  }
+
+  claim if comparison.is_best(spot) and comparison.true_score(spot) < close_score { result }
+  claim if result {
+    comparison.has_gaps(spot) and every other in 0..comparison.spot_count() {
+      comparison.true_score(spot) <= comparison.true_score(other) + tolerated_lag
+    }
+  }
+
+  comparison.all_score_at_least(comparison.score(spot) - tolerated_lag)
+    and comparison.fits(spot, min_beacons)
+}
+
 // The candidates are best first.
 fn likely_part(candidates: [Candidate]) -> [Candidate] {
-  candidates[..candidates.count(each => each.cost < likely_lag)]
+  proved require choice.is_shortlist(candidates)
+  claim result.size > 0
+    and result.is_prefix_of(candidates)
+    and every each in result { each.cost < likely_lag }
+
+  candidates[..candidates.find_where(each => each.cost >= likely_lag) else candidates.size]
 }
 
 fn Track.answer(self, step: Step) -> Answer {
+  proved require if step is :moved(hops) {
+    @last is not none and every hop in hops { hop.is_listed(@mall.plan) }
+  }
+
   claim match step {
     :stayed(doubt) => result == :unknown(doubt)
     :moved(hops) => result is :found(fix)
@@ -422,6 +478,9 @@ fn describe(
   floor: Int,
   take moved_beacons: List<Text>,
 ) -> Fix {
+  proved require choice.are_on_floor(likely, layout, floor)
+    and every hop in hops { hop.is_listed(layout) }
+
   spots = likely.map(each => Likely {
     place: layout.place(each.spot),
     weight: likely_lag - each.cost,

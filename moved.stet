@@ -17,6 +17,12 @@ const agreeing_gap = 5
 
 // The strikes of each beacon that has any, by its number.
 pub type Suspects { strikes: Map<u32, Int> }
+  claim every _, count in @strikes { 1 <= count <= max_strikes }
+
+// Whether each suspect is one of this many beacons.
+pub spec fn Suspects.are_within(self, beacon_count: Int) -> Bool {
+  every beacon, _ in @strikes { beacon < beacon_count }
+}
 
 pub spec fn Suspects.is_empty(self) -> Bool { @strikes.is_empty() }
 
@@ -25,6 +31,13 @@ pub fn Suspects.new() -> Suspects { Suspects { strikes: Map() } }
 // Judges a scan that was taken at one of these spots, which are likeliest first. A beacon only gets
 // a strike if none of them explains it.
 pub fn Suspects.observe(edit self, comparison: Comparison, likely: [Candidate]) {
+  spec beacon_count = comparison.query.signals.beacons.names.size
+  proved require @are_within(beacon_count)
+    and likely.size > 0
+    and comparison.has_gaps(likely[0].spot)
+  proved require every each in likely { comparison.is_scored(each.spot) }
+  claim @are_within(beacon_count)
+
   nearest = comparison.gaps(likely[0].spot) else panic("the scan fits the likeliest spot")
   beacons = comparison.query.known.beacons
   for i, beacon in beacons {
@@ -35,6 +48,8 @@ pub fn Suspects.observe(edit self, comparison: Comparison, likely: [Candidate]) 
   }
 
   for position in reverse 0..@strikes.size {
+    invariant position <= @strikes.size
+
     beacon = copy @strikes.key_at(position)
     if not comparison.query.known.has(beacon) { continue }
     gap = nearest.at(beacons.find(beacon) else panic("the scan has it"))
@@ -46,11 +61,16 @@ pub fn Suspects.observe(edit self, comparison: Comparison, likely: [Candidate]) 
 }
 
 fn explains(comparison: Comparison, spot: Size, beacon_position: Size) -> Bool {
+  proved require comparison.is_scored(spot)
+    and beacon_position < comparison.query.known.beacons.size
+
   comparison.gaps(spot) is some(gaps) and not gaps.at(beacon_position).is_wild()
 }
 
 // The names of the beacons that seem to have moved, in order.
 pub fn Suspects.names(self, survey: Signals) -> List<Text> {
+  proved require @are_within(survey.beacons.names.size)
+
   var names = List<Text>()
   for beacon, strikes in @strikes {
     if strikes >= strikes_to_report { names.push(survey.beacons.names[beacon]) }

@@ -35,20 +35,24 @@ pub type Plan {
   pub readonly places: ProofOnly<List<Place>>,
   pub readonly links: ProofOnly<List<Link>>,
 }
-  claim @points.size == @places.size
+  claim @points.size == @places.size and @extents_cm.size == @places.size
   claim every i, place in @places { @points[i] == Point.of(place) }
   claim are_names_of(@names.bytes, @name_starts, @places)
   claim are_exits_of(@exits, @exit_starts, @places, @links)
 
 spec fn are_names_of(names: [u8], starts: [Size], places: [Place]) -> Bool {
   starts.size > places.size and every i, place in places {
-    starts[i] <= starts[i + 1] <= names.size and names[starts[i]..starts[i + 1]] == place.name.bytes
+    starts[i] <= starts[i + 1] <= names.size
+      and names[starts[i]..starts[i + 1]] == place.name.bytes
+      and names.is_boundary(starts[i])
+      and names.is_boundary(starts[i + 1])
   }
 }
 
 pub spec fn Plan.floor_of(self, number: Int) -> Int? { @places.get(number)?.floor }
 
 pub fn Plan.place(self, number: Size) -> Place {
+  proved require number < @places.size
   claim number < @places.size and result == @places[number]
 
   point = @points[number]
@@ -88,6 +92,7 @@ pub spec fn travel_ms(from: Place, to: Place, way: Way) -> Int {
 }
 
 pub inline fn Plan.exits_from(self, place: Size) -> [Exit] {
+  proved require place < @places.size
   claim place < @places.size and every exit in result { exit.is_listed(place, @places, @links) }
   claim every to in 0..@places.size {
     every link in @links {
@@ -100,7 +105,11 @@ pub inline fn Plan.exits_from(self, place: Size) -> [Exit] {
   @exits[@exit_starts[place]..@exit_starts[place + 1]]
 }
 
-pub inline fn Plan.prefetch_exits(self, place: Size) { @exits.prefetch(@exit_starts[place]) }
+pub inline fn Plan.prefetch_exits(self, place: Size) {
+  proved require place < @places.size
+
+  @exits.prefetch(@exit_starts[place])
+}
 
 pub type BadPlan =
   | repeated_name(Text)
@@ -231,6 +240,10 @@ fn join_names(spots: [Spot]) -> (Text, List<Size>) {
   names.reserve(spots.sum(spot => spot.place.name.size))
   for number, spot in spots {
     invariant starts[number] == names.size
+    invariant every i in 0..=number {
+      starts[i] <= names.size and names.bytes.is_boundary(starts[i])
+    }
+
     invariant every i in 0..number {
       starts[i] <= starts[i + 1] <= names.size
         and names.bytes[starts[i]..starts[i + 1]] == spots[i].place.name.bytes
@@ -281,6 +294,7 @@ fn find_ends(spots: [Spot], links: [Link]) -> List<(u32, u32)> fails BadPlan {
 
 // The least time in which a courier can get through one of a place's exits.
 pub inline fn Plan.least_ms(self, from: Size, exit: Exit) -> Size {
+  proved require from < @places.size and exit.to < @places.size
   claim if exit.is_listed(from, @places, @links) {
     result == travel_ms(@places[from], @places[exit.to], exit.way)
   }
@@ -303,6 +317,9 @@ pub fn Plan.extent_cm(self, place: Size) -> Size { @extents_cm[place] }
 // No route between two places is quicker than this, and no exit changes it by more than the exit
 // takes. A search needs both, to be aimed.
 pub inline fn Plan.least_ms_between(self, from: Size, to: Size) -> Int {
+  proved require from < @places.size and to < @places.size
+  claim 0 <= result <= 1 << 40
+
   (a, b) = (@points[from], @points[to])
   (longer, both) = spans(a, b)
   across = max(@paces.longer * longer, @paces.both * both) / pace_scale
@@ -330,6 +347,7 @@ fn Paces.allow(edit self, from: Point, to: Point, walking_ms: Size) {
 // The distance across the floor plan to another point, rounded up.
 pub fn Point.distance_cm(self, x_cm: i32, y_cm: i32) -> Size {
   claim never panics
+  claim result <= 1 << 33
 
   (across, along) = (F64((Int(@x_cm) - x_cm).abs()), F64((Int(@y_cm) - y_cm).abs()))
   (across * across + along * along).sqrt().ceil().to_int(0, 1 << 33) else {

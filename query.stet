@@ -14,9 +14,8 @@ pub type Query {
   heard_by: List<u64>,   // For each region, the blocks that heard each beacon
   peak_rows: List<u32>,  // For each region, each beacon's row of peaks
 }
-  claim @known.is_from(@signals.beacons.names, @known.scan) and are_probes(@probes, @known.heights)
-  claim @known.beacons.size <= @signals.beacons.names.size
-    and @probes.size < @known.beacons.size + bounds.batch_size
+  claim @signals.has_recognized(@known) and are_probes(@probes, @known.heights)
+  claim @probes.size < @known.beacons.size + bounds.batch_size
   claim have_found(@heard_by, @peak_rows, @probes.size, @signals, @known.beacons)
 
 // The score that scoring.stet defines for the spot in a slot.
@@ -25,6 +24,11 @@ pub spec fn Query.score_at(self, slot: Int) -> Int {
 }
 
 pub spec fn Query.slot_count(self) -> Int { @signals.spot_at.size }
+
+// A spot that shares no beacon with the scan scores at least this.
+pub spec fn Query.unshared_score(self) -> Int {
+  kernel.max_gap * heard_weight * @known.beacons.size
+}
 
 // Whether none of a block's spots scores under a bound.
 pub spec fn Query.is_bound(self, block: Int, bound: Int) -> Bool {
@@ -192,6 +196,12 @@ pub inline fn Query.score_block(
     block * lanes + k >= @slot_count() or result.scores[k] == @score_at(block * lanes + k)
   }
 
+  claim every k in 0..lanes {
+    block * lanes + k >= @slot_count()
+      or result.biases[k] != 0
+      or result.scores[k] >= @unshared_score()
+  }
+
   region = @signals.regions[block / lanes]
   surveyed = region.blocks[block % lanes].surveyed
   for row in 0..surveyed.size { surveyed[row].prefetch(0) }
@@ -199,7 +209,10 @@ pub inline fn Query.score_block(
   scored =
     kernel.score_block(region.rows, surveyed, numbers[..count], @probes[..count], edit scratch)
   prove every k in 0..lanes {
-    if block * lanes + k < @slot_count() { scored.scores[k] == @score_at(block * lanes + k) }
+    if block * lanes + k < @slot_count() {
+      scored.scores[k] == @score_at(block * lanes + k)
+        and (scored.biases[k] != 0 or scored.scores[k] >= @unshared_score())
+    }
   } by {
     lane_of(self, block, k)
     terms_agree(self, block, numbers, k)
@@ -210,6 +223,14 @@ pub inline fn Query.score_block(
       kernel.column(surveyed, k),
       scored.biases[k],
     )
+    if scored.biases[k] == 0 {
+      scores.unshared_is_worst(
+        @pairing_at(block * lanes + k),
+        @known,
+        @heard_at(block * lanes + k),
+        kernel.column(surveyed, k),
+      )
+    }
   }
 
   scored

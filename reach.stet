@@ -23,17 +23,29 @@ pub data Leg { before: Route, hop: Hop }
 // could have got there.
 pub data Candidate { spot: u32, route: Route = on_foot, cost: Int, since: Moment }
 
+pub spec fn Candidate.is_affordable(self) -> Bool { 0 <= @cost <= 1 << 51 }
+
+pub spec fn are_affordable(candidates: [Candidate]) -> Bool {
+  every each in candidates { each.is_affordable() }
+}
+
 // The time between two scans. The courier may have been at any of the starts at the time `then`.
 pub data Trip { plan: read Plan, starts: [Candidate], then: Moment, now: Moment }
 
+// A start costs no more than this, so that its cost in milliseconds fits in a Size.
+const max_start_cost = 1000
+
 pub spec fn Trip.is_sound(self) -> Bool {
-  @then <= @now and @starts.size > 0 and every start in @starts { start.spot < @plan.places.size }
+  @then <= @now and @starts.size > 0 and every start in @starts {
+    start.spot < @plan.places.size and 0 <= start.cost <= max_start_cost
+  }
 }
 
 // During a search, costs are in milliseconds of running, so that even after a long gap none rounds
 // to 0, and the shorter of two routes still wins. A walk is half the speed of a run.
 fn Trip.ms_per_cost(self) -> Int {
   require @then <= @now
+  claim 41 <= result <= 1 << 45
 
   ((@now - @then).ms() / 2 + 1000) / usual_move_cost
 }
@@ -45,13 +57,21 @@ inline fn Trip.arrival(self, left: Moment, ms: Size) -> Moment {
   max(left + Duration.from_ms(ms), @then)
 }
 
+// This panics only on a route that would take over two million years.
+pub inline fn add_ms(cost: Int, ms: Size) -> Size { Size(cost + ms) }
+
+// This panics only if a search has taken over four billion rides.
+pub inline fn next_route(leg_count: Size) -> Route { u32(leg_count + 2) }
+
 // A stroll looks through its spots in place of keeping a queue, which only pays for a few.
 const stroll_size = 32
 
 // Returns what a Search would find, in another order, if that's a few spots and there's no ride.
 pub simd fn Trip.stroll(self) -> List<Candidate>? {
   proved require @is_sound()
-  claim if result is some(reached) { @explains_all([], reached) }
+  claim if result is some(reached) {
+    @explains_all([], reached) and are_affordable(reached) and reached.size > 0
+  }
 
   if @starts.size > stroll_size { return none }
   ms_per_cost = @ms_per_cost()
@@ -59,6 +79,8 @@ pub simd fn Trip.stroll(self) -> List<Candidate>? {
   found.reserve(stroll_size)
   for i, start in @starts {
     invariant @explains_all([], found)
+      and found.size == i
+      and every each in found { 0 <= each.cost <= 1 << 56 }
 
     proof reaches_start(self, start)
     found.push(Candidate { spot: start.spot, cost: start.cost * ms_per_cost, since: start.since })
@@ -68,16 +90,25 @@ pub simd fn Trip.stroll(self) -> List<Candidate>? {
   // This has a bit for each spot whose exits have yet to be tried.
   var open = (u64(1) << @starts.size) - 1
   while open != 0 {
+    invariant 0 < found.size <= stroll_size and every each in found { 0 <= each.cost <= 1 << 56 }
+    invariant every k in 0..64 { not has_bit(open, k) or k < found.size }
     invariant @explains_all([], found) and every each in found { each.route == on_foot }
 
     at = cheapest(found, open)
     open &= ~(u64(1) << at)
     here = copy found[at]
     for exit in @plan.exits_from(here.spot) {
+      invariant 0 < found.size <= stroll_size and every each in found { 0 <= each.cost <= 1 << 56 }
+      invariant every k in 0..64 { not has_bit(open, k) or k < found.size }
       invariant @explains_all([], found) and every each in found { each.route == on_foot }
 
       ms = @plan.least_ms(here.spot, exit)
-      there = Candidate { spot: exit.to, cost: here.cost + ms, since: @arrival(here.since, ms) }
+      there = Candidate {
+        spot: exit.to,
+        cost: add_ms(here.cost, ms),
+        since: @arrival(here.since, ms),
+      }
+
       if there.since > @now { continue }
       if exit.way is not :walk { return none }
       proof reaches_next(
@@ -110,8 +141,13 @@ pub simd fn Trip.stroll(self) -> List<Candidate>? {
 }
 
 inline fn cheapest(found: [Candidate], open: u64) -> Size {
+  proved require open != 0 and every k in 0..64 { not has_bit(open, k) or k < found.size }
+  claim result < found.size
+
   var best = masks.first_set_bit(open), left = masks.clear_first_set_bit(open)
   while left != 0 {
+    invariant best < found.size and every k in 0..64 { not has_bit(left, k) or has_bit(open, k) }
+
     if found[masks.first_set_bit(left)].beats(found[best]) { best = masks.first_set_bit(left) }
     left = masks.clear_first_set_bit(left)
   }
@@ -125,7 +161,7 @@ inline fn Candidate.beats(self, other: Candidate) -> Bool {
 }
 
 // `estimate` is the cost, plus the least from there to the aim.
-data Arrival { estimate: Int, cost: Int, since: Moment, spot: u32, route: Route }
+data Arrival { estimate: Int, cost: Size, since: Moment, spot: u32, route: Route }
 
 // Finds each spot that can be reached on a trip. This is Dijkstra's search, from all of the starts
 // at once. With an aim it's A*, which finds the same costs and times, but those on the way first.
@@ -138,12 +174,20 @@ pub type Search {
   pub readonly legs: List<Leg> = [],
 }
   claim are_in_order(@legs)
+  claim 41 <= @ms_per_cost <= 1 << 45 and @reached.size == @trip.plan.places.size.ceil_div(64)
+  claim @aim is none or (@aim is some(aim) and aim < @trip.plan.places.size)
+  claim every each in @queue.items() { 0 <= each.estimate <= 1 << 57 }
   claim every each in @queue.items() { @trip.explains(@legs, each.spot, each.since, each.route) }
+
+// Whether it has yet to return its first spot.
+pub spec fn Search.is_fresh(self) -> Bool {
+  not @queue.is_empty() and every word in @reached { word == 0 }
+}
 
 pub fn Search.new(trip: Trip, aim: u32?) -> Search {
   proved require trip.is_sound()
     and (aim is none or aim is some(spot) and spot < trip.plan.places.size)
-  claim identical(result.trip, trip)
+  claim identical(result.trip, trip) and result.is_fresh()
 
   ms_per_cost = trip.ms_per_cost()
   reached = List.filled(trip.plan.points.size.ceil_div(64), u64(0))
@@ -159,6 +203,8 @@ pub fn Search.new(trip: Trip, aim: u32?) -> Search {
 // Returns the next spot, each one once.
 pub fn Search.next(edit self) -> Candidate? {
   claim identical(@trip, old @trip)
+  claim if (old self).is_fresh() { result is not none }
+  claim if result is some(found) { found.is_affordable() }
   claim if result is some(found) { @trip.explains(@legs, found.spot, found.since, found.route) }
   claim every route: Route {
     if route < old @legs.size + 2 {
@@ -188,12 +234,12 @@ pub fn Search.next(edit self) -> Candidate? {
 
     var route = here.route
     if exit.way is not :walk and route != tied {
-      route = u32(@legs.size + 2)
+      route = next_route(@legs.size)
       proof rides_stay(@legs, Leg { before: here.route, hop })
       @legs.push(Leg { before: here.route, hop })
     }
 
-    @arrive(exit.to, here.cost + ms, since, route)
+    @arrive(exit.to, add_ms(here.cost, ms), since, route)
   }
 
   Candidate {
@@ -210,6 +256,8 @@ inline fn Search.has_reached(self, spot: u32) -> Bool {
 
 // Whether a spot has yet to be returned, and could still be at no more than this cost.
 pub fn Search.may_find(self, spot: u32, cost: Int) -> Bool {
+  proved require spot < @trip.plan.places.size
+
   soonest = @queue.peek() else return false
   not @has_reached(spot) and (soonest.estimate - @ms_to_aim(spot)) / @ms_per_cost <= cost
 }
@@ -218,27 +266,37 @@ pub fn Search.may_find(self, spot: u32, cost: Int) -> Bool {
 pub fn Trip.hops(self, legs: [Leg], candidate: Candidate) -> List<Hop> {
   proved require @is_sound()
   proved require are_in_order(legs)
-  claim if @explains(legs, candidate.spot, candidate.since, candidate.route) {
-    @leads_to(candidate.spot, result)
-  }
+  proved require @explains(legs, candidate.spot, candidate.since, candidate.route)
+  claim @leads_to(candidate.spot, result)
 
-  if candidate.route != tied { return hops_of(legs, candidate.route) }
+  if candidate.route == tied {
+    @search_again(candidate.spot)
+  } else {
+    hops_of(legs, candidate.route)
+  }
+}
+
+// That this finds the spot is only tested.
+pub fn Trip.search_again(self, spot: u32) -> List<Hop> {
+  proved require @is_sound()
+  claim @leads_to(spot, result)
 
   var aimless = Search.new(self, none)
   loop {
     found = aimless.next() else panic("it finds the same spots")
-    if found.spot == candidate.spot { return hops_of(aimless.legs, found.route) }
+    if found.route == tied { panic("only an aim makes ties") }
+    if found.spot == spot { return hops_of(aimless.legs, found.route) }
   }
 }
 
 fn hops_of(legs: [Leg], last: Route) -> List<Hop> {
-  proved require are_in_order(legs)
-  claim last != tied and result == rides_on(legs, last)
+  proved require are_in_order(legs) and last != tied and last < legs.size + 2
+  claim result == rides_on(legs, last)
 
   var hops = List<Hop>(), route = last
   while route != on_foot {
     invariant rides_on(legs, last) == rides_on(legs, route) + hops.reversed()
-    invariant if last == tied { route == tied }
+    invariant route != tied and route < legs.size + 2
 
     leg = legs[route - 2]
     hops.push(leg.hop)
@@ -249,7 +307,7 @@ fn hops_of(legs: [Leg], last: Route) -> List<Hop> {
   hops
 }
 
-inline fn Search.arrive(edit self, spot: u32, cost: Int, since: Moment, route: Route) {
+inline fn Search.arrive(edit self, spot: u32, cost: Size, since: Moment, route: Route) {
   proved require @trip.explains(@legs, spot, since, route)
 
   @trip.plan.prefetch_exits(spot)

@@ -37,7 +37,7 @@ pub spec data Pairing { beacons: List<Text>, surveyed: List<Reading>, scan: List
 pub spec fn Pairing.score(self) -> Int {
   opaque
 
-  claim result >= 0
+  claim 0 <= result <= 80 * @beacons.size
 
   @beacons.sum(name => @cost(name))
 }

@@ -221,7 +221,13 @@ pub spec fn Known.is_from(self, names: [Text], readings: [Reading]) -> Bool {
 }
 
 pub spec fn Signals.has_recognized(self, known: Known) -> Bool {
-  known.is_from(@beacons.names, known.scan) and known.beacons.size <= @beacons.names.size
+  known.is_from(@beacons.names, known.scan)
+    and known.beacons.size <= @beacons.names.size
+    and known.present.size == @beacons.names.size.ceil_div(64)
+    and every number in 0..@beacons.names.size {
+      not has_bit(known.present[number / 64], number % 64)
+        or any beacon in known.beacons { beacon == number }
+    }
 }
 
 pub inline fn Known.has(self, beacon: u32) -> Bool {
@@ -290,6 +296,10 @@ inline fn Signals.known_readings(self, readings: [Reading]) -> List<Heard> fails
 inline fn keep_strongest(edit heard: List<Heard>, beacon_count: Size) -> List<u64> {
   proved require every each in heard { each.beacon < beacon_count }
   claim heard.all_distinct(each => each.beacon)
+  claim result.size == beacon_count.ceil_div(64) and every number in 0..beacon_count {
+    not has_bit(result[number / 64], number % 64) or any each in old heard { each.beacon == number }
+  }
+
   claim every each in heard { (old heard).has(each) }
   claim every each in old heard {
     any kept in heard { kept.beacon == each.beacon and kept.level >= each.level }
@@ -300,6 +310,11 @@ inline fn keep_strongest(edit heard: List<Heard>, beacon_count: Size) -> List<u6
     invariant every j in 0..i {
       heard[j].beacon / 64 < present.size
         and has_bit(present[heard[j].beacon / 64], heard[j].beacon % 64)
+    }
+
+    invariant present.size == beacon_count.ceil_div(64) and every number in 0..beacon_count {
+      not has_bit(present[number / 64], number % 64)
+        or any earlier in heard { earlier.beacon == number }
     }
 
     invariant repeats != 0 or heard[..i].all_distinct(earlier => earlier.beacon)

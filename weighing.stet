@@ -18,16 +18,24 @@ pub spec fn Weighed.is_from(self, trip: Trip) -> Bool {
   reach.are_in_order(@legs) and trip.explains_all(@legs, @candidates)
 }
 
+pub spec fn Weighed.is_scored_in(self, comparison: Comparison) -> Bool {
+  every each in @candidates {
+    comparison.is_scored(each.spot) and 0 <= each.cost <= 1 << 52
+  }
+}
+
+// Each candidate costs just its score, and the best spots are among them.
+pub spec fn Weighed.is_anywhere(self, comparison: Comparison) -> Bool {
+  (every each in @candidates { each.cost == comparison.true_score(each.spot) })
+    and every best in 0..comparison.spot_count() {
+      not comparison.is_best(best) or any each in @candidates { each.spot == best }
+    }
+}
+
 pub fn anywhere(edit comparison: Comparison, now: Moment) -> Weighed {
   proved require comparison.spot_count() > 0
-  claim identical(comparison.query, old comparison.query)
-  claim every each in result.candidates {
-    each.spot < comparison.spot_count() and each.cost == comparison.true_score(each.spot)
-  }
-
-  claim every best in 0..comparison.spot_count() {
-    not comparison.is_best(best) or any each in result.candidates { each.spot == best }
-  }
+  claim identical(comparison.query, old comparison.query) and result.is_scored_in(comparison)
+  claim result.is_anywhere(comparison)
 
   matches = comparison.matches(plausible_lag)
   Weighed {
@@ -40,7 +48,7 @@ pub fn is_long(trip: Trip) -> Bool { trip.now - trip.then > short_gap }
 
 pub fn within_reach(edit comparison: Comparison, trip: Trip) -> Weighed {
   proved require trip.is_sound() and trip.plan.places.size == comparison.spot_count()
-  claim identical(comparison.query, old comparison.query)
+  claim identical(comparison.query, old comparison.query) and result.is_scored_in(comparison)
   claim result.is_from(trip)
 
   if is_long(trip) { return toward_best_match(edit comparison, trip) }
@@ -51,12 +59,29 @@ pub fn within_reach(edit comparison: Comparison, trip: Trip) -> Weighed {
     search_all(trip)
   }
 
-  for edit each in weighed.candidates { each.cost += comparison.score(each.spot) }
+  spec reached = weighed.candidates
+  for i in 0..weighed.candidates.size {
+    invariant identical(comparison.query, old comparison.query)
+      and weighed.candidates.size == reached.size
+    invariant every j, done in weighed.candidates {
+      done == Candidate { ..reached[j], cost: done.cost }
+        and if j < i {
+          comparison.is_scored(done.spot) and 0 <= done.cost <= 1 << 52
+        } else {
+          done.is_affordable()
+        }
+    }
+
+    edit each = weighed.candidates[i]
+    each.cost += comparison.score(each.spot)
+  }
+
   weighed
 }
 
 fn search_all(trip: Trip) -> Weighed {
   proved require trip.is_sound()
+  claim reach.are_affordable(result.candidates)
   claim result.is_from(trip)
 
   var search = Search.new(trip, none), candidates = List<Candidate>()
@@ -66,14 +91,17 @@ fn search_all(trip: Trip) -> Weighed {
 
 fn toward_best_match(edit comparison: Comparison, trip: Trip) -> Weighed {
   proved require trip.is_sound() and trip.plan.places.size == comparison.spot_count()
-  claim identical(comparison.query, old comparison.query)
+  claim identical(comparison.query, old comparison.query) and result.is_scored_in(comparison)
   claim result.is_from(trip)
 
   best = comparison.best_match().spot
   var search = Search.new(trip, best)
   var reached = List<Candidate>()
   while search.next() is some(each) {
-    invariant identical(search.trip, trip) and trip.explains_all(search.legs, reached)
+    invariant identical(search.trip, trip)
+      and trip.explains_all(search.legs, reached)
+      and reach.are_affordable(reached)
+    invariant reached.size > 0 or search.is_fresh()
 
     reached.push(each)
     if each.spot == best { break }
@@ -91,11 +119,15 @@ fn toward_best_match(edit comparison: Comparison, trip: Trip) -> Weighed {
     if floors.size == 1 { limit = total + plausible_lag }
 
     for rival in comparison.matches(limit - comparison.score(best)) {
-      invariant identical(search.trip, trip) and trip.explains_all(search.legs, reached)
+      invariant identical(search.trip, trip)
+        and trip.explains_all(search.legs, reached)
+        and reach.are_affordable(reached)
 
       if not floors.has(points[rival.spot].floor) { continue }
       while search.may_find(rival.spot, limit - rival.score) and search.next() is some(each) {
-        invariant identical(search.trip, trip) and trip.explains_all(search.legs, reached)
+        invariant identical(search.trip, trip)
+          and trip.explains_all(search.legs, reached)
+          and reach.are_affordable(reached)
 
         reached.push(each)
       }
@@ -105,6 +137,8 @@ fn toward_best_match(edit comparison: Comparison, trip: Trip) -> Weighed {
   var weighed = List<Candidate>()
   for each in reverse reached {
     invariant trip.explains_all(search.legs, weighed)
+    invariant identical(comparison.query, old comparison.query) and 0 <= limit <= 1 << 53
+    invariant Weighed { candidates: weighed }.is_scored_in(comparison)
 
     score = comparison.score_up_to(each.spot, limit - each.cost) else continue
     weighed.push(Candidate { ..each, cost: each.cost + score })

@@ -28,11 +28,17 @@ spec fn Comparison.has_scored(self, block: Int) -> Bool {
 }
 
 // Nothing that was worked out has been lost.
-spec fn Comparison.has_kept(self, before: Comparison) -> Bool {
+pub spec fn Comparison.has_kept(self, before: Comparison) -> Bool {
   identical(@query, before.query) and @least_found <= before.least_found and every block: Size {
     (@has_fetched(block) or not before.has_fetched(block))
       and (@has_scored(block) or not before.has_scored(block))
   }
+}
+
+// No block is fetched or scored twice.
+spec fn are_counted(regions: [Progress], fetch_count: Int, tile_count: Int) -> Bool {
+  fetch_count <= regions.sum(progress => rank(progress.fetched, lanes))
+    and tile_count + regions.sum(progress => rank(progress.unscored, lanes)) <= regions.size * lanes
 }
 
 spec fn are_bounded(scan: Query, regions: [Progress]) -> Bool {
@@ -47,18 +53,23 @@ spec fn are_bounded(scan: Query, regions: [Progress]) -> Bool {
 
 // Each block is either unscored or has a tile, and each tile is right.
 spec fn are_scored(scan: Query, regions: [Progress], tiles: [Tile]) -> Bool {
-  (every tile in tiles { tile.is_from(scan) }) and every number, progress in regions {
-    every k in 0..lanes {
-      block = number * lanes + k
-      if block * lanes >= scan.slot_count() {
-        not has_bit(progress.unscored, k)
-      } else if not has_bit(progress.unscored, k) {
-        has_bit(progress.fetched, k)
-          and tiles.get(progress.tile_of[k]) is some(tile)
-          and tile.block == block
+  (every tile in tiles {
+    tile.is_from(scan)
+      and regions.get(tile.block / lanes) is some(progress)
+      and not has_bit(progress.unscored, tile.block % lanes)
+  })
+    and every number, progress in regions {
+      every k in 0..lanes {
+        block = number * lanes + k
+        if block * lanes >= scan.slot_count() {
+          not has_bit(progress.unscored, k)
+        } else if not has_bit(progress.unscored, k) {
+          has_bit(progress.fetched, k)
+            and tiles.get(progress.tile_of[k]) is some(tile)
+            and tile.block == block
+        }
       }
     }
-  }
 }
 
 spec fn Tile.is_from(self, scan: Query) -> Bool {
@@ -67,6 +78,7 @@ spec fn Tile.is_from(self, scan: Query) -> Bool {
     and (any k in 0..lanes { @least == @scored.scores[k] })
     and every k in 0..lanes {
       @least <= @scored.scores[k]
+        and (@scored.biases[k] != 0 or @scored.scores[k] >= scan.unshared_score())
         and @scored.scores[k]
           == if first + k < scan.slot_count() { scan.score_at(first + k) } else { Int.max_value() }
     }
@@ -101,7 +113,9 @@ spec fn has_opened(progress: Progress, number: Int, most: u16, open: [Size], lef
 
 spec fn Comparison.are_exact(self, found: [Match], limit: Int) -> Bool {
   every each in found {
-    each.spot < @spot_count() and each.score == @true_score(each.spot) <= limit
+    each.spot < @spot_count()
+      and @is_scored(each.spot)
+      and each.score == @true_score(each.spot) <= limit
   }
 }
 
@@ -170,4 +184,16 @@ proof fn is_in_tile(comparison: Comparison, limit: Int, spot: Int) {
 
   prove comparison.query.score_at(slot) == comparison.true_score(spot)
   prove comparison.has_scored(slot / lanes)
+}
+
+pub spec fn Comparison.is_scored(self, spot: Int) -> Bool {
+  @query.signals.slot_of.get(spot) is some(slot) and @has_scored(slot / lanes)
+}
+
+// Whether the spot has been scored, and has a beacon in common with the scan.
+pub spec fn Comparison.has_gaps(self, spot: Int) -> Bool {
+  slot = @query.signals.slot_of.get(spot) else return false
+  @is_scored(spot)
+    and @tiles.get(@regions[slot / lanes / lanes].tile_of[slot / lanes % lanes]) is some(tile)
+    and tile.scored.biases[slot % lanes] != 0
 }

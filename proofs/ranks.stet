@@ -29,7 +29,7 @@ pub proof fn after_adding(mask: u64, top: Int) {
   claim rank(mask, top) == rank(mask, 64)
 
   prove every bit in 0..64 { has_bit(more, bit) == (has_bit(mask, bit) or bit == top) }
-  prove every bit in 0..65 { rank(more, bit) == rank(mask, bit) + Int(bit > top) }
+  differs_at(mask, more, top)
   stays(mask, top, 64)
 }
 
@@ -50,4 +50,12 @@ pub proof fn is_count(mask: u64, bit: Int) {
 
 proof fn top_bit_counts(word: u64) {
   claim word.count_ones() == (word <<% 1).count_ones() + Int(has_bit(word, 63)) by bits
+}
+
+pub proof fn differs_at(fewer: u64, more: u64, extra: Int) {
+  require 0 <= extra < 64, not has_bit(fewer, extra)
+  require every bit in 0..64 { has_bit(more, bit) == (has_bit(fewer, bit) or bit == extra) }
+  claim every bit in 0..65 { rank(more, bit) == rank(fewer, bit) + Int(bit > extra) }
+
+  prove every bit in 0..65 { rank(more, bit) == rank(fewer, bit) + Int(bit > extra) }
 }

@@ -30,7 +30,7 @@ pub spec fn Trip.explains_all(self, legs: [Leg], candidates: [Candidate]) -> Boo
 
 // Each leg follows an earlier one.
 pub spec fn are_in_order(legs: [Leg]) -> Bool {
-  every i, leg in legs { leg.before < i + 2 }
+  every i, leg in legs { leg.before != tied and leg.before < i + 2 }
 }
 
 proof fn reaches_start(trip: Trip, start: Candidate) {
