@@ -5,10 +5,9 @@
 // chosen to collide are only as slow as that is.
 part proofs/beacons
 
-const longest_key = 24
+import ./survey { count_of, max_count }
 
-// The kernel counts a scan's beacons in a u32, four at a time.
-pub const max_count = u32.max_value() - 3
+const longest_key = 24
 
 // A name of up to `longest_key` bytes, as three words that may overlap.
 data Key { first: u64, middle: u64, last: u64, size: Int }
@@ -91,11 +90,10 @@ pub inline fn Beacons.number(edit self, name: Str) -> u32 {
 }
 
 fn Beacons.add(edit self, name: Str) -> u32 {
-  require @names.size < max_count
   proved require every known in @names { known != name }
   claim @names == old @names + [name] and result == old @names.size
 
-  number = u32(@names.size)
+  number = count_of(@names.size + 1) - 1
   @names.push(name)
   @keys.insert(number, key_to_keep(name))
   if @names.size <= @buckets.size {

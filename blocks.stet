@@ -20,7 +20,7 @@ pub fn arrange(spots: [Spot]) -> List<u32> {
   claim lists_each_once(result, spots.size)
 
   points = spots.map(spot => Point { x_cm: spot.place.x_cm, y_cm: spot.place.y_cm })
-  var order = List.filled_by(spots.size, number => u32(number))
+  var order = List.filled_by(survey.count_of(spots.size), number => u32(number))
   spec unsorted = order
   prove every number in 0..spots.size { unsorted[number] == number }
 
@@ -28,14 +28,20 @@ pub fn arrange(spots: [Spot]) -> List<u32> {
 
   // What's left to split starts as the floors, and is halved until each part is within one block.
   var parts = List<(Size, Size)>(), floor_start: Size = 0
-  for floor in order.chunks_by(number => spots[number].place.floor) {
-    parts.push((floor_start, floor_start + floor.size))
-    floor_start += floor.size
+  for i, number in order {
+    invariant floor_start <= i and every (from, to) in parts { from < to <= order.size }
+
+    if i + 1 == order.size or spots[order[i + 1]].place.floor != spots[number].place.floor {
+      parts.push((floor_start, i + 1))
+      floor_start = i + 1
+    }
   }
 
   while parts.pop() is some((start, end)) {
     invariant is_permutation(order, unsorted)
+    invariant every (from, to) in parts { from < to <= order.size }
 
+    prove every number in order { number < spots.size }
     (first_block, end_block) = (start / lanes, end.ceil_div(lanes))
     if end_block - first_block < 2 { continue }
     sort_along_longer_side(edit order[start..end], points)
@@ -48,6 +54,7 @@ pub fn arrange(spots: [Spot]) -> List<u32> {
 
 // Spots that are level with each other stay in the survey's order.
 fn sort_along_longer_side(edit part: [u32], points: [Point]) {
+  proved require part.size > 0 and every number in part { number < points.size }
   claim is_permutation(part, old part)
 
   var low = points[part[0]], high = low

@@ -5,6 +5,7 @@ part proofs/draft
 import masks
 import ./kernel { Entry, Lane, Row, base, cell_at, lanes }
 import ./proofs/ranks { rank }
+import ./survey
 
 pub type Draft {
   rows: List<Row> = [],
@@ -34,15 +35,19 @@ pub spec fn Draft.cell(self, beacon: Int, block: Int, lane: Lane) -> Int {
   cell_at(@rows, @row_of(beacon, block), lane)
 }
 
+// Every beacon that has been raised has a lower number than this.
+pub spec fn Draft.beacon_limit(self) -> Int { @found_at.size }
+
 pub spec fn Draft.is_empty(self) -> Bool { @block == 0 and @found.is_empty() }
 
 pub fn Draft.new() -> Draft {
-  claim result.is_empty()
+  claim result.is_empty() and result.beacon_limit() == 0
 
   Draft {}
 }
 
 pub inline fn Draft.read(self, row: u32, lane: Lane) -> u8 {
+  proved require any beacon: u32 { @row_of(beacon, @block) == row }
   claim every beacon: u32 {
     @row_of(beacon, @block) != row or result == @cell(beacon, @block, lane)
   }
@@ -52,6 +57,8 @@ pub inline fn Draft.read(self, row: u32, lane: Lane) -> u8 {
 
 // Raises a beacon's level in a lane of the current block. Returns its row, and the level before.
 pub inline fn Draft.raise(edit self, beacon: u32, lane: Lane, level: u8) -> (u32, u8) {
+  proved require @block < lanes
+  claim @beacon_limit() == max((old self).beacon_limit(), beacon + 1)
   claim @block == old @block
   claim result.0 == @row_of(beacon, @block) and result.1 == (old self).cell(beacon, @block, lane)
   claim every other: u32 {
@@ -81,7 +88,9 @@ pub inline fn Draft.raise(edit self, beacon: u32, lane: Lane, level: u8) -> (u32
 
 // Returns a beacon's row in the current block, which it adds if it's needed.
 inline fn Draft.row_in_block(edit self, beacon: u32) -> u32 {
-  claim @block == old @block and @block < lanes and result == @row_of(beacon, @block)
+  proved require @block < lanes
+  claim @beacon_limit() == max((old self).beacon_limit(), beacon + 1)
+  claim @block == old @block and result == @row_of(beacon, @block)
   claim @rows == old @rows
     or (@rows == old @rows + [[u8(0); lanes]]
       and result == old @rows.size
@@ -94,10 +103,10 @@ inline fn Draft.row_in_block(edit self, beacon: u32) -> u32 {
     }
   }
 
-  if beacon >= @found_at.size { @found_at.grow_to(beacon + 1, 0) }
+  if beacon >= @found_at.size { @found_at.grow_to(Int(beacon) + 1, 0) }
   if @found_at[beacon] == 0 {
     @found.push(Found { beacon, blocks: 0, last_row: 0, rows: proof_only([]) })
-    @found_at[beacon] = u32(@found.size)
+    @found_at[beacon] = survey.count_of(@found.size)
   }
 
   owner = @found_at[beacon] - 1
@@ -105,7 +114,7 @@ inline fn Draft.row_in_block(edit self, beacon: u32) -> u32 {
   bit = u64(1) << @block
   if found.blocks & bit == 0 {
     proof ranks.after_adding(found.blocks, @block)
-    (found.blocks, found.last_row) = (found.blocks | bit, u32(@rows.size))
+    (found.blocks, found.last_row) = (found.blocks | bit, survey.count_of(@rows.size))
     found.rows = proof_only(found.rows + [@rows.size])
     @rows.push([u8(0); lanes])
     @row_owners.push(owner)
@@ -116,6 +125,8 @@ inline fn Draft.row_in_block(edit self, beacon: u32) -> u32 {
 
 // Turns the current block's levels into cells, and starts the next block.
 pub inline fn Draft.end_block(edit self, faintest: Row) {
+  proved require @block < lanes
+  claim @beacon_limit() == (old self).beacon_limit()
   claim @block == old @block + 1
   claim every beacon: u32 {
     every block in 0..lanes {
@@ -162,10 +173,12 @@ pub spec fn Draft.is_found_by(self, beacon: Int, entry: Entry, rows: [Row]) -> B
 
 // Returns the region's rows, and each beacon's entry. The draft can then start another.
 pub fn Draft.finish(edit self, region: u32) -> (List<Row>, List<(u32, Entry)>) {
-  claim @is_empty()
+  claim @is_empty() and @beacon_limit() == (old self).beacon_limit()
   claim result.0.first() == [u8(0); lanes] and result.0.size <= u32.max_value()
   claim every (beacon, entry) in result.1 {
-    entry.region == region and (old self).is_found_by(beacon, entry, result.0)
+    beacon < @beacon_limit()
+      and entry.region == region
+      and (old self).is_found_by(beacon, entry, result.0)
   }
 
   claim every beacon: u32 {
@@ -224,7 +237,7 @@ inline fn Draft.lay_out(self) -> (List<u32>, u32) {
 
     proof ranks.is_count(found.blocks, lanes - 1)
     peak_rows.push(row_count)
-    row_count += 1 + u32(found.blocks.count_ones())
+    row_count = survey.count_of(row_count + 1 + found.blocks.count_ones())
   }
 
   (peak_rows, row_count)
@@ -261,6 +274,7 @@ inline fn Draft.regroup(self, peak_rows: [u32], row_count: u32) -> List<Row> {
 
 // The highest cell of each of a beacon's rows, by its block.
 simd fn peaks(rows: [Row], peak_row: u32, blocks: u64) -> Row {
+  proved require peak_row + rank(blocks, lanes) < rows.size
   claim has_peaks(rows, result, peak_row, blocks)
 
   var tops = [u8(0); lanes], left = blocks, number = Size(peak_row)

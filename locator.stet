@@ -40,6 +40,7 @@ pub type Mall { plan: Frozen<Plan>, signals: Frozen<Signals> }
   claim @plan.places == @signals.spots.map(spot => spot.place)
 
 pub fn Mall.new(spots: [Spot], links: [Link]) -> Mall fails BadPlan | BadStrength {
+  claim never panics except [survey.count_of, prelude.Slice.sum]
   claim succeeds
     == (survey.is_sound_plan(spots, links)
       and every spot in spots { survey.are_possible(spot.readings) })
@@ -434,6 +435,7 @@ fn Track.answer(self, step: Step) -> Answer {
 // For an app that keeps no track. This runs a new one through some recent scans, which can be in
 // any order, and returns its answer to the latest.
 pub fn Mall.locate(self, scans: [Scan], min_beacons: MinBeacons = 4) -> Answer fails BadStrength {
+  claim never panics except [area.around, reach.add_ms, reach.next_route, reach.Trip.search_again]
   claim succeeds == every scan in scans { survey.are_possible(scan.readings) }
   claim if succeeds and result is :found(fix) {
     fix.is_on_one_floor(@plan)
@@ -455,6 +457,7 @@ pub fn Mall.locate(self, scans: [Scan], min_beacons: MinBeacons = 4) -> Answer f
   // Only the latest scan needs an answer built.
   {
     for done, i in order[..order.size - 1] {
+      invariant if track.last is some(last) { last.time <= scans[order[done]].time }
       invariant every j in 0..done { survey.are_possible(scans[order[j]].readings) }
 
       _ = track.advance(scans[i])

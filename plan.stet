@@ -197,6 +197,7 @@ pub fn Plan.new(spots: [Spot], links: [Link]) -> Plan fails BadPlan {
 // Returns how many exits there are from each place and those before it, and then from all of them.
 fn count_exits(place_count: Size, ends: [(u32, u32)], links: [Link]) -> List<u32> {
   proved require ends.size == links.size
+  proved require every (from, to) in ends { from < place_count and to < place_count }
   claim result.size == place_count + 1
   claim result[0] == degree(ends, links, 0, ends.size)
   claim every p in 1..=place_count {
@@ -207,6 +208,7 @@ fn count_exits(place_count: Size, ends: [(u32, u32)], links: [Link]) -> List<u32
     every p in 0..q { result[p] <= result[q] - degree(ends, links, q, ends.size) }
   }
 
+  _ = survey.count_of(2 * ends.size)  // So no count overflows.
   var counts = List.filled(place_count + 1, u32(0))
   for i, (from, to) in ends {
     invariant every p in 0..counts.size { counts[p] == degree(ends, links, p, i) }
@@ -226,7 +228,7 @@ fn count_exits(place_count: Size, ends: [(u32, u32)], links: [Link]) -> List<u32
       every p in 0..q { counts[p] <= counts[q] - degree(ends, links, q, ends.size) }
     }
 
-    counts[number] += counts[number - 1]
+    counts[number] = survey.count_of(Int(counts[number]) + counts[number - 1])
   }
 
   counts
@@ -344,13 +346,16 @@ fn Paces.allow(edit self, from: Point, to: Point, walking_ms: Size) {
   if @both * both > pace_scale * walking_ms { @both = u8(pace_scale * walking_ms / both) }
 }
 
+// This is more than the diagonal of a square whose sides are 2^32 cm.
+const farthest_cm = 7_000_000_000
+
 // The distance across the floor plan to another point, rounded up.
 pub fn Point.distance_cm(self, x_cm: i32, y_cm: i32) -> Size {
   claim never panics
-  claim result <= 1 << 33
+  claim result <= farthest_cm
 
   (across, along) = (F64((Int(@x_cm) - x_cm).abs()), F64((Int(@y_cm) - y_cm).abs()))
-  (across * across + along * along).sqrt().ceil().to_int(0, 1 << 33) else {
-    panic("two points with 32-bit coordinates are less than 2^33 apart")
+  (across * across + along * along).sqrt().ceil().to_int(0, farthest_cm) else {
+    panic("two points with 32-bit coordinates are no farther apart than that")
   }
 }

@@ -8,6 +8,7 @@ import ./bounds { Bounds }
 import ./draft { Draft }
 import ./kernel { Entry, Lane, Row, base, cell_at, column, lanes }
 import ./proofs/ranks { rank }
+import ./survey
 
 // For each block, `least_silences` has the least of its `silences`, and `least_worst` has the least
 // that its spots add to a worst score. Both are in the units of a bound.
@@ -111,22 +112,28 @@ pub type Builder {
 
 pub spec fn Builder.block_count(self) -> Int { @blocks.size }
 
+pub spec fn Builder.beacon_limit(self) -> Int { @draft.beacon_limit() }
+
 pub fn Builder.new() -> Builder {
-  claim result.spots.is_empty() and result.block_count() == 0
+  claim result.spots.is_empty() and result.block_count() == 0 and result.beacon_limit() == 0
 
   Builder { draft: Draft.new() }
 }
 
 // Adds a spot to the current block, and returns how many different beacons it heard.
 pub fn Builder.add_spot(edit self, lane: Lane, readings: [Heard]) -> u32 {
-  proved require @spots.size == @block_count() * lanes + lane
+  proved require @spots.size == @block_count() * lanes + lane and @block_count() < lanes
   claim @spots == old @spots + [readings] and @block_count() == (old self).block_count()
   claim result == beacons_in(readings).size
+  claim @beacon_limit() == (old self).beacon_limit()
+    or any each in readings { @beacon_limit() == each.beacon + 1 }
 
   spec block = @blocks.size
   spec drafted = @draft
   @spot_rows.clear()
   for i, reading in readings {
+    invariant @draft.beacon_limit() == drafted.beacon_limit()
+      or any each in readings { @draft.beacon_limit() == each.beacon + 1 }
     invariant @draft.block == block and are_rows_of(@spot_rows, @draft, beacons_in(readings[..i]))
     invariant every beacon: u32 {
       every other in 0..lanes {
@@ -159,14 +166,15 @@ pub fn Builder.add_spot(edit self, lane: Lane, readings: [Heard]) -> u32 {
   }
 
   @spots = proof_only(@spots + [readings])
-  count = u32(@spot_rows.size)
+  count = survey.count_of(@spot_rows.size)
   edit least = @least_worst[@blocks.size]
   least = min(least, bounds.in_bound_units(kernel.worst_score(0, count)))
   count
 }
 
 pub simd fn Builder.end_block(edit self, spot_count: Size) {
-  proved require @spots.size == @block_count() * lanes + spot_count
+  proved require @spots.size == @block_count() * lanes + spot_count and spot_count > 0
+  claim @beacon_limit() == (old self).beacon_limit()
   claim @spots == old @spots and @block_count() == (old self).block_count() + 1
 
   spec block = @blocks.size
@@ -199,8 +207,11 @@ pub simd fn Builder.end_block(edit self, spot_count: Size) {
 pub fn Builder.finish(edit self, number: u32) -> (Region, List<(u32, Entry)>) {
   proved require @block_count() == @spots.size.ceil_div(lanes)
   claim result.0.spots == old @spots and @spots.is_empty() and @block_count() == 0
+  claim @beacon_limit() == (old self).beacon_limit()
   claim every (beacon, entry) in result.1 {
-    entry.region == number and result.0.finds(beacon, entry.blocks, entry.peak_row)
+    beacon < @beacon_limit()
+      and entry.region == number
+      and result.0.finds(beacon, entry.blocks, entry.peak_row)
   }
 
   claim every beacon: u32 {

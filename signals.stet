@@ -57,6 +57,8 @@ pub fn Signals.new(spots: [Spot]) -> Signals fails BadStrength {
   spec var added: [List<Heard>] = []
   for slot, spot in spot_at {
     invariant has_added(builder, regions, slot, spots.size) and are_listed(listed, regions)
+    invariant builder.beacon_limit() <= beacons.names.size
+      and every (beacon, _) in listed { beacon < beacons.names.size }
     invariant every name in beacons.names {
       any each in spots { has_beacon(each.readings, name) }
     }
@@ -115,6 +117,8 @@ pub fn Signals.new(spots: [Spot]) -> Signals fails BadStrength {
 // Returns the entries in their beacons' order, and where each beacon's start.
 fn by_beacon(take listed: List<(u32, Entry)>, beacon_count: Size) -> (List<Entry>, List<u32>) {
   spec unsorted = old listed
+  proved require beacon_count <= survey.max_count
+    and every (beacon, _) in listed { beacon < beacon_count }
   proved require every beacon in 0..beacon_count {
     any each in listed { each.0 == beacon }
   }
@@ -143,7 +147,7 @@ fn by_beacon(take listed: List<(u32, Entry)>, beacon_count: Size) -> (List<Entry
         and listed[ends[listed[j].0 + 1] - 1].0 == listed[j].0
     }
 
-    ends[beacon + 1] = u32(i + 1)
+    ends[beacon + 1] = survey.count_of(i + 1)
   }
 
   prove every beacon in 0..beacon_count {
@@ -187,8 +191,14 @@ inline fn level_of(dbm: Dbm) -> Level { Level(dbm + 128) }
 
 // The spots are loaded in another order, but it's the survey's first mistake that's reported.
 fn first_bad_strength(spots: [Spot]) -> BadStrength {
-  for spot in spots {
-    for reading in spot.readings {
+  proved require any spot in spots { not are_possible(spot.readings) }
+
+  for i, spot in spots {
+    invariant every earlier in spots[..i] { are_possible(earlier.readings) }
+
+    for j, reading in spot.readings {
+      invariant are_possible(spot.readings[..j])
+
       _ = reading.strength() catch bad { return bad }
     }
   }

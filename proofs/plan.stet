@@ -3,7 +3,7 @@ part of plan
 
 // How many exits the first `count` links give a place.
 spec fn degree(ends: [(u32, u32)], links: [Link], place: Int, count: Int) -> Int {
-  claim result >= 0
+  claim 0 <= result <= 2 * max(count, 0)
 
   if not (0 < count <= min(ends.size, links.size)) { return 0 }
   (from, to) = ends[count - 1]
