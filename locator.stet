@@ -5,6 +5,8 @@
 
 pub module
 
+part rules
+
 import ./area
 import ./choice
 import ./comparison { Comparison, close_score }
@@ -67,34 +69,6 @@ pub fn Mall.scores(self, readings: [Reading]) -> List<Int> fails BadStrength {
 
 pub data Scan { time: Moment, readings: List<Reading> }
 
-// Whether the scan has fewer than this many of the survey's beacons.
-spec fn Mall.hears_too_few(self, scan: Scan, min_beacons: Int) -> Bool {
-  scoring.heard_count(@signals.beacons.names, scan.readings) < min_beacons
-}
-
-// No spot scores less than this one, it's within 6 dB of the scan in all, and the other floors
-// are clearly behind.
-spec fn Mall.is_clear_match(self, spot: Int, scan: Scan) -> Bool {
-  score = @signals.score(spot, scan.readings)
-  0 <= spot < @plan.places.size and score < 24 and every other, place in @plan.places {
-    lead = if place.floor == @plan.places[spot].floor { 0 } else { 48 }
-    @signals.score(other, scan.readings) >= score + lead
-  }
-}
-
-// Whether the place is a surveyed one, whose score is within `lag` of the least.
-spec fn Mall.is_near_best(self, place: Place, scan: Scan, lag: Int) -> Bool {
-  any spot in 0..@plan.places.size {
-    @plan.places[spot] == place and @trails_by_at_most(spot, scan, lag)
-  }
-}
-
-spec fn Mall.trails_by_at_most(self, spot: Int, scan: Scan, lag: Int) -> Bool {
-  every other in 0..@plan.places.size {
-    @signals.score(spot, scan.readings) <= @signals.score(other, scan.readings) + lag
-  }
-}
-
 pub type Answer = found(Fix) | unknown(Doubt)
 
 // `nearest` is the likeliest spot. `rides` has the changes of floor since the track's last fix.
@@ -107,45 +81,6 @@ pub data Fix {
 }
 
 pub data Ride { from: Place, to: Place, way: Way }
-
-// The area is made of surveyed spots on the fix's floor, and of nothing else.
-spec fn Fix.is_on_one_floor(self, layout: Plan) -> Bool {
-  @nearest.floor == @floor
-    and @area.is_centered()
-    and every each in @area.spots { each.place.floor == @floor and layout.places.has(each.place) }
-}
-
-// The rides are listed stairs, escalators and elevators, which lead in turn from `start` to the
-// fix's floor. If there are none, it's the same floor.
-spec fn Fix.was_reached_from(self, start: Int, layout: Plan) -> Bool {
-  (every ride in @rides {
-    ride.way is not :walk
-      and layout.places.has(ride.from)
-      and layout.places.has(ride.to)
-      and survey.is_listed(layout.links, ride.from, ride.to, ride.way)
-  })
-    and (every i, ride in @rides {
-      ride.from.floor == if i == 0 { start } else { @rides[i - 1].to.floor }
-    })
-    and @floor == if @rides.size == 0 { start } else { @rides[@rides.size - 1].to.floor }
-}
-
-// A journey on the trip ends at the nearest spot, and its rides are the fix's.
-spec fn Fix.is_end_of(self, trip: Trip) -> Bool {
-  any journey: Journey {
-    trip.end_of(journey) is not none
-      and trip.plan.places.get(journey.end()) == @nearest
-      and are_rides_of(@rides, journey.rides(), trip.plan)
-  }
-}
-
-spec fn are_rides_of(rides: [Ride], hops: [Hop], layout: Plan) -> Bool {
-  rides.size == hops.size and every i, hop in hops {
-    layout.places.get(hop.from) == rides[i].from
-      and layout.places.get(hop.to) == rides[i].to
-      and hop.way == rides[i].way
-  }
-}
 
 pub type Doubt =
   | too_few_beacons
@@ -181,11 +116,6 @@ fn LastFix.trip(self, layout: read Plan, now: Moment) -> Trip {
   Trip { plan: layout, starts: @candidates, then: @time, now }
 }
 
-// Each candidate can be got to from one of the fix before's, by its own time.
-spec fn LastFix.follows(self, before: LastFix, layout: Plan) -> Bool {
-  every each in @candidates { before.trip(layout, @time).gets_to(each.spot, each.since) }
-}
-
 pub fn Track.new(take mall: Mall, min_beacons: MinBeacons = 4) -> Track {
   claim identical(result.mall, old mall) and result.min_beacons == min_beacons
   claim result.floor() is none and result.suspects.is_empty()
@@ -208,42 +138,41 @@ pub fn Track.floor(self) -> Int? { @last?.floor }
 pub fn Track.update(edit self, scan: Scan) -> Answer fails BadStrength | StaleScan {
   claim never panics except [area.around, reach.add_ms, reach.next_route, reach.Trip.search_again]
   claim if succeeds and result is :found(fix) {
-    @floor() == fix.floor
+    @floor() == fix.floor and @last?.time == scan.time
   } else {
     identical(self, old self)
   }
 
+  // Floors are never averaged.
   claim if succeeds and result is :found(fix) { fix.is_on_one_floor(@mall.plan) }
+
+  // Floors change only by listed rides.
   claim if succeeds and result is :found(fix) {
     if (old self).floor() is some(start) {
       fix.was_reached_from(start, @mall.plan)
     } else {
-      fix.rides.is_empty()
+      fix.rides.is_empty() and @last is some(last) and last.is_first()
     }
   }
 
   // The courier had time to walk to each ride, and on to the nearest spot, from a spot that the
   // last fix kept. So it is for each spot that this one keeps.
   claim if succeeds and result is :found(fix) and old @last is some(before) {
-    fix.is_end_of(before.trip(@mall.plan, scan.time))
+    fix.is_end_of(before.until(scan.time, @mall.plan))
       and @last is some(last)
       and last.follows(before, @mall.plan)
   }
 
+  // Too few known beacons give unknown.
   claim if succeeds {
     (result == :unknown(:too_few_beacons)) == @mall.hears_too_few(scan, @min_beacons)
   }
 
-  claim fails
-    == (not survey.are_possible(scan.readings)
-      or (old @last is some(last) and scan.time < last.time))
+  claim fails == (old self).must_refuse(scan)
 
   // A track with no fix yet gets one from a clear match.
   claim every spot in 0..@mall.plan.places.size {
-    if succeeds
-        and (old self).floor() is none
-        and not @mall.hears_too_few(scan, @min_beacons)
-        and @mall.is_clear_match(spot, scan) {
+    if succeeds and (old self).must_find(spot, scan) {
       result is :found(fix)
         and fix.floor == @mall.plan.places[spot].floor
         and @mall.is_near_best(fix.nearest, scan, 0)
@@ -268,9 +197,7 @@ type Step = moved(List<Hop>) | stayed(Doubt)
 
 fn Track.advance(edit self, scan: Scan) -> Step fails BadStrength | StaleScan {
   claim identical(@mall, old @mall) and @min_beacons == old @min_beacons
-  claim fails
-    == (not survey.are_possible(scan.readings)
-      or (old @last is some(last) and scan.time < last.time))
+  claim fails == (old self).must_refuse(scan)
   claim if fails or result is :stayed(_) { identical(self, old self) }
   claim if succeeds {
     (result is :stayed(:too_few_beacons)) == @mall.hears_too_few(scan, @min_beacons)
@@ -279,9 +206,9 @@ fn Track.advance(edit self, scan: Scan) -> Step fails BadStrength | StaleScan {
   claim if succeeds and result is :moved(hops) {
     @last is some(last) and last.time == scan.time and match old @last {
       some(before) => last.follows(before, @mall.plan)
-        and before.trip(@mall.plan, scan.time).leads_to(last.candidates[0].spot, hops)
+        and before.until(scan.time, @mall.plan).leads_to(last.candidates[0].spot, hops)
         and reach.are_rides_between(@mall.plan, hops, before.floor, last.floor)
-      none => hops.is_empty()
+      none => hops.is_empty() and last.is_first()
     }
   }
 
@@ -290,10 +217,7 @@ fn Track.advance(edit self, scan: Scan) -> Step fails BadStrength | StaleScan {
   }
 
   claim every spot in 0..@mall.plan.places.size {
-    if succeeds
-        and (old self).floor() is none
-        and not @mall.hears_too_few(scan, @min_beacons)
-        and @mall.is_clear_match(spot, scan) {
+    if succeeds and (old self).must_find(spot, scan) {
       result is :moved(_)
         and @last is some(last)
         and last.floor == @mall.plan.places[spot].floor
@@ -357,7 +281,7 @@ fn Track.weigh(self, edit comparison: Comparison, now: Moment) -> Weighed? {
       and choice.are_weighed(weighed.candidates, @mall.plan)
       and match @last {
         some(last) => weighed.is_from(last.trip(@mall.plan, now))
-        none => weighed.is_anywhere(comparison)
+        none => weighed.is_anywhere(comparison, now)
       }
     none => every spot in 0..comparison.spot_count() { comparison.true_score(spot) >= close_score }
   }
@@ -445,6 +369,16 @@ pub fn Mall.locate(self, scans: [Scan], min_beacons: MinBeacons = 4) -> Answer f
   claim every at, scan in scans {
     if succeeds and is_latest(scans, at) {
       (result == :unknown(:too_few_beacons)) == @hears_too_few(scan, min_beacons)
+        and if result is :found(fix) { @is_near_best(fix.nearest, scan, 120) }
+    }
+  }
+
+  claim every spot in 0..@plan.places.size {
+    if succeeds
+        and scans.size == 1
+        and not @hears_too_few(scans[0], min_beacons)
+        and @is_clear_match(spot, scans[0]) {
+      result is :found(fix) and @is_near_best(fix.nearest, scans[0], 0)
     }
   }
 
@@ -457,6 +391,7 @@ pub fn Mall.locate(self, scans: [Scan], min_beacons: MinBeacons = 4) -> Answer f
   // Only the latest scan needs an answer built.
   {
     for done, i in order[..order.size - 1] {
+      invariant done > 0 or track.last is none
       invariant if track.last is some(last) { last.time <= scans[order[done]].time }
       invariant every j in 0..done { survey.are_possible(scans[order[j]].readings) }
 
@@ -467,11 +402,6 @@ pub fn Mall.locate(self, scans: [Scan], min_beacons: MinBeacons = 4) -> Answer f
   } catch StaleScan(_) {
     panic("the scans are in order")
   }
-}
-
-// Of the scans with the latest time, it's the last.
-spec fn is_latest(scans: [Scan], at: Int) -> Bool {
-  0 <= at < scans.size and every i, other in scans { (other.time, i) <= (scans[at].time, at) }
 }
 
 fn describe(

@@ -25,8 +25,10 @@ pub spec fn Weighed.is_scored_in(self, comparison: Comparison) -> Bool {
 }
 
 // Each candidate costs just its score, and the best spots are among them.
-pub spec fn Weighed.is_anywhere(self, comparison: Comparison) -> Bool {
-  (every each in @candidates { each.cost == comparison.true_score(each.spot) })
+pub spec fn Weighed.is_anywhere(self, comparison: Comparison, now: Moment) -> Bool {
+  (every each in @candidates {
+    each.cost == comparison.true_score(each.spot) and each.since == now
+  })
     and every best in 0..comparison.spot_count() {
       not comparison.is_best(best) or any each in @candidates { each.spot == best }
     }
@@ -35,7 +37,7 @@ pub spec fn Weighed.is_anywhere(self, comparison: Comparison) -> Bool {
 pub fn anywhere(edit comparison: Comparison, now: Moment) -> Weighed {
   proved require comparison.spot_count() > 0
   claim identical(comparison.query, old comparison.query) and result.is_scored_in(comparison)
-  claim result.is_anywhere(comparison)
+  claim result.is_anywhere(comparison, now)
 
   matches = comparison.matches(plausible_lag)
   Weighed {

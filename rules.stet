@@ -1,0 +1,98 @@
+// The terms in which locator.stet's claims state the package's rules.
+part of locator
+
+// Whether the scan has fewer than this many of the survey's beacons.
+spec fn Mall.hears_too_few(self, scan: Scan, min_beacons: Int) -> Bool {
+  scoring.heard_count(@signals.beacons.names, scan.readings) < min_beacons
+}
+
+// No spot scores less than this one, it's within 6 dB of the scan in all, and the other floors
+// are clearly behind.
+spec fn Mall.is_clear_match(self, spot: Int, scan: Scan) -> Bool {
+  score = @signals.score(spot, scan.readings)
+  0 <= spot < @plan.places.size and score < 24 and every other, place in @plan.places {
+    lead = if place.floor == @plan.places[spot].floor { 0 } else { 48 }
+    @signals.score(other, scan.readings) >= score + lead
+  }
+}
+
+// Whether the place is a surveyed one, whose score is within `lag` of the least.
+spec fn Mall.is_near_best(self, place: Place, scan: Scan, lag: Int) -> Bool {
+  any spot in 0..@plan.places.size {
+    @plan.places[spot] == place and @trails_by_at_most(spot, scan, lag)
+  }
+}
+
+spec fn Mall.trails_by_at_most(self, spot: Int, scan: Scan, lag: Int) -> Bool {
+  every other in 0..@plan.places.size {
+    @signals.score(spot, scan.readings) <= @signals.score(other, scan.readings) + lag
+  }
+}
+
+spec fn Track.must_refuse(self, scan: Scan) -> Bool {
+  not survey.are_possible(scan.readings) or (@last is some(last) and scan.time < last.time)
+}
+
+// Whether the track has no fix yet, and the scan has enough beacons and clearly matches this spot.
+spec fn Track.must_find(self, spot: Int, scan: Scan) -> Bool {
+  @last is none and not @mall.hears_too_few(scan, @min_beacons) and @mall.is_clear_match(spot, scan)
+}
+
+// The area is made of surveyed spots on the fix's floor, and of nothing else.
+spec fn Fix.is_on_one_floor(self, layout: Plan) -> Bool {
+  @nearest.floor == @floor
+    and @area.is_centered()
+    and every each in @area.spots { each.place.floor == @floor and layout.places.has(each.place) }
+}
+
+// The rides are listed stairs, escalators and elevators, which lead in turn from `start` to the
+// fix's floor. If there are none, it's the same floor.
+spec fn Fix.was_reached_from(self, start: Int, layout: Plan) -> Bool {
+  (every ride in @rides {
+    ride.way is not :walk
+      and layout.places.has(ride.from)
+      and layout.places.has(ride.to)
+      and survey.is_listed(layout.links, ride.from, ride.to, ride.way)
+  })
+    and (every i, ride in @rides {
+      ride.from.floor == if i == 0 { start } else { @rides[i - 1].to.floor }
+    })
+    and @floor == if @rides.size == 0 { start } else { @rides[@rides.size - 1].to.floor }
+}
+
+// A journey on the trip ends at the nearest spot, and its rides are the fix's.
+spec fn Fix.is_end_of(self, trip: Trip) -> Bool {
+  any journey: Journey {
+    trip.end_of(journey) is not none
+      and trip.plan.places.get(journey.end()) == @nearest
+      and are_rides_of(@rides, journey.rides(), trip.plan)
+  }
+}
+
+spec fn are_rides_of(rides: [Ride], hops: [Hop], layout: Plan) -> Bool {
+  rides.size == hops.size and every i, hop in hops {
+    layout.places.get(hop.from) == rides[i].from
+      and layout.places.get(hop.to) == rides[i].to
+      and hop.way == rides[i].way
+  }
+}
+
+// The time since this fix, as the claims see it.
+spec fn LastFix.until(self, now: Moment, layout: Plan) -> Trip {
+  Trip { plan: layout, starts: @candidates, then: @time, now }
+}
+
+// A first fix gives the courier no head start.
+spec fn LastFix.is_first(self) -> Bool {
+  every each in @candidates { each.since == @time }
+}
+
+// Each candidate can be got to from one of the fix before's, by its own time.
+spec fn LastFix.follows(self, before: LastFix, layout: Plan) -> Bool {
+  every each in @candidates { before.until(@time, layout).gets_to(each.spot, each.since) }
+}
+
+// Of the scans with the latest time, it's the last.
+spec fn is_latest(scans: [Scan], at: Int) -> Bool {
+  0 <= at < scans.size and every i, other in scans { (other.time, i) <= (scans[at].time, at) }
+}
