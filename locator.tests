@@ -146,6 +146,13 @@ test "a beacon is reported once it has been wrong three times, and cleared when 
   expect track.moved_after(1, heard).is_empty()
 }
 
+test "a beacon that was wrong for a long time is cleared by its sixth good scan, and no sooner" {
+  var track = Track.new(mall())
+  expect track.moved_after(each(8, 9, 50), "a-45 b-60 c-75 d-85 e-60") == ["e"]
+  expect track.moved_after(5, door) == ["e"]
+  expect track.moved_after(1, door).is_empty()
+}
+
 test "a phone's bias, a dead beacon and an unknown one aren't moves" {
   var track = Track.new(mall())
   heard = each("a-25 b-40 c-55 d-65 e-68", "b-60 c-75 d-85 e-88", "{door} z-20")

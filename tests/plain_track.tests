@@ -34,3 +34,21 @@ test "an errand through a simulated mall" {
   scans = venue.errand(400, edit rng).filter(scan => scan.time.seconds() % 40 < 8)
   expect_same_answers(venue.spots, venue.links, scans, 4)
 }
+
+// These strain the sums that aren't proved to fit: a route's time, and an area's center.
+test "malls at the ends of every range" (seed: u32) {
+  var rng = random.new(seed)
+  var odd = Oddity.new(24, 12, edit rng)
+  ends = [i32.min_value(), i32.max_value()]
+  for edit spot in odd.spots {
+    floor = [Int.min_value(), 0, 1, Int.max_value()][(spot.place.floor + 1) / 1000]
+    spot.place = Place { ..spot.place, floor, x_cm: ends[rng.below(2)], y_cm: ends[rng.below(2)] }
+  }
+
+  (first, last) = (Moment.from_seconds(-576_460_752_303), Moment.from_seconds(576_460_752_303) + 1s)
+  for i, edit scan in odd.scans {
+    scan.time = if i < 6 { first + (scan.time - Moment.epoch()) } else { last - (11 - i) * 3000h }
+  }
+
+  expect_same_answers(odd.spots, odd.links, odd.scans, odd.min_beacons)
+}

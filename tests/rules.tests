@@ -1,6 +1,8 @@
 // The rules in NOTES.md, tried on small random malls by a courier who jumps about at will.
+import cores
 import random { Rng }
-import ../locator { Link, Mall, Place, Reading, Scan, Spot, Track, Way }
+import ../locator { Answer, Link, Mall, Place, Reading, Scan, Spot, Track, Way }
+import ./oddities { Oddity }
 
 const spot_count = 9
 
@@ -106,4 +108,35 @@ test "the earliest and the latest times there are" {
     answer = track.update(Scan { time: Moment.from_seconds(second), readings: spots[0].readings })
     expect answer is :found(fix) and fix.nearest == spots[0].place
   }
+}
+
+// A track that gave up after its first fix would meet every claim.
+test "a courier who stands at a spot keeps their fix, after any silence" (seed: u32) {
+  var rng = random.new(seed)
+  odd = Oddity.new(30, 0, edit rng)
+  mall = Mall.new(odd.spots, odd.links)
+  for spot in odd.spots {
+    var track = Track.new(mall, odd.min_beacons), time = Moment.epoch()
+    :found(first) = track.update(Scan { time, readings: spot.readings }) else continue
+    for gap in [0s, 1s, 8s, 9s, 24h, 1s] {
+      time += gap
+      answer = track.update(Scan { time, readings: spot.readings })
+      expect answer is :found(fix) and fix.floor == first.floor and fix.rides.is_empty()
+    }
+  }
+}
+
+test "couriers who share a mall at the same time get the answers that each would alone" {
+  var rng = random.new(3)
+  odd = Oddity.new(100, 60, edit rng)
+  mall = Mall.new(odd.spots, odd.links)
+  errands = odd.scans.chunks(20).map(scans => copy scans)
+  alone = errands.map(scans => follow(mall, scans))
+  expect alone.all(answers => answers.any(answer => answer is :found(_)))
+  expect cores.map(errands, scans => follow(mall, scans)) == alone
+}
+
+fn follow(mall: Mall, scans: [Scan]) -> List<Answer> {
+  var track = Track.new(mall, min_beacons: 2)
+  scans.map(scan => track.update(scan))
 }
