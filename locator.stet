@@ -169,6 +169,7 @@ pub fn Track.update(edit self, scan: Scan) -> Answer fails BadStrength | StaleSc
   }
 
   claim fails == (old self).must_refuse(scan)
+  claim (fails StaleScan) == (old self).is_stale(scan)
 
   // A track with no fix yet gets one from a clear match.
   claim every spot in 0..@mall.plan.places.size {
@@ -196,8 +197,10 @@ pub fn Track.update(edit self, scan: Scan) -> Answer fails BadStrength | StaleSc
 type Step = moved(List<Hop>) | stayed(Doubt)
 
 fn Track.advance(edit self, scan: Scan) -> Step fails BadStrength | StaleScan {
+  claim never panics except [reach.add_ms, reach.next_route, reach.Trip.search_again]
   claim identical(@mall, old @mall) and @min_beacons == old @min_beacons
   claim fails == (old self).must_refuse(scan)
+  claim (fails StaleScan) == (old self).is_stale(scan)
   claim if fails or result is :stayed(_) { identical(self, old self) }
   claim if succeeds {
     (result is :stayed(:too_few_beacons)) == @mall.hears_too_few(scan, @min_beacons)
@@ -336,6 +339,8 @@ fn Track.answer(self, step: Step) -> Answer {
     @last is not none and every hop in hops { hop.is_listed(@mall.plan) }
   }
 
+  claim never panics except [area.around]
+
   claim match step {
     :stayed(doubt) => result == :unknown(doubt)
     :moved(hops) => result is :found(fix)
@@ -385,23 +390,23 @@ pub fn Mall.locate(self, scans: [Scan], min_beacons: MinBeacons = 4) -> Answer f
   claim if scans.is_empty() { succeeds and result == :unknown(:too_few_beacons) }
 
   order = scans.sorted_indexes((a, b) => a.time < b.time)
+
+  // So no scan is stale.
+  prove every j in 1..order.size { scans[order[j - 1]].time <= scans[order[j]].time }
+
   latest = order.last() else return :unknown(:too_few_beacons)
   var track = Track.new(self, min_beacons)
 
   // Only the latest scan needs an answer built.
-  {
-    for done, i in order[..order.size - 1] {
-      invariant done > 0 or track.last is none
-      invariant if track.last is some(last) { last.time <= scans[order[done]].time }
-      invariant every j in 0..done { survey.are_possible(scans[order[j]].readings) }
+  for done, i in order[..order.size - 1] {
+    invariant done > 0 or track.last is none
+    invariant if track.last is some(last) { last.time <= scans[order[done]].time }
+    invariant every j in 0..done { survey.are_possible(scans[order[j]].readings) }
 
-      _ = track.advance(scans[i])
-    }
-
-    track.update(scans[latest])
-  } catch StaleScan(_) {
-    panic("the scans are in order")
+    _ = track.advance(scans[i]) catch StaleScan(_) { panic("the scans are in order") }
   }
+
+  track.update(scans[latest]) catch StaleScan(_) { panic("the scans are in order") }
 }
 
 fn describe(

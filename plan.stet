@@ -166,6 +166,11 @@ pub fn Plan.new(spots: [Spot], links: [Link]) -> Plan fails BadPlan {
     short_ms = u16.of(crossing_ms(length_cm, way)) else long_exit
     quickest_ms = min(quickest_ms, short_ms)
     paces.allow(points[from], points[to], crossing_ms(length_cm, :walk))
+
+    // These two steps keep the proof quick.
+    prove Exit { to, short_ms, way }.is_listed(from, places, links)
+    prove way is :escalator or Exit { to: from, short_ms, way }.is_listed(to, places, links)
+
     if way is not :escalator {
       exit_starts[to] -= 1
       exits[exit_starts[to]] = Exit { to: from, short_ms, way }

@@ -29,8 +29,10 @@ spec fn Mall.trails_by_at_most(self, spot: Int, scan: Scan, lag: Int) -> Bool {
   }
 }
 
+spec fn Track.is_stale(self, scan: Scan) -> Bool { @last is some(last) and scan.time < last.time }
+
 spec fn Track.must_refuse(self, scan: Scan) -> Bool {
-  not survey.are_possible(scan.readings) or (@last is some(last) and scan.time < last.time)
+  not survey.are_possible(scan.readings) or @is_stale(scan)
 }
 
 // Whether the track has no fix yet, and the scan has enough beacons and clearly matches this spot.
