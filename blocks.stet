@@ -22,7 +22,6 @@ pub fn arrange(spots: [Spot]) -> List<u32> {
   points = spots.map(spot => Point { x_cm: spot.place.x_cm, y_cm: spot.place.y_cm })
   var order = List.filled_by(survey.count_of(spots.size), number => u32(number))
   spec unsorted = order
-  prove every number in 0..spots.size { unsorted[number] == number }
 
   order.sort_by_int(number => spots[number].place.floor)
 
@@ -76,7 +75,6 @@ fn sort_along_longer_side(edit part: [u32], points: [Point]) {
   numbers.sort_ints(edit keys)
   for i, key in keys { part[i] = u32.wrap(key) }
   prove part == keys.map(key => low_half(key))
-  proof permutation_map(keys, unsorted, key => low_half(key))
 }
 
 spec fn low_half(key: Int) -> u32 { u32.wrap(key) }

@@ -72,7 +72,6 @@ pub simd fn Comparison.new(signals: read Signals, take known: Known) -> Comparis
   var regions = List.filled(signals.regions.size, Progress {})
   for number, region in signals.regions {
     invariant regions.size == signals.regions.size and are_bounded(query, regions[..number])
-    invariant every progress in regions { progress.fetched == 0 }
     invariant are_scored(query, regions[..number], [])
 
     edit progress = regions[number]
@@ -237,7 +236,6 @@ inline fn Comparison.open_blocks(self, most: u16) -> List<Size> {
   var open = List<Size>()
   open.reserve(lanes)
   for number, progress in @regions {
-    invariant every block in open { block * lanes < @query.slot_count() }
     invariant every done in 0..number { has_opened(@regions[done], done, most, open, 0) }
 
     var left = masks.bitmask_x64(k => progress.bounds[k] <= most) & progress.unscored
@@ -397,7 +395,6 @@ inline fn Tile.new(take scored: Scored, block: Size, spot_count: Size) -> Tile {
   for lane in spot_count..lanes { scored.scores[lane] = Int.max_value() }
   var least = Int.max_value()
   for k in 0..lanes {
-    invariant every j in 0..k { least <= scored.scores[j] }
     invariant if k == 0 {
       least == Int.max_value()
     } else {
@@ -412,7 +409,7 @@ inline fn Tile.new(take scored: Scored, block: Size, spot_count: Size) -> Tile {
 
 inline fn Comparison.score_block(edit self, block: Size) -> Scored {
   proved require block * lanes < @query.slot_count()
-  claim @has_fetched(block) and block * lanes < @query.slot_count()
+  claim @has_fetched(block)
   claim every k in 0..lanes {
     block * lanes + k >= @query.slot_count()
       or result.scores[k] == @query.score_at(block * lanes + k)

@@ -232,9 +232,7 @@ inline fn Draft.lay_out(self) -> (List<u32>, u32) {
 
   var peak_rows = List<u32>(), row_count: u32 = 1
   peak_rows.reserve(@found.size)
-  for owner, found in @found {
-    invariant are_apart(@found[..owner], peak_rows, row_count)
-
+  for found in @found {
     proof ranks.is_count(found.blocks, lanes - 1)
     peak_rows.push(row_count)
     row_count = survey.count_of(row_count + 1 + found.blocks.count_ones())
@@ -252,9 +250,6 @@ inline fn Draft.regroup(self, peak_rows: [u32], row_count: u32) -> List<Row> {
 
   var rows = List.filled(row_count, [u8(0); lanes]), last_rows = copy peak_rows
   for i, row in @rows {
-    invariant rows.size == row_count
-      and rows[0] == [u8(0); lanes]
-      and last_rows.size == peak_rows.size
     invariant every owner, found in @found {
       0 <= last_rows[owner] - peak_rows[owner] <= found.rows.size
         and every j, earlier in found.rows {

@@ -178,7 +178,6 @@ inline fn add_missed(edit sums: [i16; lanes], surveyed: [Row], start: Size, shif
   end = min(start + rows_in_a_run, surveyed.size)
   var at = start
   while at < end {
-    invariant start <= at <= max(start, end)
     invariant every k in 0..lanes {
       cells = column(surveyed, k)
       0 <= sums[k] <= max_gap * (at - start)
@@ -226,7 +225,6 @@ inline fn add_heard(
   end = min(start + rows_in_a_run, numbers.size)
   var at = start
   while at < end {
-    invariant start <= at <= max(start, end)
     invariant every k in 0..lanes {
       terms = terms_in(rows, numbers, probes, k)
       if are_valid(terms) and is_possible(terms, shifts.biases[k]) {
@@ -442,19 +440,10 @@ inline fn count_many_below(quads: [[Row; 4]], limits: Row) -> [u32; lanes] {
 
   var totals = [u32(0); lanes], start: Size = 0
   while start < quads.size {
-    invariant start <= quads.size
-    invariant every k in 0..lanes { totals[k] == quads_under(quads[..start], k, limits[k]) }
-
     end = min(start + quads_in_a_byte, quads.size)
     counts = count_below(quads[start..end], limits)
-    prove every k in 0..lanes {
-      quads_under(quads[..end], k, limits[k]) == totals[k] + counts[k]
-    } by {
-      under_both(quads, k, limits[k], start, end)
-    }
-
-    start = end
     for k in 0..lanes { totals[k] +%= counts[k] }
+    start = end
   }
 
   totals

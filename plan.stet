@@ -145,7 +145,6 @@ pub fn Plan.new(spots: [Spot], links: [Link]) -> Plan fails BadPlan {
   var exits = List.filled(exit_starts[spots.size], Exit { to: 0, short_ms: 0, way: :walk })
   var extents_cm = List.filled(spots.size, u32(0)), quickest_ms: Size = long_exit, paces = Paces {}
   for i, (from, to) in reverse ends {
-    invariant exit_starts.size == limits.size and exits.size == limits[spots.size]
     invariant every p in 0..=spots.size {
       exit_starts[p] == limits[p] - degree(ends, links, p, ends.size) + degree(ends, links, p, i)
     }
@@ -225,13 +224,6 @@ fn count_exits(place_count: Size, ends: [(u32, u32)], links: [Link]) -> List<u32
   for number in 1..counts.size {
     invariant counts[0] == degree(ends, links, 0, ends.size)
     invariant every p in number..counts.size { counts[p] == degree(ends, links, p, ends.size) }
-    invariant every p in 1..number {
-      counts[p] == counts[p - 1] + degree(ends, links, p, ends.size)
-    }
-
-    invariant every q in 0..number {
-      every p in 0..q { counts[p] <= counts[q] - degree(ends, links, q, ends.size) }
-    }
 
     counts[number] = survey.count_of(Int(counts[number]) + counts[number - 1])
   }
@@ -247,9 +239,6 @@ fn join_names(spots: [Spot]) -> (Text, List<Size>) {
   names.reserve(spots.sum(spot => spot.place.name.size))
   for number, spot in spots {
     invariant starts[number] == names.size
-    invariant every i in 0..=number {
-      starts[i] <= names.size and names.bytes.is_boundary(starts[i])
-    }
 
     invariant every i in 0..number {
       starts[i] <= starts[i + 1] <= names.size

@@ -80,7 +80,6 @@ inline fn find_beacons(survey: Signals, beacons: [u32], width: Size) -> (List<u6
 
     // The last entry is repeated if there are few, which is quicker than a mispredicted branch.
     for j in 0..max(entries.size, usual_regions) {
-      invariant heard_by.size == blocks_before.size and peak_rows.size == rows_before.size
       invariant every number, region in survey.regions {
         every other in 0..width {
           at = number * width + other
@@ -119,13 +118,7 @@ pub inline fn Query.bound_region(self, number: Size) -> (u64, Bounds) {
   region = @signals.regions[number]
   (heard_count, width) = (@known.beacons.size, @probes.size)
   var in_range: u64 = 0
-  for i, blocks in @heard_by.chunk(number, width) {
-    invariant every k in 0..lanes {
-      has_bit(in_range, k) or every j in 0..i { not has_bit(@heard_by[number * width + j], k) }
-    }
-
-    in_range |= blocks
-  }
+  for blocks in @heard_by.chunk(number, width) { in_range |= blocks }
 
   // A block that's out of range has only worst scores.
   none_shared = in_bound_units(kernel.worst_score(heard_count, 0))

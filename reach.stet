@@ -91,7 +91,6 @@ pub simd fn Trip.stroll(self) -> List<Candidate>? {
   var open = (u64(1) << @starts.size) - 1
   while open != 0 {
     invariant 0 < found.size <= stroll_size and every each in found { 0 <= each.cost <= 1 << 56 }
-    invariant every k in 0..64 { not has_bit(open, k) or k < found.size }
     invariant @explains_all([], found) and every each in found { each.route == on_foot }
 
     at = cheapest(found, open)
@@ -235,7 +234,6 @@ pub fn Search.next(edit self) -> Candidate? {
     var route = here.route
     if exit.way is not :walk and route != tied {
       route = next_route(@legs.size)
-      proof rides_stay(@legs, Leg { before: here.route, hop })
       @legs.push(Leg { before: here.route, hop })
     }
 
@@ -296,7 +294,6 @@ fn hops_of(legs: [Leg], last: Route) -> List<Hop> {
   var hops = List<Hop>(), route = last
   while route != on_foot {
     invariant rides_on(legs, last) == rides_on(legs, route) + hops.reversed()
-    invariant route != tied and route < legs.size + 2
 
     leg = legs[route - 2]
     hops.push(leg.hop)

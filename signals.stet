@@ -154,12 +154,6 @@ fn by_beacon(take listed: List<(u32, Entry)>, beacon_count: Size) -> (List<Entry
     0 < ends[beacon + 1] <= listed.size and listed[ends[beacon + 1] - 1].0 == beacon
   }
 
-  prove every beacon in 0..beacon_count {
-    every at, each in listed {
-      (each.0 == beacon) == (ends[beacon] <= at < ends[beacon + 1])
-    }
-  }
-
   (listed.map(((_, entry)) => entry), ends)
 }
 
@@ -196,9 +190,7 @@ fn first_bad_strength(spots: [Spot]) -> BadStrength {
   for i, spot in spots {
     invariant every earlier in spots[..i] { are_possible(earlier.readings) }
 
-    for j, reading in spot.readings {
-      invariant are_possible(spot.readings[..j])
-
+    for reading in spot.readings {
       _ = reading.strength() catch bad { return bad }
     }
   }
@@ -287,14 +279,10 @@ inline fn Signals.known_readings(self, readings: [Reading]) -> List<Heard> fails
 
   // Each reading is written down, and the next overwrites it if its beacon is unknown.
   var heard = List.filled(readings.size, Heard { beacon: 0, level: 1 }), count: Size = 0
-  for i, reading in readings {
-    invariant count <= i and are_numbered(heard[..count], @beacons.names, readings[..i])
-
-    spec before = heard[..count]
+  for reading in readings {
     level = level_of(reading.strength())
     found = @beacons.find(reading.beacon)
     heard[count] = Heard { beacon: found.number, level }
-    prove heard[..count] == before and heard[..count + 1] == before + [heard[count]]
     count += Int(found.is_known)
   }
 
@@ -320,11 +308,6 @@ inline fn keep_strongest(edit heard: List<Heard>, beacon_count: Size) -> List<u6
     invariant every j in 0..i {
       heard[j].beacon / 64 < present.size
         and has_bit(present[heard[j].beacon / 64], heard[j].beacon % 64)
-    }
-
-    invariant present.size == beacon_count.ceil_div(64) and every number in 0..beacon_count {
-      not has_bit(present[number / 64], number % 64)
-        or any earlier in heard { earlier.beacon == number }
     }
 
     invariant repeats != 0 or heard[..i].all_distinct(earlier => earlier.beacon)

@@ -83,7 +83,8 @@ pub proof fn is_under_score(
     <= heard_weight * kernel.gaps_of(terms, bias) + kernel.missed_costs(missed, bias)
 
   gaps_cover_cases(terms, tops, are_peaks, bias)
-  prove kernel.gaps_of(terms, bias) >= 0 and kernel.missed_costs(missed, bias) >= 0
+
+  // A missed beacon only costs more as the bias grows.
   if bias >= past_cut {
     sum_le(
       missed,

@@ -181,9 +181,6 @@ proof fn is_in_tile(comparison: Comparison, limit: Int, spot: Int) {
   spec at = comparison.regions[slot / lanes / lanes].tile_of[slot / lanes % lanes]
   claim at < comparison.tiles.size and comparison.tiles[at].block == slot / lanes
   claim comparison.tiles[at].scored.scores[slot % lanes] == comparison.true_score(spot)
-
-  prove comparison.query.score_at(slot) == comparison.true_score(spot)
-  prove comparison.has_scored(slot / lanes)
 }
 
 pub spec fn Comparison.is_scored(self, spot: Int) -> Bool {

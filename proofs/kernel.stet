@@ -13,7 +13,8 @@ spec fn quads_under(quads: [[Row; 4]], lane: Lane, limit: Int) -> Int {
     + Int(last[3][lane] < limit)
 }
 
-// Whether the median is in the range, or else is past the end of `low..high` where the range is.
+// Whether the median is in `start..end`. Nothing is said of a side that's at an end of `low..high`,
+// which is all that's searched.
 spec fn has_median_in(
   quads: [[Row; 4]],
   lane: Lane,
@@ -35,14 +36,6 @@ spec fn is_median(quads: [[Row; 4]], lane: Lane, value: Int) -> Bool {
 proof fn fewer_are_under(quads: [[Row; 4]], lane: Lane, limit: Int) {
   about quads_under(quads, lane, limit)
   claim limit > 255 or quads_under(quads, lane, limit) <= quads_under(quads, lane, 255)
-}
-
-proof fn under_both(quads: [[Row; 4]], lane: Lane, limit: Int, start: Int, end: Int) {
-  require 0 <= start <= end <= quads.size
-  claim quads_under(quads[..end], lane, limit)
-    == quads_under(quads[..start], lane, limit) + quads_under(quads[start..end], lane, limit)
-
-  if start < end { under_both(quads, lane, limit, start, end - 1) }
 }
 
 spec fn has_differences(quads: [[Row; 4]], lane: Lane, terms: [Term]) -> Bool {

@@ -67,9 +67,6 @@ proof fn lane_of(query: Query, block: Int, lane: kernel.Lane) {
     <= kernel.missed_costs(cells, bounds.past_cut)
   claim heard_weight * home.least_worst[block % lanes]
     <= kernel.max_gap * region.beacons_in(heard).size
-
-  prove slot / signals.spots_in_a_region == block / lanes
-  prove slot % signals.spots_in_a_region == block % lanes * lanes + lane
 }
 
 proof fn terms_agree(query: Query, block: Int, numbers: [u32], lane: kernel.Lane) {

@@ -27,10 +27,6 @@ pub proof fn after_adding(mask: u64, top: Int) {
   claim every bit in 0..64 { has_bit(more, bit) == (has_bit(mask, bit) or bit == top) }
   claim every bit in 0..65 { rank(more, bit) == rank(mask, bit) + Int(bit > top) }
   claim rank(mask, top) == rank(mask, 64)
-
-  prove every bit in 0..64 { has_bit(more, bit) == (has_bit(mask, bit) or bit == top) }
-  differs_at(mask, more, top)
-  stays(mask, top, 64)
 }
 
 pub proof fn is_count(mask: u64, bit: Int) {
@@ -40,11 +36,8 @@ pub proof fn is_count(mask: u64, bit: Int) {
   through = mask <<% (63 - bit)
   if bit > 0 {
     is_count(mask, bit - 1)
-    prove through <<% 1 == mask <<% (63 - (bit - 1)) by bits
     prove has_bit(through, 63) == has_bit(mask, bit) by bits
     top_bit_counts(through)
-  } else {
-    prove (mask <<% 63).count_ones() == Int(has_bit(mask, 0)) by bits
   }
 }
 
@@ -56,6 +49,4 @@ pub proof fn differs_at(fewer: u64, more: u64, extra: Int) {
   require 0 <= extra < 64, not has_bit(fewer, extra)
   require every bit in 0..64 { has_bit(more, bit) == (has_bit(fewer, bit) or bit == extra) }
   claim every bit in 0..65 { rank(more, bit) == rank(fewer, bit) + Int(bit > extra) }
-
-  prove every bit in 0..65 { rank(more, bit) == rank(fewer, bit) + Int(bit > extra) }
 }

@@ -59,13 +59,6 @@ proof fn reaches_next(trip: Trip, left: Moment, rides: [Hop], hop: Hop, since: M
   } by {
     next = Journey.onward(journey, hop)
     prove trip.end_of(next) == since and next.end() == hop.to
-    prove journey.rides() != rides or next.rides() == more
-  }
-}
-
-proof fn rides_stay(legs: [Leg], leg: Leg) {
-  claim every route: Route {
-    if route < legs.size + 2 { rides_on(legs + [leg], route) == rides_on(legs, route) }
   }
 }
 

@@ -47,8 +47,6 @@ pub proof fn lane_is_exact(
   only_one_bias(terms, bias, stored_bias(pairing))
   score_splits(pairing, known, heard)
   column_splits(pairing, known, heard, cells, bias)
-  prove kernel.heard_costs(terms, bias)
-    == heard_weight * gaps_of(terms, bias) - refunds_of(terms, bias)
 }
 
 pub proof fn bound_is_safe(
@@ -69,7 +67,6 @@ pub proof fn bound_is_safe(
 
   claim heard_weight * bound <= pairing.score()
 
-  bias_is_median(pairing, known, heard)
   score_splits(pairing, known, heard)
   column_splits(pairing, known, heard, cells, past_cut)
   bounds.is_under_score(
@@ -92,10 +89,8 @@ pub proof fn unshared_is_worst(pairing: Pairing, known: Known, heard: [Heard], c
   claim pairing.score()
     == kernel.max_gap * (heard_weight * known.beacons.size + beacons_in(heard).size)
 
-  prove kernel.count_under(terms, 255) == 0
   lane_is_exact(pairing, known, heard, cells, 0)
   count = beacons_in(heard).size
-  sum_bounds(terms, term => term.cost(0), 80, 80)
   sum_bounds(cells[..count], cell => missed_cost(cell, 0), 20, 20)
   prove missed_costs(cells[count..], 0) == 0
 }
@@ -169,7 +164,6 @@ proof fn sum_by_name(pairing: Pairing, known: Known, heard: [Heard], f: fn(Term)
 
   cells_agree(pairing, known, heard)
   terms = terms_of(known, heard)
-  prove every i, term in terms { term == term_of(pairing, pairing.beacons[known.beacons[i]]) }
   sums.over_copies(pairing.beacons, known.beacons, name => if_heard(pairing, name, f), terms, f)
 }
 
@@ -211,7 +205,6 @@ proof fn bias_is_median(pairing: Pairing, known: Known, heard: [Heard]) {
 
   counts_agree(pairing, known, heard, stored_bias(pairing))
   counts_agree(pairing, known, heard, stored_bias(pairing) + 1)
-  prove kernel.count_under(terms_of(known, heard), 0) == 0
   prove kernel.count_under(terms_of(known, heard), 1) == 0
 }
 

@@ -32,18 +32,13 @@ pub proof fn keep_scores(pairing: Pairing, scan: [Reading], db: Int) {
     is_the_bias(other, bias + db)
     prove faintest(pairing.beacons, scan) == faintest(pairing.beacons, pairing.scan) + db
   }
-
-  prove every name in pairing.beacons { pairing.cost(name) == other.cost(name) }
 }
 
 pub proof fn same_is_zero(pairing: Pairing) {
   require pairing.scan == pairing.surveyed
   claim pairing.score() == 0
 
-  prove pairing.count_under(0) == 0 and pairing.count_under(1) == pairing.shared_count()
-
   if pairing.shared_count() > 0 { is_the_bias(pairing, 0) }
-  prove every name in pairing.beacons { pairing.cost(name) == 0 }
 }
 
 proof fn level_shifts(scan: [Reading], other: [Reading], db: Int, name: Text) {

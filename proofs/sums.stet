@@ -10,12 +10,6 @@ pub proof fn over_some<T: Exact>(items: [T], picked: [u32], f: fn(T) -> Int) {
   claim picked.sum(i => term_at(items, i, f)) == items.sum(f)
 
   over_picked(items, picked, f)
-  prove items.sum(f) == range_list(0, items.size).sum(i => term_at(items, i, f))
-  sum_same(
-    range_list(0, items.size),
-    i => term_at(items, i, f),
-    i => picked_term(items, picked, i, f),
-  )
 }
 
 pub spec fn term_at<T: Exact>(items: [T], i: Int, f: fn(T) -> Int) -> Int {
@@ -61,7 +55,4 @@ pub proof fn over_copies<T: Exact, U: Exact>(
   claim copies.sum(g) == items.sum(f)
 
   over_some(items, picked, f)
-  prove every n in 0..=copies.size {
-    copies[..n].sum(g) == picked[..n].sum(i => term_at(items, i, f))
-  }
 }

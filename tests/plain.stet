@@ -81,11 +81,7 @@ pub fn strongest(readings: [Reading]) -> Map<Text, Int> {
   }
 
   var strengths = Map<Text, Int>()
-  for i, reading in readings {
-    invariant every name: Text {
-      not are_possible(readings) or has_level(strengths, name, scoring.level(readings[..i], name))
-    }
-
+  for reading in readings {
     strengths[reading.beacon] = max(reading.dbm, strengths.get(reading.beacon) else reading.dbm)
   }
 

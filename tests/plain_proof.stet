@@ -47,7 +47,6 @@ proof fn sum_by_name(strengths: Map<Text, Int>, beacons: [Text], f: fn(Text, Int
     == beacons.sum(name => term_for(strengths, name, f))
 
   picked = entries.map(entry => u32.wrap(beacons.find_where(name => name == entry.key) else 0))
-  prove every i, entry in entries { picked[i] < beacons.size and beacons[picked[i]] == entry.key }
   sums.over_copies(
     beacons,
     picked,
@@ -113,12 +112,6 @@ proof fn counts_place(sorted: [Int], at: Int, limit: Int) {
     }
 
   claim (sorted[at] < limit) == (sorted.count(each => each < limit) > at)
-
-  if sorted[at] < limit {
-    prove sorted[..at + 1].count(each => each < limit) == at + 1
-  } else {
-    prove sorted[at..].count(each => each < limit) == 0
-  }
 }
 
 proof fn unshared_total(pairing: Pairing, surveyed: Map<Text, Int>, heard: Map<Text, Int>) {
