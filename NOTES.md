@@ -16,6 +16,7 @@
 
 ## Other rules
 - Names of beacons and spots are compared exactly, including their case.
+- A fix's nearest spot scores within 120 of the mall's best. Otherwise the answer is `out_of_reach`.
 - A beacon that's listed twice in a scan or at a spot counts once, at its strongest.
 - A spot with no readings can be walked through, but is never the nearest spot.
 - A courier moves at up to 3 m/s along links, and each change of floor counts as 10 m more.

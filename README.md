@@ -79,22 +79,51 @@ To measure the first three, run `stet build bench/load.stet -o tmp/load && tmp/l
 
 ## How it works
 - Spots are grouped by their coordinates into blocks of 64, which vector code scores at once (blocks.stet, kernel.stet). A survey whose coordinates say nothing about what's heard gets the right answers, but slowly.
-- An update compares the scan with every block, in only as much detail as its answer needs. A cheap vector bound shows that most blocks can't matter, and about three are scored in full (bounds.stet, comparison.stet).
+- An update compares the scan with every block, in only as much detail as its answer needs. A cheap vector bound shows that most blocks can't matter, and about three are scored in full (bounds.stet, query.stet, comparison.stet).
 - After a silence, the search through the links heads for the best match, and stops when no other spot can change the answer (reach.stet, weighing.stet).
 
 None of that changes an answer. tests/plain_track.stet scores every spot and searches every link, and is the exact definition.
 
 ## What's proved
-- A fix's area has only spots of the loaded mall that are on the fix's floor, and its center is their weighted mean. So floors are never averaged. That the loaded spots are the survey's is only tested.
-- A scan that's refused or unknown leaves the track exactly as it was.
+The claims are on the calls in locator.stet, in the terms of rules.stet, journey.stet and scoring.stet. Those that compare two calls are in tests/laws.stet.
 
-These say what a call can return. They don't say that it ever finds a fix, or that it can't panic.
+**Scores**
+- `Mall.scores` equals the plain version's scores exactly, for every survey and scan.
+- No bound hides a spot. Whenever an update asks for a spot's score, the best match, or the spots near the best, it gets what scoring every spot would give.
+- A phone that hears everything louder or quieter gets the same scores, and a spot's own survey scores 0 there.
+
+**Loading**
+- A survey is refused if and only if it has one of the mistakes above.
+- The mall has exactly the survey's places, beacons and strengths. Each link can be taken in the directions that it allows, and there are no other ways.
+
+**`Track.update`**
+- Unless a track is restarted, each fix is on the last one's floor, or its `rides` are listed stairs, escalators and elevators that lead from that floor to this one. No escalator is taken backward.
+- The courier could have got there. Listed links lead from one of the spots that the last fix kept, through just those rides, to the nearest spot, and there was time for them at 3 m/s. The first of them may have been begun before the last fix. How a link's length is measured is only tested.
+- An accepted scan is answered with `too_few_beacons` if and only if it has fewer than `min_beacons` different surveyed beacons.
+- A fix's area has only surveyed spots on the fix's floor, and its center is their weighted mean. So floors are never averaged.
+- The nearest spot scores within 120 of the mall's best.
+- A track with no fix yet gets one, at a spot with the best score, if the scan has enough beacons, that score is under 24, and every other floor is at least 48 behind. That later scans get fixes is only tested.
+- A scan is refused if and only if it's stale or has a bad strength. One that's refused or unknown leaves the track exactly as it was, and `restart` leaves it exactly as a new one is.
+
+**`Mall.locate`**
+- It's refused if and only if a scan has a bad strength. The rules above on too few beacons, on the area and on the nearest spot's score hold for its latest scan, and a lone scan that's a clear match gets a fix.
+- Its rides are listed ones that lead in turn to the fix's floor. That they start on the floor of the fix before is only tested.
+
+**Panics.** `Mall.scores` never panics. The other calls can only panic in these places:
+
+| Call | Where | When |
+|-|-|-|
+| `Mall.new` | `count_of`, and the sum of the names' sizes | A survey has billions of spots, links, beacons or readings. |
+| `update`, `locate` | `add_ms`, `next_route` | A route takes two million years, or a search takes four billion rides. |
+| | `area.around` | Tens of millions of spots are likely at once. That it has no other panic is only tested. |
+| | `search_again` | A search with no aim misses a spot that an aimed one found. That it can't is only tested. |
+
+No proof says that a call ends, or covers running out of memory. They take the claims of Stet's own libraries as given.
 
 ## What's only tested
-- Unless a track is restarted, each fix is on the last one's floor, or its `rides` are listed stairs, escalators and elevators that lead from that floor to this one. No escalator is taken backward.
-- If an update accepts a scan that has fewer than `min_beacons` different known beacons, its answer is unknown.
-- The vector scores equal the plain version's exactly, and so does every answer of a track. That's tested on generated surveys, at the ends of the ranges, and with the built program's real instructions on x86-64.
+- Every answer of a track equals tests/plain_track.stet's, and `locate` gives a track's last answer. So it's only tested that the search finds every spot in reach at its least cost, that stopping early changes nothing, and that the right floor, likely spots and doubt are then chosen. The tests use generated malls that are full of ties, and the ends of the ranges.
+- The built program's real instructions give those answers too, on x86-64, with and without AVX-512.
 - A phone's bias, the order of its readings and unknown beacons change no answer.
-- There's a walk to each ride and between rides, and there was time for it. The circle covers the likely spots.
+- A courier who stands still keeps their fix. The circle covers the likely spots.
 - Moved beacons are found, and steady ones aren't blamed.
 - Accuracy. In a simulated mall with spots 4 m apart and a scan every 1 to 3 s, the mean error is under 4 m, the floor is right in 99% of fixes, and the courier is inside the circle in at least 85%. It hasn't been tried on a real survey.
