@@ -106,6 +106,30 @@ test "two floors that sound alike are told apart by the track, and never average
   expect track.update(scan(9, hall)) is :found(fix) and fix.floor == 0 and fix.area.x_cm == 1200
 }
 
+// Across an atrium, each floor hears the other's beacons. Each of these scores 96 at the other's
+// spot.
+const court = "a-50 b-60 c-70 d-80 e-65"
+const gallery = "a-56 b-54 c-76 d-74 e-65"
+
+fn track_in_court(links: [Link]) -> Track {
+  var track =
+    Track.new(Mall.new([spot("court", 0, 0, court), spot("gallery", 1, 0, gallery)], links))
+  expect track.see(0, court) == "court"
+  track
+}
+
+test "a courier who scans every second is followed up the stairs of an atrium" {
+  var track = track_in_court([Link { from: "court", to: "gallery", way: :stairs }])
+  expect track.see(10, court) == "court"
+  expect track.see(11, gallery) == "out_of_reach"
+  expect track.update(scan(12, gallery)) is :found(fix) and fix.floor == 1 and fix.rides.size == 1
+}
+
+test "with no way up, scans from an atrium's gallery are unknown, and aren't placed below it" {
+  var track = track_in_court([])
+  for second in [1, 2, 3600] { expect track.see(second, gallery) == "out_of_reach" }
+}
+
 test "a scan that's refused or unknown leaves the track as it was" {
   var track = Track.new(mall())
   expect track.see(10, door) == "door"
