@@ -183,6 +183,9 @@ pub fn Track.update(edit self, scan: Scan) -> Answer fails BadStrength | StaleSc
   // The harm: a courier is sent to one spot, while another is far more like their scan.
   claim if succeeds and result is :found(fix) { @mall.is_near_best(fix.nearest, scan, 120) }
 
+  // The harm: a courier is told one floor, while their scan clearly says another.
+  claim if succeeds and result is :found(fix) { not @mall.rules_out(fix.floor, scan) }
+
   // The harm: in a mall with nothing but walks, the floor changes.
   claim if (old self).floor() is some(start)
       and (every link in @mall.plan.links { link.way is :walk }) {
@@ -374,7 +377,9 @@ pub fn Mall.locate(self, scans: [Scan], min_beacons: MinBeacons = 4) -> Answer f
   claim every at, scan in scans {
     if succeeds and is_latest(scans, at) {
       (result == :unknown(:too_few_beacons)) == @hears_too_few(scan, min_beacons)
-        and if result is :found(fix) { @is_near_best(fix.nearest, scan, 120) }
+        and if result is :found(fix) {
+          @is_near_best(fix.nearest, scan, 120) and not @rules_out(fix.floor, scan)
+        }
     }
   }
 

@@ -23,6 +23,16 @@ spec fn Mall.is_near_best(self, place: Place, scan: Scan, lag: Int) -> Bool {
   }
 }
 
+// Some other floor has a spot that scores at least 48 better than every spot on this one.
+spec fn Mall.rules_out(self, floor: Int, scan: Scan) -> Bool {
+  any rival in 0..@plan.places.size {
+    every spot, place in @plan.places {
+      place.floor != floor
+        or @signals.score(spot, scan.readings) >= @signals.score(rival, scan.readings) + 48
+    }
+  }
+}
+
 spec fn Mall.trails_by_at_most(self, spot: Int, scan: Scan, lag: Int) -> Bool {
   every other in 0..@plan.places.size {
     @signals.score(spot, scan.readings) <= @signals.score(other, scan.readings) + lag
