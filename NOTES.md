@@ -13,15 +13,16 @@
 4. My position is never an average of places on different floors.
 5. A phone that hears everything louder or quieter gets the same answer.
 6. A scan that's refused, or that can't place me, doesn't move my track.
+7. I'm never told one floor while my scan clearly says another.
 
 ## Other rules
 - Names of beacons and spots are compared exactly, including their case.
-- A fix's nearest spot scores within 120 of the mall's best. Otherwise the answer is `out_of_reach`.
+- A fix's nearest spot scores within 120 of the mall's best, and some spot on its floor trails that best by less than 48. Otherwise the answer is `out_of_reach`.
 - A beacon that's listed twice in a scan or at a spot counts once, at its strongest.
 - A spot with no readings can be walked through, but is never the nearest spot.
 - A courier moves at up to 3 m/s along links, and each change of floor counts as 10 m more.
 - A track keeps every plausible spot on its floor. So its nearest spot can jump between them, and a ride may start from one that wasn't the nearest.
-- A track stays on its floor until another one is clearly better.
+- A track stays on its floor until another one leads by 48, once the cost of getting there is counted. That cost falls as the time since the last fix grows.
 - Two scans may have the same time. A fix whose time is far in the future makes later scans stale, until a restart.
 - `min_beacons` is at least 2. The nearest spot has to share that many beacons with the scan, and no more than a third of the scan's known beacons may be 15 dB or more off there.
 - A beacon gets a strike at each fix where it's 15 dB or more off at every likely spot, up to 8 strikes. It loses one where it's within 5 dB of the nearest spot's survey, and is reported while it has 3 or more. One that isn't heard gets none. A restart clears them all.

@@ -50,7 +50,7 @@ A fix has the `floor`, the `nearest` spot, an `area` (a circle, and the likely s
 | `too_few_beacons` | The scan has fewer than `min_beacons` of the survey's beacons. |
 | `no_match` | Even the best spot isn't much like it. |
 | `floor_unclear` | It's about as much like two floors, and the track can't tell them apart. |
-| `out_of_reach` | It's like a spot that the courier can't have got to. That passes once they've had time to get there. If it lasts, a link is missing or the track began in the wrong place, so restart it. |
+| `out_of_reach` | It's like a spot that the courier can't have got to, or is unlikely to have so soon. That passes once they've had time to get there. If it lasts, a link is missing or the track began in the wrong place, so restart it. |
 
 ## Scores
 Lower is better, and 0 is a perfect match. The phone's bias at a spot is the median difference over the beacons that both heard, and it's removed first. Then each known beacon has a gap in dB, which is capped at 20:
@@ -101,12 +101,12 @@ The claims are on the calls in locator.stet, in the terms of rules.stet, journey
 - The courier could have got there. Listed links lead from one of the spots that the last fix kept, through just those rides, to the nearest spot, and there was time for them at 3 m/s. The first of them may have been begun before the last fix. How a link's length is measured is only tested.
 - An accepted scan is answered with `too_few_beacons` if and only if it has fewer than `min_beacons` different surveyed beacons.
 - A fix's area has only surveyed spots on the fix's floor, and its center is their weighted mean. So floors are never averaged.
-- The nearest spot scores within 120 of the mall's best.
+- The nearest spot scores within 120 of the mall's best. No other floor has a spot that beats every spot on the fix's floor by 48 or more.
 - A track with no fix yet gets one, at a spot with the best score, if the scan has enough beacons, that score is under 24, and every other floor is at least 48 behind. That later scans get fixes is only tested.
 - A scan is refused if and only if it's stale or has a bad strength. One that's refused or unknown leaves the track exactly as it was, and `restart` leaves it exactly as a new one is.
 
 **`Mall.locate`**
-- It's refused if and only if a scan has a bad strength. The rules above on too few beacons, on the area and on the nearest spot's score hold for its latest scan, and a lone scan that's a clear match gets a fix.
+- It's refused if and only if a scan has a bad strength. The rules above on too few beacons, on the area and on the fix's scores hold for its latest scan, and a lone scan that's a clear match gets a fix.
 - Its rides are listed ones that lead in turn to the fix's floor. That they start on the floor of the fix before is only tested.
 
 **Panics.** `Mall.scores` never panics. The other calls can only panic in these places:

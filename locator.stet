@@ -86,7 +86,7 @@ pub type Doubt =
   | too_few_beacons
   | no_match       // The scan isn't like any surveyed spot.
   | floor_unclear  // It's about as much like two floors.
-  | out_of_reach   // It's like a spot that the courier can't have got to yet, or at all.
+  | out_of_reach   // It's like a spot that the courier is unlikely to have got to yet, or can't.
 
 // One beacon says nothing about a position once the phone's bias is removed.
 pub type MinBeacons = Int where it >= 2
@@ -219,7 +219,9 @@ fn Track.advance(edit self, scan: Scan) -> Step fails BadStrength | StaleScan {
   }
 
   claim if succeeds and result is :moved(_) {
-    @last is some(last) and @mall.trails_by_at_most(last.candidates[0].spot, scan, tolerated_lag)
+    @last is some(last)
+      and @mall.trails_by_at_most(last.candidates[0].spot, scan, tolerated_lag)
+      and not @mall.rules_out(last.floor, scan)
   }
 
   claim every spot in 0..@mall.plan.places.size {
@@ -259,7 +261,7 @@ fn Track.advance(edit self, scan: Scan) -> Step fails BadStrength | StaleScan {
   }
 
   prove every each in candidates { comparison.is_scored(each.spot) }
-  if not is_believable(edit comparison, nearest.spot, @min_beacons) {
+  if not is_believable(edit comparison, @mall.plan, nearest.spot, @min_beacons) {
     return :stayed(:out_of_reach)
   }
 
@@ -307,9 +309,16 @@ fn Track.weigh(self, edit comparison: Comparison, now: Moment) -> Weighed? {
   weighed
 }
 
-// Whether the scan could have been taken at this spot, and no other is far more like it.
-fn is_believable(edit comparison: Comparison, spot: Size, min_beacons: MinBeacons) -> Bool {
+// Whether the scan could have been taken at this spot, no other is far more like it, and no other
+// floor is clearly more like it.
+fn is_believable(
+  edit comparison: Comparison,
+  layout: Plan,
+  spot: Size,
+  min_beacons: MinBeacons,
+) -> Bool {
   proved require spot < comparison.spot_count()
+    and layout.places.size == comparison.spot_count()
     and comparison.query.known.beacons.size >= min_beacons
   claim identical(comparison.query, old comparison.query)
   claim every other: u32 {
@@ -323,8 +332,29 @@ fn is_believable(edit comparison: Comparison, spot: Size, min_beacons: MinBeacon
     }
   }
 
+  claim if result {
+    any near in 0..comparison.spot_count() {
+      layout.places[near].floor == layout.places[spot].floor
+        and every other in 0..comparison.spot_count() {
+          comparison.true_score(near) < comparison.true_score(other) + choice.floor_lead
+        }
+    }
+  }
+
   comparison.all_score_at_least(comparison.score(spot) - tolerated_lag)
+    and not is_on_beaten_floor(edit comparison, layout, spot)
     and comparison.fits(spot, min_beacons)
+}
+
+// The choice of floor can't tell this, since it weighs a ride's cost against one scan, which may
+// never outweigh it. With no fix, the time since the last one grows, and the ride gets cheaper.
+fn is_on_beaten_floor(edit comparison: Comparison, layout: Plan, spot: Size) -> Bool {
+  proved require spot < comparison.spot_count() and layout.places.size == comparison.spot_count()
+
+  lag = choice.floor_lead - 1
+  if comparison.all_score_at_least(comparison.score(spot) - lag) { return false }
+  floor = layout.points[spot].floor
+  comparison.matches(lag).all(each => layout.points[each.spot].floor != floor)
 }
 
 // The candidates are best first.

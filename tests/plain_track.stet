@@ -53,7 +53,8 @@ pub fn PlainTrack.update(edit self, scan: Scan) -> Answer {
     .map(each => Candidate { ..each, cost: each.cost - ranked[0].cost })
     .filter(each => each.cost <= 240)
   nearest = candidates[0].spot
-  if scores[nearest] - scores[best] > 120 or not @fits(nearest, heard) {
+  is_beaten = @least_on(floor, scores) - scores[best] >= 48
+  if is_beaten or scores[nearest] - scores[best] > 120 or not @fits(nearest, heard) {
     return :unknown(:out_of_reach)
   }
 
@@ -110,6 +111,15 @@ fn PlainTrack.pick_floor(self, weighed: [Candidate]) -> Int? {
   floors = weighed.filter(each => each.cost - least < 48).map(each => @places[each.spot].floor)
   if @last is some(last) and floors.has(last.floor) { return last.floor }
   if floors.all(floor => floor == floors[0]) { floors[0] } else { none }
+}
+
+fn PlainTrack.least_on(self, floor: Int, scores: [Int]) -> Int {
+  var least = Int.max_value()
+  for spot, score in scores {
+    if @places[spot].floor == floor { least = min(least, score) }
+  }
+
+  least
 }
 
 fn PlainTrack.gaps(self, spot: Int, heard: Map<Text, Int>) -> Map<Text, Gap>? {
