@@ -90,6 +90,19 @@ test "a track waits until the courier could have got there" {
   expect track.see(12, landing) == "landing"
 }
 
+test "a courier can set out from any spot of the likely area, even one that a likelier one leads to" {
+  in_a_row = [
+    spot("a", 0, 0, court),
+    spot("b", 0, 600, "a-54 b-56 c-74 d-76 e-65"),
+    spot("c", 0, 1200, noodles),
+  ]
+  links = [Link { from: "b", to: "c" }, Link { from: "a", to: "b" }]
+  var track = Track.new(Mall.new(in_a_row, links[..each(1, 2)]))
+  :found(fix) = track.update(scan(0, court)) else panic("no fix")
+  expect fix.area.spots.map(each => each.place.name) == ["a", "b"]
+  expect track.see(2, noodles) == "c"
+}
+
 test "only a restart gets down an up escalator, or to a floor with no way to it" {
   var track = Track.new(if each(true, false) { mall() } else { mall_with([]) })
   expect track.see(0, landing) == "landing"
