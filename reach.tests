@@ -82,22 +82,24 @@ fn Search.everything(edit self) -> List<(u32, Int, Moment, List<Hop>)> {
   reached.map(each => (each.spot, each.cost, each.since, @trip.hops(@legs, each)))
 }
 
-// Calls `check` with a trip through an odd mall.
-fn with_odd_trip(seed: u32, check: fn(Trip, edit random.Rng)) {
+// Calls `check` with a trip through an odd mall. Its starts nearly tie, or are as far apart in cost
+// as a track's can be.
+fn with_odd_trip(seed: u32, max_spots: [Int], check: fn(Trip, edit random.Rng)) {
   var rng = random.new(seed)
-  odd = Oddity.new([16, 60][rng.below(2)], 0, edit rng)
+  odd = Oddity.new(max_spots[rng.below(max_spots.size)], 0, edit rng)
   links = if rng.chance(0.5) { odd.links } else { odd.links.filter(link => link.way is :walk) }
   layout = Plan.new(odd.spots, links)
+  cost_limit = [3, 241][rng.below(2)]
   starts = List.filled_by(min([3, 3, 32, 33][rng.below(4)], odd.spots.size), spot => {
-    Candidate { spot: u32(spot), cost: rng.below(3), since: at(-rng.below(3)) }
+    Candidate { spot: u32(spot), cost: rng.below(cost_limit), since: at(-rng.below(3)) }
   })
 
-  now = at([0, 1, 2, 9, 30, 1 << 39][rng.below(6)])
+  now = at([0, 1, 2, 4, 9, 15, 30, 1 << 39][rng.below(8)])
   check(Trip { plan: layout, starts, then: at(0), now }, edit rng)
 }
 
 test "an aim changes no cost, time or route, even between rides that tie" (seed: u32) {
-  with_odd_trip(seed, (trip, edit rng) => {
+  with_odd_trip(seed, [16, 60], (trip, edit rng) => {
     var aimless = Search.new(trip, none)
     var aimed = Search.new(trip, u32(rng.below(trip.plan.points.size)))
     expect aimed.everything() == aimless.everything()
@@ -105,7 +107,7 @@ test "an aim changes no cost, time or route, even between rides that tie" (seed:
 }
 
 test "a stroll finds what a search does, unless it meets a ride or many spots" (seed: u32) {
-  with_odd_trip(seed, (trip, edit _) => {
+  with_odd_trip(seed, [16, 60], (trip, edit _) => {
     var search = Search.new(trip, none)
     reached = search.rest().sorted_by(each => each.spot)
     match trip.stroll() {
@@ -114,5 +116,62 @@ test "a stroll finds what a search does, unless it meets a ride or many spots" (
         trip.plan.exits_from(each.spot).any(exit => exit.way is not :walk)
       })
     }
+  })
+}
+
+// The least time from each spot to each that it leads to, by Floyd and Warshall's method.
+fn quickest_routes(layout: Plan) -> Map<(Int, Int), Int> {
+  count = layout.points.size
+  var routes = Map<(Int, Int), Int>()
+  for from in 0..count {
+    routes[(from, from)] = 0
+    for exit in layout.exits_from(from) {
+      edit least = routes.get_or_insert((from, exit.to), Int.max_value())
+      least = min(least, layout.least_ms(from, exit))
+    }
+  }
+
+  for via in 0..count {
+    for from in 0..count {
+      first = routes.get((from, via)) else continue
+      for to in 0..count {
+        second = routes.get((via, to)) else continue
+        edit least = routes.get_or_insert((from, to), Int.max_value())
+        least = min(least, first + second)
+      }
+    }
+  }
+
+  routes
+}
+
+// The cheapest journey to a spot that's over in time, found with no search. Only a journey's first
+// link can have a head start, so the best way on from there is the quickest.
+fn Trip.best_journey(self, routes: Map<(Int, Int), Int>, spot: Int) -> (Int, Int, Moment)? {
+  var ends = List<(Int, Moment)>()
+  for start in @starts {
+    cost_ms = start.cost * @ms_per_cost()
+    if start.spot == spot { ends.push((cost_ms, start.since)) }
+    for exit in @plan.exits_from(start.spot) {
+      first = @plan.least_ms(start.spot, exit)
+      rest = routes.get((exit.to, spot)) else continue
+      end = max(start.since + Duration.from_ms(first), @then) + Duration.from_ms(rest)
+      if end <= @now { ends.push((cost_ms + first + rest, end)) }
+    }
+  }
+
+  (cost_ms, end) = try ends.min()
+  (spot, cost_ms / @ms_per_cost(), end)
+}
+
+test "a search finds every spot that there was time to get to, by its cheapest journey" (
+  seed: u32,
+) {
+  with_odd_trip(seed, [8, 16], (trip, edit _) => {
+    routes = quickest_routes(trip.plan)
+    expected = List.filled_by(trip.plan.points.size, spot => trip.best_journey(routes, spot))
+    var search = Search.new(trip, none)
+    found = search.rest().map(each => (Int(each.spot), each.cost, each.since))
+    expect found.sorted() == expected.filter_map(each => each)
   })
 }
