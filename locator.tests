@@ -83,11 +83,20 @@ test "a track goes up by the escalator, and says so" {
 }
 
 test "a track waits until the courier could have got there" {
+  // It takes two scans to rule out the hall and the lobby.
   var track = Track.new(mall())
-  expect track.see(0, door) == "door"
+  expect track.see(0, door) == "door" and track.see(0, door) == "door"
   expect track.see(2, noodles) == "out_of_reach" and track.floor() == 0
   expect track.see(11, landing) == "out_of_reach"
   expect track.see(12, landing) == "landing"
+}
+
+// The landing is 11.3 s from the door, and 7.3 s from the hall.
+test "after one scan at the door, the courier may have been in the hall, and get upstairs sooner" {
+  var track = Track.new(mall())
+  expect track.see(0, door) == "door"
+  expect track.see(7, landing) == "out_of_reach"
+  expect track.see(8, landing) == "landing"
 }
 
 test "a courier can set out from any spot of the likely area, even one that a likelier one leads to" {

@@ -20,7 +20,7 @@ const tied: Route = 1
 pub data Leg { before: Route, hop: Hop }
 
 // A spot where the courier may be. Lower costs are likelier. `since` is the earliest that they
-// could have got there.
+// could have got there at that cost.
 pub data Candidate { spot: u32, route: Route = on_foot, cost: Int, since: Moment }
 
 pub spec fn Candidate.is_affordable(self) -> Bool { 0 <= @cost <= 1 << 51 }
@@ -78,28 +78,25 @@ pub simd fn Trip.stroll(self) -> List<Candidate>? {
   var found = List<Candidate>(), spots = [u32.max_value(); stroll_size]
   found.reserve(stroll_size)
   for i, start in @starts {
-    invariant @explains_all([], found)
-      and found.size == i
-      and every each in found { 0 <= each.cost <= 1 << 56 }
+    invariant @strolls_to(found) and found.size == i
 
     proof reaches_start(self, start)
     found.push(Candidate { spot: start.spot, cost: start.cost * ms_per_cost, since: start.since })
     spots[i] = start.spot
   }
 
-  // This has a bit for each spot whose exits have yet to be tried.
-  var open = (u64(1) << @starts.size) - 1
-  while open != 0 {
-    invariant 0 < found.size <= stroll_size and every each in found { 0 <= each.cost <= 1 << 56 }
-    invariant @explains_all([], found) and every each in found { each.route == on_foot }
+  // The arrivals that leave time to go on. Those from `done` on have yet to have their exits tried.
+  var departures = copy found, done: Size = 0
+  while departures[done..].find_min_by(each => each.cost) is some(cheapest) {
+    invariant 0 < found.size <= stroll_size and @strolls_to(found) and @strolls_to(departures)
+    invariant done <= departures.size
 
-    at = cheapest(found, open)
-    open &= ~(u64(1) << at)
-    here = copy found[at]
+    departures.swap(done, done + cheapest)
+    here = copy departures[done]
+    done += 1
     for exit in @plan.exits_from(here.spot) {
-      invariant 0 < found.size <= stroll_size and every each in found { 0 <= each.cost <= 1 << 56 }
-      invariant every k in 0..64 { not has_bit(open, k) or k < found.size }
-      invariant @explains_all([], found) and every each in found { each.route == on_foot }
+      invariant 0 < found.size <= stroll_size and @strolls_to(found) and @strolls_to(departures)
+      invariant done <= departures.size
 
       ms = @plan.least_ms(here.spot, exit)
       there = Candidate {
@@ -126,12 +123,14 @@ pub simd fn Trip.stroll(self) -> List<Candidate>? {
         spots[i] = exit.to
       } else if there.beats(found[i]) {
         found[i] = there
-      } else {
+      } else if there.since >= found[i].since {
         continue
       }
 
       can_go_on = @arrival(there.since, @plan.quickest_ms) <= @now
-      open = open & ~(u64(1) << i) | u64(Int(can_go_on)) << i
+      if can_go_on and not departures.any(other => other.is_as_good_as(there)) {
+        departures.push(there)
+      }
     }
   }
 
@@ -139,19 +138,13 @@ pub simd fn Trip.stroll(self) -> List<Candidate>? {
   found
 }
 
-inline fn cheapest(found: [Candidate], open: u64) -> Size {
-  proved require open != 0 and every k in 0..64 { not has_bit(open, k) or k < found.size }
-  claim result < found.size
+spec fn Trip.strolls_to(self, arrivals: [Candidate]) -> Bool {
+  @explains_all([], arrivals)
+    and every each in arrivals { each.route == on_foot and 0 <= each.cost <= 1 << 56 }
+}
 
-  var best = masks.first_set_bit(open), left = masks.clear_first_set_bit(open)
-  while left != 0 {
-    invariant best < found.size and every k in 0..64 { not has_bit(left, k) or has_bit(open, k) }
-
-    if found[masks.first_set_bit(left)].beats(found[best]) { best = masks.first_set_bit(left) }
-    left = masks.clear_first_set_bit(left)
-  }
-
-  best
+inline fn Candidate.is_as_good_as(self, other: Candidate) -> Bool {
+  @spot == other.spot and @cost <= other.cost and @since <= other.since
 }
 
 // Of two that cost the same, the earlier arrival can get further.
@@ -164,24 +157,25 @@ data Arrival { estimate: Int, cost: Size, since: Moment, spot: u32, route: Route
 
 // Finds each spot that can be reached on a trip. This is Dijkstra's search, from all of the starts
 // at once. With an aim it's A*, which finds the same costs and times, but those on the way first.
+//
+// The cheapest way to a spot may leave no time to go on, where a dearer one would. So the search
+// goes on from a spot again whenever it gets there earlier than before.
 pub type Search {
   pub readonly trip: Trip,
   aim: u32?,
   ms_per_cost: Int,
   queue: Heap<Arrival> = Heap(),
-  reached: List<u64>,  // A bit for each spot
+  earliest: Map<u32, Moment> = Map(),  // For each spot that's been returned
   pub readonly legs: List<Leg> = [],
 }
   claim are_in_order(@legs)
-  claim 41 <= @ms_per_cost <= 1 << 45 and @reached.size == @trip.plan.places.size.ceil_div(64)
+  claim 41 <= @ms_per_cost <= 1 << 45
   claim @aim is none or (@aim is some(aim) and aim < @trip.plan.places.size)
   claim every each in @queue.items() { 0 <= each.estimate <= 1 << 57 }
   claim every each in @queue.items() { @trip.explains(@legs, each.spot, each.since, each.route) }
 
 // Whether it has yet to return its first spot.
-pub spec fn Search.is_fresh(self) -> Bool {
-  not @queue.is_empty() and every word in @reached { word == 0 }
-}
+pub spec fn Search.is_fresh(self) -> Bool { not @queue.is_empty() and @earliest.is_empty() }
 
 pub fn Search.new(trip: Trip, aim: u32?) -> Search {
   proved require trip.is_sound()
@@ -189,8 +183,7 @@ pub fn Search.new(trip: Trip, aim: u32?) -> Search {
   claim identical(result.trip, trip) and result.is_fresh()
 
   ms_per_cost = trip.ms_per_cost()
-  reached = List.filled(trip.plan.points.size.ceil_div(64), u64(0))
-  var search = Search { trip, aim, ms_per_cost, reached }
+  var search = Search { trip, aim, ms_per_cost }
   for start in trip.starts {
     proof reaches_start(trip, start)
     search.arrive(start.spot, start.cost * ms_per_cost, start.since, on_foot)
@@ -205,28 +198,41 @@ pub fn Search.next(edit self) -> Candidate? {
   claim if (old self).is_fresh() { result is not none }
   claim if result is some(found) { found.is_affordable() }
   claim if result is some(found) { @trip.explains(@legs, found.spot, found.since, found.route) }
-  claim every route: Route {
-    if route < old @legs.size + 2 {
-      route < @legs.size + 2 and rides_on(@legs, route) == rides_on(old @legs, route)
+  claim @keeps_routes(old @legs)
+
+  loop {
+    here = try @queue.pop(is_cheaper)
+    if @has_reached_by(here.spot, here.since) { continue }
+    is_new = @earliest.put(here.spot, here.since) is none
+    route = @settle_route(here)
+    @go_on(Arrival { ..here, route })
+    if is_new {
+      return Candidate { spot: here.spot, route, cost: here.cost / @ms_per_cost, since: here.since }
     }
   }
+}
 
-  var here = try @queue.pop(is_cheaper)
-  while @has_reached(here.spot) { here = try @queue.pop(is_cheaper) }
-  @reached[here.spot / 64] |= u64(1) << (here.spot % 64)
-
-  // Which of two equal arrivals is first depends on the aim, so `hops` has to settle that.
+// Which of two equal arrivals is first depends on the aim, so `hops` has to settle that.
+inline fn Search.settle_route(edit self, here: Arrival) -> Route {
+  var route = here.route
   if @aim is not none {
     while @queue.peek() is some(rival) and not is_cheaper(here, rival) {
-      if rival.route != here.route { here.route = tied }
+      if rival.route != route { route = tied }
       @queue.pop(is_cheaper)
     }
   }
 
+  route
+}
+
+inline fn Search.go_on(edit self, here: Arrival) {
+  proved require @trip.explains(@legs, here.spot, here.since, here.route)
+  claim identical(@trip, old @trip) and @keeps_routes(old @legs)
+
   for exit in @trip.plan.exits_from(here.spot) {
     ms = @trip.plan.least_ms(here.spot, exit)
     since = @trip.arrival(here.since, ms)
-    if since > @trip.now or @has_reached(exit.to) { continue }
+    if since > @trip.now or @has_reached_by(exit.to, since) { continue }
 
     hop = Hop { from: here.spot, to: exit.to, way: exit.way }
     proof reaches_next(@trip, here.since, rides_on(@legs, here.route), hop, since)
@@ -239,17 +245,19 @@ pub fn Search.next(edit self) -> Candidate? {
 
     @arrive(exit.to, add_ms(here.cost, ms), since, route)
   }
+}
 
-  Candidate {
-    spot: here.spot,
-    route: here.route,
-    cost: here.cost / @ms_per_cost,
-    since: here.since,
+// Each route that was made of these legs still stands for the same rides.
+pub spec fn Search.keeps_routes(self, before: [Leg]) -> Bool {
+  every route: Route {
+    if route < before.size + 2 {
+      route < @legs.size + 2 and rides_on(@legs, route) == rides_on(before, route)
+    }
   }
 }
 
-inline fn Search.has_reached(self, spot: u32) -> Bool {
-  (@reached[spot / 64] >> (spot % 64)) & 1 == 1
+inline fn Search.has_reached_by(self, spot: u32, time: Moment) -> Bool {
+  @earliest.get(spot) is some(since) and since <= time
 }
 
 // Whether a spot has yet to be returned, and could still be at no more than this cost.
@@ -257,7 +265,7 @@ pub fn Search.may_find(self, spot: u32, cost: Int) -> Bool {
   proved require spot < @trip.plan.places.size
 
   soonest = @queue.peek() else return false
-  not @has_reached(spot) and (soonest.estimate - @ms_to_aim(spot)) / @ms_per_cost <= cost
+  not @earliest.has(spot) and (soonest.estimate - @ms_to_aim(spot)) / @ms_per_cost <= cost
 }
 
 // The changes of floor on the way to a candidate, given the legs of the search that found it.

@@ -1,8 +1,8 @@
 #!/bin/sh
-# The benchmark's load gets the answers that it did when every spot was scored and searched in full.
+# The benchmark's load gets the answers that tests/plain_track.stet gives for it.
 set -e
 stet build bench/load.stet -o tmp/load
 tmp/load 40 100 200 > tmp/load.txt
 cat tmp/load.txt
-grep -q '^tracks: .* 97389 fixes, digest 5cea3891317dbbfd$' tmp/load.txt
-grep -q '^locate: .* 1953 fixes, digest bd46f89198351761$' tmp/load.txt
+grep -q '^tracks: .* 98557 fixes, digest 990bcae3c7bc628d$' tmp/load.txt
+grep -q '^locate: .* 1973 fixes, digest bb4cd50211f1d299$' tmp/load.txt

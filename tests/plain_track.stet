@@ -70,24 +70,29 @@ pub fn PlainTrack.update(edit self, scan: Scan) -> Answer {
   })
 }
 
-// Every spot where the courier could be, with the cost of getting there.
+// Every spot where the courier could be, with the cost of getting there. A dearer arrival that's
+// earlier may get further, so the search goes on from that too.
 fn PlainTrack.reach(self, now: Moment) -> List<Candidate> {
   last =
     @last else return List.filled_by(@places.size, spot => Candidate { spot, cost: 0, since: now })
 
   ms_per_cost = ((now - last.time).ms() / 2 + 1000) / 24
-  var queue = Heap<Candidate>(), reached = List<Candidate>(), done = Set<Int>()
+  var queue = Heap<Candidate>(), reached = List<Candidate>(), earliest = Map<Int, Moment>()
   for start in last.candidates {
     queue.push(Candidate { ..start, cost: start.cost * ms_per_cost, rides: [] }, is_cheaper)
   }
 
   while queue.pop(is_cheaper) is some(here) {
-    if done.has(here.spot) { continue }
-    done.add(here.spot)
+    if earliest.get(here.spot) is some(time) and time <= here.since { continue }
+    if not earliest.has(here.spot) {
+      reached.push(Candidate { ..here, cost: here.cost / ms_per_cost })
+    }
+
+    earliest[here.spot] = here.since
     for exit in @exits[here.spot] {
       ms = (exit.length_cm + if exit.way is :walk { 0 } else { 1000 }) * 1000 / 300
       since = max(here.since + Duration.from_ms(ms), last.time)
-      if done.has(exit.to) or since > now { continue }
+      if since > now or (earliest.get(exit.to) is some(time) and time <= since) { continue }
       var rides = copy here.rides
       if exit.way is not :walk {
         rides.push(Ride { from: @places[here.spot], to: @places[exit.to], way: exit.way })
@@ -95,8 +100,6 @@ fn PlainTrack.reach(self, now: Moment) -> List<Candidate> {
 
       queue.push(Candidate { spot: exit.to, cost: here.cost + ms, since, rides }, is_cheaper)
     }
-
-    reached.push(Candidate { ..here, cost: here.cost / ms_per_cost })
   }
 
   reached
