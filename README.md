@@ -43,12 +43,14 @@ A strength outside -127 to -1 dBm fails with `BadStrength`, so leave out the 0 o
 
 A link's way is `:walk`, `:stairs`, `:escalator` or `:elevator`. An escalator only goes from `from` to `to`, and the others go both ways. A track only moves along links, so link each spot to its neighbors.
 
+A spot where the surveyor heard fewer than `min_beacons` is never an answer, but it can outscore the right one and cause `no_match`. Unless couriers go there, list it with no readings.
+
 A fix has the `floor`, the `nearest` spot, an `area` (a circle, and the likely spots in it), the `rides` that changed floors since the last fix, and `moved_beacons`. Otherwise the answer is unknown:
 
 | Doubt | Why |
 |-|-|
 | `too_few_beacons` | The scan has fewer than `min_beacons` of the survey's beacons. |
-| `no_match` | Even the best spot isn't much like it. |
+| `no_match` | Even the spot with the best score isn't much like it. |
 | `floor_unclear` | It's about as much like two floors, and the track can't tell them apart. |
 | `out_of_reach` | It's like a spot that the courier can't have got to, or is unlikely to have so soon. That passes once they've had time to get there. If it lasts, a link is missing or the track began in the wrong place, so restart it. |
 
@@ -69,8 +71,8 @@ These are for a five-floor mall of 20,000 spots and 2,500 beacons, with about 35
 | Job | Time |
 |-|-|
 | Loading the survey | 13 ms |
-| An update, over errands with a silence of a minute or two once in 100 scans | 5 µs |
-| `locate`, with 10 scans | 55 µs |
+| An update, over errands with a silence of a minute or two once in 100 scans | 6 µs |
+| `locate`, with 10 scans | 60 µs |
 | `scores`, for every spot | 27 µs, against 10 ms for the plain version |
 
 The loaded mall takes 5.8 MB, and a track a few hundred bytes.
@@ -98,10 +100,10 @@ The claims are on the calls in locator.stet, in the terms of rules.stet, journey
 
 **`Track.update`**
 - Unless a track is restarted, each fix is on the last one's floor, or its `rides` are listed stairs, escalators and elevators that lead from that floor to this one. No escalator is taken backward.
-- The courier could have got there. Listed links lead from one of the spots that the last fix kept, through just those rides, to the nearest spot, and there was time for them at 3 m/s. The first of them may have been begun before the last fix. How a link's length is measured is only tested.
+- The courier could have got there. Listed links lead from one of the spots that the last fix kept, through just those rides, to the nearest spot, and there was time for them at 3 m/s. The first link may have been begun before the last fix. A fix keeps every plausible spot on its floor, which can be far outside its area. Which spots those are, and how a link's length is measured, are only tested.
 - An accepted scan is answered with `too_few_beacons` if and only if it has fewer than `min_beacons` different surveyed beacons.
 - A fix's area has only surveyed spots on the fix's floor, and its center is their weighted mean. So floors are never averaged.
-- The nearest spot scores within 120 of the mall's best. No other floor has a spot that beats every spot on the fix's floor by 48 or more.
+- The nearest spot scores within 120 of the mall's best. No other floor has a spot that beats every spot on the fix's floor by 48 or more. Within those limits, a fix can be wrong for many scans in a row.
 - A track with no fix yet gets one, at a spot with the best score, if the scan has enough beacons, that score is under 24, and every other floor is at least 48 behind. That later scans get fixes is only tested.
 - A scan is refused if and only if it's stale or has a bad strength. One that's refused or unknown leaves the track exactly as it was, and `restart` leaves it exactly as a new one is.
 
@@ -121,9 +123,10 @@ The claims are on the calls in locator.stet, in the terms of rules.stet, journey
 No proof says that a call ends, or covers running out of memory. They take the claims of Stet's own libraries as given.
 
 ## What's only tested
-- Every answer of a track equals tests/plain_track.stet's, and `locate` gives a track's last answer. So it's only tested that the search finds every spot in reach at its least cost, that stopping early changes nothing, and that the right floor, likely spots and doubt are then chosen. The tests use generated malls that are full of ties, and the ends of the ranges.
+- Every answer of a track equals tests/plain_track.stet's, and `locate` gives a track's last answer. So it's only tested that stopping the search early changes nothing, and that the right floor, likely spots and doubt are then chosen. The tests use generated malls that are full of ties, and the ends of the ranges.
+- The search finds every spot in reach, at its least cost. That's compared with a table of every route.
 - The built program's real instructions give those answers too, on x86-64, with and without AVX-512.
 - A phone's bias, the order of its readings and unknown beacons change no answer.
 - A courier who stands still keeps their fix. The circle covers the likely spots.
 - Moved beacons are found, and steady ones aren't blamed.
-- Accuracy. In a simulated mall with spots 4 m apart and a scan every 1 to 3 s, the mean error is under 4 m, the floor is right in 99% of fixes, and the courier is inside the circle in at least 85%. It hasn't been tried on a real survey.
+- Accuracy. In a simulated mall with spots 4 m apart and a scan every 1 to 3 s, the mean error is under 4 m, the floor is right in 99% of fixes, and the courier is inside the circle in at least 85%. Its floors each take 14 dB off a signal, and the floor is wrong far more often where they take less, as in an atrium. It hasn't been tried on a real survey.

@@ -84,7 +84,7 @@ pub data Ride { from: Place, to: Place, way: Way }
 
 pub type Doubt =
   | too_few_beacons
-  | no_match       // The scan isn't like any surveyed spot.
+  | no_match       // Even the spot with the best score isn't much like the scan.
   | floor_unclear  // It's about as much like two floors.
   | out_of_reach   // It's like a spot that the courier is unlikely to have got to yet, or can't.
 
