@@ -1,0 +1,110 @@
+// A courier leaves Door for Counter, which sounds much like it, by a way that's hard to follow.
+import ../locator { BadStrength, Link, Mall, Scan, StaleScan, Track }
+import ./helpers { readings, spot }
+
+// Each of these scores 96 at the other's spot.
+const door = "a-50 b-60 c-70 d-80"
+const counter = "a-56 b-54 c-76 d-74"
+
+fn mall_with_passage() -> Mall {
+  Mall.new(
+    [spot("Door", 0, 0, door), spot("Passage", 0, 1000, ""), spot("Counter", 0, 2000, counter)],
+    [Link { from: "Door", to: "Passage" }, Link { from: "Passage", to: "Counter" }],
+  )
+}
+
+fn mall_with(counter_cm: i32, links: [Link]) -> Mall {
+  Mall.new([spot("Door", 0, 0, door), spot("Counter", 0, counter_cm, counter)], links)
+}
+
+// A minute of scans, one a second. The first ten are Door's survey.
+fn leaving_door(heard: Str) -> List<Scan> {
+  List.filled_by(60, second => Scan {
+    time: Moment.from_seconds(second),
+    readings: readings(if second < 10 { door } else { heard }),
+  })
+}
+
+// A new track's answers, each with the second when it begins. `locate` has to agree with them all.
+fn story(mall: Mall, scans: [Scan]) -> Text {
+  var track = Track.new(mall), changes = List<Text>(), latest = ""
+  for i, scan in scans {
+    answer = track.update(scan)
+    expect mall.locate(scans[..i + 1]) == answer
+    name = match answer {
+      :found(fix) => copy fix.nearest.name
+      :unknown(doubt) => copy doubt.name
+    }
+
+    if name != latest { changes.push("{scan.time.seconds()} {name}") }
+    latest = name
+  }
+
+  changes.join(", ")
+}
+
+test "a courier is followed across a spot with no readings" {
+  expect story(mall_with_passage(), leaving_door(counter)) == "0 Door, 20 out_of_reach, 23 Counter"
+}
+
+test "a courier is followed along a link of 100 m" {
+  mall = mall_with(10_000, [Link { from: "Door", to: "Counter" }])
+  expect story(mall, leaving_door(counter)) == "0 Door, 20 out_of_reach, 34 Counter"
+}
+
+test "a fix that isn't weak ends a run of weak ones" {
+  var scans = leaving_door(counter)
+  scans[15].readings = readings(door)
+  expect story(mall_with_passage(), scans) == "0 Door, 26 out_of_reach, 29 Counter"
+}
+
+test "an unknown answer doesn't end a run of weak fixes" {
+  var scans = leaving_door(counter)
+  scans[15].readings = []
+  expect story(mall_with_passage(), scans)
+    == "0 Door, 15 too_few_beacons, 16 Door, 20 out_of_reach, 23 Counter"
+}
+
+test "an unknown answer doesn't begin a run of weak fixes" {
+  var scans = leaving_door(counter)
+  scans[10].readings = []
+  expect story(mall_with_passage(), scans)
+    == "0 Door, 10 too_few_beacons, 11 Door, 21 out_of_reach, 24 Counter"
+}
+
+test "a fix that trails by 48 lasts 10 s, and with no link only a restart gets to the better spot" {
+  (mall, scans) = (mall_with(2000, []), leaving_door("a-54 b-55 c-74 d-75"))
+  expect mall.scores(scans[10].readings) == [72, 24]
+  expect story(mall, scans) == "0 Door, 20 out_of_reach"
+
+  var track = Track.new(mall)
+  for scan in scans { _ = track.update(scan) }
+  track.restart()
+  expect track.update(scans[59]) is :found(fix) and fix.nearest.name == "Counter"
+}
+
+test "a fix that trails by less may stay" {
+  (mall, scans) = (mall_with(2000, []), leaving_door("a-54 b-56 c-74 d-75"))
+  expect mall.scores(scans[10].readings) == [68, 28]
+  expect story(mall, scans) == "0 Door"
+}
+
+test "so may one that trails by 47" {
+  mall = Mall.new([spot("Door", 0, 0, door), spot("Counter", 0, 2000, "{counter} e-73")], [])
+  scans = leaving_door("a-54 b-55 c-74 d-75")
+  expect mall.scores(scans[10].readings) == [72, 25]
+  expect story(mall, scans) == "0 Door"
+}
+
+test "the 10 s are measured exactly, and a refused scan doesn't start them again" {
+  var track = Track.new(mall_with(2000, []))
+  scans = leaving_door(counter)
+  for scan in scans[..=10] { expect track.update(scan) is :found(_) }
+  expect track.update(scans[9]) fails StaleScan { .. }
+  expect track.update(Scan { ..scans[11], readings: readings("{door} z-0") }) fails BadStrength {
+    ..,
+  }
+
+  expect track.update(Scan { ..scans[20], time: scans[20].time - 1us }) is :found(_)
+  expect track.update(scans[20]) == :unknown(:out_of_reach)
+}
