@@ -12,6 +12,29 @@ pub fn Oddity.new(max_spots: Int, scan_count: Size, edit rng: Rng) -> Oddity {
   Oddity { spots, links, scans, min_beacons: rng.between(2, 5) }
 }
 
+// The spots all sound much alike, and the courier scans often, and stays a while at each. So a
+// track is easily left behind, by a link that's long or missing, or a spot with no readings.
+pub fn Oddity.lingering(scan_count: Size, edit rng: Rng) -> Oddity {
+  var spots = odd_spots(rng.between(2, 8), edit rng)
+  for edit spot in spots {
+    spot.place.x_cm = i32(one_of([0, 400, 2000, 10_000], edit rng))
+    spot.readings = List.filled_by(one_of([0, 5, 5, 5], edit rng), i => {
+      Reading { beacon: "{i}", dbm: -50 - 8 * i + rng.between(-7, 7) }
+    })
+  }
+
+  var time = Moment.epoch(), here = rng.below(spots.size)
+  scans = List.filled_by(scan_count, _ => {
+    time += one_of([0s, 500ms, 1s, 1s, 1s, 2s, 5s], edit rng)
+    if rng.chance(0.1) { here = rng.below(spots.size) }
+    var readings = spots[here].readings.filter(_ => rng.chance(0.9))
+    for edit reading in readings { reading.dbm += rng.between(-1, 1) }
+    Scan { time, readings }
+  })
+
+  Oddity { spots, links: odd_links(spots, edit rng), scans, min_beacons: 4 }
+}
+
 fn one_of<T: Copy>(choices: [T], edit rng: Rng) -> T { choices[rng.below(choices.size)] }
 
 // Neighbors in the list hear much the same beacons.

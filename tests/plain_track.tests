@@ -28,6 +28,12 @@ test "larger ones" {
   expect_same_answers(odd.spots, odd.links, odd.scans, odd.min_beacons)
 }
 
+test "malls where a track is easily left behind" (seed: u32) {
+  var rng = random.new(seed)
+  odd = Oddity.lingering(60, edit rng)
+  expect_same_answers(odd.spots, odd.links, odd.scans, odd.min_beacons)
+}
+
 test "an errand through a simulated mall" {
   var rng = random.new(each(0..2))
   venue = Venue.new(3, 4, 25, edit rng)

@@ -126,6 +126,24 @@ test "a courier who stands at a spot keeps their fix, after any silence" (seed: 
   }
 }
 
+test "a courier is never kept for 10 s at spots that their scans clearly rule out" (seed: u32) {
+  var rng = random.new(seed)
+  odd = Oddity.lingering(80, edit rng)
+  mall = Mall.new(odd.spots, odd.links)
+  var track = Track.new(mall), misplaced_at = List<Moment>()
+  for scan in odd.scans {
+    :found(fix) = track.update(scan) else continue
+    scores = mall.scores(scan.readings)
+    nearest = odd.spots.find_where(spot => spot.place == fix.nearest) else panic("it's surveyed")
+    if scores.any(score => score + 48 <= scores[nearest]) {
+      misplaced_at.push(scan.time)
+      expect scan.time - misplaced_at[0] < 10s
+    } else {
+      misplaced_at.clear()
+    }
+  }
+}
+
 test "couriers who share a mall at the same time get the answers that each would alone" {
   var rng = random.new(3)
   odd = Oddity.new(100, 60, edit rng)
