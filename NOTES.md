@@ -3,7 +3,6 @@
 ## Open questions
 - **Should small leads for another floor add up from scan to scan?** They don't, since a track keeps spots on one floor only. So where floors sound alike, as in an atrium, it can name the wrong one for minutes. In a simulated mall whose floors each take 3 dB off a signal, 7% of fixes were on the wrong floor. Keeping other floors' spots too cut that by about two thirds in a trial, but then a fix's rides could be from before the last fix.
 - **Should a spot that shares too few beacons with a scan count as a rival?** It does, though it can never be the answer. A garage spot that heard one beacon scores 72 for any scan of four in which that one is the loudest. If the courier's own spot scores 80, as it does with one moved beacon, they get `no_match`. Ignoring such spots gave 9% more fixes in a noisy trial, but a courier who's really in the garage could then be placed elsewhere.
-- **May a fix stay at a spot that trails the best on its floor by up to 120, scan after scan?** It may, if one scan's time or evidence never gets it to the better spot. With a scan each second, that happens across a spot with no readings, or along a link of about 70 m or more. Answering unknown unless a kept spot trails by under 48 would end it, but cost 3 to 5% of fixes in a trial.
 - **Should a repeated scan count again?** It does, even with the same time. So if a phone returns a cached scan three times, one stray reading in it is reported as a moved beacon.
 - **What should a jump in the phone's clock do?** A fix whose time is far in the future makes later scans stale, until a restart. The package has no clock to check it by.
 - **Should a circle have a least radius?** It has none. It reaches halfway along each likely spot's longest walk, so a lone spot with no walks has a radius of 0.
@@ -20,10 +19,12 @@
 5. A phone that hears everything louder or quieter gets the same answer.
 6. A scan that's refused, or that can't place me, doesn't move my track.
 7. I'm never told one floor while my scan clearly says another.
+8. I'm never kept for 10 s or more, fix after fix, at spots that my scans clearly say I'm not at.
 
 ## Other rules
 - Names of beacons and spots are compared exactly, including their case.
 - A fix's nearest spot scores within 120 of the mall's best, and some spot on its floor trails that best by less than 48. Otherwise the answer is `out_of_reach`.
+- A run of weak fixes is timed by the scans' own times, silences included. So after one weak fix and 10 s with no fix, the next has to be one that isn't weak.
 - A beacon that's listed twice in a scan or at a spot counts once, at its strongest.
 - A spot with no readings is never the nearest spot. It can be walked through, if there's time for the link out of it between two fixes.
 - A courier moves at up to 3 m/s along links, and each change of floor counts as 10 m more.

@@ -54,6 +54,8 @@ A fix has the `floor`, the `nearest` spot, an `area` (a circle, and the likely s
 | `floor_unclear` | It's about as much like two floors, and the track can't tell them apart. |
 | `out_of_reach` | It's like a spot that the courier can't have got to, or is unlikely to have so soon. That passes once they've had time to get there. If it lasts, a link is missing or the track began in the wrong place, so restart it. |
 
+A fix is *weak* if its nearest spot scores 48 or more worse than the mall's best. A scan that would add to a run of weak fixes, 10 s or more after the first of them, gets `out_of_reach` instead. Only a fix that isn't weak, or a restart, ends the run. A fix that trails the best by under 48 may stay at the wrong spot for good.
+
 ## Scores
 Lower is better, and 0 is a perfect match. The phone's bias at a spot is the median difference over the beacons that both heard, and it's removed first. Then each known beacon has a gap in dB, which is capped at 20:
 
@@ -103,7 +105,8 @@ The claims are on the calls in locator.stet, in the terms of rules.stet, journey
 - The courier could have got there. Listed links lead from one of the spots that the last fix kept, through just those rides, to the nearest spot, and there was time for them at 3 m/s. The first link may have been begun before the last fix. A fix keeps every plausible spot on its floor, which can be far outside its area. Which spots those are, and how a link's length is measured, are only tested.
 - An accepted scan is answered with `too_few_beacons` if and only if it has fewer than `min_beacons` different surveyed beacons.
 - A fix's area has only surveyed spots on the fix's floor, and its center is their weighted mean. So floors are never averaged.
-- The nearest spot scores within 120 of the mall's best. No other floor has a spot that beats every spot on the fix's floor by 48 or more. Within those limits, a fix can be wrong for many scans in a row.
+- The nearest spot scores within 120 of the mall's best. No other floor has a spot that beats every spot on the fix's floor by 48 or more.
+- No run of weak fixes lasts 10 s. So a courier is never kept that long, fix after fix, at spots that trail the best by 48 or more. That they then get a fix at the better spot is only tested.
 - A track with no fix yet gets one, at a spot with the best score, if the scan has enough beacons, that score is under 24, and every other floor is at least 48 behind. That later scans get fixes is only tested.
 - A scan is refused if and only if it's stale or has a bad strength. One that's refused or unknown leaves the track exactly as it was, and `restart` leaves it exactly as a new one is.
 

@@ -37,6 +37,12 @@ const likely_lag = 72
 // to be from somewhere else.
 const tolerated_lag = 120
 
+// A fix is weak if its nearest spot scores this much worse than the mall's best, or more.
+const weak_lag = 48
+
+// Noise makes a few weak fixes in a row, but a run that lasts this long has lost the courier.
+const weak_run_limit = 10s
+
 // A survey that's ready to search. It never changes, and its copies share their memory.
 pub type Mall { plan: Frozen<Plan>, signals: Frozen<Signals> }
   claim @plan.places == @signals.spots.map(spot => spot.place)
@@ -110,7 +116,8 @@ pub type Track { mall: Mall, min_beacons: MinBeacons, last: LastFix?, suspects: 
     identical(@mall, old @mall) and @min_beacons == old @min_beacons
   }
 
-type LastFix { time: Moment, floor: Int, candidates: List<Candidate> }
+// If the fix is weak, `weak_since` is the time of the first in its run of weak fixes.
+type LastFix { time: Moment, floor: Int, candidates: List<Candidate>, weak_since: Moment? }
 
 fn LastFix.trip(self, layout: read Plan, now: Moment) -> Trip {
   Trip { plan: layout, starts: @candidates, then: @time, now }
@@ -183,6 +190,14 @@ pub fn Track.update(edit self, scan: Scan) -> Answer fails BadStrength | StaleSc
   // The harm: a courier is sent to one spot, while another is far more like their scan.
   claim if succeeds and result is :found(fix) { @mall.is_near_best(fix.nearest, scan, 120) }
 
+  // The harm: a courier is kept for 10 s, fix after fix, at spots that their scans rule out.
+  claim if succeeds and result is :found(fix) {
+    match @weak_since() {
+      some(began) => began == ((old self).weak_since() else scan.time) and scan.time - began < 10s
+      none => @mall.is_near_best(fix.nearest, scan, 47)
+    }
+  }
+
   // The harm: a courier is told one floor, while their scan clearly says another.
   claim if succeeds and result is :found(fix) { not @mall.rules_out(fix.floor, scan) }
 
@@ -224,6 +239,14 @@ fn Track.advance(edit self, scan: Scan) -> Step fails BadStrength | StaleScan {
       and not @mall.rules_out(last.floor, scan)
   }
 
+  claim if succeeds and result is :moved(_) {
+    @last is some(last)
+      and (last.weak_since is none) == @mall.trails_by_at_most(last.candidates[0].spot, scan, 47)
+      and if last.weak_since is some(began) {
+        began == ((old self).weak_since() else scan.time) and scan.time - began < 10s
+      }
+  }
+
   claim every spot in 0..@mall.plan.places.size {
     if succeeds and (old self).must_find(spot, scan) {
       result is :moved(_)
@@ -260,6 +283,13 @@ fn Track.advance(edit self, scan: Scan) -> Step fails BadStrength | StaleScan {
     prove comparison.is_best(spot)
   }
 
+  // With no fix, the time since the last one grows, and better spots come within reach.
+  is_weak = not comparison.all_score_at_least(comparison.score(nearest.spot) - (weak_lag - 1))
+  weak_since = if is_weak { @last?.weak_since else scan.time } else { none }
+  if weak_since is some(began) and scan.time - began >= weak_run_limit {
+    return :stayed(:out_of_reach)
+  }
+
   prove every each in candidates { comparison.is_scored(each.spot) }
   if not is_believable(edit comparison, @mall.plan, nearest.spot, @min_beacons) {
     return :stayed(:out_of_reach)
@@ -274,7 +304,7 @@ fn Track.advance(edit self, scan: Scan) -> Step fails BadStrength | StaleScan {
   }
 
   @suspects.observe(comparison, likely_part(candidates))
-  @last = LastFix { time: scan.time, floor, candidates }
+  @last = LastFix { time: scan.time, floor, candidates, weak_since }
   :moved(hops)
 }
 

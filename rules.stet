@@ -39,6 +39,9 @@ spec fn Mall.trails_by_at_most(self, spot: Int, scan: Scan, lag: Int) -> Bool {
   }
 }
 
+// When the run of weak fixes began, if the last fix is in one.
+spec fn Track.weak_since(self) -> Moment? { @last?.weak_since }
+
 spec fn Track.is_stale(self, scan: Scan) -> Bool { @last is some(last) and scan.time < last.time }
 
 spec fn Track.must_refuse(self, scan: Scan) -> Bool {

@@ -13,6 +13,7 @@ pub type PlainTrack {
   min_beacons: Int,
   last: LastFix? = none,
   strikes: Map<Text, Int> = Map(),
+  weak_run: List<Moment> = [],  // The time of each weak fix since the last that wasn't
 }
 
 data Exit { to: Int, way: Way, length_cm: Int }
@@ -56,6 +57,13 @@ pub fn PlainTrack.update(edit self, scan: Scan) -> Answer {
   is_beaten = @least_on(floor, scores) - scores[best] >= 48
   if is_beaten or scores[nearest] - scores[best] > 120 or not @fits(nearest, heard) {
     return :unknown(:out_of_reach)
+  }
+
+  if scores[nearest] - scores[best] >= 48 {
+    if @weak_run.any(time => scan.time - time >= 10s) { return :unknown(:out_of_reach) }
+    @weak_run.push(scan.time)
+  } else {
+    @weak_run.clear()
   }
 
   likely = candidates.filter(each => each.cost < 72)
