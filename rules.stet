@@ -39,6 +39,13 @@ spec fn Mall.trails_by_at_most(self, spot: Int, scan: Scan, lag: Int) -> Bool {
   }
 }
 
+// The scans have the same time, and the same surveyed beacons at the same strengths.
+pub spec fn Track.are_same(self, first: Scan, second: Scan) -> Bool {
+  first.time == second.time and every name in @mall.signals.beacons.names {
+    scoring.level(first.readings, name) == scoring.level(second.readings, name)
+  }
+}
+
 // When the run of weak fixes began, if the last fix is in one.
 spec fn Track.weak_since(self) -> Moment? { @last?.weak_since }
 

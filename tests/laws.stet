@@ -1,7 +1,8 @@
 // Rules that compare several calls, proved for every input.
-import ../locator { Link, Mall, Reading, Spot }
+import ../locator { Fix, Link, Mall, Reading, Scan, Spot, Track }
 import ../proofs/shifts
 import ../scoring { Pairing }
+import ../survey
 import ./plain
 
 // SPEC.md's first rule: integer comparison scores equal a plain version's exactly.
@@ -39,4 +40,18 @@ pub proof fn own_survey_scores_zero(spots: [Spot], links: [Link], at: Size) {
   } by {
     shifts.same_is_zero(pairing)
   }
+}
+
+// A fix's scan, given again, gets that fix with no rides. It leaves the track exactly as it was, so
+// it changes no later answer.
+pub fn repeat_changes_nothing(take track: Track, scan: Scan, again: Scan) -> ProofOnly<Bool> {
+  proved require track.are_same(scan, again) and survey.are_possible(again.readings)
+  claim succeeds and result
+
+  :found(fix) =
+    (track.update(scan) catch _ { return proof_only(true) }) else return proof_only(true)
+
+  spec before = track
+  answer = track.update(again)
+  proof_only(identical(track, before) and answer == :found(Fix { ..fix, rides: [] }))
 }

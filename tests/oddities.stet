@@ -35,6 +35,19 @@ pub fn Oddity.lingering(scan_count: Size, edit rng: Rng) -> Oddity {
   Oddity { spots, links: odd_links(spots, edit rng), scans, min_beacons: 4 }
 }
 
+// The same scan, as a phone's cache might hand it back: in another order, with an unknown beacon
+// and a weaker duplicate.
+pub fn repeat_of(scan: Scan, edit rng: Rng) -> Scan {
+  var readings = copy scan.readings
+  if rng.choice(scan.readings) is some(heard) {
+    readings.push(Reading { ..heard, dbm: rng.between(-127, heard.dbm) })
+  }
+
+  readings.push(Reading { beacon: "unknown", dbm: rng.between(-127, -1) })
+  rng.shuffle(edit readings)
+  Scan { ..scan, readings }
+}
+
 fn one_of<T: Copy>(choices: [T], edit rng: Rng) -> T { choices[rng.below(choices.size)] }
 
 // Neighbors in the list hear much the same beacons.

@@ -1,7 +1,7 @@
 // The rules in NOTES.md, tried on small random malls by a courier who jumps about at will.
 import cores
 import random { Rng }
-import ../locator { Answer, Link, Mall, Place, Reading, Scan, Spot, Track, Way }
+import ../locator { Answer, Fix, Link, Mall, Place, Reading, Scan, Spot, Track, Way }
 import ./oddities { Oddity }
 
 const spot_count = 9
@@ -140,6 +140,22 @@ test "a courier is never kept for 10 s at spots that their scans clearly rule ou
       expect scan.time - misplaced_at[0] < 10s
     } else {
       misplaced_at.clear()
+    }
+  }
+}
+
+test "giving the last fix's scan again gets that fix, and changes no later answer" (seed: u32) {
+  var rng = random.new(seed)
+  odd = if rng.chance(0.5) { Oddity.new(16, 30, edit rng) } else { Oddity.lingering(40, edit rng) }
+  var once = Track.new(Mall.new(odd.spots, odd.links), odd.min_beacons)
+  var often = copy once, last: (Scan, Fix)? = none
+  for scan in odd.scans {
+    answer = once.update(scan)
+    expect often.update(scan) == answer
+    if answer is :found(fix) { last = (scan, Fix { ..fix, rides: [] }) }
+    (cached, same_fix) = last else continue
+    for _ in 0..rng.below(4) {
+      expect often.update(oddities.repeat_of(cached, edit rng)) == :found(same_fix)
     }
   }
 }
