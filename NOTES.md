@@ -3,7 +3,6 @@
 ## Open questions
 - **Should small leads for another floor add up from scan to scan?** They don't, since a track keeps spots on one floor only. So where floors sound alike, as in an atrium, it can name the wrong one for minutes. In a simulated mall whose floors each take 3 dB off a signal, 7% of fixes were on the wrong floor. Keeping other floors' spots too cut that by about two thirds in a trial, but then a fix's rides could be from before the last fix.
 - **Should a spot that shares too few beacons with a scan count as a rival?** It does, though it can never be the answer. A garage spot that heard one beacon scores 72 for any scan of four in which that one is the loudest. If the courier's own spot scores 80, as it does with one moved beacon, they get `no_match`. Ignoring such spots gave 9% more fixes in a noisy trial, but a courier who's really in the garage could then be placed elsewhere.
-- **Should a repeated scan count again?** It does, even with the same time. So if a phone returns a cached scan three times, one stray reading in it is reported as a moved beacon.
 - **What should a jump in the phone's clock do?** A fix whose time is far in the future makes later scans stale, until a restart. The package has no clock to check it by.
 - **Should a circle have a least radius?** It has none. It reaches halfway along each likely spot's longest walk, so a lone spot with no walks has a radius of 0.
 - **What counts as too few known beacons?** SPEC.md gives no number. It's fewer than four, and the app can choose another limit.
@@ -20,6 +19,7 @@
 6. A scan that's refused, or that can't place me, doesn't move my track.
 7. I'm never told one floor while my scan clearly says another.
 8. I'm never kept for 10 s or more, fix after fix, at spots that my scans clearly say I'm not at.
+9. Giving my last fix's scan again changes no later answer.
 
 ## Other rules
 - Names of beacons and spots are compared exactly, including their case.
@@ -30,7 +30,7 @@
 - A courier moves at up to 3 m/s along links, and each change of floor counts as 10 m more.
 - A track keeps every plausible spot on its floor. So its nearest spot can jump between them, and a ride may start from one that wasn't the nearest.
 - A track stays on its floor until another one leads by 48, once the cost of getting there is counted. That cost falls as the time since the last fix grows.
-- Two scans may have the same time.
+- Two scans may have the same time. One that's louder or quieter throughout than the last fix's isn't a repeat of it.
 - `min_beacons` is at least 2. The nearest spot has to share that many beacons with the scan, and no more than a third of the scan's known beacons may be 15 dB or more off there.
 - A beacon gets a strike at each fix where it's 15 dB or more off at every likely spot, up to 8 strikes. It loses one where it's within 5 dB of the nearest spot's survey, and is reported while it has 3 or more. One that isn't heard gets none. A restart clears them all.
 - A beacon that's reported as moved still counts in the scores.

@@ -41,6 +41,8 @@ That prints `floor 1, near Noodles`. demo/main.stet follows a whole errand. To s
 
 A strength outside -127 to -1 dBm fails with `BadStrength`, so leave out the 0 or 127 that phones report when they have no measurement.
 
+Give each scan the time when it was heard, not when it was fetched, since phones hand back their cached scan when they have no new one. A scan is a *repeat* if it has the same time as the last fix's scan, and the same surveyed beacons at the same strengths. The order of its readings, unknown beacons and a beacon's weaker duplicates don't matter. A repeat gets the last fix again, with no rides, and leaves the track as it was. The same readings at a later time count as new evidence, and so does any scan but the last fix's.
+
 A link's way is `:walk`, `:stairs`, `:escalator` or `:elevator`. An escalator only goes from `from` to `to`, and the others go both ways. A track only moves along links, so link each spot to its neighbors.
 
 A spot where the surveyor heard fewer than `min_beacons` is never an answer, but it can outscore the right one and cause `no_match`. Unless couriers go there, list it with no readings.
@@ -107,11 +109,13 @@ The claims are on the calls in locator.stet, in the terms of rules.stet, journey
 - A fix's area has only surveyed spots on the fix's floor, and its center is their weighted mean. So floors are never averaged.
 - The nearest spot scores within 120 of the mall's best. No other floor has a spot that beats every spot on the fix's floor by 48 or more.
 - No run of weak fixes lasts 10 s. So a courier is never kept that long, fix after fix, at spots that trail the best by 48 or more. That they then get a fix at the better spot is only tested.
+- A fix's scan, given again, gets that fix with no rides, and leaves the track exactly as it was. So it changes no later answer. That other scans at the same time count as new is only tested.
 - A track with no fix yet gets one, at a spot with the best score, if the scan has enough beacons, that score is under 24, and every other floor is at least 48 behind. That later scans get fixes is only tested.
 - A scan is refused if and only if it's stale or has a bad strength. One that's refused or unknown leaves the track exactly as it was, and `restart` leaves it exactly as a new one is.
 
 **`Mall.locate`**
 - It's refused if and only if a scan has a bad strength. The rules above on too few beacons, on the area and on the fix's scores hold for its latest scan, and a lone scan that's a clear match gets a fix.
+- It runs one track, so the rules on weak fixes and repeats carry over. That they do is only tested.
 - Its rides are listed ones that lead in turn to the fix's floor. That they start on the floor of the fix before is only tested.
 
 **Panics.** `Mall.scores` never panics. The other calls can only panic in these places:

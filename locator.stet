@@ -5,16 +5,18 @@
 
 pub module
 
-part rules
+part rules, proofs/repeats
 
 import ./area
 import ./choice
 import ./comparison { Comparison, close_score }
 import ./moved { Suspects }
 import ./plan { Plan }
+import ./proofs/shifts
 import ./reach { Candidate, Hop, Journey, Trip }
 import ./scoring
 import ./signals { Signals }
+import ./strengths { Strengths }
 import ./survey
 import ./weighing { Weighed }
 
@@ -111,16 +113,32 @@ pub type Track { mall: Mall, min_beacons: MinBeacons, last: LastFix?, suspects: 
     choice.is_shortlist(last.candidates)
       and choice.are_on_floor(last.candidates, @mall.plan, last.floor)
   }
+  claim if @last is some(last) { last.suits_its_scans(@mall, @min_beacons) }
+  claim if @last is some(last) and last.weak_since is some(began) { last.time - began < 10s }
   claim @suspects.are_within(@mall.signals.beacons.names.size)
   claim every pub method {
     identical(@mall, old @mall) and @min_beacons == old @min_beacons
   }
 
 // If the fix is weak, `weak_since` is the time of the first in its run of weak fixes.
-type LastFix { time: Moment, floor: Int, candidates: List<Candidate>, weak_since: Moment? }
+type LastFix {
+  time: Moment,
+  floor: Int,
+  candidates: List<Candidate>,
+  strengths: Strengths,
+  weak_since: Moment?,
+}
 
 fn LastFix.trip(self, layout: read Plan, now: Moment) -> Trip {
   Trip { plan: layout, starts: @candidates, then: @time, now }
+}
+
+// The strengths are the scan's.
+fn LastFix.is_repeated_by(self, scan: Scan, strengths: Strengths, mall: Mall) -> Bool {
+  proved require strengths.are_from(mall.signals.beacons.names, scan.readings)
+  claim result == @is_for(scan, mall)
+
+  scan.time == @time and strengths.are_same(@strengths)
 }
 
 pub fn Track.new(take mall: Mall, min_beacons: MinBeacons = 4) -> Track {
@@ -141,7 +159,7 @@ pub fn Track.restart(edit self) {
 // The floor of the last fix, if there's been one since the track was started or restarted.
 pub fn Track.floor(self) -> Int? { @last?.floor }
 
-// Takes the next scan. Only a fix changes the track.
+// Takes the next scan. Only a fix changes the track, and not if its scan is a repeat of the last's.
 pub fn Track.update(edit self, scan: Scan) -> Answer fails BadStrength | StaleScan {
   claim never panics except [area.around, reach.add_ms, reach.next_route, reach.Trip.search_again]
   claim if succeeds and result is :found(fix) {
@@ -168,6 +186,15 @@ pub fn Track.update(edit self, scan: Scan) -> Answer fails BadStrength | StaleSc
     fix.is_end_of(before.until(scan.time, @mall.plan))
       and @last is some(last)
       and last.follows(before, @mall.plan)
+  }
+
+  // A fix's scan is remembered. Given again, it gets that fix with no rides, and changes nothing.
+  claim if succeeds and result is :found(fix) {
+    @is_repeat(scan) and @last_fix() == Fix { ..fix, rides: [] }
+  }
+
+  claim if succeeds and (old self).is_repeat(scan) {
+    identical(self, old self) and result is :found(fix) and fix.rides.is_empty()
   }
 
   // Too few known beacons give unknown.
@@ -211,7 +238,8 @@ pub fn Track.update(edit self, scan: Scan) -> Answer fails BadStrength | StaleSc
   @answer(step)
 }
 
-// What a scan did to a track: it led to a fix, by these changes of floor, or it didn't.
+// What a scan did to a track: it led to a fix, by these changes of floor, or it didn't. A repeat
+// leads to the last fix, by none.
 type Step = moved(List<Hop>) | stayed(Doubt)
 
 fn Track.advance(edit self, scan: Scan) -> Step fails BadStrength | StaleScan {
@@ -234,17 +262,12 @@ fn Track.advance(edit self, scan: Scan) -> Step fails BadStrength | StaleScan {
   }
 
   claim if succeeds and result is :moved(_) {
-    @last is some(last)
-      and @mall.trails_by_at_most(last.candidates[0].spot, scan, tolerated_lag)
-      and not @mall.rules_out(last.floor, scan)
+    @is_repeat(scan)
+      and (@weak_since() is none or @weak_since() == ((old self).weak_since() else scan.time))
   }
 
-  claim if succeeds and result is :moved(_) {
-    @last is some(last)
-      and (last.weak_since is none) == @mall.trails_by_at_most(last.candidates[0].spot, scan, 47)
-      and if last.weak_since is some(began) {
-        began == ((old self).weak_since() else scan.time) and scan.time - began < 10s
-      }
+  claim if succeeds and (old self).is_repeat(scan) {
+    identical(self, old self) and result is :moved(hops) and hops.is_empty()
   }
 
   claim every spot in 0..@mall.plan.places.size {
@@ -267,10 +290,27 @@ fn Track.advance(edit self, scan: Scan) -> Step fails BadStrength | StaleScan {
   known = @mall.signals.recognize(scan.readings)
   if known.beacons.size < @min_beacons { return :stayed(:too_few_beacons) }
 
+  strengths = Strengths.of(@mall.signals, known)
+  if @last is some(last) and last.is_repeated_by(scan, strengths, @mall) {
+    prove every each in last.candidates {
+      last.until(scan.time, @mall.plan).end_of(:start(each)) == each.since
+    }
+
+    return :moved([])
+  }
+
   var comparison = Comparison.new(@mall.signals, known)
   weighed = @weigh(edit comparison, scan.time) else return :stayed(:no_match)
-  floor =
-    choice.pick_floor(@mall.plan, weighed.candidates, @floor()) else return :stayed(:floor_unclear)
+  picked = choice.pick_floor(@mall.plan, weighed.candidates, @floor())
+  prove every spot in 0..@mall.plan.places.size {
+    if @last is none and @mall.is_clear_match(spot, scan) {
+      picked == @mall.plan.places[spot].floor
+    }
+  } by {
+    prove comparison.is_best(spot)
+  }
+
+  floor = picked else return :stayed(:floor_unclear)
   spec legs = weighed.legs
   candidates = choice.shortlist(@mall.plan, take weighed.candidates, floor)
   nearest = candidates[0]
@@ -304,7 +344,9 @@ fn Track.advance(edit self, scan: Scan) -> Step fails BadStrength | StaleScan {
   }
 
   @suspects.observe(comparison, likely_part(candidates))
-  @last = LastFix { time: scan.time, floor, candidates, weak_since }
+  latest = LastFix { time: scan.time, floor, candidates, strengths, weak_since }
+  proof suits_repeats(latest, scan, @mall, @min_beacons)
+  @last = latest
   :moved(hops)
 }
 
@@ -412,15 +454,41 @@ fn Track.answer(self, step: Step) -> Answer {
       and fix.is_on_one_floor(@mall.plan)
       and fix.nearest == @mall.plan.places[last.candidates[0].spot]
       and are_rides_of(fix.rides, hops, @mall.plan)
+      and @last_fix() == Fix { ..fix, rides: [] }
   }
 
   match step {
     :stayed(doubt) => :unknown(doubt)
     :moved(hops) => {
-      last = @last else panic("the step was a fix")
-      moved_beacons = @suspects.names(@mall.signals)
-      :found(describe(@mall.plan, likely_part(last.candidates), hops, last.floor, moved_beacons))
+      layout = @mall.plan
+      rides = hops.map(hop => Ride {
+        from: layout.place(hop.from),
+        to: layout.place(hop.to),
+        way: hop.way,
+      })
+
+      :found(Fix { ..@last_fix(), rides })
     }
+  }
+}
+
+// The last fix, without its rides.
+fn Track.last_fix(self) -> Fix {
+  proved require @last is not none
+
+  last = @last else panic("there's been a fix")
+  spots = likely_part(last.candidates).map(each => Likely {
+    place: @mall.plan.place(each.spot),
+    weight: likely_lag - each.cost,
+    extent_cm: @mall.plan.extent_cm(each.spot),
+  })
+
+  Fix {
+    floor: last.floor,
+    nearest: spots[0].place,
+    area: area.around(spots),
+    rides: [],
+    moved_beacons: @suspects.names(@mall.signals),
   }
 }
 
@@ -472,25 +540,4 @@ pub fn Mall.locate(self, scans: [Scan], min_beacons: MinBeacons = 4) -> Answer f
   }
 
   track.update(scans[latest]) catch StaleScan(_) { panic("the scans are in order") }
-}
-
-fn describe(
-  layout: Plan,
-  likely: [Candidate],
-  hops: [Hop],
-  floor: Int,
-  take moved_beacons: List<Text>,
-) -> Fix {
-  proved require choice.are_on_floor(likely, layout, floor)
-    and every hop in hops { hop.is_listed(layout) }
-
-  spots = likely.map(each => Likely {
-    place: layout.place(each.spot),
-    weight: likely_lag - each.cost,
-    extent_cm: layout.extent_cm(each.spot),
-  })
-
-  rides =
-    hops.map(hop => Ride { from: layout.place(hop.from), to: layout.place(hop.to), way: hop.way })
-  Fix { floor, nearest: spots[0].place, area: area.around(spots), rides, moved_beacons }
 }

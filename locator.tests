@@ -83,9 +83,9 @@ test "a track goes up by the escalator, and says so" {
 }
 
 test "a track waits until the courier could have got there" {
-  // It takes two scans to rule out the hall and the lobby.
+  // It takes two scans to rule out the hall and the lobby. The second is 1 dB louder.
   var track = Track.new(mall())
-  expect track.see(0, door) == "door" and track.see(0, door) == "door"
+  expect track.see(0, door) == "door" and track.see(0, "a-44 b-59 c-74 d-84 e-87") == "door"
   expect track.see(2, noodles) == "out_of_reach" and track.floor() == 0
   expect track.see(11, landing) == "out_of_reach"
   expect track.see(12, landing) == "landing"
@@ -162,11 +162,12 @@ test "a scan that's refused or unknown leaves the track as it was" {
   expect track.last == before and track.see(10, door) == "door"
 }
 
-// Takes the same scan several times at the door, and returns the last fix's moved beacons.
+// Hears the same at the door each second, and returns the last fix's moved beacons.
 fn Track.moved_after(edit self, times: Int, heard: Str) -> List<Text> {
   var names = List<Text>()
   for _ in 0..times {
-    :found(fix) = @update(scan(0, heard)) else panic("no fix")
+    second = @last.map(last => last.time.seconds() + 1) else 0
+    :found(fix) = @update(scan(second, heard)) else panic("no fix")
     expect fix.nearest.name == "door"
     names = fix.moved_beacons
   }

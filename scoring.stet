@@ -31,6 +31,11 @@ pub spec fn heard_count(beacons: [Text], readings: [Reading]) -> Int {
   beacons.count(name => has_beacon(readings, name))
 }
 
+// Whether two scans heard the same ones of these beacons, at the same strengths.
+pub spec fn are_alike(beacons: [Text], first: [Reading], second: [Reading]) -> Bool {
+  every name in beacons { level(first, name) == level(second, name) }
+}
+
 // A scan and one spot's survey, with all of the mall's beacons.
 pub spec data Pairing { beacons: List<Text>, surveyed: List<Reading>, scan: List<Reading> }
 

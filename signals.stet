@@ -203,6 +203,7 @@ fn first_bad_strength(spots: [Spot]) -> BadStrength {
 pub data Known {
   beacons: List<u32>,
   heights: List<Height>,
+  faintest: Level,
   present: List<u64>,
   scan: ProofOnly<List<Reading>>,
 }
@@ -224,6 +225,7 @@ pub spec fn Known.is_from(self, names: [Text], readings: [Reading]) -> Bool {
 
 pub spec fn Signals.has_recognized(self, known: Known) -> Bool {
   known.is_from(@beacons.names, known.scan)
+    and known.faintest == scoring.faintest(@beacons.names, known.scan)
     and known.beacons.size <= @beacons.names.size
     and known.present.size == @beacons.names.size.ceil_div(64)
     and every number in 0..@beacons.names.size {
@@ -265,6 +267,7 @@ pub fn Signals.recognize(self, readings: [Reading]) -> Known fails BadStrength {
   known = Known {
     beacons: heard.map(each => each.beacon),
     heights,
+    faintest,
     present,
     scan: proof_only(readings),
   }

@@ -1,5 +1,5 @@
 // The proof that the defined score only depends on differences of strength.
-import ../scoring { Pairing, faintest, level }
+import ../scoring { Pairing, are_alike, faintest, level }
 import ../survey { Reading, are_possible }
 
 pub spec fn is_louder(scan: [Reading], other: [Reading], db: Int) -> Bool {
@@ -31,6 +31,22 @@ pub proof fn keep_scores(pairing: Pairing, scan: [Reading], db: Int) {
     prove other.count_under(bias + db + 1) == pairing.count_under(bias + 1)
     is_the_bias(other, bias + db)
     prove faintest(pairing.beacons, scan) == faintest(pairing.beacons, pairing.scan) + db
+  }
+}
+
+pub proof fn alike_keep_scores(pairing: Pairing, scan: [Reading]) {
+  require are_alike(pairing.beacons, pairing.scan, scan)
+
+  spec other = Pairing { ..pairing, scan }
+  claim pairing.score() == other.score()
+
+  prove other.shared_count() == pairing.shared_count()
+  if pairing.shared_count() > 0 {
+    bias = pairing.bias()
+    prove other.count_under(bias) == pairing.count_under(bias)
+    prove other.count_under(bias + 1) == pairing.count_under(bias + 1)
+    is_the_bias(other, bias)
+    prove faintest(pairing.beacons, scan) == faintest(pairing.beacons, pairing.scan)
   }
 }
 

@@ -8,7 +8,8 @@ pub data Oddity { spots: List<Spot>, links: List<Link>, scans: List<Scan>, min_b
 pub fn Oddity.new(max_spots: Int, scan_count: Size, edit rng: Rng) -> Oddity {
   spots = odd_spots(rng.between(1, max_spots), edit rng)
   links = odd_links(spots, edit rng)
-  scans = odd_scans(spots, scan_count, edit rng)
+  var scans = odd_scans(spots, scan_count, edit rng)
+  add_echoes(edit scans, edit rng)
   Oddity { spots, links, scans, min_beacons: rng.between(2, 5) }
 }
 
@@ -91,6 +92,25 @@ fn odd_links(spots: [Spot], edit rng: Rng) -> List<Link> {
   }
 
   links
+}
+
+// Makes some scans a repeat of the one before, or very nearly one.
+fn add_echoes(edit scans: [Scan], edit rng: Rng) {
+  for i in 1..scans.size {
+    if not rng.chance(0.15) { continue }
+    var echo = repeat_of(scans[i - 1], edit rng)
+    match rng.below(6) {
+      0 => echo.time = scans[i].time
+      1 => _ = echo.readings.pop()
+      2 => echo.readings[0].dbm = -64
+      3 => {
+        for edit reading in echo.readings { reading.dbm = min(reading.dbm + 1, -1) }
+      }
+      else => {}
+    }
+
+    scans[i] = echo
+  }
 }
 
 // The courier mostly stays put, and otherwise jumps to any spot. A few readings are far off.

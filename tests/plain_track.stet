@@ -18,7 +18,7 @@ pub type PlainTrack {
 
 data Exit { to: Int, way: Way, length_cm: Int }
 data Candidate { spot: Int, cost: Int, since: Moment, rides: List<Ride> = [] }
-data LastFix { time: Moment, floor: Int, candidates: List<Candidate> }
+data LastFix { time: Moment, heard: Map<Text, Int>, fix: Fix, candidates: List<Candidate> }
 data Gap { db: Int, is_surveyed: Bool }
 
 pub fn PlainTrack.new(spots: [Spot], links: [Link], min_beacons: Int) -> PlainTrack {
@@ -39,6 +39,10 @@ pub fn PlainTrack.new(spots: [Spot], links: [Link], min_beacons: Int) -> PlainTr
 
 pub fn PlainTrack.update(edit self, scan: Scan) -> Answer {
   heard = plain.strongest(scan.readings.filter(reading => @known.has(reading.beacon)))
+  if @last is some(last) and last.time == scan.time and last.heard == heard {
+    return :found(Fix { ..last.fix, rides: [] })
+  }
+
   if heard.size < @min_beacons { return :unknown(:too_few_beacons) }
 
   scores = @surveyed.map(strengths => plain.score(strengths, heard))
@@ -68,14 +72,16 @@ pub fn PlainTrack.update(edit self, scan: Scan) -> Answer {
 
   likely = candidates.filter(each => each.cost < 72)
   @judge_beacons(heard, likely)
-  @last = LastFix { time: scan.time, floor, candidates }
-  :found(Fix {
+  fix = Fix {
     floor,
     nearest: @places[nearest],
     area: @area(likely),
     rides: likely[0].rides,
     moved_beacons: @strikes.filter((_, strikes) => strikes >= 3).keys().sorted(),
-  })
+  }
+
+  @last = LastFix { time: scan.time, heard, fix, candidates }
+  :found(fix)
 }
 
 // Every spot where the courier could be, with the cost of getting there. A dearer arrival that's
@@ -120,7 +126,7 @@ fn is_cheaper(a: Candidate, b: Candidate) -> Bool {
 fn PlainTrack.pick_floor(self, weighed: [Candidate]) -> Int? {
   least = try weighed.map(each => each.cost).min()
   floors = weighed.filter(each => each.cost - least < 48).map(each => @places[each.spot].floor)
-  if @last is some(last) and floors.has(last.floor) { return last.floor }
+  if @last is some(last) and floors.has(last.fix.floor) { return last.fix.floor }
   if floors.all(floor => floor == floors[0]) { floors[0] } else { none }
 }
 

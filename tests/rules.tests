@@ -104,8 +104,9 @@ test "the earliest and the latest times there are" {
   var rng = random.new(each(0..8))
   (spots, links) = (random_spots(edit rng), random_links(edit rng))
   var track = Track.new(Mall.new(spots, links))
-  for second in [-576_460_752_303, 576_460_752_303, 576_460_752_303] {
-    answer = track.update(Scan { time: Moment.from_seconds(second), readings: spots[0].readings })
+  for louder, second in [-576_460_752_303, 576_460_752_303, 576_460_752_303] {
+    readings = spots[0].readings.map(reading => Reading { ..reading, dbm: reading.dbm + louder })
+    answer = track.update(Scan { time: Moment.from_seconds(second), readings })
     expect answer is :found(fix) and fix.nearest == spots[0].place
   }
 }
@@ -118,7 +119,7 @@ test "a courier who stands at a spot keeps their fix, after any silence" (seed: 
   for spot in odd.spots {
     var track = Track.new(mall, odd.min_beacons), time = Moment.epoch()
     :found(first) = track.update(Scan { time, readings: spot.readings }) else continue
-    for gap in [0s, 1s, 8s, 9s, 24h, 1s] {
+    for gap in [0s, 1us, 1s, 8s, 9s, 24h, 1s] {
       time += gap
       answer = track.update(Scan { time, readings: spot.readings })
       expect answer is :found(fix) and fix.floor == first.floor and fix.rides.is_empty()
