@@ -22,6 +22,7 @@ pub spec fn Area.is_centered(self) -> Bool {
 pub fn around(take spots: List<Likely>) -> Area {
   require spots.size > 0
   claim result.spots == old spots and result.is_centered()
+  claim result.radius_cm >= 200
 
   var weights = 0, xs = 0, ys = 0
   for spot in spots {

@@ -171,6 +171,9 @@ pub fn Track.update(edit self, scan: Scan) -> Answer fails BadStrength | StaleSc
   // Floors are never averaged.
   claim if succeeds and result is :found(fix) { fix.is_on_one_floor(@mall.plan) }
 
+  // The harm: the app draws a circle that's too small for a courier to be inside.
+  claim if succeeds and result is :found(fix) { fix.area.radius_cm >= 200 }
+
   // Floors change only by listed rides.
   claim if succeeds and result is :found(fix) {
     if (old self).floor() is some(start) {
@@ -452,6 +455,7 @@ fn Track.answer(self, step: Step) -> Answer {
       and @last is some(last)
       and fix.floor == last.floor
       and fix.is_on_one_floor(@mall.plan)
+      and fix.area.radius_cm >= 200
       and fix.nearest == @mall.plan.places[last.candidates[0].spot]
       and are_rides_of(fix.rides, hops, @mall.plan)
       and @last_fix() == Fix { ..fix, rides: [] }
@@ -499,6 +503,7 @@ pub fn Mall.locate(self, scans: [Scan], min_beacons: MinBeacons = 4) -> Answer f
   claim succeeds == every scan in scans { survey.are_possible(scan.readings) }
   claim if succeeds and result is :found(fix) {
     fix.is_on_one_floor(@plan)
+      and fix.area.radius_cm >= 200
       and fix.was_reached_from(fix.rides.first()?.from.floor else fix.floor, @plan)
   }
 
