@@ -4,7 +4,6 @@
 - **Should small leads for another floor add up from scan to scan?** They don't, since a track keeps spots on one floor only. So where floors sound alike, as in an atrium, it can name the wrong one for minutes. In a simulated mall whose floors each take 3 dB off a signal, 7% of fixes were on the wrong floor. Keeping other floors' spots too cut that by about two thirds in a trial, but then a fix's rides could be from before the last fix.
 - **Should a spot that shares too few beacons with a scan count as a rival?** It does, though it can never be the answer. A garage spot that heard one beacon scores 72 for any scan of four in which that one is the loudest. If the courier's own spot scores 80, as it does with one moved beacon, they get `no_match`. Ignoring such spots gave 9% more fixes in a noisy trial, but a courier who's really in the garage could then be placed elsewhere.
 - **What should a jump in the phone's clock do?** A fix whose time is far in the future makes later scans stale, until a restart. The package has no clock to check it by.
-- **Should a circle have a least radius?** It has none. It reaches halfway along each likely spot's longest walk, so a lone spot with no walks has a radius of 0.
 - **What counts as too few known beacons?** SPEC.md gives no number. It's fewer than four, and the app can choose another limit.
 - **What if the scans say another floor, and no listed way leads there in the time?** The answer is unknown. The track neither jumps nor keeps naming a floor that the scans contradict. Only the app restarts it.
 - **Is there a real survey to tune against?** None was given, so the weights and thresholds were only checked on a simulated mall.
@@ -32,5 +31,6 @@
 - A track stays on its floor until another one leads by 48, once the cost of getting there is counted. That cost falls as the time since the last fix grows.
 - Two scans may have the same time. One that's louder or quieter throughout than the last fix's isn't a repeat of it.
 - `min_beacons` is at least 2. The nearest spot has to share that many beacons with the scan, and no more than a third of the scan's known beacons may be 15 dB or more off there.
+- A circle reaches halfway along each likely spot's longest walk.
 - A beacon gets a strike at each fix where it's 15 dB or more off at every likely spot, up to 8 strikes. It loses one where it's within 5 dB of the nearest spot's survey, and is reported while it has 3 or more. One that isn't heard gets none. A restart clears them all.
 - A beacon that's reported as moved still counts in the scores.

@@ -47,7 +47,7 @@ A link's way is `:walk`, `:stairs`, `:escalator` or `:elevator`. An escalator on
 
 A spot where the surveyor heard fewer than `min_beacons` is never an answer, but it can outscore the right one and cause `no_match`. Unless couriers go there, list it with no readings.
 
-A fix has the `floor`, the `nearest` spot, an `area` (a circle, and the likely spots in it), the `rides` that changed floors since the last fix, and `moved_beacons`. Otherwise the answer is unknown:
+A fix has the `floor`, the `nearest` spot, an `area` (a circle whose radius is at least 200 cm, and the likely spots in it), the `rides` that changed floors since the last fix, and `moved_beacons`. Otherwise the answer is unknown:
 
 | Doubt | Why |
 |-|-|
@@ -106,7 +106,7 @@ The claims are on the calls in locator.stet, in the terms of rules.stet, journey
 - Unless a track is restarted, each fix is on the last one's floor, or its `rides` are listed stairs, escalators and elevators that lead from that floor to this one. No escalator is taken backward.
 - The courier could have got there. Listed links lead from one of the spots that the last fix kept, through just those rides, to the nearest spot, and there was time for them at 3 m/s. The first link may have been begun before the last fix. A fix keeps every plausible spot on its floor, which can be far outside its area. Which spots those are, and how a link's length is measured, are only tested.
 - An accepted scan is answered with `too_few_beacons` if and only if it has fewer than `min_beacons` different surveyed beacons.
-- A fix's area has only surveyed spots on the fix's floor, and its center is their weighted mean. So floors are never averaged.
+- A fix's area has only surveyed spots on the fix's floor, and its center is their weighted mean. So floors are never averaged. Its radius is at least 200 cm.
 - The nearest spot scores within 120 of the mall's best. No other floor has a spot that beats every spot on the fix's floor by 48 or more.
 - No run of weak fixes lasts 10 s. So a courier is never kept that long, fix after fix, at spots that trail the best by 48 or more. That they then get a fix at the better spot is only tested.
 - A fix's scan, given again, gets that fix with no rides, and leaves the track exactly as it was. So it changes no later answer. That other scans at the same time count as new is only tested.

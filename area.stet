@@ -2,6 +2,9 @@
 import ./plan { Point }
 import ./survey { Place }
 
+// A courier is never exactly at a spot, even one that has no walks to give it an extent.
+const least_radius_cm = 200
+
 pub type Weight = Int where 1 <= it <= 1000
 
 // A spot where the courier may be. Its weight only says how it compares with the others. It stands
@@ -32,7 +35,7 @@ pub fn around(take spots: List<Likely>) -> Area {
   }
 
   (x_cm, y_cm) = (i32(xs / weights), i32(ys / weights))
-  var radius_cm: Size = 0
+  var radius_cm: Size = least_radius_cm
   for spot in spots {
     radius_cm = max(radius_cm, Point.of(spot.place).distance_cm(x_cm, y_cm) + spot.extent_cm)
   }

@@ -184,7 +184,8 @@ fn PlainTrack.area(self, likely: [Candidate]) -> Area {
   x_cm = i32(spots.sum(each => each.weight * each.place.x_cm) / total)
   y_cm = i32(spots.sum(each => each.weight * each.place.y_cm) / total)
   reaches = spots.map(each => distance_cm(each.place, x_cm, y_cm) + each.extent_cm)
-  Area { x_cm, y_cm, radius_cm: reaches.max() else panic("a spot is likely"), spots }
+  furthest = reaches.max() else panic("a spot is likely")
+  Area { x_cm, y_cm, radius_cm: max(furthest, 200), spots }
 }
 
 fn distance_cm(place: Place, x_cm: i32, y_cm: i32) -> Int {
