@@ -1,13 +1,7 @@
 # Notes
 
 ## Open questions
-- **Should small leads for another floor add up from scan to scan?** They don't, since a track keeps spots on one floor only. So where floors sound alike, as in an atrium, it can name the wrong one for minutes. In a simulated mall whose floors each take 3 dB off a signal, 7% of fixes were on the wrong floor. Keeping other floors' spots too cut that by about two thirds in a trial, but then a fix's rides could be from before the last fix.
-- **Should a spot that shares too few beacons with a scan count as a rival?** It does, though it can never be the answer. A garage spot that heard one beacon scores 72 for any scan of four in which that one is the loudest. If the courier's own spot scores 80, as it does with one moved beacon, they get `no_match`. Ignoring such spots gave 9% more fixes in a noisy trial, but a courier who's really in the garage could then be placed elsewhere.
-- **What should a jump in the phone's clock do?** A fix whose time is far in the future makes later scans stale, until a restart. The package has no clock to check it by.
-- **What counts as too few known beacons?** SPEC.md gives no number. It's fewer than four, and the app can choose another limit.
-- **What if the scans say another floor, and no listed way leads there in the time?** The answer is unknown. The track neither jumps nor keeps naming a floor that the scans contradict. Only the app restarts it.
-- **Is there a real survey to tune against?** None was given, so the weights and thresholds were only checked on a simulated mall.
-- **Does "compares each scan with every spot using SIMD" mean a full score for each?** It's taken to mean that no spot is overlooked. `Mall.scores` gives every spot's score. An update rules most spots out by an exact vector bound, and answers as if it had scored them all.
+None.
 
 ## Rules that must always hold
 1. A spot's score, and a track's answer, are exactly those that the plain versions give.

@@ -45,8 +45,6 @@ Give each scan the time when it was heard, not when it was fetched, since phones
 
 A link's way is `:walk`, `:stairs`, `:escalator` or `:elevator`. An escalator only goes from `from` to `to`, and the others go both ways. A track only moves along links, so link each spot to its neighbors.
 
-A spot where the surveyor heard fewer than `min_beacons` is never an answer, but it can outscore the right one and cause `no_match`. Unless couriers go there, list it with no readings.
-
 A fix has the `floor`, the `nearest` spot, an `area` (a circle whose radius is at least 200 cm, and the likely spots in it), the `rides` that changed floors since the last fix, and `moved_beacons`. Otherwise the answer is unknown:
 
 | Doubt | Why |
@@ -56,7 +54,16 @@ A fix has the `floor`, the `nearest` spot, an `area` (a circle whose radius is a
 | `floor_unclear` | It's about as much like two floors, and the track can't tell them apart. |
 | `out_of_reach` | It's like a spot that the courier can't have got to, or is unlikely to have so soon. That passes once they've had time to get there. If it lasts, a link is missing or the track began in the wrong place, so restart it. |
 
-A fix is *weak* if its nearest spot scores 48 or more worse than the mall's best. A scan that would add to a run of weak fixes, 10 s or more after the first of them, gets `out_of_reach` instead. Only a fix that isn't weak, or a restart, ends the run. A fix that trails the best by under 48 may stay at the wrong spot for good.
+A fix is *weak* if its nearest spot scores 48 or more worse than the mall's best. A scan that would add to a run of weak fixes, 10 s or more after the first of them, gets `out_of_reach` instead. Only a fix that isn't weak, or a restart, ends the run.
+
+## Limits
+- A fix that trails the best spot by under 48 may stay at the wrong spot for good.
+- A track keeps spots on one floor, and a fix's rides are those since the last fix. So small leads for another floor don't add up, and where floors sound alike, as in an atrium, it can name the wrong one for minutes.
+- A spot where the surveyor heard fewer than `min_beacons` is never an answer, but it can outscore the right one and cause `no_match`. Unless couriers go there, list it with no readings.
+- A track never restarts by itself. The app has to restart it after a lasting `out_of_reach`, or a jump in the phone's clock. The package has no clock, so a fix whose time is far in the future makes later scans stale.
+- Fewer than four known beacons is too few, unless the app chooses another `min_beacons`.
+- Only `scores` works out every spot's score. An update rules most spots out by an exact bound, and answers as if it had scored them all.
+- There's no real survey to tune against, so the weights and thresholds were only checked on a simulated mall.
 
 ## Scores
 Lower is better, and 0 is a perfect match. The phone's bias at a spot is the median difference over the beacons that both heard, and it's removed first. Then each known beacon has a gap in dB, which is capped at 20:
