@@ -77,18 +77,18 @@ Lower is better, and 0 is a perfect match. The phone's bias at a spot is the med
 If they have no beacon in common, every gap is 20. tests/plain.stet is the exact definition.
 
 ## Speed
-These are for a five-floor mall of 20,000 spots and 2,500 beacons, with about 35 known and 10 unknown ones in a scan. They're from one core of a shared AMD EPYC with AVX-512, and without that they're about 40% longer. The order of the survey doesn't matter.
+These are for a five-floor mall of 20,000 spots and 2,500 beacons, with about 35 known and 10 unknown ones in a scan. They're medians from one core of a shared Intel Xeon. The order of the survey hardly matters.
 
-| Job | Time |
-|-|-|
-| Loading the survey | 13 ms |
-| An update, over errands with a silence of a minute or two once in 100 scans | 6 µs |
-| `locate`, with 10 scans | 60 µs |
-| `scores`, for every spot | 27 µs, against 10 ms for the plain version |
+| Job | With AVX-512 | Without |
+|-|-|-|
+| Loading the survey | 16 ms | 16 ms |
+| An update, over errands with a silence of a minute or two once in 100 scans | 7.0 µs | 8.4 µs |
+| `locate`, with 10 scans | 77 µs | 96 µs |
+| `scores`, for every spot, which takes the plain version 8 ms | 36 µs | 55 µs |
 
-The loaded mall takes 5.8 MB, and a track a few hundred bytes.
+The loaded mall takes under 6 MB, and a track about 600 bytes.
 
-To measure the first three, run `stet build bench/load.stet -o tmp/load && tmp/load 40 100 200`. For the last, run `stet build bench/main.stet -o tmp/bench && tmp/bench 5 40 100`.
+To measure the first three, run `stet build bench/load.stet -o tmp/load && tmp/load 40 100 200`. For the last, run `stet build bench/main.stet -o tmp/bench && tmp/bench 5 40 100`. Build with `--no-avx512` for the last column.
 
 ## How it works
 - Spots are grouped by their coordinates into blocks of 64, which vector code scores at once (blocks.stet, kernel.stet). A survey whose coordinates say nothing about what's heard gets the right answers, but slowly.
