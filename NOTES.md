@@ -13,6 +13,9 @@ None.
 7. I'm never told one floor while my scan clearly says another.
 8. I'm never kept for 10 s or more, fix after fix, at spots that my scans clearly say I'm not at.
 9. Giving my last fix's scan again changes no later answer.
+10. My route reaches every stop by listed links, with no escalator backward and nothing that's closed or that I avoid.
+11. No such route is quicker, and I'm only told there's none when that's so.
+12. Asking for directions never changes my track.
 
 ## Other rules
 - Names of beacons and spots are compared exactly, including their case.
@@ -28,3 +31,8 @@ None.
 - A circle reaches halfway along each likely spot's longest walk.
 - A beacon gets a strike at each fix where it's 15 dB or more off at every likely spot, up to 8 strikes. It loses one where it's within 5 dB of the nearest spot's survey, and is reported while it has 3 or more. One that isn't heard gets none. A restart clears them all.
 - A beacon that's reported as moved still counts in the scores.
+- A route can pass a stop before its turn, if that order is as quick and the app listed it so. The stop's time is when its turn comes. That goes for a stop at the start, too.
+- Riding an elevator past a stop's floor doesn't reach the stop.
+- `no_route` names a stop, once, if the request's avoided ways and closed links leave no way to it from the start.
+- A closed link that names an unknown spot is refused for that spot. A request with several mistakes is refused for one of them.
+- A route starts on foot, so one that's asked for inside an elevator counts the wait again.
