@@ -27,6 +27,7 @@ pub type Plan {
   pub readonly points: List<Point>,
   names: Text,
   name_starts: List<Size>,
+  numbers: Map<Text, u32>,
   exits: List<Exit>,
   exit_starts: List<u32>,
   extents_cm: List<u32>,
@@ -38,6 +39,7 @@ pub type Plan {
   claim @points.size == @places.size and @extents_cm.size == @places.size
   claim every i, place in @places { @points[i] == Point.of(place) }
   claim are_names_of(@names.bytes, @name_starts, @places)
+  claim are_numbers_of(@numbers, @places)
   claim are_exits_of(@exits, @exit_starts, @places, @links)
 
 spec fn are_names_of(names: [u8], starts: [Size], places: [Place]) -> Bool {
@@ -47,6 +49,21 @@ spec fn are_names_of(names: [u8], starts: [Size], places: [Place]) -> Bool {
       and names.is_boundary(starts[i])
       and names.is_boundary(starts[i + 1])
   }
+}
+
+spec fn are_numbers_of(numbers: Map<Text, u32>, places: [Place]) -> Bool {
+  (every name, i in numbers { i < places.size and places[i].name == name })
+    and every i, place in places { numbers.get(place.name) is some(found) and found == i }
+}
+
+// The number of the place that has this name.
+pub fn Plan.find(self, name: Str) -> u32? {
+  claim if result is some(number) { number < @places.size and @places[number].name == name }
+  claim every i, place in @places {
+    place.name != name or (result is some(number) and number == i)
+  }
+
+  @numbers.get(name)
 }
 
 pub spec fn Plan.floor_of(self, number: Int) -> Int? { @places.get(number)?.floor }
@@ -133,7 +150,7 @@ pub fn Plan.new(spots: [Spot], links: [Link]) -> Plan fails BadPlan {
   claim if succeeds { result.links == links }
   claim succeeds == survey.is_sound_plan(spots, links)
 
-  ends = find_ends(spots, links)
+  (numbers, ends) = find_ends(spots, links)
   points = spots.map(spot => Point.of(spot.place))
   (names, name_starts) = join_names(spots)
 
@@ -188,6 +205,7 @@ pub fn Plan.new(spots: [Spot], links: [Link]) -> Plan fails BadPlan {
     points,
     names,
     name_starts,
+    numbers,
     exits,
     exit_starts,
     extents_cm,
@@ -252,18 +270,19 @@ fn join_names(spots: [Spot]) -> (Text, List<Size>) {
   (names, starts)
 }
 
-// Returns the numbers of each link's two spots.
-fn find_ends(spots: [Spot], links: [Link]) -> List<(u32, u32)> fails BadPlan {
+// Returns each spot's number by its name, and the numbers of each link's two spots.
+fn find_ends(spots: [Spot], links: [Link]) -> (Map<Text, u32>, List<(u32, u32)>) fails BadPlan {
   claim succeeds == survey.is_sound_plan(spots, links)
+  claim if succeeds { are_numbers_of(result.0, spots.map(spot => spot.place)) }
   claim if succeeds {
-    result.size == links.size and every i, link in links {
-      result[i].0 < spots.size
-        and result[i].1 < spots.size
-        and link.joins(spots[result[i].0].place, spots[result[i].1].place)
+    result.1.size == links.size and every i, link in links {
+      result.1[i].0 < spots.size
+        and result.1[i].1 < spots.size
+        and link.joins(spots[result.1[i].0].place, spots[result.1[i].1].place)
     }
   }
 
-  var numbers = Map<Str, u32>()
+  var numbers = Map<Text, u32>()
   numbers.reserve(spots.size)
   for number, spot in spots {
     invariant every name, i in numbers { i < number and spots[i].place.name == name }
@@ -276,7 +295,7 @@ fn find_ends(spots: [Spot], links: [Link]) -> List<(u32, u32)> fails BadPlan {
     }
   }
 
-  links.map(link => {
+  ends = links.map(link => {
     from = numbers.get(link.from) else fail BadPlan.unknown_spot(link.from)
     to = numbers.get(link.to) else fail BadPlan.unknown_spot(link.to)
 
@@ -286,6 +305,8 @@ fn find_ends(spots: [Spot], links: [Link]) -> List<(u32, u32)> fails BadPlan {
     if link.way is not :walk and is_level { fail BadPlan.ride_on_one_floor(link) }
     (from, to)
   })
+
+  (numbers, ends)
 }
 
 // The least time in which a courier can get through one of a place's exits.

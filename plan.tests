@@ -55,6 +55,12 @@ test "a place keeps its name, whatever that is" (name: Text) {
   expect plan.place(0) == listed[0].place and plan.place(1) == listed[1].place
 }
 
+test "a place is found by its exact name" {
+  plan = Plan.new(spots(), [])
+  expect plan.find("door") == 0 and plan.find("landing") == 2
+  expect plan.find(each("Door", "doo", "doorhall", "")) is none
+}
+
 test "no exit brings an aim nearer by more than the exit takes" (
   points: List<(Bool, i32, i32)>,
   shift: u8,
