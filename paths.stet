@@ -1,0 +1,97 @@
+// The quickest paths from one spot, by the links that an errand allows. This is Dijkstra's search.
+//
+// A courier who's in an elevator needn't wait for it, so a later arrival by elevator can beat an
+// earlier one on foot. The search keeps the quickest of each kind at every spot.
+import ./errand { Errand }
+import ./reach { Hop, add_ms }
+import ./route
+import ./survey { Place, Way, count_of }
+
+// The end of a path. `before` is the number of the arrival that it went on from. Arrival 0 is the
+// start, on foot.
+data Arrival { ms: Size, spot: u32, way: Way, before: u32 }
+
+// An arrival whose links have yet to be tried.
+data Pending { ms: Size, number: u32 }
+
+pub type Paths {
+  pub readonly errand: read Errand,
+  arrivals: List<Arrival>,
+  quickest: List<[u32?; 2]>,  // For each spot, an arrival of each kind
+}
+
+inline fn kind_of(way: Way) -> Size { Int(way is :elevator) }
+
+// Searches until it has the quickest path to each of the goals, or has tried every link.
+pub fn Paths.new(errand: read Errand, start: u32, goals: [u32]) -> Paths {
+  var quickest = List<[u32?; 2]>.filled(errand.plan.points.size, [none; 2])
+  quickest[start][kind_of(:walk)] = 0
+  arrivals: List<Arrival> = [Arrival { ms: 0, spot: start, way: :walk, before: 0 }]
+  var paths = Paths { errand, arrivals, quickest }, queue = Heap<Pending>()
+  queue.push(Pending { ms: 0, number: 0 }, is_sooner)
+  for goal in goals {
+    while queue.peek() is some(next) and not paths.gets_to(goal, next.ms) {
+      number = next.number
+      queue.pop(is_sooner)
+      paths.go_on(number, edit queue)
+    }
+  }
+
+  paths
+}
+
+fn is_sooner(a: Pending, b: Pending) -> Bool { a.ms < b.ms }
+
+// Tries each link from an arrival, unless a quicker one has replaced it.
+fn Paths.go_on(edit self, number: u32, edit queue: Heap<Pending>) {
+  here = @arrivals[number]
+  if @quickest[here.spot][kind_of(here.way)] != number { return }
+
+  layout = @errand.plan
+  for exit in layout.exits_from(here.spot) {
+    // About half of the links lead back, and this saves measuring them.
+    if @arrives(exit.to, kind_of(exit.way), here.ms) { continue }
+    if not @errand.allows(Hop { from: here.spot, to: exit.to, way: exit.way }) { continue }
+
+    cm = route.length_cm(layout.points[here.spot], layout.points[exit.to])
+    wait_ms = if exit.way == here.way { 0 } else { route.wait_ms(exit.way) }
+    ms = add_ms(here.ms, wait_ms + route.link_ms(cm, exit.way))
+    if @arrives(exit.to, kind_of(exit.way), ms) { continue }
+
+    next = count_of(@arrivals.size)
+    @arrivals.push(Arrival { ms, spot: exit.to, way: exit.way, before: number })
+    @quickest[exit.to][kind_of(exit.way)] = next
+    queue.push(Pending { ms, number: next }, is_sooner)
+  }
+}
+
+// Whether there's an arrival of this kind that takes no more than `ms`.
+inline fn Paths.arrives(self, spot: u32, kind: Size, ms: Int) -> Bool {
+  @quickest[spot][kind] is some(number) and @arrivals[number].ms <= ms
+}
+
+inline fn Paths.gets_to(self, spot: u32, ms: Int) -> Bool {
+  @arrives(spot, 0, ms) or @arrives(spot, 1, ms)
+}
+
+// The quicker of a spot's arrivals.
+fn Paths.first_at(self, spot: u32) -> u32? {
+  on_foot = @quickest[spot][0] else return @quickest[spot][1]
+  if @arrives(spot, 1, @arrivals[on_foot].ms - 1) { @quickest[spot][1] } else { on_foot }
+}
+
+// How long it takes to get to one of the goals, if there's a way.
+pub fn Paths.ms_to(self, goal: u32) -> Size? { @arrivals[try @first_at(goal)].ms }
+
+// The links to a goal that there's a way to, as `Route.follow` takes them.
+pub fn Paths.links_to(self, goal: u32) -> List<(Way, Place)> {
+  var links = List<(Way, Place)>(), number = @first_at(goal) else panic("there's a way")
+  while number != 0 {
+    arrival = @arrivals[number]
+    links.push((arrival.way, @errand.plan.place(arrival.spot)))
+    number = arrival.before
+  }
+
+  links.reverse()
+  links
+}
