@@ -1,7 +1,7 @@
 // Places a courier inside a mall, by comparing their phone's radio scans with surveyed ones.
 //
 // Load the survey once with `Mall.new`. Then keep a `Track` for each courier, and pass each scan to
-// its `update`, or pass a few recent scans to `Mall.locate`.
+// its `update`, or pass a few recent scans to `Mall.locate`. For directions, call `route`.
 
 pub module
 
@@ -10,10 +10,13 @@ part rules, proofs/repeats
 import ./area
 import ./choice
 import ./comparison { Comparison, close_score }
+import ./directions
+import ./errand { Errand }
 import ./moved { Suspects }
 import ./plan { Plan }
 import ./proofs/shifts
 import ./reach { Candidate, Hop, Journey, Trip }
+import ./route
 import ./scoring
 import ./signals { Signals }
 import ./strengths { Strengths }
@@ -31,6 +34,12 @@ pub type Likely = area.Likely
 pub type Weight = area.Weight
 pub type BadStrength = survey.BadStrength
 pub type BadPlan = plan.BadPlan
+pub type Request = errand.Request
+pub type BadRequest = errand.BadRequest
+pub type Directions = directions.Directions
+pub type Route = route.Route
+pub type Stop = route.Stop
+pub type Leg = route.Leg
 
 // A spot that trails the best by this much isn't part of the likely area.
 const likely_lag = 72
@@ -73,6 +82,12 @@ pub fn Mall.scores(self, readings: [Reading]) -> List<Int> fails BadStrength {
 
   var comparison = Comparison.new(@signals, @signals.recognize(readings))
   comparison.scores()
+}
+
+// The quickest route that keeps to the request, from the spot that has this name.
+pub fn Mall.route(self, start: Str, request: Request) -> Directions fails BadRequest {
+  spot = errand.find_spot(@plan, start)
+  directions.quickest(Errand.new(@plan, request), spot)
 }
 
 pub data Scan { time: Moment, readings: List<Reading> }

@@ -23,13 +23,13 @@ pub data Stop { place: Place, time_ms: Int }
 // time includes any wait.
 pub data Leg { way: Way, places: List<Place>, length_cm: Int, time_ms: Int }
 
-pub fn Route.staying_at(place: Place) -> Route {
+pub fn staying_at(place: Place) -> Route {
   Route { start: place, end: place, time_ms: 0, stops: [], legs: [] }
 }
 
 // Goes on from the route's end by some links, each of which is a way and the place that it leads
 // to. They begin a new leg, as after a stop.
-pub fn Route.follow(edit self, links: [(Way, Place)]) {
+internal fn Route.follow(edit self, links: [(Way, Place)]) {
   var next: Size = 0
   while next < links.size {
     way = links[next].0
@@ -45,7 +45,7 @@ pub fn Route.follow(edit self, links: [(Way, Place)]) {
   }
 }
 
-pub fn Route.make_stop(edit self) { @stops.push(Stop { place: @end, time_ms: @time_ms }) }
+internal fn Route.make_stop(edit self) { @stops.push(Stop { place: @end, time_ms: @time_ms }) }
 
 fn Leg.extend_to(edit self, place: Place) {
   cm = length_cm(Point.of(@places[@places.size - 1]), Point.of(place))

@@ -20,7 +20,7 @@ test "a length is the least whole number of centimeters that spans the link" (a:
 }
 
 fn two_links_ms(way: Way) -> Int {
-  var route = Route.staying_at(at(0, 0))
+  var route = staying_at(at(0, 0))
   route.follow([(way, at(1, 100)), (way, at(2, 300))])
   route.time_ms
 }
@@ -33,7 +33,7 @@ test two_links_ms {
 }
 
 test "a leg ends where the way changes, and at a stop" {
-  var route = Route.staying_at(at(0, 0))
+  var route = staying_at(at(0, 0))
   route.follow([(:walk, at(0, 100)), (:walk, at(0, 50)), (:elevator, at(1, 50))])
   route.make_stop()
   route.follow([])
