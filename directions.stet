@@ -8,8 +8,9 @@ import ./route { Route }
 pub type Directions =
   | found(Route)
   | no_route(List<Text>)  // The stops that can't be reached from the start at all, if any
+  | not_located           // The track has no fix that's recent enough to start from.
 
-pub fn quickest(job: Errand, start: u32) -> Directions {
+pub fn quickest(job: Errand, start: u32, fix_time: Moment?) -> Directions {
   count = job.stops.size
   goals = job.stops + job.exits
   var searches = job.stops.map(stop => Paths.new(job, stop, goals))
@@ -23,7 +24,7 @@ pub fn quickest(job: Errand, start: u32) -> Directions {
     return :no_route(out_of_reach.map(stop => job.plan.place(stop).name))
   }
 
-  :found(join(job, start, searches, orders))
+  :found(Route { ..join(job, start, searches, orders), fix_time })
 }
 
 fn times_of(search: Paths) -> Times {

@@ -54,6 +54,9 @@ const weak_lag = 48
 // Noise makes a few weak fixes in a row, but a run that lasts this long has lost the courier.
 const weak_run_limit = 10s
 
+// A route only starts from a fix that's this close to the time now.
+const max_fix_age = 30s
+
 // A survey that's ready to search. It never changes, and its copies share their memory.
 pub type Mall { plan: Frozen<Plan>, signals: Frozen<Signals> }
   claim @plan.places == @signals.spots.map(spot => spot.place)
@@ -87,7 +90,7 @@ pub fn Mall.scores(self, readings: [Reading]) -> List<Int> fails BadStrength {
 // The quickest route that keeps to the request, from the spot that has this name.
 pub fn Mall.route(self, start: Str, request: Request) -> Directions fails BadRequest {
   spot = errand.find_spot(@plan, start)
-  directions.quickest(Errand.new(@plan, request), spot)
+  directions.quickest(Errand.new(@plan, request), spot, none)
 }
 
 pub data Scan { time: Moment, readings: List<Reading> }
@@ -173,6 +176,14 @@ pub fn Track.restart(edit self) {
 
 // The floor of the last fix, if there's been one since the track was started or restarted.
 pub fn Track.floor(self) -> Int? { @last?.floor }
+
+// The quickest route that keeps to the request, from the last fix's nearest spot.
+pub fn Track.route(self, now: Moment, request: Request) -> Directions fails BadRequest {
+  job = Errand.new(@mall.plan, request)
+  last = @last else return :not_located
+  if now - last.time > max_fix_age or last.time - now > max_fix_age { return :not_located }
+  directions.quickest(job, last.candidates[0].spot, last.time)
+}
 
 // Takes the next scan. Only a fix changes the track, and not if its scan is a repeat of the last's.
 pub fn Track.update(edit self, scan: Scan) -> Answer fails BadStrength | StaleScan {

@@ -1,6 +1,7 @@
 // Routes through the food court, as an app asks for them.
-import ../locator { BadRequest, Directions, Link, Mall, Request, Way }
-import ./food_court
+import ../locator { BadRequest, Directions, Link, Mall, Request, Scan, Track, Way }
+import ./food_court { at_door, at_wok }
+import ./helpers { readings }
 
 const escalator = Link { from: "Hall", to: "Top", way: :escalator }
 const with_a_cart: List<Way> = [:stairs, :escalator]
@@ -125,6 +126,7 @@ test "a mistake in a request is refused, and named" {
   (request, mistake) = each(mistakes())
   mall = court()
   expect refusal(() => mall.route("Door", request)) == mistake
+  expect refusal(() => Track.new(mall).route(at_ms(0), request)) == mistake
 }
 
 test "an unknown start is refused" {
@@ -132,6 +134,63 @@ test "an unknown start is refused" {
 }
 
 test "nine stops are accepted if two are the same" {
-  expect court().route("Door", Request { stops: first_names(8) + ["Hall"] }) is :found(whole)
-    and whole.stops.size == 8
+  request = Request { stops: first_names(8) + ["Hall"] }
+  expect court().route("Door", request) is :found(whole) and whole.stops.size == 8
+  expect Track.new(court()).route(at_ms(0), request) == :not_located
+}
+
+fn at_ms(ms: Int) -> Moment { Moment.from_ms(ms) }
+
+fn scan(second: Int, heard: Str) -> Scan {
+  Scan { time: Moment.from_seconds(second), readings: readings(heard) }
+}
+
+fn fix_time(directions: Directions) -> Moment? {
+  :found(whole) = directions else panic("no route")
+  whole.fix_time
+}
+
+fn track_at_door() -> Track {
+  var track = Track.new(court())
+  _ = track.update(scan(0, at_door))
+  _ = track.update(scan(20, ""))
+  track
+}
+
+const to_wok = Request { stops: ["Wok"] }
+
+test "a track's route starts from a fix that's within 30 s of now" {
+  expect Track.new(court()).route(at_ms(0), to_wok) == :not_located
+
+  track = track_at_door()
+  directions = track.route(at_ms(each(-30_000, 0, 30_000)), to_wok)
+  expect text_of(directions) == up_the_escalator and fix_time(directions) == at_ms(0)
+  expect fix_time(court().route("Door", to_wok)) is none
+}
+
+test "a fix that's any further from now is no use" {
+  edge = Moment.from_seconds(576_460_752_303)
+  now = each(at_ms(-30_001), at_ms(30_001), at_ms(30_000) + 1us, edge, at_ms(-edge.ms()))
+  expect track_at_door().route(now, to_wok) == :not_located
+}
+
+test "a track follows a courier up an escalator that their route had closed" {
+  var track = track_at_door()
+  expect text_of(track.route(at_ms(10_000), Request { ..to_wok, closed: [escalator] }))
+    == up_the_stairs
+
+  answer = track.update(scan(40, at_wok))
+  expect answer is :found(fix)
+    and fix.nearest.name == "Wok"
+    and fix.rides.map(ride => (ride.way, copy ride.from.name)) == [(:escalator, "Hall")]
+
+  var unasked = track_at_door()
+  expect unasked.update(scan(40, at_wok)) == answer
+
+  way_out = Request { exits: ["Door"] }
+  directions = track.route(at_ms(40_000), way_out)
+  expect text_of(directions) == down_the_stairs and fix_time(directions) == at_ms(40_000)
+
+  track.restart()
+  expect track.route(at_ms(40_000), way_out) == :not_located
 }
