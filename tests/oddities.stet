@@ -1,7 +1,7 @@
 // Random malls that are full of ties: spots that share a point or sound alike, links that are
 // repeated or have no length, and several ways between the same floors.
 import random { Rng }
-import ../locator { Link, Place, Reading, Scan, Spot, Way }
+import ../locator { Link, Place, Reading, Request, Scan, Spot, Way }
 
 pub data Oddity { spots: List<Spot>, links: List<Link>, scans: List<Scan>, min_beacons: Int }
 
@@ -132,4 +132,39 @@ fn odd_scans(spots: [Spot], count: Size, edit rng: Rng) -> List<Scan> {
 
     Scan { time, readings }
   })
+}
+
+pub data OddErrand { spots: List<Spot>, links: List<Link>, start: Text, request: Request }
+
+// 625 cm takes as long as an elevator link, so different ways often tie, and so do different
+// orders.
+pub fn OddErrand.new(max_spots: Int, max_stops: Int, edit rng: Rng) -> OddErrand {
+  (floors, width) = (rng.between(1, 5), rng.between(1, 5))
+  step_cm = one_of([1, 625, 625, 625, 2500, 500_000_000], edit rng)
+  spots = List.filled_by(rng.between(1, max_spots), i => {
+    (x_cm, y_cm) =
+      (i32(rng.below(width) * step_cm), i32(-rng.below(2) * one_of([1, step_cm], edit rng)))
+    Spot { place: Place { name: "{i}", floor: rng.below(floors), x_cm, y_cm }, readings: [] }
+  })
+
+  links = List.filled_by(rng.between(spots.size, 3 * spots.size), _ => {
+    (from, to) = (one_of(spots, edit rng).place, one_of(spots, edit rng).place)
+    ride = one_of([Way.stairs, :escalator, :escalator, :elevator, :elevator], edit rng)
+    Link { from: from.name, to: to.name, way: if from.floor == to.floor { :walk } else { ride } }
+  })
+
+  closed = links.filter(_ => rng.chance(0.08)).map(link => {
+    is_turned = link.way is not :escalator and rng.chance(0.5)
+    if is_turned { Link { from: link.to, to: link.from, way: link.way } } else { link }
+  })
+
+  names = spots.map(spot => spot.place.name)
+  request = Request {
+    stops: List.filled_by(rng.between(0, max_stops), _ => one_of(names, edit rng)),
+    exits: List.filled_by(rng.below(4), _ => one_of(names, edit rng)),
+    avoid: [Way.stairs, :escalator, :elevator].filter(_ => rng.chance(0.2)),
+    closed,
+  }
+
+  OddErrand { spots, links, start: one_of(names, edit rng), request }
 }
