@@ -74,10 +74,12 @@ inline fn Paths.gets_to(self, spot: u32, ms: Int) -> Bool {
   @arrives(spot, 0, ms) or @arrives(spot, 1, ms)
 }
 
-// The quicker of a spot's arrivals.
+// The quicker of a spot's arrivals. If they tie, it's the one that was found first, since the other
+// may just go on from it by a loop of no length.
 fn Paths.first_at(self, spot: u32) -> u32? {
-  on_foot = @quickest[spot][0] else return @quickest[spot][1]
-  if @arrives(spot, 1, @arrivals[on_foot].ms - 1) { @quickest[spot][1] } else { on_foot }
+  a = @quickest[spot][0] else return @quickest[spot][1]
+  b = @quickest[spot][1] else return a
+  if (@arrivals[a].ms, a) < (@arrivals[b].ms, b) { a } else { b }
 }
 
 // How long it takes to get to one of the goals, if there's a way.

@@ -35,6 +35,14 @@ test "an elevator that's later to the middle floor can be sooner to the top" {
   expect path(layout, "0", "2") == "50000: elevator 1 elevator 2"
 }
 
+test "a path doesn't end with a loop of no length" {
+  places = [spot("0", 0, 0, ""), spot("1", 1, 0, ""), spot("twin", 1, 0, ""), spot("far", 1, 9, "")]
+  walks = [Link { from: "1", to: "twin" }, Link { from: "twin", to: "far" }]
+  layout = Plan.new(places, walks + [Link { from: "0", to: "1", way: :elevator }])
+  job = Errand.new(layout, Request {})
+  expect Paths.new(job, 0, [1, 3]).links_to(1) == [(:elevator, places[1].place)]
+}
+
 test "the search stops once it has its goals" {
   court = Plan.new(food_court.spots(), food_court.links())
   job = Errand.new(court, Request {})
