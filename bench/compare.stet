@@ -1,10 +1,12 @@
 // Checks the built package against the plain version, on more and larger malls than tests can.
 // Tests run vector code a lane at a time, and this runs the real instructions. It takes the number
-// of odd malls to try, and the number of scans to take in a mall of 20,000 spots.
+// of odd malls and errands to try, and the number of scans to take in a mall of 20,000
+// spots.
 import random
 import ../locator { Link, Mall, Scan, Spot, Track }
 import ../tests/errands { Venue }
-import ../tests/oddities { Oddity }
+import ../tests/oddities { OddErrand, Oddity }
+import ../tests/plain_route
 import ../tests/plain_track { PlainTrack }
 
 fn main() -> u8 {
@@ -19,6 +21,11 @@ fn main() -> u8 {
     odd = Oddity.new(max_spots, 40, edit rng)
     if not answers_match(odd.spots, odd.links, odd.scans, odd.min_beacons) {
       Log.line("the answers differ in odd mall {seed}")
+      return 1
+    }
+
+    if not routes_match(OddErrand.new([8, 20, 60][seed % 3], 8, edit rng)) {
+      Log.line("the routes differ in odd errand {seed}")
       return 1
     }
   }
@@ -42,4 +49,9 @@ fn answers_match(spots: [Spot], links: [Link], scans: [Scan], min_beacons: Int) 
   }
 
   true
+}
+
+fn routes_match(odd: OddErrand) -> Bool {
+  directions = Mall.new(odd.spots, odd.links).route(odd.start, odd.request)
+  plain_route.are_right(directions, odd.spots, odd.links, odd.start, odd.request)
 }

@@ -101,7 +101,7 @@ fn lower(edit times: [Int?], at: Int, earlier: Int?, more: Int) {
   if earlier is some(ms) { times[at] = min(ms + more, times[at] else ms + more) }
 }
 
-// Each order of the stops that's possible, with each exit, in the order that settles ties.
+// Each order of the stops that's possible, with its best exit, in the order that settles ties.
 fn Floors.outlines(
   self,
   from: Int,
@@ -113,9 +113,9 @@ fn Floors.outlines(
 ) -> List<Outline> {
   if stops.is_empty() {
     ends: List<Int> = if exits.is_empty() { [from] } else { copy exits }
-    return ends.filter_map(end => {
-      Outline { stops: made, end: @places[end], time_ms: so_far + try times[from][end] }
-    })
+    end = ends.min_by(each => times[from][each] else Int.max_value()) else panic("there's an end")
+    ms = times[from][end] else return []
+    return [Outline { stops: made, end: @places[end], time_ms: so_far + ms }]
   }
 
   stops.flat_map(next => {
