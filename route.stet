@@ -1,5 +1,7 @@
 // A courier's route, and how long its parts take. These are times for someone who's carrying an
 // order, and have nothing to do with the top speed that a track allows.
+part route_rules
+
 import ./plan { Point }
 import ./survey { Place, Way }
 
@@ -24,30 +26,75 @@ pub data Stop { place: Place, time_ms: Int }
 pub data Leg { way: Way, places: List<Place>, length_cm: Int, time_ms: Int }
 
 pub fn staying_at(place: Place) -> Route {
+  claim result.adds_up()
+
   Route { start: place, end: place, time_ms: 0, stops: [], legs: [] }
 }
 
 // Goes on from the route's end by some links, each of which is a way and the place that it leads
 // to. They begin a new leg, as after a stop.
 internal fn Route.follow(edit self, links: [(Way, Place)]) {
-  var next: Size = 0
-  while next < links.size {
-    way = links[next].0
+  proved require @adds_up()
+  claim @adds_up() and @start == old @start and @stops == old @stops
+  claim @end == end_of(old @end, links) and @time_ms == old @time_ms + ms_of(old @end, links)
+  claim every leg in @legs { (old @legs).has(leg) or leg.is_made_of(old @end, links) }
+
+  var done: Size = 0
+  while done < links.size {
+    invariant done <= links.size and @adds_up() and @start == old @start and @stops == old @stops
+    invariant @end == end_of(old @end, links[..done])
+    invariant @time_ms == old @time_ms + ms_of(old @end, links[..done])
+    invariant done == 0 or done == links.size or links[done].0 != links[done - 1].0
+    invariant every leg in @legs { (old @legs).has(leg) or leg.is_made_of(old @end, links) }
+
+    spec (start, first) = (old @end, done)
+    way = links[done].0
     var leg = Leg { way, places: [@end], length_cm: 0, time_ms: wait_ms(way) }
-    while next < links.size and links[next].0 == way {
-      leg.extend_to(links[next].1)
-      next += 1
+    while done < links.size and links[done].0 == way {
+      invariant first <= done <= links.size and leg.places.size == done - first + 1
+      invariant leg.way == way and leg.is_measured() and leg.is_made_of(start, links)
+      invariant leg.places[0] == @end and leg.places[done - first] == end_of(start, links[..done])
+      invariant done == first
+        or (links[done - 1].0 == way
+          and ms_of(start, links[..done]) == ms_of(start, links[..first]) + leg.time_ms)
+
+      leg.extend_to(links[done].1)
+      done += 1
     }
 
-    @end = links[next - 1].1
-    @time_ms += leg.time_ms
-    @legs.push(leg)
+    @add(leg)
   }
 }
 
-internal fn Route.make_stop(edit self) { @stops.push(Stop { place: @end, time_ms: @time_ms }) }
+fn Route.add(edit self, take leg: Leg) {
+  proved require @adds_up() and leg.is_measured() and leg.places.size >= 2 and leg.places[0] == @end
+  claim @adds_up() and @start == old @start and @stops == old @stops
+  claim @legs == old @legs + [old leg] and @time_ms == old @time_ms + (old leg).time_ms
+  claim @end == (old leg).places[(old leg).places.size - 1]
+
+  @end = leg.places[leg.places.size - 1]
+  @time_ms += leg.time_ms
+  @legs.push(leg)
+  prove every count in 0..@legs.size {
+    @place_after(count) == (old self).place_after(count)
+      and @ms_after(count) == (old self).ms_after(count)
+  }
+}
+
+internal fn Route.make_stop(edit self) {
+  proved require @adds_up()
+  claim @adds_up()
+  claim self == Route { ..old self, stops: @stops }
+  claim @stops == old @stops + [Stop { place: @end, time_ms: @time_ms }]
+
+  @stops.push(Stop { place: @end, time_ms: @time_ms })
+}
 
 fn Leg.extend_to(edit self, place: Place) {
+  proved require @is_measured()
+  claim @is_measured() and @way == old @way and @places == old @places + [place]
+  claim @time_ms == old @time_ms + ms_between(@places[@places.size - 2], place, @way)
+
   cm = length_cm(Point.of(@places[@places.size - 1]), Point.of(place))
   @length_cm += cm
   @time_ms += link_ms(cm, @way)
@@ -72,10 +119,27 @@ table extra_ms(way: Way) -> Size {
 // The straight line across the plan, rounded up. `distance_cm` uses floats, and can be 1 cm off on
 // a long link, so this corrects it.
 pub fn length_cm(from: Point, to: Point) -> Size {
+  claim never panics
+  claim terminates
+  claim result <= 7_000_000_000
+  claim squared_cm(from, to) <= result * result
+  claim result == 0 or (result - 1) * (result - 1) < squared_cm(from, to)
+
   (across, along) = (i128(from.x_cm) - to.x_cm, i128(from.y_cm) - to.y_cm)
   squared = across * across + along * along
   var cm = from.distance_cm(to.x_cm, to.y_cm)
-  while i128(cm) * cm < squared { cm += 1 }
-  while cm > 0 and i128(cm - 1) * (cm - 1) >= squared { cm -= 1 }
+  while i128(cm) * cm < squared {
+    invariant cm <= 7_000_000_000
+    decreases 7_000_000_000 - cm
+
+    cm += 1
+  }
+
+  while cm > 0 and i128(cm - 1) * (cm - 1) >= squared {
+    invariant cm <= 7_000_000_000 and squared <= cm * cm
+
+    cm -= 1
+  }
+
   cm
 }

@@ -121,6 +121,8 @@ fn Floors.outlines(
   stops.flat_map(next => {
     time_ms = so_far + (times[from][next] else return List<Outline>())
     more = made + [Stop { place: @places[next], time_ms }]
+
+    // allow(may-not-terminate): each call has one stop fewer.
     @outlines(next, stops.filter(stop => stop != next), exits, times, time_ms, more)
   })
 }
