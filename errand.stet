@@ -1,7 +1,7 @@
 // What the app asks of a route, and the same in the plan's numbers once it has been checked.
 import ./plan { Plan }
 import ./reach { Hop }
-import ./survey { Link, Way }
+import ./survey { Link, Place, Way }
 
 pub const max_stops = 8
 
@@ -12,6 +12,39 @@ pub data Request {
   exits: List<Text> = [],
   avoid: List<Way> = [],
   closed: List<Link> = [],
+}
+
+// It only names spots, only closes listed links, doesn't avoid walks and has at most 8 stops.
+internal spec fn Request.is_sound(self, layout: Plan) -> Bool {
+  (every name in @stops { is_spot(layout, name) })
+    and (every name in @exits { is_spot(layout, name) })
+    and (every link in @closed { is_link(layout, link) })
+    and not @avoid.has(:walk)
+    and Set.of(@stops).size <= 8
+}
+
+pub spec fn is_spot(layout: Plan, name: Str) -> Bool {
+  any place in layout.places { place.name == name }
+}
+
+spec fn is_link(layout: Plan, link: Link) -> Bool {
+  any from in layout.places {
+    any to in layout.places {
+      from.name == link.from
+        and to.name == link.to
+        and survey.is_listed(layout.links, from, to, link.way)
+    }
+  }
+}
+
+// A listed link of this way leads from one surveyed place to the other, and isn't closed or
+// avoided.
+internal spec fn Request.permits(self, layout: Plan, from: Place, to: Place, way: Way) -> Bool {
+  layout.places.has(from)
+    and layout.places.has(to)
+    and survey.is_listed(layout.links, from, to, way)
+    and not survey.is_listed(@closed, from, to, way)
+    and not @avoid.has(way)
 }
 
 pub type BadRequest = unknown_spot(Text) | unlisted_link(Link) | avoids_walks | too_many_stops(Int)
@@ -36,28 +69,74 @@ pub type Errand {
   pub readonly exits: List<u32>,
   avoided: [Bool; 4],
   closed: Set<Hop>,
+  pub readonly request: ProofOnly<Request>,
+}
+  claim @stops.size <= max_stops
+  claim every stop in @stops {
+    stop < @plan.places.size and @request.stops.has(@plan.places[stop].name)
+  }
+  claim every name in @request.stops {
+    any stop in @stops { @plan.places.get(stop)?.name == name }
+  }
+  claim are_named(@exits, @request.exits, @plan)
+  claim every way: Way { @avoided[Int(way)] == @request.avoid.has(way) }
+  claim are_hops_of(@closed, @request.closed, @plan)
+
+spec fn are_named(spots: [u32], names: [Text], layout: Plan) -> Bool {
+  spots.size == names.size and every i, spot in spots {
+    spot < layout.places.size and layout.places[spot].name == names[i]
+  }
+}
+
+spec fn are_hops_of(hops: Set<Hop>, links: [Link], layout: Plan) -> Bool {
+  every hop: Hop {
+    if hop.from < layout.places.size and hop.to < layout.places.size {
+      hops.has(hop)
+        == survey.is_listed(links, layout.places[hop.from], layout.places[hop.to], hop.way)
+    }
+  }
 }
 
 pub fn Errand.new(layout: read Plan, request: Request) -> Errand fails BadRequest {
+  claim succeeds == request.is_sound(layout)
+  claim if succeeds { identical(result.plan, layout) and result.request == request }
+
   stops = Set.of(request.stops).keys().map(name => find_spot(layout, name))
   if stops.size > max_stops { fail :too_many_stops(stops.size) }
   exits = request.exits.map(name => find_spot(layout, name))
 
   if request.avoid.has(:walk) { fail :avoids_walks }
   var avoided = [false; 4]
-  for way in request.avoid { avoided[Int(way)] = true }
+  for i, way in request.avoid {
+    invariant every each: Way { avoided[Int(each)] == request.avoid[..i].has(each) }
 
-  Errand { plan: layout, stops, exits, avoided, closed: closed_hops(layout, request.closed) }
+    avoided[Int(way)] = true
+  }
+
+  closed = closed_hops(layout, request.closed)
+  Errand { plan: layout, stops, exits, avoided, closed, request: proof_only(request) }
 }
 
 pub fn find_spot(layout: Plan, name: Str) -> u32 fails BadRequest {
+  claim succeeds == is_spot(layout, name)
+  claim if succeeds {
+    result < layout.places.size and layout.places[result].name == name
+  }
+
+  claim every i, place in layout.places { place.name != name or (succeeds and result == i) }
+
   layout.find(name) else fail :unknown_spot(name)
 }
 
 // Each direction that these links close.
 fn closed_hops(layout: Plan, links: [Link]) -> Set<Hop> fails BadRequest {
+  claim succeeds == every link in links { is_link(layout, link) }
+  claim if succeeds { are_hops_of(result, links, layout) }
+
   var hops = Set<Hop>()
-  for link in links {
+  for i, link in links {
+    invariant are_hops_of(hops, links[..i], layout)
+
     (from, to, way) = (find_spot(layout, link.from), find_spot(layout, link.to), link.way)
     if not layout.exits_from(from).any(exit => exit.to == to and exit.way == way) {
       fail :unlisted_link(link)
@@ -72,5 +151,9 @@ fn closed_hops(layout: Plan, links: [Link]) -> Set<Hop> fails BadRequest {
 
 // Whether the courier may take one of the plan's links.
 pub inline fn Errand.allows(self, hop: Hop) -> Bool {
+  claim if hop.is_listed(@plan) {
+    result == @request.permits(@plan, @plan.places[hop.from], @plan.places[hop.to], hop.way)
+  }
+
   not @avoided[Int(hop.way)] and not @closed.has(hop)
 }
