@@ -11,6 +11,8 @@ pub type Directions =
   | not_located           // The track has no fix that's recent enough to start from.
 
 pub fn quickest(job: Errand, start: u32, fix_time: Moment?) -> Directions {
+  proved require start < job.plan.places.size
+
   count = job.stops.size
   goals = job.stops + job.exits
   var searches = job.stops.map(stop => Paths.new(job, stop, goals))
@@ -49,6 +51,8 @@ fn nearest_exit(search: Paths) -> Goal? {
 
 // There's a search for each of the orders' points.
 fn join(job: Errand, start: u32, searches: [Paths], orders: Orders) -> Route {
+  proved require start < job.plan.places.size
+
   var whole = route.staying_at(job.plan.place(start))
   var at = job.stops.size, left = order.all_of(job.stops.size)
   while orders.next(left, at) is some(next) {

@@ -1,6 +1,7 @@
 // What the app asks of a route, and the same in the plan's numbers once it has been checked.
 import ./plan { Plan }
 import ./reach { Hop }
+import ./route { Leg }
 import ./survey { Link, Place, Way }
 
 pub const max_stops = 8
@@ -45,6 +46,12 @@ internal spec fn Request.permits(self, layout: Plan, from: Place, to: Place, way
     and survey.is_listed(layout.links, from, to, way)
     and not survey.is_listed(@closed, from, to, way)
     and not @avoid.has(way)
+}
+
+internal spec fn Request.permits_all(self, layout: Plan, legs: [Leg]) -> Bool {
+  every leg in legs {
+    every i in 1..leg.places.size { @permits(layout, leg.places[i - 1], leg.places[i], leg.way) }
+  }
 }
 
 pub type BadRequest = unknown_spot(Text) | unlisted_link(Link) | avoids_walks | too_many_stops(Int)

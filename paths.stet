@@ -2,9 +2,11 @@
 //
 // A courier who's in an elevator needn't wait for it, so a later arrival by elevator can beat an
 // earlier one on foot. The search keeps the quickest of each kind at every spot.
+part proofs/paths
+
 import ./errand { Errand }
 import ./reach { Hop, add_ms }
-import ./route
+import ./route { Route }
 import ./survey { Place, Way, count_of }
 
 // The end of a path. `before` is the number of the arrival that it went on from. Arrival 0 is the
@@ -19,18 +21,36 @@ pub type Paths {
   arrivals: List<Arrival>,
   quickest: List<[u32?; 2]>,  // For each spot, an arrival of each kind
 }
+  claim are_paths(@arrivals, @errand)
+  claim @quickest.size == @errand.plan.places.size and is_index_of(@quickest, @arrivals)
+  claim @quickest[@arrivals[0].spot][0] is some(number) and @arrivals[number].ms == 0
+
+pub spec fn Paths.start(self) -> Place { @errand.plan.places[@arrivals[0].spot] }
 
 inline fn kind_of(way: Way) -> Size { Int(way is :elevator) }
 
 // Searches until it has the quickest path to each of the goals, or has tried every link.
 pub fn Paths.new(errand: read Errand, start: u32, goals: [u32]) -> Paths {
+  proved require start < errand.plan.places.size
+  proved require every goal in goals { goal < errand.plan.places.size }
+  claim identical(result.errand, errand) and result.start() == errand.plan.places[start]
+  claim every goal in goals { result.is_final(goal) }
+
   var quickest = List<[u32?; 2]>.filled(errand.plan.points.size, [none; 2])
   quickest[start][kind_of(:walk)] = 0
   arrivals: List<Arrival> = [Arrival { ms: 0, spot: start, way: :walk, before: 0 }]
   var paths = Paths { errand, arrivals, quickest }, queue = Heap<Pending>()
   queue.push(Pending { ms: 0, number: 0 }, is_sooner)
-  for goal in goals {
+  for done, goal in goals {
+    invariant identical(paths.errand, errand) and paths.arrivals[0].spot == start
+    invariant paths.is_covered_by(queue.items()) and is_heap(queue.items(), is_sooner)
+    invariant every each in goals[..done] { paths.is_ahead_of(queue.items(), each) }
+
     while queue.peek() is some(next) and not paths.gets_to(goal, next.ms) {
+      invariant identical(paths.errand, errand) and paths.arrivals[0].spot == start
+      invariant paths.is_covered_by(queue.items()) and is_heap(queue.items(), is_sooner)
+      invariant every each in goals[..done] { paths.is_ahead_of(queue.items(), each) }
+
       number = next.number
       queue.pop(is_sooner)
       paths.go_on(number, edit queue)
@@ -44,11 +64,25 @@ fn is_sooner(a: Pending, b: Pending) -> Bool { a.ms < b.ms }
 
 // Tries each link from an arrival, unless a quicker one has replaced it.
 fn Paths.go_on(edit self, number: u32, edit queue: Heap<Pending>) {
+  proved require number < @arrivals.size and is_heap(queue.items(), is_sooner)
+  proved require @is_covered_by(queue.items() + [Pending { ms: @arrivals[number].ms, number }])
+  claim @improves_on(old self) and is_heap(queue.items(), is_sooner)
+  claim @is_covered_by(queue.items())
+  claim every each in queue.items() {
+    (old queue).items().has(each) or each.ms >= @arrivals[number].ms
+  }
+
   here = @arrivals[number]
   if @quickest[here.spot][kind_of(here.way)] != number { return }
 
   layout = @errand.plan
-  for exit in layout.exits_from(here.spot) {
+  exits = layout.exits_from(here.spot)
+  for done, exit in exits {
+    invariant @improves_on(old self) and is_heap(queue.items(), is_sooner)
+    invariant @is_covered_by(queue.items() + [Pending { ms: here.ms, number }])
+    invariant every each in queue.items() { (old queue).items().has(each) or each.ms >= here.ms }
+    invariant every each in exits[..done] { @has_tried(here, each.to, each.way) }
+
     // About half of the links lead back, and this saves measuring them.
     if @arrives(exit.to, kind_of(exit.way), here.ms) { continue }
     if not @errand.allows(Hop { from: here.spot, to: exit.to, way: exit.way }) { continue }
@@ -87,8 +121,17 @@ pub fn Paths.ms_to(self, goal: u32) -> Size? { @arrivals[try @first_at(goal)].ms
 
 // The links to a goal that there's a way to, as `Route.follow` takes them.
 pub fn Paths.links_to(self, goal: u32) -> List<(Way, Place)> {
+  proved require goal < @quickest.size and @ms_to(goal) is not none
+  claim route.end_of(@start(), result) == @errand.plan.places[goal]
+  claim route.ms_of(@start(), result) == @ms_to(goal)
+  claim are_permitted(@start(), result, @errand)
+
   var links = List<(Way, Place)>(), number = @first_at(goal) else panic("there's a way")
+  spec last = number
+  proof links_add_up(self, last)
   while number != 0 {
+    invariant number < @arrivals.size and @links_of(last) == @links_of(number) + links.reversed()
+
     arrival = @arrivals[number]
     links.push((arrival.way, @errand.plan.place(arrival.spot)))
     number = arrival.before
