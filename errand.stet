@@ -1,7 +1,7 @@
 // What the app asks of a route, and the same in the plan's numbers once it has been checked.
 import ./plan { Plan }
 import ./reach { Hop }
-import ./route { Leg }
+import ./route { Leg, Route }
 import ./survey { Link, Place, Way }
 
 pub const max_stops = 8
@@ -52,6 +52,20 @@ internal spec fn Request.permits_all(self, layout: Plan, legs: [Leg]) -> Bool {
   every leg in legs {
     every i in 1..leg.places.size { @permits(layout, leg.places[i - 1], leg.places[i], leg.way) }
   }
+}
+
+// A courier can take the route, by links that are permitted, in the times that it gives.
+internal spec fn Request.permits_route(self, layout: Plan, whole: Route) -> Bool {
+  whole.adds_up() and layout.places.has(whole.start) and @permits_all(layout, whole.legs)
+}
+
+// The route is permitted, makes every stop, and ends at an exit if there are any.
+internal spec fn Request.is_met_by(self, layout: Plan, whole: Route) -> Bool {
+  @permits_route(layout, whole)
+    and (every name in @stops {
+      any stop in whole.stops { stop.place.name == name }
+    })
+    and (@exits.is_empty() or @exits.has(whole.end.name))
 }
 
 pub type BadRequest = unknown_spot(Text) | unlisted_link(Link) | avoids_walks | too_many_stops(Int)

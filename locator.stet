@@ -89,6 +89,11 @@ pub fn Mall.scores(self, readings: [Reading]) -> List<Int> fails BadStrength {
 
 // The quickest route that keeps to the request, from the spot that has this name.
 pub fn Mall.route(self, start: Str, request: Request) -> Directions fails BadRequest {
+  claim succeeds == (errand.is_spot(@plan, start) and request.is_sound(@plan))
+  claim every place in @plan.places {
+    if succeeds and place.name == start { @are_right(result, place, request, none) }
+  }
+
   spot = errand.find_spot(@plan, start)
   directions.quickest(Errand.new(@plan, request), spot, none)
 }
@@ -179,6 +184,15 @@ pub fn Track.floor(self) -> Int? { @last?.floor }
 
 // The quickest route that keeps to the request, from the last fix's nearest spot.
 pub fn Track.route(self, now: Moment, request: Request) -> Directions fails BadRequest {
+  claim succeeds == request.is_sound(@mall.plan)
+  claim if succeeds {
+    if @last is some(last) and now - last.time <= 30s and last.time - now <= 30s {
+      if @last_fix() returns fix { @mall.are_right(result, fix.nearest, request, last.time) }
+    } else {
+      result is :not_located
+    }
+  }
+
   job = Errand.new(@mall.plan, request)
   last = @last else return :not_located
   if now - last.time > max_fix_age or last.time - now > max_fix_age { return :not_located }
@@ -505,6 +519,7 @@ fn Track.answer(self, step: Step) -> Answer {
 // The last fix, without its rides.
 fn Track.last_fix(self) -> Fix {
   proved require @last is not none
+  claim @last is some(last) and result.nearest == @mall.plan.places[last.candidates[0].spot]
 
   last = @last else panic("there's been a fix")
   spots = likely_part(last.candidates).map(each => Likely {
