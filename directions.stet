@@ -54,12 +54,27 @@ pub fn quickest(job: Errand, start: u32, fix_time: Moment?) -> Directions {
   orders = Orders.new(searches.map(search => times_of(search)))
   proof none_is_quicker(job, start, searches, orders)
   if orders.ms_left(order.all_of(count), count) is none {
-    out_of_reach = job.stops.filter(stop => searches[count].ms_to(stop) is none)
-    proof none_leads_to(out_of_reach, searches[count])
-    return :no_route(out_of_reach.map(stop => job.plan.place(stop).name))
+    return :no_route(stops_cut_off(searches[count]))
   }
 
   :found(Route { ..join(job, start, searches, orders), fix_time })
+}
+
+fn stops_cut_off(search: Paths) -> List<Text> {
+  proved require every stop in search.errand.stops { search.is_final(stop) }
+  claim are_cut_off(result, search.start(), search.errand.request, search.errand.plan)
+
+  var names = List<Text>()
+  for stop in search.errand.stops {
+    invariant are_cut_off(names, search.start(), search.errand.request, search.errand.plan)
+
+    if search.ms_to(stop) is none {
+      proof none_leads_to(stop, search)
+      names.push(search.errand.plan.place(stop).name)
+    }
+  }
+
+  names
 }
 
 fn times_of(search: Paths) -> Times {

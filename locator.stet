@@ -89,6 +89,7 @@ pub fn Mall.scores(self, readings: [Reading]) -> List<Int> fails BadStrength {
 
 // The quickest route that keeps to the request, from the spot that has this name.
 pub fn Mall.route(self, start: Str, request: Request) -> Directions fails BadRequest {
+  claim never panics except [reach.add_ms, survey.count_of]
   claim succeeds == (errand.is_spot(@plan, start) and request.is_sound(@plan))
   claim every place in @plan.places {
     if succeeds and place.name == start { @are_right(result, place, request, none) }
@@ -184,6 +185,7 @@ pub fn Track.floor(self) -> Int? { @last?.floor }
 
 // The quickest route that keeps to the request, from the last fix's nearest spot.
 pub fn Track.route(self, now: Moment, request: Request) -> Directions fails BadRequest {
+  claim never panics except [reach.add_ms, survey.count_of]
   claim succeeds == request.is_sound(@mall.plan)
   claim if succeeds {
     if @last is some(last) and now - last.time <= 30s and last.time - now <= 30s {

@@ -111,13 +111,19 @@ inline fn Paths.gets_to(self, spot: u32, ms: Int) -> Bool {
 // The quicker of a spot's arrivals. If they tie, it's the one that was found first, since the other
 // may just go on from it by a loop of no length.
 fn Paths.first_at(self, spot: u32) -> u32? {
+  proved require spot < @quickest.size
+
   a = @quickest[spot][0] else return @quickest[spot][1]
   b = @quickest[spot][1] else return a
   if (@arrivals[a].ms, a) < (@arrivals[b].ms, b) { a } else { b }
 }
 
 // How long it takes to get to one of the goals, if there's a way.
-pub fn Paths.ms_to(self, goal: u32) -> Size? { @arrivals[try @first_at(goal)].ms }
+pub fn Paths.ms_to(self, goal: u32) -> Size? {
+  proved require goal < @errand.plan.places.size
+
+  @arrivals[try @first_at(goal)].ms
+}
 
 // The links to a goal that there's a way to, as `Route.follow` takes them.
 pub fn Paths.links_to(self, goal: u32) -> List<(Way, Place)> {

@@ -3,6 +3,7 @@
 part route_rules
 
 import ./plan { Point }
+import ./reach { add_ms }
 import ./survey { Place, Way }
 
 const ms_per_cm = 8
@@ -23,7 +24,7 @@ pub data Stop { place: Place, time_ms: Int }
 
 // A longest run of links of one way, with no stop inside it. Its places include both ends, and its
 // time includes any wait.
-pub data Leg { way: Way, places: List<Place>, length_cm: Int, time_ms: Int }
+pub data Leg { way: Way, places: List<Place>, length_cm: Size, time_ms: Size }
 
 pub fn staying_at(place: Place) -> Route {
   claim result.adds_up()
@@ -73,7 +74,7 @@ fn Route.add(edit self, take leg: Leg) {
   claim @end == (old leg).places[(old leg).places.size - 1]
 
   @end = leg.places[leg.places.size - 1]
-  @time_ms += leg.time_ms
+  @time_ms = add_ms(@time_ms, leg.time_ms)
   @legs.push(leg)
   prove every count in 0..@legs.size {
     @place_after(count) == (old self).place_after(count)
@@ -96,8 +97,8 @@ fn Leg.extend_to(edit self, place: Place) {
   claim @time_ms == old @time_ms + ms_between(@places[@places.size - 2], place, @way)
 
   cm = length_cm(Point.of(@places[@places.size - 1]), Point.of(place))
+  @time_ms = add_ms(@time_ms, link_ms(cm, @way))
   @length_cm += cm
-  @time_ms += link_ms(cm, @way)
   @places.push(place)
 }
 

@@ -36,7 +36,7 @@ spec fn cm_along(places: [Place]) -> Int {
 
 // The time for one run of links, with its wait.
 pub spec fn ms_along(places: [Place], way: Way) -> Int {
-  claim result >= 0
+  claim 0 <= cm_along(places) <= result
 
   last = places.size - 1
   if last < 1 { return wait_between(:walk, way) }

@@ -109,16 +109,14 @@ proof fn none_is_quicker(job: Errand, start: u32, searches: [Paths], orders: Ord
   }
 }
 
-proof fn none_leads_to(stops: [u32], search: Paths) {
+proof fn none_leads_to(stop: u32, search: Paths) {
   spec job = search.errand
 
-  require every stop in stops { search.is_final(stop) and search.ms_to(stop) is none }
+  require search.is_final(stop), search.ms_to(stop) is none
 
-  claim every stop in stops {
-    every other: Route {
-      if other.start == search.start() and job.request.permits_route(job.plan, other) {
-        other.end.name != job.plan.places[stop].name
-      }
+  claim every other: Route {
+    if other.start == search.start() and job.request.permits_route(job.plan, other) {
+      other.end.name != job.plan.places[stop].name
     }
   } by {
     if other.end == job.plan.places[stop] {
