@@ -1,5 +1,5 @@
 # locator
-A Stet package that places a courier inside a mall. It compares their phone's radio scan with every surveyed spot, allows for missing beacons and for louder or quieter phones, and follows the mall's walkable connections. It answers with a floor, a likely area and any beacons that seem to have moved, or else says why it doesn't know.
+A Stet package that places a courier inside a mall. It compares their phone's radio scan with every surveyed spot, allows for missing beacons and for louder or quieter phones, and follows the mall's walkable connections. It answers with a floor, a likely area and any beacons that seem to have moved, or else says why it doesn't know. It also gives the quickest route to a courier's counters.
 
 Add it to your project with `stet add PATH_TO_THIS_FOLDER indoor/locator`.
 
@@ -38,6 +38,8 @@ That prints `floor 1, near Noodles`. demo/main.stet follows a whole errand. To s
 | `track.floor()` | The floor of the last fix, if there is one. |
 | `mall.locate(scans)` | Runs a new track through recent scans, in any order, and answers for the latest. Nothing ties one call's floor to the next's. |
 | `mall.scores(readings)` | The comparison score of every spot, in the survey's order. |
+| `mall.route(start, request)` | Gives directions from the spot that has this name. |
+| `track.route(now, request)` | Gives directions from the last fix's nearest spot. It never changes the track. |
 
 A strength outside -127 to -1 dBm fails with `BadStrength`, so leave out the 0 or 127 that phones report when they have no measurement.
 
@@ -56,7 +58,74 @@ A fix has the `floor`, the `nearest` spot, an `area` (a circle whose radius is a
 
 A fix is *weak* if its nearest spot scores 48 or more worse than the mall's best. A scan that would add to a run of weak fixes, 10 s or more after the first of them, gets `out_of_reach` instead. Only a fix that isn't weak, or a restart, ends the run.
 
+## Directions
+```stet
+import indoor/locator { Link, Mall, Place, Request, Spot }
+
+fn spot(name: Str, floor: Int, x_cm: i32) -> Spot {
+  Spot { place: Place { name, floor, x_cm, y_cm: 0 }, readings: [] }
+}
+
+fn main() {
+  escalator = Link { from: "Door", to: "Noodles", way: :escalator }
+  spots = [spot("Door", 0, 0), spot("Tacos", 0, 2000), spot("Noodles", 1, 1500)]
+  stairs = Link { from: "Tacos", to: "Noodles", way: :stairs }
+  mall = Mall.new(spots, [escalator, stairs, Link { from: "Door", to: "Tacos" }])
+
+  request = Request { stops: ["Tacos", "Noodles"], exits: ["Door"], closed: [escalator] }
+  match mall.route("Door", request) {
+    :found(route) => {
+      for leg in route.legs {
+        names = leg.places.map(place => place.name).join(" to ")
+        Console.print("{leg.way.name} from {names}: {leg.time_ms} ms")
+      }
+
+      for stop in route.stops {
+        Console.print("at {stop.place.name} after {stop.time_ms} ms")
+      }
+    }
+    :no_route(stops) => Console.print("no route; cut off: {stops.join(", ")}")
+    :not_located => Console.print("no recent fix")  // Only a track gives this.
+  }
+}
+```
+
+That's demo/route.stet. Run it with `stet run demo/route.stet`, and it prints:
+
+```
+walk from Door to Tacos: 16000 ms
+stairs from Tacos to Noodles: 19000 ms
+stairs from Noodles to Tacos: 19000 ms
+walk from Tacos to Door: 16000 ms
+at Tacos after 16000 ms
+at Noodles after 35000 ms
+```
+
+Each of a `Request`'s fields is optional, and spots with no readings serve like any other.
+
+| Field | What it is |
+|-|-|
+| `stops` | Spots to visit, in whichever order is quickest. A repeated one counts once. |
+| `exits` | Spots, at any one of which the route ends. With none, it ends at its last stop, or else at its start. |
+| `avoid` | Ways not to take, such as `[:stairs, :escalator]` for a cart. |
+| `closed` | Links not to take. Each closes every listed link of its way between its two spots, in both directions. For an escalator it's only the direction given. |
+
+A request fails with `BadRequest` for an unknown spot, a closed link that isn't listed, avoiding walks, or more than 8 different stops. That comes before any other answer.
+
+| Answer | What it means |
+|-|-|
+| `found(route)` | The route has its `start`, `end` and `time_ms`, its `stops` in order with the time to reach each, and its `legs`. A track's also has the `fix_time`. |
+| `no_route(stops)` | There's no whole route. It names the stops that can't be reached from the start at all, in the app's order, and there may be none. |
+| `not_located` | The track has had no fix since it began or was restarted, or its last is more than 30 s from `now`, in either direction. |
+
+A leg is a longest run of links of one way, cut at each stop. It has its `way`, its `places` with both ends, its `length_cm` and its `time_ms`.
+
+A link's length is the straight line across the plan, rounded up to a centimeter, and it takes 8 ms a centimeter. Each stairs link adds 15 s, each escalator 10 s and each elevator 5 s. An elevator leg also has one wait of 40 s. Stops take no time. Of equally quick orders, the route takes the one whose first stop was listed earliest, then its second and so on, and then the earliest listed exit.
+
+These times, and what a request avoids or closes, only shape that route. A track still follows a courier who runs, or takes a closed link.
+
 ## Limits
+- A track's route starts at its last fix for up to 30 s, even if every scan since has been unknown. The courier may have moved on by then, so look at the route's `fix_time`.
 - A fix that trails the best spot by under 48 may stay at the wrong spot for good.
 - A track keeps spots on one floor, and a fix's rides are those since the last fix. So small leads for another floor don't add up, and where floors sound alike, as in an atrium, it can name the wrong one for minutes.
 - A spot where the surveyor heard fewer than `min_beacons` is never an answer, but it can outscore the right one and cause `no_match`. Unless couriers go there, list it with no readings.
@@ -86,9 +155,19 @@ These are for a five-floor mall of 20,000 spots and 2,500 beacons, with about 35
 | `locate`, with 10 scans | 77 µs | 96 µs |
 | `scores`, for every spot, which takes the plain version 8 ms | 36 µs | 55 µs |
 
-The loaded mall takes under 6 MB, and a track about 600 bytes.
+The loaded mall takes about 7 MB, and a track about 600 bytes.
 
 To measure the first three, run `stet build bench/load.stet -o tmp/load && tmp/load 40 100 200`. For the last, run `stet build bench/main.stet -o tmp/bench && tmp/bench 5 40 100`. Build with `--no-avx512` for the last column.
+
+These are for routes between random spots of the same mall. Each is worked out afresh, and nearer stops take less time.
+
+| Route | Median | Slowest of 301 |
+|-|-|-|
+| One stop | 0.64 ms | 2.7 ms |
+| One stop and four exits | 1.9 ms | 4.3 ms |
+| Eight stops, with or without four exits | 14 ms | 18 ms |
+
+To measure them, run `stet build bench/routes.stet -o tmp/routes && tmp/routes 301`.
 
 ## How it works
 - Spots are grouped by their coordinates into blocks of 64, which vector code scores at once (blocks.stet, kernel.stet). A survey whose coordinates say nothing about what's heard gets the right answers, but slowly.
@@ -97,8 +176,10 @@ To measure the first three, run `stet build bench/load.stet -o tmp/load && tmp/l
 
 None of that changes an answer. tests/plain_track.stet scores every spot and searches every link, and is the exact definition.
 
+A route takes one search from its start and one from each stop (paths.stet), and then a table of the least time for each set of stops (order.stet, directions.stet).
+
 ## What's proved
-The claims are on the calls in locator.stet, in the terms of rules.stet, journey.stet and scoring.stet. Those that compare two calls are in tests/laws.stet.
+The claims are on the calls in locator.stet, in the terms of rules.stet, journey.stet and scoring.stet, and for routes, of errand.stet, directions.stet and route_rules.stet. Those that compare two calls are in tests/laws.stet.
 
 **Scores**
 - `Mall.scores` equals the plain version's scores exactly, for every survey and scan.
@@ -125,6 +206,15 @@ The claims are on the calls in locator.stet, in the terms of rules.stet, journey
 - It runs one track, so the rules on weak fixes and repeats carry over. That they do is only tested.
 - Its rides are listed ones that lead in turn to the fix's floor. That they start on the floor of the fix before is only tested.
 
+**`Mall.route` and `Track.route`**
+- A route leads from its start through every stop, and ends at an exit if there are any. It takes only listed links, with no escalator backward and nothing that's closed or avoided.
+- Its legs join up, and every length and time in it is exactly as above.
+- No such route is quicker, and the answer is only `no_route` if there's none.
+- Each name in `no_route` is a stop that no route leads to. That it names all of those, in order, is only tested.
+- A request is refused if and only if it has one of the mistakes above. That the right one is named is only tested.
+- A track answers `not_located` if and only if it has no fix within 30 s of now. Otherwise the route starts at that fix's nearest spot, and has its time.
+- Asking never changes a track. That needs no claim, since `route` only has the track to read, and the compiler enforces that.
+
 **Panics.** `Mall.scores` never panics. The other calls can only panic in these places:
 
 | Call | Where | When |
@@ -133,6 +223,7 @@ The claims are on the calls in locator.stet, in the terms of rules.stet, journey
 | `update`, `locate` | `add_ms`, `next_route` | A route takes two million years, or a search takes four billion rides. |
 | | `area.around` | Tens of millions of spots are likely at once. That it has no other panic is only tested. |
 | | `search_again` | A search with no aim misses a spot that an aimed one found. That it can't is only tested. |
+| `route` | `add_ms`, `count_of` | A route that it considers takes two million years, or a search finds four billion paths. |
 
 No proof says that a call ends, or covers running out of memory. They take the claims of Stet's own libraries as given.
 
@@ -140,6 +231,7 @@ No proof says that a call ends, or covers running out of memory. They take the c
 - Every answer of a track equals tests/plain_track.stet's, and `locate` gives a track's last answer. So it's only tested that stopping the search early changes nothing, and that the right floor, likely spots and doubt are then chosen. The tests use generated malls that are full of ties, and the ends of the ranges.
 - The search finds every spot in reach, at its least cost. That's compared with a table of every route.
 - The built program's real instructions give those answers too, on x86-64, with and without AVX-512.
+- Of equally quick routes, the right order and exit are chosen. A route lists each stop once, in order, ends at the last if there are no exits, and has legs that are as long as they can be. That's compared with tests/plain_route.stet, which tries every order.
 - A phone's bias, the order of its readings and unknown beacons change no answer.
 - A courier who stands still keeps their fix. The circle covers the likely spots.
 - Moved beacons are found, and steady ones aren't blamed.
