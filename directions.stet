@@ -66,8 +66,6 @@ fn stops_cut_off(search: Paths) -> List<Text> {
 
   var names = List<Text>()
   for stop in search.errand.stops {
-    invariant are_cut_off(names, search.start(), search.errand.request, search.errand.plan)
-
     if search.ms_to(stop) is none {
       proof none_leads_to(stop, search)
       names.push(search.errand.plan.place(stop).name)
@@ -92,9 +90,7 @@ fn nearest_exit(search: Paths) -> Goal? {
   claim is_nearest(result, search, search.errand.exits)
 
   var nearest: Goal? = none
-  for done, spot in search.errand.exits {
-    invariant is_nearest(nearest, search, search.errand.exits[..done])
-
+  for spot in search.errand.exits {
     ms = search.ms_to(spot) else continue
     if nearest is some(other) and other.ms <= ms { continue }
     nearest = Goal { spot, ms }

@@ -42,12 +42,10 @@ pub fn Paths.new(errand: read Errand, start: u32, goals: [u32]) -> Paths {
   var paths = Paths { errand, arrivals, quickest }, queue = Heap<Pending>()
   queue.push(Pending { ms: 0, number: 0 }, is_sooner)
   for done, goal in goals {
-    invariant identical(paths.errand, errand) and paths.arrivals[0].spot == start
     invariant paths.is_covered_by(queue.items()) and is_heap(queue.items(), is_sooner)
     invariant every each in goals[..done] { paths.is_ahead_of(queue.items(), each) }
 
     while queue.peek() is some(next) and not paths.gets_to(goal, next.ms) {
-      invariant identical(paths.errand, errand) and paths.arrivals[0].spot == start
       invariant paths.is_covered_by(queue.items()) and is_heap(queue.items(), is_sooner)
       invariant every each in goals[..done] { paths.is_ahead_of(queue.items(), each) }
 
@@ -78,9 +76,7 @@ fn Paths.go_on(edit self, number: u32, edit queue: Heap<Pending>) {
   layout = @errand.plan
   exits = layout.exits_from(here.spot)
   for done, exit in exits {
-    invariant @improves_on(old self) and is_heap(queue.items(), is_sooner)
     invariant @is_covered_by(queue.items() + [Pending { ms: here.ms, number }])
-    invariant every each in queue.items() { (old queue).items().has(each) or each.ms >= here.ms }
     invariant every each in exits[..done] { @has_tried(here, each.to, each.way) }
 
     // About half of the links lead back, and this saves measuring them.

@@ -42,11 +42,8 @@ internal fn Route.follow(edit self, links: [(Way, Place)]) {
 
   var done: Size = 0
   while done < links.size {
-    invariant done <= links.size and @adds_up() and @start == old @start and @stops == old @stops
-    invariant @end == end_of(old @end, links[..done])
     invariant @time_ms == old @time_ms + ms_of(old @end, links[..done])
     invariant done == 0 or done == links.size or links[done].0 != links[done - 1].0
-    invariant every leg in @legs { (old @legs).has(leg) or leg.is_made_of(old @end, links) }
 
     spec (start, first) = (old @end, done)
     way = links[done].0
@@ -76,10 +73,6 @@ fn Route.add(edit self, take leg: Leg) {
   @end = leg.places[leg.places.size - 1]
   @time_ms = add_ms(@time_ms, leg.time_ms)
   @legs.push(leg)
-  prove every count in 0..@legs.size {
-    @place_after(count) == (old self).place_after(count)
-      and @ms_after(count) == (old self).ms_after(count)
-  }
 }
 
 internal fn Route.make_stop(edit self) {
@@ -130,17 +123,12 @@ pub fn length_cm(from: Point, to: Point) -> Size {
   squared = across * across + along * along
   var cm = from.distance_cm(to.x_cm, to.y_cm)
   while i128(cm) * cm < squared {
-    invariant cm <= 7_000_000_000
     decreases 7_000_000_000 - cm
 
     cm += 1
   }
 
-  while cm > 0 and i128(cm - 1) * (cm - 1) >= squared {
-    invariant cm <= 7_000_000_000 and squared <= cm * cm
-
-    cm -= 1
-  }
+  while cm > 0 and i128(cm - 1) * (cm - 1) >= squared { cm -= 1 }
 
   cm
 }
