@@ -19,7 +19,7 @@ pub fn are_right(
   request: Request,
 ) -> Bool {
   floors = Floors.new(spots, links, request)
-  first = floors.numbers[start]
+  first = floors.numbers.get(start) else return false  // No directions are right from nowhere.
   stops = Set.of(request.stops).keys().map(name => floors.numbers[name])
   times = Map.of(stops + [first], from => (from, floors.times_from(from)))
 
