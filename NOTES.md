@@ -1,7 +1,7 @@
 # Notes
 
 ## Open questions
-None.
+- **Should a pickup be able to change floors where no listed ride does?** The pickup ticket says that a pickup is taken however far it is from the last fix. But SPEC.md and rule 2 say that a track only changes floors by a listed stair, escalator or elevator, unless it's restarted, and the ticket doesn't lift that. So the rule is kept. A pickup on another floor is taken, however soon, if listed rides lead there from the track's floor, and its fix names them. If none do, as at the foot of an escalator that only goes up, it's refused with `no_ride`. The app can then restart the track and give the pickup again.
 
 ## Rules that must always hold
 1. A spot's score, and a track's answer, are exactly those that the plain versions give.
@@ -16,21 +16,27 @@ None.
 10. My route reaches every stop by listed links, with no escalator backward and nothing that's closed or that I avoid.
 11. No such route is quicker, and I'm only told there's none when that's so.
 12. Asking for directions never changes my track.
+13. Once my track takes a pickup, my directions start at that counter, until its next fix, until it's too old or until I restart it.
+14. A pickup that isn't taken leaves my track exactly as it was.
 
 ## Other rules
 - Names of beacons and spots are compared exactly, including their case.
-- A fix's nearest spot scores within 120 of the mall's best, and some spot on its floor trails that best by less than 48. Otherwise the answer is `out_of_reach`.
+- For a scan's fix, the nearest spot scores within 120 of the mall's best, and some spot on its floor trails that best by less than 48. Otherwise the answer is `out_of_reach`.
 - A run of weak fixes is timed by the scans' own times, silences included. So after one weak fix and 10 s with no fix, the next has to be one that isn't weak.
 - A beacon that's listed twice in a scan or at a spot counts once, at its strongest.
-- A spot with no readings is never the nearest spot. It can be walked through, if there's time for the link out of it between two fixes.
+- A spot with no readings is never the nearest spot, except at a pickup there. It can be walked through, if there's time for the link out of it between two fixes.
 - A courier moves at up to 3 m/s along links, and each change of floor counts as 10 m more.
 - A track keeps every plausible spot on its floor. So its nearest spot can jump between them, and a ride may start from one that wasn't the nearest.
 - A track stays on its floor until another one leads by 48, once the cost of getting there is counted. That cost falls as the time since the last fix grows.
 - Two scans may have the same time. One that's louder or quieter throughout than the last fix's isn't a repeat of it.
 - `min_beacons` is at least 2. The nearest spot has to share that many beacons with the scan, and no more than a third of the scan's known beacons may be 15 dB or more off there.
 - A circle reaches halfway along each likely spot's longest walk.
-- A beacon gets a strike at each fix where it's 15 dB or more off at every likely spot, up to 8 strikes. It loses one where it's within 5 dB of the nearest spot's survey, and is reported while it has 3 or more. One that isn't heard gets none. A restart clears them all.
+- A beacon gets a strike at each scan's fix where it's 15 dB or more off at every likely spot, up to 8 strikes. It loses one where it's within 5 dB of the nearest spot's survey, and is reported while it has 3 or more. One that isn't heard gets none. A restart clears them all.
 - A beacon that's reported as moved still counts in the scores.
+- A pickup's fix isn't weak, so it ends a run of weak fixes.
+- A pickup has no scan, so no scan is a repeat of it. One at the pickup's own time is new evidence, even if the track had it just before the pickup.
+- A pickup on another floor names the fewest rides that lead there from the track's floor, whatever walks are listed between them. Working back from the counter, each is the one that lands nearest to where the courier went next. Of equally near ones, it's the one from the spot that was listed first, and then the link that was.
+- A pickup with several mistakes is refused for an unknown spot first, and then for its time.
 - A route can pass a stop before its turn, if that order is as quick and the app listed it so. The stop's time is when its turn comes. That goes for a stop at the start, too.
 - Riding an elevator past a stop's floor doesn't reach the stop.
 - `no_route` names a stop, once, if the request's avoided ways and closed links leave no way to it from the start.
