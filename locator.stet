@@ -1,7 +1,8 @@
 // Places a courier inside a mall, by comparing their phone's radio scans with surveyed ones.
 //
 // Load the survey once with `Mall.new`. Then keep a `Track` for each courier, and pass each scan to
-// its `update`, or pass a few recent scans to `Mall.locate`. For directions, call `route`.
+// its `update`, or pass a few recent scans to `Mall.locate`. When the app knows which counter the
+// courier is at, call `confirm_pickup`. For directions, call `route`.
 
 pub module
 
@@ -12,6 +13,7 @@ import ./choice
 import ./comparison { Comparison, close_score }
 import ./directions
 import ./errand { Errand }
+import ./floors
 import ./moved { Suspects }
 import ./plan { Plan }
 import ./proofs/shifts
@@ -131,6 +133,22 @@ StaleScan is Shown {
   }
 }
 
+pub type BadPickup =
+  | unknown_spot(Text)
+  | stale(time: Moment, last_fix: Moment)
+  | no_ride(from_floor: Int, to_floor: Int)  // Only a restart gets the track to that floor.
+
+BadPickup is Shown {
+  fn text(self) -> Text {
+    match self {
+      :unknown_spot(name) => "the pickup names {name}, which isn't a spot"
+      :stale(time, last_fix) =>
+        "the pickup at {time} is older than the track's last fix, at {last_fix}"
+      :no_ride(from, to) => "no listed rides lead from floor {from} to the pickup on floor {to}: restart the track first"
+    }
+  }
+}
+
 // Follows one courier.
 pub type Track { mall: Mall, min_beacons: MinBeacons, last: LastFix?, suspects: Suspects }
   claim if @last is some(last) {
@@ -144,12 +162,13 @@ pub type Track { mall: Mall, min_beacons: MinBeacons, last: LastFix?, suspects: 
     identical(@mall, old @mall) and @min_beacons == old @min_beacons
   }
 
-// If the fix is weak, `weak_since` is the time of the first in its run of weak fixes.
+// If the fix is weak, `weak_since` is the time of the first in its run of weak fixes. A pickup
+// has no scan, and so no `strengths`.
 type LastFix {
   time: Moment,
   floor: Int,
   candidates: List<Candidate>,
-  strengths: Strengths,
+  strengths: Strengths?,
   weak_since: Moment?,
 }
 
@@ -162,7 +181,7 @@ fn LastFix.is_repeated_by(self, scan: Scan, strengths: Strengths, mall: Mall) ->
   proved require strengths.are_from(mall.signals.beacons.names, scan.readings)
   claim result == @is_for(scan, mall)
 
-  scan.time == @time and strengths.are_same(@strengths)
+  scan.time == @time and @strengths is some(heard) and strengths.are_same(heard)
 }
 
 pub fn Track.new(take mall: Mall, min_beacons: MinBeacons = 4) -> Track {
@@ -172,7 +191,7 @@ pub fn Track.new(take mall: Mall, min_beacons: MinBeacons = 4) -> Track {
   Track { mall, min_beacons, last: none, suspects: Suspects.new() }
 }
 
-// Forgets every earlier scan, so that the next fix can be anywhere.
+// Forgets every earlier scan and pickup, so that the next fix can be anywhere.
 pub fn Track.restart(edit self) {
   claim identical(self, Track.new(old @mall, old @min_beacons))
 
@@ -199,6 +218,21 @@ pub fn Track.route(self, now: Moment, request: Request) -> Directions fails BadR
   last = @last else return :not_located
   if now - last.time > max_fix_age or last.time - now > max_fix_age { return :not_located }
   directions.quickest(job, last.candidates[0].spot, last.time)
+}
+
+// Puts the courier at the spot that has this name, however far that is from the last fix and
+// however soon. If it's on another floor, listed rides still have to lead there.
+pub fn Track.confirm_pickup(edit self, counter: Str, time: Moment) -> Fix fails BadPickup {
+  spot = @mall.plan.find(counter) else fail :unknown_spot(counter)
+  if @last is some(last) and time < last.time { fail :stale(time, last.time) }
+
+  floor = @mall.plan.points[spot].floor
+  start = @floor() else floor
+  hops = floors.rides_to(@mall.plan, start, spot) else fail :no_ride(start, floor)
+
+  candidates: List<Candidate> = [Candidate { spot, cost: 0, since: time }]
+  @last = LastFix { time, floor, candidates, strengths: none, weak_since: none }
+  @fix_after(hops)
 }
 
 // Takes the next scan. Only a fix changes the track, and not if its scan is a repeat of the last's.
@@ -505,17 +539,19 @@ fn Track.answer(self, step: Step) -> Answer {
 
   match step {
     :stayed(doubt) => :unknown(doubt)
-    :moved(hops) => {
-      layout = @mall.plan
-      rides = hops.map(hop => Ride {
-        from: layout.place(hop.from),
-        to: layout.place(hop.to),
-        way: hop.way,
-      })
-
-      :found(Fix { ..@last_fix(), rides })
-    }
+    :moved(hops) => :found(@fix_after(hops))
   }
+}
+
+// The last fix, with these as its rides.
+fn Track.fix_after(self, hops: [Hop]) -> Fix {
+  proved require @last is not none and every hop in hops { hop.is_listed(@mall.plan) }
+
+  layout = @mall.plan
+  rides =
+    hops.map(hop => Ride { from: layout.place(hop.from), to: layout.place(hop.to), way: hop.way })
+
+  Fix { ..@last_fix(), rides }
 }
 
 // The last fix, without its rides.

@@ -52,7 +52,9 @@ pub spec fn Track.is_repeat(self, scan: Scan) -> Bool {
 }
 
 spec fn LastFix.is_for(self, scan: Scan, mall: Mall) -> Bool {
-  @time == scan.time and @strengths.are_from(mall.signals.beacons.names, scan.readings)
+  @time == scan.time
+    and @strengths is some(heard)
+    and heard.are_from(mall.signals.beacons.names, scan.readings)
 }
 
 // So the fix can be given again for a repeat.
