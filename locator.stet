@@ -144,7 +144,7 @@ BadPickup is Shown {
       :unknown_spot(name) => "the pickup names {name}, which isn't a spot"
       :stale(time, last_fix) =>
         "the pickup at {time} is older than the track's last fix, at {last_fix}"
-      :no_ride(from, to) => "no listed rides lead from floor {from} to the pickup on floor {to}: restart the track first"
+      :no_ride(from, to) => "no rides lead from floor {from} to floor {to}, so restart the track"
     }
   }
 }

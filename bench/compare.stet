@@ -6,6 +6,7 @@ import random
 import ../locator { Link, Mall, Scan, Spot, Track }
 import ../tests/errands { Venue }
 import ../tests/oddities { OddErrand, Oddity }
+import ../tests/plain_pickups
 import ../tests/plain_route
 import ../tests/plain_track { PlainTrack }
 
@@ -26,6 +27,11 @@ fn main() -> u8 {
 
     if not routes_match(OddErrand.new([8, 20, 60][seed % 3], 8, edit rng)) {
       Log.line("the routes differ in odd errand {seed}")
+      return 1
+    }
+
+    if not plain_pickups.answers_match(odd, edit rng) {
+      Log.line("the answers differ in odd mall {seed}, with pickups")
       return 1
     }
   }

@@ -49,6 +49,20 @@ pub fn repeat_of(scan: Scan, edit rng: Rng) -> Scan {
   Scan { ..scan, readings }
 }
 
+pub data Pickup { counter: Text, time: Moment }
+
+// The pickups to give before each scan. They're at any spot or at none, and some are a little
+// stale.
+pub fn odd_pickups(spots: [Spot], scans: [Scan], edit rng: Rng) -> List<List<Pickup>> {
+  List.filled_by(scans.size, i => {
+    (before, next) = (scans[max(i - 1, 0)].time, scans[i].time)
+    List.filled_by(one_of([0, 0, 0, 0, 0, 1, 2], edit rng), _ => Pickup {
+      counter: "{rng.below(spots.size + 1)}",
+      time: one_of([before - 1us, before, before + (next - before) / 2, next], edit rng),
+    })
+  })
+}
+
 fn one_of<T: Copy>(choices: [T], edit rng: Rng) -> T { choices[rng.below(choices.size)] }
 
 // Neighbors in the list hear much the same beacons.

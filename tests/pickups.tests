@@ -120,7 +120,7 @@ test "a refusal says what's wrong" {
   expect "{BadPickup.stale(at(5), at(11))}"
     == "the pickup at {at(5)} is older than the track's last fix, at {at(11)}"
   expect "{BadPickup.no_ride(1, 0)}"
-    == "no listed rides lead from floor 1 to the pickup on floor 0: restart the track first"
+    == "no rides lead from floor 1 to floor 0, so restart the track"
 }
 
 test "a counter with no readings serves like any other" {

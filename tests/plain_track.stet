@@ -2,7 +2,7 @@
 // link for each scan. It shares the package's public types, and none of its code or constants.
 //
 // It takes a survey that `Mall.new` accepts, and scans that aren't stale.
-import ../locator { Answer, Area, Fix, Likely, Link, Place, Ride, Scan, Spot, Way }
+import ../locator { Answer, Area, BadPickup, Fix, Likely, Link, Place, Ride, Scan, Spot, Way }
 import ./plain
 
 pub type PlainTrack {
@@ -18,7 +18,7 @@ pub type PlainTrack {
 
 data Exit { to: Int, way: Way, length_cm: Int }
 data Candidate { spot: Int, cost: Int, since: Moment, rides: List<Ride> = [] }
-data LastFix { time: Moment, heard: Map<Text, Int>, fix: Fix, candidates: List<Candidate> }
+data LastFix { time: Moment, heard: Map<Text, Int>?, fix: Fix, candidates: List<Candidate> }
 data Gap { db: Int, is_surveyed: Bool }
 
 pub fn PlainTrack.new(spots: [Spot], links: [Link], min_beacons: Int) -> PlainTrack {
@@ -77,11 +77,62 @@ pub fn PlainTrack.update(edit self, scan: Scan) -> Answer {
     nearest: @places[nearest],
     area: @area(likely),
     rides: likely[0].rides,
-    moved_beacons: @strikes.filter((_, strikes) => strikes >= 3).keys().sorted(),
+    moved_beacons: @moved_beacons(),
   }
 
   @last = LastFix { time: scan.time, heard, fix, candidates }
   :found(fix)
+}
+
+pub fn PlainTrack.confirm_pickup(edit self, counter: Str, time: Moment) -> Fix fails BadPickup {
+  spot = @places.find_where(place => place.name == counter) else fail :unknown_spot(counter)
+  nearest = @places[spot]
+  var rides = List<Ride>()
+  if @last is some(last) {
+    if time < last.time { fail :stale(time, last.time) }
+    rides = @fewest_rides(last.fix.floor, nearest) else fail :no_ride(last.fix.floor, nearest.floor)
+  }
+
+  candidates: List<Candidate> = [Candidate { spot, cost: 0, since: time }]
+  area = @area(candidates)
+  fix = Fix { floor: nearest.floor, nearest, area, rides, moved_beacons: @moved_beacons() }
+  @last = LastFix { time, heard: none, fix, candidates }
+  @weak_run.clear()
+  fix
+}
+
+// Counts the rides to every floor, and then works back from the counter.
+fn PlainTrack.fewest_rides(self, start: Int, counter: Place) -> List<Ride>? {
+  var listed = List<Ride>()
+  for from, exits in @exits {
+    for exit in exits.filter(each => each.way is not :walk) {
+      listed.push(Ride { from: @places[from], to: @places[exit.to], way: exit.way })
+    }
+  }
+
+  var counts = Map.of_pairs([(start, 0)])
+  for count in 0..Set.of(@places.map(place => place.floor)).size {
+    for ride in listed {
+      if counts.get(ride.from.floor) == count and not counts.has(ride.to.floor) {
+        counts[ride.to.floor] = count + 1
+      }
+    }
+  }
+
+  var rides = List<Ride>(), next = copy counter
+  for count in reverse 0..(try counts.get(counter.floor)) {
+    options =
+      listed.filter(ride => ride.to.floor == next.floor and counts.get(ride.from.floor) == count)
+    ride = try options.min_by(each => distance_cm(each.to, next.x_cm, next.y_cm))
+    rides.insert(0, ride)
+    next = ride.from
+  }
+
+  rides
+}
+
+fn PlainTrack.moved_beacons(self) -> List<Text> {
+  @strikes.filter((_, strikes) => strikes >= 3).keys().sorted()
 }
 
 // Every spot where the courier could be, with the cost of getting there. A dearer arrival that's
