@@ -223,6 +223,52 @@ pub fn Track.route(self, now: Moment, request: Request) -> Directions fails BadR
 // Puts the courier at the spot that has this name, however far that is from the last fix and
 // however soon. If it's on another floor, listed rides still have to lead there.
 pub fn Track.confirm_pickup(edit self, counter: Str, time: Moment) -> Fix fails BadPickup {
+  claim never panics except [area.around]
+  claim succeeds == (old self).must_take(counter, time)
+  claim if fails { identical(self, old self) }
+
+  // The fix is at the counter, and its area has nothing else.
+  claim if succeeds {
+    result.nearest.name == counter and result.is_on_one_floor(@mall.plan) and result.is_pinpoint()
+  }
+
+  // It's the last fix, and keeps only the counter, with no head start. It isn't weak, no scan is a
+  // repeat of it, and no beacon's strikes change.
+  claim if succeeds {
+    @floor() == result.floor
+      and @last_fix() == Fix { ..result, rides: [] }
+      and @last is some(last)
+      and last.time == time
+      and last.candidates.size == 1
+      and last.is_first()
+      and last.weak_since is none
+      and (every scan: Scan { not @is_repeat(scan) })
+  }
+
+  claim identical(@suspects, old @suspects)
+
+  // Floors change only by listed rides.
+  claim if succeeds {
+    if (old self).floor() is some(start) {
+      result.was_reached_from(start, @mall.plan)
+    } else {
+      result.rides.is_empty()
+    }
+  }
+
+  // The harm: in a mall with nothing but walks, the floor changes.
+  claim if (old self).floor() is some(start)
+      and (every link in @mall.plan.links { link.way is :walk }) {
+    @floor() == start
+  }
+
+  // The harm: a courier can't correct a track that's at the wrong spot of their floor.
+  claim every place in @mall.plan.places {
+    if place.name == counter and old @last is some(last) and last.floor == place.floor {
+      succeeds == (last.time <= time)
+    }
+  }
+
   spot = @mall.plan.find(counter) else fail :unknown_spot(counter)
   if @last is some(last) and time < last.time { fail :stale(time, last.time) }
 
@@ -546,6 +592,12 @@ fn Track.answer(self, step: Step) -> Answer {
 // The last fix, with these as its rides.
 fn Track.fix_after(self, hops: [Hop]) -> Fix {
   proved require @last is not none and every hop in hops { hop.is_listed(@mall.plan) }
+  claim are_rides_of(result.rides, hops, @mall.plan)
+  claim every start: Int {
+    if reach.are_rides_between(@mall.plan, hops, start, result.floor) {
+      result.was_reached_from(start, @mall.plan)
+    }
+  }
 
   layout = @mall.plan
   rides =
@@ -558,6 +610,8 @@ fn Track.fix_after(self, hops: [Hop]) -> Fix {
 fn Track.last_fix(self) -> Fix {
   proved require @last is not none
   claim @last is some(last) and result.nearest == @mall.plan.places[last.candidates[0].spot]
+  claim result.is_on_one_floor(@mall.plan)
+  claim if @last?.candidates.size == 1 { result.is_pinpoint() }
 
   last = @last else panic("there's been a fix")
   spots = likely_part(last.candidates).map(each => Likely {

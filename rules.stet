@@ -85,6 +85,24 @@ spec fn Track.must_find(self, spot: Int, scan: Scan) -> Bool {
   @last is none and not @mall.hears_too_few(scan, @min_beacons) and @mall.is_clear_match(spot, scan)
 }
 
+// The pickup is at a spot. If there's been a fix, it's no earlier, and rides lead to its floor.
+spec fn Track.must_take(self, counter: Str, time: Moment) -> Bool {
+  any place in @mall.plan.places {
+    place.name == counter and match @last {
+      some(last) => last.time <= time and floors.are_joined(@mall.plan, last.floor, place.floor)
+      none => true
+    }
+  }
+}
+
+// The area has only the nearest spot, and a circle of at least 200 cm around it.
+spec fn Fix.is_pinpoint(self) -> Bool {
+  @area.spots.size == 1
+    and @area.spots[0].place == @nearest
+    and (@area.x_cm, @area.y_cm) == (@nearest.x_cm, @nearest.y_cm)
+    and @area.radius_cm >= 200
+}
+
 // The area is made of surveyed spots on the fix's floor, and of nothing else.
 spec fn Fix.is_on_one_floor(self, layout: Plan) -> Bool {
   @nearest.floor == @floor
