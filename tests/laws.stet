@@ -1,5 +1,5 @@
 // Rules that compare several calls, proved for every input.
-import ../locator { Fix, Link, Mall, Reading, Scan, Spot, Track }
+import ../locator { Fix, Link, Mall, Reading, Request, Scan, Spot, Track }
 import ../proofs/shifts
 import ../scoring { Pairing }
 import ../survey
@@ -54,4 +54,36 @@ pub fn repeat_changes_nothing(take track: Track, scan: Scan, again: Scan) -> Pro
   spec before = track
   answer = track.update(again)
   proof_only(identical(track, before) and answer == :found(Fix { ..fix, rides: [] }))
+}
+
+// Once a track takes a pickup, its directions start at that counter, until its next fix or until
+// the pickup is too old.
+pub fn directions_start_at_pickup(
+  take track: Track,
+  counter: Str,
+  time: Moment,
+  scans: [Scan],
+  now: Moment,
+  request: Request,
+) -> ProofOnly<Bool> {
+  claim result
+
+  _ = track.confirm_pickup(counter, time) catch _ { return proof_only(true) }
+  spec confirmed = track
+  for scan in scans {
+    invariant identical(track, confirmed)
+
+    answer = track.update(scan) catch _ { continue }
+    if answer is :found(_) { return proof_only(true) }
+  }
+
+  directions = track.route(now, request) catch _ { return proof_only(true) }
+  is_recent = now - time <= 30s and time - now <= 30s
+  proof_only(
+    match directions {
+      :found(route) => is_recent and route.start.name == counter and route.fix_time == time
+      :no_route(_) => is_recent
+      :not_located => not is_recent
+    }
+  )
 }
