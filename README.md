@@ -1,5 +1,5 @@
 # locator
-A Stet package that places a courier inside a mall. It compares their phone's radio scan with every surveyed spot, allows for missing beacons and for louder or quieter phones, and follows the mall's walkable connections. It answers with a floor, a likely area and any beacons that seem to have moved, or else says why it doesn't know. It also gives the quickest route to a courier's counters.
+A Stet package that places a courier inside a mall. It compares their phone's radio scan with every surveyed spot, allows for missing beacons and for louder or quieter phones, and follows the mall's walkable connections. It answers with a floor, a likely area and any beacons that seem to have moved, or else says why it doesn't know. It also gives the quickest route to a courier's counters, and puts them at the counter where they confirm a pickup.
 
 Add it to your project with `stet add PATH_TO_THIS_FOLDER indoor/locator`.
 
@@ -34,7 +34,8 @@ That prints `floor 1, near Noodles`. demo/main.stet follows a whole errand. To s
 | `Mall.new(spots, links)` | Loads a survey. It fails with `BadPlan` for a repeated or unknown name, a walk that changes floors or a ride that doesn't. Copies of a Mall share their memory. |
 | `Track.new(mall, min_beacons: 4)` | Starts following a courier. |
 | `track.update(scan)` | Answers for the next scan. It fails with `StaleScan` if that's older than the last fix. |
-| `track.restart()` | Forgets every earlier scan, so that the next fix can be anywhere. |
+| `track.confirm_pickup(counter, time)` | Puts the courier at the spot that has this name, and answers with that fix. |
+| `track.restart()` | Forgets every earlier scan and pickup, so that the next fix can be anywhere. |
 | `track.floor()` | The floor of the last fix, if there is one. |
 | `mall.locate(scans)` | Runs a new track through recent scans, in any order, and answers for the latest. Nothing ties one call's floor to the next's. |
 | `mall.scores(readings)` | The comparison score of every spot, in the survey's order. |
@@ -45,7 +46,7 @@ A strength outside -127 to -1 dBm fails with `BadStrength`, so leave out the 0 o
 
 Give each scan the time when it was heard, not when it was fetched, since phones hand back their cached scan when they have no new one. A scan is a *repeat* if it has the same time as the last fix's scan, and the same surveyed beacons at the same strengths. The order of its readings, unknown beacons and a beacon's weaker duplicates don't matter. A repeat gets the last fix again, with no rides, and leaves the track as it was. The same readings at a later time count as new evidence, and so does any scan but the last fix's.
 
-A link's way is `:walk`, `:stairs`, `:escalator` or `:elevator`. An escalator only goes from `from` to `to`, and the others go both ways. A track only moves along links, so link each spot to its neighbors.
+A link's way is `:walk`, `:stairs`, `:escalator` or `:elevator`. An escalator only goes from `from` to `to`, and the others go both ways. Scans only move a track along links, so link each spot to its neighbors.
 
 A fix has the `floor`, the `nearest` spot, an `area` (a circle whose radius is at least 200 cm, and the likely spots in it), the `rides` that changed floors since the last fix, and `moved_beacons`. Otherwise the answer is unknown:
 
@@ -56,7 +57,59 @@ A fix has the `floor`, the `nearest` spot, an `area` (a circle whose radius is a
 | `floor_unclear` | It's about as much like two floors, and the track can't tell them apart. |
 | `out_of_reach` | It's like a spot that the courier can't have got to, or is unlikely to have so soon. That passes once they've had time to get there. If it lasts, a link is missing or the track began in the wrong place, so restart it. |
 
-A fix is *weak* if its nearest spot scores 48 or more worse than the mall's best. A scan that would add to a run of weak fixes, 10 s or more after the first of them, gets `out_of_reach` instead. Only a fix that isn't weak, or a restart, ends the run.
+A fix is *weak* if its nearest spot scores 48 or more worse than the mall's best. A scan that would add to a run of weak fixes, 10 s or more after the first of them, gets `out_of_reach` instead. Only a fix that isn't weak, such as a pickup's, or a restart, ends the run.
+
+## Pickups
+When a courier collects an order, the app knows which counter they're at, and can tell their track.
+
+```stet
+import indoor/locator { Link, Mall, Place, Reading, Request, Scan, Spot, Track }
+
+fn main() {
+  heard = [("a", -80), ("b", -70), ("c", -60), ("d", -50)]
+  readings = heard.map(((beacon, dbm)) => Reading { beacon, dbm })
+  spots = [
+    Spot { place: Place { name: "Wok", floor: 0, x_cm: 1000, y_cm: 0 }, readings },
+    Spot { place: Place { name: "Tea", floor: 0, x_cm: 7000, y_cm: 0 }, readings },
+  ]
+
+  var track = Track.new(Mall.new(spots, [Link { from: "Wok", to: "Tea" }]))
+  now = Clock.now()
+  if track.update(Scan { time: now, readings }) is :found(guess) {
+    Console.print("the scan says {guess.nearest.name}")
+  }
+
+  fix = track.confirm_pickup("Tea", now + 1s)
+  Console.print("the pickup says {fix.nearest.name}, within {fix.area.radius_cm} cm")
+  if track.route(now + 2s, Request { stops: ["Wok"] }) is :found(route) {
+    Console.print("from {route.start.name}, the next order is {route.time_ms} ms away")
+  }
+}
+```
+
+That's demo/pickup.stet. Run it with `stet run demo/pickup.stet`, and it prints:
+
+```
+the scan says Wok
+the pickup says Tea, within 3000 cm
+from Tea, the next order is 48000 ms away
+```
+
+The track takes the counter as where the courier is, however far it is from the last fix and however soon. It needs no earlier fix, and the spot needs no readings. The fix's area has only that spot, with the usual circle.
+
+It counts as the last fix, at the pickup's time. So directions start there for 30 s, older scans are stale, and later scans go on from that spot alone, with no head start. A pickup has no scan, so it isn't weak, and it doesn't change which beacons seem to have moved. Its fix reports those that already do.
+
+**Confirming the wrong counter misleads the track.** Nothing checks a pickup against the scans. Directions then start at the wrong counter, and later scans get `out_of_reach` or a wrong fix, which can last for good where two counters sound alike. To put that right, confirm the right counter, or restart the track.
+
+A pickup on another floor still needs listed stairs, escalators or elevators that lead there from the track's floor. Its fix's `rides` are the fewest that do, and land as near to the counter as they can. The courier may have taken others.
+
+A pickup that fails with `BadPickup` leaves the track as it was:
+
+| Refusal | Why |
+|-|-|
+| `unknown_spot(name)` | No spot has that name. |
+| `stale(time, last_fix)` | It's older than the last fix. The same time is fine. |
+| `no_ride(from_floor, to_floor)` | No listed rides lead from the track's floor to the counter's. A link is missing or the track is on the wrong floor, so restart it, and give the pickup again. |
 
 ## Directions
 ```stet
@@ -126,10 +179,10 @@ These times, and what a request avoids or closes, only shape that route. A track
 
 ## Limits
 - A track's route starts at its last fix for up to 30 s, even if every scan since has been unknown. The courier may have moved on by then, so look at the route's `fix_time`.
-- A fix that trails the best spot by under 48 may stay at the wrong spot for good.
+- A fix that trails the best spot by under 48 may stay at the wrong spot for good, unless a pickup corrects it.
 - A track keeps spots on one floor, and a fix's rides are those since the last fix. So small leads for another floor don't add up, and where floors sound alike, as in an atrium, it can name the wrong one for minutes.
-- A spot where the surveyor heard fewer than `min_beacons` is never an answer, but it can outscore the right one and cause `no_match`. Unless couriers go there, list it with no readings.
-- A track never restarts by itself. The app has to restart it after a lasting `out_of_reach`, or a jump in the phone's clock. The package has no clock, so a fix whose time is far in the future makes later scans stale.
+- A spot where the surveyor heard fewer than `min_beacons` is never a scan's answer, but it can outscore the right one and cause `no_match`. Unless couriers go there, list it with no readings.
+- A track never restarts by itself. The app has to restart it after a lasting `out_of_reach`, or a jump in the phone's clock. The package has no clock, so a fix whose time is far in the future, even a pickup's, makes later scans and pickups stale.
 - Fewer than four known beacons is too few, unless the app chooses another `min_beacons`.
 - Only `scores` works out every spot's score. An update rules most spots out by an exact bound, and answers as if it had scored them all.
 - There's no real survey to tune against, so the weights and thresholds were only checked on a simulated mall.
@@ -169,6 +222,8 @@ These are for routes between random spots of the same mall. Each is worked out a
 
 To measure them, run `stet build bench/routes.stet -o tmp/routes && tmp/routes 301`.
 
+A pickup in that mall takes about 1 µs, or 80 µs if it changes floors. To measure that, run `stet build bench/pickups.stet -o tmp/pickups && tmp/pickups 2000 10`.
+
 ## How it works
 - Spots are grouped by their coordinates into blocks of 64, which vector code scores at once (blocks.stet, kernel.stet). A survey whose coordinates say nothing about what's heard gets the right answers, but slowly.
 - An update compares the scan with every block, in only as much detail as its answer needs. A cheap vector bound shows that most blocks can't matter, and about three are scored in full (bounds.stet, query.stet, comparison.stet).
@@ -176,10 +231,10 @@ To measure them, run `stet build bench/routes.stet -o tmp/routes && tmp/routes 3
 
 None of that changes an answer. tests/plain_track.stet scores every spot and searches every link, and is the exact definition.
 
-A route takes one search from its start and one from each stop (paths.stet), and then a table of the least time for each set of stops (order.stet, directions.stet).
+A route takes one search from its start and one from each stop (paths.stet), and then a table of the least time for each set of stops (order.stet, directions.stet). A pickup on another floor takes one search over the floors (floors.stet).
 
 ## What's proved
-The claims are on the calls in locator.stet, in the terms of rules.stet, journey.stet and scoring.stet, and for routes, of errand.stet, directions.stet and route_rules.stet. Those that compare two calls are in tests/laws.stet.
+The claims are on the calls in locator.stet, in the terms of rules.stet, journey.stet, floors.stet and scoring.stet, and for routes, of errand.stet, directions.stet and route_rules.stet. Those that compare two calls are in tests/laws.stet.
 
 **Scores**
 - `Mall.scores` equals the plain version's scores exactly, for every survey and scan.
@@ -196,10 +251,18 @@ The claims are on the calls in locator.stet, in the terms of rules.stet, journey
 - An accepted scan is answered with `too_few_beacons` if and only if it has fewer than `min_beacons` different surveyed beacons.
 - A fix's area has only surveyed spots on the fix's floor, and its center is their weighted mean. So floors are never averaged. Its radius is at least 200 cm.
 - The nearest spot scores within 120 of the mall's best. No other floor has a spot that beats every spot on the fix's floor by 48 or more.
-- No run of weak fixes lasts 10 s. So a courier is never kept that long, fix after fix, at spots that trail the best by 48 or more. That they then get a fix at the better spot is only tested.
+- No run of weak fixes lasts 10 s. So a courier is never kept that long, fix after fix, at spots that trail the best by 48 or more, unless a pickup starts the count again. That they then get a fix at the better spot is only tested.
 - A fix's scan, given again, gets that fix with no rides, and leaves the track exactly as it was. So it changes no later answer. That other scans at the same time count as new is only tested.
 - A track with no fix yet gets one, at a spot with the best score, if the scan has enough beacons, that score is under 24, and every other floor is at least 48 behind. That later scans get fixes is only tested.
 - A scan is refused if and only if it's stale or has a bad strength. One that's refused or unknown leaves the track exactly as it was, and `restart` leaves it exactly as a new one is.
+
+**`Track.confirm_pickup`**
+- A pickup is refused if and only if it has one of the mistakes above, and then leaves the track exactly as it was. That the right one is named is only tested.
+- Its fix's nearest spot is the counter. The area has only that spot, and is centered on it, with a radius of at least 200 cm. The exact radius is only tested.
+- It becomes the last fix, at the pickup's time, and keeps only the counter, with no head start. It isn't weak, and no scan is a repeat of it.
+- Directions then start at the counter, whatever scans are refused or unknown, until the next fix or a restart, or until the pickup is more than 30 s from now.
+- No beacon gains or loses a strike. That the fix reports the right ones is only tested.
+- Its fix is on the last one's floor, or its `rides` are listed ones that lead from that floor to this one, with no escalator backward. That they're the fewest and the nearest is only tested.
 
 **`Mall.locate`**
 - It's refused if and only if a scan has a bad strength. The rules above on too few beacons, on the area and on the fix's scores hold for its latest scan, and a lone scan that's a clear match gets a fix.
@@ -223,12 +286,13 @@ The claims are on the calls in locator.stet, in the terms of rules.stet, journey
 | `update`, `locate` | `add_ms`, `next_route` | A route takes two million years, or a search takes four billion rides. |
 | | `area.around` | Tens of millions of spots are likely at once. That it has no other panic is only tested. |
 | | `search_again` | A search with no aim misses a spot that an aimed one found. That it can't is only tested. |
+| `confirm_pickup` | `area.around` | Never, for its one spot, but that's only tested. |
 | `route` | `add_ms`, `count_of` | A route that it considers takes two million years, or a search finds four billion paths. |
 
 No proof says that a call ends, or covers running out of memory. They take the claims of Stet's own libraries as given.
 
 ## What's only tested
-- Every answer of a track equals tests/plain_track.stet's, and `locate` gives a track's last answer. So it's only tested that stopping the search early changes nothing, and that the right floor, likely spots and doubt are then chosen. The tests use generated malls that are full of ties, and the ends of the ranges.
+- Every answer of a track, to scans and to pickups, equals tests/plain_track.stet's, and `locate` gives a track's last answer. So it's only tested that stopping the search early changes nothing, and that the right floor, likely spots and doubt are then chosen. The tests use generated malls that are full of ties, and the ends of the ranges.
 - The search finds every spot in reach, at its least cost. That's compared with a table of every route.
 - The built program's real instructions give those answers too, on x86-64, with and without AVX-512.
 - Of equally quick routes, the right order and exit are chosen. A route lists each stop once, in order, ends at the last if there are no exits, and has legs that are as long as they can be. That's compared with tests/plain_route.stet, which tries every order.
