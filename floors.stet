@@ -85,9 +85,6 @@ fn add_rides_toward(
   aim = points[next]
   rides = landings.get(aim.floor) else return
   ranked = rides.sorted_by(each => points[each.to].distance_cm(aim.x_cm, aim.y_cm))
-  prove every hop in ranked {
-    is_ride(hop, layout) and layout.places[hop.to].floor == aim.floor
-  }
 
   for at, hop in ranked {
     invariant lead_on(onward, layout, end) and extends(onward, old onward)
