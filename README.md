@@ -234,51 +234,56 @@ None of that changes an answer. tests/plain_track.stet scores every spot and sea
 A route takes one search from its start and one from each stop (paths.stet), and then a table of the least time for each set of stops (order.stet, directions.stet). A pickup on another floor takes one search over the floors (floors.stet).
 
 ## What's proved
+The rules below are proved, except where they say otherwise. Two things aren't:
+- **That a fix is where the courier really is.** The rules only compare a scan with the surveyed spots, so a scan from somewhere that wasn't surveyed can get a fix too.
+- **That a track which has had a fix, or a pickup, gets one from a later scan.** It usually does, but `out_of_reach` can last for good even where the links are right, as REVIEWS.md shows.
+
 The claims are on the calls in locator.stet, in the terms of rules.stet, journey.stet, floors.stet and scoring.stet, and for routes, of errand.stet, directions.stet and route_rules.stet. Those that compare two calls are in tests/laws.stet.
 
 **Scores**
 - `Mall.scores` equals the plain version's scores exactly, for every survey and scan.
-- No bound hides a spot. Whenever an update asks for a spot's score, the best match, or the spots near the best, it gets what scoring every spot would give.
+- An update doesn't score every spot, but the scores that it uses are exact, and so is the mall's best score that it compares them with.
 - A phone that hears everything louder or quieter gets the same scores, and a spot's own survey scores 0 there.
 
 **Loading**
-- A survey is refused if and only if it has one of the mistakes above.
+- A survey is refused if and only if it has a bad strength, a repeated or unknown name, a walk that changes floors or a ride that doesn't.
 - The mall has exactly the survey's places, beacons and strengths. Each link can be taken in the directions that it allows, and there are no other ways.
 
 **`Track.update`**
 - Unless a track is restarted, each fix is on the last one's floor, or its `rides` are listed stairs, escalators and elevators that lead from that floor to this one. No escalator is taken backward.
-- The courier could have got there. Listed links lead from one of the spots that the last fix kept, through just those rides, to the nearest spot, and there was time for them at 3 m/s. The first link may have been begun before the last fix. A fix keeps every plausible spot on its floor, which can be far outside its area. Which spots those are, and how a link's length is measured, are only tested.
+- There was time to get to the nearest spot at 3 m/s, by listed walks and just those rides, from one of the spots that the track still thought possible at the last fix. Those can be far outside that fix's area, and the courier may already have been partway along the first link. So a fix can still jump. Which spots count as possible, and how a link's length is measured, are only tested.
 - An accepted scan is answered with `too_few_beacons` if and only if it has fewer than `min_beacons` different surveyed beacons.
 - A fix's area has only surveyed spots on the fix's floor, and its center is their weighted mean. So floors are never averaged. Its radius is at least 200 cm.
 - The nearest spot scores within 120 of the mall's best. No other floor has a spot that beats every spot on the fix's floor by 48 or more.
-- No run of weak fixes lasts 10 s. So a courier is never kept that long, fix after fix, at spots that trail the best by 48 or more, unless a pickup starts the count again. That they then get a fix at the better spot is only tested.
-- A fix's scan, given again, gets that fix with no rides, and leaves the track exactly as it was. So it changes no later answer. That other scans at the same time count as new is only tested.
-- A track with no fix yet gets one, at a spot with the best score, if the scan has enough beacons, that score is under 24, and every other floor is at least 48 behind. That later scans get fixes is only tested.
+- A courier is never kept for 10 s, fix after fix, at spots that score 48 or more worse than the best. A pickup or a restart starts the count again.
+- The last fix's scan, given again, gets that fix with no rides, and leaves the track exactly as it was. So it changes no later answer. This ends at the next fix or pickup, even one with the same time. That other scans at the same time count as new is only tested.
+- A track with no fix yet gets one from a *clear match*, at a spot with the best score. That's a scan with enough beacons, whose best score is under 24, with every other floor at least 48 behind.
 - A scan is refused if and only if it's stale or has a bad strength. One that's refused or unknown leaves the track exactly as it was, and `restart` leaves it exactly as a new one is.
 
 **`Track.confirm_pickup`**
-- A pickup is refused if and only if it has one of the mistakes above, and then leaves the track exactly as it was. That the right one is named is only tested.
+- A pickup is refused if and only if its spot is unknown, it's older than the last fix, or no listed rides lead from the track's floor to the counter's. It then leaves the track exactly as it was. That the refusal names the right reason is only tested.
 - Its fix's nearest spot is the counter. The area has only that spot, and is centered on it, with a radius of at least 200 cm. The exact radius is only tested.
-- It becomes the last fix, at the pickup's time, and keeps only the counter, with no head start. It isn't weak, and no scan is a repeat of it.
+- It becomes the last fix, at the pickup's time. Later scans go on from the counter alone, and the courier can't have left it before that time. The fix isn't weak, and no scan is a repeat of it.
 - Directions then start at the counter, whatever scans are refused or unknown, until the next fix or a restart, or until the pickup is more than 30 s from now.
-- No beacon gains or loses a strike. That the fix reports the right ones is only tested.
-- Its fix is on the last one's floor, or its `rides` are listed ones that lead from that floor to this one, with no escalator backward. That they're the fewest and the nearest is only tested.
+- It doesn't change the track's evidence of which beacons have moved. That its fix reports the right ones is only tested.
+- Its fix is on the last one's floor, or its `rides` are listed ones that lead from that floor to this one, with no escalator backward. Unlike a scan's rides, they needn't be ones that the courier could walk to, or had time for. That they're the fewest and the nearest is only tested.
 
 **`Mall.locate`**
-- It's refused if and only if a scan has a bad strength. The rules above on too few beacons, on the area and on the fix's scores hold for its latest scan, and a lone scan that's a clear match gets a fix.
-- It runs one track, so the rules on weak fixes and repeats carry over. That they do is only tested.
+- It's refused if and only if a scan has a bad strength.
+- Its answer to the latest scan keeps `update`'s rules on too few beacons, on the area, and on how far the nearest spot and its floor can trail the best score. That it keeps those on weak fixes and repeats is only tested.
+- A lone scan that's a clear match gets a fix.
 - Its rides are listed ones that lead in turn to the fix's floor. That they start on the floor of the fix before is only tested.
 
 **`Mall.route` and `Track.route`**
 - A route leads from its start through every stop, and ends at an exit if there are any. It takes only listed links, with no escalator backward and nothing that's closed or avoided.
-- Its legs join up, and every length and time in it is exactly as above.
+- Its legs join up, and every length and time in it is exactly as "Directions" says. If it passes a stop twice, which of those times the stop gets is only tested.
 - No such route is quicker, and the answer is only `no_route` if there's none.
 - Each name in `no_route` is a stop that no route leads to. That it names all of those, in order, is only tested.
-- A request is refused if and only if it has one of the mistakes above. That the right one is named is only tested.
-- A track answers `not_located` if and only if it has no fix within 30 s of now. Otherwise the route starts at that fix's nearest spot, and has its time.
+- A request is refused if and only if it names an unknown spot, closes a link that isn't listed, avoids walks or has more than 8 different stops. That the refusal names the right reason is only tested.
+- A track answers `not_located` if and only if it has no fix, or its last is more than 30 s before or after now. Otherwise the route starts at that fix's nearest spot, and gives that fix's time.
 - Asking never changes a track. That needs no claim, since `route` only has the track to read, and the compiler enforces that.
 
-**Panics.** `Mall.scores` never panics. The other calls can only panic in these places:
+**Panics.** `Mall.scores` never panics. The calls below can only panic in these places. The places are proved, and the last column isn't:
 
 | Call | Where | When |
 |-|-|-|
@@ -298,5 +303,5 @@ No proof says that a call ends, or covers running out of memory. They take the c
 - Of equally quick routes, the right order and exit are chosen. A route lists each stop once, in order, ends at the last if there are no exits, and has legs that are as long as they can be. That's compared with tests/plain_route.stet, which tries every order.
 - A phone's bias, the order of its readings and unknown beacons change no answer.
 - A courier who stands still keeps their fix. The circle covers the likely spots.
-- Moved beacons are found, and steady ones aren't blamed.
+- Moved beacons are found, and steady ones aren't blamed. One can be, though, at a spot where the surveyor missed it, or after a wrong pickup.
 - Accuracy. In a simulated mall with spots 4 m apart and a scan every 1 to 3 s, the mean error is under 4 m, the floor is right in 99% of fixes, and the courier is inside the circle in at least 85%. Its floors each take 14 dB off a signal, and the floor is wrong far more often where they take less, as in an atrium. It hasn't been tried on a real survey.
