@@ -52,3 +52,59 @@ Each of these follows a rule in README.md or NOTES.md, but could hurt a courier.
 - **A pickup makes a cached scan count again.** One stray scan, given three times at 0 s with a pickup at 0 s between each two, got its beacon reported as moved.
 - **A pickup's correction can wear off.** Take just the ticket's Wok and Tea, but say that Tea's survey has d-52, and that the phone hears Wok's survey there, which is 2 dB away. After a pickup at Tea, a scan every second stays at Tea for the ten minutes that I tried. With one every 5 s, the fix is back at Wok after 105 s.
 - **A pickup with a time far in the future blocks the right one,** which is refused as stale. Only a restart mends that, and it forgets the moved beacons.
+
+## 2027-01-09, a second look, at 26b2a24
+
+The code is the same as in the review above, so its findings stand, and aren't repeated here.
+
+### What I tried
+- Shipping a program that imports the package, with `stet release`. That gave bug 1.
+- Errands in 20 simulated malls, with a scan every 0.1 to 30 s, with spots 4 to 24 m apart, and with some spots that have no readings. Those and small hand-made malls gave bug 2, and most of the gaps below.
+- A beacon carried to the counter where a courier waits, in 340 simulated malls. It was reported every time, and in two of them a steady one was too.
+- 6,000 malls laid out as grids, with diagonal and missing links, pickups, and silences on both sides of 8 s. All 345,761 answers to scans equaled the plain track's, and so did the fixes for pickups.
+- The project's tests as JavaScript and as Wasm, which pass. I didn't try ARM.
+- 64 couriers at once in one mall, a copied track and a restarted one. Each answered as it would alone.
+- README.md's times with AVX-512, which hold. With 20,000 spots and only six beacons, the slowest update took 0.16 s. With eight beacons and over a million links, it took 5 s.
+
+I found no wrong score and no panic. I read the code for routes, and saw nothing wrong, but only ran its tests and benchmark.
+
+### Bugs, worst first
+
+**1. A program that imports the package can't be released, if it updates a track or asks for a route.**
+- Input: run `stet new app tool`, and in it `stet add PATH_TO_THIS_FOLDER indoor/locator`. Replace what's in src/ with README.md's first example, as main.stet, and remove test/. Run `stet accept` and `stet release`. This was with stet 20270105-b000e3838.
+- Right answer: a released program. SPEC.md asks for "a package that other programs import", and a release is how a Stet program is shipped.
+- What it did: `release: FAILED: the claim at deps/indoor.locator/bounds.stet:63 isn't proved`, since the search reached its limit at proofs/query.stet:152. README.md's example of directions fails at directions.stet:36 and proofs/paths.stet:148, and its example of a pickup fails at all three.
+- The first example still fails with `--fresh --thorough`, with this project's proofs/found/ copied in, and after `stet prove deps`, which passes. `stet run` and `stet build` work, and a program that only calls `Mall.new` can be released. In this project, `stet prove` and `stet release` both pass, so neither shows it. Nothing suggests that a claim is false, and the toolchain may share the fault.
+
+**2. A steady beacon is reported as moved, though every scan is exactly a spot's survey.**
+
+As above, `a-50` means that beacon a was heard at -50 dBm. Every floor and y is 0.
+
+| Spot | x in cm | Heard |
+|-|-|-|
+| Door | 0 | a-50 b-60 c-70 d-80 e-85 |
+| Deli | 6000 | a-50 b-60 c-70 d-80 e-60 |
+| Exit | 7000 | a-80 b-70 c-60 d-50 |
+
+- Input: walks link Door to Deli and Deli to Exit. A new track gets a scan each second, from a courier who walks at 1.25 m/s. It's Door's survey from 0 to 23 s, Deli's from 24 to 48 s, and Exit's from 52 s on.
+- Right answer: no moved beacons. README.md says that "steady ones aren't blamed", except where the surveyor missed one or after a wrong pickup, and neither is so here. The scans that count against e score 0 at Deli.
+- What it did: every fix from 26 s on reported e, for the hour that I tried, including the right ones at Deli and Exit.
+- It's common in the simulated mall too. There I had the surveyor miss nothing, moved no beacon, and gave no pickup:
+
+| Survey | Scans a second | Errands, of 100, that reported a beacon |
+|-|-|-|
+| Spots 4 m apart, as in the tests | 1 | 0 |
+| The same | 4 | 5 |
+| The same | 10 | 45 |
+| The same, but one spot in ten has no readings | 1 | 17 |
+| The same, but every other spot has no readings | 1 | 73 |
+| One corridor on each floor, with spots 16 m apart | 1 | 50 |
+
+### For the owner to decide
+Each of these follows a rule in README.md or NOTES.md, or is outside what they promise, but could hurt a courier. I saw each happen.
+- **A spot with no readings holds a track back, at one scan a second.** NOTES.md has the rule, but README.md advises such spots with no warning, and directions invite them at every bend. In a simulated corridor with surveyed spots 8 m apart, the courier was inside the circle in 94% of fixes. With an unsurveyed spot listed between each two, it was 31%, the mean error rose from 2.2 to 5.7 m, and `out_of_reach` from 1% of scans to 14%.
+  - For a small case, take Door at x = 0 with a-50 b-60 c-70 d-80, Bend at 400 with no readings, and Deli at 800 with a-55 b-60 c-70 d-75, linked in turn. After Door's survey, Deli's each second gave Door, with a circle of 200 cm, for the hour that I tried. Every 2 s, it gave Deli at once. Without Bend, it gave Deli at the second scan.
+- **Scanning more often makes a track worse.** README.md only gives accuracy for a scan every 1 to 3 s, and doesn't tell apps to keep to that. In the simulated mall, with fresh noise in each scan, the courier was inside the circle in 94% of fixes at one scan a second, 86% at four and 79% at ten. At ten, one fix missed by over 50 m, and `out_of_reach` lasted up to 25 s. `locate`, given each of those scans alone, had them inside in 98%.
+- **One stray scan can take a track up an escalator that it can't come down.** A courier waited at the foot of one, 100 m from the stairs, and one scan was the top's survey. They got the wrong floor, then `out_of_reach` for 68 s, and then a fix that named stairs they never took. It didn't happen in 2,400 simulated waits, where floors sound well apart.
+- **`locate` takes scans "in any order", but the order matters when two have the latest time.** A spot's survey and then an empty scan, both at 0 s, gave `too_few_beacons`. The other way round they gave a fix. An app that stamps its Wi-Fi and Bluetooth scans alike would meet this.
+- **The survey's order can decide between a fix and `no_match`.** The scan a-50 b-60 c-70 d-82 scores 24 both at a Door that heard d-76 in place of d-82, and at a Corner that heard only a, b and c. It gets a fix if Door is listed first, and `no_match` if Corner is.
