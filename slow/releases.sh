@@ -1,6 +1,6 @@
 #!/bin/sh
 # Each example in README.md, as the whole program of a new project that imports the package, is
-# released, and prints what README.md says. Run it from the package's folder.
+# released, and prints what README.md says. So is every_call.stet. Run it from the package's folder.
 #
 # A release proves the package's claims that the program relies on. It has no proofs/found/ to go
 # by, and it searches less than `stet prove` does here, so only this shows that they're easy enough.
@@ -17,6 +17,9 @@ awk -v work="$work" '
   file { print > file }
   /^That prints `/ { split($0, parts, "`"); print parts[2] > (work "/" count ".txt") }
 ' README.md
+
+sed 's|^import locator|import indoor/locator|' slow/every_call.stet > "$work/every_call.stet"
+stet run slow/every_call.stet > "$work/every_call.txt"
 
 for example in "$work"/*.stet; do
   app=${example%.stet}
