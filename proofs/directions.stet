@@ -47,6 +47,14 @@ spec fn has_ahead(other: Route, count: Int, left: order.Stops, job: Errand) -> B
   }
 }
 
+proof fn has_no_stops(left: order.Stops, count: Size) {
+  require count <= errand.max_stops, left <= order.all_of(count)
+  require every i in 0..count { not order.has(left, i) }
+  claim left == 0
+
+  prove every i in 0..errand.max_stops { not order.has(left, i) }
+}
+
 // The route was at the point `at` after `from` legs, and has now taken `count` of them.
 proof fn rest_is_no_quicker(
   job: Errand,
@@ -89,7 +97,7 @@ proof fn rest_is_no_quicker(
   } else if count < other.legs.size {
     rest_is_no_quicker(job, start, searches, orders, other, left, at, from, count + 1)
   } else {
-    prove left == 0
+    has_no_stops(left, job.stops.size)  // An importer's release needs this step.
     if job.request.exits.find(here.name) is some(i) {
       paths.is_quickest(searches[at], job.exits[i], other, from, count)
     }

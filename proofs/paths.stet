@@ -137,6 +137,45 @@ spec fn Paths.keeps_up(self, goal: Int, place: Place, ms: Int) -> Bool {
     or every spot, each in @errand.plan.places { each != place or @is_at_by(spot, ms) }
 }
 
+// The courier got to `from` by the way `before`, and left it at that time.
+proof fn keeps_up_with_link(
+  search: Paths,
+  goal: Int,
+  from: Place,
+  to: Place,
+  before: Way,
+  way: Way,
+  left: Int,
+) {
+  spec job = search.errand
+
+  require search.is_final(goal), job.request.permits(job.plan, from, to, way)
+  require search.is_at_by(goal, left) or every spot, each in job.plan.places {
+    each != from
+      or search.is_there_by(spot, 1, left)
+      or (before is not :elevator and search.is_there_by(spot, 0, left))
+  }
+
+  spec ms = left + route.wait_between(before, way) + route.ms_between(from, to, way)
+  claim search.is_at_by(goal, ms) or every spot, each in job.plan.places {
+    each != to or search.is_there_by(spot, kind_of(way), ms)
+  }
+
+  if job.plan.places.find(from) is some(spot) and not search.is_at_by(goal, left) {
+    kind = if search.is_there_by(spot, 1, left) { 1 } else { 0 }
+    if search.quickest[spot][kind] is some(number) {
+      here = search.arrivals[number]
+      prove here.spot == spot and search.has_left(here)
+      prove every next, each in job.plan.places {
+        if each == to { search.is_there_by(next, kind_of(way), ms) }
+      } by {
+        prove may_take(job, spot, next, way) and search.has_tried(here, next, way)
+        prove here.ms_on_to(next, way, job.plan.places) <= ms
+      }
+    }
+  }
+}
+
 proof fn keeps_up_with_run(search: Paths, goal: Int, places: [Place], way: Way, began: Int) {
   spec job = search.errand
 
@@ -150,6 +189,13 @@ proof fn keeps_up_with_run(search: Paths, goal: Int, places: [Place], way: Way, 
   }
 
   if last > 1 { keeps_up_with_run(search, goal, places[..last], way, began) }
+
+  // An importer's release needs these steps.
+  (from, to) = (places[last - 1], places[last])
+  left = if last > 1 { began + route.ms_along(places[..last], way) } else { began }
+  before = if last > 1 { way } else { Way.walk }
+  prove ms == left + route.wait_between(before, way) + route.ms_between(from, to, way)
+  keeps_up_with_link(search, goal, from, to, before, way, left)
 }
 
 proof fn keeps_up_with_route(search: Paths, goal: Int, other: Route, from: Int, to: Int) {

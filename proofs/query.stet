@@ -129,6 +129,33 @@ proof fn rows_bound_block(query: Query, block: Int, numbers: [u32], bound: Int) 
   }
 }
 
+// The spot in lane `k` of one of a region's blocks heard nothing above that block's peaks.
+proof fn is_under_peaks(
+  query: Query,
+  number: Int,
+  lane: kernel.Lane,
+  k: kernel.Lane,
+  peaks: [u32],
+) {
+  spec (width, slot) = (query.probes.size, (number * lanes + lane) * lanes + k)
+
+  require 0 <= number < query.signals.regions.size, slot < query.slot_count()
+  require peaks.size == width,
+    every i, peak in peaks { peak == query.peak_rows[number * width + i] }
+
+  spec home = query.signals.regions[number]
+  spec heard = query.heard_at(slot)
+  spec tops = kernel.terms_in(home.rows, peaks, query.probes, lane)[..query.known.beacons.size]
+  claim bounds.are_under(scores.terms_of(query.known, heard), tops, true)
+
+  prove heard == region.heard_at(home.spots, lane, k)
+  prove every i, beacon in query.known.beacons {
+    region.cell_in(heard, beacon) <= kernel.cell_at(home.rows, peaks[i], lane)
+  } by {
+    prove home.finds(beacon, query.heard_by[number * width + i], peaks[i])
+  }
+}
+
 proof fn peaks_bound_block(query: Query, number: Int, lane: kernel.Lane, peaks: [u32], bound: Int) {
   require 0 <= number < query.signals.regions.size
 
@@ -154,6 +181,7 @@ proof fn peaks_bound_block(query: Query, number: Int, lane: kernel.Lane, peaks: 
   } by {
     k = slot - block * lanes
     lane_of(query, block, k)
+    is_under_peaks(query, number, lane, k, peaks)  // An importer's release needs this step.
     heard = query.heard_at(slot)
     cells = kernel.column(home.blocks[lane].surveyed, k)
     scores.bound_is_safe(

@@ -3,11 +3,14 @@
 # released, and prints what README.md says. So is every_call.stet. Run it from the package's folder.
 #
 # A release proves the package's claims that the program relies on. It has no proofs/found/ to go
-# by, and it searches less than `stet prove` does here, so only this shows that they're easy enough.
+# by, so a proof that only just passes here can fail there. If one does, give it a step or a lemma.
 set -e
 package=$PWD
 work=$(mktemp -d)
 trap 'rm -rf "$work"' EXIT
+
+# An app's author has none of the proofs that are in this machine's cache.
+export STET_CACHE="$work/cache"
 
 # What an example prints is in the next plain block, or in a sentence that starts "That prints".
 awk -v work="$work" '
@@ -22,7 +25,6 @@ sed 's|^import locator|import indoor/locator|' slow/every_call.stet > "$work/eve
 stet run slow/every_call.stet > "$work/every_call.txt"
 
 for example in "$work"/*.stet; do
-  app=${example%.stet}
   stet new "$work/app" tool empty > /dev/null
   (
     cd "$work/app"
@@ -30,8 +32,8 @@ for example in "$work"/*.stet; do
     cp "$example" src/main.stet
     stet accept
     stet release
-    out/app > printed.txt
-    diff "$app.txt" printed.txt
+    out/main > printed.txt
+    diff "${example%.stet}.txt" printed.txt
   )
   rm -rf "$work/app"
 done
