@@ -1,6 +1,7 @@
 // A courier leaves Door for Counter, which sounds much like it, by a way that's hard to follow.
 import ../locator { BadStrength, Link, Mall, Scan, StaleScan, Track }
 import ./helpers { readings, spot }
+import ./stories { story }
 
 // Each of these scores 96 at the other's spot.
 const door = "a-50 b-60 c-70 d-80"
@@ -23,24 +24,6 @@ fn leaving_door(heard: Str) -> List<Scan> {
     time: Moment.from_seconds(second),
     readings: readings(if second < 10 { door } else { heard }),
   })
-}
-
-// A new track's answers, each with the second when it begins. `locate` has to agree with them all.
-fn story(mall: Mall, scans: [Scan]) -> Text {
-  var track = Track.new(mall), changes = List<Text>(), latest = ""
-  for i, scan in scans {
-    answer = track.update(scan)
-    expect mall.locate(scans[..i + 1]) == answer
-    name = match answer {
-      :found(fix) => copy fix.nearest.name
-      :unknown(doubt) => copy doubt.name
-    }
-
-    if name != latest { changes.push("{scan.time.seconds()} {name}") }
-    latest = name
-  }
-
-  changes.join(", ")
 }
 
 test "a courier is followed across a spot with no readings" {
