@@ -1,6 +1,8 @@
 // A spot with no readings is a passage: only somewhere to pass through.
-import ../locator { Link, Mall, Track }
+import random { Rng }
+import ../locator { Answer, Link, Mall, Place, Reading, Spot, Track, Way }
 import ./helpers { readings, spot }
+import ./oddities { Oddity }
 import ./stories { each_second, story, text_of }
 
 const door = "a-50 b-60 c-70 d-80"
@@ -30,5 +32,87 @@ test "after a pickup at a passage, a scan is out of reach until a surveyed spot 
   for scan in each_second(0, 20, door) {
     expected = if scan.time.seconds() < 20 { "out_of_reach" } else { "Door" }
     expect text_of(track.update(scan)) == expected
+  }
+}
+
+// The phone misses many of each spot's beacons, so a passage can score as well as the right spot.
+fn half_heard(edit rng: Rng) -> Oddity {
+  var odd = Oddity.new(16, 20, edit rng)
+  for edit each in odd.spots {
+    if each.readings.is_empty() { continue }
+    for i in 0..rng.below(30) { each.readings.push(Reading { beacon: "wifi {i}", dbm: -20 }) }
+  }
+
+  odd
+}
+
+test "passages that lead nowhere change no answer, wherever they're listed" (seed: u32) {
+  var rng = random.new(seed)
+  odd = half_heard(edit rng)
+  var spots = copy odd.spots
+  for i in 0..rng.between(1, 70) {
+    floor = odd.spots[rng.below(odd.spots.size)].place.floor + rng.below(2)
+    spots.insert(rng.below(spots.size + 1), spot("passage {i}", floor, 0, ""))
+  }
+
+  var bare = Track.new(Mall.new(odd.spots, odd.links), odd.min_beacons)
+  var track = Track.new(Mall.new(spots, odd.links), odd.min_beacons)
+  for scan in odd.scans { expect track.update(scan) == bare.update(scan) }
+}
+
+// Cuts each link in up to four, by passages on the way. A ride is any one of the pieces.
+fn with_passages(odd: Oddity, edit rng: Rng) -> Mall {
+  places = Map.of(odd.spots, each => (copy each.place.name, copy each.place))
+  var spots = copy odd.spots, links = List<Link>()
+  for link in odd.links {
+    var here = copy places[link.from]
+    end = places[link.to]
+    for left in reverse 0..rng.between(1, 4) {
+      floor = if rng.chance(0.5) { here.floor } else { end.floor }
+      x_cm = here.x_cm + (end.x_cm - here.x_cm) / 12 * 3 * i32(rng.below(5))
+      next = if left == 0 {
+        copy end
+      } else {
+        Place { ..end, name: "via {spots.size}", floor, x_cm }
+      }
+
+      if left > 0 { spots.push(Spot { place: next, readings: [] }) }
+      way = if next.floor == here.floor { Way.walk } else { link.way }
+      links.push(Link { from: here.name, to: next.name, way })
+      here = next
+    }
+  }
+
+  Mall.new(spots, links)
+}
+
+// The circle's radius and the rides' ends depend on the passages, so they're left out.
+fn gist(answer: Answer) -> Text {
+  :found(fix) = answer else return text_of(answer)
+  "{fix.area.spots.map(each => "{each.place.name}: {each.weight}")} {fix.moved_beacons}"
+}
+
+test "a way through passages is as good as one link that takes as long" (seed: u32) {
+  var rng = random.new(seed)
+  var odd = Oddity.lingering(60, edit rng)
+
+  // Each 3 cm takes just 10 ms, so a link's pieces add up to its time exactly.
+  for edit each in odd.spots {
+    (each.place.x_cm, each.place.y_cm) = (each.place.x_cm / 3 * 3, 0)
+  }
+
+  var direct = Track.new(Mall.new(odd.spots, odd.links))
+  var track = Track.new(with_passages(odd, edit rng))
+  for scan in odd.scans { expect gist(track.update(scan)) == gist(direct.update(scan)) }
+}
+
+test "a scan's fix has no passage in its area" (seed: u32) {
+  var rng = random.new(seed)
+  odd = half_heard(edit rng)
+  passages = odd.spots.filter(each => each.readings.is_empty()).map(each => copy each.place)
+  var track = Track.new(Mall.new(odd.spots, odd.links), odd.min_beacons)
+  for scan in odd.scans {
+    :found(fix) = track.update(scan) else continue
+    expect not fix.area.spots.any(each => passages.has(each.place))
   }
 }
