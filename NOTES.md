@@ -18,13 +18,14 @@
 12. Asking for directions never changes my track.
 13. Once my track takes a pickup, my directions start at that counter, until its next fix, until it's too old or until I restart it.
 14. A pickup that isn't taken leaves my track exactly as it was.
+15. A spot with no readings is never a rival to one that has some, and a way through such spots holds me back no more than one link that takes as long.
 
 ## Other rules
 - Names of beacons and spots are compared exactly, including their case.
 - For a scan's fix, the nearest spot scores within 120 of the mall's best, and some spot on its floor trails that best by less than 48. Otherwise the answer is `out_of_reach`.
 - A run of weak fixes is timed by the scans' own times, silences included. So after one weak fix and 10 s with no fix, the next has to be one that isn't weak.
 - A beacon that's listed twice in a scan or at a spot counts once, at its strongest.
-- A spot with no readings is never the nearest spot, except at a pickup there. It can be walked through, if there's time for the link out of it between two fixes.
+- After a pickup at a spot with no readings, a scan gets `out_of_reach` until there's been time to get to a spot that has some.
 - A courier moves at up to 3 m/s along links, and each change of floor counts as 10 m more.
 - A track keeps every plausible spot on its floor. So its nearest spot can jump between them, and a ride may start from one that wasn't the nearest.
 - A track stays on its floor until another one leads by 48, once the cost of getting there is counted. That cost falls as the time since the last fix grows.

@@ -48,16 +48,18 @@ Give each scan the time when it was heard, not when it was fetched, since phones
 
 A link's way is `:walk`, `:stairs`, `:escalator` or `:elevator`. An escalator only goes from `from` to `to`, and the others go both ways. Scans only move a track along links, so link each spot to its neighbors.
 
+A spot with no readings is only somewhere to pass through, such as a bend. A way through such spots holds a courier back no more than one link that takes as long, since they may already be partway along it. A scan's *best spot* is the one with readings that scores lowest, or the first listed of equals. A spot with none still has a score, but is never a rival to it, or in a scan's fix.
+
 A fix has the `floor`, the `nearest` spot, an `area` (a circle whose radius is at least 200 cm, and the likely spots in it), the `rides` that changed floors since the last fix, and `moved_beacons`. Otherwise the answer is unknown:
 
 | Doubt | Why |
 |-|-|
 | `too_few_beacons` | The scan has fewer than `min_beacons` of the survey's beacons. |
-| `no_match` | Even the spot with the best score isn't much like it. |
+| `no_match` | Even its best spot isn't much like it. |
 | `floor_unclear` | It's about as much like two floors, and the track can't tell them apart. |
 | `out_of_reach` | It's like a spot that the courier can't have got to, or is unlikely to have so soon. That passes once they've had time to get there. If it lasts, a link is missing or the track began in the wrong place, so restart it. |
 
-A fix is *weak* if its nearest spot scores 48 or more worse than the mall's best. A scan that would add to a run of weak fixes, 10 s or more after the first of them, gets `out_of_reach` instead. Only a fix that isn't weak, such as a pickup's, or a restart, ends the run.
+A fix is *weak* if its nearest spot scores 48 or more worse than the scan's best spot. A scan that would add to a run of weak fixes, 10 s or more after the first of them, gets `out_of_reach` instead. Only a fix that isn't weak, such as a pickup's, or a restart, ends the run.
 
 ## Pickups
 When a courier collects an order, the app knows which counter they're at, and can tell their track.

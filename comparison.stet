@@ -32,9 +32,14 @@ pub type Comparison {
     every spot: u32 { @is_scored(spot) or not (old self).is_scored(spot) }
   }
 
-// The score that scoring.stet defines for a spot, by its number in the survey.
+// The score that scoring.stet defines for a spot, by its number in the survey. Here, and in every
+// question but `scores`, a spot with no readings comes last.
 pub spec fn Comparison.true_score(self, spot: Int) -> Int {
-  @query.signals.score(spot, @query.known.scan)
+  @query.signals.rival_score(spot, @query.known.scan)
+}
+
+pub spec fn Comparison.has_best(self) -> Bool {
+  any spot in 0..@spot_count() { @query.signals.is_rival(spot) }
 }
 
 pub spec fn Comparison.is_best(self, best: Int) -> Bool {
@@ -121,9 +126,9 @@ pub fn Comparison.all_score_at_least(edit self, least: Int) -> Bool {
 
 pub data Match { spot: u32, score: Int }
 
-// The spot with the least score, or the survey's first of them. The survey has to have a spot.
+// The spot with the least score, or the survey's first of them. Some spot has to have readings.
 pub fn Comparison.best_match(edit self) -> Match {
-  proved require @spot_count() > 0
+  proved require @has_best()
   claim result.spot < @spot_count() and result.score == @true_score(result.spot)
   claim every spot in 0..@spot_count() {
     (result.score, Int(result.spot)) <= (@true_score(spot), spot)
@@ -139,7 +144,7 @@ pub fn Comparison.best_match(edit self) -> Match {
 
 // Every spot whose score is within `lag` of the least, in no order.
 pub fn Comparison.matches(edit self, lag: Size) -> List<Match> {
-  proved require @spot_count() > 0
+  proved require @has_best()
   claim any best in 0..@spot_count() {
     @is_best(best) and @are_all_up_to(result, @true_score(best) + lag)
   }
@@ -160,7 +165,8 @@ pub spec fn Comparison.are_all_up_to(self, found: [Match], limit: Int) -> Bool {
 
 // Returns a score for each spot, in the survey's order.
 pub fn Comparison.scores(edit self) -> List<Int> {
-  claim result.size == @spot_count() and every spot, score in result { score == @true_score(spot) }
+  claim result.size == @spot_count()
+    and every spot, score in result { score == @query.signals.score(spot, @query.known.scan) }
 
   heard_count = @query.known.beacons.size
   var scores = @query.signals.beacon_counts.map(count => kernel.worst_score(heard_count, count))
@@ -370,7 +376,7 @@ simd fn Comparison.add_tile(edit self, block: Size) {
   claim @has_scored(block)
 
   scored = @score_block(block)
-  tile = Tile.new(scored, block, @query.signals.spot_at.size - block * lanes)
+  tile = Tile.new(scored, block, @query.signals.rivals[block])
   prove tile.is_from(@query)
   @least_found = min(@least_found, tile.least)
 
@@ -382,17 +388,22 @@ simd fn Comparison.add_tile(edit self, block: Size) {
   @tiles.push(tile)
 }
 
-// The last block may have lanes with no spot.
-inline fn Tile.new(take scored: Scored, block: Size, spot_count: Size) -> Tile {
+// The lanes that aren't `rivals` have no spot, or one with no readings.
+inline fn Tile.new(take scored: Scored, block: Size, rivals: u64) -> Tile {
   spec scores = result.scored.scores
   claim result.block == block and result.scored.biases == old scored.biases
   claim every k in 0..lanes {
-    scores[k] == if k < spot_count { (old scored).scores[k] } else { Int.max_value() }
+    scores[k] == if has_bit(rivals, k) { (old scored).scores[k] } else { Int.max_value() }
   }
 
   claim scores.has(result.least) and every score in scores { result.least <= score }
 
-  for lane in spot_count..lanes { scored.scores[lane] = Int.max_value() }
+  if rivals != u64.max_value() {
+    for k in 0..lanes {
+      if (rivals >> k) & 1 == 0 { scored.scores[k] = Int.max_value() }
+    }
+  }
+
   var least = Int.max_value()
   for k in 0..lanes {
     invariant if k == 0 {

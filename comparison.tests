@@ -137,23 +137,25 @@ test "the first impossible strength in the survey is the one that's named" {
 fn expect_plain_answers(spots: [Spot], scan: [Reading], lag: Size) {
   signals = Signals.new(spots)
   scores = plain.scores(spots, scan)
-  best = scores.find_min_by(score => score) else return
   fresh = Comparison.new(signals, signals.recognize(scan))
   for block, members in signals.spot_at.chunks(lanes).list() {
     least = members.map(number => scores[number]).min() else panic("a block has a spot")
     var comparison = copy fresh
     expect comparison.may_reach(block, least)
-    expect comparison.score_up_to(members[0], scores[members[0]]) == scores[members[0]]
+    expect comparison.score_up_to(members[0], scores[members[0]])
+      == if spots[members[0]].readings.is_empty() { none } else { scores[members[0]] }
     expect comparison.score_up_to(members[0], scores[members[0]] - 1) is none
   }
 
+  rivals = List
+    .filled_by(scores.size, number => Match { spot: u32(number), score: scores[number] })
+    .filter(each => not spots[each.spot].readings.is_empty())
+  best = rivals.min_by(each => each.score) else return
   var first = copy fresh, second = copy fresh, third = copy fresh
-  expect first.best_match() == Match { spot: u32(best), score: scores[best] }
-  expect second.all_score_at_least(scores[best]) and not second.all_score_at_least(scores[best] + 1)
-  every_match =
-    List.filled_by(scores.size, number => Match { spot: u32(number), score: scores[number] })
+  expect first.best_match() == best
+  expect second.all_score_at_least(best.score) and not second.all_score_at_least(best.score + 1)
   expect third.matches(lag).sorted_by(each => each.spot)
-    == every_match.filter(each => each.score - scores[best] <= lag)
+    == rivals.filter(each => each.score - best.score <= lag)
 }
 
 // With one spot in its block, a bound is at its tightest.

@@ -79,7 +79,7 @@ pub fn Comparison.fits(edit self, spot: Size, min_beacons: Int) -> Bool {
 // Whether the best match fits, which a good enough score shows without finding it.
 pub fn Comparison.best_match_fits(edit self, min_beacons: Int) -> Bool {
   proved require 2 <= min_beacons <= @query.known.beacons.size
-  proved require @spot_count() > 0
+  proved require @has_best()
   claim every spot in 0..@spot_count() {
     if @true_score(spot) < close_score { result }
   }

@@ -21,7 +21,8 @@ pub spec fn Journey.rides(self) -> [Hop] {
 }
 
 // The earliest that the journey can end, or none unless it's from one of the trip's starts, takes
-// only listed links, and is over in time.
+// only listed links, and is over in time. It can have gone through passages before the trip began,
+// but it hadn't got to any other spot.
 pub spec fn Trip.end_of(self, journey: Journey) -> Moment? {
   match journey {
     :start(candidate) => if @starts.has(candidate) { candidate.since } else { none }
@@ -29,7 +30,8 @@ pub spec fn Trip.end_of(self, journey: Journey) -> Moment? {
       left = try @end_of(before)
       if not (hop.from == before.end() and hop.is_listed(@plan)) { return none }
       ms = plan.travel_ms(@plan.places[hop.from], @plan.places[hop.to], hop.way)
-      arrived = max(left + Duration.from_ms(ms), @then)
+      soonest = left + Duration.from_ms(ms)
+      arrived = if @plan.is_passage[hop.to] { soonest } else { max(soonest, @then) }
       if arrived <= @now { arrived } else { none }
     }
   }

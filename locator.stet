@@ -71,6 +71,9 @@ pub fn Mall.new(spots: [Spot], links: [Link]) -> Mall fails BadPlan | BadStrengt
   claim if succeeds { result.signals.spots == spots }
   claim if succeeds { result.plan.links == links }
   claim if succeeds { result.plan.places == spots.map(spot => spot.place) }
+  claim if succeeds {
+    result.plan.is_passage == spots.map(spot => spot.readings.is_empty())
+  }
 
   Mall { plan: Frozen.of(Plan.new(spots, links)), signals: Frozen.of(Signals.new(spots)) }
 }
@@ -118,7 +121,7 @@ pub data Ride { from: Place, to: Place, way: Way }
 
 pub type Doubt =
   | too_few_beacons
-  | no_match       // Even the spot with the best score isn't much like the scan.
+  | no_match       // Even the scan's best spot isn't much like it.
   | floor_unclear  // It's about as much like two floors.
   | out_of_reach   // It's like a spot that the courier is unlikely to have got to yet, or can't.
 
@@ -426,6 +429,9 @@ fn Track.advance(edit self, scan: Scan) -> Step fails BadStrength | StaleScan {
 
   var comparison = Comparison.new(@mall.signals, known)
   weighed = @weigh(edit comparison, scan.time) else return :stayed(:no_match)
+
+  // After a pickup at a spot with no readings, none that has any may be in reach yet.
+  if weighed.candidates.is_empty() { return :stayed(:out_of_reach) }
   picked = choice.pick_floor(@mall.plan, weighed.candidates, @floor())
   prove every spot in 0..@mall.plan.places.size {
     if @last is none and @mall.is_clear_match(spot, scan) {

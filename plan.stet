@@ -25,6 +25,7 @@ pub fn Point.of(place: Place) -> Point {
 // Place i's name and exits run from its start to place i + 1's.
 pub type Plan {
   pub readonly points: List<Point>,
+  pub readonly is_passage: List<Bool>,  // It has no readings, so it's only passed through.
   names: Text,
   name_starts: List<Size>,
   numbers: Map<Text, u32>,
@@ -37,6 +38,7 @@ pub type Plan {
   pub readonly links: ProofOnly<List<Link>>,
 }
   claim @points.size == @places.size and @extents_cm.size == @places.size
+  claim @is_passage.size == @places.size
   claim every i, place in @places { @points[i] == Point.of(place) }
   claim are_names_of(@names.bytes, @name_starts, @places)
   claim are_numbers_of(@numbers, @places)
@@ -147,6 +149,10 @@ BadPlan is Shown {
 
 pub fn Plan.new(spots: [Spot], links: [Link]) -> Plan fails BadPlan {
   claim if succeeds { result.places == spots.map(spot => spot.place) }
+  claim if succeeds {
+    result.is_passage == spots.map(spot => spot.readings.is_empty())
+  }
+
   claim if succeeds { result.links == links }
   claim succeeds == survey.is_sound_plan(spots, links)
 
@@ -203,6 +209,7 @@ pub fn Plan.new(spots: [Spot], links: [Link]) -> Plan fails BadPlan {
 
   Plan {
     points,
+    is_passage: spots.map(spot => spot.readings.is_empty()),
     names,
     name_starts,
     numbers,

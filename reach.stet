@@ -52,9 +52,10 @@ fn Trip.ms_per_cost(self) -> Int {
 
 // The courier may have been on their way at the last scan, so a link that takes longer than the gap
 // between two scans can still be crossed. But they hadn't arrived, so waiting saves up no more
-// time.
-inline fn Trip.arrival(self, left: Moment, ms: Size) -> Moment {
-  max(left + Duration.from_ms(ms), @then)
+// time. A scan never puts them at a passage, so they may have gone through any number of those.
+inline fn Trip.arrival(self, left: Moment, ms: Size, spot: u32) -> Moment {
+  soonest = left + Duration.from_ms(ms)
+  if @plan.is_passage[spot] { soonest } else { max(soonest, @then) }
 }
 
 // This panics only on a route that would take over two million years.
@@ -102,7 +103,7 @@ pub simd fn Trip.stroll(self) -> List<Candidate>? {
       there = Candidate {
         spot: exit.to,
         cost: add_ms(here.cost, ms),
-        since: @arrival(here.since, ms),
+        since: @arrival(here.since, ms, exit.to),
       }
 
       if there.since > @now { continue }
@@ -127,7 +128,7 @@ pub simd fn Trip.stroll(self) -> List<Candidate>? {
         continue
       }
 
-      can_go_on = @arrival(there.since, @plan.quickest_ms) <= @now
+      can_go_on = there.since + Duration.from_ms(@plan.quickest_ms) <= @now
       if can_go_on and not departures.any(other => other.is_as_good_as(there)) {
         departures.push(there)
       }
@@ -174,13 +175,10 @@ pub type Search {
   claim every each in @queue.items() { 0 <= each.estimate <= 1 << 57 }
   claim every each in @queue.items() { @trip.explains(@legs, each.spot, each.since, each.route) }
 
-// Whether it has yet to return its first spot.
-pub spec fn Search.is_fresh(self) -> Bool { not @queue.is_empty() and @earliest.is_empty() }
-
 pub fn Search.new(trip: Trip, aim: u32?) -> Search {
   proved require trip.is_sound()
     and (aim is none or aim is some(spot) and spot < trip.plan.places.size)
-  claim identical(result.trip, trip) and result.is_fresh()
+  claim identical(result.trip, trip)
 
   ms_per_cost = trip.ms_per_cost()
   var search = Search { trip, aim, ms_per_cost }
@@ -195,7 +193,6 @@ pub fn Search.new(trip: Trip, aim: u32?) -> Search {
 // Returns the next spot, each one once.
 pub fn Search.next(edit self) -> Candidate? {
   claim identical(@trip, old @trip)
-  claim if (old self).is_fresh() { result is not none }
   claim if result is some(found) { found.is_affordable() }
   claim if result is some(found) { @trip.explains(@legs, found.spot, found.since, found.route) }
   claim @keeps_routes(old @legs)
@@ -231,7 +228,7 @@ inline fn Search.go_on(edit self, here: Arrival) {
 
   for exit in @trip.plan.exits_from(here.spot) {
     ms = @trip.plan.least_ms(here.spot, exit)
-    since = @trip.arrival(here.since, ms)
+    since = @trip.arrival(here.since, ms, exit.to)
     if since > @trip.now or @has_reached_by(exit.to, since) { continue }
 
     hop = Hop { from: here.spot, to: exit.to, way: exit.way }

@@ -1,12 +1,12 @@
 import random
-import ./survey { Link, Place }
-import ./tests/helpers { unsurveyed }
+import ./survey { Link, Place, Spot }
+import ./tests/helpers { readings }
 import ./tests/oddities { Oddity }
 
 // Spots a to d are 2 s apart. An escalator goes up from d to e, and stairs join e to f.
 fn corridor() -> Plan {
   Plan.new(
-    unsurveyed([
+    [
       Place { name: "a", floor: 0, x_cm: 0, y_cm: 0 },
       Place { name: "b", floor: 0, x_cm: 600, y_cm: 0 },
       Place { name: "c", floor: 0, x_cm: 1200, y_cm: 0 },
@@ -14,7 +14,7 @@ fn corridor() -> Plan {
       Place { name: "e", floor: 1, x_cm: 1800, y_cm: 0 },
       Place { name: "f", floor: 2, x_cm: 1800, y_cm: 0 },
       Place { name: "behind a wall", floor: 0, x_cm: 0, y_cm: 10 },
-    ]),
+    ].map(place => Spot { place, readings: readings("a-50") }),
     [
       Link { from: "a", to: "b" },
       Link { from: "b", to: "c" },
@@ -119,8 +119,9 @@ test "a stroll finds what a search does, unless it meets a ride or many spots" (
   })
 }
 
-// The least time from each spot to each that it leads to, by Floyd and Warshall's method.
-fn quickest_routes(layout: Plan) -> Map<(Int, Int), Int> {
+// The least time from each spot to each that it leads to, through only the spots that it may pass.
+// This is Floyd and Warshall's method.
+fn quickest_routes(layout: Plan, may_pass: fn(Int) -> Bool) -> Map<(Int, Int), Int> {
   count = layout.points.size
   var routes = Map<(Int, Int), Int>()
   for from in 0..count {
@@ -132,6 +133,7 @@ fn quickest_routes(layout: Plan) -> Map<(Int, Int), Int> {
   }
 
   for via in 0..count {
+    if not may_pass(via) { continue }
     for from in 0..count {
       first = routes.get((from, via)) else continue
       for to in 0..count {
@@ -145,17 +147,24 @@ fn quickest_routes(layout: Plan) -> Map<(Int, Int), Int> {
   routes
 }
 
-// The cheapest journey to a spot that's over in time, found with no search. Only a journey's first
-// link can have a head start, so the best way on from there is the quickest.
-fn Trip.best_journey(self, routes: Map<(Int, Int), Int>, spot: Int) -> (Int, Int, Moment)? {
+// The cheapest journey to a spot that's over in time, found with no search. A journey only has a
+// head start until it gets to a spot with readings, so the best way on from there is the quickest.
+fn Trip.best_journey(
+  self,
+  by_passages: Map<(Int, Int), Int>,
+  routes: Map<(Int, Int), Int>,
+  spot: Int,
+) -> (Int, Int, Moment)? {
   var ends = List<(Int, Moment)>()
   for start in @starts {
     cost_ms = start.cost * @ms_per_cost()
     if start.spot == spot { ends.push((cost_ms, start.since)) }
-    for exit in @plan.exits_from(start.spot) {
-      first = @plan.least_ms(start.spot, exit)
-      rest = routes.get((exit.to, spot)) else continue
-      end = max(start.since + Duration.from_ms(first), @then) + Duration.from_ms(rest)
+    for next, is_passage in @plan.is_passage {
+      if is_passage and next != spot { continue }
+      first = by_passages.get((start.spot, next)) else continue
+      rest = routes.get((next, spot)) else continue
+      soonest = start.since + Duration.from_ms(first)
+      end = if is_passage { soonest } else { max(soonest, @then) + Duration.from_ms(rest) }
       if end <= @now { ends.push((cost_ms + first + rest, end)) }
     }
   }
@@ -168,8 +177,10 @@ test "a search finds every spot that there was time to get to, by its cheapest j
   seed: u32,
 ) {
   with_odd_trip(seed, [8, 16], (trip, edit _) => {
-    routes = quickest_routes(trip.plan)
-    expected = List.filled_by(trip.plan.points.size, spot => trip.best_journey(routes, spot))
+    by_passages = quickest_routes(trip.plan, spot => trip.plan.is_passage[spot])
+    routes = quickest_routes(trip.plan, _ => true)
+    expected =
+      List.filled_by(trip.plan.points.size, spot => trip.best_journey(by_passages, routes, spot))
     var search = Search.new(trip, none)
     found = search.rest().map(each => (Int(each.spot), each.cost, each.since))
     expect found.sorted() == expected.filter_map(each => each)

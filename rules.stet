@@ -1,4 +1,5 @@
-// The terms in which locator.stet's claims state the package's rules.
+// The terms in which locator.stet's claims state the package's rules. Wherever they compare scores,
+// a spot with no readings comes last.
 part of locator
 
 // Whether the scan has fewer than this many of the survey's beacons.
@@ -9,10 +10,10 @@ spec fn Mall.hears_too_few(self, scan: Scan, min_beacons: Int) -> Bool {
 // No spot scores less than this one, it's within 6 dB of the scan in all, and the other floors
 // are clearly behind.
 spec fn Mall.is_clear_match(self, spot: Int, scan: Scan) -> Bool {
-  score = @signals.score(spot, scan.readings)
+  score = @signals.rival_score(spot, scan.readings)
   0 <= spot < @plan.places.size and score < 24 and every other, place in @plan.places {
     lead = if place.floor == @plan.places[spot].floor { 0 } else { 48 }
-    @signals.score(other, scan.readings) >= score + lead
+    @signals.rival_score(other, scan.readings) >= score + lead
   }
 }
 
@@ -28,14 +29,15 @@ spec fn Mall.rules_out(self, floor: Int, scan: Scan) -> Bool {
   any rival in 0..@plan.places.size {
     every spot, place in @plan.places {
       place.floor != floor
-        or @signals.score(spot, scan.readings) >= @signals.score(rival, scan.readings) + 48
+        or @signals.rival_score(spot, scan.readings)
+          >= @signals.rival_score(rival, scan.readings) + 48
     }
   }
 }
 
 spec fn Mall.trails_by_at_most(self, spot: Int, scan: Scan, lag: Int) -> Bool {
   every other in 0..@plan.places.size {
-    @signals.score(spot, scan.readings) <= @signals.score(other, scan.readings) + lag
+    @signals.rival_score(spot, scan.readings) <= @signals.rival_score(other, scan.readings) + lag
   }
 }
 

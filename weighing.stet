@@ -1,5 +1,5 @@
 // Finds the spots where the courier could be, each with the cost of getting there plus its score.
-// Those that trail too far to matter may be left out.
+// Those with no readings are left out, and so may be those that trail too far to matter.
 import ./choice { floor_lead, plausible_lag }
 import ./comparison { Comparison }
 import ./reach { Candidate, Leg, Search, Trip }
@@ -35,7 +35,7 @@ pub spec fn Weighed.is_anywhere(self, comparison: Comparison, now: Moment) -> Bo
 }
 
 pub fn anywhere(edit comparison: Comparison, now: Moment) -> Weighed {
-  proved require comparison.spot_count() > 0
+  proved require comparison.has_best()
   claim identical(comparison.query, old comparison.query) and result.is_scored_in(comparison)
   claim result.is_anywhere(comparison, now)
 
@@ -50,6 +50,7 @@ pub fn is_long(trip: Trip) -> Bool { trip.now - trip.then > short_gap }
 
 pub fn within_reach(edit comparison: Comparison, trip: Trip) -> Weighed {
   proved require trip.is_sound() and trip.plan.places.size == comparison.spot_count()
+  proved require comparison.has_best()
   claim identical(comparison.query, old comparison.query) and result.is_scored_in(comparison)
   claim result.is_from(trip)
 
@@ -61,6 +62,7 @@ pub fn within_reach(edit comparison: Comparison, trip: Trip) -> Weighed {
     search_all(trip)
   }
 
+  weighed.candidates.retain(each => comparison.query.signals.has_readings(each.spot))
   spec reached = weighed.candidates
   for i in 0..weighed.candidates.size {
     invariant identical(comparison.query, old comparison.query)
@@ -93,6 +95,7 @@ fn search_all(trip: Trip) -> Weighed {
 
 fn toward_best_match(edit comparison: Comparison, trip: Trip) -> Weighed {
   proved require trip.is_sound() and trip.plan.places.size == comparison.spot_count()
+  proved require comparison.has_best()
   claim identical(comparison.query, old comparison.query) and result.is_scored_in(comparison)
   claim result.is_from(trip)
 
@@ -103,14 +106,14 @@ fn toward_best_match(edit comparison: Comparison, trip: Trip) -> Weighed {
     invariant identical(search.trip, trip)
       and trip.explains_all(search.legs, reached)
       and reach.are_affordable(reached)
-    invariant reached.size > 0 or search.is_fresh()
+    invariant every kept in reached { comparison.query.signals.is_rival(kept.spot) }
 
-    reached.push(each)
+    if comparison.query.signals.has_readings(each.spot) { reached.push(each) }
     if each.spot == best { break }
   }
 
   // Any spot that's been reached sets a limit, and the best match usually sets the tightest.
-  last = reached.last() else panic("a search reaches its starts")
+  last = reached.last() else return Weighed { candidates: [] }
   total = last.cost + comparison.score(last.spot)
   var limit = total + relevant_lag
   if last.spot == best {

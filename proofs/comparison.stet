@@ -79,8 +79,7 @@ spec fn Tile.is_from(self, scan: Query) -> Bool {
     and every k in 0..lanes {
       @least <= @scored.scores[k]
         and (@scored.biases[k] != 0 or @scored.scores[k] >= scan.unshared_score())
-        and @scored.scores[k]
-          == if first + k < scan.slot_count() { scan.score_at(first + k) } else { Int.max_value() }
+        and @scored.scores[k] == scan.rival_score_at(first + k)
     }
 }
 

@@ -44,8 +44,10 @@ proof fn reaches_next(trip: Trip, left: Moment, rides: [Hop], hop: Hop, since: M
   require hop.is_listed(trip.plan)
 
   spec ms = plan.travel_ms(trip.plan.places[hop.from], trip.plan.places[hop.to], hop.way)
+  spec soonest = left + Duration.from_ms(ms)
 
-  require since == max(left + Duration.from_ms(ms), trip.then), since <= trip.now
+  require since == if trip.plan.is_passage[hop.to] { soonest } else { max(soonest, trip.then) }
+  require since <= trip.now
 
   spec more = if hop.way is :walk { rides } else { rides + [hop] }
   claim if trip.gets_to(hop.from, left) { trip.gets_to(hop.to, since) }

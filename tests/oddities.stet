@@ -14,7 +14,7 @@ pub fn Oddity.new(max_spots: Int, scan_count: Size, edit rng: Rng) -> Oddity {
 }
 
 // The spots all sound much alike, and the courier scans often, and stays a while at each. So a
-// track is easily left behind, by a link that's long or missing, or a spot with no readings.
+// track is easily left behind, by a link that's long or missing.
 pub fn Oddity.lingering(scan_count: Size, edit rng: Rng) -> Oddity {
   var spots = odd_spots(rng.between(2, 8), edit rng)
   for edit spot in spots {

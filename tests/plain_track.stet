@@ -46,10 +46,14 @@ pub fn PlainTrack.update(edit self, scan: Scan) -> Answer {
   if heard.size < @min_beacons { return :unknown(:too_few_beacons) }
 
   scores = @surveyed.map(strengths => plain.score(strengths, heard))
-  best = scores.find_min_by(score => score) else panic("a spot heard these beacons")
+  rivals = List.filled_by(scores.size, spot => spot).filter(spot => not @is_passage(spot))
+  best = rivals.min_by(spot => scores[spot]) else panic("a spot heard these beacons")
   if not @fits(best, heard) { return :unknown(:no_match) }
 
-  weighed = @reach(scan.time).map(each => Candidate { ..each, cost: each.cost + scores[each.spot] })
+  weighed = @reach(scan.time)
+    .filter(each => not @is_passage(each.spot))
+    .map(each => Candidate { ..each, cost: each.cost + scores[each.spot] })
+  if weighed.is_empty() { return :unknown(:out_of_reach) }
   floor = @pick_floor(weighed) else return :unknown(:floor_unclear)
   ranked = weighed
     .filter(each => @places[each.spot].floor == floor)
@@ -131,6 +135,8 @@ fn PlainTrack.fewest_rides(self, start: Int, counter: Place) -> List<Ride>? {
   rides
 }
 
+fn PlainTrack.is_passage(self, spot: Int) -> Bool { @surveyed[spot].is_empty() }
+
 fn PlainTrack.moved_beacons(self) -> List<Text> {
   @strikes.filter((_, strikes) => strikes >= 3).keys().sorted()
 }
@@ -156,7 +162,8 @@ fn PlainTrack.reach(self, now: Moment) -> List<Candidate> {
     earliest[here.spot] = here.since
     for exit in @exits[here.spot] {
       ms = (exit.length_cm + if exit.way is :walk { 0 } else { 1000 }) * 1000 / 300
-      since = max(here.since + Duration.from_ms(ms), last.time)
+      var since = here.since + Duration.from_ms(ms)
+      if not @is_passage(exit.to) { since = max(since, last.time) }
       if since > now or (earliest.get(exit.to) is some(time) and time <= since) { continue }
       var rides = copy here.rides
       if exit.way is not :walk {
@@ -184,7 +191,7 @@ fn PlainTrack.pick_floor(self, weighed: [Candidate]) -> Int? {
 fn PlainTrack.least_on(self, floor: Int, scores: [Int]) -> Int {
   var least = Int.max_value()
   for spot, score in scores {
-    if @places[spot].floor == floor { least = min(least, score) }
+    if @places[spot].floor == floor and not @is_passage(spot) { least = min(least, score) }
   }
 
   least

@@ -7,13 +7,6 @@ import ./stories { story }
 const door = "a-50 b-60 c-70 d-80"
 const counter = "a-56 b-54 c-76 d-74"
 
-fn mall_with_passage() -> Mall {
-  Mall.new(
-    [spot("Door", 0, 0, door), spot("Passage", 0, 1000, ""), spot("Counter", 0, 2000, counter)],
-    [Link { from: "Door", to: "Passage" }, Link { from: "Passage", to: "Counter" }],
-  )
-}
-
 fn mall_with(counter_cm: i32, links: [Link]) -> Mall {
   Mall.new([spot("Door", 0, 0, door), spot("Counter", 0, counter_cm, counter)], links)
 }
@@ -27,32 +20,39 @@ fn leaving_door(heard: Str) -> List<Scan> {
 }
 
 test "a courier is followed across a spot with no readings" {
-  expect story(mall_with_passage(), leaving_door(counter)) == "0 Door, 20 out_of_reach, 23 Counter"
+  mall = Mall.new(
+    [spot("Door", 0, 0, door), spot("Passage", 0, 1000, ""), spot("Counter", 0, 2000, counter)],
+    [Link { from: "Door", to: "Passage" }, Link { from: "Passage", to: "Counter" }],
+  )
+
+  expect story(mall, leaving_door(counter)) == "0 Door, 11 Counter"
 }
 
+// Counter only wins once the walk is cheap enough, which is 15 s after the last fix.
+fn long_walk() -> Mall { mall_with(10_000, [Link { from: "Door", to: "Counter" }]) }
+
 test "a courier is followed along a link of 100 m" {
-  mall = mall_with(10_000, [Link { from: "Door", to: "Counter" }])
-  expect story(mall, leaving_door(counter)) == "0 Door, 20 out_of_reach, 34 Counter"
+  expect story(long_walk(), leaving_door(counter)) == "0 Door, 20 out_of_reach, 34 Counter"
 }
 
 test "a fix that isn't weak ends a run of weak ones" {
   var scans = leaving_door(counter)
   scans[15].readings = readings(door)
-  expect story(mall_with_passage(), scans) == "0 Door, 26 out_of_reach, 29 Counter"
+  expect story(long_walk(), scans) == "0 Door, 26 out_of_reach, 40 Counter"
 }
 
 test "an unknown answer doesn't end a run of weak fixes" {
   var scans = leaving_door(counter)
   scans[15].readings = []
-  expect story(mall_with_passage(), scans)
-    == "0 Door, 15 too_few_beacons, 16 Door, 20 out_of_reach, 23 Counter"
+  expect story(long_walk(), scans)
+    == "0 Door, 15 too_few_beacons, 16 Door, 20 out_of_reach, 34 Counter"
 }
 
 test "an unknown answer doesn't begin a run of weak fixes" {
   var scans = leaving_door(counter)
   scans[10].readings = []
-  expect story(mall_with_passage(), scans)
-    == "0 Door, 10 too_few_beacons, 11 Door, 21 out_of_reach, 24 Counter"
+  expect story(long_walk(), scans)
+    == "0 Door, 10 too_few_beacons, 11 Door, 21 out_of_reach, 35 Counter"
 }
 
 test "a fix that trails by 48 lasts 10 s, and with no link only a restart gets to the better spot" {
