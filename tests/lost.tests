@@ -1,6 +1,8 @@
 // A courier goes upstairs, to somewhere that sounds much like where they were.
-import ../locator { Link, Mall }
+import random
+import ../locator { Link, Mall, Place, Scan, Track }
 import ./helpers { spot }
+import ./oddities { Oddity }
 import ./stories { each_second, story }
 
 const door = "a-50 b-60 c-70 d-80"
@@ -24,4 +26,52 @@ test "they're told that the floor is unclear, if a new track would be" {
 
   scans = each_second(0, 0, gate) + each_second(10, 10, door) + each_second(30, 60, deli)
   expect story(mall, scans) == "0 Gate, 10 Door, 30 out_of_reach, 40 floor_unclear"
+}
+
+// The least time from a spot to each that it leads to, at 3 m/s, with 10 m more for each ride.
+fn least_ms_from(start: Str, odd: Oddity) -> Map<Text, Int> {
+  places = Map.of(odd.spots, each => (copy each.place.name, copy each.place))
+  var times = Map<Text, Int>()
+  times[start] = 0
+  for _ in 0..odd.spots.size {
+    for link in odd.links {
+      (a, b) = (places[link.from], places[link.to])
+      (across, along) = (F64(Int(a.x_cm) - b.x_cm), F64(Int(a.y_cm) - b.y_cm))
+      cm = (across * across + along * along).sqrt().ceil().to_int() else panic("it's finite")
+      ms = (cm + if link.way is :walk { 0 } else { 1000 }) * 1000 / 300
+      for (from, to) in [(a, b), (b, a)].first_items(if link.way is :escalator { 1 } else { 2 }) {
+        left = times.get(from.name) else continue
+        times[to.name] = min(left + ms, times.get(to.name) else left + ms)
+      }
+    }
+  }
+
+  times
+}
+
+test "nobody who's had time to get to their best spot is out of reach after 30 s" (seed: u32) {
+  var rng = random.new(seed)
+  odd = if rng.chance(0.3) { Oddity.new(16, 40, edit rng) } else { Oddity.lingering(80, edit rng) }
+  pace = rng.below(8)
+  mall = Mall.new(odd.spots, odd.links)
+  var track = Track.new(mall, odd.min_beacons), last: (Place, Moment)? = none
+  for i, heard in odd.scans {
+    scan = Scan { ..heard, time: heard.time + i * pace * 1s }
+    if rng.chance(0.05) {
+      counter = odd.spots[rng.below(odd.spots.size)].place
+      _ = track.confirm_pickup(counter.name, scan.time) catch _ { continue }
+      last = (counter, scan.time)
+    }
+
+    answer = track.update(scan)
+    if answer is :found(fix) { last = (fix.nearest, scan.time) }
+    (nearest, time) = last else continue
+    if answer != :unknown(:out_of_reach) or scan.time - time < 30s { continue }
+
+    scores = mall.scores(scan.readings)
+    rivals = List.filled_by(scores.size, at => at).filter(at => odd.spots[at].readings.size > 0)
+    best = rivals.min_by(at => scores[at]) else panic("a spot heard these beacons")
+    ms = least_ms_from(nearest.name, odd).get(odd.spots[best].place.name) else continue
+    expect time + Duration.from_ms(ms) > scan.time
+  }
 }
