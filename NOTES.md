@@ -19,16 +19,18 @@
 13. Once my track takes a pickup, my directions start at that counter, until its next fix, until it's too old or until I restart it.
 14. A pickup that isn't taken leaves my track exactly as it was.
 15. A spot with no readings is never a rival to one that has some, and a way through such spots holds me back no more than one link that takes as long.
+16. Once my last fix is 30 s old, I'm not told `out_of_reach` if I've had time to get to my scan's best spot.
 
 ## Other rules
 - Names of beacons and spots are compared exactly, including their case.
-- For a scan's fix, the nearest spot scores within 120 of the mall's best, and some spot on its floor trails that best by less than 48. Otherwise the answer is `out_of_reach`.
+- For a scan's fix, the nearest spot scores within 120 of the mall's best, and some spot on its floor trails that best by less than 48. Otherwise it's out of reach, and rule 16 applies.
 - A run of weak fixes is timed by the scans' own times, silences included. So after one weak fix and 10 s with no fix, the next has to be one that isn't weak.
 - A beacon that's listed twice in a scan or at a spot counts once, at its strongest.
 - After a pickup at a spot with no readings, a scan gets `out_of_reach` until there's been time to get to a spot that has some.
 - A courier moves at up to 3 m/s along links, and each change of floor counts as 10 m more.
 - A track keeps every plausible spot on its floor. So its nearest spot can jump between them, and a ride may start from one that wasn't the nearest.
 - A track stays on its floor until another one leads by 48, once the cost of getting there is counted. That cost falls as the time since the last fix grows.
+- A fix that's given in place of `out_of_reach` names the rides of the quickest way at 3 m/s, which may not be the way that directions give. It keeps the spots that a new track would, less those that there wasn't time to get to.
 - Two scans may have the same time. One that's louder or quieter throughout than the last fix's isn't a repeat of it.
 - `min_beacons` is at least 2. The nearest spot has to share that many beacons with the scan, and no more than a third of the scan's known beacons may be 15 dB or more off there.
 - A circle reaches halfway along each likely spot's longest walk.

@@ -57,7 +57,9 @@ A fix has the `floor`, the `nearest` spot, an `area` (a circle whose radius is a
 | `too_few_beacons` | The scan has fewer than `min_beacons` of the survey's beacons. |
 | `no_match` | Even its best spot isn't much like it. |
 | `floor_unclear` | It's about as much like two floors, and the track can't tell them apart. |
-| `out_of_reach` | It's like a spot that the courier can't have got to, or is unlikely to have so soon. That passes once they've had time to get there. If it lasts, a link is missing or the track began in the wrong place, so restart it. |
+| `out_of_reach` | It's like a spot that the courier can't have got to, or is unlikely to have so soon. If it lasts, a link is missing or the track is in the wrong place, so restart it. |
+
+`out_of_reach` passes once the last fix is 30 s old, and there has been time since then to get from its nearest spot to the scan's best spot. That's by listed links at 3 m/s, with 10 m more for each ride. The scan then gets a fix at its best spot, with the rides, or `floor_unclear` if a new track would get that.
 
 A fix is *weak* if its nearest spot scores 48 or more worse than the scan's best spot. A scan that would add to a run of weak fixes, 10 s or more after the first of them, gets `out_of_reach` instead. Only a fix that isn't weak, such as a pickup's, or a restart, ends the run.
 

@@ -56,6 +56,9 @@ const weak_lag = 48
 // Noise makes a few weak fixes in a row, but a run that lasts this long has lost the courier.
 const weak_run_limit = 10s
 
+// Once the last fix is this old, a track gives up what it believed in favor of the best spot.
+const lost_after = 30s
+
 // A route only starts from a fix that's this close to the time now.
 const max_fix_age = 30s
 
@@ -429,56 +432,76 @@ fn Track.advance(edit self, scan: Scan) -> Step fails BadStrength | StaleScan {
 
   var comparison = Comparison.new(@mall.signals, known)
   weighed = @weigh(edit comparison, scan.time) else return :stayed(:no_match)
-
-  // After a pickup at a spot with no readings, none that has any may be in reach yet.
-  if weighed.candidates.is_empty() { return :stayed(:out_of_reach) }
-  picked = choice.pick_floor(@mall.plan, weighed.candidates, @floor())
-  prove every spot in 0..@mall.plan.places.size {
-    if @last is none and @mall.is_clear_match(spot, scan) {
-      picked == @mall.plan.places[spot].floor
-    }
-  } by {
-    prove comparison.is_best(spot)
+  may_catch_up = not weighed.missed_best
+  var placing = @place(edit comparison, weighed, scan.time)
+  if may_catch_up and placing is :doubted(:out_of_reach) {
+    placing = @catch_up(edit comparison, scan.time)
   }
 
-  floor = picked else return :stayed(:floor_unclear)
-  spec legs = weighed.legs
+  match take placing {
+    :doubted(doubt) => :stayed(doubt)
+    :placed(next, hops) => {
+      @suspects.observe(comparison, likely_part(next.candidates))
+      latest = LastFix { ..next, strengths }
+      proof suits_repeats(latest, scan, @mall, @min_beacons)
+      @last = latest
+      :moved(hops)
+    }
+  }
+}
+
+// Where a scan puts the courier, and by which changes of floor. The fix has no strengths yet.
+type Placing = placed(LastFix, List<Hop>) | doubted(Doubt)
+
+// Chooses among the spots where the courier could be, and checks that choice against the rest.
+fn Track.place(self, edit comparison: Comparison, take weighed: Weighed, now: Moment) -> Placing {
+  // After a pickup at a spot with no readings, none that has any may be in reach yet.
+  if weighed.candidates.is_empty() { return :doubted(:out_of_reach) }
+
+  picked = choice.pick_floor(@mall.plan, weighed.candidates, @floor())
+  floor = picked else return :doubted(:floor_unclear)
   candidates = choice.shortlist(@mall.plan, take weighed.candidates, floor)
   nearest = candidates[0]
-  prove every spot in 0..@mall.plan.places.size {
-    if @last is none and @mall.is_clear_match(spot, scan) {
-      floor == @mall.plan.places[spot].floor
-        and comparison.true_score(nearest.spot) <= comparison.true_score(spot)
-    }
-  } by {
-    prove comparison.is_best(spot)
-  }
 
   // With no fix, the time since the last one grows, and better spots come within reach.
   is_weak = not comparison.all_score_at_least(comparison.score(nearest.spot) - (weak_lag - 1))
-  weak_since = if is_weak { @last?.weak_since else scan.time } else { none }
-  if weak_since is some(began) and scan.time - began >= weak_run_limit {
-    return :stayed(:out_of_reach)
-  }
+  weak_since = if is_weak { @last?.weak_since else now } else { none }
+  if weak_since is some(began) and now - began >= weak_run_limit { return :doubted(:out_of_reach) }
 
-  prove every each in candidates { comparison.is_scored(each.spot) }
   if not is_believable(edit comparison, @mall.plan, nearest.spot, @min_beacons) {
-    return :stayed(:out_of_reach)
+    return :doubted(:out_of_reach)
   }
 
   var hops = List<Hop>()
   if @last is some(last) {
-    trip = last.trip(@mall.plan, scan.time)
-    prove trip.explains_all(legs, candidates)
+    trip = last.trip(@mall.plan, now)
     hops = trip.hops(weighed.legs, nearest)
     proof reach.rides_change_floors(trip, last.floor, nearest.spot, hops)
   }
 
-  @suspects.observe(comparison, likely_part(candidates))
-  latest = LastFix { time: scan.time, floor, candidates, strengths, weak_since }
-  proof suits_repeats(latest, scan, @mall, @min_beacons)
-  @last = latest
-  :moved(hops)
+  :placed(LastFix { time: now, floor, candidates, strengths: none, weak_since }, hops)
+}
+
+// For a scan that's out of reach. Waiting may never make the way to its best spot cheap enough. So
+// if there's been time to get there, an old fix only says how the courier came, and the scan is
+// judged as a new track would judge it.
+fn Track.catch_up(self, edit comparison: Comparison, now: Moment) -> Placing {
+  last = @last else return :doubted(:out_of_reach)
+  if now - last.time < lost_after { return :doubted(:out_of_reach) }
+
+  best = comparison.best_match().spot
+  starts = [Candidate { spot: last.candidates[0].spot, cost: 0, since: last.time }]
+  trip = Trip { plan: @mall.plan, starts, then: last.time, now }
+  weighed = weighing.afresh(edit comparison, trip)
+  if not weighed.candidates.any(each => each.spot == best) { return :doubted(:out_of_reach) }
+
+  rivals = weighing.anywhere(edit comparison, now).candidates
+  if choice.pick_floor(@mall.plan, rivals, none) is none { return :doubted(:floor_unclear) }
+
+  floor = @mall.plan.points[best].floor
+  candidates = choice.shortlist(@mall.plan, take weighed.candidates, floor)
+  hops = trip.hops(weighed.legs, candidates[0])
+  :placed(LastFix { time: now, floor, candidates, strengths: none, weak_since: none }, hops)
 }
 
 // Returns the spots where the courier could be, or none if the scan matches nowhere.

@@ -10,8 +10,9 @@ const short_gap = 8s
 // A spot that trails the best by more than this changes neither the floor nor the shortlist.
 const relevant_lag = floor_lead + plausible_lag
 
-// The candidates' routes are made of the legs.
-pub data Weighed { candidates: List<Candidate>, legs: List<Leg> = [] }
+// The candidates' routes are made of the legs. If it `missed_best`, a search for the best match
+// found no way there.
+pub data Weighed { candidates: List<Candidate>, legs: List<Leg> = [], missed_best: Bool = false }
 
 // Each candidate is where a journey on the trip ends, and its route has that journey's rides.
 pub spec fn Weighed.is_from(self, trip: Trip) -> Bool {
@@ -113,7 +114,7 @@ fn toward_best_match(edit comparison: Comparison, trip: Trip) -> Weighed {
   }
 
   // Any spot that's been reached sets a limit, and the best match usually sets the tightest.
-  last = reached.last() else return Weighed { candidates: [] }
+  last = reached.last() else return Weighed { candidates: [], missed_best: true }
   total = last.cost + comparison.score(last.spot)
   var limit = total + relevant_lag
   if last.spot == best {
@@ -150,5 +151,23 @@ fn toward_best_match(edit comparison: Comparison, trip: Trip) -> Weighed {
     limit = min(limit, each.cost + score + relevant_lag)
   }
 
-  Weighed { candidates: weighed, legs: search.legs }
+  Weighed { candidates: weighed, legs: search.legs, missed_best: last.spot != best }
+}
+
+// Those of `anywhere`'s candidates that can be reached on the trip. Getting there costs nothing.
+pub fn afresh(edit comparison: Comparison, trip: Trip) -> Weighed {
+  proved require trip.is_sound() and trip.plan.places.size == comparison.spot_count()
+  proved require comparison.has_best()
+  claim identical(comparison.query, old comparison.query) and result.is_scored_in(comparison)
+  claim result.is_from(trip)
+  claim every each in result.candidates { each.cost == comparison.true_score(each.spot) }
+
+  var search = Search.new(trip, comparison.best_match().spot), candidates = List<Candidate>()
+  var wanted = Map.of(comparison.matches(plausible_lag), each => (each.spot, each.score))
+  while not wanted.is_empty() and search.next() is some(each) {
+    cost = wanted.swap_remove(each.spot) else continue
+    candidates.push(Candidate { ..each, cost })
+  }
+
+  Weighed { candidates, legs: search.legs }
 }

@@ -28,6 +28,27 @@ test "they're told that the floor is unclear, if a new track would be" {
   expect story(mall, scans) == "0 Gate, 10 Door, 30 out_of_reach, 40 floor_unclear"
 }
 
+test "they need time to get there from the nearest spot, with no head start" {
+  // The stairs take 40 s, and the courier waits at their foot for a minute.
+  deli = "a-44 b-60 c-70 d-86"
+  spots = [spot("Door", 0, 0, door), spot("Deli", 1, 11_000, deli)]
+  mall = Mall.new(spots, [Link { from: "Door", to: "Deli", way: :stairs }])
+  expect story(mall, each_second(0, 60, door) + each_second(61, 100, deli))
+    == "0 Door, 61 out_of_reach, 100 Deli by stairs from Door"
+}
+
+test "the area has the spots that sound alike, if there was time to get to them too" {
+  deli = "a-44 b-60 c-70 d-86"
+  alike =
+    [("Deli", 0), ("Tea", 3000), ("Wok", 9000)].map(((name, x)) => spot(name, 1, i32(x), deli))
+  walks = [Link { from: "Deli", to: "Tea" }, Link { from: "Tea", to: "Wok" }]
+  stairs = Link { from: "Door", to: "Deli", way: :stairs }
+  mall = Mall.new([spot("Door", 0, 0, door)] + alike, walks + [stairs])
+  :found(fix) =
+    mall.locate(each_second(0, 0, door) + each_second(30, 30, deli)) else panic("no fix")
+  expect fix.area.spots.map(each => each.place.name) == ["Deli", "Tea"]
+}
+
 // The least time from a spot to each that it leads to, at 3 m/s, with 10 m more for each ride.
 fn least_ms_from(start: Str, odd: Oddity) -> Map<Text, Int> {
   places = Map.of(odd.spots, each => (copy each.place.name, copy each.place))

@@ -2,7 +2,9 @@
 // link for each scan. It shares the package's public types, and none of its code or constants.
 //
 // It takes a survey that `Mall.new` accepts, and scans that aren't stale.
-import ../locator { Answer, Area, BadPickup, Fix, Likely, Link, Place, Ride, Scan, Spot, Way }
+import ../locator {
+  Answer, Area, BadPickup, Doubt, Fix, Likely, Link, Place, Ride, Scan, Spot, Way,
+}
 import ./plain
 
 pub type PlainTrack {
@@ -20,6 +22,8 @@ data Exit { to: Int, way: Way, length_cm: Int }
 data Candidate { spot: Int, cost: Int, since: Moment, rides: List<Ride> = [] }
 data LastFix { time: Moment, heard: Map<Text, Int>?, fix: Fix, candidates: List<Candidate> }
 data Gap { db: Int, is_surveyed: Bool }
+
+type Choice = spots(List<Candidate>) | doubt(Doubt)
 
 pub fn PlainTrack.new(spots: [Spot], links: [Link], min_beacons: Int) -> PlainTrack {
   places = spots.map(spot => spot.place)
@@ -46,38 +50,24 @@ pub fn PlainTrack.update(edit self, scan: Scan) -> Answer {
   if heard.size < @min_beacons { return :unknown(:too_few_beacons) }
 
   scores = @surveyed.map(strengths => plain.score(strengths, heard))
-  rivals = List.filled_by(scores.size, spot => spot).filter(spot => not @is_passage(spot))
+  rivals = @anywhere(scan.time).map(each => each.spot)
   best = rivals.min_by(spot => scores[spot]) else panic("a spot heard these beacons")
   if not @fits(best, heard) { return :unknown(:no_match) }
 
-  weighed = @reach(scan.time)
-    .filter(each => not @is_passage(each.spot))
-    .map(each => Candidate { ..each, cost: each.cost + scores[each.spot] })
-  if weighed.is_empty() { return :unknown(:out_of_reach) }
-  floor = @pick_floor(weighed) else return :unknown(:floor_unclear)
-  ranked = weighed
-    .filter(each => @places[each.spot].floor == floor)
-    .sorted_by(each => (each.cost, each.spot))
-  candidates = ranked
-    .map(each => Candidate { ..each, cost: each.cost - ranked[0].cost })
-    .filter(each => each.cost <= 240)
-  nearest = candidates[0].spot
-  is_beaten = @least_on(floor, scores) - scores[best] >= 48
-  if is_beaten or scores[nearest] - scores[best] > 120 or not @fits(nearest, heard) {
-    return :unknown(:out_of_reach)
+  var choice = @follow(scan.time, heard, scores, best)
+  if choice is :doubt(:out_of_reach) { choice = @catch_up(scan.time, scores, best) }
+  candidates = match choice {
+    :doubt(doubt) => return :unknown(doubt)
+    :spots(spots) => spots
   }
 
-  if scores[nearest] - scores[best] >= 48 {
-    if @weak_run.any(time => scan.time - time >= 10s) { return :unknown(:out_of_reach) }
-    @weak_run.push(scan.time)
-  } else {
-    @weak_run.clear()
-  }
+  nearest = candidates[0].spot
+  if scores[nearest] - scores[best] >= 48 { @weak_run.push(scan.time) } else { @weak_run.clear() }
 
   likely = candidates.filter(each => each.cost < 72)
   @judge_beacons(heard, likely)
   fix = Fix {
-    floor,
+    floor: @places[nearest].floor,
     nearest: @places[nearest],
     area: @area(likely),
     rides: likely[0].rides,
@@ -86,6 +76,50 @@ pub fn PlainTrack.update(edit self, scan: Scan) -> Answer {
 
   @last = LastFix { time: scan.time, heard, fix, candidates }
   :found(fix)
+}
+
+fn PlainTrack.follow(self, now: Moment, heard: Map<Text, Int>, scores: [Int], best: Int) -> Choice {
+  reached = match @last {
+    some(last) => @reach(last.candidates, last.time, now)
+    none => @anywhere(now)
+  }
+
+  weighed = reached.map(each => Candidate { ..each, cost: each.cost + scores[each.spot] })
+  if weighed.is_empty() { return :doubt(:out_of_reach) }
+  floor = @pick_floor(weighed, @last?.fix.floor) else return :doubt(:floor_unclear)
+  candidates = @shortlist(weighed, floor)
+  nearest = candidates[0].spot
+  lag = scores[nearest] - scores[best]
+  is_beaten = @least_on(floor, scores) - scores[best] >= 48
+  is_stuck = lag >= 48 and @weak_run.any(time => now - time >= 10s)
+  if is_beaten or is_stuck or lag > 120 or not @fits(nearest, heard) {
+    return :doubt(:out_of_reach)
+  }
+
+  :spots(candidates)
+}
+
+// The choice in place of `out_of_reach`.
+fn PlainTrack.catch_up(self, now: Moment, scores: [Int], best: Int) -> Choice {
+  last = @last else return :doubt(:out_of_reach)
+  start = Candidate { spot: last.candidates[0].spot, cost: 0, since: last.time }
+  reached = @reach([start], last.time, now)
+  if now - last.time < 30s or not reached.any(each => each.spot == best) {
+    return :doubt(:out_of_reach)
+  }
+
+  as_new = @anywhere(now).map(each => Candidate { ..each, cost: scores[each.spot] })
+  floor = @pick_floor(as_new, none) else return :doubt(:floor_unclear)
+  :spots(@shortlist(reached.map(each => Candidate { ..each, cost: scores[each.spot] }), floor))
+}
+
+fn PlainTrack.shortlist(self, weighed: [Candidate], floor: Int) -> List<Candidate> {
+  ranked = weighed
+    .filter(each => @places[each.spot].floor == floor)
+    .sorted_by(each => (each.cost, each.spot))
+  ranked
+    .map(each => Candidate { ..each, cost: each.cost - ranked[0].cost })
+    .filter(each => each.cost <= 240)
 }
 
 pub fn PlainTrack.confirm_pickup(edit self, counter: Str, time: Moment) -> Fix fails BadPickup {
@@ -141,21 +175,24 @@ fn PlainTrack.moved_beacons(self) -> List<Text> {
   @strikes.filter((_, strikes) => strikes >= 3).keys().sorted()
 }
 
+fn PlainTrack.anywhere(self, now: Moment) -> List<Candidate> {
+  List
+    .filled_by(@places.size, spot => Candidate { spot, cost: 0, since: now })
+    .filter(each => not @is_passage(each.spot))
+}
+
 // Every spot where the courier could be, with the cost of getting there. A dearer arrival that's
 // earlier may get further, so the search goes on from that too.
-fn PlainTrack.reach(self, now: Moment) -> List<Candidate> {
-  last =
-    @last else return List.filled_by(@places.size, spot => Candidate { spot, cost: 0, since: now })
-
-  ms_per_cost = ((now - last.time).ms() / 2 + 1000) / 24
+fn PlainTrack.reach(self, starts: [Candidate], then: Moment, now: Moment) -> List<Candidate> {
+  ms_per_cost = ((now - then).ms() / 2 + 1000) / 24
   var queue = Heap<Candidate>(), reached = List<Candidate>(), earliest = Map<Int, Moment>()
-  for start in last.candidates {
+  for start in starts {
     queue.push(Candidate { ..start, cost: start.cost * ms_per_cost, rides: [] }, is_cheaper)
   }
 
   while queue.pop(is_cheaper) is some(here) {
     if earliest.get(here.spot) is some(time) and time <= here.since { continue }
-    if not earliest.has(here.spot) {
+    if not earliest.has(here.spot) and not @is_passage(here.spot) {
       reached.push(Candidate { ..here, cost: here.cost / ms_per_cost })
     }
 
@@ -163,7 +200,7 @@ fn PlainTrack.reach(self, now: Moment) -> List<Candidate> {
     for exit in @exits[here.spot] {
       ms = (exit.length_cm + if exit.way is :walk { 0 } else { 1000 }) * 1000 / 300
       var since = here.since + Duration.from_ms(ms)
-      if not @is_passage(exit.to) { since = max(since, last.time) }
+      if not @is_passage(exit.to) { since = max(since, then) }
       if since > now or (earliest.get(exit.to) is some(time) and time <= since) { continue }
       var rides = copy here.rides
       if exit.way is not :walk {
@@ -181,10 +218,10 @@ fn is_cheaper(a: Candidate, b: Candidate) -> Bool {
   (a.cost, a.since, a.spot) < (b.cost, b.since, b.spot)
 }
 
-fn PlainTrack.pick_floor(self, weighed: [Candidate]) -> Int? {
+fn PlainTrack.pick_floor(self, weighed: [Candidate], current: Int?) -> Int? {
   least = try weighed.map(each => each.cost).min()
   floors = weighed.filter(each => each.cost - least < 48).map(each => @places[each.spot].floor)
-  if @last is some(last) and floors.has(last.fix.floor) { return last.fix.floor }
+  if current is some(floor) and floors.has(floor) { return floor }
   if floors.all(floor => floor == floors[0]) { floors[0] } else { none }
 }
 
