@@ -1,0 +1,22 @@
+// A beacon that hasn't moved shouldn't be reported, even while the track is at the wrong spot.
+import ../locator { Link, Mall }
+import ./helpers { spot }
+import ./stories { each_second, story }
+
+const door = "a-50 b-60 c-70 d-80 e-85"
+const deli = "a-50 b-60 c-70 d-80 e-60"
+
+fn corridor() -> Mall {
+  spots = [spot("Door", 0, 0, door), spot("Deli", 0, 6000, deli)]
+  Mall.new(spots, [Link { from: "Door", to: "Deli" }])
+}
+
+test "a beacon isn't blamed for a track that's left behind" {
+  expect story(corridor(), each_second(0, 23, door) + each_second(24, 60, deli))
+    == "0 Door, 34 out_of_reach, 44 Deli"
+}
+
+test "one that's far off at the best spot too is still reported" {
+  expect story(corridor(), each_second(0, 2, "a-50 b-60 c-70 d-80 e-45"))
+    == "0 Deli, 2 Deli with e moved"
+}
