@@ -356,6 +356,9 @@ pub fn Track.update(edit self, scan: Scan) -> Answer fails BadStrength | StaleSc
     }
   }
 
+  // The harm: a beacon is blamed for a scan that's exactly some spot's survey.
+  claim if @mall.has_perfect_match(scan) { @suspects.are_no_worse(old @suspects) }
+
   // The harm: a courier is told one floor, while their scan clearly says another.
   claim if succeeds and result is :found(fix) { not @mall.rules_out(fix.floor, scan) }
 

@@ -26,6 +26,11 @@ pub spec fn Suspects.are_within(self, beacon_count: Int) -> Bool {
 
 pub spec fn Suspects.is_empty(self) -> Bool { @strikes.is_empty() }
 
+// No beacon has more strikes than it had before.
+pub spec fn Suspects.are_no_worse(self, before: Suspects) -> Bool {
+  every beacon, count in @strikes { count <= (before.strikes.get(beacon) else 0) }
+}
+
 pub fn Suspects.new() -> Suspects { Suspects { strikes: Map() } }
 
 // Judges a scan that was taken at one of these spots, which are likeliest first. A beacon only gets

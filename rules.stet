@@ -17,6 +17,11 @@ spec fn Mall.is_clear_match(self, spot: Int, scan: Scan) -> Bool {
   }
 }
 
+// Some spot with readings scores 0, as it does for its own survey.
+spec fn Mall.has_perfect_match(self, scan: Scan) -> Bool {
+  any spot in 0..@plan.places.size { @signals.rival_score(spot, scan.readings) == 0 }
+}
+
 // Whether the place is a surveyed one, whose score is within `lag` of the least.
 spec fn Mall.is_near_best(self, place: Place, scan: Scan, lag: Int) -> Bool {
   any spot in 0..@plan.places.size {
