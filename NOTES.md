@@ -20,6 +20,7 @@
 14. A pickup that isn't taken leaves my track exactly as it was.
 15. A spot with no readings is never a rival to one that has some, and a way through such spots holds me back no more than one link that takes as long.
 16. Once my last fix is 30 s old, I'm not told `out_of_reach` if I've had time to get to my scan's best spot.
+17. A scan that's exactly some spot's survey never counts against a beacon.
 
 ## Other rules
 - Names of beacons and spots are compared exactly, including their case.
@@ -34,7 +35,7 @@
 - Two scans may have the same time. One that's louder or quieter throughout than the last fix's isn't a repeat of it.
 - `min_beacons` is at least 2. The nearest spot has to share that many beacons with the scan, and no more than a third of the scan's known beacons may be 15 dB or more off there.
 - A circle reaches halfway along each likely spot's longest walk.
-- A beacon gets a strike at each scan's fix where it's 15 dB or more off at every likely spot, up to 8 strikes. It loses one where it's within 5 dB of the nearest spot's survey, and is reported while it has 3 or more. One that isn't heard gets none. A restart clears them all.
+- A beacon gets a strike at each scan's fix where it's 15 dB or more off at every likely spot and at the scan's best spot, up to 8 strikes. It loses one where it's within 5 dB of the nearest spot's survey, and is reported while it has 3 or more. One that isn't heard gets none. A restart clears them all.
 - A beacon that's reported as moved still counts in the scores.
 - A pickup's fix isn't weak, so it ends a run of weak fixes.
 - A pickup has no scan, so no scan is a repeat of it. One at the pickup's own time is new evidence, even if the track had it just before the pickup.

@@ -444,7 +444,7 @@ fn Track.advance(edit self, scan: Scan) -> Step fails BadStrength | StaleScan {
   match take placing {
     :doubted(doubt) => :stayed(doubt)
     :placed(next, hops) => {
-      @suspects.observe(comparison, likely_part(next.candidates))
+      @suspects.observe(edit comparison, likely_part(next.candidates))
       latest = LastFix { ..next, strengths }
       proof suits_repeats(latest, scan, @mall, @min_beacons)
       @last = latest

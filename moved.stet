@@ -34,24 +34,28 @@ pub spec fn Suspects.are_no_worse(self, before: Suspects) -> Bool {
 pub fn Suspects.new() -> Suspects { Suspects { strikes: Map() } }
 
 // Judges a scan that was taken at one of these spots, which are likeliest first. A beacon only gets
-// a strike if none of them explains it.
-pub fn Suspects.observe(edit self, comparison: Comparison, likely: [Candidate]) {
-  spec beacon_count = comparison.query.signals.beacons.names.size
+// a strike if none of them explains it. The track may be wrong, so nor must the scan's best spot.
+pub fn Suspects.observe(edit self, edit comparison: Comparison, likely: [Candidate]) {
+  spec beacon_count = (old comparison).query.signals.beacons.names.size
   proved require @are_within(beacon_count)
     and likely.size > 0
     and comparison.has_gaps(likely[0].spot)
-  proved require every each in likely { comparison.is_scored(each.spot) }
+  proved require comparison.has_best() and every each in likely { comparison.is_scored(each.spot) }
   claim @are_within(beacon_count)
 
-  nearest = comparison.gaps(likely[0].spot) else panic("the scan fits the likeliest spot")
-  beacons = comparison.query.known.beacons
-  for i, beacon in beacons {
-    if nearest.at(i).is_wild() and not likely[1..].any(each => explains(comparison, each.spot, i)) {
-      edit strikes = @strikes.get_or_insert(beacon, 0)
+  // Most scans have no such beacon, and don't need their best spot found.
+  wild = wild_at_all(comparison, likely)
+  if not wild.is_empty() {
+    best = comparison.best_match().spot
+    for i in wild {
+      if explains(comparison, best, i) { continue }
+      edit strikes = @strikes.get_or_insert(comparison.query.known.beacons[i], 0)
       strikes = min(strikes + 1, max_strikes)
     }
   }
 
+  nearest = comparison.gaps(likely[0].spot) else panic("the scan fits the likeliest spot")
+  beacons = comparison.query.known.beacons
   for position in reverse 0..@strikes.size {
     invariant position <= @strikes.size
 
@@ -63,6 +67,23 @@ pub fn Suspects.observe(edit self, comparison: Comparison, likely: [Candidate]) 
       if @strikes.value_at(position) == 0 { @strikes.swap_remove(beacon) }
     }
   }
+}
+
+// The positions of the scan's beacons that none of the likely spots explains.
+fn wild_at_all(comparison: Comparison, likely: [Candidate]) -> List<Size> {
+  proved require likely.size > 0 and comparison.has_gaps(likely[0].spot)
+  proved require every each in likely { comparison.is_scored(each.spot) }
+  claim every i in result { i < comparison.query.known.beacons.size }
+
+  nearest = comparison.gaps(likely[0].spot) else panic("the scan fits the likeliest spot")
+  var wild = List<Size>()
+  for i in 0..comparison.query.known.beacons.size {
+    if nearest.at(i).is_wild() and not likely[1..].any(each => explains(comparison, each.spot, i)) {
+      wild.push(i)
+    }
+  }
+
+  wild
 }
 
 fn explains(comparison: Comparison, spot: Size, beacon_position: Size) -> Bool {

@@ -65,7 +65,7 @@ pub fn PlainTrack.update(edit self, scan: Scan) -> Answer {
   if scores[nearest] - scores[best] >= 48 { @weak_run.push(scan.time) } else { @weak_run.clear() }
 
   likely = candidates.filter(each => each.cost < 72)
-  @judge_beacons(heard, likely)
+  @judge_beacons(heard, likely, best)
   fix = Fix {
     floor: @places[nearest].floor,
     nearest: @places[nearest],
@@ -256,8 +256,8 @@ fn PlainTrack.fits(self, spot: Int, heard: Map<Text, Int>) -> Bool {
     and 3 * gaps.count((_, gap) => gap.db >= 15) <= gaps.size
 }
 
-fn PlainTrack.judge_beacons(edit self, heard: Map<Text, Int>, likely: [Candidate]) {
-  gaps = likely.filter_map(each => @gaps(each.spot, heard))
+fn PlainTrack.judge_beacons(edit self, heard: Map<Text, Int>, likely: [Candidate], best: Int) {
+  gaps = (likely.map(each => each.spot) + [best]).filter_map(spot => @gaps(spot, heard))
   for beacon, nearest in gaps[0] {
     strikes = @strikes.get(beacon) else 0
     if gaps.all(at_spot => at_spot[beacon].db >= 15) {
