@@ -196,3 +196,27 @@ test "a pickup on a floor that no ride leads to needs a restart" {
   track.restart()
   expect text_of(track.confirm_pickup("Deli", at(20))) == "Deli on 1: Deli within 200 of (0, 0)"
 }
+
+// The courier is at Door. No walk leads to the elevator, which lands nearest to Deli.
+fn track_by_stairs(walks: [Link]) -> Track {
+  below = [spot("Door", 0, 0, "a-50 b-60 c-70 d-80"), spot("Dock", 0, 9000, "")]
+  above = [spot("Far", 1, -3000, ""), spot("Deli", 1, 0, ""), spot("Store", 1, 500, "")]
+  stairs = Link { from: "Door", to: "Far", way: :stairs }
+  elevator = Link { from: "Dock", to: "Store", way: :elevator }
+  var track = Track.new(Mall.new(below[..] + above, walks + [stairs, elevator]))
+  expect see(edit track, 0, "a-50 b-60 c-70 d-80") == "Door"
+  track
+}
+
+test "a pickup names the rides that the courier could have taken" {
+  var track = track_by_stairs([Link { from: "Far", to: "Deli" }])
+  expect text_of(track.confirm_pickup("Deli", at(each(1, 3600))))
+    == "Deli on 1: Deli within 1500 of (0, 0), stairs from Door to Far"
+}
+
+test "a pickup with no route is refused on another floor, and taken on the track's own" {
+  var track = track_by_stairs([])
+  expect track.confirm_pickup("Deli", at(1)) fails :no_ride(0, 1)
+  expect directions(track, at(1)) == "0 ms from Door, as of 0 s"
+  expect text_of(track.confirm_pickup("Dock", at(2))) == "Dock on 0: Dock within 200 of (9000, 0)"
+}
