@@ -268,6 +268,11 @@ pub fn Track.confirm_pickup(edit self, counter: Str, time: Moment) -> Fix fails 
     @floor() == start
   }
 
+  // The harm: the fix names rides that nobody could have taken.
+  claim if succeeds and old @last is some(before) and not result.rides.is_empty() {
+    result.has_rides_from(@mall.plan.places[before.candidates[0].spot], @mall.plan)
+  }
+
   // The harm: a courier can't correct a track that's at the wrong spot of their floor.
   claim every place in @mall.plan.places {
     if place.name == counter and old @last is some(last) and last.floor == place.floor {

@@ -132,6 +132,29 @@ spec fn Fix.was_reached_from(self, start: Int, layout: Plan) -> Bool {
     and @floor == if @rides.size == 0 { start } else { @rides[@rides.size - 1].to.floor }
 }
 
+// The route leads from one place to the other, by listed links, in the time that it gives.
+spec fn is_route(whole: Route, start: Place, end: Place, layout: Plan) -> Bool {
+  whole.start == start and whole.end == end and Request {}.permits_route(layout, whole)
+}
+
+// Each ride is a link of one route from the start to the nearest spot, and no route is quicker.
+spec fn Fix.has_rides_from(self, start: Place, layout: Plan) -> Bool {
+  any whole: Route {
+    is_route(whole, start, @nearest, layout)
+      and (every ride in @rides { ride.is_on(whole.legs) })
+      and every other: Route {
+        not is_route(other, start, @nearest, layout) or whole.time_ms <= other.time_ms
+      }
+  }
+}
+
+spec fn Ride.is_on(self, legs: [Leg]) -> Bool {
+  any leg in legs {
+    leg.way == @way
+      and any i in 1..leg.places.size { leg.places[i - 1] == @from and leg.places[i] == @to }
+  }
+}
+
 // A journey on the trip ends at the nearest spot, and its rides are the fix's.
 spec fn Fix.is_end_of(self, trip: Trip) -> Bool {
   any journey: Journey {

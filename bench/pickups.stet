@@ -16,7 +16,8 @@ fn main() -> u8 {
 
   var rng = random.new(1)
   venue = Venue.new(5, 40, 100, edit rng)
-  var track = Track.new(Mall.new(venue.spots, venue.links))
+  mall = Mall.new(venue.spots, venue.links)
+  var track = Track.new(mall)
   var model = PlainTrack.new(venue.spots, venue.links, 4)
   var level = List<Duration>(), with_rides = List<Duration>()
   for i in 0..count {
@@ -25,7 +26,7 @@ fn main() -> u8 {
     fix = track.confirm_pickup(counter, Moment.from_seconds(i))
     edit times = if fix.rides.is_empty() { level } else { with_rides }
     times.push(Clock.monotonic() - began)
-    if i < checked_count and fix != model.confirm_pickup(counter, Moment.from_seconds(i)) {
+    if i < checked_count and fix != model.confirm_pickup(counter, Moment.from_seconds(i), mall) {
       Log.line("the plain version disagrees for pickup {i}")
       return 1
     }

@@ -12,12 +12,13 @@ fn outcome(confirm: fn() -> Fix fails BadPickup) -> Outcome {
 
 // Whether their answers are all the same, and the track's directions start at its last fix.
 pub fn answers_match(odd: Oddity, edit rng: Rng) -> Bool {
-  var track = Track.new(Mall.new(odd.spots, odd.links), odd.min_beacons)
+  mall = Mall.new(odd.spots, odd.links)
+  var track = Track.new(mall, odd.min_beacons)
   var model = PlainTrack.new(odd.spots, odd.links, odd.min_beacons)
   var last: (Fix, Moment)? = none
   for i, pickups in oddities.odd_pickups(odd.spots, odd.scans, edit rng) {
     for each in pickups {
-      expected = outcome(() => model.confirm_pickup(each.counter, each.time))
+      expected = outcome(() => model.confirm_pickup(each.counter, each.time, mall))
       if outcome(() => track.confirm_pickup(each.counter, each.time)) != expected { return false }
       if expected is :taken(fix) { last = (fix, each.time) }
     }

@@ -1,9 +1,10 @@
 // The plain version of a track, which defines its answers. It scores every spot and searches every
-// link for each scan. It shares the package's public types, and none of its code or constants.
+// link for each scan. It shares the package's public types, and none of its code or constants,
+// apart from the directions to a pickup.
 //
 // It takes a survey that `Mall.new` accepts, and scans that aren't stale.
 import ../locator {
-  Answer, Area, BadPickup, Doubt, Fix, Likely, Link, Place, Ride, Scan, Spot, Way,
+  Answer, Area, BadPickup, Doubt, Fix, Likely, Link, Mall, Place, Request, Ride, Scan, Spot, Way,
 }
 import ./plain
 
@@ -122,13 +123,24 @@ fn PlainTrack.shortlist(self, weighed: [Candidate], floor: Int) -> List<Candidat
     .filter(each => each.cost <= 240)
 }
 
-pub fn PlainTrack.confirm_pickup(edit self, counter: Str, time: Moment) -> Fix fails BadPickup {
+// Any quickest path will do for directions, so a pickup takes the mall's own. plain_route.stet
+// judges those.
+pub fn PlainTrack.confirm_pickup(
+  edit self,
+  counter: Str,
+  time: Moment,
+  mall: Mall,
+) -> Fix fails BadPickup {
   spot = @places.find_where(place => place.name == counter) else fail :unknown_spot(counter)
   nearest = @places[spot]
   var rides = List<Ride>()
   if @last is some(last) {
     if time < last.time { fail :stale(time, last.time) }
-    rides = @fewest_rides(last.fix.floor, nearest) else fail :no_ride(last.fix.floor, nearest.floor)
+    if nearest.floor != last.fix.floor {
+      rides = rides_between(last.fix.nearest, nearest, mall) else {
+        fail :no_ride(last.fix.floor, nearest.floor)
+      }
+    }
   }
 
   candidates: List<Candidate> = [Candidate { spot, cost: 0, since: time }]
@@ -139,34 +151,14 @@ pub fn PlainTrack.confirm_pickup(edit self, counter: Str, time: Moment) -> Fix f
   fix
 }
 
-// Counts the rides to every floor, and then works back from the counter.
-fn PlainTrack.fewest_rides(self, start: Int, counter: Place) -> List<Ride>? {
-  var listed = List<Ride>()
-  for from, exits in @exits {
-    for exit in exits.filter(each => each.way is not :walk) {
-      listed.push(Ride { from: @places[from], to: @places[exit.to], way: exit.way })
-    }
-  }
+fn rides_between(start: Place, end: Place, mall: Mall) -> List<Ride>? {
+  directions = mall.route(start.name, Request { stops: [end.name] }) catch _ { panic("they're spots") }
+  :found(route) = directions else return none
+  links = route.legs.flat_map(leg => List.filled_by(leg.places.size - 1, i => {
+    Ride { from: leg.places[i], to: leg.places[i + 1], way: leg.way }
+  }))
 
-  var counts = Map.of_pairs([(start, 0)])
-  for count in 0..Set.of(@places.map(place => place.floor)).size {
-    for ride in listed {
-      if counts.get(ride.from.floor) == count and not counts.has(ride.to.floor) {
-        counts[ride.to.floor] = count + 1
-      }
-    }
-  }
-
-  var rides = List<Ride>(), next = copy counter
-  for count in reverse 0..(try counts.get(counter.floor)) {
-    options =
-      listed.filter(ride => ride.to.floor == next.floor and counts.get(ride.from.floor) == count)
-    ride = try options.min_by(each => distance_cm(each.to, next.x_cm, next.y_cm))
-    rides.insert(0, ride)
-    next = ride.from
-  }
-
-  rides
+  links.filter(link => link.from.floor != link.to.floor)
 }
 
 fn PlainTrack.is_passage(self, spot: Int) -> Bool { @surveyed[spot].is_empty() }
