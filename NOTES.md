@@ -1,7 +1,7 @@
 # Notes
 
 ## Open questions
-- **Should a pickup be able to change floors where no listed ride does?** The pickup ticket says that a pickup is taken however far it is from the last fix. But SPEC.md and rule 2 say that a track only changes floors by a listed stair, escalator or elevator, unless it's restarted, and the ticket doesn't lift that. So the rule is kept. A pickup on another floor is taken, however soon, if listed rides lead there from the track's floor, and its fix names them. If none do, as at the foot of an escalator that only goes up, it's refused with `no_ride`. The app can then restart the track and give the pickup again.
+None.
 
 ## Rules that must always hold
 1. A spot's score, and a track's answer, are exactly those that the plain versions give.
@@ -21,6 +21,7 @@
 15. A spot with no readings is never a rival to one that has some, and a way through such spots holds me back no more than one link that takes as long.
 16. Once my last fix is 30 s old, I'm not told `out_of_reach` if I've had time to get to my scan's best spot.
 17. A scan that's exactly some spot's survey never counts against a beacon.
+18. My pickup's rides lie on a route from my last fix to the counter.
 
 ## Other rules
 - Names of beacons and spots are compared exactly, including their case.
@@ -39,7 +40,7 @@
 - A beacon that's reported as moved still counts in the scores.
 - A pickup's fix isn't weak, so it ends a run of weak fixes.
 - A pickup has no scan, so no scan is a repeat of it. One at the pickup's own time is new evidence, even if the track had it just before the pickup.
-- A pickup on another floor names the fewest rides that lead there from the track's floor, whatever walks are listed between them. Working back from the counter, each is the one that lands nearest to where the courier went next. Of equally near ones, it's the one from the spot that was listed first, and then the link that was.
+- A pickup on another floor takes its route from the last fix however old that is, with nothing closed or avoided. An elevator that passes a floor's spot gives a ride for each of its links.
 - A pickup with several mistakes is refused for an unknown spot first, and then for its time.
 - A route can pass a stop before its turn, if that order is as quick and the app listed it so. The stop's time is when its turn comes. That goes for a stop at the start, too.
 - Riding an elevator past a stop's floor doesn't reach the stop.

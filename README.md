@@ -105,7 +105,7 @@ It counts as the last fix, at the pickup's time. So directions start there for 3
 
 **Confirming the wrong counter misleads the track.** Nothing checks a pickup against the scans. Directions then start at the wrong counter, and later scans get `out_of_reach` or a wrong fix, which can last for good where two counters sound alike. To put that right, confirm the right counter, or restart the track.
 
-A pickup on another floor still needs listed stairs, escalators or elevators that lead there from the track's floor. Its fix's `rides` are the fewest that do, and land as near to the counter as they can. The courier may have taken others.
+A pickup on another floor needs a route from the last fix's nearest spot to the counter. Its fix's `rides` are those that directions give for that, and it takes as long to answer as they do. The courier may have taken others.
 
 A pickup that fails with `BadPickup` leaves the track as it was:
 
@@ -113,7 +113,7 @@ A pickup that fails with `BadPickup` leaves the track as it was:
 |-|-|
 | `unknown_spot(name)` | No spot has that name. |
 | `stale(time, last_fix)` | It's older than the last fix. The same time is fine. |
-| `no_ride(from_floor, to_floor)` | No listed rides lead from the track's floor to the counter's. A link is missing or the track is on the wrong floor, so restart it, and give the pickup again. |
+| `no_ride(from_floor, to_floor)` | The counter is on another floor, and no route leads there from the last fix's nearest spot. A link is missing or the track is in the wrong place, so restart it, and give the pickup again. |
 
 ## Directions
 ```stet
@@ -235,14 +235,14 @@ A pickup in that mall takes about 1 µs, or 80 µs if it changes floors. To meas
 
 None of that changes an answer. tests/plain_track.stet scores every spot and searches every link, and is the exact definition.
 
-A route takes one search from its start and one from each stop (paths.stet), and then a table of the least time for each set of stops (order.stet, directions.stet). A pickup on another floor takes one search over the floors (floors.stet).
+A route takes one search from its start and one from each stop (paths.stet), and then a table of the least time for each set of stops (order.stet, directions.stet). A pickup on another floor takes one such search.
 
 ## What's proved
 The rules below are proved, except where they say otherwise. Two things aren't:
 - **That a fix is where the courier really is.** The rules only compare a scan with the surveyed spots, so a scan from somewhere that wasn't surveyed can get a fix too.
 - **That a track which has had a fix, or a pickup, gets one from a later scan.** It usually does, but `out_of_reach` can last for good even where the links are right, as REVIEWS.md shows.
 
-The claims are on the calls in locator.stet, in the terms of rules.stet, journey.stet, floors.stet and scoring.stet, and for routes, of errand.stet, directions.stet and route_rules.stet. Those that compare two calls are in tests/laws.stet.
+The claims are on the calls in locator.stet, in the terms of rules.stet, journey.stet and scoring.stet, and for routes, of errand.stet, directions.stet and route_rules.stet. Those that compare two calls are in tests/laws.stet.
 
 **Scores**
 - `Mall.scores` equals the plain version's scores exactly, for every survey and scan.

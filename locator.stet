@@ -13,7 +13,6 @@ import ./choice
 import ./comparison { Comparison, close_score }
 import ./directions
 import ./errand { Errand }
-import ./floors
 import ./moved { Suspects }
 import ./plan { Plan }
 import ./proofs/shifts
@@ -142,7 +141,7 @@ StaleScan is Shown {
 pub type BadPickup =
   | unknown_spot(Text)
   | stale(time: Moment, last_fix: Moment)
-  | no_ride(from_floor: Int, to_floor: Int)  // Only a restart gets the track to that floor.
+  | no_ride(from_floor: Int, to_floor: Int)  // No route leads there from the last fix.
 
 BadPickup is Shown {
   fn text(self) -> Text {
@@ -227,9 +226,9 @@ pub fn Track.route(self, now: Moment, request: Request) -> Directions fails BadR
 }
 
 // Puts the courier at the spot that has this name, however far that is from the last fix and
-// however soon. If it's on another floor, listed rides still have to lead there.
+// however soon. If it's on another floor, a route still has to lead there from the last fix.
 pub fn Track.confirm_pickup(edit self, counter: Str, time: Moment) -> Fix fails BadPickup {
-  claim never panics except [area.around]
+  claim never panics except [area.around, reach.add_ms, survey.count_of]
   claim succeeds == (old self).must_take(counter, time)
   claim if fails { identical(self, old self) }
 
@@ -284,12 +283,30 @@ pub fn Track.confirm_pickup(edit self, counter: Str, time: Moment) -> Fix fails 
   if @last is some(last) and time < last.time { fail :stale(time, last.time) }
 
   floor = @mall.plan.points[spot].floor
-  start = @floor() else floor
-  hops = floors.rides_to(@mall.plan, start, spot) else fail :no_ride(start, floor)
+  var rides = List<Ride>()
+  if @last is some(last) and last.floor != floor {
+    rides = @mall.rides_to(counter, last.candidates[0].spot) else fail :no_ride(last.floor, floor)
+  }
 
   candidates: List<Candidate> = [Candidate { spot, cost: 0, since: time }]
   @last = LastFix { time, floor, candidates, strengths: none, weak_since: none }
-  @fix_after(hops)
+  Fix { ..@last_fix(), rides }
+}
+
+// The rides that directions give from the start to the counter, or none if there's no route.
+fn Mall.rides_to(self, counter: Str, start: u32) -> List<Ride>? {
+  job = Errand.new(@plan, Request { exits: [counter] }) catch _ { panic("the counter is a spot") }
+  :found(whole) = directions.quickest(job, start, none) else return none
+
+  var rides = List<Ride>()
+  for leg in whole.legs {
+    if leg.way is :walk { continue }
+    for i in 1..leg.places.size {
+      rides.push(Ride { from: leg.places[i - 1], to: leg.places[i], way: leg.way })
+    }
+  }
+
+  rides
 }
 
 // Takes the next scan. Only a fix changes the track, and not if its scan is a repeat of the last's.

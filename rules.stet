@@ -92,11 +92,14 @@ spec fn Track.must_find(self, spot: Int, scan: Scan) -> Bool {
   @last is none and not @mall.hears_too_few(scan, @min_beacons) and @mall.is_clear_match(spot, scan)
 }
 
-// The pickup is at a spot. If there's been a fix, it's no earlier, and rides lead to its floor.
+// The pickup is at a spot. If there's been a fix, it's no earlier, and it's on that fix's floor or
+// a route leads there from that fix's nearest spot.
 spec fn Track.must_take(self, counter: Str, time: Moment) -> Bool {
   any place in @mall.plan.places {
     place.name == counter and match @last {
-      some(last) => last.time <= time and floors.are_joined(@mall.plan, last.floor, place.floor)
+      some(last) => last.time <= time
+        and (last.floor == place.floor
+          or are_joined(@mall.plan.places[last.candidates[0].spot], place, @mall.plan))
       none => true
     }
   }
@@ -135,6 +138,10 @@ spec fn Fix.was_reached_from(self, start: Int, layout: Plan) -> Bool {
 // The route leads from one place to the other, by listed links, in the time that it gives.
 spec fn is_route(whole: Route, start: Place, end: Place, layout: Plan) -> Bool {
   whole.start == start and whole.end == end and Request {}.permits_route(layout, whole)
+}
+
+spec fn are_joined(start: Place, end: Place, layout: Plan) -> Bool {
+  any whole: Route { is_route(whole, start, end, layout) }
 }
 
 // Each ride is a link of one route from the start to the nearest spot, and no route is quicker.

@@ -1,5 +1,6 @@
 // The app confirms pickups in a mall where two counters, Wok and Tea, sound just alike.
 import ../locator { BadPickup, Fix, Link, Mall, Place, Request, Scan, Spot, StaleScan, Track }
+import ./food_court
 import ./helpers { readings, spot }
 
 const door = "a-50 b-60 c-70 d-80 e-85"
@@ -212,6 +213,15 @@ test "a pickup names the rides that the courier could have taken" {
   var track = track_by_stairs([Link { from: "Far", to: "Deli" }])
   expect text_of(track.confirm_pickup("Deli", at(each(1, 3600))))
     == "Deli on 1: Deli within 1500 of (0, 0), stairs from Door to Far"
+}
+
+test "a pickup names each link of the quickest route that changes floors" {
+  var track = Track.new(Mall.new(food_court.spots(), food_court.links()))
+  _ = track.confirm_pickup("Door", at(0))
+  expect text_of(track.confirm_pickup("Tea", at(0)))
+    .ends_with("), elevator from Lift0 to Lift1, elevator from Lift1 to Lift2")
+  expect text_of(track.confirm_pickup("Back", at(0)))
+    .ends_with("), elevator from Lift2 to Lift1, elevator from Lift1 to Lift0")
 }
 
 test "a pickup with no route is refused on another floor, and taken on the track's own" {

@@ -125,21 +125,16 @@ fn PlainTrack.shortlist(self, weighed: [Candidate], floor: Int) -> List<Candidat
 
 // Any quickest path will do for directions, so a pickup takes the mall's own. plain_route.stet
 // judges those.
-pub fn PlainTrack.confirm_pickup(
-  edit self,
-  counter: Str,
-  time: Moment,
-  mall: Mall,
-) -> Fix fails BadPickup {
+pub fn PlainTrack.confirm_pickup(edit self, counter: Str, time: Moment, mall: Mall) -> Fix
+    fails BadPickup {
   spot = @places.find_where(place => place.name == counter) else fail :unknown_spot(counter)
   nearest = @places[spot]
   var rides = List<Ride>()
   if @last is some(last) {
     if time < last.time { fail :stale(time, last.time) }
     if nearest.floor != last.fix.floor {
-      rides = rides_between(last.fix.nearest, nearest, mall) else {
-        fail :no_ride(last.fix.floor, nearest.floor)
-      }
+      rides = rides_between(last.fix.nearest, nearest, mall)
+        else fail :no_ride(last.fix.floor, nearest.floor)
     }
   }
 
@@ -152,7 +147,10 @@ pub fn PlainTrack.confirm_pickup(
 }
 
 fn rides_between(start: Place, end: Place, mall: Mall) -> List<Ride>? {
-  directions = mall.route(start.name, Request { stops: [end.name] }) catch _ { panic("they're spots") }
+  directions = mall.route(start.name, Request { stops: [end.name] }) catch _ {
+    panic("they're spots")
+  }
+
   :found(route) = directions else return none
   links = route.legs.flat_map(leg => List.filled_by(leg.places.size - 1, i => {
     Ride { from: leg.places[i], to: leg.places[i + 1], way: leg.way }
