@@ -60,7 +60,7 @@ pub fn within_reach(edit comparison: Comparison, trip: Trip) -> Weighed {
   var weighed = if take trip.stroll() is some(candidates) {
     Weighed { candidates }
   } else {
-    search_all(trip)
+    search_all(trip) else return toward_best_match(edit comparison, trip)
   }
 
   weighed.candidates.retain(each => comparison.query.signals.has_readings(each.spot))
@@ -84,13 +84,19 @@ pub fn within_reach(edit comparison: Comparison, trip: Trip) -> Weighed {
   weighed
 }
 
-fn search_all(trip: Trip) -> Weighed {
+// Gives up if the courier may have been going through passages for as long as a long silence.
+fn search_all(trip: Trip) -> Weighed? {
   proved require trip.is_sound()
-  claim reach.are_affordable(result.candidates)
-  claim result.is_from(trip)
+  claim if result is some(weighed) {
+    reach.are_affordable(weighed.candidates) and weighed.is_from(trip) and not weighed.missed_best
+  }
 
   var search = Search.new(trip, none), candidates = List<Candidate>()
-  while search.next() is some(each) { candidates.push(each) }
+  while search.next() is some(each) {
+    if trip.plan.is_passage[each.spot] and trip.now - each.since > short_gap { return none }
+    candidates.push(each)
+  }
+
   Weighed { candidates, legs: search.legs }
 }
 
