@@ -77,6 +77,13 @@ pub fn shortlist(plan: Plan, take candidates: List<Candidate>, floor: Int) -> Li
     }
   }
 
+  // Of equally cheap ones, it's the survey's first.
+  claim every each in old candidates {
+    if plan.floor_of(each.spot) == floor and is_least(each.cost, old candidates, plan, floor) {
+      result[0].spot <= each.spot
+    }
+  }
+
   var least = Int.max_value()
   for i, each in candidates {
     invariant is_least(least, candidates[..i], plan, floor)

@@ -47,6 +47,11 @@ pub spec fn Comparison.is_best(self, best: Int) -> Bool {
     and every spot in 0..@spot_count() { @true_score(best) <= @true_score(spot) }
 }
 
+// Of the spots with the least score, it's the survey's first.
+pub spec fn Comparison.is_first_best(self, best: Int) -> Bool {
+  @is_best(best) and every spot in 0..best { @true_score(best) < @true_score(spot) }
+}
+
 pub spec fn Comparison.spot_count(self) -> Int { @query.signals.spots.size }
 
 // Each mask has a bit for each of a region's blocks.
@@ -130,11 +135,8 @@ pub data Match { spot: u32, score: Int }
 pub fn Comparison.best_match(edit self) -> Match {
   proved require @has_best()
   claim result.spot < @spot_count() and result.score == @true_score(result.spot)
-  claim every spot in 0..@spot_count() {
-    (result.score, Int(result.spot)) <= (@true_score(spot), spot)
-  }
-
-  claim @least_found == result.score
+  claim @is_first_best(result.spot) and @query.signals.is_rival(result.spot)
+  claim @least_found == result.score and @is_scored(result.spot)
 
   if @tiles.is_empty() { _ = @tile_for(@likeliest_block()) }
   @look_under(@least_found, 0)

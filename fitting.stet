@@ -13,12 +13,19 @@ pub type Gaps { rows: [Row], numbers: [u32], heights: [Height], lane: Lane, bias
 
 pub spec fn Gaps.size(self) -> Int { @heights.size }
 
+pub spec fn Gaps.are_tame(self) -> Bool {
+  every i in 0..@size() { not @at(i).is_wild() }
+}
+
 // Returns none if the spot has no beacon in common with the scan. Its score must have been asked
 // for.
 pub inline fn Comparison.gaps(self, spot: Size) -> Gaps? {
   proved require @is_scored(spot)
   claim (result is not none) == @has_gaps(spot)
   claim if result is some(gaps) { gaps.size() == @query.known.beacons.size }
+  claim if @true_score(spot) < close_score and @query.known.beacons.size > 0 {
+    result is some(gaps) and gaps.are_tame()
+  }
 
   slot = @query.signals.slot_of[spot]
   (number, block, lane) = (slot / spots_in_a_region, slot / lanes % lanes, slot % lanes)
@@ -28,6 +35,7 @@ pub inline fn Comparison.gaps(self, spot: Size) -> Gaps? {
   if bias == 0 { return none }
 
   rows = @query.signals.regions[number].rows
+  proof query.gaps_are_in_score(@query, slot, @fetched_rows(slot / lanes), bias)
   Gaps {
     rows,
     numbers: @fetched_rows(slot / lanes),
@@ -84,6 +92,9 @@ pub fn Comparison.best_match_fits(edit self, min_beacons: Int) -> Bool {
     if @true_score(spot) < close_score { result }
   }
 
+  claim if result { @shares_with_best() }
+
+  proof if @least_found < @query.unshared_score() { close_match_shares(self) }
   @least_found < @least_misfit(min_beacons) or @fits(@best_match().spot, min_beacons)
 }
 

@@ -58,6 +58,17 @@ pub spec fn Trip.gets_to(self, spot: Int, since: Moment) -> Bool {
   any journey: Journey { @end_of(journey) == since and journey.end() == spot }
 }
 
+// Whether one ends there at that time or sooner.
+pub spec fn Trip.gets_to_by(self, spot: Int, time: Moment) -> Bool {
+  opaque
+
+  claim if @gets_to(spot, time) { result }
+
+  any journey: Journey {
+    @end_of(journey) is some(end) and end <= time and journey.end() == spot
+  }
+}
+
 // Whether the rides are listed ones, which lead in turn from one floor to another.
 pub spec fn are_rides_between(layout: Plan, rides: [Hop], start: Int, end: Int) -> Bool {
   (every ride in rides { ride.way is not :walk and ride.is_listed(layout) })

@@ -6,7 +6,7 @@
 
 pub module
 
-part rules, proofs/repeats
+part rules, proofs/pickups, proofs/placing, proofs/repeats
 
 import ./area
 import ./choice
@@ -160,6 +160,9 @@ pub type Track { mall: Mall, min_beacons: MinBeacons, last: LastFix?, suspects: 
     choice.is_shortlist(last.candidates)
       and choice.are_on_floor(last.candidates, @mall.plan, last.floor)
   }
+  claim if @last is some(last) {
+    every each in last.candidates { each.since <= last.time }
+  }
   claim if @last is some(last) { last.suits_its_scans(@mall, @min_beacons) }
   claim if @last is some(last) and last.weak_since is some(began) { last.time - began < 10s }
   claim @suspects.are_within(@mall.signals.beacons.names.size)
@@ -269,7 +272,12 @@ pub fn Track.confirm_pickup(edit self, counter: Str, time: Moment) -> Fix fails 
 
   // The harm: the fix names rides that nobody could have taken.
   claim if succeeds and old @last is some(before) and not result.rides.is_empty() {
-    result.has_rides_from(@mall.plan.places[before.candidates[0].spot], @mall.plan)
+    are_on_route(
+      result.rides,
+      @mall.plan.places[before.candidates[0].spot],
+      result.nearest,
+      @mall.plan,
+    )
   }
 
   // The harm: a courier can't correct a track that's at the wrong spot of their floor.
@@ -295,14 +303,35 @@ pub fn Track.confirm_pickup(edit self, counter: Str, time: Moment) -> Fix fails 
 
 // The rides that directions give from the start to the counter, or none if there's no route.
 fn Mall.rides_to(self, counter: Str, start: u32) -> List<Ride>? {
+  proved require start < @plan.places.size and errand.is_spot(@plan, counter)
+  claim every end in @plan.places {
+    if end.name == counter { are_rides_of_route(result, @plan.places[start], end, @plan) }
+  }
+
   job = Errand.new(@plan, Request { exits: [counter] }) catch _ { panic("the counter is a spot") }
-  :found(whole) = directions.quickest(job, start, none) else return none
+  given = directions.quickest(job, start, none)
+  proof is_way_to(given, @plan.places[start], counter, job.request, @plan)
+  :found(whole) = given else return none
+  rides_on(whole, proof_only(@plan))
+}
+
+fn rides_on(whole: Route, layout: ProofOnly<Plan>) -> List<Ride> {
+  proved require Request {}.permits_route(layout, whole)
+  claim every ride in result { ride.is_on(whole.legs) }
+  claim lead_between(result, whole.start.floor, whole.end.floor, layout)
 
   var rides = List<Ride>()
-  for leg in whole.legs {
-    if leg.way is :walk { continue }
+  for done, leg in whole.legs {
+    invariant every ride in rides { ride.is_on(whole.legs) }
+    invariant lead_between(rides, whole.start.floor, whole.place_after(done).floor, layout)
+
     for i in 1..leg.places.size {
-      rides.push(Ride { from: leg.places[i - 1], to: leg.places[i], way: leg.way })
+      invariant every ride in rides { ride.is_on(whole.legs) }
+      invariant lead_between(rides, whole.start.floor, leg.places[i - 1].floor, layout)
+
+      (from, to) = (leg.places[i - 1], leg.places[i])
+      proof only_rides_change_floors(from, to, leg.way, layout)
+      if leg.way is not :walk { rides.push(Ride { from, to, way: leg.way }) }
     }
   }
 
@@ -409,13 +438,10 @@ fn Track.advance(edit self, scan: Scan) -> Step fails BadStrength | StaleScan {
   }
 
   claim if succeeds and result is :moved(hops) {
-    @last is some(last) and last.time == scan.time and match old @last {
-      some(before) => last.follows(before, @mall.plan)
-        and before.until(scan.time, @mall.plan).leads_to(last.candidates[0].spot, hops)
-        and reach.are_rides_between(@mall.plan, hops, before.floor, last.floor)
-      none => hops.is_empty() and last.is_first()
-    }
+    @last is some(last) and last.time == scan.time and (old self).leads_to(last, hops)
   }
+
+  claim if @mall.has_perfect_match(scan) { @suspects.are_no_worse(old @suspects) }
 
   claim if succeeds and result is :moved(_) {
     @is_repeat(scan)
@@ -458,9 +484,9 @@ fn Track.advance(edit self, scan: Scan) -> Step fails BadStrength | StaleScan {
   var comparison = Comparison.new(@mall.signals, known)
   weighed = @weigh(edit comparison, scan.time) else return :stayed(:no_match)
   may_catch_up = not weighed.missed_best
-  var placing = @place(edit comparison, weighed, scan.time)
+  var placing = @place(edit comparison, weighed, scan)
   if may_catch_up and placing is :doubted(:out_of_reach) {
-    placing = @catch_up(edit comparison, scan.time)
+    placing = @catch_up(edit comparison, scan)
   }
 
   match take placing {
@@ -479,20 +505,51 @@ fn Track.advance(edit self, scan: Scan) -> Step fails BadStrength | StaleScan {
 type Placing = placed(LastFix, List<Hop>) | doubted(Doubt)
 
 // Chooses among the spots where the courier could be, and checks that choice against the rest.
-fn Track.place(self, edit comparison: Comparison, take weighed: Weighed, now: Moment) -> Placing {
+fn Track.place(self, edit comparison: Comparison, take weighed: Weighed, scan: Scan) -> Placing {
+  proved require @is_judging(scan, comparison) and @has_weighed(weighed, comparison, scan.time)
+  claim identical(comparison.query, old comparison.query)
+  claim @may_take(result, scan, comparison)
+  claim every spot in 0..@mall.plan.places.size {
+    if @last is none and @mall.is_clear_match(spot, scan) {
+      result is :placed(next, _)
+        and next.floor == @mall.plan.places[spot].floor
+        and @mall.trails_by_at_most(next.candidates[0].spot, scan, 0)
+    }
+  }
+
+  prove every spot in 0..@mall.plan.places.size {
+    if @mall.is_clear_match(spot, scan) { comparison.is_best(spot) }
+  }
+
   // After a pickup at a spot with no readings, none that has any may be in reach yet.
   if weighed.candidates.is_empty() { return :doubted(:out_of_reach) }
 
   picked = choice.pick_floor(@mall.plan, weighed.candidates, @floor())
+  prove every spot in 0..@mall.plan.places.size {
+    if @last is none and @mall.is_clear_match(spot, scan) {
+      picked == @mall.plan.places[spot].floor
+    }
+  }
+
   floor = picked else return :doubted(:floor_unclear)
+  spec legs = weighed.legs
   candidates = choice.shortlist(@mall.plan, take weighed.candidates, floor)
   nearest = candidates[0]
+  prove every spot in 0..@mall.plan.places.size {
+    if @last is none and @mall.is_clear_match(spot, scan) {
+      floor == @mall.plan.places[spot].floor
+        and comparison.true_score(nearest.spot) <= comparison.true_score(spot)
+    }
+  }
+
+  now = scan.time
 
   // With no fix, the time since the last one grows, and better spots come within reach.
   is_weak = not comparison.all_score_at_least(comparison.score(nearest.spot) - (weak_lag - 1))
   weak_since = if is_weak { @last?.weak_since else now } else { none }
   if weak_since is some(began) and now - began >= weak_run_limit { return :doubted(:out_of_reach) }
 
+  prove every each in candidates { comparison.is_scored(each.spot) }
   if not is_believable(edit comparison, @mall.plan, nearest.spot, @min_beacons) {
     return :doubted(:out_of_reach)
   }
@@ -500,6 +557,8 @@ fn Track.place(self, edit comparison: Comparison, take weighed: Weighed, now: Mo
   var hops = List<Hop>()
   if @last is some(last) {
     trip = last.trip(@mall.plan, now)
+    prove trip.explains_all(legs, candidates)
+    proof reach.are_in_time(trip, candidates)
     hops = trip.hops(weighed.legs, nearest)
     proof reach.rides_change_floors(trip, last.floor, nearest.spot, hops)
   }
@@ -510,38 +569,44 @@ fn Track.place(self, edit comparison: Comparison, take weighed: Weighed, now: Mo
 // For a scan that's out of reach. Waiting may never make the way to its best spot cheap enough. So
 // if there's been time to get there, an old fix only says how the courier came, and the scan is
 // judged as a new track would judge it.
-fn Track.catch_up(self, edit comparison: Comparison, now: Moment) -> Placing {
+fn Track.catch_up(self, edit comparison: Comparison, scan: Scan) -> Placing {
+  proved require @is_judging(scan, comparison) and comparison.shares_with_best()
+  claim identical(comparison.query, old comparison.query)
+  claim @may_take(result, scan, comparison)
+
+  now = scan.time
   last = @last else return :doubted(:out_of_reach)
   if now - last.time < lost_after { return :doubted(:out_of_reach) }
 
   best = comparison.best_match().spot
+  prove comparison.shares_a_beacon(best)
   starts = [Candidate { spot: last.candidates[0].spot, cost: 0, since: last.time }]
   trip = Trip { plan: @mall.plan, starts, then: last.time, now }
+  rivals = weighing.anywhere(edit comparison, now).candidates
   weighed = weighing.afresh(edit comparison, trip)
   if not weighed.candidates.any(each => each.spot == best) { return :doubted(:out_of_reach) }
-
-  rivals = weighing.anywhere(edit comparison, now).candidates
   if choice.pick_floor(@mall.plan, rivals, none) is none { return :doubted(:floor_unclear) }
 
   floor = @mall.plan.points[best].floor
+  spec legs = weighed.legs
   candidates = choice.shortlist(@mall.plan, take weighed.candidates, floor)
+  prove candidates[0].spot == best and trip.explains_all(legs, candidates)
+  prove every each in candidates { comparison.is_scored(each.spot) }
+  prove comparison.has_gaps(best) and @mall.trails_by_at_most(best, scan, 0)
   hops = trip.hops(weighed.legs, candidates[0])
-  :placed(LastFix { time: now, floor, candidates, strengths: none, weak_since: none }, hops)
+  next = LastFix { time: now, floor, candidates, strengths: none, weak_since: none }
+  proof catches_up_by_a_journey(self, trip, next, hops)
+  :placed(next, hops)
 }
 
 // Returns the spots where the courier could be, or none if the scan matches nowhere.
 fn Track.weigh(self, edit comparison: Comparison, now: Moment) -> Weighed? {
   proved require identical(comparison.query.signals, @mall.signals)
-  proved require comparison.query.known.beacons.size >= @min_beacons
+  proved require comparison.query.known.beacons.size >= @min_beacons and comparison.has_best()
   proved require if @last is some(last) { last.time <= now }
   claim identical(comparison.query, old comparison.query)
   claim match result {
-    some(weighed) => weighed.is_scored_in(comparison)
-      and choice.are_weighed(weighed.candidates, @mall.plan)
-      and match @last {
-        some(last) => weighed.is_from(last.trip(@mall.plan, now))
-        none => weighed.is_anywhere(comparison, now)
-      }
+    some(weighed) => @has_weighed(weighed, comparison, now) and comparison.shares_with_best()
     none => every spot in 0..comparison.spot_count() { comparison.true_score(spot) >= close_score }
   }
 
@@ -571,6 +636,7 @@ fn is_believable(
   proved require spot < comparison.spot_count()
     and layout.places.size == comparison.spot_count()
     and comparison.query.known.beacons.size >= min_beacons
+  proved require comparison.query.signals.is_rival(spot)
   claim identical(comparison.query, old comparison.query)
   claim every other: u32 {
     comparison.is_scored(other) or not (old comparison).is_scored(other)
@@ -601,6 +667,7 @@ fn is_believable(
 // never outweigh it. With no fix, the time since the last one grows, and the ride gets cheaper.
 fn is_on_beaten_floor(edit comparison: Comparison, layout: Plan, spot: Size) -> Bool {
   proved require spot < comparison.spot_count() and layout.places.size == comparison.spot_count()
+  proved require comparison.query.signals.is_rival(spot)
 
   lag = choice.floor_lead - 1
   if comparison.all_score_at_least(comparison.score(spot) - lag) { return false }

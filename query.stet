@@ -200,6 +200,10 @@ pub inline fn Query.score_block(
       or result.scores[k] >= @unshared_score()
   }
 
+  claim every k in 0..lanes {
+    block * lanes + k >= @slot_count() or @is_bias_at(block * lanes + k, result.biases[k])
+  }
+
   region = @signals.regions[block / lanes]
   surveyed = region.blocks[block % lanes].surveyed
   for row in 0..surveyed.size { surveyed[row].prefetch(0) }
@@ -210,6 +214,7 @@ pub inline fn Query.score_block(
     if block * lanes + k < @slot_count() {
       scored.scores[k] == @score_at(block * lanes + k)
         and (scored.biases[k] != 0 or scored.scores[k] >= @unshared_score())
+        and @is_bias_at(block * lanes + k, scored.biases[k])
     }
   } by {
     lane_of(self, block, k)

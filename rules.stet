@@ -120,19 +120,23 @@ spec fn Fix.is_on_one_floor(self, layout: Plan) -> Bool {
     and every each in @area.spots { each.place.floor == @floor and layout.places.has(each.place) }
 }
 
-// The rides are listed stairs, escalators and elevators, which lead in turn from `start` to the
-// fix's floor. If there are none, it's the same floor.
 spec fn Fix.was_reached_from(self, start: Int, layout: Plan) -> Bool {
-  (every ride in @rides {
+  lead_between(@rides, start, @floor, layout)
+}
+
+// The rides are listed stairs, escalators and elevators, which lead in turn from one floor to the
+// other. If there are none, it's the same floor.
+spec fn lead_between(rides: [Ride], start: Int, end: Int, layout: Plan) -> Bool {
+  (every ride in rides {
     ride.way is not :walk
       and layout.places.has(ride.from)
       and layout.places.has(ride.to)
       and survey.is_listed(layout.links, ride.from, ride.to, ride.way)
   })
-    and (every i, ride in @rides {
-      ride.from.floor == if i == 0 { start } else { @rides[i - 1].to.floor }
+    and (every i, ride in rides {
+      ride.from.floor == if i == 0 { start } else { rides[i - 1].to.floor }
     })
-    and @floor == if @rides.size == 0 { start } else { @rides[@rides.size - 1].to.floor }
+    and end == if rides.size == 0 { start } else { rides[rides.size - 1].to.floor }
 }
 
 // The route leads from one place to the other, by listed links, in the time that it gives.
@@ -144,14 +148,16 @@ spec fn are_joined(start: Place, end: Place, layout: Plan) -> Bool {
   any whole: Route { is_route(whole, start, end, layout) }
 }
 
-// Each ride is a link of one route from the start to the nearest spot, and no route is quicker.
-spec fn Fix.has_rides_from(self, start: Place, layout: Plan) -> Bool {
+// Each ride is a link of one route between the places, and no route is quicker.
+spec fn are_on_route(rides: [Ride], start: Place, end: Place, layout: Plan) -> Bool {
   any whole: Route {
-    is_route(whole, start, @nearest, layout)
-      and (every ride in @rides { ride.is_on(whole.legs) })
-      and every other: Route {
-        not is_route(other, start, @nearest, layout) or whole.time_ms <= other.time_ms
-      }
+    is_quickest_route(whole, start, end, layout) and every ride in rides { ride.is_on(whole.legs) }
+  }
+}
+
+spec fn is_quickest_route(whole: Route, start: Place, end: Place, layout: Plan) -> Bool {
+  is_route(whole, start, end, layout) and every other: Route {
+    not is_route(other, start, end, layout) or whole.time_ms <= other.time_ms
   }
 }
 
@@ -191,7 +197,9 @@ spec fn LastFix.is_first(self) -> Bool {
 
 // Each candidate can be got to from one of the fix before's, by its own time.
 spec fn LastFix.follows(self, before: LastFix, layout: Plan) -> Bool {
-  every each in @candidates { before.until(@time, layout).gets_to(each.spot, each.since) }
+  every each in @candidates {
+    before.until(@time, layout).gets_to_by(each.spot, each.since)
+  }
 }
 
 // Of the scans with the latest time, it's the last.

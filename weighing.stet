@@ -21,7 +21,9 @@ pub spec fn Weighed.is_from(self, trip: Trip) -> Bool {
 
 pub spec fn Weighed.is_scored_in(self, comparison: Comparison) -> Bool {
   every each in @candidates {
-    comparison.is_scored(each.spot) and 0 <= each.cost <= 1 << 52
+    comparison.is_scored(each.spot)
+      and comparison.query.signals.is_rival(each.spot)
+      and 0 <= each.cost <= 1 << 52
   }
 }
 
@@ -57,31 +59,24 @@ pub fn within_reach(edit comparison: Comparison, trip: Trip) -> Weighed {
 
   if is_long(trip) { return toward_best_match(edit comparison, trip) }
 
-  var weighed = if take trip.stroll() is some(candidates) {
+  reached = if take trip.stroll() is some(candidates) {
     Weighed { candidates }
   } else {
     search_all(trip) else return toward_best_match(edit comparison, trip)
   }
 
-  weighed.candidates.retain(each => comparison.query.signals.has_readings(each.spot))
-  spec reached = weighed.candidates
-  for i in 0..weighed.candidates.size {
+  var candidates = List<Candidate>()
+  candidates.reserve(reached.candidates.size)
+  for each in reached.candidates {
     invariant identical(comparison.query, old comparison.query)
-      and weighed.candidates.size == reached.size
-    invariant every j, done in weighed.candidates {
-      done == Candidate { ..reached[j], cost: done.cost }
-        and if j < i {
-          comparison.is_scored(done.spot) and 0 <= done.cost <= 1 << 52
-        } else {
-          done.is_affordable()
-        }
-    }
+    invariant trip.explains_all(reached.legs, candidates)
+    invariant Weighed { candidates }.is_scored_in(comparison)
 
-    edit each = weighed.candidates[i]
-    each.cost += comparison.score(each.spot)
+    if not comparison.query.signals.has_readings(each.spot) { continue }
+    candidates.push(Candidate { ..each, cost: each.cost + comparison.score(each.spot) })
   }
 
-  weighed
+  Weighed { candidates, legs: reached.legs }
 }
 
 // Gives up if the courier may have been going through passages for as long as a long silence.
@@ -171,6 +166,13 @@ pub fn afresh(edit comparison: Comparison, trip: Trip) -> Weighed {
   var search = Search.new(trip, comparison.best_match().spot), candidates = List<Candidate>()
   var wanted = Map.of(comparison.matches(plausible_lag), each => (each.spot, each.score))
   while not wanted.is_empty() and search.next() is some(each) {
+    invariant identical(search.trip, trip) and trip.explains_all(search.legs, candidates)
+    invariant Weighed { candidates }.is_scored_in(comparison)
+    invariant every kept in candidates { kept.cost == comparison.true_score(kept.spot) }
+    invariant every spot, score in wanted {
+      comparison.is_scored(spot) and score == comparison.true_score(spot) < Int.max_value()
+    }
+
     cost = wanted.swap_remove(each.spot) else continue
     candidates.push(Candidate { ..each, cost })
   }

@@ -80,6 +80,7 @@ spec fn Tile.is_from(self, scan: Query) -> Bool {
       @least <= @scored.scores[k]
         and (@scored.biases[k] != 0 or @scored.scores[k] >= scan.unshared_score())
         and @scored.scores[k] == scan.rival_score_at(first + k)
+        and (first + k >= scan.slot_count() or scan.is_bias_at(first + k, @scored.biases[k]))
     }
 }
 
@@ -186,10 +187,29 @@ pub spec fn Comparison.is_scored(self, spot: Int) -> Bool {
   @query.signals.slot_of.get(spot) is some(slot) and @has_scored(slot / lanes)
 }
 
-// Whether the spot has been scored, and has a beacon in common with the scan.
+// Whether the spot has a beacon in common with the scan.
+pub spec fn Comparison.shares_a_beacon(self, spot: Int) -> Bool {
+  @query.signals.slot_of.get(spot) is some(slot) and @query.shares_at(slot)
+}
+
 pub spec fn Comparison.has_gaps(self, spot: Int) -> Bool {
-  slot = @query.signals.slot_of.get(spot) else return false
-  @is_scored(spot)
-    and @tiles.get(@regions[slot / lanes / lanes].tile_of[slot / lanes % lanes]) is some(tile)
-    and tile.scored.biases[slot % lanes] != 0
+  @is_scored(spot) and @shares_a_beacon(spot)
+}
+
+pub spec fn Comparison.shares_with_best(self) -> Bool {
+  every best in 0..@spot_count() { not @is_first_best(best) or @shares_a_beacon(best) }
+}
+
+proof fn close_match_shares(comparison: Comparison) {
+  require comparison.least_found < comparison.query.unshared_score()
+  claim comparison.shares_with_best()
+
+  is_least_score(comparison, -1)
+  prove every best in 0..comparison.spot_count() {
+    if comparison.is_first_best(best) { comparison.shares_a_beacon(best) }
+  } by {
+    slot = comparison.query.signals.slot_of[best]
+    prove comparison.query.score_at(slot) < comparison.query.unshared_score()
+    if not comparison.query.shares_at(slot) { query.unshared_is_far(comparison.query, slot) }
+  }
 }

@@ -50,6 +50,51 @@ spec fn Query.pairing_at(self, slot: Int) -> Pairing {
   @signals.pairing(@signals.spot_at.get(slot) else 0, @known.scan)
 }
 
+// Whether this is the phone's bias at the spot in a slot, as the kernel stores it.
+pub spec fn Query.is_bias_at(self, slot: Int, bias: Int) -> Bool {
+  opaque
+
+  claim if result { (bias != 0) == @shares_at(slot) }
+
+  kernel.is_bias(scores.terms_of(@known, @heard_at(slot)), bias)
+}
+
+// Whether the spot in a slot has a beacon in common with the scan.
+pub spec fn Query.shares_at(self, slot: Int) -> Bool {
+  opaque
+
+  kernel.count_under(scores.terms_of(@known, @heard_at(slot)), 255) != 0
+}
+
+pub proof fn unshared_is_far(query: Query, slot: Int) {
+  require 0 <= slot < query.slot_count(), not query.shares_at(slot)
+  claim query.score_at(slot) >= query.unshared_score()
+
+  (block, lane) = (slot / lanes, slot % lanes)
+  lane_of(query, block, lane)
+  cells = kernel.column(query.signals.regions[block / lanes].blocks[block % lanes].surveyed, lane)
+  prove every term in scores.terms_of(query.known, query.heard_at(slot)) { term.cell == 0 }
+  scores.unshared_is_worst(query.pairing_at(slot), query.known, query.heard_at(slot), cells)
+}
+
+// No one beacon's gap costs more than the spot's whole score.
+pub proof fn gaps_are_in_score(query: Query, slot: Int, numbers: [u32], bias: Int) {
+  require 0 <= slot < query.slot_count()
+  require query.are_rows_of(slot / lanes, numbers), query.is_bias_at(slot, bias)
+
+  spec rows = query.signals.regions[slot / lanes / lanes].rows
+  claim every i, height in query.known.heights {
+    term = kernel.Term { height, cell: kernel.cell_at(rows, numbers[i], slot % lanes) }
+    term.is_valid() and heard_weight * term.gap(bias) <= query.score_at(slot)
+  } by {
+    lane_of(query, slot / lanes, slot % lanes)
+    terms_agree(query, slot / lanes, numbers, slot % lanes)
+    terms = scores.terms_of(query.known, query.heard_at(slot))
+    prove terms[i].cell == kernel.cell_at(rows, numbers[i], slot % lanes)
+    scores.gap_is_in_score(query.pairing_at(slot), query.known, query.heard_at(slot), bias, i)
+  }
+}
+
 // What the survey has for a lane that holds a spot.
 proof fn lane_of(query: Query, block: Int, lane: kernel.Lane) {
   spec slot = block * lanes + lane

@@ -100,3 +100,52 @@ proof fn journey_changes_floors(trip: Trip, floor: Int, journey: Journey) {
 
   if journey is :onward(before, _) { journey_changes_floors(trip, floor, before) }
 }
+
+// A journey never ends after the trip does.
+pub proof fn are_in_time(trip: Trip, candidates: [Candidate]) {
+  require every start in trip.starts { start.since <= trip.now }
+  require every each in candidates { trip.gets_to(each.spot, each.since) }
+  claim every each in candidates { each.since <= trip.now }
+
+  prove every journey: Journey {
+    if trip.end_of(journey) is some(end) { end <= trip.now }
+  }
+}
+
+// The narrow trip sets out from one of the wide one's starts, but with no head start.
+pub spec fn Trip.is_part_of(self, wide: Trip, start: Candidate) -> Bool {
+  identical(@plan, wide.plan)
+    and (@then, @now) == (wide.then, wide.now)
+    and wide.starts.has(start)
+    and every each in @starts { each.spot == start.spot and start.since <= each.since }
+}
+
+// The same links, from another start.
+spec fn Journey.from(self, start: Candidate) -> Journey {
+  match self {
+    :start(_) => :start(start)
+    :onward(before, hop) => :onward(before.from(start), hop)
+  }
+}
+
+// A head start only makes a journey end sooner.
+pub proof fn head_start_helps(narrow: Trip, wide: Trip, start: Candidate) {
+  require narrow.is_part_of(wide, start)
+  claim every journey: Journey {
+    if narrow.end_of(journey) is some(end) {
+      wide.gets_to_by(journey.end(), end) and wide.leads_to(journey.end(), journey.rides())
+    }
+  } by {
+    ends_sooner(narrow, wide, start, journey)
+  }
+}
+
+proof fn ends_sooner(narrow: Trip, wide: Trip, start: Candidate, journey: Journey) {
+  require narrow.is_part_of(wide, start), narrow.end_of(journey) is not none
+
+  spec other = journey.from(start)
+  claim other.end() == journey.end() and other.rides() == journey.rides()
+  claim wide.end_of(other) is some(sooner) and narrow.end_of(journey) is some(end) and sooner <= end
+
+  if journey is :onward(before, _) { ends_sooner(narrow, wide, start, before) }
+}

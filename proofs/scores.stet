@@ -49,6 +49,20 @@ pub proof fn lane_is_exact(
   column_splits(pairing, known, heard, cells, bias)
 }
 
+pub proof fn gap_is_in_score(pairing: Pairing, known: Known, heard: [Heard], bias: Int, i: Int) {
+  spec terms = terms_of(known, heard)
+
+  require agree(pairing, known, heard), kernel.is_bias(terms, bias), 0 <= i < terms.size
+
+  claim heard_weight * terms[i].gap(bias) <= pairing.score()
+
+  bias_is_median(pairing, known, heard)
+  only_one_bias(terms, bias, stored_bias(pairing))
+  score_splits(pairing, known, heard)
+  sum_without(terms, i, term => term.gap(bias))
+  prove gaps_of(terms.without(i), bias) >= 0 and missed_costs(missed(pairing), bias) >= 0
+}
+
 pub proof fn bound_is_safe(
   pairing: Pairing,
   known: Known,
