@@ -21,20 +21,26 @@ pub spec fn Journey.rides(self) -> [Hop] {
 }
 
 // The earliest that the journey can end, or none unless it's from one of the trip's starts, takes
-// only listed links, and is over in time. It can have gone through passages before the trip began,
-// but it hadn't got to any other spot.
+// only listed links, and is over in time.
 pub spec fn Trip.end_of(self, journey: Journey) -> Moment? {
   match journey {
     :start(candidate) => if @starts.has(candidate) { candidate.since } else { none }
     :onward(before, hop) => {
       left = try @end_of(before)
       if not (hop.from == before.end() and hop.is_listed(@plan)) { return none }
-      ms = plan.travel_ms(@plan.places[hop.from], @plan.places[hop.to], hop.way)
-      soonest = left + Duration.from_ms(ms)
-      arrived = if @plan.is_passage[hop.to] { soonest } else { max(soonest, @then) }
+      arrived = @end_of_hop(left, hop)
       if arrived <= @now { arrived } else { none }
     }
   }
+}
+
+// The courier can have gone through passages before the trip began, but hadn't got to any other
+// spot.
+spec fn Trip.end_of_hop(self, left: Moment, hop: Hop) -> Moment {
+  if not (hop.from < @plan.places.size and hop.to < @plan.places.size) { return left }
+  ms = plan.travel_ms(@plan.places[hop.from], @plan.places[hop.to], hop.way)
+  soonest = left + Duration.from_ms(ms)
+  if @plan.is_passage[hop.to] { soonest } else { max(soonest, @then) }
 }
 
 pub spec fn Hop.is_listed(self, layout: Plan) -> Bool {
@@ -49,6 +55,13 @@ pub spec fn Trip.leads_to(self, spot: Int, rides: [Hop]) -> Bool {
   any journey: Journey {
     @end_of(journey) is not none and journey.end() == spot and journey.rides() == rides
   }
+}
+
+// Whether any journey on this trip ends at the spot.
+pub spec fn Trip.has_time_for(self, spot: Int) -> Bool {
+  opaque
+
+  any journey: Journey { @end_of(journey) is not none and journey.end() == spot }
 }
 
 // Whether a journey on this trip ends at the spot, at that time.

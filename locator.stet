@@ -396,6 +396,9 @@ pub fn Track.update(edit self, scan: Scan) -> Answer fails BadStrength | StaleSc
     }
   }
 
+  // The harm: a courier who's had time to get to their scan's best spot stays out of reach.
+  claim if succeeds and (old self).must_catch_up(scan) { result != :unknown(:out_of_reach) }
+
   // The harm: a courier is sent to one spot, while another is far more like their scan.
   claim if succeeds and result is :found(fix) { @mall.is_near_best(fix.nearest, scan, 120) }
 
@@ -442,6 +445,7 @@ fn Track.advance(edit self, scan: Scan) -> Step fails BadStrength | StaleScan {
   }
 
   claim if @mall.has_perfect_match(scan) { @suspects.are_no_worse(old @suspects) }
+  claim if succeeds and (old self).must_catch_up(scan) { result is not :stayed(:out_of_reach) }
 
   claim if succeeds and result is :moved(_) {
     @is_repeat(scan)
@@ -484,6 +488,7 @@ fn Track.advance(edit self, scan: Scan) -> Step fails BadStrength | StaleScan {
   var comparison = Comparison.new(@mall.signals, known)
   weighed = @weigh(edit comparison, scan.time) else return :stayed(:no_match)
   may_catch_up = not weighed.missed_best
+  proof if @must_catch_up(scan) { best_is_not_missed(self, scan, comparison, weighed) }
   var placing = @place(edit comparison, weighed, scan)
   if may_catch_up and placing is :doubted(:out_of_reach) {
     placing = @catch_up(edit comparison, scan)
@@ -573,6 +578,8 @@ fn Track.catch_up(self, edit comparison: Comparison, scan: Scan) -> Placing {
   proved require @is_judging(scan, comparison) and comparison.shares_with_best()
   claim identical(comparison.query, old comparison.query)
   claim @may_take(result, scan, comparison)
+  claim if @must_catch_up(scan) { result is not :doubted(:out_of_reach) }
+  claim if result is :placed(next, _) { @mall.is_best_spot(next.candidates[0].spot, scan) }
 
   now = scan.time
   last = @last else return :doubted(:out_of_reach)
@@ -582,6 +589,8 @@ fn Track.catch_up(self, edit comparison: Comparison, scan: Scan) -> Placing {
   prove comparison.shares_a_beacon(best)
   starts = [Candidate { spot: last.candidates[0].spot, cost: 0, since: last.time }]
   trip = Trip { plan: @mall.plan, starts, then: last.time, now }
+  prove identical(trip, last.from_nearest(now, @mall.plan))
+  prove if @must_catch_up(scan) { trip.has_time_for(best) }
   rivals = weighing.anywhere(edit comparison, now).candidates
   weighed = weighing.afresh(edit comparison, trip)
   if not weighed.candidates.any(each => each.spot == best) { return :doubted(:out_of_reach) }

@@ -1,5 +1,5 @@
 // Works out where a courier could have got to between two scans, and how likely each move is.
-part journey, proofs/reach
+part journey, proofs/reach, proofs/thorough
 
 import masks
 import ./plan { Plan }
@@ -178,11 +178,15 @@ pub type Search {
 pub fn Search.new(trip: Trip, aim: u32?) -> Search {
   proved require trip.is_sound()
     and (aim is none or aim is some(spot) and spot < trip.plan.places.size)
-  claim identical(result.trip, trip)
+  claim identical(result.trip, trip) and result.is_thorough()
+  claim every spot: u32 { not result.has_returned(spot) }
 
   ms_per_cost = trip.ms_per_cost()
   var search = Search { trip, aim, ms_per_cost }
-  for start in trip.starts {
+  for done, start in trip.starts {
+    invariant identical(search.trip, trip) and search.earliest.is_empty()
+    invariant every each in trip.starts[..done] { search.covers(each.spot, each.since) }
+
     proof reaches_start(trip, start)
     search.arrive(start.spot, start.cost * ms_per_cost, start.since, on_foot)
   }
@@ -197,12 +201,34 @@ pub fn Search.next(edit self) -> Candidate? {
   claim if result is some(found) { @trip.explains(@legs, found.spot, found.since, found.route) }
   claim @keeps_routes(old @legs)
 
+  // It only runs out once it has returned every spot that there was time to get to.
+  claim every spot: u32 {
+    @has_returned(spot) == ((old self).has_returned(spot) or result?.spot == spot)
+  }
+
+  claim if (old self).is_thorough() { @is_thorough() }
+  claim if (old self).is_thorough() and result is none {
+    every spot: u32 { @has_returned(spot) or not @trip.has_time_for(spot) }
+  }
+
   loop {
+    invariant identical(@trip, old @trip) and @keeps_routes(old @legs)
+    invariant every spot: u32 { @has_returned(spot) == (old self).has_returned(spot) }
+    invariant if (old self).is_thorough() { @is_thorough() }
+
+    spec before = self
+    proof if @is_thorough() and @queue.is_empty() { none_is_missed(self) }
     here = try @queue.pop(is_cheaper)
-    if @has_reached_by(here.spot, here.since) { continue }
+    if @has_reached_by(here.spot, here.since) {
+      prove @covers_all_of(before)
+      continue
+    }
+
     is_new = @earliest.put(here.spot, here.since) is none
+    prove @covers_all_of(before)
     route = @settle_route(here)
     @go_on(Arrival { ..here, route })
+    proof if before.is_thorough() { stays_thorough(before, self, here.spot, here.since) }
     if is_new {
       return Candidate { spot: here.spot, route, cost: here.cost / @ms_per_cost, since: here.since }
     }
@@ -211,9 +237,15 @@ pub fn Search.next(edit self) -> Candidate? {
 
 // Which of two equal arrivals is first depends on the aim, so `hops` has to settle that.
 inline fn Search.settle_route(edit self, here: Arrival) -> Route {
+  proved require @has_reached_by(here.spot, here.since)
+  claim identical(self, Search { ..old self, queue: @queue }) and @covers_all_of(old self)
+  claim result == here.route or result == tied
+
   var route = here.route
   if @aim is not none {
-    while @queue.peek() is some(rival) and not is_cheaper(here, rival) {
+    while @queue.peek() is some(rival) and is_tie(here, rival) {
+      invariant identical(self, Search { ..old self, queue: @queue }) and @covers_all_of(old self)
+
       if rival.route != route { route = tied }
       @queue.pop(is_cheaper)
     }
@@ -225,8 +257,17 @@ inline fn Search.settle_route(edit self, here: Arrival) -> Route {
 inline fn Search.go_on(edit self, here: Arrival) {
   proved require @trip.explains(@legs, here.spot, here.since, here.route)
   claim identical(@trip, old @trip) and @keeps_routes(old @legs)
+  claim identical(@earliest, old @earliest) and @covers_all_of(old self)
+  claim @has_left(here.spot, here.since)
 
-  for exit in @trip.plan.exits_from(here.spot) {
+  exits = @trip.plan.exits_from(here.spot)
+  for done, exit in exits {
+    invariant identical(@trip, old @trip) and @keeps_routes(old @legs)
+    invariant identical(@earliest, old @earliest) and @covers_all_of(old self)
+    invariant every each in exits[..done] {
+      @has_tried(here.since, Hop { from: here.spot, to: each.to, way: each.way })
+    }
+
     ms = @trip.plan.least_ms(here.spot, exit)
     since = @trip.arrival(here.since, ms, exit.to)
     if since > @trip.now or @has_reached_by(exit.to, since) { continue }
@@ -311,6 +352,8 @@ fn hops_of(legs: [Leg], last: Route) -> List<Hop> {
 
 inline fn Search.arrive(edit self, spot: u32, cost: Size, since: Moment, route: Route) {
   proved require @trip.explains(@legs, spot, since, route)
+  claim identical(self, Search { ..old self, queue: @queue })
+  claim @covers_all_of(old self) and @covers(spot, since)
 
   @trip.plan.prefetch_exits(spot)
   @queue.push(Arrival { estimate: cost + @ms_to_aim(spot), cost, since, spot, route }, is_cheaper)
@@ -322,4 +365,8 @@ inline fn Search.ms_to_aim(self, spot: u32) -> Int {
 
 fn is_cheaper(a: Arrival, b: Arrival) -> Bool {
   (a.estimate, a.cost, a.since, a.spot) < (b.estimate, b.cost, b.since, b.spot)
+}
+
+inline fn is_tie(a: Arrival, b: Arrival) -> Bool {
+  (a.cost, a.since, a.spot) == (b.cost, b.since, b.spot)
 }

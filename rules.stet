@@ -17,6 +17,14 @@ spec fn Mall.is_clear_match(self, spot: Int, scan: Scan) -> Bool {
   }
 }
 
+// It has the least score, and is the first listed of equals.
+spec fn Mall.is_best_spot(self, best: Int, scan: Scan) -> Bool {
+  0 <= best < @plan.places.size and every other in 0..@plan.places.size {
+    (@signals.rival_score(best, scan.readings), best)
+      <= (@signals.rival_score(other, scan.readings), other)
+  }
+}
+
 // Some spot with readings scores 0, as it does for its own survey.
 spec fn Mall.has_perfect_match(self, scan: Scan) -> Bool {
   any spot in 0..@plan.places.size { @signals.rival_score(spot, scan.readings) == 0 }
@@ -90,6 +98,13 @@ spec fn Track.must_refuse(self, scan: Scan) -> Bool {
 // Whether the track has no fix yet, and the scan has enough beacons and clearly matches this spot.
 spec fn Track.must_find(self, spot: Int, scan: Scan) -> Bool {
   @last is none and not @mall.hears_too_few(scan, @min_beacons) and @mall.is_clear_match(spot, scan)
+}
+
+// The last fix is 30 s old, and there's been time to get from its nearest spot to the scan's best.
+spec fn Track.must_catch_up(self, scan: Scan) -> Bool {
+  @last is some(last) and scan.time - last.time >= 30s and any best in 0..@mall.plan.places.size {
+    @mall.is_best_spot(best, scan) and last.from_nearest(scan.time, @mall.plan).has_time_for(best)
+  }
 }
 
 // The pickup is at a spot. If there's been a fix, it's no earlier, and it's on that fix's floor or
@@ -188,6 +203,13 @@ spec fn are_rides_of(rides: [Ride], hops: [Hop], layout: Plan) -> Bool {
 // The time since this fix, as the claims see it.
 spec fn LastFix.until(self, now: Moment, layout: Plan) -> Trip {
   Trip { plan: layout, starts: @candidates, then: @time, now }
+}
+
+// The same, for a courier who was at the nearest spot, and had no head start.
+spec fn LastFix.from_nearest(self, now: Moment, layout: Plan) -> Trip {
+  starts =
+    @candidates.first_items(1).map(each => Candidate { spot: each.spot, cost: 0, since: @time })
+  Trip { plan: layout, starts, then: @time, now }
 }
 
 // A first fix gives the courier no head start.

@@ -19,6 +19,12 @@ pub spec fn Weighed.is_from(self, trip: Trip) -> Bool {
   reach.are_in_order(@legs) and trip.explains_all(@legs, @candidates)
 }
 
+pub spec fn Weighed.is_right_to_miss(self, trip: Trip, comparison: Comparison) -> Bool {
+  every best in 0..comparison.spot_count() {
+    not (@missed_best and comparison.is_first_best(best) and trip.has_time_for(best))
+  }
+}
+
 pub spec fn Weighed.is_scored_in(self, comparison: Comparison) -> Bool {
   every each in @candidates {
     comparison.is_scored(each.spot)
@@ -55,7 +61,7 @@ pub fn within_reach(edit comparison: Comparison, trip: Trip) -> Weighed {
   proved require trip.is_sound() and trip.plan.places.size == comparison.spot_count()
   proved require comparison.has_best()
   claim identical(comparison.query, old comparison.query) and result.is_scored_in(comparison)
-  claim result.is_from(trip)
+  claim result.is_from(trip) and result.is_right_to_miss(trip, comparison)
 
   if is_long(trip) { return toward_best_match(edit comparison, trip) }
 
@@ -99,7 +105,7 @@ fn toward_best_match(edit comparison: Comparison, trip: Trip) -> Weighed {
   proved require trip.is_sound() and trip.plan.places.size == comparison.spot_count()
   proved require comparison.has_best()
   claim identical(comparison.query, old comparison.query) and result.is_scored_in(comparison)
-  claim result.is_from(trip)
+  claim result.is_from(trip) and result.is_right_to_miss(trip, comparison)
 
   best = comparison.best_match().spot
   var search = Search.new(trip, best)
@@ -109,10 +115,13 @@ fn toward_best_match(edit comparison: Comparison, trip: Trip) -> Weighed {
       and trip.explains_all(search.legs, reached)
       and reach.are_affordable(reached)
     invariant every kept in reached { comparison.query.signals.is_rival(kept.spot) }
+    invariant search.is_thorough() and not search.has_returned(best)
 
     if comparison.query.signals.has_readings(each.spot) { reached.push(each) }
     if each.spot == best { break }
   }
+
+  prove reached.last()?.spot == best or not trip.has_time_for(best)
 
   // Any spot that's been reached sets a limit, and the best match usually sets the tightest.
   last = reached.last() else return Weighed { candidates: [], missed_best: true }
@@ -162,8 +171,14 @@ pub fn afresh(edit comparison: Comparison, trip: Trip) -> Weighed {
   claim identical(comparison.query, old comparison.query) and result.is_scored_in(comparison)
   claim result.is_from(trip)
   claim every each in result.candidates { each.cost == comparison.true_score(each.spot) }
+  claim every best in 0..comparison.spot_count() {
+    if comparison.is_first_best(best) and trip.has_time_for(best) {
+      any each in result.candidates { each.spot == best }
+    }
+  }
 
-  var search = Search.new(trip, comparison.best_match().spot), candidates = List<Candidate>()
+  best = comparison.best_match().spot
+  var search = Search.new(trip, best), candidates = List<Candidate>()
   var wanted = Map.of(comparison.matches(plausible_lag), each => (each.spot, each.score))
   while not wanted.is_empty() and search.next() is some(each) {
     invariant identical(search.trip, trip) and trip.explains_all(search.legs, candidates)
@@ -172,6 +187,10 @@ pub fn afresh(edit comparison: Comparison, trip: Trip) -> Weighed {
     invariant every spot, score in wanted {
       comparison.is_scored(spot) and score == comparison.true_score(spot) < Int.max_value()
     }
+
+    invariant search.is_thorough()
+    invariant (wanted.has(best) and not search.has_returned(best))
+      or any kept in candidates { kept.spot == best }
 
     cost = wanted.swap_remove(each.spot) else continue
     candidates.push(Candidate { ..each, cost })

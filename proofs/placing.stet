@@ -16,6 +16,7 @@ spec fn Track.has_weighed(self, weighed: Weighed, comparison: Comparison, now: M
     and choice.are_weighed(weighed.candidates, @mall.plan)
     and match @last {
       some(last) => weighed.is_from(last.until(now, @mall.plan))
+        and weighed.is_right_to_miss(last.until(now, @mall.plan), comparison)
       none => weighed.is_anywhere(comparison, now)
     }
 }
@@ -68,5 +69,20 @@ proof fn catches_up_by_a_journey(track: Track, trip: Trip, next: LastFix, hops: 
     wide = last.until(next.time, layout)
     reach.head_start_helps(trip, wide, last.candidates[0])
     reach.rides_change_floors(wide, last.floor, next.candidates[0].spot, hops)
+  }
+}
+
+proof fn best_is_not_missed(track: Track, scan: Scan, comparison: Comparison, weighed: Weighed) {
+  require track.is_judging(scan, comparison), track.has_weighed(weighed, comparison, scan.time)
+  require track.must_catch_up(scan)
+  claim not weighed.missed_best
+
+  if track.last is some(last) {
+    layout = track.mall.plan
+    (narrow, wide) = (last.from_nearest(scan.time, layout), last.until(scan.time, layout))
+    reach.head_start_helps(narrow, wide, last.candidates[0])
+    prove every best in 0..layout.places.size {
+      if track.mall.is_best_spot(best, scan) { comparison.is_first_best(best) }
+    }
   }
 }

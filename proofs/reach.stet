@@ -41,13 +41,7 @@ proof fn reaches_start(trip: Trip, start: Candidate) {
 }
 
 proof fn reaches_next(trip: Trip, left: Moment, rides: [Hop], hop: Hop, since: Moment) {
-  require hop.is_listed(trip.plan)
-
-  spec ms = plan.travel_ms(trip.plan.places[hop.from], trip.plan.places[hop.to], hop.way)
-  spec soonest = left + Duration.from_ms(ms)
-
-  require since == if trip.plan.is_passage[hop.to] { soonest } else { max(soonest, trip.then) }
-  require since <= trip.now
+  require hop.is_listed(trip.plan), since == trip.end_of_hop(left, hop), since <= trip.now
 
   spec more = if hop.way is :walk { rides } else { rides + [hop] }
   claim if trip.gets_to(hop.from, left) { trip.gets_to(hop.to, since) }
@@ -138,6 +132,8 @@ pub proof fn head_start_helps(narrow: Trip, wide: Trip, start: Candidate) {
   } by {
     ends_sooner(narrow, wide, start, journey)
   }
+
+  claim every spot: u32 { wide.has_time_for(spot) or not narrow.has_time_for(spot) }
 }
 
 proof fn ends_sooner(narrow: Trip, wide: Trip, start: Candidate, journey: Journey) {
