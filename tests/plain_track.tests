@@ -34,6 +34,15 @@ test "malls where a track is easily left behind" (seed: u32) {
   expect_same_answers(odd.spots, odd.links, odd.scans, odd.min_beacons)
 }
 
+test "the same with scans far apart, so that a track that's left behind has to catch up" (
+  seed: u32,
+) {
+  var rng = random.new(seed)
+  var odd = Oddity.lingering(60, edit rng)
+  for i, edit scan in odd.scans { scan.time += i * 9s }
+  expect_same_answers(odd.spots, odd.links, odd.scans, odd.min_beacons)
+}
+
 test "an errand through a simulated mall" {
   var rng = random.new(each(0..2))
   venue = Venue.new(3, 4, 25, edit rng)
