@@ -1,7 +1,7 @@
 # Notes
 
 ## Open questions
-None.
+- **Is a track's "usual speed" its 3 m/s?** The ticket on lost couriers uses those words for rule 16, and its cases would also pass at a walk. It's taken to be the one speed that a track allows, with 10 m more for each ride, since that finds a courier soonest.
 
 ## Rules that must always hold
 1. A spot's score, and a track's answer, are exactly those that the plain versions give.
@@ -25,7 +25,7 @@ None.
 
 ## Other rules
 - Names of beacons and spots are compared exactly, including their case.
-- For a scan's fix, the nearest spot scores within 120 of the mall's best, and some spot on its floor trails that best by less than 48. Otherwise it's out of reach, and rule 16 applies.
+- For a scan's fix, the nearest spot scores within 120 of the best spot, and some spot with readings on its floor trails that best by less than 48. Otherwise it's out of reach, and rule 16 applies.
 - A run of weak fixes is timed by the scans' own times, silences included. So after one weak fix and 10 s with no fix, the next has to be one that isn't weak.
 - A beacon that's listed twice in a scan or at a spot counts once, at its strongest.
 - After a pickup at a spot with no readings, a scan gets `out_of_reach` until there's been time to get to a spot that has some.

@@ -37,7 +37,7 @@ That prints `floor 1, near Noodles`. demo/main.stet follows a whole errand. To s
 | `track.confirm_pickup(counter, time)` | Puts the courier at the spot that has this name, and answers with that fix. |
 | `track.restart()` | Forgets every earlier scan and pickup, so that the next fix can be anywhere. |
 | `track.floor()` | The floor of the last fix, if there is one. |
-| `mall.locate(scans)` | Runs a new track through recent scans, in any order, and answers for the latest. Nothing ties one call's floor to the next's. |
+| `mall.locate(scans)` | Runs a new track through recent scans, in order of time, and answers for the latest. Nothing ties one call's floor to the next's. |
 | `mall.scores(readings)` | The comparison score of every spot, in the survey's order. |
 | `mall.route(start, request)` | Gives directions from the spot that has this name. |
 | `track.route(now, request)` | Gives directions from the last fix's nearest spot. It never changes the track. |
@@ -183,8 +183,12 @@ These times, and what a request avoids or closes, only shape that route. A track
 
 ## Limits
 - A track's route starts at its last fix for up to 30 s, even if every scan since has been unknown. The courier may have moved on by then, so look at the route's `fix_time`.
+- **Scan at most once a second.** Scanning more often makes a track worse. In the simulated mall, the courier was inside the circle in 94% of fixes at one scan a second, and 79% at ten.
+- **Spots with no readings shrink the circle.** It reaches halfway along a likely spot's longest walk, even if that ends at such a spot. So the courier is outside it more often.
+- **Order matters among scans with the same time.** A track takes them as they're given, and so does `locate`, which answers for the last of them. So put what a phone heard at one time, such as Wi-Fi and Bluetooth, in one scan.
+- **Noise can still get a steady beacon blamed,** and so can a spot where the surveyor missed it. Take a report as a hint.
 - A fix that trails the best spot by under 48 may stay at the wrong spot for good, unless a pickup corrects it.
-- A track keeps spots on one floor, and a fix's rides are those since the last fix. So small leads for another floor don't add up, and where floors sound alike, as in an atrium, it can name the wrong one for minutes.
+- **A wrong floor can last for good.** A track keeps spots on one floor, and a fix's rides are those since the last fix. So small leads for another floor don't add up, and where floors sound alike, as in an atrium, it can go on naming the wrong one.
 - A spot where the surveyor heard fewer than `min_beacons` is never a scan's answer, but it can outscore the right one and cause `no_match`. Unless couriers go there, list it with no readings.
 - A track never restarts by itself. The app has to restart it after a lasting `out_of_reach`, or a jump in the phone's clock. The package has no clock, so a fix whose time is far in the future, even a pickup's, makes later scans and pickups stale.
 - Fewer than four known beacons is too few, unless the app chooses another `min_beacons`.
@@ -212,6 +216,8 @@ These are for a five-floor mall of 20,000 spots and 2,500 beacons, with about 35
 | `locate`, with 10 scans | 77 µs | 96 µs |
 | `scores`, for every spot, which takes the plain version 8 ms | 36 µs | 55 µs |
 
+Where few spots have readings, a courier who waits has more of the mall in reach, and an update takes up to about 50 µs. bench/passages.stet measures that.
+
 The loaded mall takes about 7 MB, and a track about 600 bytes.
 
 To measure the first three, run `stet build bench/load.stet -o tmp/load && tmp/load 40 100 200`. For the last, run `stet build bench/main.stet -o tmp/bench && tmp/bench 5 40 100`. Build with `--no-avx512` for the last column.
@@ -226,12 +232,12 @@ These are for routes between random spots of the same mall. Each is worked out a
 
 To measure them, run `stet build bench/routes.stet -o tmp/routes && tmp/routes 301`.
 
-A pickup in that mall takes about 1 µs, or 80 µs if it changes floors. To measure that, run `stet build bench/pickups.stet -o tmp/pickups && tmp/pickups 2000 10`.
+A pickup in that mall takes 1 to 3 µs, or 0.9 ms if it changes floors. To measure that, run `stet build bench/pickups.stet -o tmp/pickups && tmp/pickups 2000 10`.
 
 ## How it works
 - Spots are grouped by their coordinates into blocks of 64, which vector code scores at once (blocks.stet, kernel.stet). A survey whose coordinates say nothing about what's heard gets the right answers, but slowly.
 - An update compares the scan with every block, in only as much detail as its answer needs. A cheap vector bound shows that most blocks can't matter, and about three are scored in full (bounds.stet, query.stet, comparison.stet).
-- After a silence, the search through the links heads for the best match, and stops when no other spot can change the answer (reach.stet, weighing.stet).
+- After a silence, or a long way through spots with no readings, the search through the links heads for the best match, and stops when no other spot can change the answer (reach.stet, weighing.stet).
 
 None of that changes an answer. tests/plain_track.stet scores every spot and searches every link, and is the exact definition.
 
@@ -240,13 +246,15 @@ A route takes one search from its start and one from each stop (paths.stet), and
 ## What's proved
 The rules below are proved, except where they say otherwise. Two things aren't:
 - **That a fix is where the courier really is.** The rules only compare a scan with the surveyed spots, so a scan from somewhere that wasn't surveyed can get a fix too.
-- **That a track which has had a fix, or a pickup, gets one from a later scan.** It usually does, but `out_of_reach` can last for good even where the links are right, as REVIEWS.md shows.
+- **That a track which has had a fix, or a pickup, gets one from a later scan.** It usually does, but `floor_unclear` can last for good even where the links are right.
 
-The claims are on the calls in locator.stet, in the terms of rules.stet, journey.stet and scoring.stet, and for routes, of errand.stet, directions.stet and route_rules.stet. Those that compare two calls are in tests/laws.stet.
+The claims are on the calls in locator.stet, in the terms of rules.stet, journey.stet and scoring.stet, and for routes, of errand.stet, directions.stet and route_rules.stet. Those that compare two calls are in tests/laws.stet. Wherever a rule compares scores, it leaves out spots with no readings.
+
+An app's release proves the claims that it relies on again, which takes a few minutes the first time. To check that it can, run `slow/releases.sh` after changing any code or proof here. That releases each of this page's examples, and a program that makes every call, from a project of its own.
 
 **Scores**
 - `Mall.scores` equals the plain version's scores exactly, for every survey and scan.
-- An update doesn't score every spot, but the scores that it uses are exact, and so is the mall's best score that it compares them with.
+- An update doesn't score every spot, but the scores that it uses are exact, and so is the best spot's score that it compares them with.
 - A phone that hears everything louder or quieter gets the same scores, and a spot's own survey scores 0 there.
 
 **Loading**
@@ -255,22 +263,24 @@ The claims are on the calls in locator.stet, in the terms of rules.stet, journey
 
 **`Track.update`**
 - Unless a track is restarted, each fix is on the last one's floor, or its `rides` are listed stairs, escalators and elevators that lead from that floor to this one. No escalator is taken backward.
-- There was time to get to the nearest spot at 3 m/s, by listed walks and just those rides, from one of the spots that the track still thought possible at the last fix. Those can be far outside that fix's area, and the courier may already have been partway along the first link. So a fix can still jump. Which spots count as possible, and how a link's length is measured, are only tested.
+- There was time to get to the nearest spot at 3 m/s, by listed walks and just those rides, from one of the spots that the track still thought possible at the last fix. Those can be far outside that fix's area, and the courier may already have been partway along the first link, or along a way through spots with no readings. So a fix can still jump. Which spots count as possible, and how a link's length is measured, are only tested.
 - An accepted scan is answered with `too_few_beacons` if and only if it has fewer than `min_beacons` different surveyed beacons.
 - A fix's area has only surveyed spots on the fix's floor, and its center is their weighted mean. So floors are never averaged. Its radius is at least 200 cm.
-- The nearest spot scores within 120 of the mall's best. No other floor has a spot that beats every spot on the fix's floor by 48 or more.
+- The nearest spot scores within 120 of the scan's best spot. No other floor has a spot that beats every spot on the fix's floor by 48 or more.
 - A courier is never kept for 10 s, fix after fix, at spots that score 48 or more worse than the best. A pickup or a restart starts the count again.
+- Once the last fix is 30 s old, a scan doesn't get `out_of_reach` if there's been time since then to get from that fix's nearest spot to the scan's best spot. What it gets instead is only tested.
+- A scan that scores 0 at some spot, as that spot's own survey does, counts against no beacon. The rest of the rule for moved beacons is only tested.
 - The last fix's scan, given again, gets that fix with no rides, and leaves the track exactly as it was. So it changes no later answer. This ends at the next fix or pickup, even one with the same time. That other scans at the same time count as new is only tested.
 - A track with no fix yet gets one from a *clear match*, at a spot with the best score. That's a scan with enough beacons, whose best score is under 24, with every other floor at least 48 behind.
 - A scan is refused if and only if it's stale or has a bad strength. One that's refused or unknown leaves the track exactly as it was, and `restart` leaves it exactly as a new one is.
 
 **`Track.confirm_pickup`**
-- A pickup is refused if and only if its spot is unknown, it's older than the last fix, or no listed rides lead from the track's floor to the counter's. It then leaves the track exactly as it was. That the refusal names the right reason is only tested.
+- A pickup is refused if and only if its spot is unknown, it's older than the last fix, or it's on another floor and no route leads there from that fix's nearest spot. It then leaves the track exactly as it was. That the refusal names the right reason is only tested.
 - Its fix's nearest spot is the counter. The area has only that spot, and is centered on it, with a radius of at least 200 cm. The exact radius is only tested.
 - It becomes the last fix, at the pickup's time. Later scans go on from the counter alone, and the courier can't have left it before that time. The fix isn't weak, and no scan is a repeat of it.
 - Directions then start at the counter, whatever scans are refused or unknown, until the next fix or a restart, or until the pickup is more than 30 s from now.
 - It doesn't change the track's evidence of which beacons have moved. That its fix reports the right ones is only tested.
-- Its fix is on the last one's floor, or its `rides` are listed ones that lead from that floor to this one, with no escalator backward. Unlike a scan's rides, they needn't be ones that the courier could walk to, or had time for. That they're the fewest and the nearest is only tested.
+- Its fix is on the last one's floor, or its `rides` are listed ones that lead from that floor to this one, with no escalator backward. They all lie on one quickest route from the last fix's nearest spot to the counter, though the courier needn't have had time for it. That they're just the rides that directions give is only tested.
 
 **`Mall.locate`**
 - It's refused if and only if a scan has a bad strength.
@@ -296,16 +306,17 @@ The claims are on the calls in locator.stet, in the terms of rules.stet, journey
 | | `area.around` | Tens of millions of spots are likely at once. That it has no other panic is only tested. |
 | | `search_again` | A search with no aim misses a spot that an aimed one found. That it can't is only tested. |
 | `confirm_pickup` | `area.around` | Never, for its one spot, but that's only tested. |
-| `route` | `add_ms`, `count_of` | A route that it considers takes two million years, or a search finds four billion paths. |
+| `route`, `confirm_pickup` | `add_ms`, `count_of` | A route that it considers takes two million years, or a search finds four billion paths. |
 
 No proof says that a call ends, or covers running out of memory. They take the claims of Stet's own libraries as given.
 
 ## What's only tested
 - Every answer of a track, to scans and to pickups, equals tests/plain_track.stet's, and `locate` gives a track's last answer. So it's only tested that stopping the search early changes nothing, and that the right floor, likely spots and doubt are then chosen. The tests use generated malls that are full of ties, and the ends of the ranges.
-- The search finds every spot in reach, at its least cost. That's compared with a table of every route.
+- The search gives each spot in reach its least cost. That's compared with a table of every route.
 - The built program's real instructions give those answers too, on x86-64, with and without AVX-512.
 - Of equally quick routes, the right order and exit are chosen. A route lists each stop once, in order, ends at the last if there are no exits, and has legs that are as long as they can be. That's compared with tests/plain_route.stet, which tries every order.
 - A phone's bias, the order of its readings and unknown beacons change no answer.
+- Spots with no readings are never in a scan's area, and change no answer if they lead nowhere. A way through them gives the same likely spots as one link that takes as long.
 - A courier who stands still keeps their fix. The circle covers the likely spots.
-- Moved beacons are found, and steady ones aren't blamed. One can be, though, at a spot where the surveyor missed it, or after a wrong pickup.
+- Moved beacons are found, and steady ones aren't blamed, but for what "Limits" says.
 - Accuracy. In a simulated mall with spots 4 m apart and a scan every 1 to 3 s, the mean error is under 4 m, the floor is right in 99% of fixes, and the courier is inside the circle in at least 85%. Its floors each take 14 dB off a signal, and the floor is wrong far more often where they take less, as in an atrium. It hasn't been tried on a real survey.

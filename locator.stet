@@ -45,17 +45,17 @@ pub type Leg = route.Leg
 // A spot that trails the best by this much isn't part of the likely area.
 const likely_lag = 72
 
-// The track's best spot may score this much worse than the mall's best, before the scan is taken
+// The track's nearest spot may score this much worse than the scan's best, before the scan is taken
 // to be from somewhere else.
 const tolerated_lag = 120
 
-// A fix is weak if its nearest spot scores this much worse than the mall's best, or more.
+// A fix is weak if its nearest spot scores this much worse than the scan's best, or more.
 const weak_lag = 48
 
 // Noise makes a few weak fixes in a row, but a run that lasts this long has lost the courier.
 const weak_run_limit = 10s
 
-// Once the last fix is this old, a track gives up what it believed in favor of the best spot.
+// Once the last fix is this old, a scan that's out of reach may go to its best spot instead.
 const lost_after = 30s
 
 // A route only starts from a fix that's this close to the time now.
@@ -759,8 +759,8 @@ fn Track.last_fix(self) -> Fix {
   }
 }
 
-// For an app that keeps no track. This runs a new one through some recent scans, which can be in
-// any order, and returns its answer to the latest.
+// For an app that keeps no track. This runs a new one through some recent scans, in order of time
+// and then as they're given, and returns its answer to the latest.
 pub fn Mall.locate(self, scans: [Scan], min_beacons: MinBeacons = 4) -> Answer fails BadStrength {
   claim never panics except [area.around, reach.add_ms, reach.next_route, reach.Trip.search_again]
   claim succeeds == every scan in scans { survey.are_possible(scan.readings) }
