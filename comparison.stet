@@ -244,8 +244,6 @@ inline fn Comparison.open_blocks(self, most: u16) -> List<Size> {
   var open = List<Size>()
   open.reserve(lanes)
   for number, progress in @regions {
-    invariant every done in 0..number { has_opened(@regions[done], done, most, open, 0) }
-
     var left = masks.bitmask_x64(k => progress.bounds[k] <= most) & progress.unscored
     while left != 0 {
       invariant every done in 0..number { has_opened(@regions[done], done, most, open, 0) }

@@ -322,11 +322,9 @@ fn rides_on(whole: Route, layout: ProofOnly<Plan>) -> List<Ride> {
 
   var rides = List<Ride>()
   for done, leg in whole.legs {
-    invariant every ride in rides { ride.is_on(whole.legs) }
     invariant lead_between(rides, whole.start.floor, whole.place_after(done).floor, layout)
 
     for i in 1..leg.places.size {
-      invariant every ride in rides { ride.is_on(whole.legs) }
       invariant lead_between(rides, whole.start.floor, leg.places[i - 1].floor, layout)
 
       (from, to) = (leg.places[i - 1], leg.places[i])
@@ -659,12 +657,7 @@ fn is_believable(
   }
 
   claim if result {
-    any near in 0..comparison.spot_count() {
-      layout.places[near].floor == layout.places[spot].floor
-        and every other in 0..comparison.spot_count() {
-          comparison.true_score(near) < comparison.true_score(other) + choice.floor_lead
-        }
-    }
+    is_in_the_running(layout.places[spot].floor, old comparison, layout)
   }
 
   comparison.all_score_at_least(comparison.score(spot) - tolerated_lag)
@@ -677,11 +670,19 @@ fn is_believable(
 fn is_on_beaten_floor(edit comparison: Comparison, layout: Plan, spot: Size) -> Bool {
   proved require spot < comparison.spot_count() and layout.places.size == comparison.spot_count()
   proved require comparison.query.signals.is_rival(spot)
+  claim result or is_in_the_running(layout.places[spot].floor, old comparison, layout)
 
   lag = choice.floor_lead - 1
   if comparison.all_score_at_least(comparison.score(spot) - lag) { return false }
   floor = layout.points[spot].floor
-  comparison.matches(lag).all(each => layout.points[each.spot].floor != floor)
+  near = comparison.matches(lag)
+
+  // Without this step, the proof takes a long search, which an importer's release may not finish.
+  prove every each in near {
+    is_in_the_running(layout.places[each.spot].floor, old comparison, layout)
+  }
+
+  near.all(each => layout.points[each.spot].floor != floor)
 }
 
 // The candidates are best first.

@@ -247,9 +247,6 @@ fn count_exits(place_count: Size, ends: [(u32, u32)], links: [Link]) -> List<u32
   }
 
   for number in 1..counts.size {
-    invariant counts[0] == degree(ends, links, 0, ends.size)
-    invariant every p in number..counts.size { counts[p] == degree(ends, links, p, ends.size) }
-
     counts[number] = survey.count_of(Int(counts[number]) + counts[number - 1])
   }
 

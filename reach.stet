@@ -184,7 +184,6 @@ pub fn Search.new(trip: Trip, aim: u32?) -> Search {
   ms_per_cost = trip.ms_per_cost()
   var search = Search { trip, aim, ms_per_cost }
   for done, start in trip.starts {
-    invariant identical(search.trip, trip) and search.earliest.is_empty()
     invariant every each in trip.starts[..done] { search.covers(each.spot, each.since) }
 
     proof reaches_start(trip, start)
@@ -244,8 +243,6 @@ inline fn Search.settle_route(edit self, here: Arrival) -> Route {
   var route = here.route
   if @aim is not none {
     while @queue.peek() is some(rival) and is_tie(here, rival) {
-      invariant identical(self, Search { ..old self, queue: @queue }) and @covers_all_of(old self)
-
       if rival.route != route { route = tied }
       @queue.pop(is_cheaper)
     }

@@ -209,7 +209,6 @@ proof fn close_match_shares(comparison: Comparison) {
     if comparison.is_first_best(best) { comparison.shares_a_beacon(best) }
   } by {
     slot = comparison.query.signals.slot_of[best]
-    prove comparison.query.score_at(slot) < comparison.query.unshared_score()
     if not comparison.query.shares_at(slot) { query.unshared_is_far(comparison.query, slot) }
   }
 }

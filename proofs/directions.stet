@@ -51,8 +51,6 @@ proof fn has_no_stops(left: order.Stops, count: Size) {
   require count <= errand.max_stops, left <= order.all_of(count)
   require every i in 0..count { not order.has(left, i) }
   claim left == 0
-
-  prove every i in 0..errand.max_stops { not order.has(left, i) }
 }
 
 // The route was at the point `at` after `from` legs, and has now taken `count` of them.

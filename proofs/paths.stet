@@ -170,7 +170,6 @@ proof fn keeps_up_with_link(
         if each == to { search.is_there_by(next, kind_of(way), ms) }
       } by {
         prove may_take(job, spot, next, way) and search.has_tried(here, next, way)
-        prove here.ms_on_to(next, way, job.plan.places) <= ms
       }
     }
   }
@@ -190,10 +189,12 @@ proof fn keeps_up_with_run(search: Paths, goal: Int, places: [Place], way: Way, 
 
   if last > 1 { keeps_up_with_run(search, goal, places[..last], way, began) }
 
-  // An importer's release needs these steps.
+  // Without these steps, an importer's release doesn't find the proof.
   (from, to) = (places[last - 1], places[last])
   left = if last > 1 { began + route.ms_along(places[..last], way) } else { began }
   before = if last > 1 { way } else { Way.walk }
+
+  // The run's time is that of its earlier links, and then its last.
   prove ms == left + route.wait_between(before, way) + route.ms_between(from, to, way)
   keeps_up_with_link(search, goal, from, to, before, way, left)
 }

@@ -36,8 +36,4 @@ proof fn is_way_to(given: Directions, start: Place, counter: Str, request: Reque
 proof fn only_rides_change_floors(from: Place, to: Place, way: Way, layout: Plan) {
   require Request {}.permits(layout, from, to, way)
   claim (way is :walk) == (from.floor == to.floor)
-
-  if layout.places.find(from) is some(a) and layout.places.find(to) is some(b) {
-    prove any exit in layout.exits_from(a) { exit.to == b and exit.way == way }
-  }
 }

@@ -86,3 +86,12 @@ proof fn best_is_not_missed(track: Track, scan: Scan, comparison: Comparison, we
     }
   }
 }
+
+// Some spot on the floor trails the best by less than another floor has to lead by.
+spec fn is_in_the_running(floor: Int, comparison: Comparison, layout: Plan) -> Bool {
+  any near, place in layout.places {
+    place.floor == floor and every other in 0..comparison.spot_count() {
+      comparison.true_score(near) < comparison.true_score(other) + choice.floor_lead
+    }
+  }
+}

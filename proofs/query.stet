@@ -71,7 +71,6 @@ pub proof fn unshared_is_far(query: Query, slot: Int) {
   claim query.score_at(slot) >= query.unshared_score()
 
   (block, lane) = (slot / lanes, slot % lanes)
-  lane_of(query, block, lane)
   cells = kernel.column(query.signals.regions[block / lanes].blocks[block % lanes].surveyed, lane)
   prove every term in scores.terms_of(query.known, query.heard_at(slot)) { term.cell == 0 }
   scores.unshared_is_worst(query.pairing_at(slot), query.known, query.heard_at(slot), cells)
@@ -87,10 +86,7 @@ pub proof fn gaps_are_in_score(query: Query, slot: Int, numbers: [u32], bias: In
     term = kernel.Term { height, cell: kernel.cell_at(rows, numbers[i], slot % lanes) }
     term.is_valid() and heard_weight * term.gap(bias) <= query.score_at(slot)
   } by {
-    lane_of(query, slot / lanes, slot % lanes)
     terms_agree(query, slot / lanes, numbers, slot % lanes)
-    terms = scores.terms_of(query.known, query.heard_at(slot))
-    prove terms[i].cell == kernel.cell_at(rows, numbers[i], slot % lanes)
     scores.gap_is_in_score(query.pairing_at(slot), query.known, query.heard_at(slot), bias, i)
   }
 }

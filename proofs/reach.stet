@@ -100,10 +100,6 @@ pub proof fn are_in_time(trip: Trip, candidates: [Candidate]) {
   require every start in trip.starts { start.since <= trip.now }
   require every each in candidates { trip.gets_to(each.spot, each.since) }
   claim every each in candidates { each.since <= trip.now }
-
-  prove every journey: Journey {
-    if trip.end_of(journey) is some(end) { end <= trip.now }
-  }
 }
 
 // The narrow trip sets out from one of the wide one's starts, but with no head start.

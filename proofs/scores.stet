@@ -59,8 +59,6 @@ pub proof fn gap_is_in_score(pairing: Pairing, known: Known, heard: [Heard], bia
   bias_is_median(pairing, known, heard)
   only_one_bias(terms, bias, stored_bias(pairing))
   score_splits(pairing, known, heard)
-  sum_without(terms, i, term => term.gap(bias))
-  prove gaps_of(terms.without(i), bias) >= 0 and missed_costs(missed(pairing), bias) >= 0
 }
 
 pub proof fn bound_is_safe(
@@ -219,7 +217,6 @@ proof fn bias_is_median(pairing: Pairing, known: Known, heard: [Heard]) {
 
   counts_agree(pairing, known, heard, stored_bias(pairing))
   counts_agree(pairing, known, heard, stored_bias(pairing) + 1)
-  prove kernel.count_under(terms_of(known, heard), 1) == 0
 }
 
 proof fn only_one_bias(terms: [Term], a: Int, b: Int) {
