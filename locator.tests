@@ -1,4 +1,4 @@
-import ./tests/helpers { readings, spot }
+import ./tests/helpers { each_second, fix_for, readings, scan_at, see, spot, story, text_of, walks }
 
 const door = "a-45 b-60 c-75 d-85 e-88"
 const hall = "a-62 b-46 c-60 d-75 e-80"
@@ -18,29 +18,16 @@ fn spots() -> List<Spot> {
 }
 
 fn mall_with(rides: [Link]) -> Mall {
-  walks = [("door", "hall"), ("hall", "lobby"), ("landing", "noodles")]
-  Mall.new(spots(), walks.map(((from, to)) => Link { from, to }) + rides)
+  Mall.new(spots(), walks([("door", "hall"), ("hall", "lobby"), ("landing", "noodles")]) + rides)
 }
 
 fn mall() -> Mall {
   mall_with([Link { from: "lobby", to: "landing", way: :escalator }])
 }
 
-fn scan(second: Int, heard: Str) -> Scan {
-  Scan { time: Moment.from_seconds(second), readings: readings(heard) }
-}
-
-// Takes a scan, and returns the nearest spot's name, or the doubt's.
-fn Track.see(edit self, second: Int, heard: Str) -> Text {
-  match @update(scan(second, heard)) {
-    :found(fix) => fix.nearest.name
-    :unknown(doubt) => doubt.name
-  }
-}
-
 fn first_answer(heard: Str) -> Text {
   var track = Track.new(mall())
-  track.see(0, heard)
+  see(edit track, 0, heard)
 }
 
 test first_answer {
@@ -57,18 +44,18 @@ test first_answer {
 
 test "the app can ask for fewer beacons" {
   var track = Track.new(mall(), min_beacons: 3)
-  expect track.see(0, "a-45 b-60") == "too_few_beacons"
-  expect track.see(0, "a-45 b-60 c-75") == "door"
+  expect see(edit track, 0, "a-45 b-60") == "too_few_beacons"
+  expect see(edit track, 0, "a-45 b-60 c-75") == "door"
 }
 
 test "an empty survey knows no beacons" {
   var track = Track.new(Mall.new([], []))
-  expect track.see(0, door) == "too_few_beacons"
+  expect see(edit track, 0, door) == "too_few_beacons"
 }
 
 test "a scan between two spots gives an area that covers both" {
   var track = Track.new(mall())
-  :found(fix) = track.update(scan(0, "a-53 b-53 c-67 d-80 e-84")) else panic("no fix")
+  fix = fix_for(edit track, 0, "a-53 b-53 c-67 d-80 e-84")
   expect fix.area.spots.map(each => each.place.name).sorted() == ["door", "hall"]
   expect 400 < fix.area.x_cm < 800 and fix.area.radius_cm >= 1200
 }
@@ -77,7 +64,7 @@ test "a spot with no walks has a circle of 200 cm" {
   (below, above) = ("a-50 b-60 c-70 d-80", "a-80 b-70 c-60 d-50")
   ends = [spot("door", 0, 0, below), spot("landing", 1, 0, above)]
   shaft = Mall.new(ends, [Link { from: "door", to: "landing", way: :elevator }])
-  scans = [scan(0, below), scan(30, above), scan(30, above)]
+  scans = [scan_at(0, below), scan_at(30, above), scan_at(30, above)]
   var track = Track.new(shaft)
   for i, (name, ride_count) in [("door", 0), ("landing", 1), ("landing", 0)] {
     :found(fix) = track.update(scans[i]) else panic("no fix")
@@ -91,35 +78,36 @@ test "a short walk gives a circle of 200 cm too, and a longer one reaches halfwa
   (length_cm, radius_cm) = each((100, 200), (398, 200), (400, 200), (402, 201))
   ends = [spot("door", 0, 0, door), spot("kiosk", 0, i32(length_cm), "")]
   walk = Mall.new(ends, [Link { from: "door", to: "kiosk" }])
-  :found(fix) = walk.locate([scan(0, door)]) else panic("no fix")
+  :found(fix) = walk.locate([scan_at(0, door)]) else panic("no fix")
   expect (fix.area.x_cm, fix.area.y_cm, fix.area.radius_cm) == (0, 0, radius_cm)
   expect fix.area.spots.map(each => each.extent_cm) == [length_cm / 2]
 }
 
 test "a track goes up by the escalator, and says so" {
   var track = Track.new(mall())
-  expect track.see(0, door) == "door" and track.see(8, hall) == "hall"
-  :found(fix) = track.update(scan(40, noodles)) else panic("no fix")
+  expect see(edit track, 0, door) == "door" and see(edit track, 8, hall) == "hall"
+  fix = fix_for(edit track, 40, noodles)
   expect fix.floor == 1 and track.floor() == 1
   expect fix.rides == [Ride { from: spots()[2].place, to: spots()[3].place, way: :escalator }]
-  expect track.update(scan(41, noodles)) is :found(next) and next.rides.is_empty()
+  expect track.update(scan_at(41, noodles)) is :found(next) and next.rides.is_empty()
 }
 
 test "a track waits until the courier could have got there" {
   // It takes two scans to rule out the hall and the lobby. The second is 1 dB louder.
   var track = Track.new(mall())
-  expect track.see(0, door) == "door" and track.see(0, "a-44 b-59 c-74 d-84 e-87") == "door"
-  expect track.see(2, noodles) == "out_of_reach" and track.floor() == 0
-  expect track.see(11, landing) == "out_of_reach"
-  expect track.see(12, landing) == "landing"
+  expect see(edit track, 0, door) == "door"
+    and see(edit track, 0, "a-44 b-59 c-74 d-84 e-87") == "door"
+  expect see(edit track, 2, noodles) == "out_of_reach" and track.floor() == 0
+  expect see(edit track, 11, landing) == "out_of_reach"
+  expect see(edit track, 12, landing) == "landing"
 }
 
 // The landing is 11.3 s from the door, and 7.3 s from the hall.
 test "after one scan at the door, the courier may have been in the hall, and get upstairs sooner" {
   var track = Track.new(mall())
-  expect track.see(0, door) == "door"
-  expect track.see(7, landing) == "out_of_reach"
-  expect track.see(8, landing) == "landing"
+  expect see(edit track, 0, door) == "door"
+  expect see(edit track, 7, landing) == "out_of_reach"
+  expect see(edit track, 8, landing) == "landing"
 }
 
 test "a courier can set out from any spot of the likely area, even one that a likelier one leads to" {
@@ -130,25 +118,25 @@ test "a courier can set out from any spot of the likely area, even one that a li
   ]
   links = [Link { from: "b", to: "c" }, Link { from: "a", to: "b" }]
   var track = Track.new(Mall.new(in_a_row, links[..each(1, 2)]))
-  :found(fix) = track.update(scan(0, court)) else panic("no fix")
+  fix = fix_for(edit track, 0, court)
   expect fix.area.spots.map(each => each.place.name) == ["a", "b"]
-  expect track.see(2, noodles) == "c"
+  expect see(edit track, 2, noodles) == "c"
 }
 
 test "only a restart gets down an up escalator, or to a floor with no way to it" {
   var track = Track.new(if each(true, false) { mall() } else { mall_with([]) })
-  expect track.see(0, landing) == "landing"
-  expect track.see(1_000_000_000, lobby) == "out_of_reach"
+  expect see(edit track, 0, landing) == "landing"
+  expect see(edit track, 1_000_000_000, lobby) == "out_of_reach"
   track.restart()
-  expect track.floor() is none and track.see(0, lobby) == "lobby"
+  expect track.floor() is none and see(edit track, 0, lobby) == "lobby"
 }
 
 test "two floors that sound alike are told apart by the track, and never averaged" {
   twins = spots() + [spot("balcony", 1, 9000, hall)]
   var track = Track.new(Mall.new(twins, [Link { from: "door", to: "hall" }]))
-  expect track.see(0, hall) == "floor_unclear"
-  expect track.see(1, door) == "door"
-  expect track.update(scan(9, hall)) is :found(fix) and fix.floor == 0 and fix.area.x_cm == 1200
+  expect see(edit track, 0, hall) == "floor_unclear"
+  expect see(edit track, 1, door) == "door"
+  expect track.update(scan_at(9, hall)) is :found(fix) and fix.floor == 0 and fix.area.x_cm == 1200
 }
 
 // Across an atrium, each floor hears the other's beacons. Each of these scores 96 at the other's
@@ -159,43 +147,32 @@ const gallery = "a-56 b-54 c-76 d-74 e-65"
 fn track_in_court(links: [Link]) -> Track {
   var track =
     Track.new(Mall.new([spot("court", 0, 0, court), spot("gallery", 1, 0, gallery)], links))
-  expect track.see(0, court) == "court"
+  expect see(edit track, 0, court) == "court"
   track
 }
 
 test "a courier who scans every second is followed up the stairs of an atrium" {
   var track = track_in_court([Link { from: "court", to: "gallery", way: :stairs }])
-  expect track.see(10, court) == "court"
-  expect track.see(11, gallery) == "out_of_reach"
-  expect track.update(scan(12, gallery)) is :found(fix) and fix.floor == 1 and fix.rides.size == 1
+  expect see(edit track, 10, court) == "court"
+  expect see(edit track, 11, gallery) == "out_of_reach"
+  expect track.update(scan_at(12, gallery)) is :found(fix)
+    and fix.floor == 1
+    and fix.rides.size == 1
 }
 
 test "with no way up, scans from an atrium's gallery are unknown, and aren't placed below it" {
   var track = track_in_court([])
-  for second in [1, 2, 3600] { expect track.see(second, gallery) == "out_of_reach" }
+  for second in [1, 2, 3600] { expect see(edit track, second, gallery) == "out_of_reach" }
 }
 
 test "a scan that's refused or unknown leaves the track as it was" {
   var track = Track.new(mall())
-  expect track.see(10, door) == "door"
+  expect see(edit track, 10, door) == "door"
   before = track.last
-  expect track.update(scan(9, hall)) fails StaleScan { .. }
-  expect track.update(scan(20, "{hall} z-0")) fails BadStrength { beacon: "z", dbm: 0 }
-  expect track.see(1_000_000_000, "a-50") == "too_few_beacons"
-  expect track.last == before and track.see(10, door) == "door"
-}
-
-// Hears the same at the door each second, and returns the last fix's moved beacons.
-fn Track.moved_after(edit self, times: Int, heard: Str) -> List<Text> {
-  var names = List<Text>()
-  for _ in 0..times {
-    second = @last.map(last => last.time.seconds() + 1) else 0
-    :found(fix) = @update(scan(second, heard)) else panic("no fix")
-    expect fix.nearest.name == "door"
-    names = fix.moved_beacons
-  }
-
-  names
+  expect track.update(scan_at(9, hall)) fails StaleScan { .. }
+  expect track.update(scan_at(20, "{hall} z-0")) fails BadStrength { beacon: "z", dbm: 0 }
+  expect see(edit track, 1_000_000_000, "a-50") == "too_few_beacons"
+  expect track.last == before and see(edit track, 10, door) == "door"
 }
 
 test "a beacon is reported once it has been wrong three times, and cleared when it's put back" {
@@ -205,34 +182,33 @@ test "a beacon is reported once it has been wrong three times, and cleared when 
     ("{door} s-55", "s"),               // From another floor
   )
 
-  var track = Track.new(mall())
-  expect track.moved_after(2, heard).is_empty()
-  expect track.moved_after(1, heard) == [name]
-  expect track.moved_after(50, heard) == [name]
-
   // Only hearing it where it was surveyed clears it, and s wasn't surveyed here.
-  expect track.moved_after(6, door).is_empty() == (name != "s")
+  scans = each_second(0, 52, heard) + each_second(53, 58, door)
+  expect story(mall(), scans)
+    == "0 door, 2 door with {name} moved" + if name == "s" { "" } else { ", 58 door" }
+
+  var track = Track.new(mall())
+  for scan in scans { _ = track.update(scan) }
   track.restart()
-  expect track.moved_after(1, heard).is_empty()
+  expect text_of(track.update(scan_at(0, heard))) == "door"
 }
 
 test "a beacon that was wrong for a long time is cleared by its sixth good scan, and no sooner" {
-  var track = Track.new(mall())
-  expect track.moved_after(each(8, 9, 50), "a-45 b-60 c-75 d-85 e-60") == ["e"]
-  expect track.moved_after(5, door) == ["e"]
-  expect track.moved_after(1, door).is_empty()
+  last = each(8, 9, 50)
+  scans = each_second(1, last, "a-45 b-60 c-75 d-85 e-60") + each_second(last + 1, last + 6, door)
+  expect story(mall(), scans) == "1 door, 3 door with e moved, {last + 6} door"
 }
 
 test "a phone's bias, a dead beacon and an unknown one aren't moves" {
-  var track = Track.new(mall())
   heard = each("a-25 b-40 c-55 d-65 e-68", "b-60 c-75 d-85 e-88", "{door} z-20")
-  expect track.moved_after(10, heard).is_empty()
+  expect story(mall(), each_second(0, 9, heard)) == "0 door"
 }
 
 test "locate answers for the latest scan, in the light of the earlier ones" {
-  expect mall().locate([scan(40, noodles), scan(0, door)]) is :found(fix) and fix.rides.size == 1
-  expect mall().locate([scan(1, noodles), scan(0, door)]) == :unknown(:out_of_reach)
-  expect mall().locate([scan(0, door), scan(1, "")]) == :unknown(:too_few_beacons)
+  expect mall().locate([scan_at(40, noodles), scan_at(0, door)]) is :found(fix)
+    and fix.rides.size == 1
+  expect mall().locate([scan_at(1, noodles), scan_at(0, door)]) == :unknown(:out_of_reach)
+  expect mall().locate([scan_at(0, door), scan_at(1, "")]) == :unknown(:too_few_beacons)
   expect mall().locate([]) == :unknown(:too_few_beacons)
 }
 
@@ -253,10 +229,10 @@ test "a refusal says what's wrong" {
 test "a spot with no readings can be walked through" {
   links = [Link { from: "door", to: "tunnel" }, Link { from: "tunnel", to: "lobby" }]
   var track = Track.new(Mall.new(spots() + [spot("tunnel", 0, 1200, "")], links))
-  expect track.see(0, door) == "door" and track.see(8, lobby) == "lobby"
+  expect see(edit track, 0, door) == "door" and see(edit track, 8, lobby) == "lobby"
 }
 
 test "locate takes scans of the same time in the order that they're given" {
-  expect mall().locate([scan(0, door), scan(0, "")]) == :unknown(:too_few_beacons)
-  expect mall().locate([scan(0, ""), scan(0, door)]) is :found(_)
+  expect mall().locate([scan_at(0, door), scan_at(0, "")]) == :unknown(:too_few_beacons)
+  expect mall().locate([scan_at(0, ""), scan_at(0, door)]) is :found(_)
 }

@@ -1,6 +1,6 @@
 import random
 import ./survey { Link, Place, Spot }
-import ./tests/helpers { readings }
+import ./tests/helpers { at, readings }
 import ./tests/oddities { Oddity }
 
 // Spots a to d are 2 s apart. An escalator goes up from d to e, and stairs join e to f.
@@ -24,8 +24,6 @@ fn corridor() -> Plan {
     ],
   )
 }
-
-fn at(second: Int) -> Moment { Moment.from_seconds(second) }
 
 fn Search.rest(edit self) -> List<Candidate> {
   var reached = List<Candidate>()

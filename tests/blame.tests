@@ -1,9 +1,8 @@
 // A beacon that hasn't moved shouldn't be reported, even while the track is at the wrong spot.
 import random
 import ../locator { Link, Mall, Scan, Track }
-import ./helpers { spot }
+import ./helpers { each_second, spot, story }
 import ./oddities { Oddity }
-import ./stories { each_second, story }
 
 const door = "a-50 b-60 c-70 d-80 e-85"
 const deli = "a-50 b-60 c-70 d-80 e-60"

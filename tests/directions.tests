@@ -1,7 +1,7 @@
 // Routes through the food court, as an app asks for them.
-import ../locator { BadRequest, Directions, Link, Mall, Request, Scan, Track, Way }
+import ../locator { BadRequest, Directions, Link, Mall, Request, Track, Way }
 import ./food_court { at_door, at_wok }
-import ./helpers { readings }
+import ./helpers { scan_at }
 
 const escalator = Link { from: "Hall", to: "Top", way: :escalator }
 const with_a_cart: List<Way> = [:stairs, :escalator]
@@ -18,7 +18,7 @@ const up_the_stairs = "Door to Wok in 55000, stopping at Wok 55000"
 fn court() -> Mall { Mall.new(food_court.spots(), food_court.links()) }
 
 // Times are in milliseconds.
-fn text_of(directions: Directions) -> Text {
+fn describe(directions: Directions) -> Text {
   :found(route) = directions else return "{directions}"
   var text = "{route.start.name} to {route.end.name} in {route.time_ms}"
   for stop in route.stops { text.add(", stopping at {stop.place.name} {stop.time_ms}") }
@@ -30,7 +30,7 @@ fn text_of(directions: Directions) -> Text {
   text
 }
 
-fn route(request: Request, start: Str = "Door") -> Text { text_of(court().route(start, request)) }
+fn route(request: Request, start: Str = "Door") -> Text { describe(court().route(start, request)) }
 
 fn outline(request: Request, start: Str = "Door") -> Text { route(request, start).cut(';').0 }
 
@@ -141,10 +141,6 @@ test "nine stops are accepted if two are the same" {
 
 fn at_ms(ms: Int) -> Moment { Moment.from_ms(ms) }
 
-fn scan(second: Int, heard: Str) -> Scan {
-  Scan { time: Moment.from_seconds(second), readings: readings(heard) }
-}
-
 fn fix_time(directions: Directions) -> Moment? {
   :found(whole) = directions else panic("no route")
   whole.fix_time
@@ -152,8 +148,8 @@ fn fix_time(directions: Directions) -> Moment? {
 
 fn track_at_door() -> Track {
   var track = Track.new(court())
-  _ = track.update(scan(0, at_door))
-  _ = track.update(scan(20, ""))
+  _ = track.update(scan_at(0, at_door))
+  _ = track.update(scan_at(20, ""))
   track
 }
 
@@ -164,7 +160,7 @@ test "a track's route starts from a fix that's within 30 s of now" {
 
   track = track_at_door()
   directions = track.route(at_ms(each(-30_000, 0, 30_000)), to_wok)
-  expect text_of(directions) == up_the_escalator and fix_time(directions) == at_ms(0)
+  expect describe(directions) == up_the_escalator and fix_time(directions) == at_ms(0)
   expect fix_time(court().route("Door", to_wok)) is none
 }
 
@@ -176,20 +172,20 @@ test "a fix that's any further from now is no use" {
 
 test "a track follows a courier up an escalator that their route had closed" {
   var track = track_at_door()
-  expect text_of(track.route(at_ms(10_000), Request { ..to_wok, closed: [escalator] }))
+  expect describe(track.route(at_ms(10_000), Request { ..to_wok, closed: [escalator] }))
     == up_the_stairs
 
-  answer = track.update(scan(40, at_wok))
+  answer = track.update(scan_at(40, at_wok))
   expect answer is :found(fix)
     and fix.nearest.name == "Wok"
     and fix.rides.map(ride => (ride.way, copy ride.from.name)) == [(:escalator, "Hall")]
 
   var unasked = track_at_door()
-  expect unasked.update(scan(40, at_wok)) == answer
+  expect unasked.update(scan_at(40, at_wok)) == answer
 
   way_out = Request { exits: ["Door"] }
   directions = track.route(at_ms(40_000), way_out)
-  expect text_of(directions) == down_the_stairs and fix_time(directions) == at_ms(40_000)
+  expect describe(directions) == down_the_stairs and fix_time(directions) == at_ms(40_000)
 
   track.restart()
   expect track.route(at_ms(40_000), way_out) == :not_located

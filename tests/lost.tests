@@ -1,9 +1,8 @@
 // A courier goes upstairs, to somewhere that sounds much like where they were.
 import random
 import ../locator { Link, Mall, Place, Scan, Track }
-import ./helpers { spot }
+import ./helpers { each_second, spot, story }
 import ./oddities { Oddity }
-import ./stories { each_second, story }
 
 const door = "a-50 b-60 c-70 d-80"
 

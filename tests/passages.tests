@@ -1,14 +1,11 @@
 // A spot with no readings is a passage: only somewhere to pass through.
 import random { Rng }
 import ../locator { Answer, Link, Mall, Place, Reading, Spot, Track, Way }
-import ./helpers { readings, spot }
+import ./helpers { each_second, readings, spot, story, text_of, walks }
 import ./oddities { Oddity }
-import ./stories { each_second, story, text_of }
 
 const door = "a-50 b-60 c-70 d-80"
 const deli = "a-55 b-60 c-70 d-75"
-
-fn walks(ends: [(Str, Str)]) -> List<Link> { ends.map(((from, to)) => Link { from, to }) }
 
 test "a passage at a bend holds a courier back no more than one walk does" {
   spots = [spot("Door", 0, 0, door), spot("Bend", 0, 400, ""), spot("Deli", 0, 800, deli)]

@@ -1,7 +1,7 @@
 // The app confirms pickups in a mall where two counters, Wok and Tea, sound just alike.
 import ../locator { BadPickup, Fix, Link, Mall, Place, Request, Scan, Spot, StaleScan, Track }
 import ./food_court
-import ./helpers { readings, spot }
+import ./helpers { at, fix_for, readings, see, spot, walks }
 
 const door = "a-50 b-60 c-70 d-80 e-85"
 const wok = "a-80 b-70 c-60 d-50"
@@ -21,31 +21,14 @@ fn track_with(rides: [Link]) -> Track {
     spot("Deli", 1, 0, deli),
   ]
 
-  walks = [("Door", "Wok"), ("Wok", "Tea"), ("Tea", "Kiosk")]
-  Track.new(Mall.new(spots, walks.map(((from, to)) => Link { from, to }) + rides))
+  Track.new(Mall.new(spots, walks([("Door", "Wok"), ("Wok", "Tea"), ("Tea", "Kiosk")]) + rides))
 }
 
 fn new_track() -> Track {
   track_with([Link { from: "Door", to: "Deli", way: :stairs }])
 }
 
-fn at(second: Int) -> Moment { Moment.from_seconds(second) }
-
-// Takes a scan, and returns the nearest spot's name, or the doubt's.
-fn see(edit track: Track, second: Int, heard: Str) -> Text {
-  match track.update(Scan { time: at(second), readings: readings(heard) }) {
-    :found(fix) => fix.nearest.name
-    :unknown(doubt) => doubt.name
-  }
-}
-
-fn moved_beacons(edit track: Track, second: Int, heard: Str) -> List<Text> {
-  answer = track.update(Scan { time: at(second), readings: readings(heard) })
-  :found(fix) = answer else panic("no fix")
-  fix.moved_beacons
-}
-
-fn text_of(fix: Fix) -> Text {
+fn describe(fix: Fix) -> Text {
   area = fix.area
   names = area.spots.map(each => each.place.name).join(" ")
   var text = "{fix.nearest.name} on {fix.floor}: {names}"
@@ -74,7 +57,7 @@ fn track_at_wok() -> Track {
 
 test "a pickup can be a track's first fix, and directions start there for 30 s" {
   var track = new_track()
-  expect text_of(track.confirm_pickup("Deli", at(0))) == "Deli on 1: Deli within 200 of (0, 0)"
+  expect describe(track.confirm_pickup("Deli", at(0))) == "Deli on 1: Deli within 200 of (0, 0)"
   expect track.floor() == 1
 
   to_wok = Request { stops: ["Wok"] }
@@ -90,7 +73,7 @@ test "a pickup moves a track to the counter that sounds alike, and it stays ther
   expect see(edit track, 10, wok) == "Wok"
 
   var untold = copy track
-  expect text_of(track.confirm_pickup("Tea", at(11))) == "Tea on 0: Tea within 3000 of (7000, 0)"
+  expect describe(track.confirm_pickup("Tea", at(11))) == "Tea on 0: Tea within 3000 of (7000, 0)"
   expect directions(track, at(11)) == "56000 ms from Tea, as of 11 s"
   for second in 12..=60 {
     expect see(edit track, second, wok) == "Tea"
@@ -126,7 +109,7 @@ test "a refusal says what's wrong" {
 
 test "a counter with no readings serves like any other" {
   var track = new_track()
-  expect text_of(track.confirm_pickup("Kiosk", at(0)))
+  expect describe(track.confirm_pickup("Kiosk", at(0)))
     == "Kiosk on 0: Kiosk within 200 of (7000, 300)"
   expect see(edit track, each(1, 0), "") == "too_few_beacons"
   expect directions(track, at(1)) == "58400 ms from Kiosk, as of 0 s"
@@ -149,7 +132,7 @@ test "a pickup reports moved beacons, and none gains or loses a strike" {
   var track = new_track()
   for second in 0..=1 { expect see(edit track, second, stray) == "Door" }
   expect track.confirm_pickup("Door", at(2)).moved_beacons.is_empty()
-  expect moved_beacons(edit track, 3, stray) == ["e"]
+  expect fix_for(edit track, 3, stray).moved_beacons == ["e"]
   expect track.confirm_pickup("Wok", at(4)).moved_beacons == ["e"]
 }
 
@@ -157,7 +140,7 @@ test "a scan at a pickup's time is no repeat, even if the track has had it" {
   var track = new_track()
   for second in 0..=1 { _ = see(edit track, second, stray) }
   _ = track.confirm_pickup("Door", at(1))
-  expect moved_beacons(edit track, 1, stray) == ["e"]
+  expect fix_for(edit track, 1, stray).moved_beacons == ["e"]
 
   _ = track.confirm_pickup("Deli", at(1))
   expect see(edit track, 1, stray) == "out_of_reach"
@@ -181,9 +164,9 @@ test "a pickup ends a run of weak fixes" {
 
 test "a pickup on another floor is taken however soon, and names the ride" {
   var track = track_at_wok()
-  expect text_of(track.confirm_pickup("Deli", at(10)))
+  expect describe(track.confirm_pickup("Deli", at(10)))
     == "Deli on 1: Deli within 200 of (0, 0), stairs from Door to Deli"
-  expect text_of(track.confirm_pickup("Tea", at(10)))
+  expect describe(track.confirm_pickup("Tea", at(10)))
     == "Tea on 0: Tea within 3000 of (7000, 0), stairs from Deli to Door"
 }
 
@@ -195,32 +178,32 @@ test "a pickup on a floor that no ride leads to needs a restart" {
   expect track.floor() == 0 and directions(track, at(20)) == "0 ms from Door, as of 0 s"
 
   track.restart()
-  expect text_of(track.confirm_pickup("Deli", at(20))) == "Deli on 1: Deli within 200 of (0, 0)"
+  expect describe(track.confirm_pickup("Deli", at(20))) == "Deli on 1: Deli within 200 of (0, 0)"
 }
 
 // The courier is at Door. No walk leads to the elevator, which lands nearest to Deli.
-fn track_by_stairs(walks: [Link]) -> Track {
+fn track_by_stairs(upstairs: [Link]) -> Track {
   below = [spot("Door", 0, 0, "a-50 b-60 c-70 d-80"), spot("Dock", 0, 9000, "")]
   above = [spot("Far", 1, -3000, ""), spot("Deli", 1, 0, ""), spot("Store", 1, 500, "")]
   stairs = Link { from: "Door", to: "Far", way: :stairs }
   elevator = Link { from: "Dock", to: "Store", way: :elevator }
-  var track = Track.new(Mall.new(below[..] + above, walks + [stairs, elevator]))
+  var track = Track.new(Mall.new(below[..] + above, upstairs + [stairs, elevator]))
   expect see(edit track, 0, "a-50 b-60 c-70 d-80") == "Door"
   track
 }
 
 test "a pickup names the rides that the courier could have taken" {
   var track = track_by_stairs([Link { from: "Far", to: "Deli" }])
-  expect text_of(track.confirm_pickup("Deli", at(each(1, 3600))))
+  expect describe(track.confirm_pickup("Deli", at(each(1, 3600))))
     == "Deli on 1: Deli within 1500 of (0, 0), stairs from Door to Far"
 }
 
 test "a pickup names each link of the quickest route that changes floors" {
   var track = Track.new(Mall.new(food_court.spots(), food_court.links()))
   _ = track.confirm_pickup("Door", at(0))
-  expect text_of(track.confirm_pickup("Tea", at(0)))
+  expect describe(track.confirm_pickup("Tea", at(0)))
     .ends_with("), elevator from Lift0 to Lift1, elevator from Lift1 to Lift2")
-  expect text_of(track.confirm_pickup("Back", at(0)))
+  expect describe(track.confirm_pickup("Back", at(0)))
     .ends_with("), elevator from Lift2 to Lift1, elevator from Lift1 to Lift0")
 }
 
@@ -228,5 +211,5 @@ test "a pickup with no route is refused on another floor, and taken on the track
   var track = track_by_stairs([])
   expect track.confirm_pickup("Deli", at(1)) fails :no_ride(0, 1)
   expect directions(track, at(1)) == "0 ms from Door, as of 0 s"
-  expect text_of(track.confirm_pickup("Dock", at(2))) == "Dock on 0: Dock within 200 of (9000, 0)"
+  expect describe(track.confirm_pickup("Dock", at(2))) == "Dock on 0: Dock within 200 of (9000, 0)"
 }

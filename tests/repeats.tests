@@ -1,6 +1,6 @@
 // A phone hands back its cached scan when it has no new one.
-import ../locator { Answer, BadStrength, Fix, Link, Mall, Scan, Track }
-import ./helpers { readings, spot }
+import ../locator { Answer, BadStrength, Fix, Link, Mall, Track }
+import ./helpers { fix_for, scan_at, spot }
 
 const door = "a-50 b-60 c-70 d-80"
 const counter = "a-56 b-54 c-76 d-74"
@@ -15,15 +15,6 @@ fn lone_door() -> Mall { Mall.new([spot("Door", 0, 0, "{door} e-85")], []) }
 fn door_and_counter() -> Mall {
   spots = [spot("Door", 0, 0, door), spot("Counter", 0, 2000, counter)]
   Mall.new(spots, [Link { from: "Door", to: "Counter" }])
-}
-
-fn scan(second: Int, heard: Str) -> Scan {
-  Scan { time: Moment.from_seconds(second), readings: readings(heard) }
-}
-
-fn fix_for(edit track: Track, second: Int, heard: Str) -> Fix {
-  :found(fix) = track.update(scan(second, heard)) else panic("no fix")
-  fix
 }
 
 test "a stray reading that's repeated isn't a moved beacon" {
@@ -47,14 +38,14 @@ test "a repeat is answered with the last fix, however often" {
 }
 
 test "locate counts a scan once" {
-  (mall, once) = (door_and_counter(), scan(0, between))
+  (mall, once) = (door_and_counter(), scan_at(0, between))
   expect mall.locate([once, once, once]) == mall.locate([once])
 }
 
 test "a repeat with a bad strength is refused" {
   var track = Track.new(door_and_counter())
   _ = fix_for(edit track, 0, between)
-  expect track.update(scan(0, "{between} z-0")) fails BadStrength { beacon: "z", dbm: 0 }
+  expect track.update(scan_at(0, "{between} z-0")) fails BadStrength { beacon: "z", dbm: 0 }
 }
 
 test "a repeat has no rides" {
@@ -66,14 +57,14 @@ test "a repeat has no rides" {
   expect arrived.rides.size == 1
 
   again = Answer.found(Fix { ..arrived, rides: [] })
-  expect track.update(scan(30, landing)) == again
-  expect mall.locate([scan(30, landing), scan(0, door), scan(30, landing)]) == again
+  expect track.update(scan_at(30, landing)) == again
+  expect mall.locate([scan_at(30, landing), scan_at(0, door), scan_at(30, landing)]) == again
 }
 
 test "a scan is still a repeat after an unknown answer" {
   var track = Track.new(door_and_counter())
   first = fix_for(edit track, 0, between)
-  expect track.update(scan(each(0, 5), "")) == :unknown(:too_few_beacons)
+  expect track.update(scan_at(each(0, 5), "")) == :unknown(:too_few_beacons)
   expect fix_for(edit track, 0, between) == first
 }
 

@@ -1,7 +1,6 @@
 // A courier leaves Door for Counter, which sounds much like it, by a way that's hard to follow.
 import ../locator { BadStrength, Link, Mall, Scan, StaleScan, Track }
-import ./helpers { readings, spot }
-import ./stories { story }
+import ./helpers { each_second, readings, spot, story }
 
 // Each of these scores 96 at the other's spot.
 const door = "a-50 b-60 c-70 d-80"
@@ -12,12 +11,7 @@ fn mall_with(counter_cm: i32, links: [Link]) -> Mall {
 }
 
 // A minute of scans, one a second. The first ten are Door's survey.
-fn leaving_door(heard: Str) -> List<Scan> {
-  List.filled_by(60, second => Scan {
-    time: Moment.from_seconds(second),
-    readings: readings(if second < 10 { door } else { heard }),
-  })
-}
+fn leaving_door(heard: Str) -> List<Scan> { each_second(0, 9, door) + each_second(10, 59, heard) }
 
 test "a courier is followed across a spot with no readings" {
   mall = Mall.new(
