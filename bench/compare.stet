@@ -3,12 +3,11 @@
 // of odd malls and errands to try, and the number of scans to take in a mall of 20,000
 // spots.
 import random
-import ../locator { Link, Mall, Scan, Spot, Track }
+import ../locator { Mall }
 import ../tests/errands { Venue }
-import ../tests/oddities { OddErrand, Oddity }
-import ../tests/plain_pickups
+import ../tests/oddities { OddErrand, Oddity, odd_pickups }
 import ../tests/plain_route
-import ../tests/plain_track { PlainTrack }
+import ../tests/side_by_side { first_difference }
 
 fn main() -> u8 {
   [mall_count, scan_count] = Env.args().filter_map(arg => arg.to_int()) else {
@@ -20,8 +19,8 @@ fn main() -> u8 {
     var rng = random.new(seed)
     max_spots = if seed % 400 == 399 { 40_000 } else { [8, 30, 200, 700][seed % 4] }
     odd = Oddity.new(max_spots, 40, edit rng)
-    if not answers_match(odd.spots, odd.links, odd.scans, odd.min_beacons) {
-      Log.line("the answers differ in odd mall {seed}")
+    if first_difference(odd) is some(difference) {
+      Log.line("in odd mall {seed}, {difference}")
       return 1
     }
 
@@ -30,8 +29,8 @@ fn main() -> u8 {
       return 1
     }
 
-    if not plain_pickups.answers_match(odd, edit rng) {
-      Log.line("the answers differ in odd mall {seed}, with pickups")
+    if first_difference(odd, odd_pickups(odd.spots, odd.scans, edit rng)) is some(difference) {
+      Log.line("in odd mall {seed} with pickups, {difference}")
       return 1
     }
   }
@@ -39,22 +38,13 @@ fn main() -> u8 {
   var rng = random.new(1)
   venue = Venue.new(5, 40, 100, edit rng)
   scans = venue.errand(5 * scan_count, edit rng).filter(scan => scan.time.seconds() % 40 < 8)
-  if not answers_match(venue.spots, venue.links, scans, 4) {
-    Log.line("the answers differ in the large mall")
+  large = Oddity { spots: venue.spots, links: venue.links, scans, min_beacons: 4 }
+  if first_difference(large) is some(difference) {
+    Log.line("in the large mall, {difference}")
     return 1
   }
 
   0
-}
-
-fn answers_match(spots: [Spot], links: [Link], scans: [Scan], min_beacons: Int) -> Bool {
-  var track = Track.new(Mall.new(spots, links), min_beacons)
-  var model = PlainTrack.new(spots, links, min_beacons)
-  for scan in scans {
-    if track.update(scan) != model.update(scan) { return false }
-  }
-
-  true
 }
 
 fn routes_match(odd: OddErrand) -> Bool {

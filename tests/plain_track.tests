@@ -1,37 +1,26 @@
 // The package's answers are exactly the plain version's.
 import random
-import ../locator { Mall, Track }
 import ./errands { Venue }
-import ./oddities { Oddity }
-
-fn expect_same_answers(spots: [Spot], links: [Link], scans: [Scan], min_beacons: Int) {
-  mall = Mall.new(spots, links)
-  var track = Track.new(mall, min_beacons), model = PlainTrack.new(spots, links, min_beacons)
-  var answer = Answer.unknown(:too_few_beacons)
-  for scan in scans {
-    answer = model.update(scan)
-    expect track.update(scan) == answer
-  }
-
-  expect mall.locate(scans, min_beacons) == answer
-}
+import ./helpers { each_second }
+import ./oddities { OddErrand, Oddity, odd_pickups }
+import ./side_by_side { first_difference }
 
 test "small malls that are full of ties" (seed: u32) {
   var rng = random.new(seed)
   odd = Oddity.new(16, 20, edit rng)
-  expect_same_answers(odd.spots, odd.links, odd.scans, odd.min_beacons)
+  expect first_difference(odd) is none
 }
 
 test "larger ones" {
   var rng = random.new(each(0..12))
   odd = Oddity.new(300, 30, edit rng)
-  expect_same_answers(odd.spots, odd.links, odd.scans, odd.min_beacons)
+  expect first_difference(odd) is none
 }
 
 test "malls where a track is easily left behind" (seed: u32) {
   var rng = random.new(seed)
   odd = Oddity.lingering(60, edit rng)
-  expect_same_answers(odd.spots, odd.links, odd.scans, odd.min_beacons)
+  expect first_difference(odd) is none
 }
 
 test "the same with scans far apart, so that a track that's left behind has to catch up" (
@@ -40,14 +29,15 @@ test "the same with scans far apart, so that a track that's left behind has to c
   var rng = random.new(seed)
   var odd = Oddity.lingering(60, edit rng)
   for i, edit scan in odd.scans { scan.time += i * 9s }
-  expect_same_answers(odd.spots, odd.links, odd.scans, odd.min_beacons)
+  expect first_difference(odd) is none
 }
 
 test "an errand through a simulated mall" {
   var rng = random.new(each(0..2))
   venue = Venue.new(3, 4, 25, edit rng)
   scans = venue.errand(400, edit rng).filter(scan => scan.time.seconds() % 40 < 8)
-  expect_same_answers(venue.spots, venue.links, scans, 4)
+  odd = Oddity { spots: venue.spots, links: venue.links, scans, min_beacons: 4 }
+  expect first_difference(odd) is none
 }
 
 // These strain the sums that aren't proved to fit: a route's time, and an area's center.
@@ -65,5 +55,18 @@ test "malls at the ends of every range" (seed: u32) {
     scan.time = if i < 6 { first + (scan.time - Moment.epoch()) } else { last - (11 - i) * 3000h }
   }
 
-  expect_same_answers(odd.spots, odd.links, odd.scans, odd.min_beacons)
+  expect first_difference(odd) is none
+}
+
+test "pickups among the scans, in malls that are full of ties" (seed: u32) {
+  var rng = random.new(seed)
+  odd = if rng.chance(0.5) { Oddity.new(16, 30, edit rng) } else { Oddity.lingering(60, edit rng) }
+  expect first_difference(odd, odd_pickups(odd.spots, odd.scans, edit rng)) is none
+}
+
+test "pickups alone, where it can take several rides to get to a floor" (seed: u32) {
+  var rng = random.new(seed)
+  OddErrand { spots, links, .. } = OddErrand.new(10, 0, edit rng)
+  odd = Oddity { spots, links, scans: each_second(0, 39, ""), min_beacons: 4 }
+  expect first_difference(odd, odd_pickups(odd.spots, odd.scans, edit rng)) is none
 }
