@@ -1,4 +1,4 @@
-import ./tests/food_court
+import ./tests/malls/food_court
 
 fn court() -> Plan { Plan.new(food_court.spots(), food_court.links()) }
 

@@ -1,8 +1,8 @@
 import ./errand { Request }
 import ./plan { Plan }
 import ./survey { Link }
-import ./tests/food_court
 import ./tests/helpers { spot }
+import ./tests/malls/food_court
 
 fn path(layout: Plan, from: Str, to: Str, request: Request = Request {}) -> Text {
   job = Errand.new(layout, request)

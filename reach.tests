@@ -1,7 +1,7 @@
 import random
 import ./survey { Link, Place, Spot }
 import ./tests/helpers { at, readings }
-import ./tests/oddities { Oddity }
+import ./tests/malls/oddities { Oddity }
 
 // Spots a to d are 2 s apart. An escalator goes up from d to e, and stairs join e to f.
 fn corridor() -> Plan {

@@ -4,8 +4,8 @@
 // spots.
 import random
 import ../locator { Mall }
-import ../tests/errands { Venue }
-import ../tests/oddities { OddErrand, Oddity, odd_pickups }
+import ../tests/malls/oddities { OddErrand, Oddity, odd_pickups }
+import ../tests/malls/venue { Venue }
 import ../tests/plain_route
 import ../tests/side_by_side { first_difference }
 
@@ -37,7 +37,7 @@ fn main() -> u8 {
 
   var rng = random.new(1)
   venue = Venue.new(5, 40, 100, edit rng)
-  scans = venue.errand(5 * scan_count, edit rng).filter(scan => scan.time.seconds() % 40 < 8)
+  scans = venue.tour(5 * scan_count, edit rng).filter(scan => scan.time.seconds() % 40 < 8)
   large = Oddity { spots: venue.spots, links: venue.links, scans, min_beacons: 4 }
   if first_difference(large) is some(difference) {
     Log.line("in the large mall, {difference}")

@@ -6,9 +6,9 @@
 // are listed in no order at all. The digest is of every answer, so two builds can be compared.
 import random { Rng }
 import ../locator { Answer, Mall, Scan, Spot, Track }
-import ../tests/errands { Venue }
+import ../tests/malls/venue { Venue }
 
-const scans_in_an_errand = 500
+const scans_in_a_tour = 500
 const recent_scans = 10
 const locates_for_each_courier = 10
 
@@ -32,7 +32,7 @@ fn main() -> u8 {
 
   var tracked = Tally {}, located = Tally {}, batches = List<List<Scan>>()
   for _ in 0..couriers {
-    scans = venue.errand(scans_in_an_errand, edit rng)
+    scans = venue.tour(scans_in_a_tour, edit rng)
     follow(mall, scans, edit tracked)
     for _ in 0..locates_for_each_courier {
       end = rng.between(recent_scans, scans.size)

@@ -4,8 +4,8 @@ import random
 import extra/timing
 import ../locator { Mall, Scan, Track }
 import ../survey { Reading, Spot }
+import ../tests/malls/simulated { Phone, World }
 import ../tests/plain
-import ../tests/simulated { Phone, World }
 
 fn main() -> u8 {
   [floors, rows, columns] = Env.args().filter_map(arg => arg.to_int()) else {
@@ -74,15 +74,15 @@ fn time_track(world: World, spots: [Spot], edit rng: random.Rng) {
   Console.print("loaded in {Clock.monotonic() - start}")
 
   // After an hour, the courier could be anywhere, so the search covers the whole mall.
-  errand = world.errand(edit rng).map(place => world.listen(place, Phone {}, edit rng))
+  tour = world.tour(edit rng).map(place => world.listen(place, Phone {}, edit rng))
   for gap in [1s, 1h] {
     var track = Track.new(mall), fixes = 0
     began = Clock.monotonic()
-    for i, readings in errand {
+    for i, readings in tour {
       if track.update(Scan { time: Moment.epoch() + gap * i, readings }) is :found(_) { fixes += 1 }
     }
 
-    per_scan = (Clock.monotonic() - began) / errand.size
-    Console.print("a scan every {gap}: {per_scan} each, {fixes} fixes from {errand.size} scans")
+    per_scan = (Clock.monotonic() - began) / tour.size
+    Console.print("a scan every {gap}: {per_scan} each, {fixes} fixes from {tour.size} scans")
   }
 }

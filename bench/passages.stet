@@ -3,8 +3,8 @@
 // answers are checked against the plain version.
 import random
 import ../locator { Mall, Scan, Track }
+import ../tests/malls/simulated { Phone, World }
 import ../tests/plain_track { PlainTrack }
-import ../tests/simulated { Phone, World }
 
 const scan_count = 600
 

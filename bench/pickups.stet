@@ -3,7 +3,7 @@
 // are checked against the plain version.
 import random
 import ../locator { Link, Mall, Place, Spot, Track }
-import ../tests/errands { Venue }
+import ../tests/malls/venue { Venue }
 import ../tests/plain_track { PlainTrack }
 
 const checked_count = 50

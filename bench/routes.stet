@@ -2,7 +2,7 @@
 // routes of each kind. The first of each is checked against the plain version.
 import random { Rng }
 import ../locator { Mall, Request }
-import ../tests/errands { Venue }
+import ../tests/malls/venue { Venue }
 import ../tests/plain_route
 
 // `exits` and `closed` are how many a request has.

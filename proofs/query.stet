@@ -1,9 +1,9 @@
 // The proof that a block's rows have the terms of its spots.
 part of query
 
-import ./scores
 import ../region { Heard }
 import ../scoring { Pairing }
+import ./scores
 
 spec fn are_probes(probes: [Probe], heights: [Height]) -> Bool {
   probes.size >= heights.size

@@ -1,7 +1,7 @@
-// Whole errands through a simulated mall, judged against where the courier really was.
+// Whole tours through a simulated mall, judged against where the courier really was.
 import random
 import ../locator { Mall, Scan, Track }
-import ./simulated { Phone, World }
+import ./malls/simulated { Phone, World }
 
 data Tally {
   scans: Int = 0,
@@ -11,13 +11,13 @@ data Tally {
   error_cm: Int = 0,
 }
 
-fn run_errands(phone: Phone, seconds_between: Int) -> Tally {
+fn run_tours(phone: Phone, seconds_between: Int) -> Tally {
   var rng = random.new(7), tally = Tally {}
   world = World.new(3, 6, 25, edit rng)
   mall = Mall.new(world.survey(edit rng), world.links())
   for _ in 0..4 {
     var track = Track.new(mall)
-    for second, truth in world.errand(edit rng) {
+    for second, truth in world.tour(edit rng) {
       if second % seconds_between != 0 { continue }
       tally.scans += 1
       scan = Scan {
@@ -40,7 +40,7 @@ fn run_errands(phone: Phone, seconds_between: Int) -> Tally {
 
 test "a courier is placed within a few meters, whatever their phone" {
   phone = each(Phone {}, Phone { bias: 10.0 }, Phone { miss_rate: 0.4 }, Phone { noise: 6.0 })
-  tally = run_errands(phone, each(1, 3))
+  tally = run_tours(phone, each(1, 3))
   expect 100 * tally.fixes >= 90 * tally.scans
   expect 100 * tally.on_floor >= 99 * tally.fixes
   expect 100 * tally.in_area >= 85 * tally.fixes
@@ -48,7 +48,7 @@ test "a courier is placed within a few meters, whatever their phone" {
 }
 
 test "a phone that hears little is told unknown more often, but isn't misplaced" {
-  tally = run_errands(Phone { bias: -8.0 }, 3)
+  tally = run_tours(Phone { bias: -8.0 }, 3)
   expect 100 * tally.fixes >= 60 * tally.scans
   expect 100 * tally.on_floor >= 99 * tally.fixes
   expect 100 * tally.in_area >= 95 * tally.fixes
@@ -63,7 +63,7 @@ test "a beacon that's carried to the stairs is reported, and no other is" {
   name = copy carried.name
 
   var reported = Set<Text>()
-  for second, truth in world.errand(edit rng) {
+  for second, truth in world.tour(edit rng) {
     readings = world.listen(truth, Phone { bias: 5.0 }, edit rng)
     if track.update(Scan { time: Moment.from_seconds(second), readings }) is :found(fix) {
       reported.extend(fix.moved_beacons)

@@ -1,7 +1,7 @@
 // Routes through the food court, as an app asks for them.
 import ../locator { BadRequest, Directions, Link, Mall, Request, Track, Way }
-import ./food_court { at_door, at_wok }
 import ./helpers { scan_at }
+import ./malls/food_court { at_door, at_wok }
 
 const escalator = Link { from: "Hall", to: "Top", way: :escalator }
 const with_a_cart: List<Way> = [:stairs, :escalator]

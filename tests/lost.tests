@@ -2,7 +2,7 @@
 import random
 import ../locator { Link, Mall, Place, Scan, Track }
 import ./helpers { each_second, spot, story }
-import ./oddities { Oddity }
+import ./malls/oddities { Oddity }
 
 const door = "a-50 b-60 c-70 d-80"
 

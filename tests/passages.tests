@@ -2,7 +2,7 @@
 import random { Rng }
 import ../locator { Answer, Link, Mall, Place, Reading, Spot, Track, Way }
 import ./helpers { each_second, readings, spot, story, text_of, walks }
-import ./oddities { Oddity }
+import ./malls/oddities { Oddity }
 
 const door = "a-50 b-60 c-70 d-80"
 const deli = "a-55 b-60 c-70 d-75"

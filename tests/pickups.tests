@@ -1,7 +1,7 @@
 // The app confirms pickups in a mall where two counters, Wok and Tea, sound just alike.
 import ../locator { BadPickup, Fix, Link, Mall, Place, Request, Scan, Spot, StaleScan, Track }
-import ./food_court
 import ./helpers { at, fix_for, readings, see, spot, walks }
+import ./malls/food_court
 
 const door = "a-50 b-60 c-70 d-80 e-85"
 const wok = "a-80 b-70 c-60 d-50"

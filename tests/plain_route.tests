@@ -1,8 +1,8 @@
 // The package's routes are as quick as the plain version's, with the same stops and end.
 import random
 import ../locator { Mall }
-import ./food_court
-import ./oddities { OddErrand }
+import ./malls/food_court
+import ./malls/oddities { OddErrand }
 
 fn expect_right(odd: OddErrand) {
   directions = Mall.new(odd.spots, odd.links).route(odd.start, odd.request)

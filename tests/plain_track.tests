@@ -1,8 +1,8 @@
 // The package's answers are exactly the plain version's.
 import random
-import ./errands { Venue }
 import ./helpers { each_second }
-import ./oddities { OddErrand, Oddity, odd_pickups }
+import ./malls/oddities { OddErrand, Oddity, odd_pickups }
+import ./malls/venue { Venue }
 import ./side_by_side { first_difference }
 
 test "small malls that are full of ties" (seed: u32) {
@@ -32,10 +32,10 @@ test "the same with scans far apart, so that a track that's left behind has to c
   expect first_difference(odd) is none
 }
 
-test "an errand through a simulated mall" {
+test "a tour through a simulated mall" {
   var rng = random.new(each(0..2))
   venue = Venue.new(3, 4, 25, edit rng)
-  scans = venue.errand(400, edit rng).filter(scan => scan.time.seconds() % 40 < 8)
+  scans = venue.tour(400, edit rng).filter(scan => scan.time.seconds() % 40 < 8)
   odd = Oddity { spots: venue.spots, links: venue.links, scans, min_beacons: 4 }
   expect first_difference(odd) is none
 }

@@ -2,7 +2,7 @@
 import cores
 import random { Rng }
 import ../locator { Answer, Fix, Link, Mall, Place, Reading, Scan, Spot, Track, Way }
-import ./oddities { Oddity }
+import ./malls/oddities { Oddity }
 
 const spot_count = 9
 
@@ -166,10 +166,10 @@ test "couriers who share a mall at the same time get the answers that each would
   var rng = random.new(3)
   odd = Oddity.new(100, 60, edit rng)
   mall = Mall.new(odd.spots, odd.links)
-  errands = odd.scans.chunks(20).map(scans => copy scans)
-  alone = errands.map(scans => follow(mall, scans))
+  tours = odd.scans.chunks(20).map(scans => copy scans)
+  alone = tours.map(scans => follow(mall, scans))
   expect alone.all(answers => answers.any(answer => answer is :found(_)))
-  expect cores.map(errands, scans => follow(mall, scans)) == alone
+  expect cores.map(tours, scans => follow(mall, scans)) == alone
 }
 
 fn follow(mall: Mall, scans: [Scan]) -> List<Answer> {

@@ -1,6 +1,6 @@
 // Runs a track beside the plain version, for the tests and for bench/compare.stet.
 import ../locator { Answer, BadPickup, Fix, Mall, Request, Track }
-import ./oddities { Oddity, Pickup }
+import ./malls/oddities { Oddity, Pickup }
 import ./plain_track { PlainTrack }
 
 type Outcome = taken(Fix) | refused(BadPickup)

@@ -1,6 +1,6 @@
 // A mall of three floors, with one of each way between them.
-import ../survey { Link, Place, Spot }
-import ./helpers { readings }
+import ../../survey { Link, Place, Spot }
+import ../helpers { readings }
 
 pub const at_door = "a-50 b-60 c-70 d-80"
 pub const at_wok = "a-80 b-70 c-60 d-50"

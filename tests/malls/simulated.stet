@@ -2,7 +2,7 @@
 // of spots. A signal fades with distance, through floors, and by smooth patches that stand for
 // walls.
 import random { Rng }
-import ../survey { Link, Place, Reading, Spot }
+import ../../survey { Link, Place, Reading, Spot }
 
 pub const spacing_cm = 400
 const spots_per_beacon = 8
@@ -94,7 +94,7 @@ pub fn World.links(self) -> List<Link> {
 
 // Where a courier is each second, as they walk from the stairs to a counter on each floor and back.
 // A flight of stairs takes 16 s.
-pub fn World.errand(self, edit rng: Rng) -> List<Place> {
+pub fn World.tour(self, edit rng: Rng) -> List<Place> {
   var path = List<Place>()
   for floor in 0..@floors {
     (row, column) = (rng.below(@rows), @columns / 2 + rng.below(@columns / 2))

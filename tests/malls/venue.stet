@@ -1,7 +1,7 @@
 // A busier version of the simulated mall, as an app would see it: beacons have MAC addresses, a few
 // have moved since the survey, and couriers ride between floors, scanning as they go.
 import random { Rng }
-import ../locator { Link, Place, Reading, Scan, Spot, Way }
+import ../../locator { Link, Place, Reading, Scan, Spot, Way }
 import ./simulated { Beacon, Phone, World, place, spacing_cm }
 
 const moved_count = 6
@@ -68,9 +68,9 @@ fn beacons_near(world: World, here: Place) -> List<u32> {
   numbers
 }
 
-// One courier's scans. They're about a second apart, but one in 100 follows a silence of a minute
-// or two, during which the courier keeps going.
-pub fn Venue.errand(self, count: Size, edit rng: Rng) -> List<Scan> {
+// The scans of one courier, who goes from counter to counter. They're about a second apart, but one
+// in 100 follows a silence of a minute or two, during which the courier keeps going.
+pub fn Venue.tour(self, count: Size, edit rng: Rng) -> List<Scan> {
   phone = Phone {
     bias: F64(rng.between(-4, 3)),
     noise: 3.0 + 2.0 * rng.float(),

@@ -1,7 +1,7 @@
 // Random malls that are full of ties: spots that share a point or sound alike, links that are
 // repeated or have no length, and several ways between the same floors.
 import random { Rng }
-import ../locator { Link, Place, Reading, Request, Scan, Spot, Way }
+import ../../locator { Link, Place, Reading, Request, Scan, Spot, Way }
 
 pub data Oddity { spots: List<Spot>, links: List<Link>, scans: List<Scan>, min_beacons: Int }
 
