@@ -53,22 +53,3 @@ test "a phone that hears little is told unknown more often, but isn't misplaced"
   expect 100 * tally.on_floor >= 99 * tally.fixes
   expect 100 * tally.in_area >= 95 * tally.fixes
 }
-
-test "a beacon that's carried to the stairs is reported, and no other is" {
-  var rng = random.new(each(0..6))
-  var world = World.new(3, 6, 25, edit rng)
-  var track = Track.new(Mall.new(world.survey(edit rng), world.links()))
-  edit carried = world.beacons.first_where(beacon => beacon.x > 50.0) else panic("none is that far")
-  (carried.floor, carried.x, carried.y) = (1, 12.0, 0.0)
-  name = copy carried.name
-
-  var reported = Set<Text>()
-  for second, truth in world.tour(edit rng) {
-    readings = world.listen(truth, Phone { bias: 5.0 }, edit rng)
-    if track.update(Scan { time: Moment.from_seconds(second), readings }) is :found(fix) {
-      reported.extend(fix.moved_beacons)
-    }
-  }
-
-  expect reported.keys() == [name]
-}

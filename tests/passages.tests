@@ -1,11 +1,29 @@
 // A spot with no readings is a passage: only somewhere to pass through.
 import random { Rng }
 import ../locator { Answer, Link, Mall, Place, Reading, Spot, Track, Way }
-import ./helpers { each_second, readings, spot, story, text_of, walks }
+import ./helpers { each_second, readings, see, spot, story, text_of, walks }
 import ./malls/oddities { Oddity }
+import ./malls/two_floors
 
 const door = "a-50 b-60 c-70 d-80"
 const deli = "a-55 b-60 c-70 d-75"
+
+test "a spot with no readings can be walked through" {
+  links = [Link { from: "door", to: "tunnel" }, Link { from: "tunnel", to: "lobby" }]
+  var track = Track.new(Mall.new(two_floors.spots() + [spot("tunnel", 0, 1200, "")], links))
+  expect see(edit track, 0, two_floors.door) == "door"
+  expect see(edit track, 8, two_floors.lobby) == "lobby"
+}
+
+test "a courier is followed across a spot with no readings" {
+  counter = "a-56 b-54 c-76 d-74"
+  mall = Mall.new(
+    [spot("Door", 0, 0, door), spot("Passage", 0, 1000, ""), spot("Counter", 0, 2000, counter)],
+    [Link { from: "Door", to: "Passage" }, Link { from: "Passage", to: "Counter" }],
+  )
+
+  expect story(mall, each_second(0, 9, door) + each_second(10, 59, counter)) == "0 Door, 11 Counter"
+}
 
 test "a passage at a bend holds a courier back no more than one walk does" {
   spots = [spot("Door", 0, 0, door), spot("Bend", 0, 400, ""), spot("Deli", 0, 800, deli)]

@@ -1,6 +1,8 @@
 // A phone hands back its cached scan when it has no new one.
-import ../locator { Answer, BadStrength, Fix, Link, Mall, Track }
+import random
+import ../locator { Answer, BadStrength, Fix, Link, Mall, Scan, Track }
 import ./helpers { fix_for, scan_at, spot }
+import ./malls/oddities { Oddity }
 
 const door = "a-50 b-60 c-70 d-80"
 const counter = "a-56 b-54 c-76 d-74"
@@ -93,4 +95,20 @@ test "a restart forgets the last fix's scan" {
   }
 
   expect fix_for(edit track, 4, stray).moved_beacons == ["e"]
+}
+
+test "giving the last fix's scan again gets that fix, and changes no later answer" (seed: u32) {
+  var rng = random.new(seed)
+  odd = if rng.chance(0.5) { Oddity.new(16, 30, edit rng) } else { Oddity.lingering(40, edit rng) }
+  var once = Track.new(Mall.new(odd.spots, odd.links), odd.min_beacons)
+  var often = copy once, last: (Scan, Fix)? = none
+  for scan in odd.scans {
+    answer = once.update(scan)
+    expect often.update(scan) == answer
+    if answer is :found(fix) { last = (scan, Fix { ..fix, rides: [] }) }
+    (cached, same_fix) = last else continue
+    for _ in 0..rng.below(4) {
+      expect often.update(oddities.repeat_of(cached, edit rng)) == :found(same_fix)
+    }
+  }
 }

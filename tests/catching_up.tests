@@ -1,4 +1,5 @@
-// A courier goes upstairs, to somewhere that sounds much like where they were.
+// Once its last fix is 30 s old, a track catches up with a courier who was out of reach. Here they
+// go upstairs, to somewhere that sounds much like where they were.
 import random
 import ../locator { Link, Mall, Place, Scan, Track }
 import ./helpers { each_second, spot, story }

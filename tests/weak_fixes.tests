@@ -1,6 +1,9 @@
-// A courier leaves Door for Counter, which sounds much like it, by a way that's hard to follow.
+// A run of weak fixes can't last 10 s. Here a courier leaves Door for Counter, which sounds much
+// like it, by a way that's hard to follow.
+import random
 import ../locator { BadStrength, Link, Mall, Scan, StaleScan, Track }
 import ./helpers { each_second, readings, spot, story }
+import ./malls/oddities { Oddity }
 
 // Each of these scores 96 at the other's spot.
 const door = "a-50 b-60 c-70 d-80"
@@ -12,15 +15,6 @@ fn mall_with(counter_cm: i32, links: [Link]) -> Mall {
 
 // A minute of scans, one a second. The first ten are Door's survey.
 fn leaving_door(heard: Str) -> List<Scan> { each_second(0, 9, door) + each_second(10, 59, heard) }
-
-test "a courier is followed across a spot with no readings" {
-  mall = Mall.new(
-    [spot("Door", 0, 0, door), spot("Passage", 0, 1000, ""), spot("Counter", 0, 2000, counter)],
-    [Link { from: "Door", to: "Passage" }, Link { from: "Passage", to: "Counter" }],
-  )
-
-  expect story(mall, leaving_door(counter)) == "0 Door, 11 Counter"
-}
 
 // Counter only wins once the walk is cheap enough, which is 15 s after the last fix.
 fn long_walk() -> Mall { mall_with(10_000, [Link { from: "Door", to: "Counter" }]) }
@@ -84,4 +78,23 @@ test "the 10 s are measured exactly, and a refused scan doesn't start them again
 
   expect track.update(Scan { ..scans[20], time: scans[20].time - 1us }) is :found(_)
   expect track.update(scans[20]) == :unknown(:out_of_reach)
+}
+
+test "a courier is never kept for 10 s at spots that their scans clearly rule out" (seed: u32) {
+  var rng = random.new(seed)
+  odd = Oddity.lingering(80, edit rng)
+  mall = Mall.new(odd.spots, odd.links)
+  var track = Track.new(mall), misplaced_at = List<Moment>()
+  for scan in odd.scans {
+    :found(fix) = track.update(scan) else continue
+    scores = mall.scores(scan.readings)
+    nearest = odd.spots.find_where(spot => spot.place == fix.nearest) else panic("it's surveyed")
+    rivals = List.filled_by(scores.size, i => i).filter(i => not odd.spots[i].readings.is_empty())
+    if rivals.any(i => scores[i] + 48 <= scores[nearest]) {
+      misplaced_at.push(scan.time)
+      expect scan.time - misplaced_at[0] < 10s
+    } else {
+      misplaced_at.clear()
+    }
+  }
 }
