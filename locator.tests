@@ -34,6 +34,17 @@ test "an empty survey knows no beacons" {
   expect see(edit track, 0, door) == "too_few_beacons"
 }
 
+test "of two spots that score the same, it's the first listed that has to match" {
+  (fitting, short) =
+    (spot("Door", 0, 0, "a-50 b-60 c-70 d-76"), spot("Corner", 0, 400, "a-50 b-60 c-70"))
+  (spots, expected) = each(([fitting, short], "Door"), ([short, fitting], "no_match"))
+  (tied, heard) = (Mall.new(spots, []), "a-50 b-60 c-70 d-82")
+  expect tied.scores(readings(heard)) == [24, 24]
+
+  var track = Track.new(tied)
+  expect see(edit track, 0, heard) == expected
+}
+
 test "a scan that's refused or unknown leaves the track as it was" {
   var track = Track.new(mall())
   expect see(edit track, 10, door) == "door"

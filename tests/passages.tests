@@ -1,7 +1,7 @@
 // A spot with no readings is a passage: only somewhere to pass through.
 import random { Rng }
-import ../locator { Answer, Link, Mall, Place, Reading, Spot, Track, Way }
-import ./helpers { each_second, readings, see, spot, story, text_of, walks }
+import ../locator { Answer, Link, Mall, Place, Reading, Scan, Spot, Track, Way }
+import ./helpers { at, each_second, fix_for, readings, see, spot, story, text_of, walks }
 import ./malls/oddities { Oddity }
 import ./malls/two_floors
 
@@ -48,6 +48,32 @@ test "after a pickup at a passage, a scan is out of reach until a surveyed spot 
     expected = if scan.time.seconds() < 20 { "out_of_reach" } else { "Door" }
     expect text_of(track.update(scan)) == expected
   }
+}
+
+test "a passage shrinks the circle, and the way through it still takes its time" {
+  far = "a-80 b-70 c-60 d-50"
+  ends = [spot("Door", 0, 0, door), spot("Deli", 0, 3000, far)]
+  var direct = Track.new(Mall.new(ends, walks([("Door", "Deli")])))
+  expect fix_for(edit direct, 0, door).area.radius_cm == 1500
+
+  by_bend = walks([("Door", "Bend"), ("Bend", "Deli")])
+  var track = Track.new(Mall.new(ends[..] + [spot("Bend", 0, 600, "")], by_bend))
+  expect fix_for(edit track, 0, door).area.radius_cm == 300
+  expect track.update(Scan { time: at(10) - 1ms, readings: readings(far) })
+    == :unknown(:out_of_reach)
+
+  fix = fix_for(edit track, 10, far)
+  expect fix.nearest.name == "Deli" and fix.area.radius_cm == 1200
+}
+
+test "a mall of nothing but passages knows no beacons, and still takes pickups" {
+  spots = [spot("Door", 0, 0, ""), spot("Deli", 1, 0, "")]
+  var track = Track.new(Mall.new(spots, [Link { from: "Door", to: "Deli", way: :escalator }]))
+  expect see(edit track, 0, door) == "too_few_beacons"
+  expect text_of(:found(track.confirm_pickup("Door", at(1)))) == "Door"
+  expect see(edit track, 2, door) == "too_few_beacons"
+  expect text_of(:found(track.confirm_pickup("Deli", at(3)))) == "Deli by escalator from Door"
+  expect track.confirm_pickup("Door", at(4)) fails :no_ride(1, 0)
 }
 
 // The phone misses many of each spot's beacons, so a passage can score as well as the right spot.
