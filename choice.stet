@@ -66,7 +66,7 @@ pub fn shortlist(plan: Plan, take candidates: List<Candidate>, floor: Int) -> Li
   claim are_on_floor(result, plan, floor) and is_shortlist(result)
   claim every kept in result {
     any each in old candidates {
-      kept.spot == each.spot and kept.route == each.route and kept.since == each.since
+      kept.spot == each.spot and kept.ride_code == each.ride_code and kept.since == each.since
     }
   }
 

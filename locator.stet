@@ -312,10 +312,10 @@ fn Mall.rides_to(self, counter: Str, start: u32) -> List<Ride>? {
   given = directions.quickest(job, start, none)
   proof is_way_to(given, @plan.places[start], counter, job.request, @plan)
   :found(whole) = given else return none
-  rides_on(whole, proof_only(@plan))
+  rides_of_route(whole, proof_only(@plan))
 }
 
-fn rides_on(whole: Route, layout: ProofOnly<Plan>) -> List<Ride> {
+fn rides_of_route(whole: Route, layout: ProofOnly<Plan>) -> List<Ride> {
   proved require Request {}.permits_route(layout, whole)
   claim every ride in result { ride.is_on(whole.legs) }
   claim lead_between(result, whole.start.floor, whole.end.floor, layout)
@@ -338,7 +338,12 @@ fn rides_on(whole: Route, layout: ProofOnly<Plan>) -> List<Ride> {
 
 // Takes the next scan. Only a fix changes the track, and not if its scan is a repeat of the last's.
 pub fn Track.update(edit self, scan: Scan) -> Answer fails BadStrength | StaleScan {
-  claim never panics except [area.around, reach.add_ms, reach.next_route, reach.Trip.search_again]
+  claim never panics except [
+    area.around,
+    reach.add_ms,
+    reach.next_ride_code,
+    reach.Trip.search_again,
+  ]
   claim if succeeds and result is :found(fix) {
     @floor() == fix.floor and @last?.time == scan.time
   } else {
@@ -429,7 +434,7 @@ pub fn Track.update(edit self, scan: Scan) -> Answer fails BadStrength | StaleSc
 type Step = moved(List<Hop>) | stayed(Doubt)
 
 fn Track.advance(edit self, scan: Scan) -> Step fails BadStrength | StaleScan {
-  claim never panics except [reach.add_ms, reach.next_route, reach.Trip.search_again]
+  claim never panics except [reach.add_ms, reach.next_ride_code, reach.Trip.search_again]
   claim identical(@mall, old @mall) and @min_beacons == old @min_beacons
   claim fails == (old self).must_refuse(scan)
   claim (fails StaleScan) == (old self).is_stale(scan)
@@ -535,7 +540,7 @@ fn Track.place(self, edit comparison: Comparison, take weighed: Weighed, scan: S
   }
 
   floor = picked else return :doubted(:floor_unclear)
-  spec legs = weighed.legs
+  spec ride_log = weighed.ride_log
   candidates = choice.shortlist(@mall.plan, take weighed.candidates, floor)
   nearest = candidates[0]
   prove every spot in 0..@mall.plan.places.size {
@@ -560,9 +565,9 @@ fn Track.place(self, edit comparison: Comparison, take weighed: Weighed, scan: S
   var hops = List<Hop>()
   if @last is some(last) {
     trip = last.trip(@mall.plan, now)
-    prove trip.explains_all(legs, candidates)
+    prove trip.explains_all(ride_log, candidates)
     proof reach.are_in_time(trip, candidates)
-    hops = trip.hops(weighed.legs, nearest)
+    hops = trip.hops(weighed.ride_log, nearest)
     proof reach.rides_change_floors(trip, last.floor, nearest.spot, hops)
   }
 
@@ -595,12 +600,12 @@ fn Track.catch_up(self, edit comparison: Comparison, scan: Scan) -> Placing {
   if choice.pick_floor(@mall.plan, rivals, none) is none { return :doubted(:floor_unclear) }
 
   floor = @mall.plan.points[best].floor
-  spec legs = weighed.legs
+  spec ride_log = weighed.ride_log
   candidates = choice.shortlist(@mall.plan, take weighed.candidates, floor)
-  prove candidates[0].spot == best and trip.explains_all(legs, candidates)
+  prove candidates[0].spot == best and trip.explains_all(ride_log, candidates)
   prove every each in candidates { comparison.is_scored(each.spot) }
   prove comparison.has_gaps(best) and @mall.trails_by_at_most(best, scan, 0)
-  hops = trip.hops(weighed.legs, candidates[0])
+  hops = trip.hops(weighed.ride_log, candidates[0])
   next = LastFix { time: now, floor, candidates, strengths: none, weak_since: none }
   proof catches_up_by_a_journey(self, trip, next, hops)
   :placed(next, hops)
@@ -763,7 +768,12 @@ fn Track.last_fix(self) -> Fix {
 // For an app that keeps no track. This runs a new one through some recent scans, in order of time
 // and then as they're given, and returns its answer to the latest.
 pub fn Mall.locate(self, scans: [Scan], min_beacons: MinBeacons = 4) -> Answer fails BadStrength {
-  claim never panics except [area.around, reach.add_ms, reach.next_route, reach.Trip.search_again]
+  claim never panics except [
+    area.around,
+    reach.add_ms,
+    reach.next_ride_code,
+    reach.Trip.search_again,
+  ]
   claim succeeds == every scan in scans { survey.are_possible(scan.readings) }
   claim if succeeds and result is :found(fix) {
     fix.is_on_one_floor(@plan)

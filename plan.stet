@@ -335,7 +335,7 @@ inline fn crossing_ms(length_cm: Size, way: Way) -> Size {
 // How far a courier can walk from a place before another one is nearer.
 pub fn Plan.extent_cm(self, place: Size) -> Size { @extents_cm[place] }
 
-// No route between two places is quicker than this, and no exit changes it by more than the exit
+// No way between two places is quicker than this, and no exit changes it by more than the exit
 // takes. A search needs both, to be aimed.
 pub inline fn Plan.least_ms_between(self, from: Size, to: Size) -> Int {
   proved require from < @places.size and to < @places.size

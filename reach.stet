@@ -11,17 +11,19 @@ const usual_move_cost = 24
 // A link that's taken from one of the plan's places to another.
 pub data Hop { from: u32, to: u32, way: Way }
 
-// The changes of floor on the way to a spot. It's `on_foot`, `tied` or 2 more than a leg's number.
-pub type Route = u32
+// Stands for the rides on the way to a spot, so that a search needn't copy lists of them. It's
+// `on_foot`, `tied`, or 2 more than the position of the last of them in the search's ride log.
+pub type RideCode = u32
 
-pub const on_foot: Route = 0
-const tied: Route = 1
+pub const on_foot: RideCode = 0
+const tied: RideCode = 1  // Two ways were as good, and had different rides.
 
-pub data Leg { before: Route, hop: Hop }
+// A ride that a search has taken, and the code for those that led up to it.
+pub data LoggedRide { before: RideCode, hop: Hop }
 
 // A spot where the courier may be. Lower costs are likelier. `since` is the earliest that they
 // could have got there at that cost.
-pub data Candidate { spot: u32, route: Route = on_foot, cost: Int, since: Moment }
+pub data Candidate { spot: u32, ride_code: RideCode = on_foot, cost: Int, since: Moment }
 
 pub spec fn Candidate.is_affordable(self) -> Bool { 0 <= @cost <= 1 << 51 }
 
@@ -42,7 +44,7 @@ pub spec fn Trip.is_sound(self) -> Bool {
 }
 
 // During a search, costs are in milliseconds of running, so that even after a long gap none rounds
-// to 0, and the shorter of two routes still wins. A walk is half the speed of a run.
+// to 0, and the shorter of two ways still wins. A walk is half the speed of a run.
 fn Trip.ms_per_cost(self) -> Int {
   require @then <= @now
   claim 41 <= result <= 1 << 45
@@ -62,7 +64,7 @@ inline fn Trip.arrival(self, left: Moment, ms: Size, spot: u32) -> Moment {
 pub inline fn add_ms(cost: Int, ms: Size) -> Size { Size(cost + ms) }
 
 // This panics only if a search has taken over four billion rides.
-pub inline fn next_route(leg_count: Size) -> Route { u32(leg_count + 2) }
+pub inline fn next_ride_code(ride_count: Size) -> RideCode { u32(ride_count + 2) }
 
 // A stroll looks through its spots in place of keeping a queue, which only pays for a few.
 const stroll_size = 32
@@ -141,7 +143,7 @@ pub simd fn Trip.stroll(self) -> List<Candidate>? {
 
 spec fn Trip.strolls_to(self, arrivals: [Candidate]) -> Bool {
   @explains_all([], arrivals)
-    and every each in arrivals { each.route == on_foot and 0 <= each.cost <= 1 << 56 }
+    and every each in arrivals { each.ride_code == on_foot and 0 <= each.cost <= 1 << 56 }
 }
 
 inline fn Candidate.is_as_good_as(self, other: Candidate) -> Bool {
@@ -154,7 +156,7 @@ inline fn Candidate.beats(self, other: Candidate) -> Bool {
 }
 
 // `estimate` is the cost, plus the least from there to the aim.
-data Arrival { estimate: Int, cost: Size, since: Moment, spot: u32, route: Route }
+data Arrival { estimate: Int, cost: Size, since: Moment, spot: u32, ride_code: RideCode }
 
 // Finds each spot that can be reached on a trip. This is Dijkstra's search, from all of the starts
 // at once. With an aim it's A*, which finds the same costs and times, but those on the way first.
@@ -167,13 +169,15 @@ pub type Search {
   ms_per_cost: Int,
   queue: Heap<Arrival> = Heap(),
   earliest: Map<u32, Moment> = Map(),  // For each spot that's been returned
-  pub readonly legs: List<Leg> = [],
+  pub readonly ride_log: List<LoggedRide> = [],
 }
-  claim are_in_order(@legs)
+  claim are_in_order(@ride_log)
   claim 41 <= @ms_per_cost <= 1 << 45
   claim @aim is none or (@aim is some(aim) and aim < @trip.plan.places.size)
   claim every each in @queue.items() { 0 <= each.estimate <= 1 << 57 }
-  claim every each in @queue.items() { @trip.explains(@legs, each.spot, each.since, each.route) }
+  claim every each in @queue.items() {
+    @trip.explains(@ride_log, each.spot, each.since, each.ride_code)
+  }
 
 pub fn Search.new(trip: Trip, aim: u32?) -> Search {
   proved require trip.is_sound()
@@ -197,8 +201,11 @@ pub fn Search.new(trip: Trip, aim: u32?) -> Search {
 pub fn Search.next(edit self) -> Candidate? {
   claim identical(@trip, old @trip)
   claim if result is some(found) { found.is_affordable() }
-  claim if result is some(found) { @trip.explains(@legs, found.spot, found.since, found.route) }
-  claim @keeps_routes(old @legs)
+  claim if result is some(found) {
+    @trip.explains(@ride_log, found.spot, found.since, found.ride_code)
+  }
+
+  claim @keeps_ride_codes(old @ride_log)
 
   // It only runs out once it has returned every spot that there was time to get to.
   claim every spot: u32 {
@@ -211,7 +218,7 @@ pub fn Search.next(edit self) -> Candidate? {
   }
 
   loop {
-    invariant identical(@trip, old @trip) and @keeps_routes(old @legs)
+    invariant identical(@trip, old @trip) and @keeps_ride_codes(old @ride_log)
     invariant every spot: u32 { @has_returned(spot) == (old self).has_returned(spot) }
     invariant if (old self).is_thorough() { @is_thorough() }
 
@@ -225,41 +232,46 @@ pub fn Search.next(edit self) -> Candidate? {
 
     is_new = @earliest.put(here.spot, here.since) is none
     prove @covers_all_of(before)
-    route = @settle_route(here)
-    @go_on(Arrival { ..here, route })
+    ride_code = @settle_ride_code(here)
+    @go_on(Arrival { ..here, ride_code })
     proof if before.is_thorough() { stays_thorough(before, self, here.spot, here.since) }
     if is_new {
-      return Candidate { spot: here.spot, route, cost: here.cost / @ms_per_cost, since: here.since }
+      return Candidate {
+        spot: here.spot,
+        ride_code,
+        cost: here.cost / @ms_per_cost,
+        since: here.since,
+      }
     }
   }
 }
 
 // Which of two equal arrivals is first depends on the aim, so `hops` has to settle that.
-inline fn Search.settle_route(edit self, here: Arrival) -> Route {
+inline fn Search.settle_ride_code(edit self, here: Arrival) -> RideCode {
   proved require @has_reached_by(here.spot, here.since)
   claim identical(self, Search { ..old self, queue: @queue }) and @covers_all_of(old self)
-  claim result == here.route or result == tied
+  claim result == here.ride_code or result == tied
 
-  var route = here.route
+  var ride_code = here.ride_code
   if @aim is not none {
-    while @queue.peek() is some(rival) and is_tie(here, rival) {
-      if rival.route != route { route = tied }
+    while @queue.peek() is some(other) and is_tie(here, other) {
+      if other.ride_code != ride_code { ride_code = tied }
       @queue.pop(is_cheaper)
     }
   }
 
-  route
+  ride_code
 }
 
 inline fn Search.go_on(edit self, here: Arrival) {
-  proved require @trip.explains(@legs, here.spot, here.since, here.route)
-  claim identical(@trip, old @trip) and @keeps_routes(old @legs)
+  proved require @trip.explains(@ride_log, here.spot, here.since, here.ride_code)
+  claim identical(@trip, old @trip) and @keeps_ride_codes(old @ride_log)
   claim identical(@earliest, old @earliest) and @covers_all_of(old self)
   claim @has_left(here.spot, here.since)
 
   exits = @trip.plan.exits_from(here.spot)
   for done, exit in exits {
-    invariant identical(@trip, old @trip) and @keeps_routes(old @legs)
+    invariant identical(@trip, old @trip) and @keeps_ride_codes(old @ride_log)
     invariant identical(@earliest, old @earliest) and @covers_all_of(old self)
     invariant every each in exits[..done] {
       @has_tried(here.since, Hop { from: here.spot, to: each.to, way: each.way })
@@ -270,23 +282,24 @@ inline fn Search.go_on(edit self, here: Arrival) {
     if since > @trip.now or @has_reached_by(exit.to, since) { continue }
 
     hop = Hop { from: here.spot, to: exit.to, way: exit.way }
-    proof reaches_next(@trip, here.since, rides_on(@legs, here.route), hop, since)
+    proof reaches_next(@trip, here.since, rides_for(@ride_log, here.ride_code), hop, since)
 
-    var route = here.route
-    if exit.way is not :walk and route != tied {
-      route = next_route(@legs.size)
-      @legs.push(Leg { before: here.route, hop })
+    var ride_code = here.ride_code
+    if exit.way is not :walk and ride_code != tied {
+      ride_code = next_ride_code(@ride_log.size)
+      @ride_log.push(LoggedRide { before: here.ride_code, hop })
     }
 
-    @arrive(exit.to, add_ms(here.cost, ms), since, route)
+    @arrive(exit.to, add_ms(here.cost, ms), since, ride_code)
   }
 }
 
-// Each route that was made of these legs still stands for the same rides.
-pub spec fn Search.keeps_routes(self, before: [Leg]) -> Bool {
-  every route: Route {
-    if route < before.size + 2 {
-      route < @legs.size + 2 and rides_on(@legs, route) == rides_on(before, route)
+// Each code from this earlier log still stands for the same rides.
+pub spec fn Search.keeps_ride_codes(self, before: [LoggedRide]) -> Bool {
+  every ride_code: RideCode {
+    if ride_code < before.size + 2 {
+      ride_code < @ride_log.size + 2
+        and rides_for(@ride_log, ride_code) == rides_for(before, ride_code)
     }
   }
 }
@@ -303,17 +316,17 @@ pub fn Search.may_find(self, spot: u32, cost: Int) -> Bool {
   not @earliest.has(spot) and (soonest.estimate - @ms_to_aim(spot)) / @ms_per_cost <= cost
 }
 
-// The changes of floor on the way to a candidate, given the legs of the search that found it.
-pub fn Trip.hops(self, legs: [Leg], candidate: Candidate) -> List<Hop> {
+// The changes of floor on the way to a candidate, given the ride log of the search that found it.
+pub fn Trip.hops(self, ride_log: [LoggedRide], candidate: Candidate) -> List<Hop> {
   proved require @is_sound()
-  proved require are_in_order(legs)
-  proved require @explains(legs, candidate.spot, candidate.since, candidate.route)
+  proved require are_in_order(ride_log)
+  proved require @explains(ride_log, candidate.spot, candidate.since, candidate.ride_code)
   claim @leads_to(candidate.spot, result)
 
-  if candidate.route == tied {
+  if candidate.ride_code == tied {
     @search_again(candidate.spot)
   } else {
-    hops_of(legs, candidate.route)
+    hops_of(ride_log, candidate.ride_code)
   }
 }
 
@@ -325,35 +338,38 @@ pub fn Trip.search_again(self, spot: u32) -> List<Hop> {
   var aimless = Search.new(self, none)
   loop {
     found = aimless.next() else panic("it finds the same spots")
-    if found.route == tied { panic("only an aim makes ties") }
-    if found.spot == spot { return hops_of(aimless.legs, found.route) }
+    if found.ride_code == tied { panic("only an aim makes ties") }
+    if found.spot == spot { return hops_of(aimless.ride_log, found.ride_code) }
   }
 }
 
-fn hops_of(legs: [Leg], last: Route) -> List<Hop> {
-  proved require are_in_order(legs) and last != tied and last < legs.size + 2
-  claim result == rides_on(legs, last)
+fn hops_of(ride_log: [LoggedRide], last: RideCode) -> List<Hop> {
+  proved require are_in_order(ride_log) and last != tied and last < ride_log.size + 2
+  claim result == rides_for(ride_log, last)
 
-  var hops = List<Hop>(), route = last
-  while route != on_foot {
-    invariant rides_on(legs, last) == rides_on(legs, route) + hops.reversed()
+  var hops = List<Hop>(), ride_code = last
+  while ride_code != on_foot {
+    invariant rides_for(ride_log, last) == rides_for(ride_log, ride_code) + hops.reversed()
 
-    leg = legs[route - 2]
-    hops.push(leg.hop)
-    route = leg.before
+    ride = ride_log[ride_code - 2]
+    hops.push(ride.hop)
+    ride_code = ride.before
   }
 
   hops.reverse()
   hops
 }
 
-inline fn Search.arrive(edit self, spot: u32, cost: Size, since: Moment, route: Route) {
-  proved require @trip.explains(@legs, spot, since, route)
+inline fn Search.arrive(edit self, spot: u32, cost: Size, since: Moment, ride_code: RideCode) {
+  proved require @trip.explains(@ride_log, spot, since, ride_code)
   claim identical(self, Search { ..old self, queue: @queue })
   claim @covers_all_of(old self) and @covers(spot, since)
 
   @trip.plan.prefetch_exits(spot)
-  @queue.push(Arrival { estimate: cost + @ms_to_aim(spot), cost, since, spot, route }, is_cheaper)
+  @queue.push(
+    Arrival { estimate: cost + @ms_to_aim(spot), cost, since, spot, ride_code },
+    is_cheaper,
+  )
 }
 
 inline fn Search.ms_to_aim(self, spot: u32) -> Int {

@@ -54,13 +54,13 @@ test reached_from {
   5, 0, 600     => [5, 4]  // The escalator only goes up.
 }
 
-test "a route lists its changes of floor, in the direction that they were made" {
+test "a search lists its changes of floor, in the direction that they were made" {
   (layout, starts) = (corridor(), [Candidate { spot: 0, cost: 0, since: at(0) }])
   trip = Trip { plan: layout, starts, then: at(0), now: at(60) }
   var search = Search.new(trip, none)
   reached = search.rest()
-  expect trip.hops(search.legs, reached[3]).is_empty()
-  rides = trip.hops(search.legs, reached[5]).map(hop => (hop.from, hop.to, hop.way))
+  expect trip.hops(search.ride_log, reached[3]).is_empty()
+  rides = trip.hops(search.ride_log, reached[5]).map(hop => (hop.from, hop.to, hop.way))
   expect rides == [(3, 4, :escalator), (4, 5, :stairs)]
 }
 
@@ -77,7 +77,7 @@ test "each spot takes its cheapest start" {
 
 fn Search.everything(edit self) -> List<(u32, Int, Moment, List<Hop>)> {
   reached = @rest().sorted_by(each => each.spot)
-  reached.map(each => (each.spot, each.cost, each.since, @trip.hops(@legs, each)))
+  reached.map(each => (each.spot, each.cost, each.since, @trip.hops(@ride_log, each)))
 }
 
 // Calls `check` with a trip through an odd mall. Its starts nearly tie, or are as far apart in cost
@@ -96,7 +96,7 @@ fn with_odd_trip(seed: u32, max_spots: [Int], check: fn(Trip, edit random.Rng)) 
   check(Trip { plan: layout, starts, then: at(0), now }, edit rng)
 }
 
-test "an aim changes no cost, time or route, even between rides that tie" (seed: u32) {
+test "an aim changes no cost, time or ride, even between rides that tie" (seed: u32) {
   with_odd_trip(seed, [16, 60], (trip, edit rng) => {
     var aimless = Search.new(trip, none)
     var aimed = Search.new(trip, u32(rng.below(trip.plan.points.size)))
@@ -119,13 +119,13 @@ test "a stroll finds what a search does, unless it meets a ride or many spots" (
 
 // The least time from each spot to each that it leads to, through only the spots that it may pass.
 // This is Floyd and Warshall's method.
-fn quickest_routes(layout: Plan, may_pass: fn(Int) -> Bool) -> Map<(Int, Int), Int> {
+fn quickest_ways(layout: Plan, may_pass: fn(Int) -> Bool) -> Map<(Int, Int), Int> {
   count = layout.points.size
-  var routes = Map<(Int, Int), Int>()
+  var ways = Map<(Int, Int), Int>()
   for from in 0..count {
-    routes[(from, from)] = 0
+    ways[(from, from)] = 0
     for exit in layout.exits_from(from) {
-      edit least = routes.get_or_insert((from, exit.to), Int.max_value())
+      edit least = ways.get_or_insert((from, exit.to), Int.max_value())
       least = min(least, layout.least_ms(from, exit))
     }
   }
@@ -133,16 +133,16 @@ fn quickest_routes(layout: Plan, may_pass: fn(Int) -> Bool) -> Map<(Int, Int), I
   for via in 0..count {
     if not may_pass(via) { continue }
     for from in 0..count {
-      first = routes.get((from, via)) else continue
+      first = ways.get((from, via)) else continue
       for to in 0..count {
-        second = routes.get((via, to)) else continue
-        edit least = routes.get_or_insert((from, to), Int.max_value())
+        second = ways.get((via, to)) else continue
+        edit least = ways.get_or_insert((from, to), Int.max_value())
         least = min(least, first + second)
       }
     }
   }
 
-  routes
+  ways
 }
 
 // The cheapest journey to a spot that's over in time, found with no search. A journey only has a
@@ -150,7 +150,7 @@ fn quickest_routes(layout: Plan, may_pass: fn(Int) -> Bool) -> Map<(Int, Int), I
 fn Trip.best_journey(
   self,
   by_passages: Map<(Int, Int), Int>,
-  routes: Map<(Int, Int), Int>,
+  ways: Map<(Int, Int), Int>,
   spot: Int,
 ) -> (Int, Int, Moment)? {
   var ends = List<(Int, Moment)>()
@@ -160,7 +160,7 @@ fn Trip.best_journey(
     for next, is_passage in @plan.is_passage {
       if is_passage and next != spot { continue }
       first = by_passages.get((start.spot, next)) else continue
-      rest = routes.get((next, spot)) else continue
+      rest = ways.get((next, spot)) else continue
       soonest = start.since + Duration.from_ms(first)
       end = if is_passage { soonest } else { max(soonest, @then) + Duration.from_ms(rest) }
       if end <= @now { ends.push((cost_ms + first + rest, end)) }
@@ -175,10 +175,10 @@ test "a search finds every spot that there was time to get to, by its cheapest j
   seed: u32,
 ) {
   with_odd_trip(seed, [8, 16], (trip, edit _) => {
-    by_passages = quickest_routes(trip.plan, spot => trip.plan.is_passage[spot])
-    routes = quickest_routes(trip.plan, _ => true)
+    by_passages = quickest_ways(trip.plan, spot => trip.plan.is_passage[spot])
+    ways = quickest_ways(trip.plan, _ => true)
     expected =
-      List.filled_by(trip.plan.points.size, spot => trip.best_journey(by_passages, routes, spot))
+      List.filled_by(trip.plan.points.size, spot => trip.best_journey(by_passages, ways, spot))
     var search = Search.new(trip, none)
     found = search.rest().map(each => (Int(each.spot), each.cost, each.since))
     expect found.sorted() == expected.filter_map(each => each)

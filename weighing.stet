@@ -2,7 +2,7 @@
 // Those with no readings are left out, and so may be those that trail too far to matter.
 import ./choice { floor_lead, plausible_lag }
 import ./comparison { Comparison }
-import ./reach { Candidate, Leg, Search, Trip }
+import ./reach { Candidate, LoggedRide, Search, Trip }
 
 // After a longer silence, too many spots are in reach to visit them all.
 const short_gap = 8s
@@ -10,13 +10,17 @@ const short_gap = 8s
 // A spot that trails the best by more than this changes neither the floor nor the shortlist.
 const relevant_lag = floor_lead + plausible_lag
 
-// The candidates' routes are made of the legs. If it `missed_best`, a search for the best match
+// The candidates' ride codes are for the log. If it `missed_best`, a search for the best match
 // found no way there.
-pub data Weighed { candidates: List<Candidate>, legs: List<Leg> = [], missed_best: Bool = false }
+pub data Weighed {
+  candidates: List<Candidate>,
+  ride_log: List<LoggedRide> = [],
+  missed_best: Bool = false,
+}
 
-// Each candidate is where a journey on the trip ends, and its route has that journey's rides.
+// Each candidate is where a journey on the trip ends, and its code has that journey's rides.
 pub spec fn Weighed.is_from(self, trip: Trip) -> Bool {
-  reach.are_in_order(@legs) and trip.explains_all(@legs, @candidates)
+  reach.are_in_order(@ride_log) and trip.explains_all(@ride_log, @candidates)
 }
 
 pub spec fn Weighed.is_right_to_miss(self, trip: Trip, comparison: Comparison) -> Bool {
@@ -75,14 +79,14 @@ pub fn within_reach(edit comparison: Comparison, trip: Trip) -> Weighed {
   candidates.reserve(reached.candidates.size)
   for each in reached.candidates {
     invariant identical(comparison.query, old comparison.query)
-    invariant trip.explains_all(reached.legs, candidates)
+    invariant trip.explains_all(reached.ride_log, candidates)
     invariant Weighed { candidates }.is_scored_in(comparison)
 
     if not comparison.query.signals.has_readings(each.spot) { continue }
     candidates.push(Candidate { ..each, cost: each.cost + comparison.score(each.spot) })
   }
 
-  Weighed { candidates, legs: reached.legs }
+  Weighed { candidates, ride_log: reached.ride_log }
 }
 
 // Gives up if the courier may have been going through passages for as long as a long silence.
@@ -98,7 +102,7 @@ fn search_all(trip: Trip) -> Weighed? {
     candidates.push(each)
   }
 
-  Weighed { candidates, legs: search.legs }
+  Weighed { candidates, ride_log: search.ride_log }
 }
 
 fn toward_best_match(edit comparison: Comparison, trip: Trip) -> Weighed {
@@ -112,7 +116,7 @@ fn toward_best_match(edit comparison: Comparison, trip: Trip) -> Weighed {
   var reached = List<Candidate>()
   while search.next() is some(each) {
     invariant identical(search.trip, trip)
-      and trip.explains_all(search.legs, reached)
+      and trip.explains_all(search.ride_log, reached)
       and reach.are_affordable(reached)
     invariant every kept in reached { comparison.query.signals.is_rival(kept.spot) }
     invariant search.is_thorough() and not search.has_returned(best)
@@ -136,13 +140,13 @@ fn toward_best_match(edit comparison: Comparison, trip: Trip) -> Weighed {
 
     for rival in comparison.matches(limit - comparison.score(best)) {
       invariant identical(search.trip, trip)
-        and trip.explains_all(search.legs, reached)
+        and trip.explains_all(search.ride_log, reached)
         and reach.are_affordable(reached)
 
       if not floors.has(points[rival.spot].floor) { continue }
       while search.may_find(rival.spot, limit - rival.score) and search.next() is some(each) {
         invariant identical(search.trip, trip)
-          and trip.explains_all(search.legs, reached)
+          and trip.explains_all(search.ride_log, reached)
           and reach.are_affordable(reached)
 
         reached.push(each)
@@ -152,7 +156,7 @@ fn toward_best_match(edit comparison: Comparison, trip: Trip) -> Weighed {
 
   var weighed = List<Candidate>()
   for each in reverse reached {
-    invariant trip.explains_all(search.legs, weighed)
+    invariant trip.explains_all(search.ride_log, weighed)
     invariant identical(comparison.query, old comparison.query) and 0 <= limit <= 1 << 53
     invariant Weighed { candidates: weighed }.is_scored_in(comparison)
 
@@ -161,7 +165,7 @@ fn toward_best_match(edit comparison: Comparison, trip: Trip) -> Weighed {
     limit = min(limit, each.cost + score + relevant_lag)
   }
 
-  Weighed { candidates: weighed, legs: search.legs, missed_best: last.spot != best }
+  Weighed { candidates: weighed, ride_log: search.ride_log, missed_best: last.spot != best }
 }
 
 // Those of `anywhere`'s candidates that can be reached on the trip. Getting there costs nothing.
@@ -181,7 +185,7 @@ pub fn afresh(edit comparison: Comparison, trip: Trip) -> Weighed {
   var search = Search.new(trip, best), candidates = List<Candidate>()
   var wanted = Map.of(comparison.matches(plausible_lag), each => (each.spot, each.score))
   while not wanted.is_empty() and search.next() is some(each) {
-    invariant identical(search.trip, trip) and trip.explains_all(search.legs, candidates)
+    invariant identical(search.trip, trip) and trip.explains_all(search.ride_log, candidates)
     invariant Weighed { candidates }.is_scored_in(comparison)
     invariant every kept in candidates { kept.cost == comparison.true_score(kept.spot) }
     invariant every spot, score in wanted {
@@ -196,5 +200,5 @@ pub fn afresh(edit comparison: Comparison, trip: Trip) -> Weighed {
     candidates.push(Candidate { ..each, cost })
   }
 
-  Weighed { candidates, legs: search.legs }
+  Weighed { candidates, ride_log: search.ride_log }
 }

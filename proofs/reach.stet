@@ -1,12 +1,15 @@
 // The proof that a search only finds spots that a journey leads to.
 part of reach
 
-// The rides that a route stands for.
-spec fn rides_on(legs: [Leg], route: Route) -> [Hop] {
-  decreases route
+// The rides that a code stands for.
+spec fn rides_for(ride_log: [LoggedRide], ride_code: RideCode) -> [Hop] {
+  decreases ride_code
 
-  if not (2 <= route < legs.size + 2 and legs[route - 2].before < route) { return [] }
-  rides_on(legs, legs[route - 2].before) + [legs[route - 2].hop]
+  if not (2 <= ride_code < ride_log.size + 2 and ride_log[ride_code - 2].before < ride_code) {
+    return []
+  }
+
+  rides_for(ride_log, ride_log[ride_code - 2].before) + [ride_log[ride_code - 2].hop]
 }
 
 spec fn Trip.reaches(self, spot: Int, since: Moment, rides: [Hop]) -> Bool {
@@ -17,20 +20,27 @@ spec fn Trip.reaches(self, spot: Int, since: Moment, rides: [Hop]) -> Bool {
   }
 }
 
-// A journey gets to the spot at that time, by the route's rides. A tied route doesn't say which.
-pub spec fn Trip.explains(self, legs: [Leg], spot: Int, since: Moment, route: Route) -> Bool {
+// A journey gets to the spot at that time, by the code's rides. `tied` doesn't say which.
+pub spec fn Trip.explains(
+  self,
+  ride_log: [LoggedRide],
+  spot: Int,
+  since: Moment,
+  ride_code: RideCode,
+) -> Bool {
   0 <= spot < @plan.places.size
     and @gets_to(spot, since)
-    and (route == tied or (route < legs.size + 2 and @reaches(spot, since, rides_on(legs, route))))
+    and (ride_code == tied
+      or (ride_code < ride_log.size + 2 and @reaches(spot, since, rides_for(ride_log, ride_code))))
 }
 
-pub spec fn Trip.explains_all(self, legs: [Leg], candidates: [Candidate]) -> Bool {
-  every each in candidates { @explains(legs, each.spot, each.since, each.route) }
+pub spec fn Trip.explains_all(self, ride_log: [LoggedRide], candidates: [Candidate]) -> Bool {
+  every each in candidates { @explains(ride_log, each.spot, each.since, each.ride_code) }
 }
 
-// Each leg follows an earlier one.
-pub spec fn are_in_order(legs: [Leg]) -> Bool {
-  every i, leg in legs { leg.before != tied and leg.before < i + 2 }
+// Each ride follows an earlier one.
+pub spec fn are_in_order(ride_log: [LoggedRide]) -> Bool {
+  every i, ride in ride_log { ride.before != tied and ride.before < i + 2 }
 }
 
 proof fn reaches_start(trip: Trip, start: Candidate) {

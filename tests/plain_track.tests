@@ -40,7 +40,7 @@ test "a tour through a simulated mall" {
   expect first_difference(odd) is none
 }
 
-// These strain the sums that aren't proved to fit: a route's time, and an area's center.
+// These strain the sums that aren't proved to fit: a journey's time, and an area's center.
 test "malls at the ends of every range" (seed: u32) {
   var rng = random.new(seed)
   var odd = Oddity.new(24, 12, edit rng)
