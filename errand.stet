@@ -1,6 +1,5 @@
 // What the app asks of a route, and the same in the plan's numbers once it has been checked.
-import ./plan { Plan }
-import ./reach { Hop }
+import ./plan { Hop, Plan }
 import ./route { Leg, Route }
 import ./survey { Link, Place, Way }
 
@@ -159,7 +158,7 @@ fn closed_hops(layout: Plan, links: [Link]) -> Set<Hop> fails BadRequest {
     invariant are_hops_of(hops, links[..i], layout)
 
     (from, to, way) = (find_spot(layout, link.from), find_spot(layout, link.to), link.way)
-    if not layout.exits_from(from).any(exit => exit.to == to and exit.way == way) {
+    if not layout.edges_from(from).any(edge => edge.to == to and edge.way == way) {
       fail :unlisted_link(link)
     }
 

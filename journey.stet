@@ -43,13 +43,6 @@ spec fn Trip.end_of_hop(self, left: Moment, hop: Hop) -> Moment {
   if @plan.is_passage[hop.to] { soonest } else { max(soonest, @then) }
 }
 
-pub spec fn Hop.is_listed(self, layout: Plan) -> Bool {
-  @from < layout.places.size
-    and @to < layout.places.size
-    and survey.is_listed(layout.links, layout.places[@from], layout.places[@to], @way)
-    and (@way is :walk) == (layout.places[@from].floor == layout.places[@to].floor)
-}
-
 // Whether the courier can have got to a spot on this trip, by these rides and otherwise on foot.
 pub spec fn Trip.leads_to(self, spot: Int, rides: [Hop]) -> Bool {
   any journey: Journey {

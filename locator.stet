@@ -14,9 +14,9 @@ import ./comparison { Comparison, close_score }
 import ./directions
 import ./errand { Errand }
 import ./moved { Suspects }
-import ./plan { Plan }
+import ./plan { Hop, Plan }
 import ./proofs/shifts
-import ./reach { Candidate, Hop, Journey, Trip }
+import ./reach { Candidate, Journey, Trip }
 import ./route
 import ./scoring
 import ./signals { Signals }
@@ -96,7 +96,7 @@ pub fn Mall.scores(self, readings: [Reading]) -> List<Int> fails BadStrength {
 
 // The quickest route that keeps to the request, from the spot that has this name.
 pub fn Mall.route(self, start: Str, request: Request) -> Directions fails BadRequest {
-  claim never panics except [reach.add_ms, survey.count_of]
+  claim never panics except [plan.add_ms, survey.count_of]
   claim succeeds == (errand.is_spot(@plan, start) and request.is_sound(@plan))
   claim every place in @plan.places {
     if succeeds and place.name == start { @are_right(result, place, request, none) }
@@ -212,7 +212,7 @@ pub fn Track.floor(self) -> Int? { @last?.floor }
 
 // The quickest route that keeps to the request, from the last fix's nearest spot.
 pub fn Track.route(self, now: Moment, request: Request) -> Directions fails BadRequest {
-  claim never panics except [reach.add_ms, survey.count_of]
+  claim never panics except [plan.add_ms, survey.count_of]
   claim succeeds == request.is_sound(@mall.plan)
   claim if succeeds {
     if @last is some(last) and now - last.time <= 30s and last.time - now <= 30s {
@@ -231,7 +231,7 @@ pub fn Track.route(self, now: Moment, request: Request) -> Directions fails BadR
 // Puts the courier at the spot that has this name, however far that is from the last fix and
 // however soon. If it's on another floor, a route still has to lead there from the last fix.
 pub fn Track.confirm_pickup(edit self, counter: Str, time: Moment) -> Fix fails BadPickup {
-  claim never panics except [area.around, reach.add_ms, survey.count_of]
+  claim never panics except [area.around, plan.add_ms, survey.count_of]
   claim succeeds == (old self).must_take(counter, time)
   claim if fails { identical(self, old self) }
 
@@ -340,7 +340,7 @@ fn rides_of_route(whole: Route, layout: ProofOnly<Plan>) -> List<Ride> {
 pub fn Track.update(edit self, scan: Scan) -> Answer fails BadStrength | StaleScan {
   claim never panics except [
     area.around,
-    reach.add_ms,
+    plan.add_ms,
     reach.next_ride_code,
     reach.Trip.search_again,
   ]
@@ -434,7 +434,7 @@ pub fn Track.update(edit self, scan: Scan) -> Answer fails BadStrength | StaleSc
 type Step = moved(List<Hop>) | stayed(Doubt)
 
 fn Track.advance(edit self, scan: Scan) -> Step fails BadStrength | StaleScan {
-  claim never panics except [reach.add_ms, reach.next_ride_code, reach.Trip.search_again]
+  claim never panics except [plan.add_ms, reach.next_ride_code, reach.Trip.search_again]
   claim identical(@mall, old @mall) and @min_beacons == old @min_beacons
   claim fails == (old self).must_refuse(scan)
   claim (fails StaleScan) == (old self).is_stale(scan)
@@ -473,7 +473,7 @@ fn Track.advance(edit self, scan: Scan) -> Step fails BadStrength | StaleScan {
   }
 
   if @last is some(last) {
-    for start in last.candidates { @mall.plan.prefetch_exits(start.spot) }
+    for start in last.candidates { @mall.plan.prefetch_edges(start.spot) }
   }
 
   known = @mall.signals.recognize(scan.readings)
@@ -770,7 +770,7 @@ fn Track.last_fix(self) -> Fix {
 pub fn Mall.locate(self, scans: [Scan], min_beacons: MinBeacons = 4) -> Answer fails BadStrength {
   claim never panics except [
     area.around,
-    reach.add_ms,
+    plan.add_ms,
     reach.next_ride_code,
     reach.Trip.search_again,
   ]

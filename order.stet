@@ -1,7 +1,7 @@
 // Chooses the order of an errand's stops. This is Held and Karp's method, which works out the least
 // time that's left for each set of stops, from the times for its subsets.
 import ./errand { max_stops }
-import ./reach { add_ms }
+import ./plan { add_ms }
 
 // How long it takes from one point to each stop, and to finish once the stops are made. A time is
 // none if there's no way.

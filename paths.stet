@@ -5,9 +5,9 @@
 part proofs/paths
 
 import ./errand { Errand }
-import ./reach { Hop, add_ms }
 import ./route { Route }
 import ./survey { Place, Way, count_of }
+import ./plan { Hop, add_ms }
 
 // The end of a path. `before` is the number of the arrival that it went on from. Arrival 0 is the
 // start, on foot.
@@ -74,23 +74,23 @@ fn Paths.go_on(edit self, number: u32, edit queue: Heap<Pending>) {
   if @quickest[here.spot][kind_of(here.way)] != number { return }
 
   layout = @errand.plan
-  exits = layout.exits_from(here.spot)
-  for done, exit in exits {
+  edges = layout.edges_from(here.spot)
+  for done, edge in edges {
     invariant @is_covered_by(queue.items() + [Pending { ms: here.ms, number }])
-    invariant every each in exits[..done] { @has_tried(here, each.to, each.way) }
+    invariant every each in edges[..done] { @has_tried(here, each.to, each.way) }
 
     // About half of the links lead back, and this saves measuring them.
-    if @arrives(exit.to, kind_of(exit.way), here.ms) { continue }
-    if not @errand.allows(Hop { from: here.spot, to: exit.to, way: exit.way }) { continue }
+    if @arrives(edge.to, kind_of(edge.way), here.ms) { continue }
+    if not @errand.allows(Hop { from: here.spot, to: edge.to, way: edge.way }) { continue }
 
-    cm = route.length_cm(layout.points[here.spot], layout.points[exit.to])
-    wait_ms = if exit.way == here.way { 0 } else { route.wait_ms(exit.way) }
-    ms = add_ms(here.ms, wait_ms + route.link_ms(cm, exit.way))
-    if @arrives(exit.to, kind_of(exit.way), ms) { continue }
+    cm = route.length_cm(layout.points[here.spot], layout.points[edge.to])
+    wait_ms = if edge.way == here.way { 0 } else { route.wait_ms(edge.way) }
+    ms = add_ms(here.ms, wait_ms + route.link_ms(cm, edge.way))
+    if @arrives(edge.to, kind_of(edge.way), ms) { continue }
 
     next = count_of(@arrivals.size)
-    @arrivals.push(Arrival { ms, spot: exit.to, way: exit.way, before: number })
-    @quickest[exit.to][kind_of(exit.way)] = next
+    @arrivals.push(Arrival { ms, spot: edge.to, way: edge.way, before: number })
+    @quickest[edge.to][kind_of(edge.way)] = next
     queue.push(Pending { ms, number: next }, is_sooner)
   }
 }

@@ -9,11 +9,21 @@ const top_speed_cm_per_second = 300
 // A change of floor takes at least as long as running this much further.
 const climb_cm = 1000
 
-// A link, as seen from one of its ends. The few that take over a minute have `long_exit` as their
+// A link, as seen from one of its ends. The few that take over a minute have `long_edge` as their
 // time, which `least_ms` then works out.
-pub data Exit { to: u32, short_ms: u16, way: Way }
+pub data Edge { to: u32, short_ms: u16, way: Way }
 
-const long_exit = u16.max_value()
+const long_edge = u16.max_value()
+
+// A link that's taken from one of the plan's places to another.
+pub data Hop { from: u32, to: u32, way: Way }
+
+pub spec fn Hop.is_listed(self, layout: Plan) -> Bool {
+  @from < layout.places.size
+    and @to < layout.places.size
+    and survey.is_listed(layout.links, layout.places[@from], layout.places[@to], @way)
+    and (@way is :walk) == (layout.places[@from].floor == layout.places[@to].floor)
+}
 
 // A place without its name.
 pub data Point { floor: Int, x_cm: i32, y_cm: i32 }
@@ -22,18 +32,18 @@ pub fn Point.of(place: Place) -> Point {
   Point { floor: place.floor, x_cm: place.x_cm, y_cm: place.y_cm }
 }
 
-// Place i's name and exits run from its start to place i + 1's.
+// Place i's name and edges run from its start to place i + 1's.
 pub type Plan {
   pub readonly points: List<Point>,
   pub readonly is_passage: List<Bool>,  // It has no readings, so it's only passed through.
   names: Text,
   name_starts: List<Size>,
   numbers: Map<Text, u32>,
-  exits: List<Exit>,
-  exit_starts: List<u32>,
+  edges: List<Edge>,
+  edge_starts: List<u32>,
   extents_cm: List<u32>,
   paces: Paces,
-  pub readonly quickest_ms: Size,  // No exit takes less.
+  pub readonly quickest_ms: Size,  // No edge takes less.
   pub readonly places: ProofOnly<List<Place>>,
   pub readonly links: ProofOnly<List<Link>>,
 }
@@ -42,7 +52,7 @@ pub type Plan {
   claim every i, place in @places { @points[i] == Point.of(place) }
   claim are_names_of(@names.bytes, @name_starts, @places)
   claim are_numbers_of(@numbers, @places)
-  claim are_exits_of(@exits, @exit_starts, @places, @links)
+  claim are_edges_of(@edges, @edge_starts, @places, @links)
 
 spec fn are_names_of(names: [u8], starts: [Size], places: [Place]) -> Bool {
   starts.size > places.size and every i, place in places {
@@ -79,16 +89,16 @@ pub fn Plan.place(self, number: Size) -> Place {
   Place { name, floor: point.floor, x_cm: point.x_cm, y_cm: point.y_cm }
 }
 
-// A place has an exit for each link that leads from it, and no other.
-spec fn are_exits_of(exits: [Exit], starts: [u32], places: [Place], links: [Link]) -> Bool {
+// A place has an edge for each link that leads from it, and no other.
+spec fn are_edges_of(edges: [Edge], starts: [u32], places: [Place], links: [Link]) -> Bool {
   starts.size == places.size + 1 and every from in 0..places.size {
-    starts[from] <= starts[from + 1] <= exits.size
-      and (every at in starts[from]..starts[from + 1] { exits[at].is_listed(from, places, links) })
+    starts[from] <= starts[from + 1] <= edges.size
+      and (every at in starts[from]..starts[from + 1] { edges[at].is_listed(from, places, links) })
       and every to in 0..places.size {
         every link in links {
           if link.leads(places[from], places[to]) {
             any at in starts[from]..starts[from + 1] {
-              exits[at].to == to and exits[at].way == link.way
+              edges[at].to == to and edges[at].way == link.way
             }
           }
         }
@@ -96,13 +106,13 @@ spec fn are_exits_of(exits: [Exit], starts: [u32], places: [Place], links: [Link
   }
 }
 
-// The exit comes from a link, takes that link's time, and changes floors unless it's a walk.
-pub spec fn Exit.is_listed(self, from: Int, places: [Place], links: [Link]) -> Bool {
+// The edge comes from a link, takes that link's time, and changes floors unless it's a walk.
+pub spec fn Edge.is_listed(self, from: Int, places: [Place], links: [Link]) -> Bool {
   0 <= from < places.size
     and @to < places.size
     and survey.is_listed(links, places[from], places[@to], @way)
     and (@way is :walk) == (places[from].floor == places[@to].floor)
-    and @short_ms == min(travel_ms(places[from], places[@to], @way), long_exit)
+    and @short_ms == min(travel_ms(places[from], places[@to], @way), long_edge)
 }
 
 // A courier moves at up to 3 m/s, and each change of floor counts as 10 m more.
@@ -110,24 +120,24 @@ pub spec fn travel_ms(from: Place, to: Place, way: Way) -> Int {
   (Point.of(from).distance_cm(to.x_cm, to.y_cm) + if way is :walk { 0 } else { 1000 }) * 1000 / 300
 }
 
-pub inline fn Plan.exits_from(self, place: Size) -> [Exit] {
+pub inline fn Plan.edges_from(self, place: Size) -> [Edge] {
   proved require place < @places.size
-  claim place < @places.size and every exit in result { exit.is_listed(place, @places, @links) }
+  claim place < @places.size and every edge in result { edge.is_listed(place, @places, @links) }
   claim every to in 0..@places.size {
     every link in @links {
       if link.leads(@places[place], @places[to]) {
-        any exit in result { exit.to == to and exit.way == link.way }
+        any edge in result { edge.to == to and edge.way == link.way }
       }
     }
   }
 
-  @exits[@exit_starts[place]..@exit_starts[place + 1]]
+  @edges[@edge_starts[place]..@edge_starts[place + 1]]
 }
 
-pub inline fn Plan.prefetch_exits(self, place: Size) {
+pub inline fn Plan.prefetch_edges(self, place: Size) {
   proved require place < @places.size
 
-  @exits.prefetch(@exit_starts[place])
+  @edges.prefetch(@edge_starts[place])
 }
 
 pub type BadPlan =
@@ -160,46 +170,46 @@ pub fn Plan.new(spots: [Spot], links: [Link]) -> Plan fails BadPlan {
   points = spots.map(spot => Point.of(spot.place))
   (names, name_starts) = join_names(spots)
 
-  // Each place's start is first where its exits end. They're then filled in backward.
-  var exit_starts = count_exits(spots.size, ends, links)
-  spec limits = exit_starts
+  // Each place's start is first where its edges end. They're then filled in backward.
+  var edge_starts = count_edges(spots.size, ends, links)
+  spec limits = edge_starts
   spec places = spots.map(spot => spot.place)
 
-  var exits = List.filled(exit_starts[spots.size], Exit { to: 0, short_ms: 0, way: :walk })
-  var extents_cm = List.filled(spots.size, u32(0)), quickest_ms: Size = long_exit, paces = Paces {}
+  var edges = List.filled(edge_starts[spots.size], Edge { to: 0, short_ms: 0, way: :walk })
+  var extents_cm = List.filled(spots.size, u32(0)), quickest_ms: Size = long_edge, paces = Paces {}
   for i, (from, to) in reverse ends {
     invariant every p in 0..=spots.size {
-      exit_starts[p] == limits[p] - degree(ends, links, p, ends.size) + degree(ends, links, p, i)
+      edge_starts[p] == limits[p] - degree(ends, links, p, ends.size) + degree(ends, links, p, i)
     }
 
-    invariant every p in 0..=spots.size { exit_starts[p] <= limits[p] }
+    invariant every p in 0..=spots.size { edge_starts[p] <= limits[p] }
     invariant every p in 0..spots.size {
-      every at in exit_starts[p]..limits[p] { exits[at].is_listed(p, places, links) }
+      every at in edge_starts[p]..limits[p] { edges[at].is_listed(p, places, links) }
     }
 
     invariant every j in i..ends.size {
-      has_exit(exits, exit_starts, limits, ends[j].0, ends[j].1, links[j].way)
+      has_edge(edges, edge_starts, limits, ends[j].0, ends[j].1, links[j].way)
         and (links[j].way is :escalator
-          or has_exit(exits, exit_starts, limits, ends[j].1, ends[j].0, links[j].way))
+          or has_edge(edges, edge_starts, limits, ends[j].1, ends[j].0, links[j].way))
     }
 
     way = links[i].way
     length_cm = points[from].distance_cm(points[to].x_cm, points[to].y_cm)
-    short_ms = u16.of(crossing_ms(length_cm, way)) else long_exit
+    short_ms = u16.of(crossing_ms(length_cm, way)) else long_edge
     quickest_ms = min(quickest_ms, short_ms)
     paces.allow(points[from], points[to], crossing_ms(length_cm, :walk))
 
     // These two steps keep the proof quick.
-    prove Exit { to, short_ms, way }.is_listed(from, places, links)
-    prove way is :escalator or Exit { to: from, short_ms, way }.is_listed(to, places, links)
+    prove Edge { to, short_ms, way }.is_listed(from, places, links)
+    prove way is :escalator or Edge { to: from, short_ms, way }.is_listed(to, places, links)
 
     if way is not :escalator {
-      exit_starts[to] -= 1
-      exits[exit_starts[to]] = Exit { to: from, short_ms, way }
+      edge_starts[to] -= 1
+      edges[edge_starts[to]] = Edge { to: from, short_ms, way }
     }
 
-    exit_starts[from] -= 1
-    exits[exit_starts[from]] = Exit { to, short_ms, way }
+    edge_starts[from] -= 1
+    edges[edge_starts[from]] = Edge { to, short_ms, way }
     if way is :walk {
       for end in [from, to] {
         extents_cm[end] = max(extents_cm[end], u32(length_cm.ceil_div(2)))
@@ -213,8 +223,8 @@ pub fn Plan.new(spots: [Spot], links: [Link]) -> Plan fails BadPlan {
     names,
     name_starts,
     numbers,
-    exits,
-    exit_starts,
+    edges,
+    edge_starts,
     extents_cm,
     paces,
     quickest_ms,
@@ -223,8 +233,8 @@ pub fn Plan.new(spots: [Spot], links: [Link]) -> Plan fails BadPlan {
   }
 }
 
-// Returns how many exits there are from each place and those before it, and then from all of them.
-fn count_exits(place_count: Size, ends: [(u32, u32)], links: [Link]) -> List<u32> {
+// Returns how many edges there are from each place and those before it, and then from all of them.
+fn count_edges(place_count: Size, ends: [(u32, u32)], links: [Link]) -> List<u32> {
   proved require ends.size == links.size
   proved require every (from, to) in ends { from < place_count and to < place_count }
   claim result.size == place_count + 1
@@ -313,29 +323,32 @@ fn find_ends(spots: [Spot], links: [Link]) -> (Map<Text, u32>, List<(u32, u32)>)
   (numbers, ends)
 }
 
-// The least time in which a courier can get through one of a place's exits.
-pub inline fn Plan.least_ms(self, from: Size, exit: Exit) -> Size {
-  proved require from < @places.size and exit.to < @places.size
-  claim if exit.is_listed(from, @places, @links) {
-    result == travel_ms(@places[from], @places[exit.to], exit.way)
+// The least time in which a courier can get through one of a place's edges.
+pub inline fn Plan.least_ms(self, from: Size, edge: Edge) -> Size {
+  proved require from < @places.size and edge.to < @places.size
+  claim if edge.is_listed(from, @places, @links) {
+    result == travel_ms(@places[from], @places[edge.to], edge.way)
   }
 
-  if exit.short_ms == long_exit { @long_ms(from, exit) } else { exit.short_ms }
+  if edge.short_ms == long_edge { @long_ms(from, edge) } else { edge.short_ms }
 }
 
-fn Plan.long_ms(self, from: Size, exit: Exit) -> Size {
-  to = @points[exit.to]
-  crossing_ms(@points[from].distance_cm(to.x_cm, to.y_cm), exit.way)
+fn Plan.long_ms(self, from: Size, edge: Edge) -> Size {
+  to = @points[edge.to]
+  crossing_ms(@points[from].distance_cm(to.x_cm, to.y_cm), edge.way)
 }
 
 inline fn crossing_ms(length_cm: Size, way: Way) -> Size {
   (length_cm + if way is :walk { 0 } else { climb_cm }) * 1000 / top_speed_cm_per_second
 }
 
+// This panics only on a way that would take over two million years.
+pub inline fn add_ms(cost: Int, ms: Size) -> Size { Size(cost + ms) }
+
 // How far a courier can walk from a place before another one is nearer.
 pub fn Plan.extent_cm(self, place: Size) -> Size { @extents_cm[place] }
 
-// No way between two places is quicker than this, and no exit changes it by more than the exit
+// No way between two places is quicker than this, and no edge changes it by more than the edge
 // takes. A search needs both, to be aimed.
 pub inline fn Plan.least_ms_between(self, from: Size, to: Size) -> Int {
   proved require from < @places.size and to < @places.size

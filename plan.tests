@@ -10,16 +10,16 @@ fn spots() -> List<Spot> {
 
 test "a walk goes both ways, at a run" {
   plan = Plan.new(spots(), [Link { from: "door", to: "hall" }])
-  expect plan.exits_from(0) == [Exit { to: 1, way: :walk, short_ms: 5000 }]
-  expect plan.exits_from(1) == [Exit { to: 0, way: :walk, short_ms: 5000 }]
-  expect plan.exits_from(2).is_empty() and plan.extent_cm(0) == 750
+  expect plan.edges_from(0) == [Edge { to: 1, way: :walk, short_ms: 5000 }]
+  expect plan.edges_from(1) == [Edge { to: 0, way: :walk, short_ms: 5000 }]
+  expect plan.edges_from(2).is_empty() and plan.extent_cm(0) == 750
 }
 
 test "a change of floor takes time, and only an escalator is one-way" {
   way = each(Way.stairs, :escalator, :elevator)
   plan = Plan.new(spots(), [Link { from: "hall", to: "landing", way }])
-  expect plan.least_ms(1, plan.exits_from(1)[0]) == 3333
-  expect plan.exits_from(2).is_empty() == (way is :escalator)
+  expect plan.least_ms(1, plan.edges_from(1)[0]) == 3333
+  expect plan.edges_from(2).is_empty() == (way is :escalator)
 }
 
 test "a mistake in the plan is refused, and named" {
@@ -39,10 +39,10 @@ test "the farthest corners have a distance" {
 
 fn walking_ms(cm: i32) -> Size {
   plan = Plan.new([spot("a", 0, 0, ""), spot("b", 0, cm, "")], [Link { from: "a", to: "b" }])
-  plan.least_ms(1, plan.exits_from(1)[0])
+  plan.least_ms(1, plan.edges_from(1)[0])
 }
 
-// These are around the longest time that an exit holds by itself.
+// These are around the longest time that an edge holds by itself.
 test walking_ms {
   19_660        => 65_533
   19_661        => 65_536
@@ -61,7 +61,7 @@ test "a place is found by its exact name" {
   expect plan.find(each("Door", "doo", "doorhall", "")) is none
 }
 
-test "no exit brings an aim nearer by more than the exit takes" (
+test "no edge brings an aim nearer by more than the edge takes" (
   points: List<(Bool, i32, i32)>,
   shift: u8,
 ) {
@@ -78,9 +78,9 @@ test "no exit brings an aim nearer by more than the exit takes" (
   plan = Plan.new(unsurveyed(listed), links)
   for aim in 0..listed.size {
     for from in 0..listed.size {
-      for exit in plan.exits_from(from) {
-        expect plan.least_ms_between(from, aim) - plan.least_ms_between(exit.to, aim)
-          <= plan.least_ms(from, exit)
+      for edge in plan.edges_from(from) {
+        expect plan.least_ms_between(from, aim) - plan.least_ms_between(edge.to, aim)
+          <= plan.least_ms(from, edge)
       }
     }
   }

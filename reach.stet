@@ -2,14 +2,11 @@
 part journey, proofs/reach, proofs/thorough
 
 import masks
-import ./plan { Plan }
+import ./plan { Hop, Plan, add_ms }
 import ./survey { Way }
 
 // What it costs, in a score's units, to move as far as a courier usually does between two scans.
 const usual_move_cost = 24
-
-// A link that's taken from one of the plan's places to another.
-pub data Hop { from: u32, to: u32, way: Way }
 
 // Stands for the rides on the way to a spot, so that a search needn't copy lists of them. It's
 // `on_foot`, `tied`, or 2 more than the position of the last of them in the search's ride log.
@@ -60,9 +57,6 @@ inline fn Trip.arrival(self, left: Moment, ms: Size, spot: u32) -> Moment {
   if @plan.is_passage[spot] { soonest } else { max(soonest, @then) }
 }
 
-// This panics only on a route that would take over two million years.
-pub inline fn add_ms(cost: Int, ms: Size) -> Size { Size(cost + ms) }
-
 // This panics only if a search has taken over four billion rides.
 pub inline fn next_ride_code(ride_count: Size) -> RideCode { u32(ride_count + 2) }
 
@@ -88,7 +82,7 @@ pub simd fn Trip.stroll(self) -> List<Candidate>? {
     spots[i] = start.spot
   }
 
-  // The arrivals that leave time to go on. Those from `done` on have yet to have their exits tried.
+  // The arrivals that leave time to go on. Those from `done` on have yet to have their edges tried.
   var departures = copy found, done: Size = 0
   while departures[done..].find_min_by(each => each.cost) is some(cheapest) {
     invariant 0 < found.size <= stroll_size and @strolls_to(found) and @strolls_to(departures)
@@ -97,33 +91,33 @@ pub simd fn Trip.stroll(self) -> List<Candidate>? {
     departures.swap(done, done + cheapest)
     here = copy departures[done]
     done += 1
-    for exit in @plan.exits_from(here.spot) {
+    for edge in @plan.edges_from(here.spot) {
       invariant 0 < found.size <= stroll_size and @strolls_to(found) and @strolls_to(departures)
       invariant done <= departures.size
 
-      ms = @plan.least_ms(here.spot, exit)
+      ms = @plan.least_ms(here.spot, edge)
       there = Candidate {
-        spot: exit.to,
+        spot: edge.to,
         cost: add_ms(here.cost, ms),
-        since: @arrival(here.since, ms, exit.to),
+        since: @arrival(here.since, ms, edge.to),
       }
 
       if there.since > @now { continue }
-      if exit.way is not :walk { return none }
+      if edge.way is not :walk { return none }
       proof reaches_next(
         self,
         here.since,
         [],
-        Hop { from: here.spot, to: exit.to, way: :walk },
+        Hop { from: here.spot, to: edge.to, way: :walk },
         there.since,
       )
 
-      known = masks.first_set_bit(masks.bitmask_x32(k => spots[k] == exit.to))
+      known = masks.first_set_bit(masks.bitmask_x32(k => spots[k] == edge.to))
       i = min(known, found.size)
       if i == found.size {
         if i == stroll_size { return none }
         found.push(there)
-        spots[i] = exit.to
+        spots[i] = edge.to
       } else if there.beats(found[i]) {
         found[i] = there
       } else if there.since >= found[i].since {
@@ -269,28 +263,28 @@ inline fn Search.go_on(edit self, here: Arrival) {
   claim identical(@earliest, old @earliest) and @covers_all_of(old self)
   claim @has_left(here.spot, here.since)
 
-  exits = @trip.plan.exits_from(here.spot)
-  for done, exit in exits {
+  edges = @trip.plan.edges_from(here.spot)
+  for done, edge in edges {
     invariant identical(@trip, old @trip) and @keeps_ride_codes(old @ride_log)
     invariant identical(@earliest, old @earliest) and @covers_all_of(old self)
-    invariant every each in exits[..done] {
+    invariant every each in edges[..done] {
       @has_tried(here.since, Hop { from: here.spot, to: each.to, way: each.way })
     }
 
-    ms = @trip.plan.least_ms(here.spot, exit)
-    since = @trip.arrival(here.since, ms, exit.to)
-    if since > @trip.now or @has_reached_by(exit.to, since) { continue }
+    ms = @trip.plan.least_ms(here.spot, edge)
+    since = @trip.arrival(here.since, ms, edge.to)
+    if since > @trip.now or @has_reached_by(edge.to, since) { continue }
 
-    hop = Hop { from: here.spot, to: exit.to, way: exit.way }
+    hop = Hop { from: here.spot, to: edge.to, way: edge.way }
     proof reaches_next(@trip, here.since, rides_for(@ride_log, here.ride_code), hop, since)
 
     var ride_code = here.ride_code
-    if exit.way is not :walk and ride_code != tied {
+    if edge.way is not :walk and ride_code != tied {
       ride_code = next_ride_code(@ride_log.size)
       @ride_log.push(LoggedRide { before: here.ride_code, hop })
     }
 
-    @arrive(exit.to, add_ms(here.cost, ms), since, ride_code)
+    @arrive(edge.to, add_ms(here.cost, ms), since, ride_code)
   }
 }
 
@@ -365,7 +359,7 @@ inline fn Search.arrive(edit self, spot: u32, cost: Size, since: Moment, ride_co
   claim identical(self, Search { ..old self, queue: @queue })
   claim @covers_all_of(old self) and @covers(spot, since)
 
-  @trip.plan.prefetch_exits(spot)
+  @trip.plan.prefetch_edges(spot)
   @queue.push(
     Arrival { estimate: cost + @ms_to_aim(spot), cost, since, spot, ride_code },
     is_cheaper,

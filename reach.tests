@@ -111,7 +111,7 @@ test "a stroll finds what a search does, unless it meets a ride or many spots" (
     match trip.stroll() {
       some(found) => expect found.sorted_by(each => each.spot) == reached
       none => expect reached.size > stroll_size or reached.any(each => {
-        trip.plan.exits_from(each.spot).any(exit => exit.way is not :walk)
+        trip.plan.edges_from(each.spot).any(edge => edge.way is not :walk)
       })
     }
   })
@@ -124,9 +124,9 @@ fn quickest_ways(layout: Plan, may_pass: fn(Int) -> Bool) -> Map<(Int, Int), Int
   var ways = Map<(Int, Int), Int>()
   for from in 0..count {
     ways[(from, from)] = 0
-    for exit in layout.exits_from(from) {
-      edit least = ways.get_or_insert((from, exit.to), Int.max_value())
-      least = min(least, layout.least_ms(from, exit))
+    for edge in layout.edges_from(from) {
+      edit least = ways.get_or_insert((from, edge.to), Int.max_value())
+      least = min(least, layout.least_ms(from, edge))
     }
   }
 

@@ -2,8 +2,7 @@
 // order, and have nothing to do with the top speed that a track allows.
 part route_rules
 
-import ./plan { Point }
-import ./reach { add_ms }
+import ./plan { Point, add_ms }
 import ./survey { Place, Way }
 
 const ms_per_cm = 8

@@ -77,7 +77,7 @@ pub spec fn are_beacons_of(names: [Text], spots: [Spot]) -> Bool {
     }
 }
 
-// Spots, exits, beacons and rows are counted in 32 bits, so this panics at about four billion. It
+// Spots, edges, beacons and rows are counted in 32 bits, so this panics at about four billion. It
 // leaves room for the kernel, which counts beacons four at a time.
 pub inline fn count_of(count: Int) -> u32 {
   if count > max_count { panic("the survey is too large") }

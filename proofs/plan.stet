@@ -1,7 +1,7 @@
-// Terms for the proof that loading gives each place its own exits.
+// Terms for the proof that loading gives each place its own edges.
 part of plan
 
-// How many exits the first `count` links give a place.
+// How many edges the first `count` links give a place.
 spec fn degree(ends: [(u32, u32)], links: [Link], place: Int, count: Int) -> Int {
   claim 0 <= result <= 2 * max(count, 0)
 
@@ -11,9 +11,9 @@ spec fn degree(ends: [(u32, u32)], links: [Link], place: Int, count: Int) -> Int
   degree(ends, links, place, count - 1) + Int(from == place) + Int(is_two_way and to == place)
 }
 
-// Whether such an exit has been filled in.
-spec fn has_exit(
-  exits: [Exit],
+// Whether such an edge has been filled in.
+spec fn has_edge(
+  edges: [Edge],
   starts: [u32],
   limits: [u32],
   from: Int,
@@ -21,6 +21,6 @@ spec fn has_exit(
   way: Way,
 ) -> Bool {
   0 <= from < min(starts.size, limits.size) and any at in starts[from]..limits[from] {
-    at < exits.size and exits[at].to == to and exits[at].way == way
+    at < edges.size and edges[at].to == to and edges[at].way == way
   }
 }

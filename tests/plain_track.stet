@@ -12,14 +12,14 @@ pub type PlainTrack {
   places: List<Place>,
   surveyed: List<Map<Text, Int>>,
   known: Set<Text>,
-  exits: List<List<Exit>>,
+  edges: List<List<Edge>>,
   min_beacons: Int,
   last: LastFix? = none,
   strikes: Map<Text, Int> = Map(),
   weak_run: List<Moment> = [],  // The time of each weak fix since the last that wasn't
 }
 
-data Exit { to: Int, way: Way, length_cm: Int }
+data Edge { to: Int, way: Way, length_cm: Int }
 data Candidate { spot: Int, cost: Int, since: Moment, rides: List<Ride> = [] }
 data LastFix { time: Moment, heard: Map<Text, Int>?, fix: Fix, candidates: List<Candidate> }
 data Gap { db: Int, is_surveyed: Bool }
@@ -29,17 +29,17 @@ type Choice = spots(List<Candidate>) | doubt(Doubt)
 pub fn PlainTrack.new(spots: [Spot], links: [Link], min_beacons: Int) -> PlainTrack {
   places = spots.map(spot => spot.place)
   numbers = Map.of_pairs(List.filled_by(places.size, i => (copy places[i].name, i)))
-  var exits = List.filled(places.size, List<Exit>())
+  var edges = List.filled(places.size, List<Edge>())
   for link in links {
     (from, to) = (numbers[link.from], numbers[link.to])
     length_cm = distance_cm(places[from], places[to].x_cm, places[to].y_cm)
-    exits[from].push(Exit { to, way: link.way, length_cm })
-    if link.way is not :escalator { exits[to].push(Exit { to: from, way: link.way, length_cm }) }
+    edges[from].push(Edge { to, way: link.way, length_cm })
+    if link.way is not :escalator { edges[to].push(Edge { to: from, way: link.way, length_cm }) }
   }
 
   surveyed = spots.map(spot => plain.strongest(spot.readings))
   known = Set.of(surveyed.flat_map(strengths => strengths.keys()))
-  PlainTrack { places, surveyed, known, exits, min_beacons }
+  PlainTrack { places, surveyed, known, edges, min_beacons }
 }
 
 pub fn PlainTrack.update(edit self, scan: Scan) -> Answer {
@@ -187,17 +187,17 @@ fn PlainTrack.reach(self, starts: [Candidate], then: Moment, now: Moment) -> Lis
     }
 
     earliest[here.spot] = here.since
-    for exit in @exits[here.spot] {
-      ms = (exit.length_cm + if exit.way is :walk { 0 } else { 1000 }) * 1000 / 300
+    for edge in @edges[here.spot] {
+      ms = (edge.length_cm + if edge.way is :walk { 0 } else { 1000 }) * 1000 / 300
       var since = here.since + Duration.from_ms(ms)
-      if not @is_passage(exit.to) { since = max(since, then) }
-      if since > now or (earliest.get(exit.to) is some(time) and time <= since) { continue }
+      if not @is_passage(edge.to) { since = max(since, then) }
+      if since > now or (earliest.get(edge.to) is some(time) and time <= since) { continue }
       var rides = copy here.rides
-      if exit.way is not :walk {
-        rides.push(Ride { from: @places[here.spot], to: @places[exit.to], way: exit.way })
+      if edge.way is not :walk {
+        rides.push(Ride { from: @places[here.spot], to: @places[edge.to], way: edge.way })
       }
 
-      queue.push(Candidate { spot: exit.to, cost: here.cost + ms, since, rides }, is_cheaper)
+      queue.push(Candidate { spot: edge.to, cost: here.cost + ms, since, rides }, is_cheaper)
     }
   }
 
@@ -260,8 +260,8 @@ fn PlainTrack.judge_beacons(edit self, heard: Map<Text, Int>, likely: [Candidate
 
 fn PlainTrack.area(self, likely: [Candidate]) -> Area {
   spots = likely.map(each => {
-    walks = @exits[each.spot].filter(exit => exit.way is :walk)
-    longest = walks.map(exit => exit.length_cm).max() else 0
+    walks = @edges[each.spot].filter(edge => edge.way is :walk)
+    longest = walks.map(edge => edge.length_cm).max() else 0
     Likely { place: @places[each.spot], weight: 72 - each.cost, extent_cm: (longest + 1) / 2 }
   })
 
