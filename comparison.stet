@@ -32,24 +32,25 @@ pub type Comparison {
     every spot: u32 { @is_scored(spot) or not (old self).is_scored(spot) }
   }
 
-// The score that scoring.stet defines for a spot, by its number in the survey. Here, and in every
-// question but `scores`, a spot with no readings comes last.
-pub spec fn Comparison.true_score(self, spot: Int) -> Int {
-  @query.signals.rival_score(spot, @query.known.scan)
+// Spots are ranked by this, which puts a passage last. Only `scores` gives a passage's own score.
+pub spec fn Comparison.ranking_score(self, spot: Int) -> Int {
+  @query.signals.ranking_score(spot, @query.known.scan)
 }
 
+pub spec fn Comparison.is_passage(self, spot: Int) -> Bool { @query.signals.is_passage(spot) }
+
 pub spec fn Comparison.has_best(self) -> Bool {
-  any spot in 0..@spot_count() { @query.signals.is_rival(spot) }
+  any spot in 0..@spot_count() { not @is_passage(spot) }
 }
 
 pub spec fn Comparison.is_best(self, best: Int) -> Bool {
   0 <= best < @spot_count()
-    and every spot in 0..@spot_count() { @true_score(best) <= @true_score(spot) }
+    and every spot in 0..@spot_count() { @ranking_score(best) <= @ranking_score(spot) }
 }
 
 // Of the spots with the least score, it's the survey's first.
 pub spec fn Comparison.is_first_best(self, best: Int) -> Bool {
-  @is_best(best) and every spot in 0..best { @true_score(best) < @true_score(spot) }
+  @is_best(best) and every spot in 0..best { @ranking_score(best) < @ranking_score(spot) }
 }
 
 pub spec fn Comparison.spot_count(self) -> Int { @query.signals.spots.size }
@@ -65,7 +66,7 @@ data Progress {
   unscored: u64 = 0,
 }
 
-// A block's scores, and the least of them.
+// A block's ranking scores, and the least of them.
 data Tile { scored: Scored, block: Size, least: Int }
 
 // These are how many blocks a scan fetches and scores, at most in the usual case. Larger numbers
@@ -96,33 +97,42 @@ pub simd fn Comparison.new(signals: read Signals, take known: Known) -> Comparis
   comparison
 }
 
+// One spot's score, just as `scores` gives it. It can't be asked of a passage.
 pub fn Comparison.score(edit self, spot: Size) -> Int {
+  proved require spot < @spot_count() and not @is_passage(spot)
+  claim result == @query.signals.score(spot, @query.known.scan)
+  claim result == @ranking_score(spot) and @is_scored(spot)
+
+  @find_ranking_score(spot)
+}
+
+inline fn Comparison.find_ranking_score(edit self, spot: Size) -> Int {
   proved require spot < @spot_count()
-  claim result == @true_score(spot) and @is_scored(spot)
+  claim result == @ranking_score(spot) and @is_scored(spot)
 
   slot = @query.signals.slot_of[spot]
   tile = @tile_for(slot / lanes)
   @tiles[tile].scored.scores[slot % lanes]
 }
 
-// Returns a spot's score, unless that's more than the limit.
+// Returns a spot's score, unless that's more than the limit. A passage is over any real limit.
 pub fn Comparison.score_up_to(edit self, spot: Size, limit: Int) -> Int? {
   proved require spot < @spot_count()
-  claim if @true_score(spot) <= limit {
-    result == @true_score(spot) and @is_scored(spot)
+  claim if @ranking_score(spot) <= limit {
+    result == @ranking_score(spot) and @is_scored(spot)
   } else {
     result is none
   }
 
   if limit < 0 or not @may_reach(@query.signals.slot_of[spot] / lanes, limit) { return none }
-  score = @score(spot)
+  score = @find_ranking_score(spot)
   if score <= limit { score } else { none }
 }
 
-// Whether every spot scores at least this much.
+// Whether every spot but the passages scores at least this much.
 pub fn Comparison.all_score_at_least(edit self, least: Int) -> Bool {
   proved require least > Int.min_value()
-  claim result == every spot in 0..@spot_count() { @true_score(spot) >= least }
+  claim result == every spot in 0..@spot_count() { @ranking_score(spot) >= least }
 
   @look_under(least - 1, 0)
   proof is_least_score(self, min(least - 1, @least_found))
@@ -131,11 +141,11 @@ pub fn Comparison.all_score_at_least(edit self, least: Int) -> Bool {
 
 pub data Match { spot: u32, score: Int }
 
-// The spot with the least score, or the survey's first of them. Some spot has to have readings.
+// The spot with the least score, or the survey's first of them. It's never a passage.
 pub fn Comparison.best_match(edit self) -> Match {
   proved require @has_best()
-  claim result.spot < @spot_count() and result.score == @true_score(result.spot)
-  claim @is_first_best(result.spot) and @query.signals.is_rival(result.spot)
+  claim result.spot < @spot_count() and result.score == @ranking_score(result.spot)
+  claim @is_first_best(result.spot) and not @is_passage(result.spot)
   claim @least_found == result.score and @is_scored(result.spot)
 
   if @tiles.is_empty() { _ = @tile_for(@likeliest_block()) }
@@ -144,11 +154,11 @@ pub fn Comparison.best_match(edit self) -> Match {
   @scored_up_to(@least_found).min_by(each => each.spot) else panic("some spot has that score")
 }
 
-// Every spot whose score is within `lag` of the least, in no order.
+// Every spot whose score is within `lag` of the least, in no order, and with no passages.
 pub fn Comparison.matches(edit self, lag: Size) -> List<Match> {
   proved require @has_best()
   claim any best in 0..@spot_count() {
-    @is_best(best) and @are_all_up_to(result, @true_score(best) + lag)
+    @is_best(best) and @are_all_up_to(result, @ranking_score(best) + lag)
   }
 
   best = @best_match()
@@ -161,7 +171,7 @@ pub fn Comparison.matches(edit self, lag: Size) -> List<Match> {
 // Whether these are the spots that score no more than the limit, with their scores.
 pub spec fn Comparison.are_all_up_to(self, found: [Match], limit: Int) -> Bool {
   @are_exact(found, limit) and every spot in 0..@spot_count() {
-    @true_score(spot) > limit or any each in found { each.spot == spot }
+    @ranking_score(spot) > limit or any each in found { each.spot == spot }
   }
 }
 
@@ -376,7 +386,7 @@ simd fn Comparison.add_tile(edit self, block: Size) {
   claim @has_scored(block)
 
   scored = @score_block(block)
-  tile = Tile.new(scored, block, @query.signals.rivals[block])
+  tile = Tile.new(scored, block, @query.signals.passages[block])
   prove tile.is_from(@query)
   @least_found = min(@least_found, tile.least)
 
@@ -388,19 +398,18 @@ simd fn Comparison.add_tile(edit self, block: Size) {
   @tiles.push(tile)
 }
 
-// The lanes that aren't `rivals` have no spot, or one with no readings.
-inline fn Tile.new(take scored: Scored, block: Size, rivals: u64) -> Tile {
+inline fn Tile.new(take scored: Scored, block: Size, passages: u64) -> Tile {
   spec scores = result.scored.scores
   claim result.block == block and result.scored.biases == old scored.biases
   claim every k in 0..lanes {
-    scores[k] == if has_bit(rivals, k) { (old scored).scores[k] } else { Int.max_value() }
+    scores[k] == if has_bit(passages, k) { Int.max_value() } else { (old scored).scores[k] }
   }
 
   claim scores.has(result.least) and every score in scores { result.least <= score }
 
-  if rivals != u64.max_value() {
+  if passages != 0 {
     for k in 0..lanes {
-      if (rivals >> k) & 1 == 0 { scored.scores[k] = Int.max_value() }
+      if (passages >> k) & 1 == 1 { scored.scores[k] = Int.max_value() }
     }
   }
 

@@ -147,15 +147,15 @@ fn expect_plain_answers(spots: [Spot], scan: [Reading], lag: Size) {
     expect comparison.score_up_to(members[0], scores[members[0]] - 1) is none
   }
 
-  rivals = List
+  ranked = List
     .filled_by(scores.size, number => Match { spot: u32(number), score: scores[number] })
     .filter(each => not spots[each.spot].readings.is_empty())
-  best = rivals.min_by(each => each.score) else return
+  best = ranked.min_by(each => each.score) else return
   var first = copy fresh, second = copy fresh, third = copy fresh
   expect first.best_match() == best
   expect second.all_score_at_least(best.score) and not second.all_score_at_least(best.score + 1)
   expect third.matches(lag).sorted_by(each => each.spot)
-    == rivals.filter(each => each.score - best.score <= lag)
+    == ranked.filter(each => each.score - best.score <= lag)
 }
 
 // With one spot in its block, a bound is at its tightest.

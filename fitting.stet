@@ -23,7 +23,7 @@ pub inline fn Comparison.gaps(self, spot: Size) -> Gaps? {
   proved require @is_scored(spot)
   claim (result is not none) == @has_gaps(spot)
   claim if result is some(gaps) { gaps.size() == @query.known.beacons.size }
-  claim if @true_score(spot) < close_score and @query.known.beacons.size > 0 {
+  claim if @ranking_score(spot) < close_score and @query.known.beacons.size > 0 {
     result is some(gaps) and gaps.are_tame()
   }
 
@@ -69,8 +69,8 @@ pub const close_score = 24
 pub fn Comparison.fits(edit self, spot: Size, min_beacons: Int) -> Bool {
   proved require 2 <= min_beacons <= @query.known.beacons.size
   claim if result { @has_gaps(spot) }
-  proved require spot < @spot_count()
-  claim if @true_score(spot) < close_score { result }
+  proved require spot < @spot_count() and not @is_passage(spot)
+  claim if @ranking_score(spot) < close_score { result }
 
   if @score(spot) < @least_misfit(min_beacons) { return true }
   gaps = @gaps(spot) else return false
@@ -89,7 +89,7 @@ pub fn Comparison.best_match_fits(edit self, min_beacons: Int) -> Bool {
   proved require 2 <= min_beacons <= @query.known.beacons.size
   proved require @has_best()
   claim every spot in 0..@spot_count() {
-    if @true_score(spot) < close_score { result }
+    if @ranking_score(spot) < close_score { result }
   }
 
   claim if result { @shares_with_best() }

@@ -64,6 +64,7 @@ const max_fix_age = 30s
 // A survey that's ready to search. It never changes, and its copies share their memory.
 pub type Mall { plan: Frozen<Plan>, signals: Frozen<Signals> }
   claim @plan.places == @signals.spots.map(spot => spot.place)
+  claim @plan.is_passage == @signals.spots.map(spot => spot.readings.is_empty())
 
 pub fn Mall.new(spots: [Spot], links: [Link]) -> Mall fails BadPlan | BadStrength {
   claim never panics except [survey.count_of, prelude.Slice.sum]
@@ -529,7 +530,7 @@ fn Track.place(self, edit comparison: Comparison, take weighed: Weighed, scan: S
     if @mall.is_clear_match(spot, scan) { comparison.is_best(spot) }
   }
 
-  // After a pickup at a spot with no readings, none that has any may be in reach yet.
+  // After a pickup at a passage, no other kind of spot may be in reach yet.
   if weighed.candidates.is_empty() { return :doubted(:out_of_reach) }
 
   picked = choice.pick_floor(@mall.plan, weighed.candidates, @floor())
@@ -546,7 +547,7 @@ fn Track.place(self, edit comparison: Comparison, take weighed: Weighed, scan: S
   prove every spot in 0..@mall.plan.places.size {
     if @last is none and @mall.is_clear_match(spot, scan) {
       floor == @mall.plan.places[spot].floor
-        and comparison.true_score(nearest.spot) <= comparison.true_score(spot)
+        and comparison.ranking_score(nearest.spot) <= comparison.ranking_score(spot)
     }
   }
 
@@ -594,10 +595,10 @@ fn Track.catch_up(self, edit comparison: Comparison, scan: Scan) -> Placing {
   trip = Trip { plan: @mall.plan, starts, then: last.time, now }
   prove identical(trip, last.from_nearest(now, @mall.plan))
   prove if @must_catch_up(scan) { trip.has_time_for(best) }
-  rivals = weighing.anywhere(edit comparison, now).candidates
+  as_new = weighing.anywhere(edit comparison, now).candidates
   weighed = weighing.afresh(edit comparison, trip)
   if not weighed.candidates.any(each => each.spot == best) { return :doubted(:out_of_reach) }
-  if choice.pick_floor(@mall.plan, rivals, none) is none { return :doubted(:floor_unclear) }
+  if choice.pick_floor(@mall.plan, as_new, none) is none { return :doubted(:floor_unclear) }
 
   floor = @mall.plan.points[best].floor
   spec ride_log = weighed.ride_log
@@ -619,7 +620,9 @@ fn Track.weigh(self, edit comparison: Comparison, now: Moment) -> Weighed? {
   claim identical(comparison.query, old comparison.query)
   claim match result {
     some(weighed) => @has_weighed(weighed, comparison, now) and comparison.shares_with_best()
-    none => every spot in 0..comparison.spot_count() { comparison.true_score(spot) >= close_score }
+    none => every spot in 0..comparison.spot_count() {
+      comparison.ranking_score(spot) >= close_score
+    }
   }
 
   trip = @last.map(last => last.trip(@mall.plan, now))
@@ -648,16 +651,16 @@ fn is_believable(
   proved require spot < comparison.spot_count()
     and layout.places.size == comparison.spot_count()
     and comparison.query.known.beacons.size >= min_beacons
-  proved require comparison.query.signals.is_rival(spot)
+  proved require not comparison.is_passage(spot)
   claim identical(comparison.query, old comparison.query)
   claim every other: u32 {
     comparison.is_scored(other) or not (old comparison).is_scored(other)
   }
 
-  claim if comparison.is_best(spot) and comparison.true_score(spot) < close_score { result }
+  claim if comparison.is_best(spot) and comparison.ranking_score(spot) < close_score { result }
   claim if result {
     comparison.has_gaps(spot) and every other in 0..comparison.spot_count() {
-      comparison.true_score(spot) <= comparison.true_score(other) + tolerated_lag
+      comparison.ranking_score(spot) <= comparison.ranking_score(other) + tolerated_lag
     }
   }
 
@@ -674,7 +677,7 @@ fn is_believable(
 // never outweigh it. With no fix, the time since the last one grows, and the ride gets cheaper.
 fn is_on_beaten_floor(edit comparison: Comparison, layout: Plan, spot: Size) -> Bool {
   proved require spot < comparison.spot_count() and layout.places.size == comparison.spot_count()
-  proved require comparison.query.signals.is_rival(spot)
+  proved require not comparison.is_passage(spot)
   claim result or is_in_the_running(layout.places[spot].floor, old comparison, layout)
 
   lag = choice.floor_lead - 1

@@ -42,7 +42,7 @@ pub fn Suspects.observe(edit self, edit comparison: Comparison, likely: [Candida
     and comparison.has_gaps(likely[0].spot)
   proved require comparison.has_best() and every each in likely { comparison.is_scored(each.spot) }
   claim @are_within(beacon_count)
-  claim if any spot in 0..comparison.spot_count() { comparison.true_score(spot) == 0 } {
+  claim if any spot in 0..comparison.spot_count() { comparison.ranking_score(spot) == 0 } {
     @are_no_worse(old self)
   }
 
@@ -92,7 +92,7 @@ fn wild_at_all(comparison: Comparison, likely: [Candidate]) -> List<Size> {
 fn explains(comparison: Comparison, spot: Size, beacon_position: Size) -> Bool {
   proved require comparison.is_scored(spot)
     and beacon_position < comparison.query.known.beacons.size
-  claim if comparison.true_score(spot) == 0 { result }
+  claim if comparison.ranking_score(spot) == 0 { result }
 
   comparison.gaps(spot) is some(gaps) and not gaps.at(beacon_position).is_wild()
 }

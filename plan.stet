@@ -35,7 +35,7 @@ pub fn Point.of(place: Place) -> Point {
 // Place i's name and edges run from its start to place i + 1's.
 pub type Plan {
   pub readonly points: List<Point>,
-  pub readonly is_passage: List<Bool>,  // It has no readings, so it's only passed through.
+  pub readonly is_passage: List<Bool>,
   names: Text,
   name_starts: List<Size>,
   numbers: Map<Text, u32>,
@@ -219,7 +219,7 @@ pub fn Plan.new(spots: [Spot], links: [Link]) -> Plan fails BadPlan {
 
   Plan {
     points,
-    is_passage: spots.map(spot => spot.readings.is_empty()),
+    is_passage: spots.map(spot => survey.is_passage(spot)),
     names,
     name_starts,
     numbers,

@@ -23,9 +23,9 @@ pub spec fn Query.score_at(self, slot: Int) -> Int {
   @signals.score(@signals.spot_at.get(slot) else 0, @known.scan)
 }
 
-pub spec fn Query.rival_score_at(self, slot: Int) -> Int {
+pub spec fn Query.ranking_score_at(self, slot: Int) -> Int {
   spot = @signals.spot_at.get(slot) else return Int.max_value()
-  @signals.rival_score(spot, @known.scan)
+  @signals.ranking_score(spot, @known.scan)
 }
 
 pub spec fn Query.slot_count(self) -> Int { @signals.spot_at.size }

@@ -146,7 +146,7 @@ fn quickest_ways(layout: Plan, may_pass: fn(Int) -> Bool) -> Map<(Int, Int), Int
 }
 
 // The cheapest journey to a spot that's over in time, found with no search. A journey only has a
-// head start until it gets to a spot with readings, so the best way on from there is the quickest.
+// head start until it gets to a spot that's no passage, and from there the quickest way is best.
 fn Trip.best_journey(
   self,
   by_passages: Map<(Int, Int), Int>,

@@ -1,5 +1,5 @@
 // The terms in which locator.stet's claims state the package's rules. Wherever they compare scores,
-// a spot with no readings comes last.
+// a passage comes last.
 part of locator
 
 // Whether the scan has fewer than this many of the survey's beacons.
@@ -10,24 +10,24 @@ spec fn Mall.hears_too_few(self, scan: Scan, min_beacons: Int) -> Bool {
 // No spot scores less than this one, it's within 6 dB of the scan in all, and the other floors
 // are clearly behind.
 spec fn Mall.is_clear_match(self, spot: Int, scan: Scan) -> Bool {
-  score = @signals.rival_score(spot, scan.readings)
+  score = @signals.ranking_score(spot, scan.readings)
   0 <= spot < @plan.places.size and score < 24 and every other, place in @plan.places {
     lead = if place.floor == @plan.places[spot].floor { 0 } else { 48 }
-    @signals.rival_score(other, scan.readings) >= score + lead
+    @signals.ranking_score(other, scan.readings) >= score + lead
   }
 }
 
 // It has the least score, and is the first listed of equals.
 spec fn Mall.is_best_spot(self, best: Int, scan: Scan) -> Bool {
   0 <= best < @plan.places.size and every other in 0..@plan.places.size {
-    (@signals.rival_score(best, scan.readings), best)
-      <= (@signals.rival_score(other, scan.readings), other)
+    (@signals.ranking_score(best, scan.readings), best)
+      <= (@signals.ranking_score(other, scan.readings), other)
   }
 }
 
-// Some spot with readings scores 0, as it does for its own survey.
+// Some spot scores 0, as it does for its own survey.
 spec fn Mall.has_perfect_match(self, scan: Scan) -> Bool {
-  any spot in 0..@plan.places.size { @signals.rival_score(spot, scan.readings) == 0 }
+  any spot in 0..@plan.places.size { @signals.ranking_score(spot, scan.readings) == 0 }
 }
 
 // Whether the place is a surveyed one, whose score is within `lag` of the least.
@@ -39,18 +39,19 @@ spec fn Mall.is_near_best(self, place: Place, scan: Scan, lag: Int) -> Bool {
 
 // Some other floor has a spot that scores at least 48 better than every spot on this one.
 spec fn Mall.rules_out(self, floor: Int, scan: Scan) -> Bool {
-  any rival in 0..@plan.places.size {
+  any better in 0..@plan.places.size {
     every spot, place in @plan.places {
       place.floor != floor
-        or @signals.rival_score(spot, scan.readings)
-          >= @signals.rival_score(rival, scan.readings) + 48
+        or @signals.ranking_score(spot, scan.readings)
+          >= @signals.ranking_score(better, scan.readings) + 48
     }
   }
 }
 
 spec fn Mall.trails_by_at_most(self, spot: Int, scan: Scan, lag: Int) -> Bool {
   every other in 0..@plan.places.size {
-    @signals.rival_score(spot, scan.readings) <= @signals.rival_score(other, scan.readings) + lag
+    @signals.ranking_score(spot, scan.readings)
+      <= @signals.ranking_score(other, scan.readings) + lag
   }
 }
 

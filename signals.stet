@@ -21,7 +21,7 @@ pub type Signals {
   pub readonly spot_at: List<u32>,        // For each slot, its spot's number in the survey
   pub readonly slot_of: List<u32>,        // The reverse
   pub readonly beacon_counts: List<u32>,  // In the survey's order
-  pub readonly rivals: List<u64>,         // For each block, the lanes whose spots have readings
+  pub readonly passages: List<u64>,       // For each block, the lanes with a passage or no spot
   pub readonly spots: ProofOnly<List<Spot>>,
 }
   claim survey.are_beacons_of(@beacons.names, @spots)
@@ -33,7 +33,7 @@ pub type Signals {
       and @beacon_counts[spot] == region.beacons_in(heard).size
   }
   claim are_entries_of(@entries, @entry_starts, @regions, @beacons.names.size)
-  claim are_rivals_of(@rivals, @spot_at, @spots)
+  claim are_passages_of(@passages, @spot_at, @spots)
 
 pub spec fn Signals.pairing(self, spot: Int, scan: [Reading]) -> Pairing {
   surveyed = if 0 <= spot < @spots.size { @spots[spot].readings } else { [] }
@@ -43,22 +43,15 @@ pub spec fn Signals.pairing(self, spot: Int, scan: [Reading]) -> Pairing {
 // A spot's score for a scan, by its number in the survey.
 pub spec fn Signals.score(self, spot: Int, scan: [Reading]) -> Int { @pairing(spot, scan).score() }
 
-pub spec fn Signals.is_rival(self, spot: Int) -> Bool {
-  0 <= spot < @spots.size and not @spots[spot].readings.is_empty()
+// A number that's no spot's counts as a passage's.
+pub spec fn Signals.is_passage(self, spot: Int) -> Bool {
+  not (0 <= spot < @spots.size) or @spots[spot].readings.is_empty()
 }
 
-// What a spot scores when it's compared with others. One with no readings is no rival to any, so it
+// What a spot is ranked by, when it's compared with others. That's its score, except that a passage
 // comes last.
-pub spec fn Signals.rival_score(self, spot: Int, scan: [Reading]) -> Int {
-  if @is_rival(spot) { @score(spot, scan) } else { Int.max_value() }
-}
-
-pub inline fn Signals.has_readings(self, spot: Size) -> Bool {
-  proved require spot < @spots.size
-  claim result == @is_rival(spot)
-
-  slot = @slot_of[spot]
-  (@rivals[slot / lanes] >> (slot % lanes)) & 1 == 1
+pub spec fn Signals.ranking_score(self, spot: Int, scan: [Reading]) -> Int {
+  if @is_passage(spot) { Int.max_value() } else { @score(spot, scan) }
 }
 
 pub fn Signals.new(spots: [Spot]) -> Signals fails BadStrength {
@@ -123,7 +116,7 @@ pub fn Signals.new(spots: [Spot]) -> Signals fails BadStrength {
   }
 
   (entries, entry_starts) = by_beacon(listed, beacons.names.size)
-  rivals = find_rivals(spots, spot_at)
+  passages = find_passages(spots, spot_at)
   Signals {
     beacons,
     entries,
@@ -132,17 +125,17 @@ pub fn Signals.new(spots: [Spot]) -> Signals fails BadStrength {
     spot_at,
     slot_of,
     beacon_counts,
-    rivals,
+    passages,
     spots: proof_only(spots),
   }
 }
 
-fn find_rivals(spots: [Spot], spot_at: [u32]) -> List<u64> {
+fn find_passages(spots: [Spot], spot_at: [u32]) -> List<u64> {
   proved require every spot in spot_at { spot < spots.size }
-  claim are_rivals_of(result, spot_at, spots)
+  claim are_passages_of(result, spot_at, spots)
 
   List.filled_by(spot_at.size.ceil_div(lanes), block => masks.bitmask_x64(k => {
-    spot_at.get(block * lanes + k) is some(spot) and not spots[spot].readings.is_empty()
+    block * lanes + k >= spot_at.size or survey.is_passage(spots[spot_at[block * lanes + k]])
   }))
 }
 

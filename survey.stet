@@ -7,9 +7,15 @@ pub data Reading { beacon: Text, dbm: Int }
 // A point on a floor's plan. Floors are just labels, so they can be negative or skip a number.
 pub data Place { name: Text, floor: Int, x_cm: i32, y_cm: i32 }
 
-// A place, and what the surveyor heard there. With no readings, it's only somewhere to walk
-// through.
+// A place, and what the surveyor heard there.
 pub data Spot { place: Place, readings: List<Reading> }
+
+// A spot with no readings is a passage: only somewhere to pass through.
+//
+// A mall keeps this twice, for speed. A search asks it of one spot at each link that it tries, so
+// the plan has a list in the survey's order. A comparison asks it of a block's 64 spots at once, so
+// the signals have a mask for each block. Mall claims that the two agree.
+pub inline fn is_passage(spot: Spot) -> Bool { spot.readings.is_empty() }
 
 pub type Way = walk | stairs | escalator | elevator
 

@@ -1,7 +1,8 @@
 // Finds the spots where the courier could be, each with the cost of getting there plus its score.
-// Those with no readings are left out, and so may be those that trail too far to matter.
+// Passages are left out, and so may be those that trail too far to matter.
 import ./choice { floor_lead, plausible_lag }
 import ./comparison { Comparison }
+import ./plan { Plan }
 import ./reach { Candidate, LoggedRide, Search, Trip }
 
 // After a longer silence, too many spots are in reach to visit them all.
@@ -32,7 +33,7 @@ pub spec fn Weighed.is_right_to_miss(self, trip: Trip, comparison: Comparison) -
 pub spec fn Weighed.is_scored_in(self, comparison: Comparison) -> Bool {
   every each in @candidates {
     comparison.is_scored(each.spot)
-      and comparison.query.signals.is_rival(each.spot)
+      and not comparison.is_passage(each.spot)
       and 0 <= each.cost <= 1 << 52
   }
 }
@@ -40,11 +41,16 @@ pub spec fn Weighed.is_scored_in(self, comparison: Comparison) -> Bool {
 // Each candidate costs just its score, and the best spots are among them.
 pub spec fn Weighed.is_anywhere(self, comparison: Comparison, now: Moment) -> Bool {
   (every each in @candidates {
-    each.cost == comparison.true_score(each.spot) and each.since == now
+    each.cost == comparison.ranking_score(each.spot) and each.since == now
   })
     and every best in 0..comparison.spot_count() {
       not comparison.is_best(best) or any each in @candidates { each.spot == best }
     }
+}
+
+pub spec fn are_of_one_mall(layout: Plan, comparison: Comparison) -> Bool {
+  layout.places.size == comparison.spot_count()
+    and every spot, is_passage in layout.is_passage { is_passage == comparison.is_passage(spot) }
 }
 
 pub fn anywhere(edit comparison: Comparison, now: Moment) -> Weighed {
@@ -62,7 +68,7 @@ pub fn anywhere(edit comparison: Comparison, now: Moment) -> Weighed {
 pub fn is_long(trip: Trip) -> Bool { trip.now - trip.then > short_gap }
 
 pub fn within_reach(edit comparison: Comparison, trip: Trip) -> Weighed {
-  proved require trip.is_sound() and trip.plan.places.size == comparison.spot_count()
+  proved require trip.is_sound() and are_of_one_mall(trip.plan, comparison)
   proved require comparison.has_best()
   claim identical(comparison.query, old comparison.query) and result.is_scored_in(comparison)
   claim result.is_from(trip) and result.is_right_to_miss(trip, comparison)
@@ -82,7 +88,7 @@ pub fn within_reach(edit comparison: Comparison, trip: Trip) -> Weighed {
     invariant trip.explains_all(reached.ride_log, candidates)
     invariant Weighed { candidates }.is_scored_in(comparison)
 
-    if not comparison.query.signals.has_readings(each.spot) { continue }
+    if trip.plan.is_passage[each.spot] { continue }
     candidates.push(Candidate { ..each, cost: each.cost + comparison.score(each.spot) })
   }
 
@@ -106,7 +112,7 @@ fn search_all(trip: Trip) -> Weighed? {
 }
 
 fn toward_best_match(edit comparison: Comparison, trip: Trip) -> Weighed {
-  proved require trip.is_sound() and trip.plan.places.size == comparison.spot_count()
+  proved require trip.is_sound() and are_of_one_mall(trip.plan, comparison)
   proved require comparison.has_best()
   claim identical(comparison.query, old comparison.query) and result.is_scored_in(comparison)
   claim result.is_from(trip) and result.is_right_to_miss(trip, comparison)
@@ -118,10 +124,10 @@ fn toward_best_match(edit comparison: Comparison, trip: Trip) -> Weighed {
     invariant identical(search.trip, trip)
       and trip.explains_all(search.ride_log, reached)
       and reach.are_affordable(reached)
-    invariant every kept in reached { comparison.query.signals.is_rival(kept.spot) }
+    invariant every kept in reached { not comparison.is_passage(kept.spot) }
     invariant search.is_thorough() and not search.has_returned(best)
 
-    if comparison.query.signals.has_readings(each.spot) { reached.push(each) }
+    if not trip.plan.is_passage[each.spot] { reached.push(each) }
     if each.spot == best { break }
   }
 
@@ -138,13 +144,14 @@ fn toward_best_match(edit comparison: Comparison, trip: Trip) -> Weighed {
     for each in comparison.matches(last.cost + floor_lead) { floors.add(points[each.spot].floor) }
     if floors.size == 1 { limit = total + plausible_lag }
 
-    for rival in comparison.matches(limit - comparison.score(best)) {
+    for contender in comparison.matches(limit - comparison.score(best)) {
       invariant identical(search.trip, trip)
         and trip.explains_all(search.ride_log, reached)
         and reach.are_affordable(reached)
 
-      if not floors.has(points[rival.spot].floor) { continue }
-      while search.may_find(rival.spot, limit - rival.score) and search.next() is some(each) {
+      if not floors.has(points[contender.spot].floor) { continue }
+      while search.may_find(contender.spot, limit - contender.score)
+          and search.next() is some(each) {
         invariant identical(search.trip, trip)
           and trip.explains_all(search.ride_log, reached)
           and reach.are_affordable(reached)
@@ -170,11 +177,11 @@ fn toward_best_match(edit comparison: Comparison, trip: Trip) -> Weighed {
 
 // Those of `anywhere`'s candidates that can be reached on the trip. Getting there costs nothing.
 pub fn afresh(edit comparison: Comparison, trip: Trip) -> Weighed {
-  proved require trip.is_sound() and trip.plan.places.size == comparison.spot_count()
+  proved require trip.is_sound() and are_of_one_mall(trip.plan, comparison)
   proved require comparison.has_best()
   claim identical(comparison.query, old comparison.query) and result.is_scored_in(comparison)
   claim result.is_from(trip)
-  claim every each in result.candidates { each.cost == comparison.true_score(each.spot) }
+  claim every each in result.candidates { each.cost == comparison.ranking_score(each.spot) }
   claim every best in 0..comparison.spot_count() {
     if comparison.is_first_best(best) and trip.has_time_for(best) {
       any each in result.candidates { each.spot == best }
@@ -187,9 +194,9 @@ pub fn afresh(edit comparison: Comparison, trip: Trip) -> Weighed {
   while not wanted.is_empty() and search.next() is some(each) {
     invariant identical(search.trip, trip) and trip.explains_all(search.ride_log, candidates)
     invariant Weighed { candidates }.is_scored_in(comparison)
-    invariant every kept in candidates { kept.cost == comparison.true_score(kept.spot) }
+    invariant every kept in candidates { kept.cost == comparison.ranking_score(kept.spot) }
     invariant every spot, score in wanted {
-      comparison.is_scored(spot) and score == comparison.true_score(spot) < Int.max_value()
+      comparison.is_scored(spot) and score == comparison.ranking_score(spot) < Int.max_value()
     }
 
     invariant search.is_thorough()

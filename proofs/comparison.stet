@@ -79,7 +79,7 @@ spec fn Tile.is_from(self, scan: Query) -> Bool {
     and every k in 0..lanes {
       @least <= @scored.scores[k]
         and (@scored.biases[k] != 0 or @scored.scores[k] >= scan.unshared_score())
-        and @scored.scores[k] == scan.rival_score_at(first + k)
+        and @scored.scores[k] == scan.ranking_score_at(first + k)
         and (first + k >= scan.slot_count() or scan.is_bias_at(first + k, @scored.biases[k]))
     }
 }
@@ -115,7 +115,7 @@ spec fn Comparison.are_exact(self, found: [Match], limit: Int) -> Bool {
   every each in found {
     each.spot < @spot_count()
       and @is_scored(each.spot)
-      and each.score == @true_score(each.spot) <= limit
+      and each.score == @ranking_score(each.spot) <= limit
   }
 }
 
@@ -133,11 +133,11 @@ proof fn has_listed_all(comparison: Comparison, limit: Int, found: [Match]) {
   require comparison.has_scored_up_to(limit)
   require every tile in comparison.tiles { comparison.has_listed(tile, limit, found, 0) }
   claim every spot in 0..comparison.spot_count() {
-    comparison.true_score(spot) > limit or any each in found { each.spot == spot }
+    comparison.ranking_score(spot) > limit or any each in found { each.spot == spot }
   }
 
   prove every spot in 0..comparison.spot_count() {
-    if comparison.true_score(spot) <= limit {
+    if comparison.ranking_score(spot) <= limit {
       any each in found { each.spot == spot }
     }
   } by {
@@ -150,14 +150,14 @@ proof fn is_least_score(comparison: Comparison, limit: Int) {
 
   spec least = comparison.least_found
   claim every spot in 0..comparison.spot_count() {
-    comparison.true_score(spot) >= min(limit + 1, least)
+    comparison.ranking_score(spot) >= min(limit + 1, least)
   }
 
   claim least == Int.max_value()
-    or any spot in 0..comparison.spot_count() { comparison.true_score(spot) == least }
+    or any spot in 0..comparison.spot_count() { comparison.ranking_score(spot) == least }
 
   prove every spot in 0..comparison.spot_count() {
-    if comparison.true_score(spot) <= limit { comparison.true_score(spot) >= least }
+    if comparison.ranking_score(spot) <= limit { comparison.ranking_score(spot) >= least }
   } by {
     is_in_tile(comparison, limit, spot)
   }
@@ -167,7 +167,7 @@ proof fn is_least_score(comparison: Comparison, limit: Int) {
       slot = tile.block * lanes + k
       tile.scored.scores[k] == Int.max_value()
         or (slot < comparison.spot_count()
-          and comparison.true_score(comparison.query.signals.spot_at[slot])
+          and comparison.ranking_score(comparison.query.signals.spot_at[slot])
             == tile.scored.scores[k])
     }
   }
@@ -175,12 +175,12 @@ proof fn is_least_score(comparison: Comparison, limit: Int) {
 
 proof fn is_in_tile(comparison: Comparison, limit: Int, spot: Int) {
   require comparison.has_scored_up_to(limit), 0 <= spot < comparison.spot_count()
-  require comparison.true_score(spot) <= limit
+  require comparison.ranking_score(spot) <= limit
 
   spec slot = comparison.query.signals.slot_of[spot]
   spec at = comparison.regions[slot / lanes / lanes].tile_of[slot / lanes % lanes]
   claim at < comparison.tiles.size and comparison.tiles[at].block == slot / lanes
-  claim comparison.tiles[at].scored.scores[slot % lanes] == comparison.true_score(spot)
+  claim comparison.tiles[at].scored.scores[slot % lanes] == comparison.ranking_score(spot)
 }
 
 pub spec fn Comparison.is_scored(self, spot: Int) -> Bool {

@@ -91,7 +91,7 @@ proof fn best_is_not_missed(track: Track, scan: Scan, comparison: Comparison, we
 spec fn is_in_the_running(floor: Int, comparison: Comparison, layout: Plan) -> Bool {
   any near, place in layout.places {
     place.floor == floor and every other in 0..comparison.spot_count() {
-      comparison.true_score(near) < comparison.true_score(other) + choice.floor_lead
+      comparison.ranking_score(near) < comparison.ranking_score(other) + choice.floor_lead
     }
   }
 }

@@ -139,11 +139,11 @@ proof fn is_listed(
   prove not home.finds(beacon, 0, 0)
 }
 
-spec fn are_rivals_of(rivals: [u64], spot_at: [u32], spots: [Spot]) -> Bool {
-  rivals.size == spot_at.size.ceil_div(lanes) and every block, mask in rivals {
+spec fn are_passages_of(passages: [u64], spot_at: [u32], spots: [Spot]) -> Bool {
+  passages.size == spot_at.size.ceil_div(lanes) and every block, mask in passages {
     every k in 0..lanes {
       has_bit(mask, k)
-        == (spot_at.get(block * lanes + k) is some(spot)
+        != (spot_at.get(block * lanes + k) is some(spot)
           and spot < spots.size
           and not spots[spot].readings.is_empty())
     }

@@ -132,8 +132,8 @@ test "nobody who's had time to get to their best spot is out of reach after 30 s
     if answer != :unknown(:out_of_reach) or scan.time - time < 30s { continue }
 
     scores = mall.scores(scan.readings)
-    rivals = List.filled_by(scores.size, k => k).filter(k => odd.spots[k].readings.size > 0)
-    best = rivals.min_by(k => scores[k]) else panic("a spot heard these beacons")
+    ranked = List.filled_by(scores.size, k => k).filter(k => odd.spots[k].readings.size > 0)
+    best = ranked.min_by(k => scores[k]) else panic("a spot heard these beacons")
     ms = least_ms_from(nearest.name, odd).get(odd.spots[best].place.name) else continue
     expect time + Duration.from_ms(ms) > scan.time
   }

@@ -51,8 +51,8 @@ pub fn PlainTrack.update(edit self, scan: Scan) -> Answer {
   if heard.size < @min_beacons { return :unknown(:too_few_beacons) }
 
   scores = @surveyed.map(strengths => plain.score(strengths, heard))
-  rivals = @anywhere(scan.time).map(each => each.spot)
-  best = rivals.min_by(spot => scores[spot]) else panic("a spot heard these beacons")
+  ranked = @anywhere(scan.time).map(each => each.spot)
+  best = ranked.min_by(spot => scores[spot]) else panic("a spot heard these beacons")
   if not @fits(best, heard) { return :unknown(:no_match) }
 
   var choice = @follow(scan.time, heard, scores, best)

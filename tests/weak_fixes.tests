@@ -89,8 +89,8 @@ test "a courier is never kept for 10 s at spots that their scans clearly rule ou
     :found(fix) = track.update(scan) else continue
     scores = mall.scores(scan.readings)
     nearest = odd.spots.find_where(spot => spot.place == fix.nearest) else panic("it's surveyed")
-    rivals = List.filled_by(scores.size, i => i).filter(i => not odd.spots[i].readings.is_empty())
-    if rivals.any(i => scores[i] + 48 <= scores[nearest]) {
+    ranked = List.filled_by(scores.size, i => i).filter(i => not odd.spots[i].readings.is_empty())
+    if ranked.any(i => scores[i] + 48 <= scores[nearest]) {
       misplaced_at.push(scan.time)
       expect scan.time - misplaced_at[0] < 10s
     } else {
