@@ -64,6 +64,10 @@ pub fn Gap.is_wild(self) -> Bool { @db >= wild_gap }
 // A spot that scores less than this always fits. Its heard beacons are off by under 6 dB in all.
 pub const close_score = 24
 
+pub spec fn Comparison.has_no_close_match(self) -> Bool {
+  every spot in 0..@spot_count() { @ranking_score(spot) >= close_score }
+}
+
 // Whether the scan could have been taken at this spot. Some spot always has the best score, even
 // for a scan from the parking lot, so that alone doesn't say.
 pub fn Comparison.fits(edit self, spot: Size, min_beacons: Int) -> Bool {

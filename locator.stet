@@ -620,24 +620,15 @@ fn Track.weigh(self, edit comparison: Comparison, now: Moment) -> Weighed? {
   claim identical(comparison.query, old comparison.query)
   claim match result {
     some(weighed) => @has_weighed(weighed, comparison, now) and comparison.shares_with_best()
-    none => every spot in 0..comparison.spot_count() {
-      comparison.ranking_score(spot) >= close_score
-    }
+    none => comparison.has_no_close_match()
   }
 
-  trip = @last.map(last => last.trip(@mall.plan, now))
-
-  // A scan that matches nowhere isn't worth a long search. A short one goes first, since the scores
-  // that it finds usually show that the best match fits.
-  is_short = trip is some(since_last) and not weighing.is_long(since_last)
-  if not (is_short or comparison.best_match_fits(@min_beacons)) { return none }
-  weighed = match trip {
-    some(since_last) => weighing.within_reach(edit comparison, since_last)
-    none => weighing.anywhere(edit comparison, now)
+  if @last is some(last) {
+    return weighing.within_reach(edit comparison, last.trip(@mall.plan, now), @min_beacons)
   }
 
-  if is_short and not comparison.best_match_fits(@min_beacons) { return none }
-  weighed
+  if not comparison.best_match_fits(@min_beacons) { return none }
+  weighing.anywhere(edit comparison, now)
 }
 
 // Whether the scan could have been taken at this spot, no other is far more like it, and no other

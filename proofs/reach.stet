@@ -38,6 +38,10 @@ pub spec fn Trip.explains_all(self, ride_log: [LoggedRide], candidates: [Candida
   every each in candidates { @explains(ride_log, each.spot, each.since, each.ride_code) }
 }
 
+pub spec fn Search.has_found(self, candidates: [Candidate]) -> Bool {
+  @trip.explains_all(@ride_log, candidates) and are_affordable(candidates)
+}
+
 // Each ride follows an earlier one.
 pub spec fn are_in_order(ride_log: [LoggedRide]) -> Bool {
   every i, ride in ride_log { ride.before != tied and ride.before < i + 2 }
