@@ -1,0 +1,102 @@
+// What a track keeps of its last fix, and the Fix that an app gets from that.
+part of locator
+
+// A spot that trails the best by this much isn't part of the likely area.
+const likely_lag = 72
+
+// If the fix is weak, `weak_since` is the time of the first in its run of weak fixes. A pickup
+// has no scan, and so no `strengths`.
+type LastFix {
+  time: Moment,
+  floor: Int,
+  candidates: List<Candidate>,
+  strengths: Strengths?,
+  weak_since: Moment?,
+}
+
+fn LastFix.trip(self, layout: read Plan, now: Moment) -> Trip {
+  Trip { plan: layout, starts: @candidates, then: @time, now }
+}
+
+// The strengths are the scan's.
+fn LastFix.is_repeated_by(self, scan: Scan, strengths: Strengths, mall: Mall) -> Bool {
+  proved require strengths.are_from(mall.signals.beacons.names, scan.readings)
+  claim result == @is_for(scan, mall)
+
+  scan.time == @time and @strengths is some(heard) and strengths.are_same(heard)
+}
+
+// The candidates are best first.
+fn likely_part(candidates: [Candidate]) -> [Candidate] {
+  proved require choice.is_shortlist(candidates)
+  claim result.size > 0
+    and result.is_prefix_of(candidates)
+    and every each in result { each.cost < likely_lag }
+
+  candidates[..candidates.find_where(each => each.cost >= likely_lag) else candidates.size]
+}
+
+fn Track.answer(self, step: Step) -> Answer {
+  proved require if step is :moved(hops) {
+    @last is not none and every hop in hops { hop.is_listed(@mall.plan) }
+  }
+
+  claim never panics except [area.around]
+
+  claim match step {
+    :stayed(doubt) => result == :unknown(doubt)
+    :moved(hops) => result is :found(fix)
+      and @last is some(last)
+      and fix.floor == last.floor
+      and fix.is_on_one_floor(@mall.plan)
+      and fix.area.radius_cm >= 200
+      and fix.nearest == @mall.plan.places[last.candidates[0].spot]
+      and are_rides_of(fix.rides, hops, @mall.plan)
+      and @last_fix() == Fix { ..fix, rides: [] }
+  }
+
+  match step {
+    :stayed(doubt) => :unknown(doubt)
+    :moved(hops) => :found(@fix_after(hops))
+  }
+}
+
+// The last fix, with these as its rides.
+fn Track.fix_after(self, hops: [Hop]) -> Fix {
+  proved require @last is not none and every hop in hops { hop.is_listed(@mall.plan) }
+  claim are_rides_of(result.rides, hops, @mall.plan)
+  claim every start: Int {
+    if reach.are_rides_between(@mall.plan, hops, start, result.floor) {
+      result.was_reached_from(start, @mall.plan)
+    }
+  }
+
+  layout = @mall.plan
+  rides =
+    hops.map(hop => Ride { from: layout.place(hop.from), to: layout.place(hop.to), way: hop.way })
+
+  Fix { ..@last_fix(), rides }
+}
+
+// The last fix, without its rides.
+fn Track.last_fix(self) -> Fix {
+  proved require @last is not none
+  claim @last is some(last) and result.nearest == @mall.plan.places[last.candidates[0].spot]
+  claim result.is_on_one_floor(@mall.plan)
+  claim if @last?.candidates.size == 1 { result.is_pinpoint() }
+
+  last = @last else panic("there's been a fix")
+  spots = likely_part(last.candidates).map(each => Likely {
+    place: @mall.plan.place(each.spot),
+    weight: likely_lag - each.cost,
+    extent_cm: @mall.plan.extent_cm(each.spot),
+  })
+
+  Fix {
+    floor: last.floor,
+    nearest: spots[0].place,
+    area: area.around(spots),
+    rides: [],
+    moved_beacons: @suspects.names(@mall.signals),
+  }
+}
