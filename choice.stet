@@ -42,6 +42,15 @@ pub fn pick_floor(plan: Plan, candidates: [Candidate], current: Int?) -> Int? {
     }
   }
 
+  // With no floor to stay on, it can only be the cheapest candidate's.
+  claim every lead in candidates {
+    if current is none
+        and result is some(floor)
+        and every each in candidates { lead.cost <= each.cost } {
+      plan.floor_of(lead.spot) == floor
+    }
+  }
+
   best = try candidates.min_by(each => each.cost)
   best_floor = plan.points[best.spot].floor
   var is_clear = true

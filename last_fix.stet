@@ -36,34 +36,15 @@ fn likely_part(candidates: [Candidate]) -> [Candidate] {
   candidates[..candidates.find_where(each => each.cost >= likely_lag) else candidates.size]
 }
 
-fn Track.answer(self, step: Step) -> Answer {
-  proved require if step is :moved(hops) {
-    @last is not none and every hop in hops { hop.is_listed(@mall.plan) }
-  }
-
-  claim never panics except [area.around]
-
-  claim match step {
-    :stayed(doubt) => result == :unknown(doubt)
-    :moved(hops) => result is :found(fix)
-      and @last is some(last)
-      and fix.floor == last.floor
-      and fix.is_on_one_floor(@mall.plan)
-      and fix.area.radius_cm >= 200
-      and fix.nearest == @mall.plan.places[last.candidates[0].spot]
-      and are_rides_of(fix.rides, hops, @mall.plan)
-      and @last_fix() == Fix { ..fix, rides: [] }
-  }
-
-  match step {
-    :stayed(doubt) => :unknown(doubt)
-    :moved(hops) => :found(@fix_after(hops))
-  }
-}
-
 // The last fix, with these as its rides.
 fn Track.fix_after(self, hops: [Hop]) -> Fix {
   proved require @last is not none and every hop in hops { hop.is_listed(@mall.plan) }
+  claim never panics except [area.around]
+  claim @last is some(last)
+    and result.floor == last.floor
+    and result.nearest == @mall.plan.places[last.candidates[0].spot]
+  claim result.is_on_one_floor(@mall.plan) and result.area.radius_cm >= 200
+  claim @last_fix() == Fix { ..result, rides: [] }
   claim are_rides_of(result.rides, hops, @mall.plan)
   claim every start: Int {
     if reach.are_rides_between(@mall.plan, hops, start, result.floor) {

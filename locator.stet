@@ -163,7 +163,13 @@ pub fn Mall.locate(self, scans: [Scan], min_beacons: MinBeacons = 4) -> Answer f
     invariant if track.last is some(last) { last.time <= scans[order[done]].time }
     invariant every j in 0..done { survey.are_possible(scans[order[j]].readings) }
 
-    _ = track.advance(scans[i]) catch StaleScan(_) { panic("the scans are in order") }
+    _ = track.advance(scans[i]) catch e {
+      match e {
+        Doubt(_) => continue
+        BadStrength(bad) => fail bad
+        StaleScan(_) => panic("the scans are in order")
+      }
+    }
   }
 
   track.update(scans[latest]) catch StaleScan(_) { panic("the scans are in order") }
@@ -307,8 +313,8 @@ pub fn Track.update(edit self, scan: Scan) -> Answer fails BadStrength | StaleSc
     @floor() == start
   }
 
-  step = @advance(scan)
-  @answer(step)
+  hops = @advance(scan) catch Doubt(doubt) { return :unknown(doubt) }
+  :found(@fix_after(hops))
 }
 
 // Puts the courier at the spot that has this name, however far that is from the last fix and

@@ -1,4 +1,6 @@
-// How a scan moves a track.
+// How a scan moves a track. `advance` deals with the scans that need no comparison, and is the only
+// step that changes the track. `place` finds the spots where the courier could be, and `settle`
+// chooses among them. Each step fails with a Doubt if the scan gets no fix.
 part of locator
 
 // The track's nearest spot may score this much worse than the scan's best, before the scan is taken
@@ -14,39 +16,39 @@ const weak_run_limit = 10s
 // Once the last fix is this old, a scan that's out of reach may go to its best spot instead.
 const lost_after = 30s
 
-// What a scan did to a track: it led to a fix, by these changes of floor, or it didn't. A repeat
-// leads to the last fix, by none.
-type Step = moved(List<Hop>) | stayed(Doubt)
+// Where a scan puts the courier, and by which changes of floor.
+type Placing { floor: Int, candidates: List<Candidate>, weak_since: Moment?, hops: List<Hop> }
 
-fn Track.advance(edit self, scan: Scan) -> Step fails BadStrength | StaleScan {
+// Returns the changes of floor that led to the scan's fix. A repeat leads to the last fix, by none.
+fn Track.advance(edit self, scan: Scan) -> List<Hop> fails BadStrength | StaleScan | Doubt {
   claim never panics except [plan.add_ms, reach.next_ride_code, reach.Trip.search_again]
   claim identical(@mall, old @mall) and @min_beacons == old @min_beacons
-  claim fails == (old self).must_refuse(scan)
+  spec is_accepted = succeeds or fails Doubt
+  claim is_accepted != (old self).must_refuse(scan)
   claim (fails StaleScan) == (old self).is_stale(scan)
-  claim if fails or result is :stayed(_) { identical(self, old self) }
-  claim if succeeds {
-    (result is :stayed(:too_few_beacons)) == @mall.hears_too_few(scan, @min_beacons)
+  claim if fails { identical(self, old self) }
+  claim if is_accepted {
+    (fails Doubt.too_few_beacons) == @mall.hears_too_few(scan, @min_beacons)
   }
 
-  claim if succeeds and result is :moved(hops) {
-    @last is some(last) and last.time == scan.time and (old self).leads_to(last, hops)
+  claim if succeeds {
+    @last is some(last) and last.time == scan.time and (old self).leads_to(last, result)
   }
 
   claim if @mall.has_perfect_match(scan) { @suspects.are_no_worse(old @suspects) }
-  claim if succeeds and (old self).must_catch_up(scan) { result is not :stayed(:out_of_reach) }
-
-  claim if succeeds and result is :moved(_) {
+  claim if (old self).must_catch_up(scan) { never (fails Doubt.out_of_reach) }
+  claim if succeeds {
     @is_repeat(scan)
       and (@weak_since() is none or @weak_since() == ((old self).weak_since() else scan.time))
   }
 
-  claim if succeeds and (old self).is_repeat(scan) {
-    identical(self, old self) and result is :moved(hops) and hops.is_empty()
+  claim if is_accepted and (old self).is_repeat(scan) {
+    identical(self, old self) and succeeds and result.is_empty()
   }
 
   claim every spot in 0..@mall.plan.places.size {
-    if succeeds and (old self).must_find(spot, scan) {
-      result is :moved(_)
+    if is_accepted and (old self).must_find(spot, scan) {
+      succeeds
         and @last is some(last)
         and last.floor == @mall.plan.places[spot].floor
         and @mall.trails_by_at_most(last.candidates[0].spot, scan, 0)
@@ -62,7 +64,7 @@ fn Track.advance(edit self, scan: Scan) -> Step fails BadStrength | StaleScan {
   }
 
   known = @mall.signals.recognize(scan.readings)
-  if known.beacons.size < @min_beacons { return :stayed(:too_few_beacons) }
+  if known.beacons.size < @min_beacons { fail Doubt.too_few_beacons }
 
   strengths = Strengths.of(@mall.signals, known)
   if @last is some(last) and last.is_repeated_by(scan, strengths, @mall) {
@@ -70,62 +72,97 @@ fn Track.advance(edit self, scan: Scan) -> Step fails BadStrength | StaleScan {
       last.until(scan.time, @mall.plan).end_of(:start(each)) == each.since
     }
 
-    return :moved([])
+    return []
   }
 
   var comparison = Comparison.new(@mall.signals, known)
-  weighed = @weigh(edit comparison, scan.time) else return :stayed(:no_match)
-  may_catch_up = not weighed.missed_best
-  proof if @must_catch_up(scan) { best_is_not_missed(self, scan, comparison, weighed) }
-  var placing = @place(edit comparison, weighed, scan)
-  if may_catch_up and placing is :doubted(:out_of_reach) {
-    placing = @catch_up(edit comparison, scan)
-  }
-
-  match take placing {
-    :doubted(doubt) => :stayed(doubt)
-    :placed(next, hops) => {
-      @suspects.observe(edit comparison, likely_part(next.candidates))
-      latest = LastFix { ..next, strengths }
-      proof suits_repeats(latest, scan, @mall, @min_beacons)
-      @last = latest
-      :moved(hops)
-    }
-  }
+  Placing { floor, candidates, weak_since, hops } = @place(edit comparison, scan)
+  @suspects.observe(edit comparison, likely_part(candidates))
+  latest = LastFix { time: scan.time, floor, candidates, strengths, weak_since }
+  proof suits_repeats(latest, scan, @mall, @min_beacons)
+  @last = latest
+  hops
 }
 
-// Where a scan puts the courier, and by which changes of floor. The fix has no strengths yet.
-type Placing = placed(LastFix, List<Hop>) | doubted(Doubt)
-
-// Returns the spots where the courier could be, or none if the scan matches nowhere.
-fn Track.weigh(self, edit comparison: Comparison, now: Moment) -> Weighed? {
-  proved require identical(comparison.query.signals, @mall.signals)
-  proved require comparison.query.known.beacons.size >= @min_beacons and comparison.has_best()
-  proved require if @last is some(last) { last.time <= now }
+// A first fix can be anywhere. A later one goes on from the last, or failing that, catches up.
+fn Track.place(self, edit comparison: Comparison, scan: Scan) -> Placing fails Doubt {
+  proved require @is_judging(scan, comparison)
   claim identical(comparison.query, old comparison.query)
-  claim match result {
-    some(weighed) => @has_weighed(weighed, comparison, now) and comparison.shares_with_best()
-    none => comparison.has_no_close_match()
-  }
-
-  if @last is some(last) {
-    return weighing.within_reach(edit comparison, last.trip(@mall.plan, now), @min_beacons)
-  }
-
-  if not comparison.best_match_fits(@min_beacons) { return none }
-  weighing.anywhere(edit comparison, now)
-}
-
-// Chooses among the spots where the courier could be, and checks that choice against the rest.
-fn Track.place(self, edit comparison: Comparison, take weighed: Weighed, scan: Scan) -> Placing {
-  proved require @is_judging(scan, comparison) and @has_weighed(weighed, comparison, scan.time)
-  claim identical(comparison.query, old comparison.query)
-  claim @may_take(result, scan, comparison)
+  claim if succeeds { @may_take(result, scan, comparison) } else { never (fails :too_few_beacons) }
+  claim if @must_catch_up(scan) { never (fails :out_of_reach) }
   claim every spot in 0..@mall.plan.places.size {
-    if @last is none and @mall.is_clear_match(spot, scan) {
-      result is :placed(next, _)
-        and next.floor == @mall.plan.places[spot].floor
-        and @mall.trails_by_at_most(next.candidates[0].spot, scan, 0)
+    if @must_find(spot, scan) { succeeds and result.is_as_good_as(spot, scan, @mall) }
+  }
+
+  last = @last else {
+    if not comparison.best_match_fits(@min_beacons) { fail :no_match }
+    anywhere = weighing.anywhere(edit comparison, scan.time)
+    return @settle(edit comparison, scan, anywhere, trip: none, current_floor: none)
+  }
+
+  trip = last.trip(@mall.plan, scan.time)
+  weighed = weighing.within_reach(edit comparison, trip, @min_beacons) else fail :no_match
+  proof if @must_catch_up(scan) { best_is_not_cut_off(self, scan, comparison, weighed) }
+  is_cut_off = weighed.best is :cut_off
+  @settle(edit comparison, scan, weighed, trip, last.floor) catch :out_of_reach {
+    // If none of the last fix's spots leads to the best match, nor does its nearest. Catching up
+    // would only find that out again, by a second search that may cover the whole mall.
+    if is_cut_off { fail :out_of_reach }
+    @catch_up(edit comparison, scan)
+  }
+}
+
+// For a scan that's out of reach. Waiting may never make the way to its best spot cheap enough. So
+// if there's been time to get there, an old fix only says how the courier came, and the scan is
+// judged as a new track would judge it.
+fn Track.catch_up(self, edit comparison: Comparison, scan: Scan) -> Placing fails Doubt {
+  proved require @last is not none
+    and @is_judging(scan, comparison)
+    and comparison.shares_with_best()
+  claim identical(comparison.query, old comparison.query)
+  claim if succeeds { @may_take(result, scan, comparison) } else { never (fails :too_few_beacons) }
+  claim if @must_catch_up(scan) { never (fails :out_of_reach) }
+  claim if succeeds { @mall.is_best_spot(result.candidates[0].spot, scan) }
+
+  last = @last else panic("there's been a fix")
+  if scan.time - last.time < lost_after { fail :out_of_reach }
+
+  starts = [Candidate { spot: last.candidates[0].spot, cost: 0, since: last.time }]
+  trip = Trip { plan: @mall.plan, starts, then: last.time, now: scan.time }
+  prove identical(trip, last.from_nearest(scan.time, @mall.plan))
+  weighed = weighing.afresh(edit comparison, trip)
+  if weighed.best is :cut_off { fail :out_of_reach }
+
+  // A new track would be unsure of the floor even if the other spot were out of reach.
+  anywhere = weighing.anywhere(edit comparison, scan.time)
+  if choice.pick_floor(@mall.plan, anywhere.candidates, none) is none { fail :floor_unclear }
+  @settle(edit comparison, scan, weighed, trip, current_floor: none)
+}
+
+// Chooses among the weighed spots, and checks that choice against the rest of the mall. They were
+// reached on the trip, if there is one.
+fn Track.settle(
+  self,
+  edit comparison: Comparison,
+  scan: Scan,
+  take weighed: Weighed,
+  trip: Trip?,
+  current_floor: Int?,
+) -> Placing fails Doubt {
+  proved require @is_judging(scan, comparison) and comparison.shares_with_best()
+  proved require @has_weighed(weighed, trip, comparison, scan.time)
+  proved require current_floor is none or trip is not none
+  claim identical(comparison.query, old comparison.query)
+  claim if succeeds { @may_take(result, scan, comparison) } else { never (fails :too_few_beacons) }
+  claim every spot in 0..@mall.plan.places.size {
+    if @must_find(spot, scan) { succeeds and result.is_as_good_as(spot, scan, @mall) }
+  }
+
+  claim if current_floor is none and (old weighed).is_afresh(old comparison) {
+    if succeeds {
+      @mall.is_best_spot(result.candidates[0].spot, scan)
+    } else {
+      fails :floor_unclear
     }
   }
 
@@ -134,85 +171,44 @@ fn Track.place(self, edit comparison: Comparison, take weighed: Weighed, scan: S
   }
 
   // After a pickup at a passage, no other kind of spot may be in reach yet.
-  if weighed.candidates.is_empty() { return :doubted(:out_of_reach) }
+  if weighed.candidates.is_empty() { fail :out_of_reach }
 
-  picked = choice.pick_floor(@mall.plan, weighed.candidates, @floor())
+  picked = choice.pick_floor(@mall.plan, weighed.candidates, current_floor)
   prove every spot in 0..@mall.plan.places.size {
-    if @last is none and @mall.is_clear_match(spot, scan) {
-      picked == @mall.plan.places[spot].floor
-    }
+    if @must_find(spot, scan) { picked == @mall.plan.places[spot].floor }
   }
 
-  floor = picked else return :doubted(:floor_unclear)
+  floor = picked else fail :floor_unclear
   spec ride_log = weighed.ride_log
   candidates = choice.shortlist(@mall.plan, take weighed.candidates, floor)
   nearest = candidates[0]
   prove every spot in 0..@mall.plan.places.size {
-    if @last is none and @mall.is_clear_match(spot, scan) {
+    if @must_find(spot, scan) {
       floor == @mall.plan.places[spot].floor
         and comparison.ranking_score(nearest.spot) <= comparison.ranking_score(spot)
     }
   }
 
-  now = scan.time
-
   // With no fix, the time since the last one grows, and better spots come within reach.
   is_weak = not comparison.all_score_at_least(comparison.score(nearest.spot) - (weak_lag - 1))
-  weak_since = if is_weak { @last?.weak_since else now } else { none }
-  if weak_since is some(began) and now - began >= weak_run_limit { return :doubted(:out_of_reach) }
+  weak_since = if is_weak { @last?.weak_since else scan.time } else { none }
+  if weak_since is some(began) and scan.time - began >= weak_run_limit { fail :out_of_reach }
 
+  // The best match is always believable, since the scan would be `no_match` unless it fit there.
   prove every each in candidates { comparison.is_scored(each.spot) }
-  if not is_believable(edit comparison, @mall.plan, nearest.spot, @min_beacons) {
-    return :doubted(:out_of_reach)
+  is_best = weighed.best == :found(nearest.spot)
+  if not (is_best or is_believable(edit comparison, @mall.plan, nearest.spot, @min_beacons)) {
+    fail :out_of_reach
   }
 
   var hops = List<Hop>()
-  if @last is some(last) {
-    trip = last.trip(@mall.plan, now)
-    prove trip.explains_all(ride_log, candidates)
-    proof reach.are_in_time(trip, candidates)
-    hops = trip.hops(weighed.ride_log, nearest)
-    proof reach.rides_change_floors(trip, last.floor, nearest.spot, hops)
+  if trip is some(made) {
+    prove made.explains_all(ride_log, candidates)
+    hops = made.hops(weighed.ride_log, nearest)
+    proof moves_by_a_journey(self, made, candidates, floor, hops)
   }
 
-  :placed(LastFix { time: now, floor, candidates, strengths: none, weak_since }, hops)
-}
-
-// For a scan that's out of reach. Waiting may never make the way to its best spot cheap enough. So
-// if there's been time to get there, an old fix only says how the courier came, and the scan is
-// judged as a new track would judge it.
-fn Track.catch_up(self, edit comparison: Comparison, scan: Scan) -> Placing {
-  proved require @is_judging(scan, comparison) and comparison.shares_with_best()
-  claim identical(comparison.query, old comparison.query)
-  claim @may_take(result, scan, comparison)
-  claim if @must_catch_up(scan) { result is not :doubted(:out_of_reach) }
-  claim if result is :placed(next, _) { @mall.is_best_spot(next.candidates[0].spot, scan) }
-
-  now = scan.time
-  last = @last else return :doubted(:out_of_reach)
-  if now - last.time < lost_after { return :doubted(:out_of_reach) }
-
-  best = comparison.best_match().spot
-  prove comparison.shares_a_beacon(best)
-  starts = [Candidate { spot: last.candidates[0].spot, cost: 0, since: last.time }]
-  trip = Trip { plan: @mall.plan, starts, then: last.time, now }
-  prove identical(trip, last.from_nearest(now, @mall.plan))
-  prove if @must_catch_up(scan) { trip.has_time_for(best) }
-  as_new = weighing.anywhere(edit comparison, now).candidates
-  weighed = weighing.afresh(edit comparison, trip)
-  if not weighed.candidates.any(each => each.spot == best) { return :doubted(:out_of_reach) }
-  if choice.pick_floor(@mall.plan, as_new, none) is none { return :doubted(:floor_unclear) }
-
-  floor = @mall.plan.points[best].floor
-  spec ride_log = weighed.ride_log
-  candidates = choice.shortlist(@mall.plan, take weighed.candidates, floor)
-  prove candidates[0].spot == best and trip.explains_all(ride_log, candidates)
-  prove every each in candidates { comparison.is_scored(each.spot) }
-  prove comparison.has_gaps(best) and @mall.trails_by_at_most(best, scan, 0)
-  hops = trip.hops(weighed.ride_log, candidates[0])
-  next = LastFix { time: now, floor, candidates, strengths: none, weak_since: none }
-  proof catches_up_by_a_journey(self, trip, next, hops)
-  :placed(next, hops)
+  Placing { floor, candidates, weak_since, hops }
 }
 
 // Whether the scan could have been taken at this spot, no other is far more like it, and no other

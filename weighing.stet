@@ -29,22 +29,28 @@ spec fn Reached.is_from(self, trip: Trip) -> Bool {
     and reach.are_affordable(@candidates)
 }
 
-// The costs include the scan's scores. If it `missed_best`, a search for the best match found no
-// way there.
+// The costs include the scan's scores.
 pub data Weighed {
   candidates: List<Candidate>,
   ride_log: List<LoggedRide> = [],
-  missed_best: Bool = false,
+  best: Best = :not_sought,
 }
+
+// What came of looking for a way to the scan's best match.
+pub type Best = not_sought | found(u32) | cut_off
 
 // Each candidate is where a journey on the trip ends, and its code has that journey's rides.
 pub spec fn Weighed.is_from(self, trip: Trip) -> Bool {
   reach.are_in_order(@ride_log) and trip.explains_all(@ride_log, @candidates)
 }
 
-pub spec fn Weighed.is_right_to_miss(self, trip: Trip, comparison: Comparison) -> Bool {
-  every best in 0..comparison.spot_count() {
-    not (@missed_best and comparison.is_first_best(best) and trip.has_time_for(best))
+pub spec fn Weighed.is_right_about_best(self, trip: Trip, comparison: Comparison) -> Bool {
+  match @best {
+    :not_sought => true
+    :found(best) => comparison.is_first_best(best)
+    :cut_off => every best in 0..comparison.spot_count() {
+      not (comparison.is_first_best(best) and trip.has_time_for(best))
+    }
   }
 }
 
@@ -66,6 +72,13 @@ pub spec fn Weighed.is_anywhere(self, comparison: Comparison, now: Moment) -> Bo
     }
 }
 
+// Each candidate costs just its score, and the best match was found among them.
+pub spec fn Weighed.is_afresh(self, comparison: Comparison) -> Bool {
+  (every each in @candidates { each.cost == comparison.ranking_score(each.spot) })
+    and @best is :found(best)
+    and any each in @candidates { each.spot == best }
+}
+
 pub spec fn are_of_one_mall(layout: Plan, comparison: Comparison) -> Bool {
   layout.places.size == comparison.spot_count()
     and every spot, is_passage in layout.is_passage { is_passage == comparison.is_passage(spot) }
@@ -74,7 +87,7 @@ pub spec fn are_of_one_mall(layout: Plan, comparison: Comparison) -> Bool {
 pub fn anywhere(edit comparison: Comparison, now: Moment) -> Weighed {
   proved require comparison.has_best()
   claim identical(comparison.query, old comparison.query) and result.is_scored_in(comparison)
-  claim result.is_anywhere(comparison, now)
+  claim result.is_anywhere(comparison, now) and result.best is :not_sought
 
   matches = comparison.matches(plausible_lag)
   Weighed {
@@ -91,7 +104,7 @@ pub fn within_reach(edit comparison: Comparison, trip: Trip, min_beacons: Int) -
   claim match result {
     some(weighed) => weighed.is_scored_in(comparison)
       and weighed.is_from(trip)
-      and weighed.is_right_to_miss(trip, comparison)
+      and weighed.is_right_about_best(trip, comparison)
       and comparison.shares_with_best()
     none => comparison.has_no_close_match()
   }
@@ -131,7 +144,7 @@ fn reach_all_if_few(trip: Trip) -> Reached? {
 fn weigh_all(edit comparison: Comparison, trip: Trip, take reached: Reached) -> Weighed {
   proved require reached.is_from(trip) and are_of_one_mall(trip.plan, comparison)
   claim identical(comparison.query, old comparison.query) and result.is_scored_in(comparison)
-  claim result.is_from(trip) and not result.missed_best
+  claim result.is_from(trip) and result.best is :not_sought
 
   var candidates = List<Candidate>()
   candidates.reserve(reached.candidates.size)
@@ -153,11 +166,11 @@ fn toward_best_match(edit comparison: Comparison, trip: Trip, best: u32) -> Weig
   proved require trip.is_sound() and are_of_one_mall(trip.plan, comparison)
   proved require comparison.is_first_best(best) and not comparison.is_passage(best)
   claim identical(comparison.query, old comparison.query) and result.is_scored_in(comparison)
-  claim result.is_from(trip) and result.is_right_to_miss(trip, comparison)
+  claim result.is_from(trip) and result.is_right_about_best(trip, comparison)
 
   var search = Search.new(trip, best)
   var found = search_as_far_as(edit search, best)
-  last = copy (found.last() else return Weighed { candidates: [], missed_best: true })
+  last = copy (found.last() else return Weighed { candidates: [], best: :cut_off })
 
   // Any spot that's been found sets a limit on what matters, and the best match usually sets the
   // tightest. If the search missed that, it has run out, and there's nothing more to find.
@@ -170,7 +183,8 @@ fn toward_best_match(edit comparison: Comparison, trip: Trip, best: u32) -> Weig
   }
 
   reached = Reached { candidates: found, ride_log: search.ride_log }
-  Weighed { ..weigh_up_to(edit comparison, trip, reached, limit), missed_best: last.spot != best }
+  weighed = weigh_up_to(edit comparison, trip, reached, limit)
+  Weighed { ..weighed, best: if last.spot == best { :found(best) } else { :cut_off } }
 }
 
 // The spots that a new search finds, up to and including the goal. Passages are left out.
@@ -273,13 +287,9 @@ pub fn afresh(edit comparison: Comparison, trip: Trip) -> Weighed {
   proved require trip.is_sound() and are_of_one_mall(trip.plan, comparison)
   proved require comparison.has_best()
   claim identical(comparison.query, old comparison.query) and result.is_scored_in(comparison)
-  claim result.is_from(trip)
+  claim result.is_from(trip) and result.is_right_about_best(trip, comparison)
   claim every each in result.candidates { each.cost == comparison.ranking_score(each.spot) }
-  claim every best in 0..comparison.spot_count() {
-    if comparison.is_first_best(best) and trip.has_time_for(best) {
-      any each in result.candidates { each.spot == best }
-    }
-  }
+  claim result.best is :cut_off or result.is_afresh(comparison)
 
   best = comparison.best_match().spot
   var search = Search.new(trip, best), candidates = List<Candidate>()
@@ -300,5 +310,10 @@ pub fn afresh(edit comparison: Comparison, trip: Trip) -> Weighed {
     candidates.push(Candidate { ..each, cost })
   }
 
-  Weighed { candidates, ride_log: search.ride_log }
+  is_found = candidates.any(each => each.spot == best)
+  Weighed {
+    candidates,
+    ride_log: search.ride_log,
+    best: if is_found { :found(best) } else { :cut_off },
+  }
 }

@@ -11,33 +11,64 @@ spec fn Track.is_judging(self, scan: Scan, comparison: Comparison) -> Bool {
     and not @is_stale(scan)
 }
 
-spec fn Track.has_weighed(self, weighed: Weighed, comparison: Comparison, now: Moment) -> Bool {
+// The spots were reached on a trip since the last fix, or else there's been no fix.
+spec fn Track.has_weighed(
+  self,
+  weighed: Weighed,
+  trip: Trip?,
+  comparison: Comparison,
+  now: Moment,
+) -> Bool {
   weighed.is_scored_in(comparison)
     and choice.are_weighed(weighed.candidates, @mall.plan)
-    and match @last {
-      some(last) => weighed.is_from(last.until(now, @mall.plan))
-        and weighed.is_right_to_miss(last.until(now, @mall.plan), comparison)
-      none => weighed.is_anywhere(comparison, now)
+    and match trip {
+      some(made) => made.now == now
+        and @may_make(made)
+        and weighed.is_from(made)
+        and weighed.is_right_about_best(made, comparison)
+      none => @last is none and weighed.is_anywhere(comparison, now) and weighed.best is :not_sought
     }
 }
 
-// If it's a fix, it keeps the track's rules.
+// The trip is from the last fix, or from just its nearest spot with no head start.
+spec fn Track.may_make(self, trip: Trip) -> Bool {
+  last = @last else return false
+  wide = last.until(trip.now, @mall.plan)
+  trip.is_sound()
+    and (identical(trip, wide) or trip.is_part_of(wide, last.candidates[0]))
+    and every start in trip.starts { start.since <= trip.now }
+}
+
+// As the scan's fix, it would keep the track's rules.
 spec fn Track.may_take(self, placing: Placing, scan: Scan, comparison: Comparison) -> Bool {
-  match placing {
-    :doubted(doubt) => doubt is not :too_few_beacons
-    :placed(next, hops) => next.time == scan.time
-      and choice.is_shortlist(next.candidates)
-      and choice.are_on_floor(next.candidates, @mall.plan, next.floor)
-      and (every each in next.candidates {
-        comparison.is_scored(each.spot) and each.since <= next.time
-      })
-      and comparison.has_gaps(next.candidates[0].spot)
-      and next.suits(scan, @mall, @min_beacons)
-      and @leads_to(next, hops)
-      and if next.weak_since is some(began) {
-        began == (@weak_since() else scan.time) and scan.time - began < 10s
-      }
-  }
+  next = fix_at(scan.time, placing.candidates, placing.floor, placing.weak_since)
+  choice.is_shortlist(next.candidates)
+    and choice.are_on_floor(next.candidates, @mall.plan, next.floor)
+    and (every each in next.candidates {
+      comparison.is_scored(each.spot) and each.since <= next.time
+    })
+    and comparison.has_gaps(next.candidates[0].spot)
+    and next.suits(scan, @mall, @min_beacons)
+    and @leads_to(next, placing.hops)
+    and if next.weak_since is some(began) {
+      began == (@weak_since() else scan.time) and scan.time - began < 10s
+    }
+}
+
+spec fn fix_at(
+  time: Moment,
+  candidates: List<Candidate>,
+  floor: Int,
+  weak_since: Moment?,
+) -> LastFix {
+  LastFix { time, floor, candidates, strengths: none, weak_since }
+}
+
+// It's on that spot's floor, and its own nearest spot has the least score.
+spec fn Placing.is_as_good_as(self, spot: Int, scan: Scan, mall: Mall) -> Bool {
+  mall.plan.floor_of(spot) == @floor
+    and @candidates.size > 0
+    and mall.trails_by_at_most(@candidates[0].spot, scan, 0)
 }
 
 // The courier can have got from the last fix to the next, by these rides.
@@ -50,32 +81,36 @@ spec fn Track.leads_to(self, next: LastFix, hops: [Hop]) -> Bool {
   }
 }
 
-// What can be reached from the nearest spot, with no head start, can be reached from the last fix.
-proof fn catches_up_by_a_journey(track: Track, trip: Trip, next: LastFix, hops: [Hop]) {
+// What can be reached on such a trip can be reached from the last fix.
+proof fn moves_by_a_journey(
+  track: Track,
+  trip: Trip,
+  candidates: List<Candidate>,
+  floor: Int,
+  hops: [Hop],
+) {
   spec layout = track.mall.plan
 
-  require next.candidates.size > 0, choice.are_on_floor(next.candidates, layout, next.floor)
-  require track.last is some(last)
-    and trip.is_part_of(last.until(next.time, layout), last.candidates[0])
-  require every start in trip.starts { start.since <= trip.now }
-  require every each in next.candidates { trip.gets_to(each.spot, each.since) }
-  require trip.leads_to(next.candidates[0].spot, hops)
+  require track.may_make(trip), candidates.size > 0, choice.are_on_floor(candidates, layout, floor)
+  require every each in candidates { trip.gets_to(each.spot, each.since) }
+  require trip.leads_to(candidates[0].spot, hops)
 
-  claim track.leads_to(next, hops)
-  claim every each in next.candidates { each.since <= next.time }
+  claim track.leads_to(fix_at(trip.now, candidates, floor, none), hops)
+  claim every each in candidates { each.since <= trip.now }
 
-  reach.are_in_time(trip, next.candidates)
+  reach.are_in_time(trip, candidates)
   if track.last is some(last) {
-    wide = last.until(next.time, layout)
-    reach.head_start_helps(trip, wide, last.candidates[0])
-    reach.rides_change_floors(wide, last.floor, next.candidates[0].spot, hops)
+    wide = last.until(trip.now, layout)
+    if not identical(trip, wide) { reach.head_start_helps(trip, wide, last.candidates[0]) }
+    reach.rides_change_floors(wide, last.floor, candidates[0].spot, hops)
   }
 }
 
-proof fn best_is_not_missed(track: Track, scan: Scan, comparison: Comparison, weighed: Weighed) {
-  require track.is_judging(scan, comparison), track.has_weighed(weighed, comparison, scan.time)
-  require track.must_catch_up(scan)
-  claim not weighed.missed_best
+proof fn best_is_not_cut_off(track: Track, scan: Scan, comparison: Comparison, weighed: Weighed) {
+  require track.is_judging(scan, comparison), track.must_catch_up(scan)
+  require track.last is some(last)
+    and weighed.is_right_about_best(last.until(scan.time, track.mall.plan), comparison)
+  claim weighed.best is not :cut_off
 
   if track.last is some(last) {
     layout = track.mall.plan
