@@ -43,35 +43,45 @@ spec fn Trip.end_of_hop(self, left: Moment, hop: Hop) -> Moment {
   if @plan.is_passage[hop.to] { soonest } else { max(soonest, @then) }
 }
 
-// Whether the courier can have got to a spot on this trip, by these rides and otherwise on foot.
-pub spec fn Trip.leads_to(self, spot: Int, rides: [Hop]) -> Bool {
-  any journey: Journey {
-    @end_of(journey) is not none and journey.end() == spot and journey.rides() == rides
-  }
-}
-
-// Whether any journey on this trip ends at the spot.
-pub spec fn Trip.has_time_for(self, spot: Int) -> Bool {
+// Each of the next five says that some journey on the trip ends at the spot. They differ in what
+// else they ask of it, and this one asks nothing.
+pub spec fn Trip.can_reach(self, spot: Int) -> Bool {
   opaque
 
   any journey: Journey { @end_of(journey) is not none and journey.end() == spot }
 }
 
-// Whether a journey on this trip ends at the spot, at that time.
-pub spec fn Trip.gets_to(self, spot: Int, since: Moment) -> Bool {
+// It ends at that time or sooner.
+pub spec fn Trip.can_reach_by(self, spot: Int, time: Moment) -> Bool {
   opaque
 
-  any journey: Journey { @end_of(journey) == since and journey.end() == spot }
-}
-
-// Whether one ends there at that time or sooner.
-pub spec fn Trip.gets_to_by(self, spot: Int, time: Moment) -> Bool {
-  opaque
-
-  claim if @gets_to(spot, time) { result }
+  claim if @can_reach_at(spot, time) { result }
 
   any journey: Journey {
     @end_of(journey) is some(end) and end <= time and journey.end() == spot
+  }
+}
+
+// It takes just these rides, and is otherwise on foot.
+pub spec fn Trip.can_reach_with(self, spot: Int, rides: [Hop]) -> Bool {
+  any journey: Journey {
+    @end_of(journey) is not none and journey.end() == spot and journey.rides() == rides
+  }
+}
+
+// It ends at exactly that time. The search's proof needs this and the next, to go on from a spot.
+pub spec fn Trip.can_reach_at(self, spot: Int, time: Moment) -> Bool {
+  opaque
+
+  any journey: Journey { @end_of(journey) == time and journey.end() == spot }
+}
+
+// It ends at exactly that time, and takes just these rides.
+spec fn Trip.can_reach_at_with(self, spot: Int, time: Moment, rides: [Hop]) -> Bool {
+  opaque
+
+  any journey: Journey {
+    @end_of(journey) == time and journey.end() == spot and journey.rides() == rides
   }
 }
 

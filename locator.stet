@@ -194,7 +194,7 @@ pub fn Mall.route(self, start: Str, request: Request) -> Directions fails BadReq
   claim never panics except [plan.add_ms, survey.count_of]
   claim succeeds == (errand.is_spot(@plan, start) and request.is_sound(@plan))
   claim every place in @plan.places {
-    if succeeds and place.name == start { @are_right(result, place, request, none) }
+    if succeeds and place.name == start { @are_right_directions(result, place, request, none) }
   }
 
   spot = errand.find_spot(@plan, start)
@@ -249,7 +249,7 @@ pub fn Track.update(edit self, scan: Scan) -> Answer fails BadStrength | StaleSc
     if (old self).floor() is some(start) {
       fix.was_reached_from(start, @mall.plan)
     } else {
-      fix.rides.is_empty() and @last is some(last) and last.is_first()
+      fix.rides.is_empty() and @last is some(last) and last.has_no_head_start()
     }
   }
 
@@ -337,7 +337,7 @@ pub fn Track.confirm_pickup(edit self, counter: Str, time: Moment) -> Fix fails 
       and @last is some(last)
       and last.time == time
       and last.candidates.size == 1
-      and last.is_first()
+      and last.has_no_head_start()
       and last.weak_since is none
       and (every scan: Scan { not @is_repeat(scan) })
   }
@@ -399,7 +399,9 @@ pub fn Track.route(self, now: Moment, request: Request) -> Directions fails BadR
   claim succeeds == request.is_sound(@mall.plan)
   claim if succeeds {
     if @last is some(last) and now - last.time <= 30s and last.time - now <= 30s {
-      if @last_fix() returns fix { @mall.are_right(result, fix.nearest, request, last.time) }
+      if @last_fix() returns fix {
+        @mall.are_right_directions(result, fix.nearest, request, last.time)
+      }
     } else {
       result is :not_located
     }

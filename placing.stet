@@ -32,7 +32,7 @@ fn Track.advance(edit self, scan: Scan) -> List<Hop> fails BadStrength | StaleSc
   }
 
   claim if succeeds {
-    @last is some(last) and last.time == scan.time and (old self).leads_to(last, result)
+    @last is some(last) and last.time == scan.time and (old self).can_move_to(last, result)
   }
 
   claim if @mall.has_perfect_match(scan) { @suspects.are_no_worse(old @suspects) }

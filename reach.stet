@@ -1,5 +1,5 @@
 // Works out where a courier could have got to between two scans, and how likely each move is.
-part journey, proofs/reach, proofs/thorough
+part journey, proofs/journeys, proofs/reach, proofs/thorough
 
 import masks
 import ./plan { Hop, Plan, add_ms }
@@ -208,7 +208,7 @@ pub fn Search.next(edit self) -> Candidate? {
 
   claim if (old self).is_thorough() { @is_thorough() }
   claim if (old self).is_thorough() and result is none {
-    every spot: u32 { @has_returned(spot) or not @trip.has_time_for(spot) }
+    every spot: u32 { @has_returned(spot) or not @trip.can_reach(spot) }
   }
 
   loop {
@@ -315,7 +315,7 @@ pub fn Trip.hops(self, ride_log: [LoggedRide], candidate: Candidate) -> List<Hop
   proved require @is_sound()
   proved require are_in_order(ride_log)
   proved require @explains(ride_log, candidate.spot, candidate.since, candidate.ride_code)
-  claim @leads_to(candidate.spot, result)
+  claim @can_reach_with(candidate.spot, result)
 
   if candidate.ride_code == tied {
     @search_again(candidate.spot)
@@ -327,7 +327,7 @@ pub fn Trip.hops(self, ride_log: [LoggedRide], candidate: Candidate) -> List<Hop
 // That this finds the spot is only tested.
 pub fn Trip.search_again(self, spot: u32) -> List<Hop> {
   proved require @is_sound()
-  claim @leads_to(spot, result)
+  claim @can_reach_with(spot, result)
 
   var aimless = Search.new(self, none)
   loop {

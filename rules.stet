@@ -104,7 +104,7 @@ spec fn Track.must_find(self, spot: Int, scan: Scan) -> Bool {
 // The last fix is 30 s old, and there's been time to get from its nearest spot to the scan's best.
 spec fn Track.must_catch_up(self, scan: Scan) -> Bool {
   @last is some(last) and scan.time - last.time >= 30s and any best in 0..@mall.plan.places.size {
-    @mall.is_best_spot(best, scan) and last.from_nearest(scan.time, @mall.plan).has_time_for(best)
+    @mall.is_best_spot(best, scan) and last.from_nearest(scan.time, @mall.plan).can_reach(best)
   }
 }
 
@@ -214,14 +214,14 @@ spec fn LastFix.from_nearest(self, now: Moment, layout: Plan) -> Trip {
 }
 
 // A first fix gives the courier no head start.
-spec fn LastFix.is_first(self) -> Bool {
+spec fn LastFix.has_no_head_start(self) -> Bool {
   every each in @candidates { each.since == @time }
 }
 
 // Each candidate can be got to from one of the fix before's, by its own time.
 spec fn LastFix.follows(self, before: LastFix, layout: Plan) -> Bool {
   every each in @candidates {
-    before.until(@time, layout).gets_to_by(each.spot, each.since)
+    before.until(@time, layout).can_reach_by(each.spot, each.since)
   }
 }
 
@@ -232,7 +232,7 @@ spec fn is_latest(scans: [Scan], at: Int) -> Bool {
 
 // The directions are a route from the start that meets the request, and no such route is quicker.
 // Or there's no such route, and nothing leads to the stops that they name.
-spec fn Mall.are_right(
+spec fn Mall.are_right_directions(
   self,
   given: Directions,
   start: Place,

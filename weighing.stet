@@ -49,7 +49,7 @@ pub spec fn Weighed.is_right_about_best(self, trip: Trip, comparison: Comparison
     :not_sought => true
     :found(best) => comparison.is_first_best(best)
     :cut_off => every best in 0..comparison.spot_count() {
-      not (comparison.is_first_best(best) and trip.has_time_for(best))
+      not (comparison.is_first_best(best) and trip.can_reach(best))
     }
   }
 }
@@ -194,7 +194,7 @@ fn search_as_far_as(edit search: Search, goal: u32) -> List<Candidate> {
   proved require goal < trip.plan.places.size and not trip.plan.is_passage[goal]
   claim identical(search.trip, trip) and search.has_found(result)
   claim every each in result { not trip.plan.is_passage[each.spot] }
-  claim result.last()?.spot == goal or not trip.has_time_for(goal)
+  claim result.last()?.spot == goal or not trip.can_reach(goal)
 
   var found = List<Candidate>()
   while search.next() is some(each) {

@@ -49,7 +49,7 @@ spec fn Track.may_take(self, placing: Placing, scan: Scan, comparison: Compariso
     })
     and comparison.has_gaps(next.candidates[0].spot)
     and next.suits(scan, @mall, @min_beacons)
-    and @leads_to(next, placing.hops)
+    and @can_move_to(next, placing.hops)
     and if next.weak_since is some(began) {
       began == (@weak_since() else scan.time) and scan.time - began < 10s
     }
@@ -72,12 +72,12 @@ spec fn Placing.is_as_good_as(self, spot: Int, scan: Scan, mall: Mall) -> Bool {
 }
 
 // The courier can have got from the last fix to the next, by these rides.
-spec fn Track.leads_to(self, next: LastFix, hops: [Hop]) -> Bool {
+spec fn Track.can_move_to(self, next: LastFix, hops: [Hop]) -> Bool {
   next.candidates.size > 0 and match @last {
     some(last) => next.follows(last, @mall.plan)
-      and last.until(next.time, @mall.plan).leads_to(next.candidates[0].spot, hops)
+      and last.until(next.time, @mall.plan).can_reach_with(next.candidates[0].spot, hops)
       and reach.are_rides_between(@mall.plan, hops, last.floor, next.floor)
-    none => hops.is_empty() and next.is_first()
+    none => hops.is_empty() and next.has_no_head_start()
   }
 }
 
@@ -92,10 +92,10 @@ proof fn moves_by_a_journey(
   spec layout = track.mall.plan
 
   require track.may_make(trip), candidates.size > 0, choice.are_on_floor(candidates, layout, floor)
-  require every each in candidates { trip.gets_to(each.spot, each.since) }
-  require trip.leads_to(candidates[0].spot, hops)
+  require every each in candidates { trip.can_reach_at(each.spot, each.since) }
+  require trip.can_reach_with(candidates[0].spot, hops)
 
-  claim track.leads_to(fix_at(trip.now, candidates, floor, none), hops)
+  claim track.can_move_to(fix_at(trip.now, candidates, floor, none), hops)
   claim every each in candidates { each.since <= trip.now }
 
   reach.are_in_time(trip, candidates)

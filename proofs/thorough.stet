@@ -47,9 +47,7 @@ proof fn stays_thorough(before: Search, after: Search, spot: u32, since: Moment)
 
 proof fn none_is_missed(search: Search) {
   require search.is_thorough(), search.queue.is_empty()
-  claim every spot: u32 {
-    search.has_returned(spot) or not search.trip.has_time_for(spot)
-  }
+  claim every spot: u32 { search.has_returned(spot) or not search.trip.can_reach(spot) }
 
   prove every journey: Journey {
     if search.trip.end_of(journey) is not none {
