@@ -4,12 +4,14 @@
 // its `update`, or pass a few recent scans to `Mall.locate`. When the app knows which counter the
 // courier is at, call `confirm_pickup`. For directions, call `route`.
 //
-// This file has those calls and their claims. The work is done in its parts.
+// This file has those calls and their claims. The work is done in its parts, and the claims' terms
+// are in terms/.
 
 pub module
 
 part last_fix, pickups, placing
-part rules, proofs/pickups, proofs/placing, proofs/repeats
+part terms/directions, terms/fixes, terms/matches, terms/pickups, terms/repeats, terms/scans
+part proofs/pickups, proofs/placing, proofs/repeats
 
 import ./area
 import ./choice
@@ -21,10 +23,10 @@ import ./plan { Hop, Plan }
 import ./proofs/shifts
 import ./reach { Candidate, Journey, Trip }
 import ./route
-import ./scoring
 import ./signals { Signals }
 import ./strengths { Strengths }
 import ./survey
+import ./terms/scoring
 import ./weighing { Weighed }
 
 pub type Reading = survey.Reading
@@ -295,8 +297,8 @@ pub fn Track.update(edit self, scan: Scan) -> Answer fails BadStrength | StaleSc
 
   // The harm: a courier is kept for 10 s, fix after fix, at spots that their scans rule out.
   claim if succeeds and result is :found(fix) {
-    match @weak_since() {
-      some(began) => began == ((old self).weak_since() else scan.time) and scan.time - began < 10s
+    match @last?.weak_since {
+      some(began) => began == ((old @last)?.weak_since else scan.time) and scan.time - began < 10s
       none => @mall.is_near_best(fix.nearest, scan, 47)
     }
   }

@@ -5,9 +5,9 @@
 part proofs/paths
 
 import ./errand { Errand }
+import ./plan { Hop, add_ms }
 import ./route { Route }
 import ./survey { Place, Way, count_of }
-import ./plan { Hop, add_ms }
 
 // The end of a path. `before` is the number of the arrival that it went on from. Arrival 0 is the
 // start, on foot.

@@ -4,13 +4,21 @@ part of locator
 // The rides that directions give from the start to the counter, or none if there's no route.
 fn Mall.rides_to(self, counter: Str, start: u32) -> List<Ride>? {
   proved require start < @plan.places.size and errand.is_spot(@plan, counter)
+  spec first = @plan.places[start]
   claim every end in @plan.places {
-    if end.name == counter { are_rides_of_route(result, @plan.places[start], end, @plan) }
+    if end.name == counter {
+      match result {
+        some(rides) => are_joined(first, end, @plan)
+          and are_on_route(rides, first, end, @plan)
+          and lead_between(rides, first.floor, end.floor, @plan)
+        none => not are_joined(first, end, @plan)
+      }
+    }
   }
 
   job = Errand.new(@plan, Request { exits: [counter] }) catch _ { panic("the counter is a spot") }
   given = directions.quickest(job, start, none)
-  proof is_way_to(given, @plan.places[start], counter, job.request, @plan)
+  proof is_way_to(given, first, counter, job.request, @plan)
   :found(whole) = given else return none
   rides_of_route(whole, proof_only(@plan))
 }

@@ -39,7 +39,8 @@ fn Track.advance(edit self, scan: Scan) -> List<Hop> fails BadStrength | StaleSc
   claim if (old self).must_catch_up(scan) { never (fails Doubt.out_of_reach) }
   claim if succeeds {
     @is_repeat(scan)
-      and (@weak_since() is none or @weak_since() == ((old self).weak_since() else scan.time))
+      and (@last?.weak_since is none
+        or @last?.weak_since == ((old @last)?.weak_since else scan.time))
   }
 
   claim if is_accepted and (old self).is_repeat(scan) {
@@ -201,14 +202,11 @@ fn Track.settle(
     fail :out_of_reach
   }
 
-  var hops = List<Hop>()
-  if trip is some(made) {
-    prove made.explains_all(ride_log, candidates)
-    hops = made.hops(weighed.ride_log, nearest)
-    proof moves_by_a_journey(self, made, candidates, floor, hops)
-  }
-
-  Placing { floor, candidates, weak_since, hops }
+  prove if trip is some(made) { made.explains_all(ride_log, candidates) }
+  hops = if trip is some(made) { made.hops(weighed.ride_log, nearest) } else { List<Hop>() }
+  placing = Placing { floor, candidates, weak_since, hops }
+  proof if trip is some(made) { moves_by_a_journey(self, made, placing) }
+  placing
 }
 
 // Whether the scan could have been taken at this spot, no other is far more like it, and no other

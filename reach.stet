@@ -1,5 +1,5 @@
 // Works out where a courier could have got to between two scans, and how likely each move is.
-part journey, proofs/journeys, proofs/reach, proofs/thorough
+part terms/journeys, proofs/journeys, proofs/reach, proofs/thorough
 
 import masks
 import ./plan { Hop, Plan, add_ms }

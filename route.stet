@@ -1,6 +1,6 @@
 // A courier's route, and how long its parts take. These are times for someone who's carrying an
 // order, and have nothing to do with the top speed that a track allows.
-part route_rules
+part terms/route_times
 
 import ./plan { Point, add_ms }
 import ./survey { Place, Way }

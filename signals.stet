@@ -6,8 +6,8 @@ import ./beacons { Beacons }
 import ./blocks
 import ./kernel { Entry, Height, lanes }
 import ./region { Builder, Heard, Level, Region, level_in }
-import ./scoring { Pairing }
 import ./survey { BadStrength, Dbm, Reading, Spot, are_possible, has_beacon }
+import ./terms/scoring { Pairing }
 
 pub const spots_in_a_region = lanes * lanes
 

@@ -1,8 +1,8 @@
 // Remembers what a scan heard, so that it can be recognized if it's given again.
 import ./region { Heard, Level }
-import ./scoring
 import ./signals { Known, Signals }
 import ./survey { Reading }
+import ./terms/scoring
 
 // Each of a scan's known beacons, at its strongest. The phone's bias is left in, since a scan
 // that's louder throughout is another scan.

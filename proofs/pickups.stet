@@ -1,15 +1,6 @@
 // The proof that a pickup's rides are those of a route, and lead from one floor to the other.
 part of locator
 
-spec fn are_rides_of_route(found: List<Ride>?, start: Place, end: Place, layout: Plan) -> Bool {
-  match found {
-    some(rides) => are_joined(start, end, layout)
-      and are_on_route(rides, start, end, layout)
-      and lead_between(rides, start.floor, end.floor, layout)
-    none => not are_joined(start, end, layout)
-  }
-}
-
 // A request whose only exit is the counter is met by just the routes that end there.
 proof fn is_way_to(given: Directions, start: Place, counter: Str, request: Request, layout: Plan) {
   require request.exits.size == 1, request.exits[0] == counter

@@ -41,7 +41,7 @@ spec fn Track.may_make(self, trip: Trip) -> Bool {
 
 // As the scan's fix, it would keep the track's rules.
 spec fn Track.may_take(self, placing: Placing, scan: Scan, comparison: Comparison) -> Bool {
-  next = fix_at(scan.time, placing.candidates, placing.floor, placing.weak_since)
+  next = placing.as_fix(scan.time)
   choice.is_shortlist(next.candidates)
     and choice.are_on_floor(next.candidates, @mall.plan, next.floor)
     and (every each in next.candidates {
@@ -51,17 +51,13 @@ spec fn Track.may_take(self, placing: Placing, scan: Scan, comparison: Compariso
     and next.suits(scan, @mall, @min_beacons)
     and @can_move_to(next, placing.hops)
     and if next.weak_since is some(began) {
-      began == (@weak_since() else scan.time) and scan.time - began < 10s
+      began == (@last?.weak_since else scan.time) and scan.time - began < 10s
     }
 }
 
-spec fn fix_at(
-  time: Moment,
-  candidates: List<Candidate>,
-  floor: Int,
-  weak_since: Moment?,
-) -> LastFix {
-  LastFix { time, floor, candidates, strengths: none, weak_since }
+// The last fix that it would make, as far as the rules on placing go.
+spec fn Placing.as_fix(self, time: Moment) -> LastFix {
+  LastFix { time, floor: @floor, candidates: @candidates, strengths: none, weak_since: @weak_since }
 }
 
 // It's on that spot's floor, and its own nearest spot has the least score.
@@ -82,20 +78,15 @@ spec fn Track.can_move_to(self, next: LastFix, hops: [Hop]) -> Bool {
 }
 
 // What can be reached on such a trip can be reached from the last fix.
-proof fn moves_by_a_journey(
-  track: Track,
-  trip: Trip,
-  candidates: List<Candidate>,
-  floor: Int,
-  hops: [Hop],
-) {
+proof fn moves_by_a_journey(track: Track, trip: Trip, placing: Placing) {
   spec layout = track.mall.plan
+  spec (candidates, floor, hops) = (placing.candidates, placing.floor, placing.hops)
 
   require track.may_make(trip), candidates.size > 0, choice.are_on_floor(candidates, layout, floor)
   require every each in candidates { trip.can_reach_at(each.spot, each.since) }
   require trip.can_reach_with(candidates[0].spot, hops)
 
-  claim track.can_move_to(fix_at(trip.now, candidates, floor, none), hops)
+  claim track.can_move_to(placing.as_fix(trip.now), hops)
   claim every each in candidates { each.since <= trip.now }
 
   reach.are_in_time(trip, candidates)

@@ -2,7 +2,7 @@
 part of query
 
 import ../region { Heard }
-import ../scoring { Pairing }
+import ../terms/scoring { Pairing }
 import ./scores
 
 spec fn are_probes(probes: [Probe], heights: [Height]) -> Bool {

@@ -5,8 +5,8 @@ import ../kernel {
   Term, base, gaps_of, heard_weight, missed_cost, missed_costs, refunds_of, zero_bias,
 }
 import ../region { Heard, beacons_in, cell_in, is_column_of, level_in }
-import ../scoring { Pairing, faintest, level }
 import ../signals { Known }
+import ../terms/scoring { Pairing, faintest, level }
 import ./sums
 
 // Whether `known` is the pairing's scan, and `heard` is its survey.

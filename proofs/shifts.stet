@@ -1,6 +1,6 @@
 // The proof that the defined score only depends on differences of strength.
-import ../scoring { Pairing, are_alike, faintest, level }
 import ../survey { Reading, are_possible }
+import ../terms/scoring { Pairing, are_alike, faintest, level }
 
 pub spec fn is_louder(scan: [Reading], other: [Reading], db: Int) -> Bool {
   are_possible(scan)

@@ -1,8 +1,8 @@
 // Rules that compare several calls, proved for every input.
 import ../locator { Fix, Link, Mall, Reading, Request, Scan, Spot, Track }
 import ../proofs/shifts
-import ../scoring { Pairing }
 import ../survey
+import ../terms/scoring { Pairing }
 import ./plain
 
 // SPEC.md's first rule: integer comparison scores equal a plain version's exactly.

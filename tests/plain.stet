@@ -2,8 +2,8 @@
 // shares no code or constants with the vector version, so that one slip can't change both.
 part plain_proof
 
-import ../scoring { Pairing }
 import ../survey { BadStrength, Reading, Spot, are_possible }
+import ../terms/scoring { Pairing }
 
 // Returns a score for each spot. Lower is better, and 0 is a perfect match.
 pub fn scores(spots: [Spot], scan: [Reading]) -> List<Int> {

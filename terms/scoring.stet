@@ -1,6 +1,6 @@
 // Defines a score, for claims. It's in the survey's own terms, and shares no code or constants with
 // the vector version.
-import ./survey { Reading, has_beacon }
+import ../survey { Reading, has_beacon }
 
 // A beacon's strongest reading plus 128, or 0 if it wasn't heard.
 pub spec fn level(readings: [Reading], name: Text) -> Int {
