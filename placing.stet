@@ -36,7 +36,7 @@ fn Track.advance(edit self, scan: Scan) -> List<Hop> fails BadStrength | StaleSc
   }
 
   claim if @mall.has_perfect_match(scan) { @suspects.are_no_worse(old @suspects) }
-  claim if (old self).must_catch_up(scan) { never (fails Doubt.out_of_reach) }
+  claim if (old self).must_catch_up(scan) { never fails Doubt.out_of_reach }
   claim if succeeds {
     @is_repeat(scan)
       and (@last?.weak_since is none
@@ -89,8 +89,8 @@ fn Track.advance(edit self, scan: Scan) -> List<Hop> fails BadStrength | StaleSc
 fn Track.place(self, edit comparison: Comparison, scan: Scan) -> Placing fails Doubt {
   proved require @is_judging(scan, comparison)
   claim identical(comparison.query, old comparison.query)
-  claim if succeeds { @may_take(result, scan, comparison) } else { never (fails :too_few_beacons) }
-  claim if @must_catch_up(scan) { never (fails :out_of_reach) }
+  claim if succeeds { @may_take(result, scan, comparison) } else { never fails :too_few_beacons }
+  claim if @must_catch_up(scan) { never fails :out_of_reach }
   claim every spot in 0..@mall.plan.places.size {
     if @must_find(spot, scan) { succeeds and result.is_as_good_as(spot, scan, @mall) }
   }
@@ -121,8 +121,8 @@ fn Track.catch_up(self, edit comparison: Comparison, scan: Scan) -> Placing fail
     and @is_judging(scan, comparison)
     and comparison.shares_with_best()
   claim identical(comparison.query, old comparison.query)
-  claim if succeeds { @may_take(result, scan, comparison) } else { never (fails :too_few_beacons) }
-  claim if @must_catch_up(scan) { never (fails :out_of_reach) }
+  claim if succeeds { @may_take(result, scan, comparison) } else { never fails :too_few_beacons }
+  claim if @must_catch_up(scan) { never fails :out_of_reach }
   claim if succeeds { @mall.is_best_spot(result.candidates[0].spot, scan) }
 
   last = @last else panic("there's been a fix")
@@ -134,7 +134,7 @@ fn Track.catch_up(self, edit comparison: Comparison, scan: Scan) -> Placing fail
   weighed = weighing.afresh(edit comparison, trip)
   if weighed.best is :cut_off { fail :out_of_reach }
 
-  // A new track would be unsure of the floor even if the other spot were out of reach.
+  // Any spot on another floor can make the floor unclear, even one that's out of reach.
   anywhere = weighing.anywhere(edit comparison, scan.time)
   if choice.pick_floor(@mall.plan, anywhere.candidates, none) is none { fail :floor_unclear }
   @settle(edit comparison, scan, weighed, trip, current_floor: none)
@@ -152,11 +152,12 @@ fn Track.settle(
 ) -> Placing fails Doubt {
   proved require @is_judging(scan, comparison) and comparison.shares_with_best()
   proved require @has_weighed(weighed, trip, comparison, scan.time)
-  proved require current_floor is none or trip is not none
   claim identical(comparison.query, old comparison.query)
-  claim if succeeds { @may_take(result, scan, comparison) } else { never (fails :too_few_beacons) }
+  claim if succeeds { @may_take(result, scan, comparison) } else { never fails :too_few_beacons }
   claim every spot in 0..@mall.plan.places.size {
-    if @must_find(spot, scan) { succeeds and result.is_as_good_as(spot, scan, @mall) }
+    if trip is none and @mall.is_clear_match(spot, scan) {
+      succeeds and result.is_as_good_as(spot, scan, @mall)
+    }
   }
 
   claim if current_floor is none and (old weighed).is_afresh(old comparison) {
@@ -176,7 +177,7 @@ fn Track.settle(
 
   picked = choice.pick_floor(@mall.plan, weighed.candidates, current_floor)
   prove every spot in 0..@mall.plan.places.size {
-    if @must_find(spot, scan) { picked == @mall.plan.places[spot].floor }
+    if trip is none and @mall.is_clear_match(spot, scan) { picked == @mall.plan.places[spot].floor }
   }
 
   floor = picked else fail :floor_unclear
@@ -184,7 +185,7 @@ fn Track.settle(
   candidates = choice.shortlist(@mall.plan, take weighed.candidates, floor)
   nearest = candidates[0]
   prove every spot in 0..@mall.plan.places.size {
-    if @must_find(spot, scan) {
+    if trip is none and @mall.is_clear_match(spot, scan) {
       floor == @mall.plan.places[spot].floor
         and comparison.ranking_score(nearest.spot) <= comparison.ranking_score(spot)
     }

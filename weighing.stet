@@ -3,6 +3,8 @@
 //
 // A track with no fix uses `anywhere`, which needs no search. One that goes on from its last fix
 // uses `within_reach`, which chooses between two searches. One that's catching up uses `afresh`.
+part proofs/weighing
+
 import ./choice { floor_lead, plausible_lag }
 import ./comparison { Comparison, Match }
 import ./plan { Plan }
@@ -23,12 +25,6 @@ const relevant_lag = floor_lead + plausible_lag
 // What a search found. The costs are only those of getting there, and there may be passages.
 data Reached { candidates: List<Candidate>, ride_log: List<LoggedRide> = [] }
 
-spec fn Reached.is_from(self, trip: Trip) -> Bool {
-  reach.are_in_order(@ride_log)
-    and trip.explains_all(@ride_log, @candidates)
-    and reach.are_affordable(@candidates)
-}
-
 // The costs include the scan's scores.
 pub data Weighed {
   candidates: List<Candidate>,
@@ -39,55 +35,14 @@ pub data Weighed {
 // What came of looking for a way to the scan's best match.
 pub type Best = not_sought | found(u32) | cut_off
 
-// Each candidate is where a journey on the trip ends, and its code has that journey's rides.
-pub spec fn Weighed.is_from(self, trip: Trip) -> Bool {
-  reach.are_in_order(@ride_log) and trip.explains_all(@ride_log, @candidates)
-}
-
-pub spec fn Weighed.is_right_about_best(self, trip: Trip, comparison: Comparison) -> Bool {
-  match @best {
-    :not_sought => true
-    :found(best) => comparison.is_first_best(best)
-    :cut_off => every best in 0..comparison.spot_count() {
-      not (comparison.is_first_best(best) and trip.can_reach(best))
-    }
-  }
-}
-
-pub spec fn Weighed.is_scored_in(self, comparison: Comparison) -> Bool {
-  every each in @candidates {
-    comparison.is_scored(each.spot)
-      and not comparison.is_passage(each.spot)
-      and 0 <= each.cost <= 1 << 52
-  }
-}
-
-// Each candidate costs just its score, and the best spots are among them.
-pub spec fn Weighed.is_anywhere(self, comparison: Comparison, now: Moment) -> Bool {
-  (every each in @candidates {
-    each.cost == comparison.ranking_score(each.spot) and each.since == now
-  })
-    and every best in 0..comparison.spot_count() {
-      not comparison.is_best(best) or any each in @candidates { each.spot == best }
-    }
-}
-
-// Each candidate costs just its score, and the best match was found among them.
-pub spec fn Weighed.is_afresh(self, comparison: Comparison) -> Bool {
-  (every each in @candidates { each.cost == comparison.ranking_score(each.spot) })
-    and @best is :found(best)
-    and any each in @candidates { each.spot == best }
-}
-
-pub spec fn are_of_one_mall(layout: Plan, comparison: Comparison) -> Bool {
-  layout.places.size == comparison.spot_count()
-    and every spot, is_passage in layout.is_passage { is_passage == comparison.is_passage(spot) }
-}
-
+// Every plausible spot in the mall, each at the cost of just its score.
 pub fn anywhere(edit comparison: Comparison, now: Moment) -> Weighed {
   proved require comparison.has_best()
   claim identical(comparison.query, old comparison.query) and result.is_scored_in(comparison)
   claim result.is_anywhere(comparison, now) and result.best is :not_sought
+  claim every spot: u32 {
+    comparison.is_scored(spot) or not (old comparison).is_scored(spot)
+  }
 
   matches = comparison.matches(plausible_lag)
   Weighed {
