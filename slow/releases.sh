@@ -12,13 +12,12 @@ trap 'rm -rf "$work"' EXIT
 # An app's author has none of the proofs that are in this machine's cache.
 export STET_CACHE="$work/cache"
 
-# What an example prints is in the next plain block, or in a sentence that starts "That prints".
+# What an example prints is in the next plain block.
 awk -v work="$work" '
   /^```/ && file { file = ""; next }
   /^```stet$/ { file = work "/" ++count ".stet"; next }
   /^```$/ { file = work "/" count ".txt"; next }
   file { print > file }
-  /^That prints `/ { split($0, parts, "`"); print parts[2] > (work "/" count ".txt") }
 ' README.md
 
 sed 's|^import locator|import indoor/locator|' slow/every_call.stet > "$work/every_call.stet"
