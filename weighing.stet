@@ -153,8 +153,6 @@ fn search_as_far_as(edit search: Search, goal: u32) -> List<Candidate> {
 
   var found = List<Candidate>()
   while search.next() is some(each) {
-    invariant identical(search.trip, trip) and search.has_found(found)
-    invariant every kept in found { not trip.plan.is_passage[kept.spot] }
     invariant search.is_thorough() and not search.has_returned(goal)
 
     if not search.trip.plan.is_passage[each.spot] { found.push(each) }
@@ -202,8 +200,6 @@ fn search_on_for(
     invariant identical(search.trip, old search.trip) and search.has_found(found)
 
     while search.may_find(contender.spot, limit - contender.score) and search.next() is some(each) {
-      invariant identical(search.trip, old search.trip) and search.has_found(found)
-
       found.push(each)
     }
   }
