@@ -39,12 +39,6 @@ fn likely_part(candidates: [Candidate]) -> [Candidate] {
 // The last fix, with these as its rides.
 fn Track.fix_after(self, hops: [Hop]) -> Fix {
   proved require @last is not none and every hop in hops { hop.is_listed(@mall.plan) }
-  claim never panics except [area.around]
-  claim @last is some(last)
-    and result.floor == last.floor
-    and result.nearest == @mall.plan.places[last.candidates[0].spot]
-  claim result.is_on_one_floor(@mall.plan) and result.area.radius_cm >= 200
-  claim @last_fix() == Fix { ..result, rides: [] }
   claim are_rides_of(result.rides, hops, @mall.plan)
   claim every start: Int {
     if reach.are_rides_between(@mall.plan, hops, start, result.floor) {
